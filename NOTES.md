@@ -1,0 +1,16 @@
+# Notes
+
+## Open questions
+- SPEC.md promises that the winner is no worse than no filter *on the sample*. On a large file whose
+  sampled blocks aren't like the rest, it can be worse overall. `pack` doesn't go back and check.
+- "Compress best" is taken to mean with the built-in coder, and among the chains that the beam
+  reaches. Another compressor may prefer another chain.
+
+## Rules that must always hold
+1. I get my file back exactly, whatever the chain, including bytes that don't fill an element.
+2. The winner never packs the sample into more bytes than no filter does.
+3. Of two chains that do equally well, I get the shorter one.
+4. The packed file is all that I need to unpack it: it carries its recipe.
+5. A damaged packed file is refused. It doesn't crash the program, or pass off wrong bytes as mine.
+6. A run that fails leaves my files as they were.
+7. However long the chain or the file, the filters work in two buffers that are reused.
