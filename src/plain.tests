@@ -38,3 +38,18 @@ pub fn split_bits(bytes: [u8]) -> List<u8> {
 
   out + bytes[whole..].list()
 }
+
+// Subtracts a byte at a time, with a borrow, as on paper.
+pub fn subtract(width: Int, stride: Int, bytes: [u8]) -> List<u8> {
+  var out = bytes.list()
+  for element in stride..bytes.size / width {
+    var borrow = 0
+    for at in element * width..(element + 1) * width {
+      difference = Int(bytes[at]) - Int(bytes[at - stride * width]) - borrow
+      borrow = if difference < 0 { 1 } else { 0 }
+      out[at] = u8(difference + 256 * borrow)
+    }
+  }
+
+  out
+}

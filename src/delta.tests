@@ -1,0 +1,41 @@
+import ./plain
+
+fn subtracted(width: Width, stride: Stride, bytes: [u8]) -> List<u8> {
+  var out = List.filled(bytes.size, u8(0xa5))
+  subtract(width, stride, bytes, edit out)
+  out
+}
+
+test subtracted {
+  1, 1, [5, 7, 6]                => [5, 2, 255]
+  1, 2, [5, 70, 6, 72, 8]        => [5, 70, 1, 2, 2]
+  2, 1, [0xff, 0, 0x01, 1, 0x33] => [0xff, 0, 2, 0, 0x33]
+  8, 1, [1, 2, 3]                => [1, 2, 3]
+  4, 65_535, []                  => []
+}
+
+fn check(width: Width, stride: Stride, bytes: [u8]) {
+  differences = subtracted(width, stride, bytes)
+  expect differences == plain.subtract(width, stride, bytes)
+
+  var restored = List.filled(bytes.size, u8(0x5a))
+  add(width, stride, differences, edit restored)
+  expect restored == bytes
+}
+
+test "any delta matches the plain version, and is undone" (
+  width: Width,
+  stride: Stride,
+  size: u16,
+  seed: u64,
+) {
+  check(width, stride, plain.noise(size % 10_000, seed))
+}
+
+test "strides on both sides of the vector loop's limit, at every small size" {
+  width = each(1, 2, 4, 8)
+  for stride in [1, 2, min_vector_lag / width - 1, min_vector_lag / width, 37] {
+    for size in 0..130 { check(width, stride, plain.noise(size, 3)) }
+    check(width, stride, plain.noise(1001, 4))
+  }
+}
