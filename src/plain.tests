@@ -1,6 +1,7 @@
 // Slow and obvious versions of the filters, written from README.md. They share no code with the
 // real ones.
 import random
+import ./recipes { Recipe }
 
 pub fn noise(size: Size, seed: u64) -> List<u8> {
   var rng = random.new(seed)
@@ -48,6 +49,20 @@ pub fn subtract(width: Int, stride: Int, bytes: [u8]) -> List<u8> {
       difference = Int(bytes[at]) - Int(bytes[at - stride * width]) - borrow
       borrow = if difference < 0 { 1 } else { 0 }
       out[at] = u8(difference + 256 * borrow)
+    }
+  }
+
+  out
+}
+
+pub fn apply(recipe: Recipe, bytes: [u8]) -> List<u8> {
+  var out = bytes.list()
+  for filter in recipe.filters {
+    out = match filter {
+      :split(width) => split(width, out)
+      :delta(width, stride) => subtract(width, stride, out)
+      :swap(width) => swap_order(width, out)
+      :bits => split_bits(out)
     }
   }
 

@@ -1,0 +1,73 @@
+// A recipe is a chain of filters, which run from first to last. It's written as in
+// `swap:2,delta:2:1,split:2,bits`, or as `none` if it's empty.
+import ./delta
+import ./planes
+
+pub const max_filters = 6
+
+pub type Filter = split(planes.Width) | delta(delta.Width, delta.Stride) | swap(planes.Width) | bits
+
+pub data Recipe { filters: List<Filter> = [] } where filters.size <= max_filters
+
+pub fn Filter.apply(self, from: [u8], edit to: [u8]) {
+  require from.size == to.size
+
+  match self {
+    :split(width) => planes.split(width, from, edit to)
+    :delta(width, stride) => delta.subtract(width, stride, from, edit to)
+    :swap(width) => planes.swap_order(width, from, edit to)
+    :bits => planes.split_bits(from, edit to)
+  }
+}
+
+pub fn Filter.undo(self, from: [u8], edit to: [u8]) {
+  require from.size == to.size
+
+  match self {
+    :split(width) => planes.join(width, from, edit to)
+    :delta(width, stride) => delta.add(width, stride, from, edit to)
+    :swap(width) => planes.swap_order(width, from, edit to)
+    :bits => planes.join_bits(from, edit to)
+  }
+}
+
+pub Recipe is Shown {
+  fn text(self) -> Text {
+    if @filters.is_empty() { "none" } else { @filters.map(filter_text).join(",") }
+  }
+}
+
+pub Recipe is FromText {
+  misfit = "must be none, or up to 6 of split:W, delta:W:STRIDE, swap:W and bits"
+
+  fn read(text: Str) -> Recipe? {
+    var filters = List<Filter>()
+    if text != "none" {
+      for word in text.split(',') { filters.push(try parse_filter(word)) }
+    }
+
+    if filters.size <= max_filters { Recipe { filters } } else { none }
+  }
+}
+
+fn filter_text(filter: Filter) -> Text {
+  match filter {
+    :split(width) => "split:{width}"
+    :delta(width, stride) => "delta:{width}:{stride}"
+    :swap(width) => "swap:{width}"
+    :bits => "bits"
+  }
+}
+
+fn parse_filter(word: Str) -> Filter? {
+  match word.split(':').list() {
+    ["split", width] => :split(try planes.Width.of(try width.parse_digits(10)))
+    ["delta", width, stride] => :delta(
+      try delta.Width.of(try width.parse_digits(10)),
+      try delta.Stride.of(try stride.parse_digits(10)),
+    )
+    ["swap", width] => :swap(try planes.Width.of(try width.parse_digits(10)))
+    ["bits"] => :bits
+    else => none
+  }
+}
