@@ -1,0 +1,68 @@
+import ./plain
+
+// Returns none if there are fewer than two different bytes.
+fn encoded(bytes: [u8]) -> List<u8>? {
+  var counts = [u16(0); 256], out = List<u8>()
+  for byte in bytes { counts[byte] += 1 }
+  lengths = try code_lengths.choose(counts)
+  encode(bytes, lengths, edit out)
+  expect out.size == encoded_size(counts, lengths)
+  out
+}
+
+fn decoded(input: [u8], size: Size) -> List<u8>? {
+  var out = List.filled(size, u8(0))
+  used = try decode(input, edit out)
+  expect used == input.size
+  out
+}
+
+test "the format, worked by hand" {
+  // The codes of 9, 1 and 10 are 0, 10 and 11.
+  expect encoded([9, 1, 9, 9, 10])
+    == [0b11, 0, 0, 0, 0x20, 0, 0, 0, 0x10, 0x02, 0, 0, 1, 0, 3, 0, 4, 0, 7, 0, 0b0_10_0_0_11_0]
+}
+
+test "decoding undoes encoding" (bytes: List<u8>) {
+  input = bytes.first_items(max_input)
+  if encoded(input) is some(out) { expect decoded(out, input.size) == input.list() }
+}
+
+test "every remainder of a lane and of a word, up to the largest input" {
+  for size in each(range(2, 50), range(max_input - 20, max_input + 1)) {
+    bytes = plain.noise(size, 5)
+    expect decoded(encoded(bytes) else panic("noise varies"), size) == bytes
+  }
+}
+
+fn range(from: Int, to: Int) -> List<Int> { List.filled_by(to - from, i => from + i) }
+
+test "the longest codes, one after another" {
+  var bytes = List.filled_by(200, i => u8(i + 10))
+  for value in 0..6 { bytes.grow_by(2000 >> value, u8(value)) }
+  bytes.truncate(max_input)
+  expect decoded(encoded(bytes) else panic("they vary"), bytes.size) == bytes
+}
+
+test "input that's cut short anywhere is refused" {
+  out = encoded("abracadabra, abracadabra") else panic("they vary")
+  for size in 0..out.size { expect decoded(out[..size], 24) is none }
+}
+
+test "impossible lengths and lanes are refused" {
+  var out = encoded([9, 1, 9, 9, 10]) else panic("they vary")
+
+  // In turn: too many codes, too few, one that's too long, and lanes that end in the wrong place.
+  (at, byte) = each((4, 0x10), (4, 0x30), (5, 0x0c), (12, 2), (18, 8), (13, 0xff), (19, 0xff))
+  out[at] = u8(byte)
+  expect decoded(out, 5) is none
+}
+
+test "lanes that start at the greatest position and use the longest codes stay in bounds" {
+  var lengths: Lengths = [0; 256], out = List<u8>()
+  for value in 0..=max_length { lengths[value] = u8(min(value + 1, max_length)) }
+  write_lengths(lengths, edit out)
+  for _ in 0..lanes { out.put_le16(max_bits) }
+  out.grow_by(max_bits / 8, 0xff)
+  expect decoded(out, max_input) is none
+}
