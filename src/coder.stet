@@ -1,0 +1,139 @@
+// The built-in coder. It cuts its input into segments of 4 KB, so that each plane that the filters
+// make gets statistics of its own. A segment is a byte for its form, and then:
+//
+//   0 stored   its bytes
+//   1 sparse   the commonest byte, how many others there are (2 bytes), and for each of those its
+//              position (2 bytes) and its value
+//   2 huffman  what huffman.stet describes
+//
+// Numbers are little-endian. The coder doesn't record the size of its input.
+import ./code_lengths { Counts, Lengths }
+import ./huffman
+
+const segment_size = huffman.max_input
+
+const stored_tag = 0
+const sparse_tag = 1
+const huffman_tag = 2
+
+type Form = stored | sparse(common: u8) | huffman(Lengths)
+
+// How to write a segment, and how many bytes that takes after the tag.
+type Plan { form: Form, size: Size }
+
+// Returns the exact number of bytes that `encode` adds, without writing them.
+pub fn encoded_size(bytes: [u8]) -> Size {
+  var total: Size = 0
+  for segment in bytes.chunks(segment_size) { total += 1 + plan(segment).size }
+  total
+}
+
+// The most that `encode` adds for an input of this size.
+pub fn max_encoded_size(size: Size) -> Int { size + size.ceil_div(segment_size) }
+
+pub fn encode(bytes: [u8], edit out: List<u8>) {
+  tested claim out.size == old out.size + encoded_size(bytes)
+  tested claim out.size <= old out.size + max_encoded_size(bytes.size)
+
+  for segment in bytes.chunks(segment_size) {
+    match plan(segment).form {
+      :stored => {
+        out.push(stored_tag)
+        out.extend(segment)
+      }
+      :sparse(common) => {
+        out.push(sparse_tag)
+        encode_sparse(segment, common, edit out)
+      }
+      :huffman(lengths) => {
+        out.push(huffman_tag)
+        huffman.encode(segment, lengths, edit out)
+      }
+    }
+  }
+}
+
+// Fills `to`. Returns false unless the input is exactly that many bytes' worth of segments.
+pub fn decode(input: [u8], edit to: [u8]) -> Bool {
+  var at: Size = 0
+  for start in 0..to.size by segment_size {
+    tag = input.get(at) else return false
+    edit segment = to[start..min(start + segment_size, to.size)]
+    used = decode_segment(tag, input[at + 1..], edit segment) else return false
+    at += 1 + used
+  }
+
+  at == input.size
+}
+
+// Returns how much of the input the segment took, or none if it's damaged.
+fn decode_segment(tag: u8, input: [u8], edit to: [u8]) -> Size? {
+  require to.size <= segment_size
+
+  if tag == sparse_tag { return decode_sparse(input, edit to) }
+  if tag == huffman_tag { return huffman.decode(input, edit to) }
+  if tag != stored_tag { return none }
+  to.copy_from(try input.slice(0, to.size))
+  to.size
+}
+
+// Chooses the smallest form.
+simd fn plan(segment: [u8]) -> Plan {
+  require segment.size <= segment_size
+
+  counts = count_bytes(segment)
+  var best = Plan { form: :stored, size: segment.size }
+
+  // The largest of these keys has the greatest count, with its value below it.
+  var top = u32(0)
+  for value in 0..256 { top = max(top, (u32(counts[value]) << 8) | u32(value)) }
+  sparse_size = 3 + 3 * (segment.size - Int(top >> 8))
+  if sparse_size < best.size {
+    best = Plan { form: :sparse(u8.wrap(top)), size: sparse_size }
+  }
+
+  if code_lengths.choose(counts) is some(lengths) {
+    size = huffman.encoded_size(counts, lengths)
+    if size < best.size { best = Plan { form: :huffman(lengths), size } }
+  }
+
+  best
+}
+
+// Counts into eight tables in turn, so that a run of one byte needn't wait on a single counter.
+inline fn count_bytes(segment: [u8]) -> Counts {
+  var tables = [[u16(0); 256]; 8], counts = [u16(0); 256]
+  for i in 0..segment.size / 8 {
+    for k in 0..8 { tables[k][segment[8 * i + k]] += 1 }
+  }
+
+  for byte in segment[segment.size / 8 * 8..] { counts[byte] += 1 }
+  for k in 0..8 {
+    for value in 0..256 { counts[value] += tables[k][value] }
+  }
+
+  counts
+}
+
+fn encode_sparse(segment: [u8], common: u8, edit out: List<u8>) {
+  out.push(common)
+  out.put_le16(u16(segment.count(byte => byte != common)))
+  for position, byte in segment {
+    if byte == common { continue }
+    out.put_le16(u16(position))
+    out.push(byte)
+  }
+}
+
+fn decode_sparse(input: [u8], edit to: [u8]) -> Size? {
+  to.fill(try input.get(0))
+  end = 3 + 3 * Int(try input.le16(1))
+  if end > input.size { return none }
+  for at in 3..end by 3 {
+    position = input.load_le16(at)
+    if position >= to.size { return none }
+    to[position] = input[at + 2]
+  }
+
+  end
+}

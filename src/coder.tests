@@ -1,0 +1,57 @@
+import ./plain
+
+fn encoded(bytes: [u8]) -> List<u8> {
+  var out = List<u8>()
+  encode(bytes, edit out)
+  out
+}
+
+fn decoded(input: [u8], size: Size) -> List<u8>? {
+  var out = List.filled(size, u8(0xa5))
+  if decode(input, edit out) { out } else { none }
+}
+
+test "the format, worked by hand" {
+  expect encoded([]) == []
+  expect encoded([4, 5, 6]) == [stored_tag, 4, 5, 6]
+  expect encoded([7, 7, 7, 7, 7, 9, 7, 7]) == [sparse_tag, 7, 1, 0, 5, 0, 9]
+  expect encoded([7; segment_size + 1]) == [sparse_tag, 7, 0, 0, stored_tag, 7]
+}
+
+test "each kind of data gets the form that suits it" {
+  noise = plain.noise(segment_size, 6)
+  expect encoded(noise) == concat([[stored_tag], noise])
+
+  // Two bits for each byte, a mask, one group of lengths and the lanes' ends.
+  narrow = encoded(noise.map(byte => byte & 3))
+  expect narrow[0] == huffman_tag and narrow.size == 1 + 1024 + 4 + 4 + 8
+
+  expect encoded(noise.map(byte => u8(byte == 0)))[0] == sparse_tag
+}
+
+// A stretch of noise. Bytes below the floor become 0, so that every form gets used.
+data Stretch { size: u16, mask: u8, floor: u8 }
+
+test "decoding undoes encoding" (stretches: List<Stretch>, seed: u64) {
+  var bytes = List<u8>()
+  for stretch in stretches.first_items(3) {
+    for byte in plain.noise(stretch.size % 6000, seed) {
+      bytes.push(if byte < stretch.floor { 0 } else { byte & stretch.mask })
+    }
+  }
+
+  out = encoded(bytes)
+  expect out.size == encoded_size(bytes)
+  expect decoded(out, bytes.size) == bytes
+}
+
+test "input that's too short, too long or impossible is refused" {
+  out = encoded(each("abc", "aaaaaaaaaaaaaaaaaaab", "abbabaab".repeat(9)))
+  size = if out[0] == stored_tag { 3 } else if out[0] == sparse_tag { 20 } else { 72 }
+  expect decoded(out, size) is not none
+  for cut in 0..out.size { expect decoded(out[..cut], size) is none }
+  expect decoded(out + [0], size) is none
+
+  expect decoded([3, 0], 1) is none
+  expect decoded([sparse_tag, 7, 1, 0, 8, 0, 9], 8) is none
+}
