@@ -1,0 +1,141 @@
+// The packed file: a header, and then a frame for each 256 KB block of the original. Numbers are
+// little-endian. The header is:
+//
+//   4 bytes      "RFF1"
+//   8 bytes      the size of the original
+//   4 bytes x 6  the filters, and zeros for the rest. Each is a kind (1 split, 2 delta, 3 swap or
+//                4 bits), a width and a stride (2 bytes), with 0 for those that it doesn't have
+//   4 bytes      the CRC-32 of all that
+//
+// Its size is fixed, so a longer recipe can't cost more than it won. A frame is:
+//
+//   4 bytes      the size of the coded block
+//   4 bytes      the CRC-32 of the original block. It starts from the block's number in place of 0,
+//                so that a frame that's out of order is caught
+//   the rest     the block, filtered by itself and then coded
+import crc
+import ./buffers { Buffers }
+import ./coder
+import ./delta
+import ./planes
+import ./recipes { Filter, Recipe, max_filters }
+
+// Two buffers of this size fit in a core's cache.
+pub const block_size = 1 << 18
+
+pub const header_size = 40
+pub const frame_header_size = 8
+
+const magic = "RFF1"
+const filters_at = 12
+const checksum_at = 36
+
+pub type Damaged = not_packed | bad_header | cut_short | bad_block(Size) | trailing_bytes
+
+pub Damaged is Shown {
+  fn text(self) -> Text {
+    match self {
+      :not_packed => "it isn't a packed file"
+      :bad_header => "its header is damaged"
+      :cut_short => "it's cut short"
+      :bad_block(number) => "block {number} is damaged"
+      :trailing_bytes => "there's more data after its last block"
+    }
+  }
+}
+
+pub data Header { size: Size, recipe: Recipe }
+
+pub fn block_count(file_size: Size) -> Size { file_size.ceil_div(block_size) }
+
+// The size of a block of the original. Only the last can be short.
+pub fn size_of_block(file_size: Size, number: Size) -> Size {
+  require number < block_count(file_size)
+
+  min(block_size, file_size - number * block_size)
+}
+
+pub fn Header.encode(self) -> List<u8> {
+  var out = copy magic.bytes
+  out.put_le64(u64(@size))
+  for filter in @recipe.filters { out.put_le32(filter_word(filter)) }
+  out.grow_to(checksum_at, 0)
+  out.put_le32(crc.crc32(0, out))
+  out
+}
+
+// Reads the header at the start of the input.
+pub fn Header.decode(input: [u8]) -> Header {
+  if not input.starts_with(magic) { fail Damaged.not_packed }
+  if input.size < header_size { fail Damaged.cut_short }
+  if input.load_le32(checksum_at) != crc.crc32(0, input[..checksum_at]) { fail Damaged.bad_header }
+
+  size = Size.of(input.load_le64(magic.size)) else fail Damaged.bad_header
+  var filters = List<Filter>()
+  for slot in 0..max_filters {
+    word = input.load_le32(filters_at + 4 * slot)
+    if word == 0 { continue }
+    if filters.size < slot { fail Damaged.bad_header }
+    filters.push(word_filter(word) else fail Damaged.bad_header)
+  }
+
+  Header { size, recipe: Recipe { filters } }
+}
+
+fn filter_word(filter: Filter) -> u32 {
+  claim result != 0 and word_filter(result) == filter
+
+  match filter {
+    :split(width) => u32(1 + 256 * width)
+    :delta(width, stride) => u32(2 + 256 * width + 65_536 * stride)
+    :swap(width) => u32(3 + 256 * width)
+    :bits => 4
+  }
+}
+
+fn word_filter(word: u32) -> Filter? {
+  match (word % 256, word / 256 % 256, word / 65_536) {
+    (1, width, 0) => :split(try planes.Width.of(width))
+    (2, width, stride) => :delta(try delta.Width.of(width), try delta.Stride.of(stride))
+    (3, width, 0) => :swap(try planes.Width.of(width))
+    (4, 0, 0) => :bits
+    else => none
+  }
+}
+
+// Replaces `frame` with the frame of the block that's in the buffers.
+pub fn pack_block(recipe: Recipe, number: Size, edit block: Buffers, edit frame: List<u8>) {
+  require block.bytes().size <= block_size
+
+  frame.clear()
+  frame.put_le32(0)  // The size goes here, once it's known.
+  frame.put_le32(checksum(number, block.bytes()))
+  block.apply(recipe)
+  coder.encode(block.bytes(), edit frame)
+  frame.store_le32(0, u32(frame.size - frame_header_size))
+}
+
+// Returns the size of the whole frame that the input starts with.
+pub fn frame_size(number: Size, input: [u8]) -> Size {
+  // A damaged size can't make the caller fill its memory.
+  claim if succeeds { frame_header_size <= result <= block_size + 72 }
+
+  coded_size = input.le32(0) else fail Damaged.cut_short
+  if coded_size > coder.max_encoded_size(block_size) { fail Damaged.bad_block(number) }
+  frame_header_size + Int(coded_size)
+}
+
+// Leaves the original block in the buffers.
+pub fn unpack_block(header: Header, number: Size, frame: [u8], edit block: Buffers) {
+  require number < block_count(header.size), frame.size >= frame_header_size
+
+  block.resize(size_of_block(header.size, number))
+  if not coder.decode(frame[frame_header_size..], edit block.bytes()) {
+    fail Damaged.bad_block(number)
+  }
+
+  block.undo(header.recipe)
+  if checksum(number, block.bytes()) != frame.load_le32(4) { fail Damaged.bad_block(number) }
+}
+
+fn checksum(number: Size, block: [u8]) -> u32 { crc.crc32(u32.wrap(number), block) }
