@@ -1,0 +1,97 @@
+// These tests run the real main on a simulated machine.
+import server/scenarios {
+  CommandResult, check_all_or_nothing, read_file, read_file_bytes, run_command, write_file,
+}
+
+// 1,000 16-bit readings that rise by 259, and a leftover byte.
+fn ramp() -> List<u8> {
+  var bytes = List<u8>()
+  for i in 0..1000 { bytes.put_le16(u16.wrap(259 * i)) }
+  bytes + [42]
+}
+
+fn with_tool(scene: fn()) {
+  scenarios.run(main, autostart: false, files: [("in", ramp()), ("old", "old")], scene)
+}
+
+fn pack_ramp() -> List<u8> {
+  expect run_command("pack in p --recipe delta:2:1,split:2").exit_code == 0
+  read_file_bytes("p") else panic("pack succeeded")
+}
+
+fn failure(exit_code: Int, message: Str) -> CommandResult {
+  CommandResult { exit_code, stderr: "refilter: {message}\n" }
+}
+
+test "pack prints the recipe, and the packed file carries it" with scenarios {
+  with_tool(() => {
+    expect run_command("pack in p --recipe delta:2:1,split:2")
+      == CommandResult { stderr: "recipe: delta:2:1,split:2\n2,001 -> 445 bytes (4.50x)\n" }
+    expect run_command("show p")
+      == CommandResult { stdout: "recipe: delta:2:1,split:2\noriginal: 2,001 bytes\n" }
+    expect run_command("unpack p out") == CommandResult {}
+    expect read_file_bytes("out") == ramp()
+  })
+}
+
+test "any file comes back through any recipe" (bytes: List<u8>, recipe: Recipe) with scenarios {
+  with_tool(() => {
+    write_file("in", bytes)
+    expect run_command("pack in p --recipe {recipe}").exit_code == 0
+    expect run_command("unpack p out") == CommandResult {}
+    expect read_file_bytes("out") == bytes
+  })
+}
+
+test "unpack reads and writes the standard streams" with scenarios {
+  with_tool(() => {
+    expect run_command("pack old p -r swap:2").exit_code == 0
+    input = read_file_bytes("p") else panic("pack succeeded")
+    expect run_command("unpack - -", input) == CommandResult { stdout: "old" }
+  })
+}
+
+test "a damaged file is refused, and the output is left alone" with scenarios {
+  with_tool(() => {
+    good = pack_ramp()
+    var bad_header = copy good, bad_block = copy good
+    bad_header[5] ^= 1
+    bad_block[200] ^= 1
+    for (bytes, reason) in [
+      (ramp(), "it isn't a packed file"),
+      (bad_header, "its header is damaged"),
+      (bad_block, "block 0 is damaged"),
+      (good[..20].list(), "it's cut short"),
+      (good[..40].list(), "it's cut short"),
+      (good[..46].list(), "it's cut short"),
+      (good[..good.size - 1].list(), "it's cut short"),
+      (good + [0], "there's more data after its last block"),
+    ] {
+      write_file("p", bytes)
+      expect run_command("unpack p old") == failure(1, "can't read the input: {reason}")
+      expect read_file("old") == "old"
+    }
+  })
+}
+
+test "mistakes on the command line" with scenarios {
+  with_tool(() => {
+    expect run_command("pack x p -r none") == failure(2, "\"x\": no such file or folder")
+    expect run_command("pack in p -r split:1").exit_code == 2
+    expect read_file("p") is none
+
+    for command in ["pack in ./in -r none", "unpack in in"] {
+      expect run_command(command) == failure(2, "the output would overwrite the input")
+    }
+
+    expect read_file_bytes("in") == ramp()
+  })
+}
+
+test "whatever fails, the output is the old file or the whole new one" with scenarios {
+  command = each("pack in old -r bits", "unpack p old")
+  with_tool(() => {
+    _ = pack_ramp()
+    check_all_or_nothing(command)
+  })
+}
