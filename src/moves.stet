@@ -1,0 +1,41 @@
+// Which chains the search tries next, from one that it has kept.
+import ./recipes { Filter, Recipe, max_filters }
+
+// A move adds one filter, or two if the first can't gain anything by itself.
+pub type Moves { differences: List<List<Filter>>, shuffles: List<Filter> }
+
+// `lags` are the distances in bytes at which to subtract, and `widths` are the sizes of element to
+// split.
+pub fn Moves.new(lags: [Int], widths: [Int]) -> Moves {
+  var differences = List<List<Filter>>()
+  for lag in lags {
+    for width in [1, 2, 4, 8] {
+      if lag % width != 0 { continue }
+      difference = Filter.delta(width, lag / width)
+      differences.push([difference])
+
+      // A swap leaves the count of each byte as it was, so it would never stay in the beam alone.
+      if width > 1 { differences.push([:swap(width), difference]) }
+    }
+  }
+
+  Moves { differences, shuffles: widths.map(width => Filter.split(width)) + [:bits] }
+}
+
+pub fn Moves.neighbors(self, recipe: Recipe) -> List<Recipe> {
+  filters = recipe.filters
+  var chains = List<List<Filter>>()
+
+  // Dropping a filter lets a shorter chain win a tie, even if the beam never passed through it.
+  for i in 0..filters.size { chains.push(filters[..i].list() + filters[i + 1..].list()) }
+
+  // A difference goes in before the first shuffle, while the elements are still whole.
+  whole = filters.find_where(filter => filter is :split(_) | :bits) else filters.size
+  for difference in @differences {
+    chains.push(filters[..whole].list() + difference + filters[whole..].list())
+  }
+
+  for shuffle in @shuffles { chains.push(filters + [shuffle]) }
+
+  chains.filter(chain => chain.size <= max_filters).map(chain => Recipe { filters: chain })
+}

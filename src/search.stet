@@ -1,0 +1,53 @@
+// The beam search for the chain that codes a sample in the fewest bytes.
+import parallel
+import ./buffers { Buffers }
+import ./coder
+import ./findings { Findings, Trial }
+import ./moves { Moves }
+import ./recipes { Recipe }
+
+// How many chains are kept after each round.
+pub type BeamWidth = Size where it >= 1
+
+// How many chains are measured side by side, each in its own pair of buffers.
+const workers = 16
+
+// The sample is a few blocks of the file. Each round tries the neighbors of the best few chains so
+// far, and the search ends when they have no new ones.
+pub fn run(sample: [List<u8>], beam_width: BeamWidth) -> Findings {
+  moves = Moves.new([1, 2, 4, 8], [2, 4, 8])
+  var buffers = List.filled_by(workers, _ => Buffers.new())
+  var findings = Findings.new(measure(Recipe {}, sample, edit buffers[0]))
+  var seen = Set.of([Recipe {}])
+  loop {
+    var round = List<Trial>()
+    for kept in findings.best(beam_width) {
+      for recipe in moves.neighbors(kept.recipe) {
+        if seen.add(recipe) { round.push(Trial { recipe, size: 0 }) }
+      }
+    }
+
+    if round.is_empty() { return findings }
+
+    share = round.size.ceil_div(workers)
+    parallel.each_index(round.size.ceil_div(share), worker => {
+      for edit trial in round.chunk_up_to(worker, share) {
+        trial.size = measure(trial.recipe, sample, edit buffers[worker])
+      }
+    })
+
+    for trial in round { findings.add(trial) }
+  }
+}
+
+// This is what the coder would really write, and not an estimate.
+fn measure(recipe: Recipe, sample: [List<u8>], edit buffers: Buffers) -> Size {
+  var size: Size = 0
+  for block in sample {
+    buffers.load(block)
+    buffers.apply(recipe)
+    size += coder.encoded_size(buffers.bytes())
+  }
+
+  size
+}

@@ -1,0 +1,63 @@
+import random
+import ./plain
+
+// Codes the sample for real, after the plain filters.
+fn real_size(recipe: Recipe, sample: [List<u8>]) -> Int {
+  var out = List<u8>()
+  for block in sample { coder.encode(plain.apply(recipe, block), edit out) }
+  out.size
+}
+
+// Little-endian readings that move by up to `step` at a time.
+fn walk(count: Size, width: Int, step: Int, seed: u64) -> List<u8> {
+  var rng = random.new(seed), bytes = List<u8>(), reading = 1 << 30
+  for _ in 0..count {
+    reading += rng.below(step + 1)
+    bytes.extend(u64(reading).le_bytes()[..width])
+  }
+
+  bytes
+}
+
+fn winner(bytes: [u8]) -> Text { "{run([bytes.list()], 2).winner.recipe}" }
+
+test "noise, one repeated byte and nothing at all get no filter" {
+  expect winner(plain.noise(2000, 7)) == "none"
+  expect winner([9; 2000]) == "none"
+  expect winner([]) == "none"
+  expect run([], 1).winner == Trial { recipe: Recipe {}, size: 0 }
+}
+
+test "readings that drift get a difference and then planes" {
+  expect winner(walk(4096, 2, 200, 1)) == "delta:2:1,split:2"
+}
+
+test "big-endian readings are swapped first" {
+  expect winner(plain.swap_order(2, walk(4096, 2, 200, 1))) == "swap:2,delta:2:1,split:2"
+}
+
+test "bytes that only vary in their lowest bit are transposed" {
+  // This is enough for each plane to fill a segment of the coder.
+  expect winner(plain.noise(8 * 4096, 8).map(byte => byte & 1)) == "bits"
+}
+
+test "the winner really does no worse than no filter, and needs each of its filters" (
+  blocks: List<(u8, u8)>,
+  width: u8,
+  beam_width: u8,
+  seed: u64,
+) {
+  sample = blocks.first_items(2).map(((count, step)) => walk(count, 1 + width % 4, step, seed))
+  found = run(sample, 1 + beam_width % 2)
+  filters = found.winner.recipe.filters
+  size = real_size(found.winner.recipe, sample)
+  expect size == found.winner.size
+  expect found.unfiltered_size == real_size(Recipe {}, sample)
+  expect size <= found.unfiltered_size
+
+  for i in 0..filters.size {
+    var shorter = copy filters
+    _ = shorter.remove(i)
+    expect real_size(Recipe { filters: shorter }, sample) > size
+  }
+}
