@@ -3,21 +3,31 @@ import io
 import system
 import ./packed { Damaged, Header }
 import ./recipes { Recipe }
+import ./search
 import ./streaming
 
 // Finds the chain of reversible filters that makes a raw numeric file compress best.
 // PACKED and OUT may be -, for standard input and output.
 type Command =
+  | find(file: cli.File, FindOptions)  // print the best chains for a file
   | pack(file: cli.File, out: cli.FileOrDash, PackOptions)  // filter and compress a file
   | unpack(packed: cli.FileOrDash, out: cli.FileOrDash)  // restore the original
   | show(packed: cli.FileOrDash)  // print the recipe that a packed file carries
 
+const default_beam = 4
+
+data FindOptions {
+  beam: search.BeamWidth = default_beam,  // how many chains to keep in each round
+}
+
 data PackOptions {
-  recipe: Recipe,  // the chain to use, such as delta:2:1,split:2
+  beam: search.BeamWidth = default_beam,  // how many chains to keep in each round
+  recipe: Recipe?,  // skip the search and use this chain, such as delta:2:1,split:2
 }
 
 Command is cli.Cli
-PackOptions is cli.Cli { recipe as "-r --recipe CHAIN" }
+FindOptions is cli.Cli { beam as "-b --beam N" }
+PackOptions is cli.Cli { beam as "-b --beam N", recipe as "-r --recipe CHAIN" }
 
 type OutputIsInput {}
 
@@ -25,13 +35,35 @@ fn refuse_to_overwrite(input: Path?, out: Path?) {
   if input is some(from) and out is some(to) and io.is_same_file(from, to) { fail OutputIsInput {} }
 }
 
+fn find(path: Path, options: FindOptions) {
+  file = io.open(path)
+  sample = file.fail_if_changed(() => streaming.read_sample(file, file.size()))
+  found = search.run(sample, options.beam)
+
+  sample_size = sample.sum(block => block.size)
+  Console.print("tried {found.trials.size} chains on a sample of {sample_size.with_commas()} bytes")
+  best = found.best(options.beam)
+  for trial in best { print_trial(trial.size, trial.recipe) }
+  if not best.any(trial => trial.recipe == Recipe {}) {
+    print_trial(found.unfiltered_size, Recipe {})
+  }
+
+  Console.print("recipe: {found.winner.recipe}")
+}
+
+fn print_trial(size: Size, recipe: Recipe) {
+  Console.print("{size.with_commas().pad_start(11)}  {recipe}")
+}
+
 fn pack(path: Path, out: Path?, options: PackOptions) {
   refuse_to_overwrite(path, out)
   file = io.open(path)
 
-  var header = Header { size: 0, recipe: options.recipe }, packed_size = 0
+  var header = Header { size: 0, recipe: Recipe {} }, packed_size = 0
   io.save_or_print(out, write => file.fail_if_changed(() => {
     header.size = file.size()
+    header.recipe = options.recipe
+      else search.run(streaming.read_sample(file, header.size), options.beam).winner.recipe
     packed_size = streaming.pack(file, header, write)
   }))
 
@@ -59,6 +91,7 @@ fn show(path: Path?) {
 
 fn run(command: Command) {
   match command {
+    :find(file, options) => find(file.path(), options)
     :pack(file, out, options) => pack(file.path(), out.path(), options)
     :unpack(file, out) => unpack(file.path(), out.path())
     :show(file) => show(file.path())

@@ -34,6 +34,37 @@ test "pack prints the recipe, and the packed file carries it" with scenarios {
   })
 }
 
+test "find lists the best chains beside no filter, and pack uses the winner" with scenarios {
+  with_tool(() => {
+    // Two differences leave only three bytes that aren't 0.
+    report = """
+      tried 101 chains on a sample of 2,001 bytes
+               13  delta:2:1,delta:1:2
+               13  delta:2:1,delta:2:1
+            2,002  none
+      recipe: delta:2:1,delta:1:2
+
+      """
+    expect run_command("find in --beam 2") == CommandResult { stdout: report }
+    expect run_command("pack in p --beam 2")
+      == CommandResult { stderr: "recipe: delta:2:1,delta:1:2\n2,001 -> 61 bytes (32.80x)\n" }
+    expect run_command("unpack p out") == CommandResult {}
+    expect read_file_bytes("out") == ramp()
+  })
+}
+
+test "an empty file" with scenarios {
+  with_tool(() => {
+    write_file("in", "")
+    expect run_command("find in -b 1").stdout
+      .ends_with(" 0 bytes\n          0  none\nrecipe: none\n")
+    expect run_command("pack in p")
+      == CommandResult { stderr: "recipe: none\n0 -> 40 bytes (0.00x)\n" }
+    expect run_command("unpack p old") == CommandResult {}
+    expect read_file("old") == ""
+  })
+}
+
 test "any file comes back through any recipe" (bytes: List<u8>, recipe: Recipe) with scenarios {
   with_tool(() => {
     write_file("in", bytes)
@@ -78,6 +109,7 @@ test "mistakes on the command line" with scenarios {
   with_tool(() => {
     expect run_command("pack x p -r none") == failure(2, "\"x\": no such file or folder")
     expect run_command("pack in p -r split:1").exit_code == 2
+    expect run_command("pack in p --beam 0").exit_code == 2
     expect read_file("p") is none
 
     for command in ["pack in ./in -r none", "unpack in in"] {

@@ -2,6 +2,7 @@
 import io
 import ./buffers { Buffers }
 import ./packed { Damaged, Header, block_count, block_size, size_of_block }
+import ./sampling
 
 // How many blocks are worked on side by side.
 const batch_size = 16
@@ -33,6 +34,14 @@ pub fn pack(file: io.File, header: Header, write: fn([u8]) fails io.Error) -> In
   }
 
   written
+}
+
+pub fn read_sample(file: io.File, file_size: Size) -> List<List<u8>> {
+  sampling.choose(block_count(file_size)).map(number => {
+    var block = List.filled(size_of_block(file_size, number), u8(0))
+    read_block(file, number, edit block)
+    block
+  })
 }
 
 fn read_block(file: io.File, number: Size, edit into: [u8]) {
