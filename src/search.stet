@@ -4,6 +4,7 @@ import ./buffers { Buffers }
 import ./coder
 import ./findings { Findings, Trial }
 import ./moves { Moves }
+import ./periods { Periods }
 import ./recipes { Recipe }
 
 // How many chains are kept after each round.
@@ -15,7 +16,7 @@ const workers = 16
 // The sample is a few blocks of the file. Each round tries the neighbors of the best few chains so
 // far, and the search ends when they have no new ones.
 pub fn run(sample: [List<u8>], beam_width: BeamWidth) -> Findings {
-  moves = Moves.new([1, 2, 4, 8], [2, 4, 8])
+  moves = moves_for(periods.guess(sample))
   var buffers = List.filled_by(workers, _ => Buffers.new())
   var findings = Findings.new(measure(Recipe {}, sample, edit buffers[0]))
   var seen = Set.of([Recipe {}])
@@ -38,6 +39,17 @@ pub fn run(sample: [List<u8>], beam_width: BeamWidth) -> Findings {
 
     for trial in round { findings.add(trial) }
   }
+}
+
+// The sizes of ordinary numbers are always tried, and the sample's own periods as well.
+fn moves_for(found: Periods) -> Moves {
+  var lags: List<Int> = [1, 2, 4, 8], widths: List<Int> = [2, 4, 8]
+  if found.record is some(record) and record > 1 {
+    lags.push_unique(record)
+    widths.push_unique(record)
+  }
+
+  Moves.new(lags + found.rows, widths)
 }
 
 // This is what the coder would really write, and not an estimate.

@@ -36,6 +36,12 @@ test "big-endian readings are swapped first" {
   expect winner(plain.swap_order(2, walk(4096, 2, 200, 1))) == "swap:2,delta:2:1,split:2"
 }
 
+test "rows that resemble each other are subtracted" {
+  (columns, jitter) = (plain.noise(701, 1), plain.noise(8192, 2))
+  expect winner(List.filled_by(8192, i => columns[i % 701] / 2 + jitter[i] % 4))
+    .starts_with("delta:1:701")
+}
+
 test "bytes that only vary in their lowest bit are transposed" {
   // This is enough for each plane to fill a segment of the coder.
   expect winner(plain.noise(8 * 4096, 8).map(byte => byte & 1)) == "bits"
