@@ -14,7 +14,7 @@ type Command =
   | unpack(packed: cli.FileOrDash, out: cli.FileOrDash)  // restore the original
   | show(packed: cli.FileOrDash)  // print the recipe that a packed file carries
 
-const default_beam = 4
+const default_beam = 8
 
 data FindOptions {
   beam: search.BeamWidth = default_beam,  // how many chains to keep in each round

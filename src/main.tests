@@ -38,7 +38,7 @@ test "find lists the best chains beside no filter, and pack uses the winner" wit
   with_tool(() => {
     // Two differences leave only three bytes that aren't 0.
     report = """
-      tried 171 chains on a sample of 2,001 bytes
+      tried 172 chains on a sample of 2,001 bytes
                13  delta:2:1,delta:1:2
                13  delta:2:1,delta:2:1
             2,002  none

@@ -1,5 +1,8 @@
 // Which chains the search tries next, from one that it has kept.
+import ./delta
 import ./recipes { Filter, Recipe, max_filters }
+
+const number_widths = [1, 2, 4, 8]
 
 // A move adds one filter, or two if the first can't gain anything by itself.
 pub type Moves { differences: List<List<Filter>>, shuffles: List<Filter> }
@@ -9,7 +12,7 @@ pub type Moves { differences: List<List<Filter>>, shuffles: List<Filter> }
 pub fn Moves.new(lags: [Int], widths: [Int]) -> Moves {
   var differences = List<List<Filter>>()
   for lag in lags {
-    for width in [1, 2, 4, 8] {
+    for width in number_widths {
       if lag % width != 0 { continue }
       difference = Filter.delta(width, lag / width)
       differences.push([difference])
@@ -35,7 +38,25 @@ pub fn Moves.neighbors(self, recipe: Recipe) -> List<Recipe> {
     chains.push(filters[..whole].list() + difference + filters[whole..].list())
   }
 
+  // Narrow differences often lead at first, and only lose to wide ones once there are several.
+  for width in number_widths {
+    chains.push(filters.map(filter => with_width(filter, width)))
+  }
+
   for shuffle in @shuffles { chains.push(filters + [shuffle]) }
 
-  chains.filter(chain => chain.size <= max_filters).map(chain => Recipe { filters: chain })
+  chains
+    .filter(chain => chain.size <= max_filters and chain != filters)
+    .map(chain => Recipe { filters: chain })
+}
+
+// Gives a difference another width, if its distance in bytes can stay the same.
+fn with_width(filter: Filter, width: delta.Width) -> Filter {
+  :delta(old_width, old_stride) = filter else return filter
+  lag = old_width * old_stride
+  if lag % width == 0 and delta.Stride.of(lag / width) is some(stride) {
+    :delta(width, stride)
+  } else {
+    filter
+  }
 }

@@ -6,6 +6,7 @@ test "the neighbors of a chain" {
     "delta:2:9,delta:1:2,split:2",
     "delta:2:9,delta:2:1,split:2",
     "delta:2:9,swap:2,delta:2:1,split:2",
+    "delta:1:18,split:2",
     "delta:2:9,split:2,split:4",
     "delta:2:9,split:2,bits",
   ]
@@ -14,4 +15,11 @@ test "the neighbors of a chain" {
 test "a chain of the greatest length can only get shorter" {
   neighbors = Moves.new([2], [4]).neighbors(Recipe { filters: [Filter.bits; max_filters].list() })
   expect neighbors.map(recipe => recipe.filters.size) == [max_filters - 1; max_filters]
+}
+
+test with_width {
+  :delta(1, 2880), 4   => :delta(4, 720)
+  :delta(2, 3), 4      => :delta(2, 3)
+  :delta(8, 65_535), 1 => :delta(8, 65_535)
+  :split(8), 4         => :split(8)
 }
