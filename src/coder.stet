@@ -7,6 +7,7 @@
 //   2 huffman  what huffman.stet describes
 //
 // Numbers are little-endian. The coder doesn't record the size of its input.
+import masks
 import ./code_lengths { Counts, Lengths }
 import ./huffman
 
@@ -115,14 +116,31 @@ inline fn count_bytes(segment: [u8]) -> Counts {
   counts
 }
 
-fn encode_sparse(segment: [u8], common: u8, edit out: List<u8>) {
+simd fn encode_sparse(segment: [u8], common: u8, edit out: List<u8>) {
   out.push(common)
-  out.put_le16(u16(segment.count(byte => byte != common)))
-  for position, byte in segment {
-    if byte == common { continue }
-    out.put_le16(u16(position))
-    out.push(byte)
+  count_at = out.size
+  out.put_le16(0)
+
+  // The others are rare, so look for them 64 bytes at a time.
+  whole = segment.size / 64 * 64
+  for start in 0..whole by 64 {
+    var others = masks.bitmask_x64(k => segment[start + k] != common)
+    while others != 0 {
+      put_other(segment, start + masks.first_set_bit(others), edit out)
+      others = masks.clear_first_set_bit(others)
+    }
   }
+
+  for position in whole..segment.size {
+    if segment[position] != common { put_other(segment, position, edit out) }
+  }
+
+  out.store_le16(count_at, u16((out.size - count_at - 2) / 3))
+}
+
+inline fn put_other(segment: [u8], position: Size, edit out: List<u8>) {
+  out.put_le16(u16(position))
+  out.push(segment[position])
 }
 
 fn decode_sparse(input: [u8], edit to: [u8]) -> Size? {

@@ -29,6 +29,14 @@ test "each kind of data gets the form that suits it" {
   expect encoded(noise.map(byte => u8(byte == 0)))[0] == sparse_tag
 }
 
+test "a sparse segment's other bytes are found at every position" {
+  for position in 0..200 {
+    var bytes = List.filled(200, u8(7))
+    bytes[position] = 9
+    expect encoded(bytes) == [sparse_tag, 7, 1, 0, u8(position), 0, 9]
+  }
+}
+
 // A stretch of noise. Bytes below the floor become 0, so that every form gets used.
 data Stretch { size: u16, mask: u8, floor: u8 }
 
