@@ -1,0 +1,104 @@
+#!/usr/bin/env python3
+"""Runs the built program, $PROGRAM, on files of a real size. It starts in an empty folder."""
+import filecmp
+import os
+import random
+import resource
+import subprocess
+import sys
+from pathlib import Path
+
+sys.dont_write_bytecode = True
+import instruments
+
+BLOCK = 1 << 18
+HEADER = 40
+FRAME_HEADER = 8
+
+
+def run(*arguments, code=0, input=None):
+    done = subprocess.run([os.environ["PROGRAM"], *arguments], input=input, capture_output=True)
+    assert done.returncode == code, (arguments, done.returncode, done.stderr)
+    return done
+
+
+def round_trip(*options):
+    """Packs and unpacks the file `raw`, and returns the packed size."""
+    run("pack", "raw", "packed", *options)
+    run("unpack", "packed", "back")
+    filecmp.clear_cache()
+    assert filecmp.cmp("raw", "back", shallow=False), options
+    return os.path.getsize("packed")
+
+
+def a_large_file_takes_little_memory():
+    with open("raw", "wb") as file:
+        piece = instruments.adc(100_002)
+        for _ in range(2500):
+            file.write(piece)
+        file.write(b"!")
+
+    assert round_trip() < 100_000_000
+    peak = resource.getrusage(resource.RUSAGE_CHILDREN).ru_maxrss
+    assert peak < 64 * (1 << 20 if sys.platform == "darwin" else 1 << 10), peak
+
+
+def the_winner_matches_what_an_expert_would_choose():
+    for make, expert in [
+        (instruments.adc, "delta:2:1,split:2"),
+        (instruments.big_endian_adc, "swap:2,delta:2:1,split:2"),
+        (instruments.accelerometer, "delta:2:3,split:2"),
+        (instruments.track, "delta:4:5,split:4"),
+        (instruments.timestamps, "swap:8,delta:8:1,split:8"),
+        (instruments.camera, "delta:2:1000,split:2"),
+        (instruments.photons, "split:4,bits"),
+        (instruments.doubles, "delta:8:1,delta:8:1,split:8"),
+        (instruments.noise, "none"),
+    ]:
+        # The sample is all of this file, so the sizes that `find` prints have to be exact.
+        Path("raw").write_bytes(make(3 * BLOCK + 5000) + b"\1\2\3")
+        overhead = HEADER + 4 * FRAME_HEADER
+        lines = run("find", "raw").stdout.decode().splitlines()
+        sizes = {name: int(size.replace(",", "")) for size, name in map(str.split, lines[1:-1])}
+        winner = lines[-1].split()[1]
+
+        size = round_trip()
+        assert run("show", "packed").stdout.decode().splitlines()[0] == lines[-1]
+        assert size == sizes[winner] + overhead, make
+        assert size <= round_trip("-r", "none") == sizes["none"] + overhead, make
+        assert size <= round_trip("-r", expert), (make, winner)
+
+
+def files_that_end_near_the_edge_of_a_block_or_batch():
+    readings = instruments.adc(BLOCK + 6) * 17
+    for size in [BLOCK - 1, BLOCK, BLOCK + 1, 16 * BLOCK, 16 * BLOCK + 7]:
+        Path("raw").write_bytes(readings[:size])
+        round_trip("-r", "swap:8,delta:4:3,delta:1:65535,split:255,split:3,bits")
+
+
+def damage_is_refused():
+    original = instruments.adc(2 * BLOCK) + instruments.photons(BLOCK) + instruments.noise(5000)
+    Path("raw").write_bytes(original)
+    good = run("pack", "raw", "-", "-r", "delta:2:1,split:2").stdout
+    assert run("unpack", "-", "-", input=good).stdout == original
+
+    for _ in range(200):
+        bad = bytearray(good)
+        bad[random.randrange(len(bad))] ^= random.randrange(1, 256)
+        done = subprocess.run([os.environ["PROGRAM"], "unpack", "-", "-"], input=bad, capture_output=True)
+
+        # A change to padding is harmless. Otherwise, only blocks before the damage may get out.
+        assert done.returncode == (0 if done.stdout == original else 1), done.stderr
+        assert original.startswith(done.stdout)
+
+
+def a_pipe_cannot_be_sampled():
+    assert run("pack", "/dev/stdin", "-", input=b"abc", code=2).stdout == b""
+
+
+random.seed(1)
+a_large_file_takes_little_memory()
+the_winner_matches_what_an_expert_would_choose()
+files_that_end_near_the_edge_of_a_block_or_batch()
+damage_is_refused()
+a_pipe_cannot_be_sampled()
