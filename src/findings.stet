@@ -37,7 +37,9 @@ pub fn Findings.add(edit self, trial: Trial) {
 }
 
 // Returns the best few trials, starting with the winner.
-pub fn Findings.best(self, count: Size) -> List<Trial> {
+pub fn Findings.best(self, count: Int) -> List<Trial> {
+  require count >= 0
+
   @trials.sorted_by(trial => rank(trial)).first_items(count).list()
 }
 

@@ -1,6 +1,7 @@
 import cli
 import io
 import system
+import ./findings { Trial }
 import ./packed { Damaged, Header }
 import ./recipes { Recipe }
 import ./search
@@ -29,35 +30,42 @@ Command is cli.Cli
 FindOptions is cli.Cli { beam as "-b --beam N" }
 PackOptions is cli.Cli { beam as "-b --beam N", recipe as "-r --recipe CHAIN" }
 
-type OutputIsInput {}
+table Refusal     | message: LogLine {
+  output_is_input | "the output would overwrite the input"
+  not_a_file      | "FILE has to be a regular file, since it's sampled before it's read"
+}
+
+fn open_raw(path: Path) -> io.File {
+  file = io.open(path)
+  if file.stat().kind is not :file { fail Refusal.not_a_file }
+  file
+}
 
 fn refuse_to_overwrite(input: Path?, out: Path?) {
-  if input is some(from) and out is some(to) and io.is_same_file(from, to) { fail OutputIsInput {} }
+  if input is some(from) and out is some(to) and io.is_same_file(from, to) {
+    fail Refusal.output_is_input
+  }
 }
 
 fn find(path: Path, options: FindOptions) {
-  file = io.open(path)
+  file = open_raw(path)
   sample = file.fail_if_changed(() => streaming.read_sample(file, file.size()))
   found = search.run(sample, options.beam)
 
-  sample_size = sample.sum(block => block.size)
-  Console.print("tried {found.trials.size} chains on a sample of {sample_size.with_commas()} bytes")
-  best = found.best(options.beam)
-  for trial in best { print_trial(trial.size, trial.recipe) }
-  if not best.any(trial => trial.recipe == Recipe {}) {
-    print_trial(found.unfiltered_size, Recipe {})
+  sample_size = sample.sum(block => block.size).with_commas()
+  var report = "tried {found.trials.size} chains on a sample of {sample_size} bytes\n"
+  var rows = found.best(options.beam)
+  rows.push_unique(Trial { recipe: Recipe {}, size: found.unfiltered_size })
+  for row in rows {
+    report.add("{row.size.with_commas().pad_start(11)}  {row.recipe}\n")
   }
 
-  Console.print("recipe: {found.winner.recipe}")
-}
-
-fn print_trial(size: Size, recipe: Recipe) {
-  Console.print("{size.with_commas().pad_start(11)}  {recipe}")
+  io.write_stdout("{report}recipe: {found.winner.recipe}\n")
 }
 
 fn pack(path: Path, out: Path?, options: PackOptions) {
   refuse_to_overwrite(path, out)
-  file = io.open(path)
+  file = open_raw(path)
 
   var header = Header { size: 0, recipe: Recipe {} }, packed_size = 0
   io.save_or_print(out, write => file.fail_if_changed(() => {
@@ -86,7 +94,7 @@ fn unpack(path: Path?, out: Path?) {
 fn show(path: Path?) {
   var input = io.reader_or_stdin(path)
   header = streaming.read_header(edit input)
-  Console.print("recipe: {header.recipe}\noriginal: {header.size.with_commas()} bytes")
+  io.write_stdout("recipe: {header.recipe}\noriginal: {header.size.with_commas()} bytes\n")
 }
 
 fn run(command: Command) {
@@ -104,7 +112,7 @@ fn main() -> u8 {
     return match e {
       Damaged(damage) =>
         io.report(1, "refilter: can't read the input: {system.unquoted_line(damage.text())}")
-      OutputIsInput(_) => io.report(2, "refilter: the output would overwrite the input")
+      Refusal(refusal) => io.report(2, "refilter: {refusal.message}")
       io.Error(error) => io.report(2, "refilter: {error}")
     }
   }

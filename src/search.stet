@@ -8,7 +8,7 @@ import ./periods { Periods }
 import ./recipes { Recipe }
 
 // How many chains are kept after each round.
-pub type BeamWidth = Size where it >= 1
+pub type BeamWidth = Int where it >= 1
 
 // How many chains are measured side by side, each in its own pair of buffers.
 const workers = 16

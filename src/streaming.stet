@@ -33,6 +33,9 @@ pub fn pack(file: io.File, header: Header, write: fn([u8]) fails io.Error) -> In
     }
   }
 
+  // Some files, such as those in /proc, hold more than their size says.
+  if file.read_exact(header.size, 1) is not none { fail file.error(:changed) }
+
   written
 }
 

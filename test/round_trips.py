@@ -92,8 +92,12 @@ def damage_is_refused():
         assert original.startswith(done.stdout)
 
 
-def a_pipe_cannot_be_sampled():
-    assert run("pack", "/dev/stdin", "-", input=b"abc", code=2).stdout == b""
+def input_of_an_unknown_size_is_refused():
+    assert b"regular file" in run("pack", "/dev/stdin", "new", input=b"abc", code=2).stderr
+    if os.path.exists("/proc/version"):  # Its size is 0, but it isn't empty.
+        run("pack", "/proc/version", "new", code=2)
+
+    assert not os.path.exists("new")
 
 
 random.seed(1)
@@ -101,4 +105,4 @@ a_large_file_takes_little_memory()
 the_winner_matches_what_an_expert_would_choose()
 files_that_end_near_the_edge_of_a_block_or_batch()
 damage_is_refused()
-a_pipe_cannot_be_sampled()
+input_of_an_unknown_size_is_refused()
