@@ -70,6 +70,7 @@ pub fn decode(input: [u8], edit to: [u8]) -> Bool {
 // Returns how much of the input the segment took, or none if it's damaged.
 fn decode_segment(tag: u8, input: [u8], edit to: [u8]) -> Size? {
   require to.size <= segment_size
+  claim if result is some(size) { size <= input.size }
 
   if tag == sparse_tag { return decode_sparse(input, edit to) }
   if tag == huffman_tag { return huffman.decode(input, edit to) }

@@ -32,8 +32,12 @@ pub fn encode(bytes: [u8], lengths: Lengths, edit out: List<u8>) {
 
   write_lengths(lengths, edit out)
 
-  var codes = [u16(0); 256]
-  each_code(lengths, (value, slot) => { codes[value] = u16(slot >> (max_length - lengths[value])) })
+  var codes = [u16(0); 256], next = first_slots(lengths)
+  for value, length in lengths {
+    if length == 0 { continue }
+    codes[value] = u16(next[length] >> (max_length - length))
+    next[length] += table_size >> length
+  }
 
   var stream = [u8(0); max_bits / 8 + 8], pending = u64(0), position = 0
   for lane in 0..lanes {
@@ -70,6 +74,7 @@ pub fn encode(bytes: [u8], lengths: Lengths, edit out: List<u8>) {
 // Fills `to`, and returns how much of the input that took, or none if the input is damaged.
 pub fn decode(input: [u8], edit to: [u8]) -> Size? {
   require to.size <= max_input
+  claim if result is some(size) { size <= input.size }
 
   (lengths, ends_at) = try read_lengths(input)
   var positions = [0; lanes], ends = [0; lanes]
@@ -86,15 +91,15 @@ pub fn decode(input: [u8], edit to: [u8]) -> Size? {
   var stream = [u8(0); 1 << 13]
   stream[..used - stream_at].copy_from(try input.slice(stream_at, used))
 
-  // An entry has a value in its high byte, and its code's length in the low one.
   var table = [u16(0); table_size]
-  each_code(lengths, (value, slot) => {
-    table[slot..slot + (table_size >> lengths[value])].fill(u16(value << 8) | lengths[value])
-  })
+  if not fill_table(lengths, edit table) { return none }
 
   lane_size = to.size / lanes
   words = lane_size / codes_per_word
   for word in 0..words {
+    // No entry moves a lane on by more than 15 bits, so even a damaged one stays inside `stream`.
+    invariant every position in positions { 0 <= position <= max_bits + 15 * codes_per_word * word }
+
     for lane in 0..lanes {
       at = lane * lane_size + word * codes_per_word
       read_codes(stream, table, edit positions[lane], edit to[at..at + codes_per_word])
@@ -103,12 +108,17 @@ pub fn decode(input: [u8], edit to: [u8]) -> Size? {
 
   for lane in 0..lanes {
     (start, end) = lane_range(to.size, lane)
+    var position = positions[lane]
     for at in start + words * codes_per_word..end {
-      read_codes(stream, table, edit positions[lane], edit to[at..at + 1])
+      invariant 0 <= position <= max_bits + 15 * (at - start)
+
+      read_codes(stream, table, edit position, edit to[at..at + 1])
     }
+
+    if position != ends[lane] { return none }
   }
 
-  if positions == ends { used } else { none }
+  used
 }
 
 inline fn read_codes(stream: [u8], table: [u16; table_size], edit position: Int, edit to: [u8]) {
@@ -116,8 +126,8 @@ inline fn read_codes(stream: [u8], table: [u16; table_size], edit position: Int,
   for k in 0..to.size {
     entry = table[window >> (64 - max_length)]
     to[k] = u8(entry >> 8)
-    window <<%= entry & 63
-    position += entry & 63
+    window <<%= entry & 15
+    position += entry & 15
   }
 }
 
@@ -125,17 +135,28 @@ inline fn lane_range(size: Size, lane: Int) -> (Size, Size) {
   (lane * (size / lanes), if lane == lanes - 1 { size } else { (lane + 1) * (size / lanes) })
 }
 
-// Visits each value that has a code, with that code padded with zeros to `max_length` bits.
-inline fn each_code(lengths: Lengths, visit: fn(Int, Int)) {
-  var shares = [0; max_length + 1], next = [0; max_length + 1]
-  for length in lengths { shares[length] += table_size >> length }
-  for length in 2..=max_length { next[length] = next[length - 1] + shares[length - 1] }
-
+// The table has an entry for every string of `max_length` bits, about the code that it starts with:
+// the value in its high byte, and the length in its low one. Returns false unless the codes fill
+// the table exactly.
+fn fill_table(lengths: Lengths, edit table: [u16; table_size]) -> Bool {
+  var next = first_slots(lengths)
   for value, length in lengths {
     if length == 0 { continue }
-    visit(value, next[length])
-    next[length] += table_size >> length
+    end = next[length] + (table_size >> length)
+    if end > table_size { return false }
+    table[next[length]..end].fill(u16(value << 8) | length)
+    next[length] = end
   }
+
+  next[max_length] == table_size
+}
+
+// Returns where in the table the codes of each length start.
+inline fn first_slots(lengths: Lengths) -> [Int; max_length + 1] {
+  var shares = [0; max_length + 1], first = [0; max_length + 1]
+  for length in lengths { shares[length] += table_size >> length }
+  for length in 2..=max_length { first[length] = first[length - 1] + shares[length - 1] }
+  first
 }
 
 fn used_groups(lengths: Lengths) -> u32 {
@@ -160,10 +181,10 @@ fn write_lengths(lengths: Lengths, edit out: List<u8>) {
   }
 }
 
-// Returns the lengths and where they end, or none unless they make a complete prefix code.
+// Returns the lengths and where they end.
 fn read_lengths(input: [u8]) -> (Lengths, Size)? {
   groups = try input.le32(0)
-  var lengths: Lengths = [0; 256], at: Size = 4, share = 0
+  var lengths: Lengths = [0; 256], at: Size = 4
   for group in 0..32 {
     if (groups >> group) & 1 == 0 { continue }
     packed = try input.le32(at)
@@ -172,9 +193,8 @@ fn read_lengths(input: [u8]) -> (Lengths, Size)? {
       length = u8((packed >> (4 * k)) & 15)
       if length > max_length { return none }
       lengths[8 * group + k] = length
-      share += if length == 0 { 0 } else { table_size >> length }
     }
   }
 
-  if share == table_size { (lengths, at) } else { none }
+  (lengths, at)
 }

@@ -66,6 +66,8 @@ pub fn Header.encode(self) -> List<u8> {
 
 // Reads the header at the start of the input.
 pub fn Header.decode(input: [u8]) -> Header {
+  claim never panics
+
   if not input.starts_with(magic) { fail Damaged.not_packed }
   if input.size < header_size { fail Damaged.cut_short }
   if input.load_le32(checksum_at) != crc.crc32(0, input[..checksum_at]) { fail Damaged.bad_header }
@@ -117,6 +119,8 @@ pub fn pack_block(recipe: Recipe, number: Size, edit block: Buffers, edit frame:
 
 // Returns the size of the whole frame that the input starts with.
 pub fn frame_size(number: Size, input: [u8]) -> Size {
+  claim never panics
+
   // A damaged size can't make the caller fill its memory.
   claim if succeeds { frame_header_size <= result <= block_size + 72 }
 
@@ -128,6 +132,7 @@ pub fn frame_size(number: Size, input: [u8]) -> Size {
 // Leaves the original block in the buffers.
 pub fn unpack_block(header: Header, number: Size, frame: [u8], edit block: Buffers) {
   require number < block_count(header.size), frame.size >= frame_header_size
+  claim never panics
 
   block.resize(size_of_block(header.size, number))
   if not coder.decode(frame[frame_header_size..], edit block.bytes()) {
