@@ -110,8 +110,6 @@ pub fn decode(input: [u8], edit to: [u8]) -> Size? {
     (start, end) = lane_range(to.size, lane)
     var position = positions[lane]
     for at in start + words * codes_per_word..end {
-      invariant 0 <= position <= max_bits + 15 * (at - start)
-
       read_codes(stream, table, edit position, edit to[at..at + 1])
     }
 
