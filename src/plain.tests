@@ -1,5 +1,5 @@
-// Slow and obvious versions of the filters, written from README.md. They share no code with the
-// real ones.
+// Slow and obvious versions of the filters, as README.md defines them. They share no code with
+// the real ones.
 import random
 import ./recipes { Recipe }
 
