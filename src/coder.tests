@@ -1,4 +1,5 @@
 import ./plain
+import ./plain_coder
 
 fn encoded(bytes: [u8]) -> List<u8> {
   var out = List<u8>()
@@ -49,7 +50,19 @@ test "decoding undoes encoding" (stretches: List<Stretch>, seed: u64) {
   }
 
   out = encoded(bytes)
+  expect out == plain_coder.encode(bytes)
   expect out.size == encoded_size(bytes)
+  expect decoded(out, bytes.size) == bytes
+}
+
+test "peaks of any width are coded as the plain version codes them" (
+  center: u8,
+  width: u8,
+  seed: u64,
+) {
+  bytes = plain_coder.peaked(segment_size + 300, center, 0.1 * F64(1.025).powi(width), seed)
+  out = encoded(bytes)
+  expect out == plain_coder.encode(bytes)
   expect decoded(out, bytes.size) == bytes
 }
 
