@@ -1,5 +1,6 @@
 // Chooses the length of each byte value's Huffman code.
 import sorted/numbers
+import ./counting { Counts }
 
 // Short enough that a decoder finds any code with one lookup in a small table.
 pub const max_length = 11
@@ -7,9 +8,6 @@ pub const max_length = 11
 // A length of 0 means that the value has no code.
 pub type Length = u8 where it <= max_length
 pub type Lengths = [Length; 256]
-
-// How often each byte value occurs.
-pub type Counts = [u16; 256]
 
 // Returns the lengths of a prefix code for the values that occur, or none if there are fewer than
 // two. Every string of bits starts with one of its codes.

@@ -7,11 +7,11 @@
 //   2 huffman  what huffman.stet describes
 //
 // Numbers are little-endian. The coder doesn't record the size of its input.
+import chip { VectorWidth }
 import masks
-import ./code_lengths { Counts, Lengths }
+import ./code_lengths { Lengths }
+import ./counting { Counts, Tally, segment_size }
 import ./huffman
-
-const segment_size = huffman.max_input
 
 const stored_tag = 0
 const sparse_tag = 1
@@ -22,34 +22,69 @@ type Form = stored | sparse(common: u8) | huffman(Lengths)
 // How to write a segment, and how many bytes that takes after the tag.
 type Plan { form: Form, size: Size }
 
+// The encoder plans this many segments at a time.
+const batch_segments = 32
+const batch_size = batch_segments * segment_size
+
+// The encoder's working memory. Nothing in it carries over from one call to the next, and the width
+// of the processor's vectors only chooses between ways to get the same bytes.
+pub type Encoder { vectors: VectorWidth, tallies: [Tally; batch_segments] }
+
+pub fn Encoder.new(vectors: VectorWidth) -> Encoder {
+  Encoder { vectors, tallies: [Tally {}; batch_segments] }
+}
+
 // Returns the exact number of bytes that `encode` adds, without writing them.
-pub fn encoded_size(bytes: [u8]) -> Size {
+pub fn Encoder.measure(edit self, bytes: [u8]) -> Size {
   var total: Size = 0
-  for segment in bytes.chunks(segment_size) { total += 1 + plan(segment).size }
+  for batch in bytes.chunks(batch_size) {
+    @survey(batch)
+    for i in 0..batch.size.ceil_div(segment_size) {
+      total += 1 + plan(batch.chunk_up_to(i, segment_size), @tallies[i].counts).size
+    }
+  }
+
   total
+}
+
+// The same, with no encoder to hand.
+fn encoded_size(bytes: [u8]) -> Size {
+  var encoder = Encoder.new(:bytes16)
+  encoder.measure(bytes)
 }
 
 // The most that `encode` adds for an input of this size.
 pub fn max_encoded_size(size: Size) -> Int { size + size.ceil_div(segment_size) }
 
-pub fn encode(bytes: [u8], edit out: List<u8>) {
+pub fn Encoder.encode(edit self, bytes: [u8], edit out: List<u8>) {
   tested claim out.size == old out.size + encoded_size(bytes)
   tested claim out.size <= old out.size + max_encoded_size(bytes.size)
 
-  for segment in bytes.chunks(segment_size) {
-    match plan(segment).form {
-      :stored => {
-        out.push(stored_tag)
-        out.extend(segment)
-      }
-      :sparse(common) => {
-        out.push(sparse_tag)
-        encode_sparse(segment, common, edit out)
-      }
-      :huffman(lengths) => {
-        out.push(huffman_tag)
-        huffman.encode(segment, lengths, edit out)
-      }
+  for batch in bytes.chunks(batch_size) {
+    @survey(batch)
+    for i in 0..batch.size.ceil_div(segment_size) {
+      @encode_segment(i, batch.chunk_up_to(i, segment_size), edit out)
+    }
+  }
+}
+
+fn Encoder.survey(edit self, batch: [u8]) {
+  counting.count(batch, @vectors, edit @tallies[..batch.size.ceil_div(segment_size)])
+}
+
+fn Encoder.encode_segment(edit self, index: Size, segment: [u8], edit out: List<u8>) {
+  match plan(segment, @tallies[index].counts).form {
+    :stored => {
+      out.push(stored_tag)
+      out.extend(segment)
+    }
+    :sparse(common) => {
+      out.push(sparse_tag)
+      encode_sparse(segment, common, edit out)
+    }
+    :huffman(lengths) => {
+      out.push(huffman_tag)
+      huffman.encode(segment, lengths, edit out)
     }
   }
 }
@@ -80,10 +115,9 @@ fn decode_segment(tag: u8, input: [u8], edit to: [u8]) -> Size? {
 }
 
 // Chooses the smallest form.
-simd fn plan(segment: [u8]) -> Plan {
+simd fn plan(segment: [u8], counts: Counts) -> Plan {
   require segment.size <= segment_size
 
-  counts = count_bytes(segment)
   var best = Plan { form: :stored, size: segment.size }
 
   // The largest of these keys has the greatest count, with its value below it.
@@ -100,21 +134,6 @@ simd fn plan(segment: [u8]) -> Plan {
   }
 
   best
-}
-
-// Counts into eight tables in turn, so that a run of one byte needn't wait on a single counter.
-inline fn count_bytes(segment: [u8]) -> Counts {
-  var tables = [[u16(0); 256]; 8], counts = [u16(0); 256]
-  for i in 0..segment.size / 8 {
-    for k in 0..8 { tables[k][segment[8 * i + k]] += 1 }
-  }
-
-  for byte in segment[segment.size / 8 * 8..] { counts[byte] += 1 }
-  for k in 0..8 {
-    for value in 0..256 { counts[value] += tables[k][value] }
-  }
-
-  counts
 }
 
 simd fn encode_sparse(segment: [u8], common: u8, edit out: List<u8>) {

@@ -1,9 +1,13 @@
 import ./plain
 import ./plain_coder
 
+// Processors with and without wide vectors have to write the same.
 fn encoded(bytes: [u8]) -> List<u8> {
-  var out = List<u8>()
-  encode(bytes, edit out)
+  var wide = Encoder.new(:bytes64), narrow = Encoder.new(:bytes32)
+  var out = List<u8>(), narrow_out = List<u8>()
+  wide.encode(bytes, edit out)
+  narrow.encode(bytes, edit narrow_out)
+  expect out == narrow_out
   out
 }
 

@@ -8,9 +8,10 @@
 // Codes are canonical: shorter ones come first, and then those of lower values. A lane is a quarter
 // of the bytes, and the last one also has the remainder. Knowing where each starts lets the decoder
 // work on all four at once.
-import ./code_lengths { Counts, Lengths, max_length }
+import ./code_lengths { Lengths, max_length }
+import ./counting { Counts }
 
-pub const max_input = 4096
+pub const max_input = counting.segment_size
 
 const lanes = 4
 const table_size = 1 << max_length

@@ -15,7 +15,7 @@
 //   the rest     the block, filtered by itself and then coded
 import crc
 import ./buffers { Buffers }
-import ./coder
+import ./coder { Encoder }
 import ./delta
 import ./planes
 import ./recipes { Filter, Recipe, max_filters }
@@ -106,14 +106,20 @@ fn word_filter(word: u32) -> Filter? {
 }
 
 // Replaces `frame` with the frame of the block that's in the buffers.
-pub fn pack_block(recipe: Recipe, number: Size, edit block: Buffers, edit frame: List<u8>) {
+pub fn pack_block(
+  recipe: Recipe,
+  number: Size,
+  edit block: Buffers,
+  edit encoder: Encoder,
+  edit frame: List<u8>,
+) {
   require block.bytes().size <= block_size
 
   frame.clear()
   frame.put_le32(0)  // The size goes here, once it's known.
   frame.put_le32(checksum(number, block.bytes()))
   block.apply(recipe)
-  coder.encode(block.bytes(), edit frame)
+  encoder.encode(block.bytes(), edit frame)
   frame.store_le32(0, u32(frame.size - frame_header_size))
 }
 

@@ -1,7 +1,7 @@
 // The beam search for the chain that codes a sample in the fewest bytes.
 import parallel
 import ./buffers { Buffers }
-import ./coder
+import ./coder { Encoder }
 import ./findings { Findings, Trial }
 import ./moves { Moves }
 import ./periods { Periods }
@@ -13,12 +13,14 @@ pub type BeamWidth = Int where it >= 1
 // How many chains are measured side by side, each in its own pair of buffers.
 const workers = 16
 
+type Bench { buffers: Buffers = Buffers.new(), encoder: Encoder }
+
 // The sample is a few blocks of the file. Each round tries the neighbors of the best few chains so
 // far, and the search ends when they have no new ones.
 pub fn run(sample: [List<u8>], beam_width: BeamWidth) -> Findings {
   moves = moves_for(periods.guess(sample))
-  var buffers = List.filled_by(workers, _ => Buffers.new())
-  var findings = Findings.new(measure(Recipe {}, sample, edit buffers[0]))
+  var benches = List.filled(workers, Bench { encoder: Encoder.new(Chip.vector_width()) })
+  var findings = Findings.new(measure(Recipe {}, sample, edit benches[0]))
   var seen = Set.of([Recipe {}])
   loop {
     var round = List<Trial>()
@@ -33,7 +35,7 @@ pub fn run(sample: [List<u8>], beam_width: BeamWidth) -> Findings {
     share = round.size.ceil_div(workers)
     parallel.each_index(round.size.ceil_div(share), worker => {
       for edit trial in round.chunk_up_to(worker, share) {
-        trial.size = measure(trial.recipe, sample, edit buffers[worker])
+        trial.size = measure(trial.recipe, sample, edit benches[worker])
       }
     })
 
@@ -53,12 +55,12 @@ fn moves_for(found: Periods) -> Moves {
 }
 
 // This is what the coder would really write, and not an estimate.
-fn measure(recipe: Recipe, sample: [List<u8>], edit buffers: Buffers) -> Size {
+fn measure(recipe: Recipe, sample: [List<u8>], edit bench: Bench) -> Size {
   var size: Size = 0
   for block in sample {
-    buffers.load(block)
-    buffers.apply(recipe)
-    size += coder.encoded_size(buffers.bytes())
+    bench.buffers.load(block)
+    bench.buffers.apply(recipe)
+    size += bench.encoder.measure(bench.buffers.bytes())
   }
 
   size

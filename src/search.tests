@@ -3,8 +3,8 @@ import ./plain
 
 // Codes the sample for real, after the plain filters.
 fn real_size(recipe: Recipe, sample: [List<u8>]) -> Int {
-  var out = List<u8>()
-  for block in sample { coder.encode(plain.apply(recipe, block), edit out) }
+  var encoder = Encoder.new(:bytes32), out = List<u8>()
+  for block in sample { encoder.encode(plain.apply(recipe, block), edit out) }
   out.size
 }
 

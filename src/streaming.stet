@@ -1,6 +1,8 @@
 // Packs and unpacks whole files, a batch of blocks at a time, so memory doesn't grow with the file.
 import io
+import parallel
 import ./buffers { Buffers }
+import ./coder { Encoder }
 import ./packed { Damaged, Header, block_count, block_size, size_of_block }
 import ./sampling
 
@@ -15,6 +17,7 @@ pub fn pack(file: io.File, header: Header, write: fn([u8]) fails io.Error) -> In
   write(header.encode())
 
   var slots = List.filled_by(batch_size, _ => Slot {}), written = packed.header_size
+  var encoders = List.filled(batch_size, Encoder.new(Chip.vector_width()))
   blocks = block_count(header.size)
   for first in 0..blocks by batch_size {
     edit batch = slots.first_items(blocks - first)
@@ -23,8 +26,15 @@ pub fn pack(file: io.File, header: Header, write: fn([u8]) fails io.Error) -> In
       read_block(file, first + i, edit batch[i].block.bytes())
     }
 
-    batch.parallel_each((i, edit slot) => {
-      packed.pack_block(header.recipe, first + i, edit slot.block, edit slot.frame)
+    parallel.each_index(batch.size, i => {
+      edit slot = batch[i]
+      packed.pack_block(
+        header.recipe,
+        first + i,
+        edit slot.block,
+        edit encoders[i],
+        edit slot.frame,
+      )
     })
 
     for slot in batch {
