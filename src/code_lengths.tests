@@ -1,3 +1,6 @@
+import ./counting { Counts }
+import ./plain_coder
+
 fn counts_of(first: [u16]) -> Counts {
   var counts = [u16(0); 256]
   counts[..first.size].copy_from(first)
@@ -15,6 +18,41 @@ fn fewest_bits(counts: Counts) -> Int {
   }
 
   total
+}
+
+fn tally_of(counts: Counts) -> Tally {
+  var tally = Tally { counts }
+  for value, count in counts { tally.quads |= u64(count > 0) << (value / 4) }
+  tally
+}
+
+// Builds the trees side by side, and compares each with the plain version's.
+fn compare(batch: [Counts], edit forest: Forest) {
+  tallies = batch.map(tally_of)
+  forest.build(tallies)
+  for tree, counts in batch {
+    expect counts.max() == u16(forest.commonest[tree])
+    if counts.count(count => count > 0) < 2 { continue }
+    expected = plain_coder.code_lengths(counts)
+    var bits = 0
+    for value, length in forest.lengths(tree, tallies[tree]) {
+      expect length == expected[value]
+      bits += Int(length) * counts[value]
+    }
+
+    expect forest.bits[tree] == bits
+  }
+}
+
+// Returns the plain version's lengths. If a segment can have these counts, a forest has to agree.
+fn choose(counts: Counts) -> [u8; 256]? {
+  if counts.sum(count => Int(count)) <= segment_size {
+    var forest = Forest.new()
+    compare([counts], edit forest)
+  }
+
+  if counts.count(count => count > 0) < 2 { return none }
+  plain_coder.code_lengths(counts)
 }
 
 fn check(counts: Counts) {
@@ -53,7 +91,32 @@ test "every value is used" {
 test "a tree that's too deep is cut to the limit" {
   var counts = [each(u16(0), u16(1)); 256]
   (counts[0], counts[1]) = (1, 1)
-  for i in 2..24 { counts[i] = counts[i - 1] + counts[i - 2] }
+  for i in 2..each(16, 24) { counts[i] = counts[i - 1] + counts[i - 2] }
   check(counts)
   expect choose(counts).map(lengths => lengths[0]) == max_length
+}
+
+test "trees of all sizes side by side, in a forest that has been used before" (
+  batches: List<List<(u16, u8)>>,
+  seed: u64,
+) {
+  var forest = Forest.new()
+  for peaks in batches.first_items(2) {
+    batch = peaks.first_items(max_trees).map(((size, width)) => {
+      spread = 0.1 * F64(1.025).powi(width)
+      plain_coder.count(plain_coder.peaked(segment_size - size % segment_size, width, spread, seed))
+    })
+
+    compare(batch, edit forest)
+  }
+}
+
+test "a full batch, whose trees overfill by different amounts" {
+  var forest = Forest.new()
+  batch = List.filled_by(max_trees, i => {
+    plain_coder.count(plain_coder.peaked(segment_size, 0, F64(i), u64(i)))
+  })
+
+  compare(batch, edit forest)
+  compare(batch.reversed(), edit forest)
 }

@@ -9,29 +9,29 @@
 // Numbers are little-endian. The coder doesn't record the size of its input.
 import chip { VectorWidth }
 import masks
-import ./code_lengths { Lengths }
-import ./counting { Counts, Tally, segment_size }
+import ./code_lengths { Forest }
+import ./counting { Tally, segment_size }
 import ./huffman
 
 const stored_tag = 0
 const sparse_tag = 1
 const huffman_tag = 2
 
-type Form = stored | sparse(common: u8) | huffman(Lengths)
+type Form = stored | sparse | huffman
 
 // How to write a segment, and how many bytes that takes after the tag.
 type Plan { form: Form, size: Size }
 
 // The encoder plans this many segments at a time.
-const batch_segments = 32
+const batch_segments = code_lengths.max_trees
 const batch_size = batch_segments * segment_size
 
 // The encoder's working memory. Nothing in it carries over from one call to the next, and the width
 // of the processor's vectors only chooses between ways to get the same bytes.
-pub type Encoder { vectors: VectorWidth, tallies: [Tally; batch_segments] }
+pub type Encoder { forest: Forest, tallies: [Tally; batch_segments], vectors: VectorWidth }
 
 pub fn Encoder.new(vectors: VectorWidth) -> Encoder {
-  Encoder { vectors, tallies: [Tally {}; batch_segments] }
+  Encoder { forest: Forest.new(), tallies: [Tally {}; batch_segments], vectors }
 }
 
 // Returns the exact number of bytes that `encode` adds, without writing them.
@@ -40,7 +40,7 @@ pub fn Encoder.measure(edit self, bytes: [u8]) -> Size {
   for batch in bytes.chunks(batch_size) {
     @survey(batch)
     for i in 0..batch.size.ceil_div(segment_size) {
-      total += 1 + plan(batch.chunk_up_to(i, segment_size), @tallies[i].counts).size
+      total += 1 + @plan(i, batch.chunk_up_to(i, segment_size).size).size
     }
   }
 
@@ -69,22 +69,39 @@ pub fn Encoder.encode(edit self, bytes: [u8], edit out: List<u8>) {
 }
 
 fn Encoder.survey(edit self, batch: [u8]) {
-  counting.count(batch, @vectors, edit @tallies[..batch.size.ceil_div(segment_size)])
+  edit tallies = @tallies[..batch.size.ceil_div(segment_size)]
+  counting.count(batch, @vectors, edit tallies)
+  @forest.build(tallies)
+}
+
+// Chooses the smallest form for a segment of the batch that was last surveyed.
+fn Encoder.plan(self, index: Size, size: Size) -> Plan {
+  var best = Plan { form: :stored, size }
+  others = size - Int(@forest.commonest[index])
+  if 3 + 3 * others < best.size { best = Plan { form: :sparse, size: 3 + 3 * others } }
+  if others > 0 {
+    coded = huffman.encoded_size(@tallies[index].quads, @forest.bits[index])
+    if coded < best.size { best = Plan { form: :huffman, size: coded } }
+  }
+
+  best
 }
 
 fn Encoder.encode_segment(edit self, index: Size, segment: [u8], edit out: List<u8>) {
-  match plan(segment, @tallies[index].counts).form {
+  tally = @tallies[index]
+  match @plan(index, segment.size).form {
     :stored => {
       out.push(stored_tag)
       out.extend(segment)
     }
-    :sparse(common) => {
+    :sparse => {
       out.push(sparse_tag)
-      encode_sparse(segment, common, edit out)
+      common = tally.counts.find_unit_or_end(u16(@forest.commonest[index]))
+      encode_sparse(segment, u8(common), edit out)
     }
-    :huffman(lengths) => {
+    :huffman => {
       out.push(huffman_tag)
-      huffman.encode(segment, lengths, edit out)
+      huffman.encode(segment, @forest.lengths(index, tally), edit out)
     }
   }
 }
@@ -112,28 +129,6 @@ fn decode_segment(tag: u8, input: [u8], edit to: [u8]) -> Size? {
   if tag != stored_tag { return none }
   to.copy_from(try input.slice(0, to.size))
   to.size
-}
-
-// Chooses the smallest form.
-simd fn plan(segment: [u8], counts: Counts) -> Plan {
-  require segment.size <= segment_size
-
-  var best = Plan { form: :stored, size: segment.size }
-
-  // The largest of these keys has the greatest count, with its value below it.
-  var top = u32(0)
-  for value in 0..256 { top = max(top, (u32(counts[value]) << 8) | u32(value)) }
-  sparse_size = 3 + 3 * (segment.size - Int(top >> 8))
-  if sparse_size < best.size {
-    best = Plan { form: :sparse(u8.wrap(top)), size: sparse_size }
-  }
-
-  if code_lengths.choose(counts) is some(lengths) {
-    size = huffman.encoded_size(counts, lengths)
-    if size < best.size { best = Plan { form: :huffman(lengths), size } }
-  }
-
-  best
 }
 
 simd fn encode_sparse(segment: [u8], common: u8, edit out: List<u8>) {

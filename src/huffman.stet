@@ -9,7 +9,7 @@
 // of the bytes, and the last one also has the remainder. Knowing where each starts lets the decoder
 // work on all four at once.
 import ./code_lengths { Lengths, max_length }
-import ./counting { Counts }
+import ./counting
 
 pub const max_input = counting.segment_size
 
@@ -20,11 +20,11 @@ const max_bits = max_input * max_length
 // This many codes fit in a word, beside up to seven bits of a byte that's partly used.
 const codes_per_word = 5
 
-// Returns the exact number of bytes that `encode` adds.
-pub fn encoded_size(counts: Counts, lengths: Lengths) -> Size {
-  var bits = u32(0)
-  for value in 0..256 { bits += u32(counts[value]) * u32(lengths[value]) }
-  4 + 4 * used_groups(lengths).count_ones() + 2 * lanes + Int(bits).ceil_div(8)
+// Returns the exact number of bytes that `encode` adds, given the quads of values that occur and
+// the bits that the codes take. A group is two quads.
+pub fn encoded_size(quads: u64, bits: Size) -> Size {
+  groups = ((quads | (quads >> 1)) & 0x5555_5555_5555_5555).count_ones()
+  4 + 4 * groups + 2 * lanes + bits.ceil_div(8)
 }
 
 // Every byte has to have a code.

@@ -2,11 +2,13 @@ import ./plain
 
 // Returns none if there are fewer than two different bytes.
 fn encoded(bytes: [u8]) -> List<u8>? {
-  var counts = [u16(0); 256], out = List<u8>()
-  for byte in bytes { counts[byte] += 1 }
-  lengths = try code_lengths.choose(counts)
+  if bytes.all(byte => byte == bytes[0]) { return none }
+  var tallies = [counting.Tally {}], forest = code_lengths.Forest.new(), out = List<u8>()
+  counting.count(bytes, :bytes32, edit tallies)
+  forest.build(tallies)
+  lengths = forest.lengths(0, tallies[0])
   encode(bytes, lengths, edit out)
-  expect out.size == encoded_size(counts, lengths)
+  expect out.size == encoded_size(tallies[0].quads, forest.bits[0])
   out
 }
 
