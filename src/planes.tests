@@ -34,6 +34,17 @@ test "the widths that have their own loops, at every size up to two tiles and a 
   }
 }
 
+test "records on both sides of 16 bytes, that end near the edge of a tile" {
+  for width in [6, 15, 16, 17, 23, 32, 33, 255] {
+    for spare in -1..12 { check_width(width, plain.noise(tile * width + spare, 1)) }
+  }
+}
+
+test "bit planes of several KB" {
+  bytes = plain.noise(each(4096, 4099, 9001), 2)
+  expect run(bytes, (from, edit to) => split_bits(from, edit to)) == plain.split_bits(bytes)
+}
+
 test "bit planes match the plain version and are undone, at every size up to two tiles and a bit" {
   for size in 0..(2 * tile + 2) * 8 {
     bytes = plain.noise(size, 2)
