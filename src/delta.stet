@@ -3,6 +3,9 @@
 // Elements are little-endian integers, and the arithmetic wraps, so it's undone exactly whether
 // they're signed, unsigned or really floats. The first `stride` elements have nothing before them,
 // so they're copied as they are, and so are bytes at the end that don't fill an element.
+import cpu/simd512
+import ./planes
+import ./vectors { load, store }
 
 // The size of an element in bytes.
 pub type Width = Int where it == 1 or it == 2 or it == 4 or it == 8
@@ -10,100 +13,210 @@ pub type Width = Int where it == 1 or it == 2 or it == 4 or it == 8
 // A distance in elements.
 pub type Stride = Int where 1 <= it <= 65_535
 
-// From this many bytes apart, `add` works on vectors. Below it, a vector would have to wait for
-// the one that was just stored.
-const min_vector_lag = 32
+// How many bytes are worked on at once.
+const row_size = 64
 
-pub simd fn subtract(width: Width, stride: Stride, from: [u8], edit to: [u8]) {
+pub fn subtract(width: Width, stride: Stride, from: [u8], edit to: [u8]) {
   require from.size == to.size
 
-  (start, end) = copy_edges(width, stride, from, edit to)
-  combine(width, from[start..end], from[..end - start], edit to[start..end], is_sum: false)
+  subtract_part(width, stride, false, from, 0, edit to)
+}
+
+// Fills `to` with the filter's output from `start` on. If `swaps`, it first reverses the bytes of
+// each element, as the filter `swap` does.
+pub simd fn subtract_part(
+  width: Width,
+  stride: Stride,
+  swaps: Bool,
+  from: [u8],
+  start: Size,
+  edit to: [u8],
+) {
+  require start % width == 0, start + to.size <= from.size
+  require to.size % width == 0 or start + to.size == from.size
+
+  // Literal arguments get their own copy of the loop.
+  simd512.enable()
+  match (width, swaps) {
+    (1, _) => subtract_inline<1>(stride, false, from, start, edit to)
+    (2, false) => subtract_inline<2>(stride, false, from, start, edit to)
+    (2, true) => subtract_inline<2>(stride, true, from, start, edit to)
+    (4, false) => subtract_inline<4>(stride, false, from, start, edit to)
+    (4, true) => subtract_inline<4>(stride, true, from, start, edit to)
+    (_, false) => subtract_inline<8>(stride, false, from, start, edit to)
+    (_, true) => subtract_inline<8>(stride, true, from, start, edit to)
+  }
+}
+
+inline fn subtract_inline<width>(
+  stride: Stride,
+  swaps: Bool,
+  from: [u8],
+  start: Size,
+  edit to: [u8],
+) {
+  (lag, end) = (width * stride, to.size - to.size % width)
+  later = from[start..start + to.size]
+
+  // These have nothing before them.
+  head = (lag - start).clamp(0, end)
+  if head > 0 {
+    if swaps {
+      planes.swap_order(width, later[..head], edit to[..head])
+    } else {
+      to[..head].copy_from(later[..head])
+    }
+  }
+
+  if end - head >= row_size {
+    // The first and last rows overlap the others, so that those start on a cache line.
+    var at = head
+    while at < end - row_size {
+      subtract_row<width>(swaps, from, start + at, lag, edit to, at)
+      at = (at + row_size) & -row_size
+    }
+
+    subtract_row<width>(swaps, from, start + end - row_size, lag, edit to, end - row_size)
+  } else {
+    for at in head..end by width {
+      (a, b) = (load<width>(later, at), load<width>(from, start + at - lag))
+      store(edit to, at, difference<width, width>(swaps, a, b))
+    }
+  }
+
+  for at in end..to.size { to[at] = later[at] }
+}
+
+inline fn subtract_row<width>(
+  swaps: Bool,
+  from: [u8],
+  from_at: Size,
+  lag: Size,
+  edit to: [u8],
+  at: Size,
+) {
+  (a, b) = (load<row_size>(from, from_at), load<row_size>(from, from_at - lag))
+  store(edit to, at, difference<width, row_size>(swaps, a, b))
 }
 
 // Undoes `subtract`.
 pub simd fn add(width: Width, stride: Stride, from: [u8], edit to: [u8]) {
   require from.size == to.size
 
-  (start, end) = copy_edges(width, stride, from, edit to)
-  lag = width * stride
-  if lag >= min_vector_lag {
-    for at in start..end by lag {
-      size = min(lag, end - at)
-      edit rows = to[at - lag..at + size]
-      combine(width, from[at..at + size], rows[..lag][..size], edit rows[lag..], is_sum: true)
-    }
-
-    return
-  }
-
-  // A literal width gets its own copy of the loop.
+  simd512.enable()
   match width {
-    1 => add_by_channel(1, stride, from, edit to)
-    2 => add_by_channel(2, stride, from, edit to)
-    4 => add_by_channel(4, stride, from, edit to)
-    else => add_by_channel(8, stride, from, edit to)
+    1 => add_inline<1>(stride, from, edit to)
+    2 => add_inline<2>(stride, from, edit to)
+    4 => add_inline<4>(stride, from, edit to)
+    else => add_inline<8>(stride, from, edit to)
   }
 }
 
-// Copies the bytes that the filter leaves alone, and returns the start and end of the others.
-fn copy_edges(width: Width, stride: Stride, from: [u8], edit to: [u8]) -> (Size, Size) {
-  end = from.size - from.size % width
-  start = min(width * stride, end)
-  to[..start].copy_from(from[..start])
+inline fn add_inline<width>(stride: Stride, from: [u8], edit to: [u8]) {
+  (lag, end) = (width * stride, to.size - to.size % width)
+  done = match lag {
+    1 if width == 1 => add_within_rows<width, 1>(from, edit to)
+    2 if width <= 2 => add_within_rows<width, 2>(from, edit to)
+    4 if width <= 4 => add_within_rows<width, 4>(from, edit to)
+    8 => add_within_rows<width, 8>(from, edit to)
+    1..=16 => add_records<width, 16>(lag, from, edit to)
+    17..=32 => add_records<width, 32>(lag, from, edit to)
+    33..=64 => add_records<width, 64>(lag, from, edit to)
+    else => add_far_rows<width>(lag, from, edit to)
+  }
+
+  for at in done..end by width {
+    before = if at < lag { [u8(0); width] } else { load<width>(to, at - lag) }
+    store(edit to, at, sum<width, width>(load<width>(from, at), before))
+  }
+
   to[end..].copy_from(from[end..])
-  (start, end)
 }
 
-// Stores a + b or a - b for each element. Each width has a loop in its own type, so that a vector
-// holds as many elements as it can.
-inline fn combine(width: Width, a: [u8], b: [u8], edit to: [u8], is_sum: Bool) {
-  require a.size == to.size, b.size == to.size
+// For a lag of 1, 2, 4 or 8 bytes. A row gets its own running totals by adding itself at twice the
+// distance each time. This and the next two return how many bytes they've finished.
+inline fn add_within_rows<width, lag>(from: [u8], edit to: [u8]) -> Size {
+  var carried = [u8(0); row_size]
+  for i in 0..from.size / row_size {
+    var row = load<row_size>(from, i * row_size)
+    if lag <= 1 { row = add_shifted<width, 1>(row) }
+    if lag <= 2 { row = add_shifted<width, 2>(row) }
+    if lag <= 4 { row = add_shifted<width, 4>(row) }
+    row = add_shifted<width, 32>(add_shifted<width, 16>(add_shifted<width, 8>(row)))
+    row = sum<width, row_size>(row, carried)
+    store(edit to, i * row_size, row)
+    for k in 0..row_size { carried[k] = row[row_size - lag + k % lag] }
+  }
 
+  from.size / row_size * row_size
+}
+
+inline fn add_shifted<width, distance>(row: [u8; row_size]) -> [u8; row_size] {
+  var shifted = [u8(0); row_size]
+  for k in 0..row_size {
+    shifted[k] = if k < distance { 0 } else { row[k - distance] }
+  }
+
+  sum<width, row_size>(row, shifted)
+}
+
+// For a lag of up to n bytes. The last record stays in a register, and what's stored past its end
+// is overwritten by the next.
+inline fn add_records<width, n>(lag: Size, from: [u8], edit to: [u8]) -> Size {
+  var record = [u8(0); n], at: Size = 0
+  while at + n <= from.size {
+    record = sum<width, n>(record, load<n>(from, at))
+    store(edit to, at, record)
+    at += lag
+  }
+
+  at
+}
+
+inline fn add_far_rows<width>(lag: Size, from: [u8], edit to: [u8]) -> Size {
+  var at = min(lag, from.size)
+  to[..at].copy_from(from[..at])
+  while at + row_size <= from.size {
+    store(edit to, at, sum<width, row_size>(load<row_size>(from, at), load<row_size>(to, at - lag)))
+    at = (at + row_size) & -row_size
+  }
+
+  at
+}
+
+inline fn sum<width, n>(a: [u8; n], b: [u8; n]) -> [u8; n] { combine<width, n>(a, b, is_sum: true) }
+
+inline fn difference<width, n>(swaps: Bool, a: [u8; n], b: [u8; n]) -> [u8; n] {
+  if not swaps { return combine<width, n>(a, b, is_sum: false) }
+  combine<width, n>(swapped<width, n>(a), swapped<width, n>(b), is_sum: false)
+}
+
+inline fn swapped<width, n>(row: [u8; n]) -> [u8; n] {
+  var out = [u8(0); n]
+  for k in 0..n { out[k] = row[k ^ (width - 1)] }
+  out
+}
+
+// Returns a + b or a - b for each element.
+inline fn combine<width, n>(a: [u8; n], b: [u8; n], is_sum: Bool) -> [u8; n] {
+  var out = [u8(0); n]
   match width {
-    1 => for i in 0..to.size {
-      to[i] = if is_sum { a[i] +% b[i] } else { a[i] -% b[i] }
+    1 => for k in 0..n {
+      out[k] = if is_sum { a[k] +% b[k] } else { a[k] -% b[k] }
     }
-    2 => for i in 0..to.size / 2 {
-      (x, y) = (a.load_le16(2 * i), b.load_le16(2 * i))
-      to.store_le16(2 * i, if is_sum { x +% y } else { x -% y })
+    2 => for k in 0..n / 2 {
+      (x, y) = (a.load_le16(2 * k), b.load_le16(2 * k))
+      out.store_le16(2 * k, if is_sum { x +% y } else { x -% y })
     }
-    4 => for i in 0..to.size / 4 {
-      (x, y) = (a.load_le32(4 * i), b.load_le32(4 * i))
-      to.store_le32(4 * i, if is_sum { x +% y } else { x -% y })
+    4 => for k in 0..n / 4 {
+      (x, y) = (a.load_le32(4 * k), b.load_le32(4 * k))
+      out.store_le32(4 * k, if is_sum { x +% y } else { x -% y })
     }
-    else => for i in 0..to.size / 8 {
-      (x, y) = (a.load_le64(8 * i), b.load_le64(8 * i))
-      to.store_le64(8 * i, if is_sum { x +% y } else { x -% y })
+    else => for k in 0..n / 8 {
+      (x, y) = (a.load_le64(8 * k), b.load_le64(8 * k))
+      out.store_le64(8 * k, if is_sum { x +% y } else { x -% y })
     }
   }
-}
 
-// Takes one interleaved channel at a time, so that its running total stays in a register.
-inline fn add_by_channel(width: Width, stride: Stride, from: [u8], edit to: [u8]) {
-  for channel in 0..stride {
-    var total = u64(0)
-    for at in channel * width..=from.size - width by stride * width {
-      total +%= load(width, from, at)
-      store(width, edit to, at, total)
-    }
-  }
-}
-
-inline fn load(width: Width, bytes: [u8], at: Size) -> u64 {
-  match width {
-    1 => u64(bytes[at])
-    2 => u64(bytes.load_le16(at))
-    4 => u64(bytes.load_le32(at))
-    else => bytes.load_le64(at)
-  }
-}
-
-inline fn store(width: Width, edit bytes: [u8], at: Size, value: u64) {
-  match width {
-    1 => bytes[at] = u8.wrap(value)
-    2 => bytes.store_le16(at, u16.wrap(value))
-    4 => bytes.store_le32(at, u32.wrap(value))
-    else => bytes.store_le64(at, value)
-  }
+  out
 }

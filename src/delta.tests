@@ -32,10 +32,12 @@ test "any delta matches the plain version, and is undone" (
   check(width, stride, plain.noise(size % 10_000, seed))
 }
 
-test "strides on both sides of the vector loop's limit, at every small size" {
+test "strides on both sides of each vector loop's limit, at every small size" {
   width = each(1, 2, 4, 8)
-  for stride in [1, 2, min_vector_lag / width - 1, min_vector_lag / width, 37] {
+  for stride in [1, 2, 3, 4, 8, 37].list() + [16, 32, 64].flat_map(lag => around(lag / width)) {
     for size in 0..130 { check(width, stride, plain.noise(size, 3)) }
     check(width, stride, plain.noise(1001, 4))
   }
 }
+
+fn around(stride: Int) -> List<Int> { [stride - 1, stride, stride + 1] }

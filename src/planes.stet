@@ -3,6 +3,7 @@
 // Each reads one buffer and fills another of the same size. Bytes at the end that don't fill an
 // element are copied as they are.
 import cpu/simd512
+import ./vectors { load, store }
 
 // The size of an element in bytes. It may be a whole record, such as three 32-bit coordinates.
 pub type Width = Int where 2 <= it <= 255
@@ -68,7 +69,7 @@ inline fn split_numbers<n>(from: [u8], plane_size: Size, edit to: [u8]) -> Size 
     elements = from[t * n * tile..][..n * tile]
     var rows = [[u8(0); tile]; n]
     for r in 0..n {
-      row = load(elements, r * tile)
+      row = load<tile>(elements, r * tile)
       for k in 0..tile { rows[r][k] = row[k % (tile / n) * n + k / (tile / n)] }
     }
 
@@ -83,7 +84,10 @@ inline fn join_numbers<n>(from: [u8], edit to: [u8]) -> Size {
   (tiles, plane_size) = (from.size / (n * tile), from.size / n)
   for t in 0..tiles {
     var rows = [[u8(0); tile]; n]
-    for plane in 0..n { rows[plane] = load(from, plane * plane_size + t * tile) }
+    for plane in 0..n {
+      rows[plane] = load<tile>(from, plane * plane_size + t * tile)
+    }
+
     transpose_pieces(edit rows)
 
     edit elements = to[t * n * tile..][..n * tile]
@@ -155,7 +159,7 @@ inline fn join_records(width: Width, from: [u8], edit to: [u8]) -> Size {
       column = max(min(start, width - 16), 0)
       var rows = [[u8(0); tile]; 16]
       for r in 0..16 {
-        rows[r] = load(from, min(column + r, width - 1) * plane_size + t * tile)
+        rows[r] = load<tile>(from, min(column + r, width - 1) * plane_size + t * tile)
       }
 
       transpose_squares(edit rows)
@@ -207,18 +211,6 @@ inline fn riffle(rows: [Row; 16]) -> [Row; 16] {
   }
 
   mixed
-}
-
-inline fn load(bytes: [u8], at: Size) -> Row {
-  part = bytes[at..at + tile]
-  var row = [u8(0); tile]
-  for k in 0..tile { row[k] = part[k] }
-  row
-}
-
-inline fn store(edit bytes: [u8], at: Size, row: Row) {
-  edit part = bytes[at..at + tile]
-  for k in 0..tile { part[k] = row[k] }
 }
 
 // Reverses the bytes of every element. It undoes itself.
