@@ -1,6 +1,6 @@
-// The two buffers that a chain runs in. Each filter reads the front one and writes the back one,
+// The two buffers that a chain runs in. Each pass reads the front one and writes the back one,
 // and then they change places.
-import ./recipes { Recipe }
+import ./recipes { Filter, Recipe }
 
 // The first `size` bytes of `front` are the contents.
 pub type Buffers { front: List<u8> = [], back: List<u8> = [], size: Size = 0 }
@@ -20,16 +20,24 @@ pub fn Buffers.resize(edit self, size: Size) {
 
 pub fn Buffers.bytes(self) -> edit [u8] { @front[..@size] }
 
-pub fn Buffers.load(edit self, contents: [u8]) {
+// Replaces the contents with what the filters make of these bytes.
+pub fn Buffers.load(edit self, contents: [u8], filters: [Filter] = []) {
   @resize(contents.size)
-  @bytes().copy_from(contents)
+  if filters.is_empty() { return @bytes().copy_from(contents) }
+  done = recipes.apply_some(filters, contents, edit @bytes())
+  @run(filters[done..])
 }
 
 pub fn Buffers.apply(edit self, recipe: Recipe) {
   claim never allocates
 
-  for filter in recipe.filters {
-    filter.apply(@front[..@size], edit @back[..@size])
+  @run(recipe.filters)
+}
+
+fn Buffers.run(edit self, filters: [Filter]) {
+  var done: Size = 0
+  while done < filters.size {
+    done += recipes.apply_some(filters[done..], @front[..@size], edit @back[..@size])
     swap(edit @front, edit @back)
   }
 }

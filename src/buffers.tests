@@ -21,3 +21,25 @@ test "filters run from first to last" {
   buffers.apply(Recipe { filters: [:swap(2), :delta(2, 1), :split(2)] })
   expect buffers.bytes() == [0, 3, 0xfd, 1, 0, 0, 9]
 }
+
+test "filters that share a pass match the plain ones, across the edges of its pieces" {
+  (width, swaps) = (each(1, 2, 4, 8), each(false, true))
+  var buffers = Buffers.new()
+  for (stride, record, size) in [
+    (1, 2, 8192),
+    (3, 8, 4099),
+    (23, 23, 6001),
+    (1100, 3, 9007),
+    (2, 64, 4200),
+    (2, 65, 4200),
+    (1, 5, 7),
+  ] {
+    var filters: List<Filter> = [:delta(width, stride), :split(record)]
+    if swaps { filters.insert(0, :swap(max(width, 2))) }
+    original = plain.noise(size, 1)
+    for count in 1..=filters.size {
+      buffers.load(original, filters[..count])
+      expect buffers.bytes() == plain.apply(Recipe { filters: filters[..count] }, original)
+    }
+  }
+}

@@ -9,7 +9,52 @@ pub type Filter = split(planes.Width) | delta(delta.Width, delta.Stride) | swap(
 
 pub data Recipe { filters: List<Filter> = [] } where filters.size <= max_filters
 
-pub fn Filter.apply(self, from: [u8], edit to: [u8]) {
+// Applies as many of the first filters as one pass over the bytes can, and returns how many. A pass
+// mostly waits for memory, so a swap, a difference and a split cost little more than one of them.
+pub fn apply_some(filters: [Filter], from: [u8], edit to: [u8]) -> Size {
+  require not filters.is_empty(), from.size == to.size
+
+  swaps = filters is [:swap(swapped), :delta(subtracted, _), ..] and swapped == subtracted
+  rest = filters[Int(swaps)..]
+  :delta(width, stride) = rest[0] else {
+    filters[0].apply(from, edit to)
+    return 1
+  }
+
+  if rest is [_, :split(record), ..] and record * planes.tile <= piece_size {
+    subtract_and_split(width, stride, swaps, record, from, edit to)
+    return Int(swaps) + 2
+  }
+
+  delta.subtract_part(width, stride, swaps, from, 0, edit to)
+  Int(swaps) + 1
+}
+
+// This many differences stay in the nearest cache until they're split.
+const piece_size = 4096
+
+fn subtract_and_split(
+  width: delta.Width,
+  stride: delta.Stride,
+  swaps: Bool,
+  record: planes.Width,
+  from: [u8],
+  edit to: [u8],
+) {
+  var room = [u8(0); piece_size]
+  step = piece_size.round_down(record * planes.tile)
+  for start in 0..from.size by step {
+    edit piece = room[..min(step, from.size - start)]
+    delta.subtract_part(width, stride, swaps, from, start, edit piece)
+    planes.split_part(record, piece, start / record, edit to)
+    if piece.size < step {
+      leftover = piece.size % record
+      to.last_items(leftover).copy_from(piece.last_items(leftover))
+    }
+  }
+}
+
+fn Filter.apply(self, from: [u8], edit to: [u8]) {
   require from.size == to.size
 
   match self {

@@ -58,8 +58,7 @@ fn moves_for(found: Periods) -> Moves {
 fn measure(recipe: Recipe, sample: [List<u8>], edit bench: Bench) -> Size {
   var size: Size = 0
   for block in sample {
-    bench.buffers.load(block)
-    bench.buffers.apply(recipe)
+    bench.buffers.load(block, recipe.filters)
     size += bench.encoder.measure(bench.buffers.bytes())
   }
 
