@@ -1,6 +1,8 @@
 // Guesses the sizes of a sample's records and rows, from the distances at which its bytes resemble
 // each other. These only give the search more to try, so a wrong guess just costs time.
 import parallel
+import cpu/simd512
+import ./vectors { load }
 
 // A period of up to this many bytes is a record, which can be split into planes.
 const max_record = 255
@@ -17,6 +19,8 @@ const max_windows = 13
 // numbers don't drown the others.
 const unrelated = 16
 
+const lags_per_job = 2048
+
 // Sizes in bytes. There are none if the sample is too small to tell.
 pub data Periods { record: Int?, rows: List<Int> }
 
@@ -25,33 +29,57 @@ pub fn guess(sample: [List<u8>]) -> Periods {
   size = sample.map(block => block.size).max() else 0
   blocks = sample.filter_map(block => if block.size == size { block[..] } else { none })
 
-  distances = parallel.filled_by(min(max_row, size / 2) + 1, lag => {
-    blocks.sum(block => distance_at(block, lag))
-  })
-
-  Periods { record: period_between(distances, 1, max_record), rows: likely_rows(distances) }
+  longest = min(max_row, size / 2)
+  Periods {
+    record: period_between(blocks, 1, min(max_record, longest)),
+    rows: likely_rows(blocks, longest),
+  }
 }
 
 // If readings climb steadily, their low bytes can match several rows apart better than they do in
 // neighboring rows. So the closest divisor of the best period is worth a try too.
-fn likely_rows(distances: [Int]) -> List<Int> {
-  best = period_between(distances, max_record + 1, max_row) else return []
-  divisor = divisors(best, max_record + 1).min_by(lag => distances[lag]) else return [best]
+fn likely_rows(blocks: [[u8]], longest: Size) -> List<Int> {
+  best = period_between(blocks, max_record + 1, longest) else return []
+  divisor = divisors(best, max_record + 1).min_by(lag => distance(blocks, lag)) else return [best]
   [best, divisor]
 }
 
 // Finds the lag in the range with the least distance. Multiples of a period fit about as well as it
 // does, so this returns that lag's first divisor whose distance is within a tenth of its own.
-fn period_between(distances: [Int], low: Size, high: Size) -> Int? {
-  in_range = try distances.slice(low, min(high + 1, distances.size))
-  best = low + try in_range.find_min_by(distance => distance)
-  divisors(best, low).first_where(lag => 10 * distances[lag] <= 11 * distances[best]) else best
+fn period_between(blocks: [[u8]], low: Size, high: Size) -> Int? {
+  if low > high { return none }
+  (least, best) = try parallel
+    .filled_by((high + 1 - low).ceil_div(lags_per_job), job => {
+      first = low + job * lags_per_job
+      closest(blocks, first, min(first + lags_per_job, high + 1))
+    })
+    .min()
+  divisors(best, low).first_where(lag => 10 * distance(blocks, lag) <= 11 * least) else best
+}
+
+fn distance(blocks: [[u8]], lag: Size) -> Int { closest(blocks, lag, lag + 1).0 }
+
+// Returns the least distance at any lag in the range, and the first lag that has it.
+simd fn closest(blocks: [[u8]], first: Size, end: Size) -> (Int, Size) {
+  simd512.enable()
+  var least = Int.max_value(), best = first
+  for lag in first..end {
+    var total = 0
+    for block in blocks {
+      total += distance_at(block, lag)
+      if total >= least { break }
+    }
+
+    if total < least { (least, best) = (total, lag) }
+  }
+
+  (least, best)
 }
 
 // Returns the divisors from `low` up, without the number itself.
 fn divisors(number: Size, low: Size) -> List<Int> {
   var found = List<Int>()
-  for divisor in low..number {
+  for divisor in low..=number / 2 {
     if number % divisor == 0 { found.push(divisor) }
   }
 
@@ -59,18 +87,32 @@ fn divisors(number: Size, low: Size) -> List<Int> {
 }
 
 // How much the bytes in the block's second half differ from those that are `lag` before them.
-simd fn distance_at(block: [u8], lag: Size) -> Int {
+inline fn distance_at(block: [u8], lag: Size) -> Int {
   require lag <= block.size / 2
 
+  // A byte has room for the sum of one place in every window.
+  var sums = [[u8(0); 64]; window_size / 64], total = u32(0)
   half = block.size / 2
-  var total = u32(0)
   for start in half..block.size by max(window_size, half.ceil_div(max_windows)) {
-    later = block[start..].first_items(window_size)
-    earlier = block[start - lag..start - lag + later.size]
-    for i in 0..later.size {
-      total += u32(min(min(later[i] -% earlier[i], earlier[i] -% later[i]), unrelated))
+    if start + window_size > block.size {
+      for at in start..block.size { total += u32(gap(block[at], block[at - lag])) }
+      break
     }
+
+    (later, earlier) = (block[start..][..window_size], block[start - lag..][..window_size])
+    for row in 0..sums.size {
+      (a, b) = (load<64>(later, 64 * row), load<64>(earlier, 64 * row))
+      for k in 0..64 { sums[row][k] +%= gap(a[k], b[k]) }
+    }
+  }
+
+  for row in 0..sums.size {
+    for k in 0..64 { total +%= u32(sums[row][k]) }
   }
 
   total
 }
+
+expect max_windows * unrelated <= 255
+
+inline fn gap(a: u8, b: u8) -> u8 { min(u8.wrap(i32(i8.wrap(a -% b)).abs()), unrelated) }

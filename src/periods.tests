@@ -31,3 +31,28 @@ test "a sample that's too small has no periods" {
   expect guess([[7]]) == Periods { record: none, rows: [] }
   expect guess([[7, 7]]) == Periods { record: 1, rows: [] }
 }
+
+fn plain_distance(block: [u8], lag: Size) -> Int {
+  var total = 0
+  for start in block.size / 2..block.size by max(256, (block.size / 2).ceil_div(13)) {
+    for at in start..min(start + 256, block.size) {
+      apart = (Int(block[at]) - Int(block[at - lag])).abs()
+      total += min(min(apart, 256 - apart), 16)
+    }
+  }
+
+  total
+}
+
+test "the closest lag is the first with the least plain distance" (size: u16, mask: u8, seed: u64) {
+  bytes = plain.noise(2 * (2 + size % 9000), seed).map(byte => byte & mask)
+  blocks = bytes.chunks(bytes.size / 2).list()
+  end = bytes.size / 4 + 1
+  first = max(1, end - 10)
+  expected = List.filled_by(end - first, i => {
+    (blocks.sum(block => plain_distance(block, first + i)), first + i)
+  })
+
+  (least, best) = closest(blocks, first, end)
+  expect expected.min() == (least, Int(best))
+}
