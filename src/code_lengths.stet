@@ -51,8 +51,9 @@ pub type Forest {
 pub fn Forest.new() -> Forest { Forest {} }
 
 // Builds a tree for each segment. One with fewer than two values has none, so only its `commonest`
-// means anything.
-pub simd fn Forest.build(edit self, tallies: [Tally]) {
+// means anything. Without `makes_room`, codes that are too long are just cut to the limit. They
+// can't be used then, but their `bits` are no more than any real code's.
+pub simd fn Forest.build(edit self, tallies: [Tally], makes_room: Bool = true) {
   require tallies.size <= max_trees
 
   simd512.enable()
@@ -60,7 +61,7 @@ pub simd fn Forest.build(edit self, tallies: [Tally]) {
   most = @rank_leaves(tallies)
   @make_branches(most)
   excess = @count_depths()
-  @make_room(excess)
+  if makes_room { @make_room(excess) }
   @add_up_bits(most)
 }
 

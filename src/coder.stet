@@ -10,7 +10,7 @@
 import chip { VectorWidth }
 import masks
 import ./code_lengths { Forest }
-import ./counting { Tally, segment_size }
+import ./counting { Detail, Tally, full_detail, segment_size }
 import ./huffman
 
 const stored_tag = 0
@@ -35,10 +35,14 @@ pub fn Encoder.new(vectors: VectorWidth) -> Encoder {
 }
 
 // Returns the exact number of bytes that `encode` adds, without writing them.
-pub fn Encoder.measure(edit self, bytes: [u8]) -> Size {
+//
+// With less than full detail it's quicker, and returns a lower bound. That's because merging values
+// can't make any form larger: fewer bytes differ from the commonest, fewer groups have a code, and
+// the best code takes no more bits.
+pub fn Encoder.measure(edit self, bytes: [u8], detail: Detail = full_detail) -> Size {
   var total: Size = 0
   for batch in bytes.chunks(batch_size) {
-    @survey(batch)
+    @survey(batch, detail)
     for i in 0..batch.size.ceil_div(segment_size) {
       total += 1 + @plan(i, batch.chunk_up_to(i, segment_size).size).size
     }
@@ -61,17 +65,17 @@ pub fn Encoder.encode(edit self, bytes: [u8], edit out: List<u8>) {
   tested claim out.size <= old out.size + max_encoded_size(bytes.size)
 
   for batch in bytes.chunks(batch_size) {
-    @survey(batch)
+    @survey(batch, full_detail)
     for i in 0..batch.size.ceil_div(segment_size) {
       @encode_segment(i, batch.chunk_up_to(i, segment_size), edit out)
     }
   }
 }
 
-fn Encoder.survey(edit self, batch: [u8]) {
+fn Encoder.survey(edit self, batch: [u8], detail: Detail) {
   edit tallies = @tallies[..batch.size.ceil_div(segment_size)]
-  counting.count(batch, @vectors, edit tallies)
-  @forest.build(tallies)
+  counting.count(batch, @vectors, edit tallies, detail)
+  @forest.build(tallies, makes_room: detail == full_detail)
 }
 
 // Chooses the smallest form for a segment of the batch that was last surveyed.

@@ -70,6 +70,16 @@ test "peaks of any width are coded as the plain version codes them" (
   expect decoded(out, bytes.size) == bytes
 }
 
+test "less detail never measures more than the real size" (width: u8, mask: u8, seed: u64) {
+  peak = plain_coder.peaked(segment_size + 9, u8.wrap(seed), 0.1 * F64(1.025).powi(width), seed)
+  var encoder = Encoder.new(:bytes64)
+  for bytes in [peak, peak.map(byte => byte & mask)] {
+    size = plain_coder.encode(bytes).size
+    for detail in 4..full_detail { expect encoder.measure(bytes, detail) <= size }
+    expect encoder.measure(bytes) == size
+  }
+}
+
 test "input that's too short, too long or impossible is refused" {
   out = encoded(each("abc", "aaaaaaaaaaaaaaaaaaab", "abbabaab".repeat(9)))
   size = if out[0] == stored_tag { 3 } else if out[0] == sparse_tag { 20 } else { 72 }

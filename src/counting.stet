@@ -10,14 +10,38 @@ pub type Counts = [u16; 256]
 // A quad is four values in a row, from a multiple of 4. `quads` has a bit for each one that occurs.
 pub data Tally { counts: Counts = [0; 256], quads: u64 = 0 }
 
-// Fills in a tally for each segment.
-pub fn count(bytes: [u8], vectors: VectorWidth, edit tallies: [Tally]) {
+// How many of each byte's lowest bits have to be told apart. Each one doubles the values to count.
+pub type Detail = Int where 4 <= it <= 8
+
+pub const full_detail = 8
+
+// Without AVX-512, less detail would save nothing.
+pub fn least_detail(vectors: VectorWidth) -> Detail {
+  if vectors is :bytes64 { 4 } else { full_detail }
+}
+
+// Fills in a tally for each segment. It may count a segment as if the bits past `detail` were 0.
+pub fn count(
+  bytes: [u8],
+  vectors: VectorWidth,
+  edit tallies: [Tally],
+  detail: Detail = full_detail,
+) {
   require tallies.size == bytes.size.ceil_div(segment_size)
 
   whole = if vectors is :bytes64 { bytes.size / segment_size } else { 0 }
-  if whole > 0 { count_by_sets(bytes, edit tallies[..whole]) }
   for i in whole..tallies.size {
     tallies[i] = count_singly(bytes.chunk_up_to(i, segment_size))
+  }
+
+  if whole == 0 { return }
+
+  match detail {
+    4 => count_by_sets<4>(bytes, edit tallies[..whole])
+    5 => count_by_sets<5>(bytes, edit tallies[..whole])
+    6 => count_by_sets<6>(bytes, edit tallies[..whole])
+    7 => count_by_sets<7>(bytes, edit tallies[..whole])
+    else => count_by_sets<8>(bytes, edit tallies[..whole])
   }
 }
 
@@ -50,28 +74,30 @@ type Sets { digits: [[Members; 4]; 3], low_bits: [Members; 2] }
 // The bytes that have a value are an intersection of four sets, so a few instructions count them.
 // This goes down through the digits, and skips every branch that's empty. Filtered data has few
 // values, which makes it several times faster than visiting each byte.
-simd fn count_by_sets(bytes: [u8], edit tallies: [Tally]) {
+simd fn count_by_sets<detail>(bytes: [u8], edit tallies: [Tally]) {
   require tallies.size * segment_size <= bytes.size
 
   simd512.enable()
   var sets = Sets { digits: [[[[0; 8]; 8]; 4]; 3], low_bits: [[[0; 8]; 8]; 2] }
   for i in 0..tallies.size {
-    sets.fill(bytes[i * segment_size..(i + 1) * segment_size])
+    fill<detail>(edit sets, bytes[i * segment_size..(i + 1) * segment_size])
     edit counts = tallies[i].counts
     for value in 0..256 { counts[value] = 0 }
 
     // A group is sixteen values.
     var quads = u64(0), group = 0
-    while group < 16 {
-      if group % 4 == 0 and is_empty(sets.digits[0][group / 4]) {
+    while group < 1 << (detail - 4) {
+      if detail > 6 and group % 4 == 0 and is_empty(sets.digits[0][group / 4]) {
         group += 4
         continue
       }
 
-      sixteen = both(sets.digits[0][group / 4], sets.digits[1][group % 4])
-      if not is_empty(sixteen) {
+      var sixteen = sets.digits[1][group % 4]
+      if detail > 6 { sixteen = both(sixteen, sets.digits[0][group / 4]) }
+      if detail == 4 or not is_empty(sixteen) {
         for third in 0..4 {
-          four = both(sixteen, sets.digits[2][third])
+          var four = sets.digits[2][third]
+          if detail > 4 { four = both(four, sixteen) }
           if is_empty(four) { continue }
           quad = 4 * group + third
           quads |= u64(1) << quad
@@ -92,7 +118,7 @@ simd fn count_by_sets(bytes: [u8], edit tallies: [Tally]) {
 
 // Which bit stands for which byte doesn't matter, as long as it's the same in every set. So this
 // transposes the bits of eight rows, without moving anything along a row.
-inline fn Sets.fill(edit self, segment: [u8]) {
+inline fn fill<detail>(edit sets: Sets, segment: [u8]) {
   require segment.size == segment_size
 
   for part in 0..8 {
@@ -107,19 +133,22 @@ inline fn Sets.fill(edit self, segment: [u8]) {
     exchange(edit rows, 2, 0x3333_3333_3333_3333)
     exchange(edit rows, 1, 0x5555_5555_5555_5555)
     for row in 1..8 {
-      for k in 0..8 { rows[row][k] = rows[row][k].rotate_right(row) }
+      for k in 0..8 {
+        rows[row][k] = if row < detail { rows[row][k].rotate_right(row) } else { 0 }
+      }
     }
 
     for bit in 0..2 {
-      for k in 0..8 { @low_bits[bit][part][k] = rows[bit][k] }
+      for k in 0..8 { sets.low_bits[bit][part][k] = rows[bit][k] }
     }
 
     for digit in 0..3 {
+      if 6 - 2 * digit >= detail { continue }
       (high, low) = (rows[7 - 2 * digit], rows[6 - 2 * digit])
-      for k in 0..8 { @digits[digit][0][part][k] = ~high[k] & ~low[k] }
-      for k in 0..8 { @digits[digit][1][part][k] = ~high[k] & low[k] }
-      for k in 0..8 { @digits[digit][2][part][k] = high[k] & ~low[k] }
-      for k in 0..8 { @digits[digit][3][part][k] = high[k] & low[k] }
+      for k in 0..8 { sets.digits[digit][0][part][k] = ~high[k] & ~low[k] }
+      for k in 0..8 { sets.digits[digit][1][part][k] = ~high[k] & low[k] }
+      for k in 0..8 { sets.digits[digit][2][part][k] = high[k] & ~low[k] }
+      for k in 0..8 { sets.digits[digit][3][part][k] = high[k] & low[k] }
     }
   }
 }

@@ -8,7 +8,7 @@ fn check(segment: [u8]) {
   expect count_singly(segment) == expected
 
   var tallies = [Tally { counts: [7; 256], quads: 7 }]
-  count_by_sets(segment, edit tallies)
+  count_by_sets<8>(segment, edit tallies)
   expect tallies[0] == expected
 }
 
@@ -30,4 +30,13 @@ test "the last segment may be short" (vectors: VectorWidth) {
   var tallies = [Tally {}; 2]
   count([9; segment_size + 5], vectors, edit tallies)
   expect tallies.map(tally => Int(tally.counts[9])) == [segment_size, 5]
+}
+
+test "less detail counts just the low bits" (width: u8, seed: u64) {
+  segment = plain_coder.peaked(segment_size, u8.wrap(seed), F64(width) / 8.0, seed)
+  var tallies = [Tally {}]
+  for detail in reverse 4..=full_detail {
+    count(segment, :bytes64, edit tallies, detail)
+    expect tallies[0] == count_singly(segment.map(byte => byte & u8((1 << detail) - 1)))
+  }
 }
