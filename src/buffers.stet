@@ -28,6 +28,12 @@ pub fn Buffers.load(edit self, contents: [u8], filters: [Filter] = []) {
   @run(filters[done..])
 }
 
+// Moves the contents to the start of `aside` without copying them, and leaves junk in their place.
+pub fn Buffers.set_aside(edit self, edit aside: List<u8>) {
+  if aside.size != @front.size { aside = List.filled(@front.size, u8(0)) }
+  swap(edit @front, edit aside)
+}
+
 pub fn Buffers.apply(edit self, recipe: Recipe) {
   claim never allocates
 

@@ -1,7 +1,8 @@
 // The chains that a search has tried, and which of them wins.
 import ./recipes { Recipe }
 
-// A chain, and how many bytes the sample is coded in after it.
+// A chain, and how many bytes the sample is coded in after it. If that's too many to get into the
+// beam, `size` is just a lower bound that's also too many.
 pub data Trial { recipe: Recipe, size: Size }
 
 pub type Findings {

@@ -1,8 +1,7 @@
 // The beam search for the chain that codes a sample in the fewest bytes.
-import parallel
-import ./buffers { Buffers }
-import ./coder { Encoder }
+import cores
 import ./findings { Findings, Trial }
+import ./judging { Entry, Judge }
 import ./moves { Moves }
 import ./periods { Periods }
 import ./recipes { Recipe }
@@ -10,36 +9,28 @@ import ./recipes { Recipe }
 // How many chains are kept after each round.
 pub type BeamWidth = Int where it >= 1
 
-// How many chains are measured side by side, each in its own pair of buffers.
-const workers = 16
-
-type Bench { buffers: Buffers = Buffers.new(), encoder: Encoder }
-
 // The sample is a few blocks of the file. Each round tries the neighbors of the best few chains so
 // far, and the search ends when they have no new ones.
 pub fn run(sample: [List<u8>], beam_width: BeamWidth) -> Findings {
   moves = moves_for(periods.guess(sample))
-  var benches = List.filled(workers, Bench { encoder: Encoder.new(Chip.vector_width()) })
-  var findings = Findings.new(measure(Recipe {}, sample, edit benches[0]))
-  var seen = Set.of([Recipe {}])
+  var (judge, sizes) = Judge.new(beam_width, cores.count(), Chip.vector_width())
+    .measure([Entry { filters: [] }], sample)
+  var findings = Findings.new(sizes[0]), seen = Set.of([Recipe {}])
   loop {
-    var round = List<Trial>()
+    var round = List<Entry>()
     for kept in findings.best(beam_width) {
       for recipe in moves.neighbors(kept.recipe) {
-        if seen.add(recipe) { round.push(Trial { recipe, size: 0 }) }
+        stem = recipe.filters.common_prefix(kept.recipe.filters).size
+        if seen.add(recipe) { round.push(Entry { filters: recipe.filters, stem }) }
       }
     }
 
     if round.is_empty() { return findings }
 
-    share = round.size.ceil_div(workers)
-    parallel.each_index(round.size.ceil_div(share), worker => {
-      for edit trial in round.chunk_up_to(worker, share) {
-        trial.size = measure(trial.recipe, sample, edit benches[worker])
-      }
-    })
-
-    for trial in round { findings.add(trial) }
+    (judge, sizes) = judge.measure(round, sample)
+    for i, entry in round {
+      findings.add(Trial { recipe: Recipe { filters: entry.filters }, size: sizes[i] })
+    }
   }
 }
 
@@ -52,15 +43,4 @@ fn moves_for(found: Periods) -> Moves {
   }
 
   Moves.new(lags + found.rows, widths)
-}
-
-// This is what the coder would really write, and not an estimate.
-fn measure(recipe: Recipe, sample: [List<u8>], edit bench: Bench) -> Size {
-  var size: Size = 0
-  for block in sample {
-    bench.buffers.load(block, recipe.filters)
-    size += bench.encoder.measure(bench.buffers.bytes())
-  }
-
-  size
 }

@@ -1,4 +1,6 @@
 import random
+import ./buffers { Buffers }
+import ./coder { Encoder }
 import ./plain
 
 // Codes the sample for real, after the plain filters.
@@ -66,4 +68,35 @@ test "the winner really does no worse than no filter, and needs each of its filt
     _ = shorter.remove(i)
     expect real_size(Recipe { filters: shorter }, sample) > size
   }
+}
+
+// Measures every chain in full, one after another.
+fn plain_run(sample: [List<u8>], beam_width: BeamWidth) -> Findings {
+  moves = moves_for(periods.guess(sample))
+  var findings = Findings.new(real_size(Recipe {}, sample)), seen = Set.of([Recipe {}])
+  var encoder = Encoder.new(:bytes32), buffers = Buffers.new()
+  loop {
+    tried = seen.size
+    for recipe in findings.best(beam_width).flat_map(kept => moves.neighbors(kept.recipe)) {
+      if not seen.add(recipe) { continue }
+      var size = 0
+      for block in sample {
+        buffers.load(block, recipe.filters)
+        size += encoder.measure(buffers.bytes())
+      }
+
+      findings.add(Trial { recipe, size })
+    }
+
+    if seen.size == tried { return findings }
+  }
+}
+
+test "it tries the same chains as a plain search, and keeps the same ones" {
+  (width, step, beam_width) = each((2, 9, 1), (2, 200, 3), (4, 3000, 2), (3, 50, 2))
+  sample = walk(8300 / width, width, step, 1).chunks(4096).map(block => block.list())
+  (found, expected) = (run(sample, beam_width), plain_run(sample, beam_width))
+  expect found.trials.map(trial => trial.recipe) == expected.trials.map(trial => trial.recipe)
+  expect found.best(beam_width) == expected.best(beam_width)
+  for i, trial in found.trials { expect trial.size <= expected.trials[i].size }
 }
