@@ -6,13 +6,22 @@ import ./buffers { Buffers }
 import ./coder { Encoder }
 import ./counting { Detail, full_detail }
 import ./recipes { Filter }
+import ./twins
 
 // A chain to measure. Its first `stem` filters are likely to be those of the chains next to it.
 pub data Entry { filters: List<Filter>, stem: Size = 0 } where stem <= filters.size
 
 // What's known of an entry's size. Each block of the sample takes at least `sizes` bytes. `detail`
-// is the least that has been enough so far.
-type Score { number: Size, entry: Entry, sizes: List<Size>, is_exact: List<Bool>, detail: Detail }
+// is the least that has been enough so far. It stands for this many `copies` of `twin` in the
+// round.
+type Score {
+  twin: List<Filter>,
+  copies: Size = 0,
+  entry: Entry,
+  sizes: List<Size>,
+  is_exact: List<Bool>,
+  detail: Detail,
+}
 
 // One core's memory. `stem` is a block after the filters that a job's chains share.
 type Bench { encoder: Encoder, buffers: Buffers = Buffers.new(), stem: List<u8> = [] }
@@ -34,7 +43,9 @@ pub type Judge {
 
   // The next to measure is last.
   waiting: List<Score> = [],
-  totals: List<Size> = [],
+
+  // The sizes of every chain so far, by its simplest twin.
+  known: Map<List<Filter>, List<Size>> = Map(),
 }
 
 pub fn Judge.new(beam_width: Int, workers: Size, vectors: VectorWidth) -> Judge {
@@ -46,14 +57,10 @@ pub fn Judge.new(beam_width: Int, workers: Size, vectors: VectorWidth) -> Judge 
 // counts as one byte larger, so that the answers don't depend on which jobs finish first.
 pub fn Judge.measure(take self, entries: [Entry], sample: [List<u8>]) -> (Judge, List<Size>) {
   var judge = self
-  judge.totals = List.filled(entries.size, 0)
-  for number, entry in reverse entries {
-    (sizes, is_exact) = (List.filled(sample.size, Size(0)), List.filled(sample.size, false))
-    judge.waiting.push(Score { number, entry, sizes, is_exact, detail: judge.least_detail })
-  }
-
-  // The sooner good chains are found, the sooner others can be given up, and most end with a split.
-  judge.waiting.sort_by(score => score.entry.filters is [.., :split(_)])
+  var unit: Size = 0
+  for block in sample { unit = unit.gcd(block.size) }
+  keys = entries.map(entry => twins.simplest(entry.filters, unit))
+  judge.enter(entries, keys, sample.size)
 
   workers = judge.workers
   judge = parallel.work_through(
@@ -65,8 +72,40 @@ pub fn Judge.measure(take self, entries: [Entry], sample: [List<u8>]) -> (Judge,
   )
 
   limit = judge.pace().map(sizes => sizes.sum() + 1)
-  totals = judge.totals.map(total => Size(min(total, limit else total)))
+  totals = keys.map(key => {
+    total = (judge.known.get(key) else panic("every job has finished")).sum()
+    Size(min(total, limit else total))
+  })
+
   (judge, totals)
+}
+
+// Lines up the entries that have no earlier twin.
+fn Judge.enter(edit self, entries: [Entry], keys: [List<Filter>], blocks: Size) {
+  var scores = Map<List<Filter>, Score>()
+  for i, twin in keys {
+    if copy @known.get(twin) is some(sizes) {
+      @rank(sizes)
+    } else {
+      scores.get_or_insert_by(twin, () => Score {
+        twin,
+        entry: entries[i],
+        sizes: List.filled(blocks, 0),
+        is_exact: List.filled(blocks, false),
+        detail: @least_detail,
+      }).copies += 1
+    }
+  }
+
+  // The sooner good chains are found, the sooner others can be given up, and most end with a split.
+  @waiting = scores.values().reversed()
+  @waiting.sort_by(score => score.entry.filters is [.., :split(_)])
+}
+
+// A chain that was given up is larger than the whole beam, so it's dropped again.
+fn Judge.rank(edit self, sizes: [Size]) {
+  @beam.insert(@beam.partition_point(other => other.sum() <= sizes.sum()), sizes)
+  @beam.truncate(@beam_width)
 }
 
 fn Judge.pace(self) -> List<Size>? { @beam.get(@beam_width - 1) }
@@ -84,12 +123,8 @@ fn Judge.next_job(edit self) -> Job? {
 
 fn Judge.record(edit self, take job: Job) {
   for score in job.scores {
-    total = score.sizes.sum()
-    @totals[score.number] = total
-
-    // A chain that was given up is larger than the whole beam, so it's dropped again.
-    @beam.insert(@beam.partition_point(sizes => sizes.sum() <= total), score.sizes)
-    @beam.truncate(@beam_width)
+    for _ in 0..score.copies { @rank(score.sizes) }
+    @known[score.twin] = score.sizes
   }
 
   @idle.push(take job.bench)

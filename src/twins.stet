@@ -1,0 +1,51 @@
+// Finds chains that have to give the same size, so that the search only measures one of them.
+import ./counting { segment_size }
+import ./planes
+import ./recipes { Filter }
+
+// Returns a chain that's coded in just as many bytes, for any block whose size is a multiple of
+// `unit`. Most twins get the same one.
+pub fn simplest(filters: [Filter], unit: Size) -> List<Filter> {
+  var chain = filters.list(), at = 0
+  while at < chain.size {
+    if rewritten(chain[at..], unit) is some(rest) {
+      chain.truncate(at)
+      chain.append(rest)
+      at = 0
+    } else {
+      at += 1
+    }
+  }
+
+  chain
+}
+
+// Applies a rule at the start of these filters, which are the last of a chain. Each rule removes a
+// filter or puts two in order, so they can't go on forever.
+fn rewritten(filters: [Filter], unit: Size) -> List<Filter>? {
+  start: List<Filter> = match filters {
+    // These only move bytes within a segment, or move whole segments.
+    [:swap(width)] if segment_size % width == 0 => return []
+    [:swap(width), :split(record)]
+      if record % width == 0 and unit % (record * segment_size) == 0 => [filters[1]]
+
+    // These leave the bytes just the same.
+    [:swap(a), :swap(b), ..] if a == b => []
+    [:split(a), :split(b), ..] if unit % (a * b) == 0 => [:split(try planes.Width.of(a * b))]
+    [first, second, ..] if goes_after(first, second, unit) => [second, first]
+    else => return none
+  }
+
+  start + filters[2..].list()
+}
+
+// Whether the two can run in either order, and this isn't the usual one.
+fn goes_after(first: Filter, second: Filter, unit: Size) -> Bool {
+  match (first, second) {
+    (:delta(width, stride), :delta(next_width, next_stride)) =>
+      width == next_width and stride > next_stride
+    (:swap(a), :swap(b)) => a > b and a % b == 0
+    (:swap(width), :delta(1, stride)) => stride % width == 0 and unit % width == 0
+    else => false
+  }
+}
