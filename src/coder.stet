@@ -105,7 +105,7 @@ fn Encoder.encode_segment(edit self, index: Size, segment: [u8], edit out: List<
     }
     :huffman => {
       out.push(huffman_tag)
-      huffman.encode(segment, @forest.lengths(index, tally), edit out)
+      huffman.encode(segment, @forest.lengths(index, tally), @vectors, edit out)
     }
   }
 }

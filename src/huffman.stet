@@ -8,7 +8,11 @@
 // Codes are canonical: shorter ones come first, and then those of lower values. A lane is a quarter
 // of the bytes, and the last one also has the remainder. Knowing where each starts lets the decoder
 // work on all four at once.
+import chip { VectorWidth }
+import masks
+import cpu/simd512
 import ./code_lengths { Lengths, max_length }
+import ./code_writer { Code, Cursor, Stream, run_size }
 import ./counting
 
 pub const max_input = counting.segment_size
@@ -28,48 +32,83 @@ pub fn encoded_size(quads: u64, bits: Size) -> Size {
 }
 
 // Every byte has to have a code.
-pub fn encode(bytes: [u8], lengths: Lengths, edit out: List<u8>) {
+pub simd fn encode(bytes: [u8], lengths: Lengths, vectors: VectorWidth, edit out: List<u8>) {
   require bytes.size <= max_input
 
+  simd512.enable()
   write_lengths(lengths, edit out)
 
-  var codes = [u16(0); 256], next = first_slots(lengths)
-  for value, length in lengths {
-    if length == 0 { continue }
-    codes[value] = u16(next[length] >> (max_length - length))
-    next[length] += table_size >> length
-  }
+  // If no two values have the same six low bits, those are enough to look up a code.
+  used = used_values(lengths)
+  count = used.sum(quarter => quarter.count_ones())
+  by_rows = vectors is :bytes64 and bytes.size == lanes * run_size
+  is_folded = by_rows and (used[0] | used[1] | used[2] | used[3]).count_ones() == count
 
-  var stream = [u8(0); max_bits / 8 + 8], pending = u64(0), position = 0
+  var code = Code {}, next = first_codes(count_by_length(lengths)), highest = u8(0)
+  each_used(used, value => {
+    (at, length) = (if is_folded { value & 63 } else { value }, lengths[value])
+    code.lengths[at] = length
+    code.bits[at] = u16(next[length])
+    next[length] += 1
+    highest = value
+  })
+
+  var stream: Stream = [0; code_writer.stream_size], cursor = Cursor {}
   for lane in 0..lanes {
     (start, end) = lane_range(bytes.size, lane)
-    var at = start
-    while at < end {
-      // The codes are joined by themselves first, so that this needn't wait for the last word.
-      var joined = u64(0), joined_bits = 0
-      if at + codes_per_word <= end {
-        for k in 0..codes_per_word {
-          byte = bytes[at + k]
-          joined = (joined <<% lengths[byte]) | codes[byte]
-          joined_bits += lengths[byte]
-        }
-
-        at += codes_per_word
-      } else {
-        (joined, joined_bits) = (u64(codes[bytes[at]]), Int(lengths[bytes[at]]))
-        at += 1
-      }
-
-      // Older bits fall off the top of `pending`, once they've been stored.
-      pending = (pending <<% joined_bits) | joined
-      stream.store_be64(position >> 3, pending <<% (64 - (position & 7) - joined_bits))
-      position += joined_bits
+    if count == 2 and bytes.size == lanes * run_size {
+      cursor.write_bits(bytes[start..end], highest, edit stream)
+    } else if is_folded {
+      code_writer.write_rows<1>(edit cursor, bytes[start..end], code, edit stream)
+    } else if by_rows {
+      code_writer.write_rows<4>(edit cursor, bytes[start..end], code, edit stream)
+    } else {
+      cursor.write(bytes[start..end], code, edit stream)
     }
 
-    out.put_le16(u16(position))
+    out.put_le16(u16(cursor.position))
   }
 
-  out.extend(stream[..position.ceil_div(8)])
+  out.extend(stream[..cursor.position.ceil_div(8)])
+}
+
+// Returns a bit for each value that has a code.
+inline fn used_values(lengths: Lengths) -> [u64; 4] {
+  var used = [u64(0); 4]
+  for quarter in 0..4 {
+    used[quarter] = masks.bitmask_x64(k => lengths[64 * quarter + k] != 0)
+  }
+
+  used
+}
+
+inline fn each_used(used: [u64; 4], visit: fn(u8)) {
+  for quarter in 0..4 {
+    var left = used[quarter]
+    while left != 0 {
+      visit(u8(64 * quarter + masks.first_set_bit(left)))
+      left = masks.clear_first_set_bit(left)
+    }
+  }
+}
+
+type ByLength = [Int; max_length + 1]
+
+inline fn count_by_length(lengths: Lengths) -> ByLength {
+  var counts = [0; max_length + 1]
+  for length in 1..=max_length {
+    for quarter in 0..4 {
+      counts[length] += masks.bitmask_x64(k => lengths[64 * quarter + k] == u8(length)).count_ones()
+    }
+  }
+
+  counts
+}
+
+inline fn first_codes(counts: ByLength) -> ByLength {
+  var first = [0; max_length + 1]
+  for length in 2..=max_length { first[length] = 2 * (first[length - 1] + counts[length - 1]) }
+  first
 }
 
 // Fills `to`, and returns how much of the input that took, or none if the input is damaged.
@@ -158,25 +197,16 @@ inline fn first_slots(lengths: Lengths) -> [Int; max_length + 1] {
   first
 }
 
-fn used_groups(lengths: Lengths) -> u32 {
-  var groups = u32(0)
-  for group in 0..32 {
-    var any_length = u8(0)
-    for k in 0..8 { any_length |= lengths[8 * group + k] }
-    groups |= u32(any_length != 0) << group
-  }
+inline fn write_lengths(lengths: Lengths, edit out: List<u8>) {
+  var nibbles = [u8(0); 128]
+  for k in 0..128 { nibbles[k] = lengths[2 * k] | (lengths[2 * k + 1] << 4) }
 
-  groups
-}
-
-fn write_lengths(lengths: Lengths, edit out: List<u8>) {
-  groups = used_groups(lengths)
+  groups = masks.bitmask_x32(group => nibbles.load_le32(4 * group) != 0)
   out.put_le32(groups)
-  for group in 0..32 {
-    if (groups >> group) & 1 == 0 { continue }
-    var packed = u32(0)
-    for k in 0..8 { packed |= u32(lengths[8 * group + k]) << (4 * k) }
-    out.put_le32(packed)
+  var left = u64(groups)
+  while left != 0 {
+    out.put_le32(nibbles.load_le32(4 * masks.first_set_bit(left)))
+    left = masks.clear_first_set_bit(left)
   }
 }
 

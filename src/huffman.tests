@@ -1,4 +1,5 @@
 import ./plain
+import ./plain_coder
 
 // Returns none if there are fewer than two different bytes.
 fn encoded(bytes: [u8]) -> List<u8>? {
@@ -7,7 +8,8 @@ fn encoded(bytes: [u8]) -> List<u8>? {
   counting.count(bytes, :bytes32, edit tallies)
   forest.build(tallies)
   lengths = forest.lengths(0, tallies[0])
-  encode(bytes, lengths, edit out)
+  encode(bytes, lengths, :bytes64, edit out)
+  expect out == plain_coder.huffman(bytes, plain_coder.code_lengths(tallies[0].counts))
   expect out.size == encoded_size(tallies[0].quads, forest.bits[0])
   out
 }
@@ -44,6 +46,12 @@ test "the longest codes, one after another" {
   for value in 0..6 { bytes.grow_by(2000 >> value, u8(value)) }
   bytes.truncate(max_input)
   expect decoded(encoded(bytes) else panic("they vary"), bytes.size) == bytes
+}
+
+test "a whole segment of two values, of values that differ in their low six bits, and of others" {
+  mask = u8(each(0x01, 0x80, 0x03, 0x3f, 0x41, 0xc1, 0x7f, 0xff))
+  bytes = plain.noise(max_input, 5).map(byte => (byte & mask) -% 2)
+  expect decoded(encoded(bytes) else panic("noise varies"), max_input) == bytes
 }
 
 test "input that's cut short anywhere is refused" {
