@@ -10,6 +10,7 @@
 import chip { VectorWidth }
 import masks
 import ./code_lengths { Forest }
+import ./code_reader { Reader }
 import ./counting { Detail, Tally, full_detail, segment_size }
 import ./huffman
 
@@ -112,11 +113,11 @@ fn Encoder.encode_segment(edit self, index: Size, segment: [u8], edit out: List<
 
 // Fills `to`. Returns false unless the input is exactly that many bytes' worth of segments.
 pub fn decode(input: [u8], edit to: [u8]) -> Bool {
-  var at: Size = 0
+  var reader = Reader.new(), at: Size = 0
   for start in 0..to.size by segment_size {
     tag = input.get(at) else return false
     edit segment = to[start..min(start + segment_size, to.size)]
-    used = decode_segment(tag, input[at + 1..], edit segment) else return false
+    used = decode_segment(tag, input[at + 1..], edit reader, edit segment) else return false
     at += 1 + used
   }
 
@@ -124,12 +125,12 @@ pub fn decode(input: [u8], edit to: [u8]) -> Bool {
 }
 
 // Returns how much of the input the segment took, or none if it's damaged.
-fn decode_segment(tag: u8, input: [u8], edit to: [u8]) -> Size? {
+fn decode_segment(tag: u8, input: [u8], edit reader: Reader, edit to: [u8]) -> Size? {
   require to.size <= segment_size
   claim if result is some(size) { size <= input.size }
 
   if tag == sparse_tag { return decode_sparse(input, edit to) }
-  if tag == huffman_tag { return huffman.decode(input, edit to) }
+  if tag == huffman_tag { return huffman.decode(input, edit reader, edit to) }
   if tag != stored_tag { return none }
   to.copy_from(try input.slice(0, to.size))
   to.size

@@ -11,18 +11,13 @@
 import chip { VectorWidth }
 import masks
 import cpu/simd512
+import ./canonical { ByLength, count_by_length, each_used, used_values }
 import ./code_lengths { Lengths, max_length }
+import ./code_reader { Position, Reader, lanes }
 import ./code_writer { Code, Cursor, Stream, run_size }
 import ./counting
 
 pub const max_input = counting.segment_size
-
-const lanes = 4
-const table_size = 1 << max_length
-const max_bits = max_input * max_length
-
-// This many codes fit in a word, beside up to seven bits of a byte that's partly used.
-const codes_per_word = 5
 
 // Returns the exact number of bytes that `encode` adds, given the quads of values that occur and
 // the bits that the codes take. A group is two quads.
@@ -72,39 +67,6 @@ pub simd fn encode(bytes: [u8], lengths: Lengths, vectors: VectorWidth, edit out
   out.extend(stream[..cursor.position.ceil_div(8)])
 }
 
-// Returns a bit for each value that has a code.
-inline fn used_values(lengths: Lengths) -> [u64; 4] {
-  var used = [u64(0); 4]
-  for quarter in 0..4 {
-    used[quarter] = masks.bitmask_x64(k => lengths[64 * quarter + k] != 0)
-  }
-
-  used
-}
-
-inline fn each_used(used: [u64; 4], visit: fn(u8)) {
-  for quarter in 0..4 {
-    var left = used[quarter]
-    while left != 0 {
-      visit(u8(64 * quarter + masks.first_set_bit(left)))
-      left = masks.clear_first_set_bit(left)
-    }
-  }
-}
-
-type ByLength = [Int; max_length + 1]
-
-inline fn count_by_length(lengths: Lengths) -> ByLength {
-  var counts = [0; max_length + 1]
-  for length in 1..=max_length {
-    for quarter in 0..4 {
-      counts[length] += masks.bitmask_x64(k => lengths[64 * quarter + k] == u8(length)).count_ones()
-    }
-  }
-
-  counts
-}
-
 inline fn first_codes(counts: ByLength) -> ByLength {
   var first = [0; max_length + 1]
   for length in 2..=max_length { first[length] = 2 * (first[length - 1] + counts[length - 1]) }
@@ -112,89 +74,40 @@ inline fn first_codes(counts: ByLength) -> ByLength {
 }
 
 // Fills `to`, and returns how much of the input that took, or none if the input is damaged.
-pub fn decode(input: [u8], edit to: [u8]) -> Size? {
+pub fn decode(input: [u8], edit reader: Reader, edit to: [u8]) -> Size? {
   require to.size <= max_input
   claim if result is some(size) { size <= input.size }
 
   (lengths, ends_at) = try read_lengths(input)
-  var positions = [0; lanes], ends = [0; lanes]
+  var ends: [Position; lanes] = [0; lanes]
   for lane in 0..lanes {
-    ends[lane] = try input.le16(ends_at + 2 * lane)
-    if lane > 0 { positions[lane] = ends[lane - 1] }
+    ends[lane] = try Position.of(try input.le16(ends_at + 2 * lane))
   }
 
-  if ends.any(end => end > max_bits) { return none }
   stream_at = ends_at + 2 * lanes
   used = stream_at + ends[lanes - 1].ceil_div(8)
-
-  // There's room for a damaged lane to run on past its end, so that the loop needn't look for that.
-  var stream = [u8(0); 1 << 13]
-  stream[..used - stream_at].copy_from(try input.slice(stream_at, used))
-
-  var table = [u16(0); table_size]
-  if not fill_table(lengths, edit table) { return none }
-
-  lane_size = to.size / lanes
-  words = lane_size / codes_per_word
-  for word in 0..words {
-    // No entry moves a lane on by more than 15 bits, so even a damaged one stays inside `stream`.
-    invariant every position in positions { 0 <= position <= max_bits + 15 * codes_per_word * word }
-
-    for lane in 0..lanes {
-      at = lane * lane_size + word * codes_per_word
-      read_codes(stream, table, edit positions[lane], edit to[at..at + codes_per_word])
-    }
+  stream = try input.slice(stream_at, used)
+  is_a_bit_each = to.size == max_input and ends == [1024, 2048, 3072, 4096]
+  if is_a_bit_each and two_values(lengths) is some((zero, one)) {
+    code_reader.read_bits(stream, zero, one, edit to)
+    return used
   }
 
-  for lane in 0..lanes {
-    (start, end) = lane_range(to.size, lane)
-    var position = positions[lane]
-    for at in start + words * codes_per_word..end {
-      read_codes(stream, table, edit position, edit to[at..at + 1])
-    }
-
-    if position != ends[lane] { return none }
-  }
-
-  used
+  if reader.set_code(lengths) and reader.read(lengths, stream, ends, edit to) { used } else { none }
 }
 
-inline fn read_codes(stream: [u8], table: [u16; table_size], edit position: Int, edit to: [u8]) {
-  var window = stream.load_be64(position >> 3) <<% (position & 7)
-  for k in 0..to.size {
-    entry = table[window >> (64 - max_length)]
-    to[k] = u8(entry >> 8)
-    window <<%= entry & 15
-    position += entry & 15
-  }
+// Returns the values whose codes are 0 and 1, if those are all that there are.
+simd fn two_values(lengths: Lengths) -> (u8, u8)? {
+  used = used_values(lengths)
+  var values = (u8(0), u8(0)), count = 0
+  for quarter in used { count += quarter.count_ones() }
+  if count != 2 { return none }
+  each_used(used, value => { values = (values.1, value) })
+  if lengths[values.0] == 1 and lengths[values.1] == 1 { values } else { none }
 }
 
 inline fn lane_range(size: Size, lane: Int) -> (Size, Size) {
   (lane * (size / lanes), if lane == lanes - 1 { size } else { (lane + 1) * (size / lanes) })
-}
-
-// The table has an entry for every string of `max_length` bits, about the code that it starts with:
-// the value in its high byte, and the length in its low one. Returns false unless the codes fill
-// the table exactly.
-fn fill_table(lengths: Lengths, edit table: [u16; table_size]) -> Bool {
-  var next = first_slots(lengths)
-  for value, length in lengths {
-    if length == 0 { continue }
-    end = next[length] + (table_size >> length)
-    if end > table_size { return false }
-    table[next[length]..end].fill(u16(value << 8) | length)
-    next[length] = end
-  }
-
-  next[max_length] == table_size
-}
-
-// Returns where in the table the codes of each length start.
-inline fn first_slots(lengths: Lengths) -> [Int; max_length + 1] {
-  var shares = [0; max_length + 1], first = [0; max_length + 1]
-  for length in lengths { shares[length] += table_size >> length }
-  for length in 2..=max_length { first[length] = first[length - 1] + shares[length - 1] }
-  first
 }
 
 inline fn write_lengths(lengths: Lengths, edit out: List<u8>) {
@@ -211,19 +124,21 @@ inline fn write_lengths(lengths: Lengths, edit out: List<u8>) {
 }
 
 // Returns the lengths and where they end.
-fn read_lengths(input: [u8]) -> (Lengths, Size)? {
-  groups = try input.le32(0)
-  var lengths: Lengths = [0; 256], at: Size = 4
-  for group in 0..32 {
-    if (groups >> group) & 1 == 0 { continue }
-    packed = try input.le32(at)
+simd fn read_lengths(input: [u8]) -> (Lengths, Size)? {
+  var groups = u64(try input.le32(0)), nibbles = [u8(0); 128], at: Size = 4
+  while groups != 0 {
+    nibbles.store_le32(4 * masks.first_set_bit(groups), try input.le32(at))
+    groups = masks.clear_first_set_bit(groups)
     at += 4
-    for k in 0..8 {
-      length = u8((packed >> (4 * k)) & 15)
-      if length > max_length { return none }
-      lengths[8 * group + k] = length
-    }
   }
 
-  (lengths, at)
+  var lengths: Lengths = [0; 256], longest = u8(0)
+  for k in 0..128 {
+    (even, odd) = (nibbles[k] & 15, nibbles[k] >> 4)
+    longest = max(longest, max(even, odd))
+    lengths[2 * k] = min(even, max_length)
+    lengths[2 * k + 1] = min(odd, max_length)
+  }
+
+  if longest <= max_length { (lengths, at) } else { none }
 }

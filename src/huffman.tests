@@ -1,3 +1,4 @@
+import ./code_reader { max_bits }
 import ./plain
 import ./plain_coder
 
@@ -15,8 +16,8 @@ fn encoded(bytes: [u8]) -> List<u8>? {
 }
 
 fn decoded(input: [u8], size: Size) -> List<u8>? {
-  var out = List.filled(size, u8(0))
-  used = try decode(input, edit out)
+  var out = List.filled(size, u8(0)), reader = Reader.new()
+  used = try decode(input, edit reader, edit out)
   expect used == input.size
   out
 }
@@ -75,4 +76,24 @@ test "lanes that start at the greatest position and use the longest codes stay i
   for _ in 0..lanes { out.put_le16(max_bits) }
   out.grow_by(max_bits / 8, 0xff)
   expect decoded(out, max_input) is none
+}
+
+test "a whole segment of two values is refused unless each has a code of one bit" {
+  var out = encoded(plain.noise(max_input, 5).map(byte => byte & 1)) else panic("noise varies")
+
+  // In turn: a longer code, a third value, and a lane that ends in the wrong place.
+  (at, byte) = each((4, 0x21), (5, 0x01), (8, 1))
+  out[at] = u8(byte)
+  expect decoded(out, max_input) is none
+}
+
+test "lanes of very different speeds, in a reader that has been used before" (seed: u64) {
+  var reader = Reader.new(), back = [u8(0); max_input]
+  for quiet in 0..lanes {
+    var bytes = plain_coder.peaked(max_input, 0, F64(seed % 30) / F64(1 + 3 * quiet) + 0.3, seed)
+    bytes.chunk(quiet, max_input / lanes).fill(0)
+    out = encoded(bytes) else panic("they vary")
+    expect decode(out, edit reader, edit back) == out.size
+    expect back == bytes
+  }
 }
