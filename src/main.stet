@@ -2,6 +2,7 @@ import cli
 import io
 import system
 import ./findings { Trial }
+import ./output
 import ./packed { Damaged, Header }
 import ./recipes { Recipe }
 import ./search
@@ -68,11 +69,11 @@ fn pack(path: Path, out: Path?, options: PackOptions) {
   file = open_raw(path)
 
   var header = Header { size: 0, recipe: Recipe {} }, packed_size = 0
-  io.save_or_print(out, write => file.fail_if_changed(() => {
+  output.save_or_print(out, (edit writer, write) => file.fail_if_changed(() => {
     header.size = file.size()
     header.recipe = options.recipe
       else search.run(streaming.read_sample(file, header.size), options.beam).winner.recipe
-    packed_size = streaming.pack(file, header, write)
+    packed_size = streaming.pack(file, header, edit writer, write)
   }))
 
   // This goes to standard error, since the packed file may be on standard output.
@@ -88,7 +89,7 @@ fn unpack(path: Path?, out: Path?) {
   refuse_to_overwrite(path, out)
   var input = io.reader_or_stdin(path)
   header = streaming.read_header(edit input)
-  io.save_or_print(out, write => streaming.unpack(edit input, header, write))
+  streaming.unpack(input, header, out)
 }
 
 fn show(path: Path?) {

@@ -1,52 +1,61 @@
-// Packs and unpacks whole files, a batch of blocks at a time, so memory doesn't grow with the file.
+// Packs and unpacks whole files, a block at a time on each core, so memory doesn't grow with the
+// file.
+import file_changes { Writer }
 import io
-import parallel
 import ./buffers { Buffers }
 import ./coder { Encoder }
+import ./output
 import ./packed { Damaged, Header, block_count, block_size, size_of_block }
 import ./sampling
 
-// How many blocks are worked on side by side.
-const batch_size = 16
+// Working memory that a core borrows for each block, so there's never more than one for each core.
+port type Shelf<T: Owned> { items: List<T> = [] }
 
-// The memory for one block of a batch, which every later batch uses again.
-type Slot { block: Buffers = Buffers.new(), frame: List<u8> = [] }
+fn Shelf.borrow<T: Owned>(edit self) -> T? { @items.pop() }
 
-// Passes the packed file to `write` in pieces, and returns its size.
-pub fn pack(file: io.File, header: Header, write: fn([u8]) fails io.Error) -> Int {
-  write(header.encode())
+fn Shelf.put_back<T: Owned>(edit self, take item: T) { @items.push(item) }
 
-  var slots = List.filled_by(batch_size, _ => Slot {}), written = packed.header_size
-  var encoders = List.filled(batch_size, Encoder.new(Chip.vector_width()))
-  blocks = block_count(header.size)
-  for first in 0..blocks by batch_size {
-    edit batch = slots.first_items(blocks - first)
-    for i in 0..batch.size {
-      batch[i].block.resize(size_of_block(header.size, first + i))
-      read_block(file, first + i, edit batch[i].block.bytes())
-    }
+locked port SpareBuffers = Shelf<Buffers> { borrow, put_back }
+locked port SpareEncoders = Shelf<Box<Encoder>> { borrow, put_back }
 
-    parallel.each_index(batch.size, i => {
-      edit slot = batch[i]
-      packed.pack_block(
-        header.recipe,
-        first + i,
-        edit slot.block,
-        edit encoders[i],
-        edit slot.frame,
-      )
-    })
-
-    for slot in batch {
-      write(slot.frame)
-      written += slot.frame.size
-    }
+// Writes the packed file to the output that `output.save_or_print` gave, and returns its size.
+pub fn pack(
+  file: io.File,
+  header: Header,
+  edit out: Writer?,
+  write: fn([u8]) fails io.Error,
+) -> Int {
+  vectors = Chip.vector_width()
+  (written, _) = with SpareBuffers = Shelf<Buffers> {}, SpareEncoders = Shelf<Box<Encoder>> {} {
+    output.write_pieces(
+      edit out,
+      write,
+      header.encode(),
+      Size(0),
+      (edit count) => next_number(header, edit count),
+      number => {
+        var block = SpareBuffers.borrow() else Buffers.new(), frame = List<u8>()
+        var encoder = SpareEncoders.borrow() else Box.of(Encoder.new(vectors))
+        block.resize(size_of_block(header.size, number))
+        read_block(file, number, edit block.bytes())
+        packed.pack_block(header.recipe, number, edit block, edit encoder.value, edit frame)
+        SpareBuffers.put_back(block)
+        SpareEncoders.put_back(encoder)
+        frame
+      },
+    )
   }
 
   // Some files, such as those in /proc, hold more than their size says.
   if file.read_exact(header.size, 1) is not none { fail file.error(:changed) }
 
   written
+}
+
+fn next_number(header: Header, edit count: Size) -> Size? {
+  if count == block_count(header.size) { return none }
+  count += 1
+  count - 1
 }
 
 pub fn read_sample(file: io.File, file_size: Size) -> List<List<u8>> {
@@ -68,29 +77,49 @@ pub fn read_header(edit input: io.Reader) -> Header {
   header
 }
 
-// Passes the original to `write` in pieces. A piece is only passed on once its checksum matches.
-pub fn unpack(edit input: io.Reader, header: Header, write: fn([u8]) fails io.Error) {
-  var slots = List.filled_by(batch_size, _ => Slot {})
-  blocks = block_count(header.size)
-  for first in 0..blocks by batch_size {
-    edit batch = slots.first_items(blocks - first)
-    for i in 0..batch.size { read_frame(edit input, first + i, edit batch[i].frame) }
+// The rest of a packed file, after this many frames.
+type Frames { input: io.Reader, count: Size = 0 }
 
-    batch.parallel_each((i, edit slot) => {
-      packed.unpack_block(header, first + i, slot.frame, edit slot.block)
+type Frame { number: Size, bytes: List<u8> }
+
+// Writes the original. A block is only written once its checksum matches.
+pub fn unpack(take input: io.Reader, header: Header, out: Path?) {
+  var unread: Frames? = Frames { input }
+  with SpareBuffers = Shelf<Buffers> {} {
+    output.save_or_print(out, (edit writer, write) => {
+      source = unread.take() else panic("an output is only filled once")
+      (_, rest) = output.write_pieces(
+        edit writer,
+        write,
+        [],
+        source,
+        (edit frames) => frames.next(header),
+        frame => restore(header, frame),
+      )
+      rest.refuse_more()
     })
-
-    for slot in batch { write(slot.block.bytes()) }
   }
+}
 
+fn restore(header: Header, frame: Frame) -> List<u8> {
+  var block = SpareBuffers.borrow() else Buffers.new()
+  packed.unpack_block(header, frame.number, frame.bytes, edit block)
+  original = block.bytes().list()
+  SpareBuffers.put_back(block)
+  original
+}
+
+fn Frames.refuse_more(take self) {
+  var input = take @input
   if input.fill(1) > 0 { fail Damaged.trailing_bytes }
 }
 
-fn read_frame(edit input: io.Reader, number: Size, edit frame: List<u8>) {
-  _ = input.fill(packed.frame_header_size)
-  size = packed.frame_size(number, input.buffered())
-  if input.fill(size) < size { fail Damaged.cut_short }
-  frame.clear()
-  frame.extend(input.buffered()[..size])
-  input.skip(size)
+fn Frames.next(edit self, header: Header) -> Frame? {
+  number = try next_number(header, edit @count)
+  _ = @input.fill(packed.frame_header_size)
+  size = packed.frame_size(number, @input.buffered())
+  if @input.fill(size) < size { fail Damaged.cut_short }
+  bytes = @input.buffered()[..size].list()
+  @input.skip(size)
+  Frame { number, bytes }
 }
