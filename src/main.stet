@@ -66,18 +66,28 @@ fn find(path: Path, options: FindOptions) {
 
 fn pack(path: Path, out: Path?, options: PackOptions) {
   refuse_to_overwrite(path, out)
-  file = open_raw(path)
-
-  var header = Header { size: 0, recipe: Recipe {} }, packed_size = 0
-  output.save_or_print(out, (edit writer, write) => file.fail_if_changed(() => {
-    header.size = file.size()
-    header.recipe = options.recipe
-      else search.run(streaming.read_sample(file, header.size), options.beam).winner.recipe
-    packed_size = streaming.pack(file, header, edit writer, write)
-  }))
+  (chosen, packed_size) = output.save_or_print(
+    out,
+    open_raw(path),
+    fill: (take file, draft) => file.fail_if_changed(() => {
+      header = choose_header(file, options)
+      (header, streaming.pack(file, header, draft))
+    }),
+    stream: (take file, write) => file.fail_if_changed(() => {
+      header = choose_header(file, options)
+      (header, streaming.pack_to_stream(file, header, write))
+    }),
+  )
 
   // This goes to standard error, since the packed file may be on standard output.
-  io.print_error("recipe: {header.recipe}\n{change_text(header.size, packed_size)}")
+  io.print_error("recipe: {chosen.recipe}\n{change_text(chosen.size, packed_size)}")
+}
+
+fn choose_header(file: io.File, options: PackOptions) -> Header {
+  size = file.size()
+  recipe =
+    options.recipe else search.run(streaming.read_sample(file, size), options.beam).winner.recipe
+  Header { size, recipe }
 }
 
 fn change_text(before: Int, after: Int) -> Text {
@@ -89,7 +99,12 @@ fn unpack(path: Path?, out: Path?) {
   refuse_to_overwrite(path, out)
   var input = io.reader_or_stdin(path)
   header = streaming.read_header(edit input)
-  streaming.unpack(input, header, out)
+  output.save_or_print(
+    out,
+    input,
+    fill: (take frames, draft) => streaming.unpack(frames, header, draft),
+    stream: (take frames, write) => streaming.unpack_to_stream(frames, header, write),
+  )
 }
 
 fn show(path: Path?) {

@@ -1,88 +1,71 @@
-// Writes a command's output in order, while all the cores work on the pieces that come next.
-import cores
-import file_changes { Writer }
+// Saves a command's output, all or nothing, in a way that lets every core write to it.
+import file_changes { SaveOptions }
+import file_details
 import io
+import system { FileId }
 import tasks
 
-// Like `io.save_or_print`, but `fill` gets a Writer if the output is a regular file, since any core
-// can write to one. Otherwise it gets none, and has to use the function.
-pub fn save_or_print<E>(
+// The hidden file that takes the output's name once it's whole.
+pub type Draft { file: FileId, name: Text }
+
+pub fn Draft.write_at(self, at: Size, bytes: [u8]) {
+  @file.write_at(at, bytes) catch reason { fail io.Error { path: @name, reason } }
+}
+
+// Does what `io.save_or_print` does, and gives the source to one of two functions to make the
+// output. A regular file is made by `fill`, and anything else, such as a pipe or a link, by
+// `stream`.
+pub fn save_or_print<S: Owned, T: Owned, E>(
   out: Path?,
-  fill: fn(edit Writer?, fn([u8]) fails io.Error) fails E | io.Error,
-) {
+  take source: S,
+  fill: fn(take S, Draft) -> T fails E | io.Error,
+  stream: fn(take S, fn([u8]) fails io.Error) -> T fails E | io.Error,
+) -> T {
+  var unused: S? = source, outcome: T? = none
   if out is some(path) {
-    var has_begun = false
-    file_changes.save_by_writer(path, (edit writer) => {
-      has_begun = true
-      var file: Writer? = writer.take()
-      fill(edit file, _ => panic("a file is written by its Writer"))
-      writer = file.take() else panic("the Writer is put back")
-
-      // This waits for any sync that's under way, so that the save's own sync covers every byte.
-      if writer.position() >= sync_step { writer.sync() }
+    save_regular(path, draft => {
+      if unused.take() is some(taken) { outcome = fill(taken, draft) }
     }) catch io.Error(error) {
-      // A pipe or a device is refused at once. So is a bad path, which is reported below.
-      if has_begun { fail error }
+      // If there can't even be a draft, the usual way says why.
+      if unused is none { fail error }
     }
-
-    if has_begun { return }
   }
 
-  var no_file: Writer? = none
-  io.save_or_print(out, write => fill(edit no_file, write))
+  if unused is not none {
+    io.save_or_print(out, write => {
+      if unused.take() is some(taken) { outcome = stream(taken, write) }
+    })
+  }
+
+  outcome else panic("a save that succeeds has been filled")
 }
 
-// How many pieces are made side by side for a stream, which only the first core can write to.
-const batch_size = 16
+// Does nothing unless the path is free, or is a regular file's.
+fn save_regular<E>(path: Path, fill: fn(Draft) fails E | io.Error) {
+  if io.stat_no_follow(path) is some(found) and found.kind is not :file { return }
+  last = path.name() else return
+  name = last.bytes.utf8() else return
+  if not path.display().ends_with(name) { return }
+  :ok(handle) = Disk.open_to_change(:path(path)) else return
+  folder = file_details.folder_of(io.File.of(handle, path.display()))
 
-// Writes `head`, and then what `work` makes of each job that `next` takes from the source. Returns
-// how many bytes that was, and what's left of the source.
-pub fn write_pieces<Q: Owned, J: Owned, E: Copy>(
-  edit file: Writer?,
-  write: fn([u8]) fails io.Error,
-  head: [u8],
-  take source: Q,
-  next: concurrent fn(edit Q) -> J? fails E | io.Error,
-  work: concurrent fn(J) -> List<u8> fails E | io.Error,
-) -> (Size, Q) {
-  if file.take() is some(taken) {
-    var writer = taken
-    writer.add(head)
-    (filled, rest) = cores.fold_stream(
-      source,
-      next,
-      :in_order,
-      writer,
-      (take job) => work(job),
-      (edit out, take piece) => add_and_sync(edit out, piece),
-    )
-    size = filled.position()
-    file = filled
-    return (size, rest)
-  }
-
-  write(head)
-  var rest = source, size: Size = head.size
-  loop {
-    var jobs = List<J>()
-    while jobs.size < batch_size and next(edit rest) is some(job) { jobs.push(job) }
-    for piece in cores.map(jobs, job => work(job)) {
-      write(piece)
-      size += piece.size
-    }
-
-    if jobs.size < batch_size { return (size, rest) }
-  }
+  file_changes.with_uncommitted_file_in(folder, name, SaveOptions { mode: 0o666 }, pending => {
+    file = pending.file
+    tasks.cancel_when(() => fill(Draft { file, name: path.display() }), () => keep_syncing(file))
+    pending.commit() catch error { fail io.error(path, error.reason) }
+  })
 }
 
-// The disk would otherwise be idle until the sync that ends the save, which takes as long as all
-// the rest. So a sync is started after this many bytes.
-const sync_step = 16 << 20
+// A small file is finished before the first of these pauses ends.
+const sync_pause = 10ms
 
-fn add_and_sync(edit writer: Writer, piece: [u8]) {
-  writer.add(piece)
-  if writer.position() % sync_step >= piece.size { return }
-
-  // A sync goes on after its wait has timed out, and the next one reports how it ended.
-  tasks.limit_waits(1us, () => writer.sync()) catch io.Error { reason: :busy | :canceled, .. } {}
+// The disk would otherwise be idle until the sync in `commit`, which would take as long as all the
+// rest. If a sync fails, so does every later write, and so does `commit`.
+fn keep_syncing(file: FileId) {
+  var pause = sync_pause
+  while tasks.sleep(pause) is :woke {
+    start = Clock.monotonic()
+    _ = tasks.uncanceled(forever, () => Disk.sync_yielding(file, false))
+    pause = max(sync_pause - (Clock.monotonic() - start), 0s)
+  }
 }

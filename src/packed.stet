@@ -116,6 +116,7 @@ pub fn pack_block(
   require block.bytes().size <= block_size
 
   frame.clear()
+  frame.reserve(frame_header_size + coder.max_encoded_size(block.bytes().size))
   frame.put_le32(0)  // The size goes here, once it's known.
   frame.put_le32(checksum(number, block.bytes()))
   block.apply(recipe)

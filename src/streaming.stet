@@ -1,10 +1,11 @@
 // Packs and unpacks whole files, a block at a time on each core, so memory doesn't grow with the
 // file.
-import file_changes { Writer }
+import chip { VectorWidth }
+import cores
 import io
 import ./buffers { Buffers }
 import ./coder { Encoder }
-import ./output
+import ./output { Draft }
 import ./packed { Damaged, Header, block_count, block_size, size_of_block }
 import ./sampling
 
@@ -18,38 +19,64 @@ fn Shelf.put_back<T: Owned>(edit self, take item: T) { @items.push(item) }
 locked port SpareBuffers = Shelf<Buffers> { borrow, put_back }
 locked port SpareEncoders = Shelf<Box<Encoder>> { borrow, put_back }
 
-// Writes the packed file to the output that `output.save_or_print` gave, and returns its size.
-pub fn pack(
-  file: io.File,
-  header: Header,
-  edit out: Writer?,
-  write: fn([u8]) fails io.Error,
-) -> Int {
+// How many blocks are worked on side by side for a stream, which only the first core can write to.
+const batch_size = 16
+
+// Writes the packed file, and returns its size.
+pub fn pack(file: io.File, header: Header, draft: Draft) -> Size {
+  draft.write_at(0, header.encode())
   vectors = Chip.vector_width()
-  (written, _) = with SpareBuffers = Shelf<Buffers> {}, SpareEncoders = Shelf<Box<Encoder>> {} {
-    output.write_pieces(
-      edit out,
-      write,
-      header.encode(),
+  (size, _) = with SpareBuffers = Shelf<Buffers> {}, SpareEncoders = Shelf<Box<Encoder>> {} {
+    cores.fold_stream(
       Size(0),
       (edit count) => next_number(header, edit count),
-      number => {
-        var block = SpareBuffers.borrow() else Buffers.new(), frame = List<u8>()
-        var encoder = SpareEncoders.borrow() else Box.of(Encoder.new(vectors))
-        block.resize(size_of_block(header.size, number))
-        read_block(file, number, edit block.bytes())
-        packed.pack_block(header.recipe, number, edit block, edit encoder.value, edit frame)
-        SpareBuffers.put_back(block)
-        SpareEncoders.put_back(encoder)
-        frame
+      :in_order,
+      Size(packed.header_size),
+      (take number) => make_frame(file, header, number, vectors),
+      (edit at, take frame) => {
+        draft.write_at(at, frame)
+        at += frame.size
       },
     )
   }
 
-  // Some files, such as those in /proc, hold more than their size says.
-  if file.read_exact(header.size, 1) is not none { fail file.error(:changed) }
+  refuse_longer(file, header)
+  size
+}
 
-  written
+// The same, but passes it to `write` in pieces.
+pub fn pack_to_stream(file: io.File, header: Header, write: fn([u8]) fails io.Error) -> Size {
+  write(header.encode())
+  (blocks, vectors) = (block_count(header.size), Chip.vector_width())
+  var size: Size = packed.header_size
+  with SpareBuffers = Shelf<Buffers> {}, SpareEncoders = Shelf<Box<Encoder>> {} {
+    for first in 0..blocks by batch_size {
+      numbers = List.filled_by(min(batch_size, blocks - first), i => first + i)
+      for frame in cores.map(numbers, number => make_frame(file, header, number, vectors)) {
+        write(frame)
+        size += frame.size
+      }
+    }
+  }
+
+  refuse_longer(file, header)
+  size
+}
+
+fn make_frame(file: io.File, header: Header, number: Size, vectors: VectorWidth) -> List<u8> {
+  var block = SpareBuffers.borrow() else Buffers.new(), frame = List<u8>()
+  var encoder = SpareEncoders.borrow() else Box.of(Encoder.new(vectors))
+  block.resize(size_of_block(header.size, number))
+  read_block(file, number, edit block.bytes())
+  packed.pack_block(header.recipe, number, edit block, edit encoder.value, edit frame)
+  SpareBuffers.put_back(block)
+  SpareEncoders.put_back(encoder)
+  frame
+}
+
+// Some files, such as those in /proc, hold more than their size says.
+fn refuse_longer(file: io.File, header: Header) {
+  if file.read_exact(header.size, 1) is not none { fail file.error(:changed) }
 }
 
 fn next_number(header: Header, edit count: Size) -> Size? {
@@ -82,31 +109,48 @@ type Frames { input: io.Reader, count: Size = 0 }
 
 type Frame { number: Size, bytes: List<u8> }
 
-// Writes the original. A block is only written once its checksum matches.
-pub fn unpack(take input: io.Reader, header: Header, out: Path?) {
-  var unread: Frames? = Frames { input }
-  with SpareBuffers = Shelf<Buffers> {} {
-    output.save_or_print(out, (edit writer, write) => {
-      source = unread.take() else panic("an output is only filled once")
-      (_, rest) = output.write_pieces(
-        edit writer,
-        write,
-        [],
-        source,
-        (edit frames) => frames.next(header),
-        frame => restore(header, frame),
-      )
-      rest.refuse_more()
-    })
+// Writes the original. Each core writes its own blocks, straight from its buffers.
+pub fn unpack(take input: io.Reader, header: Header, draft: Draft) {
+  (_, rest) = with SpareBuffers = Shelf<Buffers> {} {
+    cores.fold_stream(
+      Frames { input },
+      (edit frames) => frames.next(header),
+      :in_order,
+      (),
+      (take frame) => restore(
+        header,
+        frame,
+        block => draft.write_at(frame.number * block_size, block),
+      ),
+      (edit _, take _) => {},
+    )
   }
+
+  rest.refuse_more()
 }
 
-fn restore(header: Header, frame: Frame) -> List<u8> {
+// The same, but passes it to `write` in pieces.
+pub fn unpack_to_stream(take input: io.Reader, header: Header, write: fn([u8]) fails io.Error) {
+  var frames = Frames { input }, blocks = List.filled(batch_size, Buffers.new())
+  for _ in 0..block_count(header.size) by batch_size {
+    var batch = List<Frame>()
+    while batch.size < batch_size and frames.next(header) is some(frame) { batch.push(frame) }
+    blocks[..batch.size].parallel_each((i, edit block) => {
+      packed.unpack_block(header, batch[i].number, batch[i].bytes, edit block)
+    })
+
+    for block in blocks[..batch.size] { write(block.bytes()) }
+  }
+
+  frames.refuse_more()
+}
+
+// A block is only passed on once its checksum matches.
+fn restore(header: Header, frame: Frame, write: fn([u8]) fails io.Error) {
   var block = SpareBuffers.borrow() else Buffers.new()
   packed.unpack_block(header, frame.number, frame.bytes, edit block)
-  original = block.bytes().list()
+  write(block.bytes())
   SpareBuffers.put_back(block)
-  original
 }
 
 fn Frames.refuse_more(take self) {

@@ -100,9 +100,39 @@ def input_of_an_unknown_size_is_refused():
     assert not os.path.exists("new")
 
 
+def any_number_of_cores_writes_the_same():
+    Path("raw").write_bytes(instruments.camera(BLOCK + 2000) * 21)
+    expected = run("pack", "raw", "-").stdout, run("find", "raw").stdout
+    for cores in "1", "3", "16":
+        os.environ["STET_CORES"] = cores
+        round_trip()
+        assert (Path("packed").read_bytes(), run("find", "raw").stdout) == expected, cores
+        assert run("unpack", "packed", "-").stdout == Path("raw").read_bytes(), cores
+
+    del os.environ["STET_CORES"]
+
+
+def an_output_keeps_its_mode_and_a_link_stays_a_link():
+    Path("raw").write_bytes(instruments.adc(2 * BLOCK))
+    run("pack", "raw", "packed")
+    target = Path("target")
+    os.symlink(target, "link")
+    for out in "target", "link":
+        target.write_bytes(b"old")
+        target.chmod(0o640)
+        run("unpack", "packed", out)
+        assert target.read_bytes() == Path("raw").read_bytes()
+        assert target.stat().st_mode & 0o777 == 0o640 and os.path.islink("link")
+
+    run("unpack", "packed", os.devnull)
+    run("unpack", "packed", "missing/out", code=2)
+
+
 random.seed(1)
 a_large_file_takes_little_memory()
 the_winner_matches_what_an_expert_would_choose()
 files_that_end_near_the_edge_of_a_block_or_batch()
 damage_is_refused()
 input_of_an_unknown_size_is_refused()
+any_number_of_cores_writes_the_same()
+an_output_keeps_its_mode_and_a_link_stays_a_link()
