@@ -11,6 +11,7 @@ import chip { VectorWidth }
 import masks
 import ./code_lengths { Forest }
 import ./code_reader { Reader }
+import ./code_writer { Stream, stream_size }
 import ./counting { Detail, Tally, full_detail, segment_size }
 import ./huffman
 
@@ -29,10 +30,20 @@ const batch_size = batch_segments * segment_size
 
 // The encoder's working memory. Nothing in it carries over from one call to the next, and the width
 // of the processor's vectors only chooses between ways to get the same bytes.
-pub type Encoder { forest: Forest, tallies: [Tally; batch_segments], vectors: VectorWidth }
+pub type Encoder {
+  forest: Forest,
+  tallies: [Tally; batch_segments],
+  stream: Stream,
+  vectors: VectorWidth,
+}
 
 pub fn Encoder.new(vectors: VectorWidth) -> Encoder {
-  Encoder { forest: Forest.new(), tallies: [Tally {}; batch_segments], vectors }
+  Encoder {
+    forest: Forest.new(),
+    tallies: [Tally {}; batch_segments],
+    stream: [0; stream_size],
+    vectors,
+  }
 }
 
 // Returns the exact number of bytes that `encode` adds, without writing them.
@@ -106,7 +117,7 @@ fn Encoder.encode_segment(edit self, index: Size, segment: [u8], edit out: List<
     }
     :huffman => {
       out.push(huffman_tag)
-      huffman.encode(segment, @forest.lengths(index, tally), @vectors, edit out)
+      huffman.encode(segment, @forest.lengths(index, tally), @vectors, edit @stream, edit out)
     }
   }
 }

@@ -72,8 +72,7 @@ type Members = [[u64; 8]; 8]
 type Sets { digits: [[Members; 4]; 3], low_bits: [Members; 2] }
 
 // The bytes that have a value are an intersection of four sets, so a few instructions count them.
-// This goes down through the digits, and skips every branch that's empty. Filtered data has few
-// values, which makes it several times faster than visiting each byte.
+// Filtered data has few values, which makes that several times faster than visiting each byte.
 simd fn count_by_sets<detail>(bytes: [u8], edit tallies: [Tally]) {
   require tallies.size * segment_size <= bytes.size
 
@@ -81,38 +80,40 @@ simd fn count_by_sets<detail>(bytes: [u8], edit tallies: [Tally]) {
   var sets = Sets { digits: [[[[0; 8]; 8]; 4]; 3], low_bits: [[[0; 8]; 8]; 2] }
   for i in 0..tallies.size {
     fill<detail>(edit sets, bytes[i * segment_size..(i + 1) * segment_size])
-    edit counts = tallies[i].counts
-    for value in 0..256 { counts[value] = 0 }
+    edit tally = tallies[i]
+    for value in 0..256 { tally.counts[value] = 0 }
+    tally.quads = 0
 
-    // A group is sixteen values.
-    var quads = u64(0), group = 0
-    while group < 1 << (detail - 4) {
-      if detail > 6 and group % 4 == 0 and is_empty(sets.digits[0][group / 4]) {
-        group += 4
-        continue
-      }
-
-      var sixteen = sets.digits[1][group % 4]
-      if detail > 6 { sixteen = both(sixteen, sets.digits[0][group / 4]) }
-      if detail == 4 or not is_empty(sixteen) {
-        for third in 0..4 {
-          var four = sets.digits[2][third]
-          if detail > 4 { four = both(four, sixteen) }
-          if is_empty(four) { continue }
-          quad = 4 * group + third
-          quads |= u64(1) << quad
-          packed = count_quad(four, sets.low_bits[0], sets.low_bits[1])
-          counts[4 * quad] = u16.wrap(packed)
-          counts[4 * quad + 1] = u16.wrap(packed >> 16)
-          counts[4 * quad + 2] = u16.wrap(packed >> 32)
-          counts[4 * quad + 3] = u16.wrap(packed >> 48)
-        }
-      }
-
-      group += 1
+    // A group is sixteen values. Most are empty, so go down through the digits to skip those.
+    var groups = u64(0)
+    for first in 0..max(1, (1 << detail) / 64) {
+      if detail <= 6 or not is_empty(sets.digits[0][first]) { groups |= u64(15) << (4 * first) }
     }
 
-    tallies[i].quads = quads
+    groups &= (u64(1) << (1 << (detail - 4))) - 1
+    while groups != 0 {
+      count_group<detail>(sets, masks.first_set_bit(groups) & 15, edit tally)
+      groups = masks.clear_first_set_bit(groups)
+    }
+  }
+}
+
+inline fn count_group<detail>(sets: Sets, group: Int, edit tally: Tally) {
+  var sixteen = sets.digits[1][group % 4]
+  if detail > 6 { sixteen = both(sixteen, sets.digits[0][group / 4]) }
+  if detail > 4 and is_empty(sixteen) { return }
+
+  for third in 0..4 {
+    var four = sets.digits[2][third]
+    if detail > 4 { four = both(four, sixteen) }
+    if is_empty(four) { continue }
+    quad = 4 * group + third
+    packed = count_quad(four, sets.low_bits[0], sets.low_bits[1])
+    tally.quads |= u64(1) << quad
+    tally.counts[4 * quad] = u16.wrap(packed)
+    tally.counts[4 * quad + 1] = u16.wrap(packed >> 16)
+    tally.counts[4 * quad + 2] = u16.wrap(packed >> 32)
+    tally.counts[4 * quad + 3] = u16.wrap(packed >> 48)
   }
 }
 

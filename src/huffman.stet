@@ -26,8 +26,14 @@ pub fn encoded_size(quads: u64, bits: Size) -> Size {
   4 + 4 * groups + 2 * lanes + bits.ceil_div(8)
 }
 
-// Every byte has to have a code.
-pub simd fn encode(bytes: [u8], lengths: Lengths, vectors: VectorWidth, edit out: List<u8>) {
+// Every byte has to have a code. `stream` is only working memory.
+pub simd fn encode(
+  bytes: [u8],
+  lengths: Lengths,
+  vectors: VectorWidth,
+  edit stream: Stream,
+  edit out: List<u8>,
+) {
   require bytes.size <= max_input
 
   simd512.enable()
@@ -48,7 +54,7 @@ pub simd fn encode(bytes: [u8], lengths: Lengths, vectors: VectorWidth, edit out
     highest = value
   })
 
-  var stream: Stream = [0; code_writer.stream_size], cursor = Cursor {}
+  var cursor = Cursor {}
   for lane in 0..lanes {
     (start, end) = lane_range(bytes.size, lane)
     if count == 2 and bytes.size == lanes * run_size {

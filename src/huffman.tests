@@ -9,7 +9,8 @@ fn encoded(bytes: [u8]) -> List<u8>? {
   counting.count(bytes, :bytes32, edit tallies)
   forest.build(tallies)
   lengths = forest.lengths(0, tallies[0])
-  encode(bytes, lengths, :bytes64, edit out)
+  var stream = [u8(0xa5); code_writer.stream_size]
+  encode(bytes, lengths, :bytes64, edit stream, edit out)
   expect out == plain_coder.huffman(bytes, plain_coder.code_lengths(tallies[0].counts))
   expect out.size == encoded_size(tallies[0].quads, forest.bits[0])
   out

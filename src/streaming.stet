@@ -9,7 +9,8 @@ import ./output { Draft }
 import ./packed { Damaged, Header, block_count, block_size, size_of_block }
 import ./sampling
 
-// Working memory that a core borrows for each block, so there's never more than one for each core.
+// Working memory that a core borrows for each block. What was put back last is lent first, so the
+// rest is only touched when it's really needed.
 port type Shelf<T: Owned> { items: List<T> = [] }
 
 fn Shelf.borrow<T: Owned>(edit self) -> T? { @items.pop() }
@@ -17,6 +18,7 @@ fn Shelf.borrow<T: Owned>(edit self) -> T? { @items.pop() }
 fn Shelf.put_back<T: Owned>(edit self, take item: T) { @items.push(item) }
 
 locked port SpareBuffers = Shelf<Buffers> { borrow, put_back }
+locked port SpareFrames = Shelf<List<u8>> { borrow, put_back }
 locked port SpareEncoders = Shelf<Box<Encoder>> { borrow, put_back }
 
 // How many blocks are worked on side by side for a stream, which only the first core can write to.
@@ -26,7 +28,9 @@ const batch_size = 16
 pub fn pack(file: io.File, header: Header, draft: Draft) -> Size {
   draft.write_at(0, header.encode())
   vectors = Chip.vector_width()
-  (size, _) = with SpareBuffers = Shelf<Buffers> {}, SpareEncoders = Shelf<Box<Encoder>> {} {
+  (size, _) = with SpareBuffers = Shelf<Buffers> {},
+      SpareFrames = Shelf<List<u8>> {},
+      SpareEncoders = Shelf<Box<Encoder>> {} {
     cores.fold_stream(
       Size(0),
       (edit count) => next_number(header, edit count),
@@ -36,6 +40,7 @@ pub fn pack(file: io.File, header: Header, draft: Draft) -> Size {
       (edit at, take frame) => {
         draft.write_at(at, frame)
         at += frame.size
+        SpareFrames.put_back(frame)
       },
     )
   }
@@ -49,12 +54,15 @@ pub fn pack_to_stream(file: io.File, header: Header, write: fn([u8]) fails io.Er
   write(header.encode())
   (blocks, vectors) = (block_count(header.size), Chip.vector_width())
   var size: Size = packed.header_size
-  with SpareBuffers = Shelf<Buffers> {}, SpareEncoders = Shelf<Box<Encoder>> {} {
+  with SpareBuffers = Shelf<Buffers> {},
+      SpareFrames = Shelf<List<u8>> {},
+      SpareEncoders = Shelf<Box<Encoder>> {} {
     for first in 0..blocks by batch_size {
       numbers = List.filled_by(min(batch_size, blocks - first), i => first + i)
-      for frame in cores.map(numbers, number => make_frame(file, header, number, vectors)) {
+      for frame in take cores.map(numbers, number => make_frame(file, header, number, vectors)) {
         write(frame)
         size += frame.size
+        SpareFrames.put_back(frame)
       }
     }
   }
@@ -64,7 +72,7 @@ pub fn pack_to_stream(file: io.File, header: Header, write: fn([u8]) fails io.Er
 }
 
 fn make_frame(file: io.File, header: Header, number: Size, vectors: VectorWidth) -> List<u8> {
-  var block = SpareBuffers.borrow() else Buffers.new(), frame = List<u8>()
+  var block = SpareBuffers.borrow() else Buffers.new(), frame = SpareFrames.borrow() else []
   var encoder = SpareEncoders.borrow() else Box.of(Encoder.new(vectors))
   block.resize(size_of_block(header.size, number))
   read_block(file, number, edit block.bytes())
