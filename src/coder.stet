@@ -87,12 +87,29 @@ pub fn Encoder.encode(edit self, bytes: [u8], edit out: List<u8>) {
 fn Encoder.survey(edit self, batch: [u8], detail: Detail) {
   edit tallies = @tallies[..batch.size.ceil_div(segment_size)]
   counting.count(batch, @vectors, edit tallies, detail)
+
+  // Noise would have the largest tree of all, so it gets none.
+  for edit tally in tallies[..batch.size / segment_size] {
+    if is_noise(tally) { tally.quads = 0 }
+  }
+
   @forest.build(tallies, makes_room: detail == full_detail)
+}
+
+// Whether a whole segment is sure to be stored. If two of its bytes match at most one time in 212,
+// no code takes fewer than log2(212) bits a byte. That's 3,957 bytes, and the rest takes 140.
+fn is_noise(tally: Tally) -> Bool {
+  if tally.quads != u64.max_value() { return false }
+  var matches = u32(0)
+  for count in tally.counts { matches +%= u32(count) * u32(count) }
+  matches <= segment_size * segment_size / 212
 }
 
 // Chooses the smallest form for a segment of the batch that was last surveyed.
 fn Encoder.plan(self, index: Size, size: Size) -> Plan {
   var best = Plan { form: :stored, size }
+  if @tallies[index].quads == 0 { return best }
+
   others = size - Int(@forest.commonest[index])
   if 3 + 3 * others < best.size { best = Plan { form: :sparse, size: 3 + 3 * others } }
   if others > 0 {

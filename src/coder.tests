@@ -70,6 +70,19 @@ test "peaks of any width are coded as the plain version codes them" (
   expect decoded(out, bytes.size) == bytes
 }
 
+test "noise on both sides of where a code starts to pay" {
+  noise = plain.noise(segment_size, 7)
+  var tags = Set<u8>()
+  for narrowed in 1600..3000 by 100 {
+    bytes = noise[..narrowed].map(byte => byte & 0x7f) + noise[narrowed..].list()
+    out = encoded(bytes)
+    expect out == plain_coder.encode(bytes)
+    tags.add(out[0])
+  }
+
+  expect tags.keys() == [stored_tag, huffman_tag]
+}
+
 test "less detail never measures more than the real size" (width: u8, mask: u8, seed: u64) {
   peak = plain_coder.peaked(segment_size + 9, u8.wrap(seed), 0.1 * F64(1.025).powi(width), seed)
   var encoder = Encoder.new(:bytes64)

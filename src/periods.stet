@@ -106,11 +106,17 @@ inline fn distance_at(block: [u8], lag: Size) -> Int {
     }
   }
 
+  // And 16 bits have room for the sum of them all.
+  var pairs = [u16(0); 32], whole = u16(0)
   for row in 0..sums.size {
-    for k in 0..64 { total +%= u32(sums[row][k]) }
+    bytes = sums[row]
+    for k in 0..32 {
+      pairs[k] +%= (bytes.load_le16(2 * k) & 0xff) + (bytes.load_le16(2 * k) >> 8)
+    }
   }
 
-  total
+  for k in 0..32 { whole +%= pairs[k] }
+  total + whole
 }
 
 expect max_windows * unrelated <= 255
