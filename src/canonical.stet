@@ -22,15 +22,19 @@ pub inline fn each_used(used: [u64; 4], visit: fn(u8)) {
   }
 }
 
-pub type ByLength = [Int; max_length + 1]
+pub type ByLength = [u16; max_length + 1]
 
 pub inline fn count_by_length(lengths: Lengths) -> ByLength {
-  var counts = [0; max_length + 1]
+  var counts = [u16(0); max_length + 1]
   for length in 1..=max_length {
-    for quarter in 0..4 {
-      counts[length] += masks.bitmask_x64(k => lengths[64 * quarter + k] == u8(length)).count_ones()
-    }
+    sought = u8(length)
+    low = count_in(lengths, 0, sought) + count_in(lengths, 1, sought)
+    counts[length] = u16(low + count_in(lengths, 2, sought) + count_in(lengths, 3, sought))
   }
 
   counts
+}
+
+inline fn count_in(lengths: Lengths, quarter: Int, length: u8) -> Int {
+  masks.bitmask_x64(k => lengths[64 * quarter + k] == length).count_ones()
 }

@@ -46,14 +46,13 @@ pub fn Reader.new() -> Reader { Reader {} }
 pub simd fn Reader.set_code(edit self, lengths: Lengths) -> Bool {
   simd512.enable()
   counts = canonical.count_by_length(lengths)
-  var next = [u8(0); max_length + 1], filled = 0, used = 0
+  var next = [u8(0); max_length + 1], used = 0
   for length in 1..=max_length {
     next[length] = u8.wrap(used)
     used += counts[length]
-    filled += counts[length] << (max_length - length)
   }
 
-  if filled != table_size { return false }
+  if used == 0 { return false }
 
   // An entry for each code by itself, in the order of the codes.
   var singles = [u64(0); 256]
@@ -68,21 +67,22 @@ pub simd fn Reader.set_code(edit self, lengths: Lengths) -> Bool {
   ignored = if shortest == 1 { max_length - max_values } else { 0 }
   for bits in 0..=min(max_length - shortest, max_length - 1) {
     end = @fill_table(bits, singles.first_items(if bits > ignored { used } else { 0 }), leave_room)
+      else return false
     for at in end..2 << bits by 8 { store(edit @tables, 8 * at, [u8(0); 64]) }
   }
 
-  _ = @fill_table(max_length, singles.first_items(used), entry => entry)
-  true
+  @fill_table(max_length, singles.first_items(used), entry => entry) == 2 * table_size
 }
 
-// Returns where the strings that start with a whole code end. It writes eight entries at a time,
-// and any that run over are overwritten.
-inline fn Reader.fill_table(edit self, bits: Int, singles: [u64], finish: fn(u64) -> u64) -> Size {
+// Returns where the strings that start with a whole code end, or none if there are too many codes.
+// It writes eight entries at a time, and any that run over are overwritten.
+inline fn Reader.fill_table(edit self, bits: Int, singles: [u64], finish: fn(u64) -> u64) -> Size? {
   var at: Size = 1 << bits
   for single in singles {
     length = bits_of(single)
     if length > bits { break }
     size = 1 << (bits - length)
+    if at + size > 2 << bits { return none }
     for i in 0..size by 8 {
       var row = load<64>(@tables, 8 * (size + i)), entries = [u64(0); 8]
       for k in 0..8 { entries[k] = finish(row.load_le64(8 * k) +% single) }
@@ -174,6 +174,8 @@ inline fn Reader.finish_lane(
   lengths: Lengths,
   edit to: [u8],
 ) -> Int {
+  proved require start.is_within(max_words), 0 <= number < lanes, to.size <= lane_room
+
   var lane = start
   for word in 0..max_words {
     invariant lane.is_within(max_words + word)

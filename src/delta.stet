@@ -125,7 +125,7 @@ inline fn add_inline<width>(stride: Stride, from: [u8], edit to: [u8]) {
     else => add_far_rows<width>(lag, from, edit to)
   }
 
-  for at in done..end by width {
+  for at in done..=end - width by width {
     before = if at < lag { [u8(0); width] } else { load<width>(to, at - lag) }
     store(edit to, at, sum<width, width>(load<width>(from, at), before))
   }

@@ -49,7 +49,7 @@ pub simd fn encode(
   each_used(used, value => {
     (at, length) = (if is_folded { value & 63 } else { value }, lengths[value])
     code.lengths[at] = length
-    code.bits[at] = u16(next[length])
+    code.bits[at] = next[length]
     next[length] += 1
     highest = value
   })
@@ -74,7 +74,7 @@ pub simd fn encode(
 }
 
 inline fn first_codes(counts: ByLength) -> ByLength {
-  var first = [0; max_length + 1]
+  var first = [u16(0); max_length + 1]
   for length in 2..=max_length { first[length] = 2 * (first[length - 1] + counts[length - 1]) }
   first
 }

@@ -139,7 +139,7 @@ pub fn frame_size(number: Size, input: [u8]) -> Size {
 // Leaves the original block in the buffers.
 pub fn unpack_block(header: Header, number: Size, frame: [u8], edit block: Buffers) {
   require number < block_count(header.size), frame.size >= frame_header_size
-  tested claim never panics
+  claim never panics
 
   block.resize(size_of_block(header.size, number))
   if not coder.decode(frame[frame_header_size..], edit block.bytes()) {
