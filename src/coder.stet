@@ -7,13 +7,13 @@
 //   2 huffman  what huffman.stet describes
 //
 // Numbers are little-endian. The coder doesn't record the size of its input.
-import chip { VectorWidth }
 import masks
 import ./code_lengths { Forest }
 import ./code_reader { Reader }
 import ./code_writer { Stream, stream_size }
 import ./counting { Detail, Tally, full_detail, segment_size }
 import ./huffman
+import ./processor { Vectors }
 
 const stored_tag = 0
 const sparse_tag = 1
@@ -34,10 +34,10 @@ pub type Encoder {
   forest: Forest,
   tallies: [Tally; batch_segments],
   stream: Stream,
-  vectors: VectorWidth,
+  vectors: Vectors,
 }
 
-pub fn Encoder.new(vectors: VectorWidth) -> Encoder {
+pub fn Encoder.new(vectors: Vectors) -> Encoder {
   Encoder {
     forest: Forest.new(),
     tallies: [Tally {}; batch_segments],
@@ -65,7 +65,7 @@ pub fn Encoder.measure(edit self, bytes: [u8], detail: Detail = full_detail) -> 
 
 // The same, with no encoder to hand.
 fn encoded_size(bytes: [u8]) -> Size {
-  var encoder = Encoder.new(:bytes16)
+  var encoder = Encoder.new(:narrow)
   encoder.measure(bytes)
 }
 

@@ -3,7 +3,7 @@ import ./plain_coder
 
 // Processors with and without wide vectors have to write the same.
 fn encoded(bytes: [u8]) -> List<u8> {
-  var wide = Encoder.new(:bytes64), narrow = Encoder.new(:bytes32)
+  var wide = Encoder.new(:wide), narrow = Encoder.new(:narrow)
   var out = List<u8>(), narrow_out = List<u8>()
   wide.encode(bytes, edit out)
   narrow.encode(bytes, edit narrow_out)
@@ -85,7 +85,7 @@ test "noise on both sides of where a code starts to pay" {
 
 test "less detail never measures more than the real size" (width: u8, mask: u8, seed: u64) {
   peak = plain_coder.peaked(segment_size + 9, u8.wrap(seed), 0.1 * F64(1.025).powi(width), seed)
-  var encoder = Encoder.new(:bytes64)
+  var encoder = Encoder.new(:wide)
   for bytes in [peak, peak.map(byte => byte & mask)] {
     size = plain_coder.encode(bytes).size
     for detail in 4..full_detail { expect encoder.measure(bytes, detail) <= size }

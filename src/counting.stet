@@ -1,7 +1,7 @@
 // Counts how often each byte value occurs in each segment. It's most of the search's work.
-import chip { VectorWidth }
 import masks
 import cpu/simd512
+import ./processor { Vectors }
 
 pub const segment_size = 4096
 
@@ -16,20 +16,15 @@ pub type Detail = Int where 4 <= it <= 8
 pub const full_detail = 8
 
 // Without AVX-512, less detail would save nothing.
-pub fn least_detail(vectors: VectorWidth) -> Detail {
-  if vectors is :bytes64 { 4 } else { full_detail }
+pub fn least_detail(vectors: Vectors) -> Detail {
+  if vectors is :wide { 4 } else { full_detail }
 }
 
 // Fills in a tally for each segment. It may count a segment as if the bits past `detail` were 0.
-pub fn count(
-  bytes: [u8],
-  vectors: VectorWidth,
-  edit tallies: [Tally],
-  detail: Detail = full_detail,
-) {
+pub fn count(bytes: [u8], vectors: Vectors, edit tallies: [Tally], detail: Detail = full_detail) {
   require tallies.size == bytes.size.ceil_div(segment_size)
 
-  whole = if vectors is :bytes64 { bytes.size / segment_size } else { 0 }
+  whole = if vectors is :wide { bytes.size / segment_size } else { 0 }
   for i in whole..tallies.size {
     tallies[i] = count_singly(bytes.chunk_up_to(i, segment_size))
   }

@@ -26,7 +26,7 @@ test "noise, and each value by itself or with one other" {
   }
 }
 
-test "the last segment may be short" (vectors: VectorWidth) {
+test "the last segment may be short" (vectors: Vectors) {
   var tallies = [Tally {}; 2]
   count([9; segment_size + 5], vectors, edit tallies)
   expect tallies.map(tally => Int(tally.counts[9])) == [segment_size, 5]
@@ -36,7 +36,7 @@ test "less detail counts just the low bits" (width: u8, seed: u64) {
   segment = plain_coder.peaked(segment_size, u8.wrap(seed), F64(width) / 8.0, seed)
   var tallies = [Tally {}]
   for detail in reverse 4..=full_detail {
-    count(segment, :bytes64, edit tallies, detail)
+    count(segment, :wide, edit tallies, detail)
     expect tallies[0] == count_singly(segment.map(byte => byte & u8((1 << detail) - 1)))
   }
 }

@@ -8,7 +8,6 @@
 // Codes are canonical: shorter ones come first, and then those of lower values. A lane is a quarter
 // of the bytes, and the last one also has the remainder. Knowing where each starts lets the decoder
 // work on all four at once.
-import chip { VectorWidth }
 import masks
 import cpu/simd512
 import ./canonical { ByLength, count_by_length, each_used, used_values }
@@ -16,6 +15,7 @@ import ./code_lengths { Lengths, max_length }
 import ./code_reader { Position, Reader, lanes }
 import ./code_writer { Code, Cursor, Stream, run_size }
 import ./counting
+import ./processor { Vectors }
 
 pub const max_input = counting.segment_size
 
@@ -30,7 +30,7 @@ pub fn encoded_size(quads: u64, bits: Size) -> Size {
 pub simd fn encode(
   bytes: [u8],
   lengths: Lengths,
-  vectors: VectorWidth,
+  vectors: Vectors,
   edit stream: Stream,
   edit out: List<u8>,
 ) {
@@ -42,7 +42,7 @@ pub simd fn encode(
   // If no two values have the same six low bits, those are enough to look up a code.
   used = used_values(lengths)
   count = used.sum(quarter => quarter.count_ones())
-  by_rows = vectors is :bytes64 and bytes.size == lanes * run_size
+  by_rows = vectors is :wide and bytes.size == lanes * run_size
   is_folded = by_rows and (used[0] | used[1] | used[2] | used[3]).count_ones() == count
 
   var code = Code {}, next = first_codes(count_by_length(lengths)), highest = u8(0)

@@ -6,11 +6,11 @@ import ./plain_coder
 fn encoded(bytes: [u8]) -> List<u8>? {
   if bytes.all(byte => byte == bytes[0]) { return none }
   var tallies = [counting.Tally {}], forest = code_lengths.Forest.new(), out = List<u8>()
-  counting.count(bytes, :bytes32, edit tallies)
+  counting.count(bytes, :narrow, edit tallies)
   forest.build(tallies)
   lengths = forest.lengths(0, tallies[0])
   var stream = [u8(0xa5); code_writer.stream_size]
-  encode(bytes, lengths, :bytes64, edit stream, edit out)
+  encode(bytes, lengths, :wide, edit stream, edit out)
   expect out == plain_coder.huffman(bytes, plain_coder.code_lengths(tallies[0].counts))
   expect out.size == encoded_size(tallies[0].quads, forest.bits[0])
   out

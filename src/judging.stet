@@ -1,12 +1,12 @@
 // Measures the chains of each round of the search. Only those that get into the beam need an exact
 // size. For the others it's enough to show that they're larger, which takes far less work.
-import chip { VectorWidth }
 import parallel
 import ./buffers { Buffers }
 import ./coder { Encoder }
 import ./counting { Detail, full_detail }
 import ./recipes { Filter }
 import ./twins
+import ./processor { Vectors }
 
 // A chain to measure. Its first `stem` filters are likely to be those of the chains next to it.
 pub data Entry { filters: List<Filter>, stem: Size = 0 } where stem <= filters.size
@@ -48,7 +48,7 @@ pub type Judge {
   known: Map<List<Filter>, List<Size>> = Map(),
 }
 
-pub fn Judge.new(beam_width: Int, workers: Size, vectors: VectorWidth) -> Judge {
+pub fn Judge.new(beam_width: Int, workers: Size, vectors: Vectors) -> Judge {
   idle = List.filled_by(workers, _ => Box.of(Bench { encoder: Encoder.new(vectors) }))
   Judge { beam_width, least_detail: counting.least_detail(vectors), workers, idle }
 }

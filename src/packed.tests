@@ -37,7 +37,7 @@ test "an impossible header is refused, even with the right checksum" {
 }
 
 fn frame_of(recipe: Recipe, number: Size, bytes: [u8]) -> List<u8> {
-  var block = Buffers.new(), encoder = Encoder.new(:bytes64), frame: List<u8> = [1, 2, 3]
+  var block = Buffers.new(), encoder = Encoder.new(:wide), frame: List<u8> = [1, 2, 3]
   block.load(bytes)
   pack_block(recipe, number, edit block, edit encoder, edit frame)
   frame

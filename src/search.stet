@@ -5,6 +5,7 @@ import ./judging { Entry, Judge }
 import ./moves { Moves }
 import ./periods { Periods }
 import ./recipes { Recipe }
+import ./processor { Vectors }
 
 // How many chains are kept after each round.
 pub type BeamWidth = Int where it >= 1
@@ -13,8 +14,8 @@ pub type BeamWidth = Int where it >= 1
 // far, and the search ends when they have no new ones.
 pub fn run(sample: [List<u8>], beam_width: BeamWidth) -> Findings {
   moves = moves_for(periods.guess(sample))
-  var (judge, sizes) = Judge.new(beam_width, cores.count(), Chip.vector_width())
-    .measure([Entry { filters: [] }], sample)
+  var (judge, sizes) =
+    Judge.new(beam_width, cores.count(), Vectors.detect()).measure([Entry { filters: [] }], sample)
   var findings = Findings.new(sizes[0]), seen = Set.of([Recipe {}])
   loop {
     var round = List<Entry>()

@@ -5,7 +5,7 @@ import ./plain
 
 // Codes the sample for real, after the plain filters.
 fn real_size(recipe: Recipe, sample: [List<u8>]) -> Int {
-  var encoder = Encoder.new(:bytes32), out = List<u8>()
+  var encoder = Encoder.new(:narrow), out = List<u8>()
   for block in sample { encoder.encode(plain.apply(recipe, block), edit out) }
   out.size
 }
@@ -74,7 +74,7 @@ test "the winner really does no worse than no filter, and needs each of its filt
 fn plain_run(sample: [List<u8>], beam_width: BeamWidth) -> Findings {
   moves = moves_for(periods.guess(sample))
   var findings = Findings.new(real_size(Recipe {}, sample)), seen = Set.of([Recipe {}])
-  var encoder = Encoder.new(:bytes32), buffers = Buffers.new()
+  var encoder = Encoder.new(:narrow), buffers = Buffers.new()
   loop {
     tried = seen.size
     for recipe in findings.best(beam_width).flat_map(kept => moves.neighbors(kept.recipe)) {

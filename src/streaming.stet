@@ -1,6 +1,5 @@
 // Packs and unpacks whole files, a block at a time on each core, so memory doesn't grow with the
 // file.
-import chip { VectorWidth }
 import cores
 import io
 import ./buffers { Buffers }
@@ -8,6 +7,7 @@ import ./coder { Encoder }
 import ./output { Draft }
 import ./packed { Damaged, Header, block_count, block_size, size_of_block }
 import ./sampling
+import ./processor { Vectors }
 
 // Working memory that a core borrows for each block. What was put back last is lent first, so the
 // rest is only touched when it's really needed.
@@ -27,7 +27,7 @@ const batch_size = 16
 // Writes the packed file, and returns its size.
 pub fn pack(file: io.File, header: Header, draft: Draft) -> Size {
   draft.write_at(0, header.encode())
-  vectors = Chip.vector_width()
+  vectors = Vectors.detect()
   (size, _) = with SpareBuffers = Shelf<Buffers> {},
       SpareFrames = Shelf<List<u8>> {},
       SpareEncoders = Shelf<Box<Encoder>> {} {
@@ -52,7 +52,7 @@ pub fn pack(file: io.File, header: Header, draft: Draft) -> Size {
 // The same, but passes it to `write` in pieces.
 pub fn pack_to_stream(file: io.File, header: Header, write: fn([u8]) fails io.Error) -> Size {
   write(header.encode())
-  (blocks, vectors) = (block_count(header.size), Chip.vector_width())
+  (blocks, vectors) = (block_count(header.size), Vectors.detect())
   var size: Size = packed.header_size
   with SpareBuffers = Shelf<Buffers> {},
       SpareFrames = Shelf<List<u8>> {},
@@ -71,7 +71,7 @@ pub fn pack_to_stream(file: io.File, header: Header, write: fn([u8]) fails io.Er
   size
 }
 
-fn make_frame(file: io.File, header: Header, number: Size, vectors: VectorWidth) -> List<u8> {
+fn make_frame(file: io.File, header: Header, number: Size, vectors: Vectors) -> List<u8> {
   var block = SpareBuffers.borrow() else Buffers.new(), frame = SpareFrames.borrow() else []
   var encoder = SpareEncoders.borrow() else Box.of(Encoder.new(vectors))
   block.resize(size_of_block(header.size, number))
