@@ -14,16 +14,17 @@ pub fn Draft.write_at(self, at: Size, bytes: [u8]) {
 
 // Does what `io.save_or_print` does, and gives the source to one of two functions to make the
 // output. A regular file is made by `fill`, and anything else, such as a pipe or a link, by
-// `stream`.
+// `stream`. A draft is also synced along the way, whenever it has grown by `sync_step` bytes.
 pub fn save_or_print<S: Owned, T: Owned, E>(
   out: Path?,
   take source: S,
   fill: fn(take S, Draft) -> T fails E | io.Error,
   stream: fn(take S, fn([u8]) fails io.Error) -> T fails E | io.Error,
+  sync_step: Size = 8 << 20,
 ) -> T {
   var unused: S? = source, outcome: T? = none
   if out is some(path) {
-    save_regular(path, draft => {
+    save_regular(path, sync_step, draft => {
       if unused.take() is some(taken) { outcome = fill(taken, draft) }
     }) catch io.Error(error) {
       // If there can't even be a draft, the usual way says why.
@@ -41,7 +42,7 @@ pub fn save_or_print<S: Owned, T: Owned, E>(
 }
 
 // Does nothing unless the path is free, or is a regular file's.
-fn save_regular<E>(path: Path, fill: fn(Draft) fails E | io.Error) {
+fn save_regular<E>(path: Path, sync_step: Size, fill: fn(Draft) fails E | io.Error) {
   if io.stat_no_follow(path) is some(found) and found.kind is not :file { return }
   last = path.name() else return
   name = last.bytes.utf8() else return
@@ -51,21 +52,25 @@ fn save_regular<E>(path: Path, fill: fn(Draft) fails E | io.Error) {
 
   file_changes.with_uncommitted_file_in(folder, name, SaveOptions { mode: 0o666 }, pending => {
     file = pending.file
-    tasks.cancel_when(() => fill(Draft { file, name: path.display() }), () => keep_syncing(file))
+    tasks.cancel_when(
+      () => fill(Draft { file, name: path.display() }),
+      () => keep_syncing(file, sync_step),
+    )
     pending.commit() catch error { fail io.error(path, error.reason) }
   })
 }
 
-// A small file is finished before the first of these pauses ends.
-const sync_pause = 10ms
+// How often `keep_syncing` looks at the draft.
+const sync_pause = 3ms
 
 // The disk would otherwise be idle until the sync in `commit`, which would take as long as all the
 // rest. If a sync fails, so does every later write, and so does `commit`.
-fn keep_syncing(file: FileId) {
-  var pause = sync_pause
-  while tasks.sleep(pause) is :woke {
-    start = Clock.monotonic()
-    _ = tasks.uncanceled(forever, () => Disk.sync_yielding(file, false))
-    pause = max(sync_pause - (Clock.monotonic() - start), 0s)
+fn keep_syncing(file: FileId, sync_step: Size) {
+  var synced = 0
+  while tasks.sleep(sync_pause) is :woke {
+    while not tasks.is_canceled() and Disk.size(file) is :ok(size) and size - synced >= sync_step {
+      synced = size
+      _ = tasks.uncanceled(forever, () => Disk.sync_yielding(file, false))
+    }
   }
 }
