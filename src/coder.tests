@@ -8,6 +8,7 @@ fn encoded(bytes: [u8]) -> List<u8> {
   wide.encode(bytes, edit out)
   narrow.encode(bytes, edit narrow_out)
   expect out == narrow_out
+  expect out.size == encoded_size(bytes)
   out
 }
 
@@ -55,7 +56,6 @@ test "decoding undoes encoding" (stretches: List<Stretch>, seed: u64) {
 
   out = encoded(bytes)
   expect out == plain_coder.encode(bytes)
-  expect out.size == encoded_size(bytes)
   expect decoded(out, bytes.size) == bytes
 }
 
