@@ -13,15 +13,18 @@
 4. The packed file is all that I need to unpack it: it carries its recipe.
 5. A damaged packed file is refused. It doesn't crash the program, or pass off wrong bytes as mine.
 6. A run that fails leaves my files as they were.
-7. However long the chain or the file, the filters work in two buffers that are reused.
+7. However long the chain or the file, the filters work in two buffers that are reused. Each core
+   has its own pair. In the search it also keeps one block aside, as the input of chains that start alike.
 
 ## Other rules
 - Any gain counts, so the winner may have a filter that saves only a few bytes of the sample. Of two
   chains with the same size and length, the one that was tried first wins.
-- The same file and options give the same packed file, on any number of cores.
+- The same file and options give the same packed file, on any processor and number of cores.
 - A file of up to 1 MB is sampled whole. A larger one gives the middle block of each quarter.
 - The coder's statistics change every 4 KB, so splitting seldom helps a file of just a few KB.
 - The file to search or pack has to be a regular file. `pack` fails if it changes meanwhile.
 - An existing output is replaced, but only by a whole one. An output that names the input is refused.
 - When unpacking to a pipe, blocks before a damaged one may already have been written.
+- If a packed file is damaged in several places, which one is named can depend on whether the output
+  is a file or a stream.
 - `show` only reads and checks the header.

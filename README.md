@@ -50,12 +50,27 @@ whole blocks. It tries the usual sizes of numbers, and the record and row sizes 
 coder writes each 4 KB as it is, as exceptions to one byte, or in a Huffman code. The format is at
 the top of src/packed.stet, src/coder.stet and src/huffman.stet.
 
-On four cores of an AMD EPYC, a search takes about 0.2 s. With the files in memory, 1 GB packs in
-about 0.6 s and unpacks in 0.1 to 0.6 s, and either uses about 15 MB.
+## Speed
+The load is a day's recordings, of five kinds of synthetic signal, each packed with the default
+search and then unpacked. It ran on four cores of a shared Xeon, with the inputs in memory and each
+output synced to a disk that takes about 2.3 GB/s. Times vary by a quarter with the machine's load.
+
+| | Before tuning | Now | Memory now |
+|-|-|-|-|
+| Pack forty files of 4 MB | 14.6 s | 2.5 s | 10 MB |
+| Unpack them | 0.4 s | 0.3 s | 6 MB |
+| Pack five files of 2 GB | 11.0 s | 2.8 s | 10 to 11 MB |
+| Unpack them | 9.4 s | 4.7 s | 6 MB |
+
+A small file's time goes to the search, and a large one unpacks at about the disk's speed. The search
+gives up on a chain once it's sure to miss the beam, so it finds just what measuring them all would.
+Counting bytes and writing codes are fastest with AVX-512. Other processors write the same files, but
+take about three times as long to pack them.
 
 ## What's proved
-- Going by the sizes that the search measured, the winner is no larger than no filter or any other
-  chain that was tried, and no shorter chain that was tried ties with it. Measuring is only tested.
+- Going by the sizes that the search recorded, the winner is no larger than no filter or any other
+  chain that was tried, and no shorter chain that was tried ties with it. A chain that misses the beam
+  is recorded with a lower bound. Measuring, and that those bounds are right, are only tested.
 - Applying or undoing a chain allocates no memory, so it stays in its two buffers.
 - No bytes can crash the code that decodes a header, or decodes and unfilters a block. The loop that
   reads the file and calls it is only tested.
@@ -64,8 +79,10 @@ about 0.6 s and unpacks in 0.1 to 0.6 s, and either uses about 15 MB.
 - The blocks chosen for the sample are all different and inside the file, and are all of a small one.
 
 ## What's only tested, or checked at run time
-- That every chain undoes exactly, leftover bytes included, is tested. So is that the filters match
-  slow and obvious versions, and that the coder and whole packed files round-trip.
+- That every chain undoes exactly, leftover bytes included, is tested. So is that the filters and
+  the encoder match slow and obvious versions, and that the coder and whole packed files round-trip.
+- That the search tries and keeps the same chains as one that measures each in full is tested, and so
+  is that the number of cores changes nothing.
 - That the search's sizes are what `pack` really writes, that no filter can be dropped from the
   winner for free, and that it does as well as a hand-picked chain on nine kinds of data, are tested.
 - The header and each block are checked against a CRC-32 on every unpack.
