@@ -1,7 +1,9 @@
 // These tests run the real main on a simulated machine.
+import file_details
 import server/scenarios {
   CommandResult, check_all_or_nothing, read_file, read_file_bytes, run_command, write_file,
 }
+import sim
 
 // 1,000 16-bit readings that rise by 259, and a leftover byte.
 fn ramp() -> List<u8> {
@@ -10,8 +12,23 @@ fn ramp() -> List<u8> {
   bytes + [42]
 }
 
+fn make_link() -> u8 {
+  file_details.make_symlink("old", "link") catch _ { return 1 }
+  0
+}
+
+// "old" is written as a file, and "link", which leads to it, as a stream.
 fn with_tool(scene: fn()) {
-  scenarios.run(main, autostart: false, files: [("in", ramp()), ("old", "old")], scene)
+  scenarios.run(
+    main,
+    autostart: false,
+    files: [("in", ramp()), ("old", "old")],
+    other_programs: _ => make_link(),
+    () => {
+      expect run_command("", program: "ln") == CommandResult {}
+      scene()
+    },
+  )
 }
 
 fn pack_ramp() -> List<u8> {
@@ -71,6 +88,11 @@ test "any file comes back through any recipe" (bytes: List<u8>, recipe: Recipe) 
     expect run_command("pack in p --recipe {recipe}").exit_code == 0
     expect run_command("unpack p out") == CommandResult {}
     expect read_file_bytes("out") == bytes
+
+    expect run_command("pack in link --recipe {recipe}").exit_code == 0
+    expect read_file_bytes("old") == read_file_bytes("p")
+    expect run_command("unpack p link") == CommandResult {}
+    expect read_file_bytes("old") == bytes
   })
 }
 
@@ -99,7 +121,34 @@ test "a damaged file is refused, and the output is left alone" with scenarios {
       (good + [0], "there's more data after its last block"),
     ] {
       write_file("p", bytes)
-      expect run_command("unpack p old") == failure(1, "can't read the input: {reason}")
+      refusal = failure(1, "can't read the input: {reason}")
+      for out in ["old", "link", "new"] { expect run_command("unpack p {out}") == refusal }
+      expect read_file("old") == "old" and read_file("new") is none
+
+      printed = run_command("unpack - -", bytes)
+      expect (printed.exit_code, printed.stderr) == (refusal.exit_code, refusal.stderr)
+    }
+  })
+}
+
+test "a file that changes meanwhile is packed as it was or as it is, or else refused"
+    with scenarios {
+  (out, operation) = (each("old", "link"), each(1..=30))
+  changed = each(ramp().reversed(), ramp() + [1], ramp()[..1000].list())
+  with_tool(() => {
+    (packing, change) = sim.pause_at_file_operation(
+      operation,
+      1m,
+      () => run_command("pack in {out} -r bits"),
+      _ => write_file("in", changed),
+    )
+
+    if operation == 30 { expect change is none }  // So no operation was left out.
+    if packing.exit_code == 0 {
+      expect run_command("unpack old back") == CommandResult {}
+      expect read_file_bytes("back") == ramp() or read_file_bytes("back") == changed
+    } else {
+      expect packing == failure(2, "\"in\": it has changed since it was read")
       expect read_file("old") == "old"
     }
   })
@@ -112,7 +161,7 @@ test "mistakes on the command line" with scenarios {
     expect run_command("pack in p --beam 0").exit_code == 2
     expect read_file("p") is none
 
-    for command in ["pack in ./in -r none", "unpack in in"] {
+    for command in ["pack in ./in -r none", "unpack in in", "pack old link", "unpack link old"] {
       expect run_command(command) == failure(2, "the output would overwrite the input")
     }
 
@@ -121,7 +170,7 @@ test "mistakes on the command line" with scenarios {
 }
 
 test "whatever fails, the output is the old file or the whole new one" with scenarios {
-  command = each("pack in old -r bits", "unpack p old")
+  command = each("pack in old -r bits", "pack in link -r bits", "unpack p old", "unpack p link")
   with_tool(() => {
     _ = pack_ramp()
     check_all_or_nothing(command)

@@ -26,6 +26,8 @@ const batch_size = 16
 
 // Writes the packed file, and returns its size.
 pub fn pack(file: io.File, header: Header, draft: Draft) -> Size {
+  claim if succeeds { refuse_longer returned _ }
+
   draft.write_at(0, header.encode())
   vectors = Vectors.detect()
   (size, _) = with SpareBuffers = Shelf<Buffers> {},
@@ -51,6 +53,8 @@ pub fn pack(file: io.File, header: Header, draft: Draft) -> Size {
 
 // The same, but passes it to `write` in pieces.
 pub fn pack_to_stream(file: io.File, header: Header, write: fn([u8]) fails io.Error) -> Size {
+  claim if succeeds { refuse_longer returned _ }
+
   write(header.encode())
   (blocks, vectors) = (block_count(header.size), Vectors.detect())
   var size: Size = packed.header_size
@@ -119,6 +123,8 @@ type Frame { number: Size, bytes: List<u8> }
 
 // Writes the original. Each core writes its own blocks, straight from its buffers.
 pub fn unpack(take input: io.Reader, header: Header, draft: Draft) {
+  claim if succeeds { Frames.refuse_more returned _ }
+
   (_, rest) = with SpareBuffers = Shelf<Buffers> {} {
     cores.fold_stream(
       Frames { input },
@@ -139,6 +145,8 @@ pub fn unpack(take input: io.Reader, header: Header, draft: Draft) {
 
 // The same, but passes it to `write` in pieces.
 pub fn unpack_to_stream(take input: io.Reader, header: Header, write: fn([u8]) fails io.Error) {
+  claim if succeeds { Frames.refuse_more returned _ }
+
   var frames = Frames { input }, blocks = List.filled(batch_size, Buffers.new())
   for _ in 0..block_count(header.size) by batch_size {
     var batch = List<Frame>()
@@ -162,6 +170,8 @@ fn restore(header: Header, frame: Frame, write: fn([u8]) fails io.Error) {
 }
 
 fn Frames.refuse_more(take self) {
+  claim if succeeds { last io.Reader.fill returned 0 }
+
   var input = take @input
   if input.fill(1) > 0 { fail Damaged.trailing_bytes }
 }

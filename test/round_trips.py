@@ -73,7 +73,10 @@ def files_that_end_near_the_edge_of_a_block_or_batch():
     readings = instruments.adc(BLOCK + 6) * 17
     for size in [BLOCK - 1, BLOCK, BLOCK + 1, 16 * BLOCK, 16 * BLOCK + 7]:
         Path("raw").write_bytes(readings[:size])
-        round_trip("-r", "swap:8,delta:4:3,delta:1:65535,split:255,split:3,bits")
+        recipe = "swap:8,delta:4:3,delta:1:65535,split:255,split:3,bits"
+        round_trip("-r", recipe)
+        assert run("pack", "raw", "-", "-r", recipe).stdout == Path("packed").read_bytes(), size
+        assert run("unpack", "packed", "-").stdout == readings[:size], size
 
 
 def damage_is_refused():
@@ -92,10 +95,49 @@ def damage_is_refused():
         assert original.startswith(done.stdout)
 
 
+def frames_of(packed):
+    frames, at = [], HEADER
+    while at < len(packed):
+        end = at + FRAME_HEADER + int.from_bytes(packed[at:at + 4], "little")
+        frames.append(packed[at:end])
+        at = end
+    return frames
+
+
+def a_file_and_a_stream_refuse_the_same_damage():
+    readings = instruments.adc(BLOCK + 6) * 18
+    for blocks in 0, 1, 15, 16, 17:  # A stream is unpacked 16 blocks at a time.
+        original = readings[:blocks * BLOCK]
+        Path("raw").write_bytes(original)
+        good = run("pack", "raw", "-", "-r", "delta:2:1,split:2").stdout
+        header, frames = good[:HEADER], frames_of(good)
+        cases = [(frames + [b"\0"], "there's more data after its last block")]
+        if blocks > 0:
+            *rest, last = frames
+            flipped = last[:4] + bytes([last[4] ^ 1]) + last[5:]
+            cases += [
+                (frames + [last], "there's more data after its last block"),
+                (rest, "it's cut short"),
+                (rest + [last[:-1]], "it's cut short"),
+                (rest + [flipped], f"block {blocks - 1} is damaged"),
+            ]
+        if blocks > 1:
+            cases.append((rest + [rest[-1]], f"block {blocks - 1} is damaged"))
+
+        for parts, reason in cases:
+            Path("packed").write_bytes(header + b"".join(parts))
+            Path("back").write_bytes(b"old")
+            for out in "back", "-":
+                done = run("unpack", "packed", out, code=1)
+                assert done.stderr.decode() == f"refilter: can't read the input: {reason}\n", done.stderr
+                assert original.startswith(done.stdout) and Path("back").read_bytes() == b"old"
+
+
 def input_of_an_unknown_size_is_refused():
     assert b"regular file" in run("pack", "/dev/stdin", "new", input=b"abc", code=2).stderr
     if os.path.exists("/proc/version"):  # Its size is 0, but it isn't empty.
-        run("pack", "/proc/version", "new", code=2)
+        for out in "new", "-":
+            run("pack", "/proc/version", out, code=2)
 
     assert not os.path.exists("new")
 
@@ -133,6 +175,7 @@ a_large_file_takes_little_memory()
 the_winner_matches_what_an_expert_would_choose()
 files_that_end_near_the_edge_of_a_block_or_batch()
 damage_is_refused()
+a_file_and_a_stream_refuse_the_same_damage()
 input_of_an_unknown_size_is_refused()
 any_number_of_cores_writes_the_same()
 an_output_keeps_its_mode_and_a_link_stays_a_link()
