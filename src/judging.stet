@@ -57,8 +57,7 @@ pub fn Judge.new(beam_width: Int, workers: Size, vectors: Vectors) -> Judge {
 // counts as one byte larger, so that the answers don't depend on which jobs finish first.
 pub fn Judge.measure(take self, entries: [Entry], sample: [List<u8>]) -> (Judge, List<Size>) {
   var judge = self
-  var unit: Size = 0
-  for block in sample { unit = unit.gcd(block.size) }
+  unit = twins.unit_of(sample)
   keys = entries.map(entry => twins.simplest(entry.filters, unit))
   judge.enter(entries, keys, sample.size)
 

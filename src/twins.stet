@@ -3,6 +3,36 @@ import ./counting { segment_size }
 import ./planes
 import ./recipes { Filter }
 
+// Returns a size that every block's is a multiple of, even if the last is short.
+pub fn unit_of(sample: [List<u8>]) -> Size {
+  claim every block in sample { is_multiple(block.size, result) }
+
+  var unit: Size = 0
+  for i, block in sample {
+    invariant every done in sample[..i] { is_multiple(done.size, unit) }
+
+    next = unit.gcd(block.size)
+    prove every done in sample[..i] { is_multiple(done.size, next) } by {
+      multiple_of_a_multiple(done.size, unit, next)
+    }
+
+    unit = next
+  }
+
+  unit
+}
+
+pub spec fn is_multiple(size: Int, unit: Int) -> Bool {
+  size == 0 or (unit > 0 and size % unit == 0)
+}
+
+proof fn multiple_of_a_multiple(size: Int, unit: Int, divisor: Int) {
+  require size >= 0, is_multiple(size, unit), is_multiple(unit, divisor)
+  claim is_multiple(size, divisor)
+
+  if size > 0 { prove size == divisor * (unit / divisor * (size / unit)) }
+}
+
 // Returns a chain that's coded in just as many bytes, for any block whose size is a multiple of
 // `unit`. Most twins get the same one.
 pub fn simplest(filters: [Filter], unit: Size) -> List<Filter> {

@@ -20,6 +20,13 @@ test simplified {
   "swap:3,swap:8", 1                 => "swap:3"
 }
 
+test unit_of {
+  []                                => 0
+  [List.filled(8192, 0)]            => 8192
+  [List.filled(8192, 0), List.filled(8204, 0)] => 4
+  [List.filled(8192, 0), [0, 0, 0]] => 1
+}
+
 // The coder's size depends only on these.
 fn segment_counts(filters: [Filter], bytes: [u8]) -> List<List<u16>> {
   plain.apply(Recipe { filters }, bytes)

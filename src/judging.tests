@@ -1,0 +1,89 @@
+import sim
+import ./plain
+import ./plain_coder
+import ./recipes { Recipe }
+
+// Readings whose bytes each have their own spread, so that a byte in the wrong place shows.
+fn readings(size: Size, seed: u64) -> List<u8> {
+  noise = plain.noise(size, seed)
+  List.filled_by(size, i => noise[i] >> (i % 4 * 2))
+}
+
+// Each has its first filter as its stem.
+fn entries_of(recipes: [Str]) -> List<Entry> {
+  recipes.map(text => {
+    recipe = Recipe.read(text) else panic("it's a recipe")
+    Entry { filters: recipe.filters, stem: min(recipe.filters.size, 1) }
+  })
+}
+
+// Codes the sample for real, after the plain filters.
+fn real_size(entry: Entry, sample: [List<u8>]) -> Int {
+  var encoder = Encoder.new(:narrow), out = List<u8>()
+  for block in sample {
+    encoder.encode(plain.apply(Recipe { filters: entry.filters }, block), edit out)
+  }
+
+  out.size
+}
+
+test "chains that are twins on whole blocks are measured apart if the last block is short" {
+  entries = entries_of([
+    "split:2",
+    "swap:2,split:2",
+    "split:4",
+    "split:2,split:2",
+    "swap:4,delta:1:4,split:4",
+    "delta:1:4,swap:4,split:4",
+  ])
+
+  var sample = [readings(16_384, 1), readings(each(9003, 10_002, 12_288), 2)]
+  if each(false, true) { sample.reverse() }
+  (_, sizes) = Judge.new(entries.size, 1, :wide).measure(entries, sample)
+  expect sizes.map(size => Int(size)) == entries.map(entry => real_size(entry, sample))
+}
+
+const contest = [
+  "none",
+  "bits",
+  "split:2",
+  "split:4",
+  "split:2,split:2",
+  "split:4,bits",
+  "swap:2",
+  "swap:2,split:2",
+  "delta:1:4",
+  "delta:1:4,split:2",
+  "delta:1:4,split:4",
+  "delta:1:4,bits",
+  "delta:4:1,split:4",
+  "delta:2:2,split:4",
+]
+
+// A test's `work_through` finishes each job before it takes the next, so this plays the cores.
+test "in whatever order jobs finish, a size is exact unless it's a lower bound that misses the beam" (
+  beam: u8,
+  workers: u8,
+  seed: u64,
+) {
+  (entries, beam_width) = (entries_of(contest), 1 + Int(beam % 4))
+  sample = [readings(8192, seed), plain_coder.peaked(4096 + 4 * (workers % 3), 0, 2.0, seed)]
+  keys = entries.map(entry => twins.simplest(entry.filters, twins.unit_of(sample)))
+  var judge = Judge.new(beam_width, 1 + workers % 4, :wide), running = List<Job>()
+  judge.enter(entries, keys, sample.size)
+  while not judge.waiting.is_empty() or not running.is_empty() {
+    if running.size < judge.workers and judge.next_job() is some(job) {
+      running.push(job)
+    } else {
+      judge.record(running.remove(Sim.below(running.size)).run(sample))
+    }
+  }
+
+  real_sizes = entries.map(entry => real_size(entry, sample))
+  best = real_sizes.sorted()[..beam_width].list()
+  expect judge.beam.map(sizes => sizes.sum()) == best
+  for i, key in keys {
+    size = judge.known[key].sum()
+    expect size == real_sizes[i] or best[beam_width - 1] < size < real_sizes[i]
+  }
+}
