@@ -55,10 +55,42 @@ pub fn size_of_block(file_size: Size, number: Size) -> Size {
   min(block_size, file_size - number * block_size)
 }
 
+// The bytes start with this header.
+spec fn spells(bytes: [u8], header: Header) -> Bool {
+  bytes.size >= header_size
+    and bytes.starts_with(magic)
+    and bytes.load_le64(magic.size) == header.size
+    and (every slot in 0..max_filters { is_in_slot(bytes, slot, header.recipe.filters) })
+    and bytes.load_le32(checksum_at) == crc.crc32_of(0, bytes[..checksum_at])
+}
+
+spec fn is_in_slot(bytes: [u8], slot: Int, filters: [Filter]) -> Bool {
+  bytes.le32(filters_at + 4 * slot) is some(word)
+    and if 0 <= slot < filters.size { word_filter(word) == filters[slot] } else { word == 0 }
+}
+
+// The packed file carries its own recipe and size, whatever comes after them.
+pub proof fn header_reads_back(header: Header, file: [u8]) {
+  require file.starts_with(header.encode())
+  claim Header.decode(file) == header
+
+  prove file[..checksum_at] == header.encode()[..checksum_at]
+  prove spells(file, header)
+}
+
 pub fn Header.encode(self) -> List<u8> {
+  claim result.size == header_size and spells(result, self)
+
   var out = copy magic.bytes
   out.put_le64(u64(@size))
-  for filter in @recipe.filters { out.put_le32(filter_word(filter)) }
+  for slot, filter in @recipe.filters {
+    invariant out.size == filters_at + 4 * slot and out.starts_with(magic)
+    invariant out.load_le64(magic.size) == @size
+    invariant every done in 0..slot { is_in_slot(out, done, @recipe.filters) }
+
+    out.put_le32(filter_word(filter))
+  }
+
   out.grow_to(checksum_at, 0)
   out.put_le32(crc.crc32(0, out))
   out
@@ -67,6 +99,10 @@ pub fn Header.encode(self) -> List<u8> {
 // Reads the header at the start of the input.
 pub fn Header.decode(input: [u8]) -> Header {
   claim never panics
+  claim if succeeds { spells(input, result) }
+  claim every header: Header {
+    if spells(input, header) { succeeds and result == header }
+  }
 
   if not input.starts_with(magic) { fail Damaged.not_packed }
   if input.size < header_size { fail Damaged.cut_short }
@@ -75,6 +111,8 @@ pub fn Header.decode(input: [u8]) -> Header {
   size = Size.of(input.load_le64(magic.size)) else fail Damaged.bad_header
   var filters = List<Filter>()
   for slot in 0..max_filters {
+    invariant filters.size <= slot and every done in 0..slot { is_in_slot(input, done, filters) }
+
     word = input.load_le32(filters_at + 4 * slot)
     if word == 0 { continue }
     if filters.size < slot { fail Damaged.bad_header }

@@ -78,7 +78,12 @@ pub fn Filter.undo(self, from: [u8], edit to: [u8]) {
 
 pub Recipe is Shown {
   fn text(self) -> Text {
-    if @filters.is_empty() { "none" } else { @filters.map(filter_text).join(",") }
+    claim spells(result, self)
+
+    if @filters.is_empty() { return "none" }
+    words = @filters.map(filter_text)
+    proof parts_of_joined(words)
+    words.join(",")
   }
 }
 
@@ -86,16 +91,48 @@ pub Recipe is FromText {
   misfit = "must be none, or up to 6 of split:W, delta:W:STRIDE, swap:W and bits"
 
   fn read(text: Str) -> Recipe? {
+    claim every recipe: Recipe {
+      if spells(text, recipe) { result == recipe }
+    }
+
     var filters = List<Filter>()
     if text != "none" {
-      for word in text.split(',') { filters.push(try parse_filter(word)) }
+      for i, word in text.split(',').list() {
+        invariant filters.size == i
+        invariant every done in 0..i { parse_filter(text.parts(',')[done]) == filters[done] }
+
+        filters.push(try parse_filter(word))
+      }
     }
 
     if filters.size <= max_filters { Recipe { filters } } else { none }
   }
 }
 
+spec fn spells(text: Str, recipe: Recipe) -> Bool {
+  if recipe.filters.is_empty() { return text == "none" }
+  words = text.parts(',')
+  text != "none"
+    and words.size == recipe.filters.size
+    and every i in 0..words.size { words[i] == filter_text(recipe.filters[i]) }
+}
+
+proof fn parts_of_joined(words: [[u8]]) {
+  require words.size > 0, every word in words { not word.has(',') }
+  claim words.join(",").parts(',') == words
+
+  (earlier, last) = (words[..words.size - 1], words[words.size - 1])
+  parts_join(earlier.join(","), ',', last)
+  if words.size > 1 { parts_of_joined(earlier) }
+}
+
+// A recipe that's printed can be given to `pack --recipe`.
+pub proof fn text_reads_back(recipe: Recipe) { claim Recipe.read(recipe.text()) == recipe }
+
 fn filter_text(filter: Filter) -> Text {
+  claim parse_filter(result) == filter
+  claim not result.has(',') and result != "none"
+
   match filter {
     :split(width) => "split:{width}"
     :delta(width, stride) => "delta:{width}:{stride}"
