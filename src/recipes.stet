@@ -41,6 +41,8 @@ fn subtract_and_split(
   from: [u8],
   edit to: [u8],
 ) {
+  proved require from.size == to.size, record * planes.tile <= piece_size
+
   var room = [u8(0); piece_size]
   step = piece_size.round_down(record * planes.tile)
   for start in 0..from.size by step {
