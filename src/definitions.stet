@@ -1,6 +1,6 @@
 // What each filter makes of a block, and how to get the block back. These are only for claims, so
 // they share no code with the real filters, which are proved to give the same bytes.
-part proofs/definitions
+part proofs/definitions, proofs/numbers
 
 // Takes the bytes as a table with `width` columns.
 pub spec fn cell(bytes: [u8], width: Int, row: Int, column: Int) -> u8 {
@@ -48,4 +48,78 @@ pub spec fn joined(width: Int, bytes: [u8]) -> [u8] {
   require width >= 1
 
   transposed(width, bytes.size / width, bytes)
+}
+
+// The sizes of the numbers that filters work on.
+pub spec fn is_number_width(width: Int) -> Bool {
+  width == 1 or width == 2 or width == 4 or width == 8
+}
+
+// How many numbers fit in this many bytes.
+pub spec fn modulus(width: Int) -> Int {
+  match width {
+    1 => 0x100
+    2 => 0x1_0000
+    4 => 0x1_0000_0000
+    else => 0x1_0000_0000 * 0x1_0000_0000
+  }
+}
+
+// The little-endian number that starts at a byte, or 0 if there's none.
+pub spec fn number_at(bytes: [u8], width: Int, at: Int) -> Int {
+  opaque
+
+  require is_number_width(width)
+  claim 0 <= result < modulus(width)
+
+  if at < 0 or at + width > bytes.size { return 0 }
+  match width {
+    1 => Int(bytes[at])
+    2 => Int(bytes.load_le16(at))
+    4 => Int(bytes.load_le32(at))
+    else => Int(bytes.load_le64(at))
+  }
+}
+
+// Writes these numbers over the start of the bytes.
+spec fn with_numbers(bytes: [u8], width: Int, numbers: [Int]) -> [u8] {
+  opaque
+
+  require is_number_width(width)
+  claim result.size == bytes.size
+
+  range_list(0, bytes.size).map(at => {
+    if numbers.get(at / width) is some(number) { byte_of(number, at % width) } else { bytes[at] }
+  })
+}
+
+spec fn byte_of(number: Int, place: Int) -> u8 {
+  if place <= 0 { u8.wrap(number) } else { byte_of(number / 256, place - 1) }
+}
+
+// Takes a word as eight rows of eight bits, and exchanges rows with columns.
+pub spec fn flipped_word(word: u64) -> u64 {
+  opaque
+
+  var flipped = u64(0)
+  for row in 0..8 {
+    for column in 0..8 {
+      flipped |= ((word >> (8 * column + row)) & 1) << (8 * row + column)
+    }
+  }
+
+  flipped
+}
+
+// In each eight bytes, the first gets the lowest bit of them all, the second the next, and so on.
+pub spec fn flipped(bytes: [u8]) -> [u8] {
+  opaque
+
+  claim result.size == bytes.size
+
+  with_numbers(
+    bytes,
+    8,
+    range_list(0, bytes.size / 8).map(i => Int(flipped_word(bytes.load_le64(8 * i)))),
+  )
 }

@@ -491,26 +491,60 @@ inline fn swap_inline(width: Width, from: [u8], edit to: [u8]) {
 // is eight bytes, which give one byte to each of the eight planes.
 pub simd fn split_bits(from: [u8], edit to: [u8]) {
   require from.size == to.size
+  claim to == definitions.split(8, definitions.flipped(from))
 
+  spec flipped = definitions.flipped(from)
+  proof definitions.words_of_flipped(from)
   simd512.enable()
   var words = [u8(0); 4096]
   for start in 0..from.size by words.size {
+    invariant has_planes(8, flipped, to, start / 8)
+
     part = from[start..].first_items(words.size)
     count = part.size / 8
-    for i in 0..count { words.store_le64(8 * i, transpose(part.load_le64(8 * i))) }
+    flip_words(part, edit words)
+    proof definitions.piece_of_flipped(from, start, part, words[..8 * count])
+    proof cells_of_a_piece(8, flipped, start / 8, words[..8 * count])
     split_part(8, words[..8 * count], start / 8, edit to)
+    prove has_planes(8, flipped, to, start / 8 + count)
   }
 
+  spec planes = to
+  prove has_planes(8, flipped, planes, from.size / 8)
   copy_leftover(8, from, edit to)
+  proof split_is_finished(8, flipped, planes, to)
+}
+
+inline fn flip_words(from: [u8], edit to: [u8]) {
+  proved require from.size <= to.size
+  claim definitions.are_flipped(from, to, from.size / 8)
+
+  for i in 0..from.size / 8 {
+    invariant definitions.are_flipped(from, to, i)
+
+    to.store_le64(8 * i, transpose(from.load_le64(8 * i)))
+  }
 }
 
 // Undoes `split_bits`.
 pub simd fn join_bits(from: [u8], edit to: [u8]) {
   require from.size == to.size
+  claim to == definitions.flipped(definitions.joined(8, from))
 
   simd512.enable()
   join(8, from, edit to)
-  for i in 0..to.size / 8 { to.store_le64(i * 8, transpose(to.load_le64(i * 8))) }
+  spec joined = to
+  spec wanted = definitions.flipped(joined)
+  proof definitions.words_of_flipped(joined)
+  for i in 0..to.size / 8 {
+    invariant every at in 0..to.size {
+      to[at] == if at < 8 * i { wanted[at] } else { joined[at] }
+    }
+
+    prove to.load_le64(i * 8) == joined.load_le64(8 * i)
+    to.store_le64(i * 8, transpose(to.load_le64(i * 8)))
+    proof definitions.same_word(to, 8 * i, wanted, 8 * i)
+  }
 }
 
 // Treats a word as eight rows of eight bits, and exchanges rows with columns. It swaps the corners
@@ -521,6 +555,8 @@ inline fn transpose(word: u64) -> u64 {
       (result >> (8 * row + column)) & 1 == (word >> (8 * column + row)) & 1
     }
   } by bits
+
+  claim result == definitions.flipped_word(word) by bits
 
   pairs = exchange(word, 0x00aa_00aa_00aa_00aa, 7)
   quads = exchange(pairs, 0x0000_cccc_0000_cccc, 14)

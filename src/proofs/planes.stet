@@ -35,6 +35,15 @@ spec fn is_splitting(
   }
 }
 
+// The planes have the first `done` elements, or all of them if there are fewer.
+pub spec fn has_planes(width: Width, from: [u8], to: [u8], done: Int) -> Bool {
+  every plane in 0..width {
+    every i in 0..min(done, from.size / width) {
+      cell(to, from.size / width, plane, i) == cell(from, width, i, plane)
+    }
+  }
+}
+
 // The first `done` elements are back in their places.
 spec fn has_joined(width: Width, from: [u8], to: [u8], done: Int) -> Bool {
   from.size == to.size
@@ -174,15 +183,24 @@ proof fn cells_of_an_edited_part(
   }
 }
 
+// A piece of the bytes that starts with element `first` has the same cells.
+pub proof fn cells_of_a_piece(width: Width, bytes: [u8], first: Int, piece: [u8]) {
+  require first >= 0, first * width + piece.size <= bytes.size
+  require piece == bytes[first * width..][..piece.size]
+  claim first + piece.size / width <= bytes.size / width
+  claim every i in first..first + piece.size / width {
+    every plane in 0..width {
+      cell(piece, width, i - first, plane) == cell(bytes, width, i, plane)
+    }
+  } by {
+    definitions.place_of_cell(piece.size / width, width, i - first, plane)
+  }
+}
+
 // The planes have every element, and then the leftover bytes are copied.
 pub proof fn split_is_finished(width: Width, from: [u8], planes: [u8], to: [u8]) {
   require from.size == to.size, planes.size == to.size
-  require every plane in 0..width {
-    every i in 0..from.size / width {
-      cell(planes, from.size / width, plane, i) == cell(from, width, i, plane)
-    }
-  }
-
+  require has_planes(width, from, planes, from.size / width)
   require every at in 0..to.size {
     to[at] == if at < from.size / width * width { planes[at] } else { from[at] }
   }
