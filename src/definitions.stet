@@ -1,6 +1,6 @@
 // What each filter makes of a block, and how to get the block back. These are only for claims, so
 // they share no code with the real filters, which are proved to give the same bytes.
-part proofs/definitions, proofs/numbers
+part proofs/definitions, proofs/numbers, proofs/differences
 
 // Takes the bytes as a table with `width` columns.
 pub spec fn cell(bytes: [u8], width: Int, row: Int, column: Int) -> u8 {
@@ -122,4 +122,48 @@ pub spec fn flipped(bytes: [u8]) -> [u8] {
     8,
     range_list(0, bytes.size / 8).map(i => Int(flipped_word(bytes.load_le64(8 * i)))),
   )
+}
+
+// Adds two numbers, wrapping around.
+pub spec fn plus(width: Int, a: Int, b: Int) -> Int {
+  if a + b < modulus(width) { a + b } else { a + b - modulus(width) }
+}
+
+spec fn minus(width: Int, a: Int, b: Int) -> Int {
+  if a >= b { a - b } else { a - b + modulus(width) }
+}
+
+// Subtracts from each number the one that's `lag` bytes before it.
+pub spec fn differences(width: Int, lag: Int, bytes: [u8]) -> [u8] {
+  opaque
+
+  require is_number_width(width)
+  claim result.size == bytes.size
+
+  with_numbers(bytes, width, range_list(0, bytes.size / width).map(i => {
+    minus(width, number_at(bytes, width, width * i), number_at(bytes, width, width * i - lag))
+  }))
+}
+
+// Adds to each number all those that are a multiple of `lag` bytes before it.
+pub spec fn totals(width: Int, lag: Int, bytes: [u8]) -> [u8] {
+  opaque
+
+  require is_number_width(width), lag > 0
+  claim result.size == bytes.size
+
+  with_numbers(
+    bytes,
+    width,
+    range_list(0, bytes.size / width).map(i => total_at(width, lag, bytes, width * i)),
+  )
+}
+
+spec fn total_at(width: Int, lag: Int, bytes: [u8], at: Int) -> Int {
+  require is_number_width(width), lag > 0
+  decreases max(at + 1, 0)
+  claim 0 <= result < modulus(width)
+
+  if at < 0 { return 0 }
+  plus(width, number_at(bytes, width, at), total_at(width, lag, bytes, at - lag))
 }

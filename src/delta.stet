@@ -3,7 +3,10 @@
 // Elements are little-endian integers, and the arithmetic wraps, so it's undone exactly whether
 // they're signed, unsigned or really floats. The first `stride` elements have nothing before them,
 // so they're copied as they are, and so are bytes at the end that don't fill an element.
+part proofs/delta
+
 import cpu/simd512
+import ./definitions { differences, number_at, plus }
 import ./planes
 import ./vectors { load, store }
 
@@ -18,8 +21,14 @@ const row_size = 64
 
 pub fn subtract(width: Width, stride: Stride, from: [u8], edit to: [u8]) {
   require from.size == to.size
+  claim to == differences(width, width * stride, from)
 
   subtract_part(width, stride, false, from, 0, edit to)
+}
+
+// What `subtract_part` takes the differences of.
+pub spec fn source_of(width: Width, swaps: Bool, from: [u8]) -> [u8] {
+  if swaps { definitions.swapped(width, from) } else { from }
 }
 
 // Fills `to` with the filter's output from `start` on. If `swaps`, it first reverses the bytes of
@@ -34,6 +43,10 @@ pub simd fn subtract_part(
 ) {
   require start % width == 0, start + to.size <= from.size
   require to.size % width == 0 or start + to.size == from.size
+  claim to
+    == differences(width, width * stride, source_of(width, swaps, from))[start..start + to.size]
+
+  proof one_byte_is_its_own_swap(from)
 
   // Literal arguments get their own copy of the loop.
   simd512.enable()
@@ -55,39 +68,59 @@ inline fn subtract_inline<width>(
   start: Size,
   edit to: [u8],
 ) {
+  proved require start % width == 0, start + to.size <= from.size
+  proved require to.size % width == 0 or start + to.size == from.size
+  claim to
+    == differences(width, width * stride, source_of(width, swaps, from))[start..start + to.size]
+
   (lag, end) = (width * stride, to.size - to.size % width)
   later = from[start..start + to.size]
+  spec source = source_of(width, swaps, from)
+  spec wanted = differences(width, lag, source)
+  proof definitions.differences_are_steps(width, lag, source)
+  proof definitions.first_steps(width, lag, source, wanted)
 
   // These have nothing before them.
   head = (lag - start).clamp(0, end)
   if head > 0 {
     if swaps {
+      proof piece_of_swapped(width, from, start, head)
+      prove later[..head] == from[start..start + head]
       planes.swap_order(width, later[..head], edit to[..head])
     } else {
       to[..head].copy_from(later[..head])
     }
   }
 
+  prove to[..head] == wanted[start..start + head]
   if end - head >= row_size {
     // The first and last rows overlap the others, so that those start on a cache line.
     var at = head
     while at < end - row_size {
-      subtract_row<width>(swaps, from, start + at, lag, edit to, at)
+      invariant head <= at <= end and at % width == 0 and to[..at] == wanted[start..start + at]
+
+      subtract_row<width, row_size>(swaps, from, start + at, lag, edit to, at)
       at = (at + row_size) & -row_size
     }
 
-    subtract_row<width>(swaps, from, start + end - row_size, lag, edit to, end - row_size)
+    subtract_row<width, row_size>(swaps, from, start + end - row_size, lag, edit to, end - row_size)
   } else {
     for at in head..end by width {
-      (a, b) = (load<width>(later, at), load<width>(from, start + at - lag))
-      store(edit to, at, difference<width, width>(swaps, a, b))
+      invariant to[..at] == wanted[start..start + at]
+
+      subtract_row<width, width>(swaps, from, start + at, lag, edit to, at)
     }
+  }
+
+  prove to[..end] == wanted[start..start + end]
+  prove every at in end..to.size { later[at] == wanted[start + at] } by {
+    byte_of_swapped(width, from, start + at)
   }
 
   for at in end..to.size { to[at] = later[at] }
 }
 
-inline fn subtract_row<width>(
+inline fn subtract_row<width, n>(
   swaps: Bool,
   from: [u8],
   from_at: Size,
@@ -95,8 +128,32 @@ inline fn subtract_row<width>(
   edit to: [u8],
   at: Size,
 ) {
-  (a, b) = (load<row_size>(from, from_at), load<row_size>(from, from_at - lag))
-  store(edit to, at, difference<width, row_size>(swaps, a, b))
+  proved require definitions.is_lag(width, lag), from_at % width == 0
+  claim at + n <= to.size and from_at + n <= from.size
+  claim every i in 0..to.size {
+    to[i]
+      == if at <= i < at + n {
+        differences(width, lag, source_of(width, swaps, from))[from_at + i - at]
+      } else {
+        (old to)[i]
+      }
+  }
+
+  (a, b) = (load<n>(from, from_at), load<n>(from, from_at - lag))
+  row = difference<width, n>(swaps, a, b)
+  proof piece_of_swapped(width, from, from_at, n)
+  proof piece_of_swapped(width, from, from_at - lag, n)
+  prove a == from[from_at..from_at + n] and b == from[from_at - lag..from_at - lag + n]
+  proof row_of_differences(
+    width,
+    lag,
+    source_of(width, swaps, from),
+    from_at,
+    source_of(width, swaps, a),
+    source_of(width, swaps, b),
+    row,
+  )
+  store(edit to, at, row)
 }
 
 // Undoes `subtract`.
@@ -187,35 +244,54 @@ inline fn add_far_rows<width>(lag: Size, from: [u8], edit to: [u8]) -> Size {
 inline fn sum<width, n>(a: [u8; n], b: [u8; n]) -> [u8; n] { combine<width, n>(a, b, is_sum: true) }
 
 inline fn difference<width, n>(swaps: Bool, a: [u8; n], b: [u8; n]) -> [u8; n] {
+  claim are_sums(width, result, source_of(width, swaps, b), source_of(width, swaps, a))
+
   if not swaps { return combine<width, n>(a, b, is_sum: false) }
   combine<width, n>(swapped<width, n>(a), swapped<width, n>(b), is_sum: false)
 }
 
 inline fn swapped<width, n>(row: [u8; n]) -> [u8; n] {
+  claim result == definitions.swapped(width, row)
+
   var out = [u8(0); n]
   for k in 0..n { out[k] = row[k ^ (width - 1)] }
+  prove every k in 0..n { out[k] == definitions.swapped(width, row)[k] } by {
+    byte_of_swapped(width, row, k)
+    prove k ^ (width - 1) == k + width - 1 - 2 * (k % width)
+  }
+
   out
 }
 
 // Returns a + b or a - b for each element.
 inline fn combine<width, n>(a: [u8; n], b: [u8; n], is_sum: Bool) -> [u8; n] {
+  claim if is_sum { are_sums(width, a, b, result) } else { are_sums(width, result, b, a) }
+
   var out = [u8(0); n]
-  match width {
-    1 => for k in 0..n {
-      out[k] = if is_sum { a[k] +% b[k] } else { a[k] -% b[k] }
+  for k in 0..n / width {
+    invariant every at in 0..width * k {
+      if at % width == 0 { is_combined(width, a, b, is_sum, out, at) }
     }
-    2 => for k in 0..n / 2 {
-      (x, y) = (a.load_le16(2 * k), b.load_le16(2 * k))
-      out.store_le16(2 * k, if is_sum { x +% y } else { x -% y })
+
+    spec before = out
+    match width {
+      1 => out[k] = if is_sum { a[k] +% b[k] } else { a[k] -% b[k] }
+      2 => {
+        (x, y) = (a.load_le16(2 * k), b.load_le16(2 * k))
+        out.store_le16(2 * k, if is_sum { x +% y } else { x -% y })
+      }
+      4 => {
+        (x, y) = (a.load_le32(4 * k), b.load_le32(4 * k))
+        out.store_le32(4 * k, if is_sum { x +% y } else { x -% y })
+      }
+      else => {
+        (x, y) = (a.load_le64(8 * k), b.load_le64(8 * k))
+        out.store_le64(8 * k, if is_sum { x +% y } else { x -% y })
+      }
     }
-    4 => for k in 0..n / 4 {
-      (x, y) = (a.load_le32(4 * k), b.load_le32(4 * k))
-      out.store_le32(4 * k, if is_sum { x +% y } else { x -% y })
-    }
-    else => for k in 0..n / 8 {
-      (x, y) = (a.load_le64(8 * k), b.load_le64(8 * k))
-      out.store_le64(8 * k, if is_sum { x +% y } else { x -% y })
-    }
+
+    prove is_combined(width, a, b, is_sum, out, width * k)
+    proof numbers_of_a_piece(width, out, width * k, before, 0)
   }
 
   out
