@@ -6,7 +6,7 @@
 part proofs/delta
 
 import cpu/simd512
-import ./definitions { differences, number_at, plus }
+import ./definitions { differences, number_at, plus, totals }
 import ./planes
 import ./vectors { load, store }
 
@@ -159,6 +159,7 @@ inline fn subtract_row<width, n>(
 // Undoes `subtract`.
 pub simd fn add(width: Width, stride: Stride, from: [u8], edit to: [u8]) {
   require from.size == to.size
+  claim to == totals(width, width * stride, from)
 
   simd512.enable()
   match width {
@@ -170,6 +171,9 @@ pub simd fn add(width: Width, stride: Stride, from: [u8], edit to: [u8]) {
 }
 
 inline fn add_inline<width>(stride: Stride, from: [u8], edit to: [u8]) {
+  proved require from.size == to.size
+  claim to == totals(width, width * stride, from)
+
   (lag, end) = (width * stride, to.size - to.size % width)
   done = match lag {
     1 if width == 1 => add_within_rows<width, 1>(from, edit to)
@@ -182,48 +186,85 @@ inline fn add_inline<width>(stride: Stride, from: [u8], edit to: [u8]) {
     else => add_far_rows<width>(lag, from, edit to)
   }
 
-  for at in done..=end - width by width {
+  for at in done..end by width {
+    invariant has_added(width, lag, from, to, min(at, end))
+
     before = if at < lag { [u8(0); width] } else { load<width>(to, at - lag) }
-    store(edit to, at, sum<width, width>(load<width>(from, at), before))
+    if at >= lag {
+      proof numbers_of_a_piece(width, before, width, totals(width, lag, from), at - lag)
+    }
+
+    _ = add_row<width, width>(lag, from, at, before, edit to, proof_only(width))
   }
 
+  proof definitions.totals_have_steps(width, lag, from)
   to[end..].copy_from(from[end..])
 }
 
 // For a lag of 1, 2, 4 or 8 bytes. A row gets its own running totals by adding itself at twice the
 // distance each time. This and the next two return how many bytes they've finished.
 inline fn add_within_rows<width, lag>(from: [u8], edit to: [u8]) -> Size {
+  proved require from.size == to.size, lag % width == 0
+  claim has_added(width, lag, from, to, result)
+
+  spec wanted = totals(width, lag, from)
+  proof definitions.totals_have_steps(width, lag, from)
   var carried = [u8(0); row_size]
   for i in 0..from.size / row_size {
+    invariant has_added(width, lag, from, to, i * row_size)
+    invariant is_carried(width, lag, wanted, i * row_size, carried)
+
+    spec place = Place { lag, wanted, start: i * row_size }
     var row = load<row_size>(from, i * row_size)
-    if lag <= 1 { row = add_shifted<width, 1>(row) }
-    if lag <= 2 { row = add_shifted<width, 2>(row) }
-    if lag <= 4 { row = add_shifted<width, 4>(row) }
-    row = add_shifted<width, 32>(add_shifted<width, 16>(add_shifted<width, 8>(row)))
+    proof row_of_steps(width, place, from, row)
+    if lag <= 1 { row = add_shifted<width, 1>(row, proof_only(place)) }
+    if lag <= 2 { row = add_shifted<width, 2>(row, proof_only(place)) }
+    if lag <= 4 { row = add_shifted<width, 4>(row, proof_only(place)) }
+    row = add_shifted<width, 8>(row, proof_only(place))
+    row = add_shifted<width, 16>(row, proof_only(place))
+    row = add_shifted<width, 32>(row, proof_only(place))
     row = sum<width, row_size>(row, carried)
+    prove has_numbers(width, row, row_size, wanted, i * row_size)
+    proof definitions.same_numbers(width, row, wanted, i * row_size, row_size)
     store(edit to, i * row_size, row)
     for k in 0..row_size { carried[k] = row[row_size - lag + k % lag] }
+    proof carry(width, place, row, carried)
   }
 
   from.size / row_size * row_size
 }
 
-inline fn add_shifted<width, distance>(row: [u8; row_size]) -> [u8; row_size] {
+inline fn add_shifted<width, distance>(
+  row: [u8; row_size],
+  place: ProofOnly<Place>,
+) -> [u8; row_size] {
+  proved require distance % width == 0,
+    distance % place.lag == 0,
+    has_runs(width, place, distance, row)
+  claim has_runs(width, place, 2 * distance, result)
+
   var shifted = [u8(0); row_size]
   for k in 0..row_size {
     shifted[k] = if k < distance { 0 } else { row[k - distance] }
   }
 
-  sum<width, row_size>(row, shifted)
+  sums = sum<width, row_size>(row, shifted)
+  proof runs_double(width, place, distance, row, shifted, sums)
+  sums
 }
 
 // For a lag of up to n bytes. The last record stays in a register, and what's stored past its end
 // is overwritten by the next.
 inline fn add_records<width, n>(lag: Size, from: [u8], edit to: [u8]) -> Size {
+  proved require from.size == to.size, definitions.is_lag(width, lag), lag <= n
+  claim has_added(width, lag, from, to, result)
+
   var record = [u8(0); n], at: Size = 0
   while at + n <= from.size {
-    record = sum<width, n>(record, load<n>(from, at))
-    store(edit to, at, record)
+    invariant has_added(width, lag, from, to, at)
+    invariant has_numbers(width, record, lag, totals(width, lag, from), at - lag)
+
+    record = add_row<width, n>(lag, from, at, record, edit to, proof_only(lag))
     at += lag
   }
 
@@ -231,14 +272,47 @@ inline fn add_records<width, n>(lag: Size, from: [u8], edit to: [u8]) -> Size {
 }
 
 inline fn add_far_rows<width>(lag: Size, from: [u8], edit to: [u8]) -> Size {
+  proved require from.size == to.size, definitions.is_lag(width, lag), lag >= row_size
+  claim has_added(width, lag, from, to, min(result, definitions.end_of(width, from)))
+
+  spec wanted = totals(width, lag, from)
+  proof definitions.totals_have_steps(width, lag, from)
+  proof definitions.first_steps(width, lag, wanted, from)
   var at = min(lag, from.size)
   to[..at].copy_from(from[..at])
   while at + row_size <= from.size {
-    store(edit to, at, sum<width, row_size>(load<row_size>(from, at), load<row_size>(to, at - lag)))
+    invariant has_added(width, lag, from, to, min(at, definitions.end_of(width, from)))
+    invariant at == from.size or at >= lag and at % width == 0
+
+    before = load<row_size>(to, at - lag)
+    proof numbers_of_a_piece(width, before, row_size, wanted, at - lag)
+    _ = add_row<width, row_size>(lag, from, at, before, edit to, proof_only(row_size))
     at = (at + row_size) & -row_size
   }
 
   at
+}
+
+// Stores and returns a row of sums. Only its first `size` bytes have to be right.
+inline fn add_row<width, n>(
+  lag: Size,
+  from: [u8],
+  at: Size,
+  before: [u8; n],
+  edit to: [u8],
+  size: ProofOnly<Int>,
+) -> [u8; n] {
+  proved require definitions.is_lag(width, lag), 0 <= size <= n, size % width == 0
+  proved require has_added(width, lag, from, to, at)
+  proved require has_numbers(width, before, size, totals(width, lag, from), at - lag)
+  claim has_added(width, lag, from, to, at + size)
+  claim has_numbers(width, result, size, totals(width, lag, from), at)
+
+  steps = load<n>(from, at)
+  row = sum<width, n>(steps, before)
+  proof row_of_totals(width, lag, from, at, size, steps, before, row)
+  store(edit to, at, row)
+  row
 }
 
 inline fn sum<width, n>(a: [u8; n], b: [u8; n]) -> [u8; n] { combine<width, n>(a, b, is_sum: true) }
