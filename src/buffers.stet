@@ -1,5 +1,6 @@
 // The two buffers that a chain runs in. Each pass reads the front one and writes the back one,
 // and then they change places.
+import ./definitions { applied, undone }
 import ./recipes { Filter, Recipe }
 
 // The first `size` bytes of `front` are the contents.
@@ -11,6 +12,9 @@ pub fn Buffers.new() -> Buffers { Buffers {} }
 // Makes room for new contents, which the caller then writes to `bytes`. It only allocates if the
 // buffers have never been this large.
 pub fn Buffers.resize(edit self, size: Size) {
+  claim @bytes().size == size
+  claim if size <= old @front.size { @front == old @front and @back == old @back }
+
   if size > @front.size {
     self = Buffers { front: List.filled(size, u8(0)), back: List.filled(size, u8(0)) }
   }
@@ -22,6 +26,8 @@ pub fn Buffers.bytes(self) -> edit [u8] { @front[..@size] }
 
 // Replaces the contents with what the filters make of these bytes.
 pub fn Buffers.load(edit self, contents: [u8], filters: [Filter] = []) {
+  claim @bytes() == applied(filters, contents)
+
   @resize(contents.size)
   if filters.is_empty() { return @bytes().copy_from(contents) }
   done = recipes.apply_some(filters, contents, edit @bytes())
@@ -30,19 +36,27 @@ pub fn Buffers.load(edit self, contents: [u8], filters: [Filter] = []) {
 
 // Moves the contents to the start of `aside` without copying them, and leaves junk in their place.
 pub fn Buffers.set_aside(edit self, edit aside: List<u8>) {
+  claim aside.starts_with((old self).bytes())
+
   if aside.size != @front.size { aside = List.filled(@front.size, u8(0)) }
   swap(edit @front, edit aside)
 }
 
 pub fn Buffers.apply(edit self, recipe: Recipe) {
   claim never allocates
+  claim @bytes() == applied(recipe.filters, (old self).bytes())
 
   @run(recipe.filters)
 }
 
 fn Buffers.run(edit self, filters: [Filter]) {
+  claim @bytes() == applied(filters, (old self).bytes())
+
   var done: Size = 0
   while done < filters.size {
+    invariant done <= filters.size
+      and applied(filters[done..], @bytes()) == applied(filters, (old self).bytes())
+
     done += recipes.apply_some(filters[done..], @front[..@size], edit @back[..@size])
     swap(edit @front, edit @back)
   }
@@ -50,9 +64,29 @@ fn Buffers.run(edit self, filters: [Filter]) {
 
 pub fn Buffers.undo(edit self, recipe: Recipe) {
   claim never allocates
+  claim @bytes() == undone(recipe.filters, (old self).bytes())
 
-  for filter in reverse recipe.filters {
+  for i, filter in reverse recipe.filters {
+    invariant @bytes() == undone(recipe.filters[i..], (old self).bytes())
+
     filter.undo(@front[..@size], edit @back[..@size])
     swap(edit @front, edit @back)
   }
+}
+
+// This is here for its claim: the real code undoes every chain exactly, whatever the size of the
+// bytes, and whatever was left in either pair of buffers.
+pub fn is_undone(
+  recipe: Recipe,
+  bytes: [u8],
+  edit packing: Buffers,
+  edit unpacking: Buffers,
+) -> Bool {
+  claim result by { definitions.every_chain_undoes(recipe.filters, bytes) }
+
+  packing.load(bytes)
+  packing.apply(recipe)
+  unpacking.load(packing.bytes())
+  unpacking.undo(recipe)
+  unpacking.bytes() == bytes
 }

@@ -43,3 +43,11 @@ test "filters that share a pass match the plain ones, across the edges of its pi
     }
   }
 }
+
+test "the longest chain is undone in another pair of buffers, with every kind of leftover" {
+  recipe = Recipe { filters: [:swap(8), :delta(8, 3), :split(23), :bits, :delta(2, 40), :swap(3)] }
+  var packing = Buffers.new(), unpacking = Buffers.new()
+  for size in reverse 4090..4114 {
+    expect is_undone(recipe, plain.noise(size, 1), edit packing, edit unpacking)
+  }
+}

@@ -2,6 +2,57 @@
 // they share no code with the real filters, which are proved to give the same bytes.
 part proofs/definitions, proofs/numbers, proofs/differences
 
+import ./recipes { Filter }
+
+// Runs the filters from first to last.
+pub spec fn applied(filters: [Filter], bytes: [u8]) -> [u8] {
+  decreases filters.size
+  claim result.size == bytes.size
+
+  if filters.is_empty() { bytes } else { applied(filters[1..], filtered(filters[0], bytes)) }
+}
+
+// Undoes them from last to first.
+pub spec fn undone(filters: [Filter], bytes: [u8]) -> [u8] {
+  decreases filters.size
+  claim result.size == bytes.size
+
+  if filters.is_empty() { bytes } else { unfiltered(filters[0], undone(filters[1..], bytes)) }
+}
+
+pub spec fn filtered(filter: Filter, bytes: [u8]) -> [u8] {
+  claim result.size == bytes.size
+
+  match filter {
+    :split(width) => split(width, bytes)
+    :delta(width, stride) => differences(width, width * stride, bytes)
+    :swap(width) => swapped(width, bytes)
+    :bits => split(8, flipped(bytes))
+  }
+}
+
+pub spec fn unfiltered(filter: Filter, bytes: [u8]) -> [u8] {
+  claim result.size == bytes.size
+
+  match filter {
+    :split(width) => joined(width, bytes)
+    :delta(width, stride) => totals(width, width * stride, bytes)
+    :swap(width) => swapped(width, bytes)
+    :bits => flipped(joined(8, bytes))
+  }
+}
+
+// Every chain undoes exactly, for any bytes.
+pub proof fn every_chain_undoes(filters: [Filter], bytes: [u8]) {
+  decreases filters.size
+  claim undone(filters, applied(filters, bytes)) == bytes
+
+  if filters.first() is some(filter) {
+    every_chain_undoes(filters[1..], filtered(filter, bytes))
+    every_filter_undoes(filter, bytes)
+  }
+}
+
 // Takes the bytes as a table with `width` columns.
 pub spec fn cell(bytes: [u8], width: Int, row: Int, column: Int) -> u8 {
   opaque

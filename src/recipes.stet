@@ -1,5 +1,6 @@
 // A recipe is a chain of filters, which run from first to last. It's written as in
 // `swap:2,delta:2:1,split:2,bits`, or as `none` if it's empty.
+import ./definitions { applied, differences }
 import ./delta
 import ./planes
 
@@ -13,6 +14,10 @@ pub data Recipe { filters: List<Filter> = [] } where filters.size <= max_filters
 // mostly waits for memory, so a swap, a difference and a split cost little more than one of them.
 pub fn apply_some(filters: [Filter], from: [u8], edit to: [u8]) -> Size {
   require not filters.is_empty(), from.size == to.size
+  claim 1 <= result <= filters.size
+      and applied(filters[result..], to) == applied(filters, from) by {
+    unfold applied(filters, from) 4
+  }
 
   swaps = filters is [:swap(swapped), :delta(subtracted, _), ..] and swapped == subtracted
   rest = filters[Int(swaps)..]
@@ -42,22 +47,44 @@ fn subtract_and_split(
   edit to: [u8],
 ) {
   proved require from.size == to.size, record * planes.tile <= piece_size
+  claim to == definitions.split(
+    record,
+    differences(width, width * stride, delta.source_of(width, swaps, from)),
+  )
 
+  spec whole = differences(width, width * stride, delta.source_of(width, swaps, from))
+  spec var parted = to
   var room = [u8(0); piece_size]
   step = piece_size.round_down(record * planes.tile)
   for start in 0..from.size by step {
+    invariant start % record == 0
+    invariant planes.has_planes(record, whole, parted, start / record) and parted.size == to.size
+    invariant every at in 0..to.size {
+      to[at]
+        == if start >= from.size and at >= from.size / record * record {
+          whole[at]
+        } else {
+          parted[at]
+        }
+    }
+
     edit piece = room[..min(step, from.size - start)]
     delta.subtract_part(width, stride, swaps, from, start, edit piece)
+    proof planes.cells_of_a_piece(record, whole, start / record, piece)
     planes.split_part(record, piece, start / record, edit to)
+    spec parted = to
     if piece.size < step {
       leftover = piece.size % record
       to.last_items(leftover).copy_from(piece.last_items(leftover))
     }
   }
+
+  proof planes.split_is_finished(record, whole, parted, to)
 }
 
 fn Filter.apply(self, from: [u8], edit to: [u8]) {
   require from.size == to.size
+  claim to == definitions.filtered(self, from)
 
   match self {
     :split(width) => planes.split(width, from, edit to)
@@ -69,6 +96,7 @@ fn Filter.apply(self, from: [u8], edit to: [u8]) {
 
 pub fn Filter.undo(self, from: [u8], edit to: [u8]) {
   require from.size == to.size
+  claim to == definitions.unfiltered(self, from)
 
   match self {
     :split(width) => planes.join(width, from, edit to)

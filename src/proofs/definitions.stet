@@ -71,3 +71,15 @@ pub proof fn join_undoes_split(width: Int, bytes: [u8]) {
   cells_of_transposed(width, count, split(width, bytes))
   same_cells(count, width, joined(width, split(width, bytes)), bytes)
 }
+
+proof fn every_filter_undoes(filter: Filter, bytes: [u8]) {
+  claim unfiltered(filter, filtered(filter, bytes)) == bytes
+
+  if filter is :split(width) { join_undoes_split(width, bytes) }
+  if filter is :delta(width, stride) { totals_undo_differences(width, width * stride, bytes) }
+  if filter is :swap(width) { swap_undoes_itself(width, bytes) }
+  if filter is :bits {
+    join_undoes_split(8, flipped(bytes))
+    flip_undoes_itself(bytes)
+  }
+}
