@@ -4,6 +4,7 @@ import system
 import ./findings { Trial }
 import ./output
 import ./packed { Damaged, Header }
+import ./processor { Vectors }
 import ./recipes { Recipe }
 import ./search
 import ./streaming
@@ -51,7 +52,7 @@ fn refuse_to_overwrite(input: Path?, out: Path?) {
 fn find(path: Path, options: FindOptions) {
   file = open_raw(path)
   sample = file.fail_if_changed(() => streaming.read_sample(file, file.size()))
-  found = search.run(sample, options.beam)
+  found = search.run(sample, options.beam, Vectors.detect())
 
   sample_size = sample.sum(block => block.size).with_commas()
   var report = "tried {found.trials.size} chains on a sample of {sample_size} bytes\n"
@@ -85,8 +86,8 @@ fn pack(path: Path, out: Path?, options: PackOptions) {
 
 fn choose_header(file: io.File, options: PackOptions) -> Header {
   size = file.size()
-  recipe =
-    options.recipe else search.run(streaming.read_sample(file, size), options.beam).winner.recipe
+  recipe = options.recipe
+    else search.run(streaming.read_sample(file, size), options.beam, Vectors.detect()).winner.recipe
   Header { size, recipe }
 }
 

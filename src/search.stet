@@ -1,8 +1,12 @@
 // The beam search for the chain that codes a sample in the fewest bytes.
 import cores
+import parallel
+import ./buffers { Buffers }
+import ./coder { Encoder }
 import ./findings { Findings, Trial }
 import ./judging { Entry, Judge }
 import ./moves { Moves }
+import ./packed
 import ./periods { Periods }
 import ./recipes { Recipe }
 import ./processor { Vectors }
@@ -10,12 +14,43 @@ import ./processor { Vectors }
 // How many chains are kept after each round.
 pub type BeamWidth = Int where it >= 1
 
-// The sample is a few blocks of the file. Each round tries the neighbors of the best few chains so
-// far, and the search ends when they have no new ones.
-pub fn run(sample: [List<u8>], beam_width: BeamWidth) -> Findings {
+// The sample is a few blocks of the file. The search takes shortcuts to its sizes, so the two that
+// the rules rest on are checked by packing the sample.
+pub fn run(sample: [List<u8>], beam_width: BeamWidth, vectors: Vectors) -> Findings {
+  claim result.winner.size == packed_size(result.winner.recipe, sample, vectors)
+  claim result.unfiltered_size == packed_size(Recipe {}, sample, vectors)
+
+  // The winner really does no worse than no filter, and only has a filter if that gains something.
+  claim result.winner.recipe.filters.is_empty()
+    or packed_size(result.winner.recipe, sample, vectors) < packed_size(Recipe {}, sample, vectors)
+
+  found = explore(sample, beam_width, vectors)
+  if found.winner.size != packed_size(found.winner.recipe, sample, vectors)
+      or found.unfiltered_size != packed_size(Recipe {}, sample, vectors) {
+    panic("the search's sizes are what `pack` writes")
+  }
+
+  found
+}
+
+// How many bytes `pack` writes for these blocks, apart from the headers.
+fn packed_size(recipe: Recipe, sample: [List<u8>], vectors: Vectors) -> Int {
+  parallel
+    .map(sample, bytes => {
+      var block = Buffers.new(), encoder = Box.of(Encoder.new(vectors)), frame = List<u8>()
+      block.load(bytes)
+      packed.pack_block(recipe, 0, edit block, edit encoder.value, edit frame)
+      frame.size - packed.frame_header_size
+    })
+    .sum()
+}
+
+// Each round tries the neighbors of the best few chains so far, and the search ends when they have
+// no new ones.
+fn explore(sample: [List<u8>], beam_width: BeamWidth, vectors: Vectors) -> Findings {
   moves = moves_for(periods.guess(sample))
   var (judge, sizes) =
-    Judge.new(beam_width, cores.count(), Vectors.detect()).measure([Entry { filters: [] }], sample)
+    Judge.new(beam_width, cores.count(), vectors).measure([Entry { filters: [] }], sample)
   var findings = Findings.new(sizes[0]), seen = Set.of([Recipe {}])
   loop {
     var round = List<Entry>()

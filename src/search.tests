@@ -21,13 +21,13 @@ fn walk(count: Size, width: Int, step: Int, seed: u64) -> List<u8> {
   bytes
 }
 
-fn winner(bytes: [u8]) -> Text { "{run([bytes.list()], 2).winner.recipe}" }
+fn winner(bytes: [u8]) -> Text { "{run([bytes.list()], 2, :wide).winner.recipe}" }
 
 test "noise, one repeated byte and nothing at all get no filter" {
   expect winner(plain.noise(2000, 7)) == "none"
   expect winner([9; 2000]) == "none"
   expect winner([]) == "none"
-  expect run([], 1).winner == Trial { recipe: Recipe {}, size: 0 }
+  expect run([], 1, :wide).winner == Trial { recipe: Recipe {}, size: 0 }
 }
 
 test "readings that drift get a difference and then planes" {
@@ -53,10 +53,11 @@ test "the winner really does no worse than no filter, and needs each of its filt
   blocks: List<(u8, u8)>,
   width: u8,
   beam_width: u8,
+  vectors: Vectors,
   seed: u64,
 ) {
   sample = blocks.first_items(2).map(((count, step)) => walk(count, 1 + width % 4, step, seed))
-  found = run(sample, 1 + beam_width % 2)
+  found = run(sample, 1 + beam_width % 2, vectors)
   filters = found.winner.recipe.filters
   size = real_size(found.winner.recipe, sample)
   expect size == found.winner.size
@@ -92,11 +93,22 @@ fn plain_run(sample: [List<u8>], beam_width: BeamWidth) -> Findings {
   }
 }
 
+fn compare(sample: [List<u8>], beam_width: BeamWidth) {
+  expected = plain_run(sample, beam_width)
+  for vectors in Vectors.all {
+    found = run(sample, beam_width, vectors)
+    expect found.trials.map(trial => trial.recipe) == expected.trials.map(trial => trial.recipe)
+    expect found.best(beam_width) == expected.best(beam_width)
+    for i, trial in found.trials { expect trial.size <= expected.trials[i].size }
+  }
+}
+
 test "it tries the same chains as a plain search, and keeps the same ones" {
   (width, step, beam_width) = each((2, 9, 1), (2, 200, 3), (4, 3000, 2), (3, 50, 2))
-  sample = walk(8300 / width, width, step, 1).chunks(4096).map(block => block.list())
-  (found, expected) = (run(sample, beam_width), plain_run(sample, beam_width))
-  expect found.trials.map(trial => trial.recipe) == expected.trials.map(trial => trial.recipe)
-  expect found.best(beam_width) == expected.best(beam_width)
-  for i, trial in found.trials { expect trial.size <= expected.trials[i].size }
+  compare(walk(8300 / width, width, step, 1).chunks(4096).map(block => block.list()), beam_width)
+}
+
+test "so it does if the last block is short, and ends partway through a reading" {
+  (width, size) = each((2, 14_001), (4, 13_322))
+  compare(walk(4 * 4096, width, 200, 2)[..size].chunks(8192).map(block => block.list()), 3)
 }
