@@ -4,6 +4,7 @@ import parallel
 import ./buffers { Buffers }
 import ./coder { Encoder }
 import ./counting { Detail, full_detail }
+import ./definitions { applied }
 import ./recipes { Filter }
 import ./twins
 import ./processor { Vectors }
@@ -57,8 +58,7 @@ pub fn Judge.new(beam_width: Int, workers: Size, vectors: Vectors) -> Judge {
 // counts as one byte larger, so that the answers don't depend on which jobs finish first.
 pub fn Judge.measure(take self, entries: [Entry], sample: [List<u8>]) -> (Judge, List<Size>) {
   var judge = self
-  unit = twins.unit_of(sample)
-  keys = entries.map(entry => twins.simplest(entry.filters, unit))
+  keys = twins_of(entries, sample)
   judge.enter(entries, keys, sample.size)
 
   workers = judge.workers
@@ -77,6 +77,19 @@ pub fn Judge.measure(take self, entries: [Entry], sample: [List<u8>]) -> (Judge,
   })
 
   (judge, totals)
+}
+
+// Entries that get the same twin are only measured once.
+fn twins_of(entries: [Entry], sample: [List<u8>]) -> List<List<Filter>> {
+  claim result.size == entries.size
+  claim every i, entry in entries {
+    every block in sample {
+      twins.are_alike(applied(result[i], block), applied(entry.filters, block))
+    }
+  }
+
+  unit = twins.unit_of(sample)
+  entries.map(entry => twins.simplest(entry.filters, unit))
 }
 
 // Lines up the entries that have no earlier twin.

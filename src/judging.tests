@@ -68,7 +68,7 @@ test "in whatever order jobs finish, a size is exact unless it's a lower bound t
 ) {
   (entries, beam_width) = (entries_of(contest), 1 + Int(beam % 4))
   sample = [readings(8192, seed), plain_coder.peaked(4096 + 4 * (workers % 3), 0, 2.0, seed)]
-  keys = entries.map(entry => twins.simplest(entry.filters, twins.unit_of(sample)))
+  keys = twins_of(entries, sample)
   var judge = Judge.new(beam_width, 1 + workers % 4, :wide), running = List<Job>()
   judge.enter(entries, keys, sample.size)
   while not judge.waiting.is_empty() or not running.is_empty() {

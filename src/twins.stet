@@ -1,5 +1,8 @@
 // Finds chains that have to give the same size, so that the search only measures one of them.
+part proofs/twins
+
 import ./counting { segment_size }
+import ./definitions { applied, differences, filtered, number_at, split, swapped }
 import ./planes
 import ./recipes { Filter }
 
@@ -26,19 +29,43 @@ pub spec fn is_multiple(size: Int, unit: Int) -> Bool {
   size == 0 or (unit > 0 and size % unit == 0)
 }
 
-proof fn multiple_of_a_multiple(size: Int, unit: Int, divisor: Int) {
-  require size >= 0, is_multiple(size, unit), is_multiple(unit, divisor)
-  claim is_multiple(size, divisor)
+// On every block whose size is a multiple of `unit`, the two chains give bytes that are alike.
+pub spec fn are_twins(a: [Filter], b: [Filter], unit: Int) -> Bool {
+  every block: List<u8> {
+    if is_multiple(block.size, unit) { are_alike(applied(a, block), applied(b, block)) }
+  }
+}
 
-  if size > 0 { prove size == divisor * (unit / divisor * (size / unit)) }
+// The coder's size depends only on how often each byte occurs in each segment, in any order.
+pub spec fn are_alike(a: [u8], b: [u8]) -> Bool { is_permutation(tallies(a), tallies(b)) }
+
+spec fn tallies(bytes: [u8]) -> [[Int]] {
+  range_list(0, bytes.size.ceil_div(segment_size)).map(i => counts_of(segment(bytes, i)))
+}
+
+spec fn segment(bytes: [u8], number: Int) -> [u8] {
+  bytes.slice(number * segment_size, min((number + 1) * segment_size, bytes.size)) else []
+}
+
+spec fn counts_of(bytes: [u8]) -> [Int] {
+  opaque
+
+  range_list(0, 256).map(value => bytes.count_of(u8.wrap(value)))
 }
 
 // Returns a chain that's coded in just as many bytes, for any block whose size is a multiple of
 // `unit`. Most twins get the same one.
 pub fn simplest(filters: [Filter], unit: Size) -> List<Filter> {
+  claim are_twins(result, filters, unit)
+
   var chain = filters.list(), at = 0
   while at < chain.size {
+    invariant are_twins(chain, filters, unit)
+
     if rewritten(chain[at..], unit) is some(rest) {
+      proof twins_after(chain[..at], rest, chain[at..], unit)
+      prove chain[..at] + chain[at..] == chain
+      proof twin_of_a_twin(chain[..at] + rest, chain, filters, unit)
       chain.truncate(at)
       chain.append(rest)
       at = 0
@@ -53,6 +80,14 @@ pub fn simplest(filters: [Filter], unit: Size) -> List<Filter> {
 // Applies a rule at the start of these filters, which are the last of a chain. Each rule removes a
 // filter or puts two in order, so they can't go on forever.
 fn rewritten(filters: [Filter], unit: Size) -> List<Filter>? {
+  claim if result is some(twin) { are_twins(twin, filters, unit) }
+
+  prove every block: List<u8> {
+    if is_multiple(block.size, unit) { obeys_the_rules(filters, unit, block) }
+  } by {
+    rules_hold(filters, unit, block)
+  }
+
   start: List<Filter> = match filters {
     // These only move bytes within a segment, or move whole segments.
     [:swap(width)] if segment_size % width == 0 => return []
