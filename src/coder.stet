@@ -7,8 +7,10 @@
 //   2 huffman  what huffman.stet describes
 //
 // Numbers are little-endian. The coder doesn't record the size of its input.
+part proofs/noise
+
 import masks
-import ./code_lengths { Forest }
+import ./code_lengths { Forest, Lengths }
 import ./code_reader { Reader }
 import ./code_writer { Stream, stream_size }
 import ./counting { Detail, Tally, full_detail, segment_size }
@@ -99,9 +101,33 @@ fn Encoder.survey(edit self, batch: [u8], detail: Detail) {
 // Whether a whole segment is sure to be stored. If two of its bytes match at most one time in 212,
 // no code takes fewer than log2(212) bits a byte. That's 3,957 bytes, and the rest takes 140.
 fn is_noise(tally: Tally) -> Bool {
+  // Neither the sparse form nor any code would be smaller.
+  claim if result and tally.counts.sum() == segment_size {
+    every count in tally.counts { 3 + 3 * (segment_size - count) >= segment_size }
+  }
+
+  claim if result and tally.counts.sum() == segment_size {
+    every lengths: Lengths {
+      if is_a_code_for(tally.counts, lengths) {
+        huffman.encoded_size(tally.quads, 0) + bits_of(tally.counts, lengths, 256).ceil_div(8)
+          >= segment_size
+      }
+    }
+  }
+
   if tally.quads != u64.max_value() { return false }
   var matches = u32(0)
-  for count in tally.counts { matches +%= u32(count) * u32(count) }
+  for value, count in tally.counts {
+    invariant if tally.counts.sum() == segment_size { matches == squares(tally.counts, value) }
+
+    proof squares_fit(tally.counts, value + 1)
+    matches +%= u32(count) * u32(count)
+  }
+
+  prove every lengths: Lengths { is_above_the_tangent(tally.counts, lengths, 256) } by {
+    above_the_tangent(tally.counts, lengths, 256)
+  }
+
   matches <= segment_size * segment_size / 212
 }
 
