@@ -56,11 +56,12 @@ pub simd fn Reader.set_code(edit self, lengths: Lengths) -> Bool {
 
   // An entry for each code by itself, in the order of the codes.
   var singles = [u64(0); 256]
-  canonical.each_used(canonical.used_values(lengths), value => {
+  values = canonical.list_values(lengths)
+  for value in values.items[..values.count] {
     length = lengths[value]
     singles[next[length]] = (1 << (8 * count_byte)) | (u64(length) << (8 * bits_byte)) | u64(value)
     next[length] +%= 1
-  })
+  }
 
   // A code of one bit could give too many values, so then the last few bits give none.
   shortest = bits_of(singles[0])

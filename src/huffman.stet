@@ -10,7 +10,7 @@
 // work on all four at once.
 import masks
 import cpu/simd512
-import ./canonical { ByLength, count_by_length, each_used, used_values }
+import ./canonical { ByLength, count_by_length, list_values, used_values }
 import ./code_lengths { Lengths, max_length }
 import ./code_reader { Position, Reader, lanes }
 import ./code_writer { Code, Cursor, Stream, run_size }
@@ -40,25 +40,24 @@ pub simd fn encode(
   write_lengths(lengths, edit out)
 
   // If no two values have the same six low bits, those are enough to look up a code.
-  used = used_values(lengths)
-  count = used.sum(quarter => quarter.count_ones())
+  (used, values) = (used_values(lengths), list_values(lengths))
+  shared = (used[0] & used[1]) | (used[2] & used[3]) | ((used[0] | used[1]) & (used[2] | used[3]))
   by_rows = vectors is :wide and bytes.size == lanes * run_size
-  is_folded = by_rows and (used[0] | used[1] | used[2] | used[3]).count_ones() == count
+  is_folded = by_rows and shared == 0
 
-  var code = Code {}, next = first_codes(count_by_length(lengths)), highest = u8(0)
-  each_used(used, value => {
+  var code = Code {}, next = first_codes(count_by_length(lengths))
+  for value in values.items[..values.count] {
     (at, length) = (if is_folded { value & 63 } else { value }, lengths[value])
     code.lengths[at] = length
     code.bits[at] = next[length]
     next[length] += 1
-    highest = value
-  })
+  }
 
   var cursor = Cursor {}
   for lane in 0..lanes {
     (start, end) = lane_range(bytes.size, lane)
-    if count == 2 and bytes.size == lanes * run_size {
-      cursor.write_bits(bytes[start..end], highest, edit stream)
+    if bytes.size == lanes * run_size and values.pair(lengths) is some((_, one)) {
+      cursor.write_bits(bytes[start..end], one, edit stream)
     } else if is_folded {
       code_writer.write_rows<1>(edit cursor, bytes[start..end], code, edit stream)
     } else if by_rows {
@@ -102,15 +101,7 @@ pub fn decode(input: [u8], edit reader: Reader, edit to: [u8]) -> Size? {
   if reader.set_code(lengths) and reader.read(lengths, stream, ends, edit to) { used } else { none }
 }
 
-// Returns the values whose codes are 0 and 1, if those are all that there are.
-simd fn two_values(lengths: Lengths) -> (u8, u8)? {
-  used = used_values(lengths)
-  var values = (u8(0), u8(0)), count = 0
-  for quarter in used { count += quarter.count_ones() }
-  if count != 2 { return none }
-  each_used(used, value => { values = (values.1, value) })
-  if lengths[values.0] == 1 and lengths[values.1] == 1 { values } else { none }
-}
+simd fn two_values(lengths: Lengths) -> (u8, u8)? { list_values(lengths).pair(lengths) }
 
 inline fn lane_range(size: Size, lane: Int) -> (Size, Size) {
   (lane * (size / lanes), if lane == lanes - 1 { size } else { (lane + 1) * (size / lanes) })
