@@ -202,9 +202,14 @@ inline fn largest(row: Row) -> Size {
 // bits starts with one of its codes. Of values that are equally common, the lower ranks as rarer.
 pub simd fn Forest.lengths(edit self, tree: Size, tally: Tally) -> Lengths {
   require tree < max_trees
+  claim every value: u8 {
+    if tally.has(value) { result[value] > 0 }
+  }
 
   var by_rank = [u8(1); 256], lengths: Lengths = [0; 256]
   for length in 1..max_length {
+    invariant every length_of_rank in by_rank { length_of_rank > 0 }
+
     count = @longer[length][tree]
     if count == 0 { break }
     last = u8(count - 1)
@@ -217,9 +222,19 @@ pub simd fn Forest.lengths(edit self, tree: Size, tally: Tally) -> Lengths {
 
   var quads = tally.quads
   while quads != 0 {
+    invariant every value: u8 {
+      if tally.has(value) { lengths[value] > 0 or has_bit(quads, value / 4) }
+    }
+
     first = 4 * masks.first_set_bit(quads)
     quads = masks.clear_first_set_bit(quads)
     for value in first..first + 4 {
+      invariant every other: u8 {
+        if tally.has(other) {
+          lengths[other] > 0 or has_bit(quads, other / 4) or value <= other < first + 4
+        }
+      }
+
       count = tally.counts[value]
       rank = @ranks[count]
       @ranks[count] = rank +% 1

@@ -7,19 +7,70 @@
 //   2 huffman  what huffman.stet describes
 //
 // Numbers are little-endian. The coder doesn't record the size of its input.
-part proofs/noise
+part proofs/coder, proofs/noise
 
 import masks
 import ./code_lengths { Forest, Lengths }
 import ./code_reader { Reader }
 import ./code_writer { Stream, stream_size }
-import ./counting { Detail, Tally, full_detail, segment_size }
+import ./counting { Detail, Tally, full_detail, segment_of, segment_size }
 import ./huffman
 import ./processor { Vectors }
 
 const stored_tag = 0
 const sparse_tag = 1
 const huffman_tag = 2
+
+// The input is just these bytes, with each segment in one of the forms.
+pub spec fn spells(input: [u8], bytes: [u8]) -> Bool {
+  decreases bytes.size
+
+  if bytes.is_empty() { return input.is_empty() }
+  segment = bytes.first_items(segment_size)
+  input.first() is some(tag)
+    and starts_with_form(tag, input[1..], segment)
+    and input.slice(1 + size_of_form(tag, input[1..], segment.size), input.size) is some(rest)
+    and spells(rest, bytes[segment.size..])
+}
+
+spec fn starts_with_form(tag: u8, input: [u8], segment: [u8]) -> Bool {
+  opaque
+
+  size_of_form(tag, input, segment.size) <= input.size
+    and if tag == stored_tag {
+      input.starts_with(segment)
+    } else if tag == sparse_tag {
+      input.first() is some(common)
+        and lists(input, segment, others(segment, common, segment.size))
+        and input.le16(1) is some(count)
+        and count == others(segment, common, segment.size).size
+    } else {
+      tag == huffman_tag and any lengths: Lengths { huffman.spells(input, lengths, segment) }
+    }
+}
+
+spec fn size_of_form(tag: u8, input: [u8], size: Int) -> Int {
+  claim size < 0 or result >= 0
+
+  if tag == stored_tag { return size }
+  if tag == sparse_tag { 3 + 3 * Int(input.le16(1) else 0) } else { huffman.size_in(input) }
+}
+
+// The positions before `end` that don't have the common byte.
+spec fn others(segment: [u8], common: u8, end: Int) -> [Int] {
+  claim result.size <= max(end, 0)
+    and every position in result { 0 <= position < min(end, segment.size) }
+
+  if not 0 < end <= segment.size { return [] }
+  others(segment, common, end - 1) + if segment[end - 1] == common { [] } else { [end - 1] }
+}
+
+// After its first three bytes, the sparse form has these positions and their values.
+spec fn lists(input: [u8], segment: [u8], positions: [Int]) -> Bool {
+  3 + 3 * positions.size <= input.size and every i, position in positions {
+    input.load_le16(3 + 3 * i) == position and segment.get(position) == input[5 + 3 * i]
+  }
+}
 
 type Form = stored | sparse | huffman
 
@@ -76,23 +127,42 @@ pub fn max_encoded_size(size: Size) -> Int { size + size.ceil_div(segment_size) 
 
 pub fn Encoder.encode(edit self, bytes: [u8], edit out: List<u8>) {
   tested claim out.size == old out.size + encoded_size(bytes)
-  tested claim out.size <= old out.size + max_encoded_size(bytes.size)
+  claim out.size <= old out.size + max_encoded_size(bytes.size)
+  claim (old out).is_prefix_of(out) and spells(out[old out.size..], bytes)
 
-  for batch in bytes.chunks(batch_size) {
+  for start in 0..bytes.size by batch_size {
+    invariant has_added(old out, out, bytes.first_items(start))
+
+    batch = bytes[start..].first_items(batch_size)
     @survey(batch, full_detail)
     for i in 0..batch.size.ceil_div(segment_size) {
-      @encode_segment(i, batch.chunk_up_to(i, segment_size), edit out)
+      invariant @has_surveyed(batch)
+        and has_added(old out, out, bytes.first_items(start + i * segment_size))
+
+      spec before = out
+      segment = batch.chunk_up_to(i, segment_size)
+      prove segment == segment_of(batch, i)
+      @encode_segment(i, segment, edit out)
+      proof additions_join(old out, before, out, bytes[..start + i * segment_size], segment)
+      prove bytes[..start + i * segment_size] + segment
+        == bytes.first_items(start + (i + 1) * segment_size)
     }
   }
 }
 
 fn Encoder.survey(edit self, batch: [u8], detail: Detail) {
+  claim if detail == full_detail { @has_surveyed(batch) }
+
   edit tallies = @tallies[..batch.size.ceil_div(segment_size)]
   counting.count(batch, @vectors, edit tallies, detail)
 
   // Noise would have the largest tree of all, so it gets none.
-  for edit tally in tallies[..batch.size / segment_size] {
-    if is_noise(tally) { tally.quads = 0 }
+  for i in 0..batch.size / segment_size {
+    invariant if detail == full_detail {
+      every j, tally in tallies { tally.quads == 0 or tally.covers(segment_of(batch, j)) }
+    }
+
+    if is_noise(tallies[i]) { tallies[i].quads = 0 }
   }
 
   @forest.build(tallies, makes_room: detail == full_detail)
@@ -133,6 +203,8 @@ fn is_noise(tally: Tally) -> Bool {
 
 // Chooses the smallest form for a segment of the batch that was last surveyed.
 fn Encoder.plan(self, index: Size, size: Size) -> Plan {
+  claim result.size <= size and (result.form is :stored or @tallies[index].quads != 0)
+
   var best = Plan { form: :stored, size }
   if @tallies[index].quads == 0 { return best }
 
@@ -147,8 +219,13 @@ fn Encoder.plan(self, index: Size, size: Size) -> Plan {
 }
 
 fn Encoder.encode_segment(edit self, index: Size, segment: [u8], edit out: List<u8>) {
+  proved require 0 < segment.size <= segment_size, index < batch_segments
+  proved require @tallies[index].quads == 0 or @tallies[index].covers(segment)
+  claim has_added(old out, out, segment) and @tallies == old @tallies
+
   tally = @tallies[index]
-  match @plan(index, segment.size).form {
+  (plan, start) = (@plan(index, segment.size), out.size)
+  match plan.form {
     :stored => {
       out.push(stored_tag)
       out.extend(segment)
@@ -163,6 +240,10 @@ fn Encoder.encode_segment(edit self, index: Size, segment: [u8], edit out: List<
       huffman.encode(segment, @forest.lengths(index, tally), @vectors, edit @stream, edit out)
     }
   }
+
+  // The search goes by the plans, and `unpack` refuses a frame that's larger than they allow.
+  if out.size != start + 1 + plan.size { panic("a segment takes the bytes that were planned") }
+  proof one_segment(out[start..], out[start + 1..], segment)
 }
 
 // Fills `to`. Returns false unless the input is exactly that many bytes' worth of segments.
@@ -191,28 +272,73 @@ fn decode_segment(tag: u8, input: [u8], edit reader: Reader, edit to: [u8]) -> S
 }
 
 simd fn encode_sparse(segment: [u8], common: u8, edit out: List<u8>) {
+  proved require segment.size <= segment_size
+  claim (old out).is_prefix_of(out) and is_form(sparse_tag, out[old out.size..], segment)
+
   out.push(common)
   count_at = out.size
   out.put_le16(0)
+  spec head = out
 
   // The others are rare, so look for them 64 bytes at a time.
   whole = segment.size / 64 * 64
   for start in 0..whole by 64 {
-    var others = masks.bitmask_x64(k => segment[start + k] != common)
-    while others != 0 {
-      put_other(segment, start + masks.first_set_bit(others), edit out)
-      others = masks.clear_first_set_bit(others)
+    invariant has_listed(head, out, segment, others(segment, common, start))
+
+    var left = masks.bitmask_x64(k => segment[start + k] != common)
+    spec var done = 0
+    while left != 0 {
+      invariant 0 <= done <= 64
+        and has_listed(head, out, segment, others(segment, common, start + done))
+      invariant every k in 0..64 {
+        has_bit(left, k) == (k >= done and segment[start + k] != common)
+      }
+
+      next = masks.first_set_bit(left)
+      proof no_others_between(segment, common, start, left, done, next)
+      put_other(
+        segment,
+        start + next,
+        edit out,
+        proof_only(head),
+        proof_only(others(segment, common, start + next)),
+      )
+      left = masks.clear_first_set_bit(left)
+      spec done = next + 1
     }
+
+    proof no_others_between(segment, common, start, left, done, 64)
   }
 
   for position in whole..segment.size {
-    if segment[position] != common { put_other(segment, position, edit out) }
+    invariant has_listed(head, out, segment, others(segment, common, position))
+
+    if segment[position] != common {
+      put_other(
+        segment,
+        position,
+        edit out,
+        proof_only(head),
+        proof_only(others(segment, common, position)),
+      )
+    }
   }
 
+  spec listed = out
   out.store_le16(count_at, u16((out.size - count_at - 2) / 3))
+  proof count_is_stored(listed[old out.size..], out[old out.size..], segment, common)
 }
 
-inline fn put_other(segment: [u8], position: Size, edit out: List<u8>) {
+inline fn put_other(
+  segment: [u8],
+  position: Size,
+  edit out: List<u8>,
+  head: ProofOnly<List<u8>>,
+  earlier: ProofOnly<List<Int>>,
+) {
+  proved require has_listed(head, out, segment, earlier)
+  claim has_listed(head, out, segment, earlier + [position])
+
   out.put_le16(u16(position))
   out.push(segment[position])
 }

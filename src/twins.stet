@@ -1,7 +1,7 @@
 // Finds chains that have to give the same size, so that the search only measures one of them.
 part proofs/twins
 
-import ./counting { segment_size }
+import ./counting { segment_of, segment_size }
 import ./definitions { applied, differences, filtered, number_at, split, swapped }
 import ./planes
 import ./recipes { Filter }
@@ -40,11 +40,7 @@ pub spec fn are_twins(a: [Filter], b: [Filter], unit: Int) -> Bool {
 pub spec fn are_alike(a: [u8], b: [u8]) -> Bool { is_permutation(tallies(a), tallies(b)) }
 
 spec fn tallies(bytes: [u8]) -> [[Int]] {
-  range_list(0, bytes.size.ceil_div(segment_size)).map(i => counts_of(segment(bytes, i)))
-}
-
-spec fn segment(bytes: [u8], number: Int) -> [u8] {
-  bytes.slice(number * segment_size, min((number + 1) * segment_size, bytes.size)) else []
+  range_list(0, bytes.size.ceil_div(segment_size)).map(i => counts_of(segment_of(bytes, i)))
 }
 
 spec fn counts_of(bytes: [u8]) -> [Int] {

@@ -206,3 +206,13 @@ proof fn parts_spell(
     Int(ends[lanes - 1]).ceil_div(8),
   )
 }
+
+pub proof fn spelling_is_kept(input: [u8], longer: [u8], lengths: Lengths, bytes: [u8]) {
+  require spells(input, lengths, bytes), input.is_prefix_of(longer)
+  claim spells(longer, lengths, bytes) and size_in(longer) == size_in(input)
+
+  table_is_kept(input, longer, lengths)
+  prove every lane in 0..lanes { end_in(longer, lane) == end_in(input, lane) }
+  prove longer[table_size(input) + 2 * lanes..size_in(input)]
+    == input[table_size(input) + 2 * lanes..size_in(input)]
+}

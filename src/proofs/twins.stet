@@ -143,17 +143,17 @@ proof fn swap_within_segments(width: Int, bytes: [u8]) {
 
   after = swapped(width, bytes)
   prove every i in 0..bytes.size.ceil_div(segment_size) {
-    counts_of(segment(after, i)) == counts_of(segment(bytes, i))
+    counts_of(segment_of(after, i)) == counts_of(segment_of(bytes, i))
   } by {
-    (start, part) = (i * segment_size, segment(bytes, i))
+    (start, part) = (i * segment_size, segment_of(bytes, i))
     multiple_of_a_multiple(start, segment_size, width)
-    prove every at in 0..part.size { segment(after, i)[at] == swapped(width, part)[at] } by {
+    prove every at in 0..part.size { segment_of(after, i)[at] == swapped(width, part)[at] } by {
       mirror_of_a_run(width, bytes.size, start, part.size, at)
       byte_of_swap(width, bytes, start + at)
       byte_of_swap(width, part, at)
     }
 
-    prove segment(after, i) == swapped(width, part)
+    prove segment_of(after, i) == swapped(width, part)
     swap_keeps_counts(width, part)
   }
 
@@ -197,8 +197,8 @@ proof fn segment_of_a_plane(width: Int, record: Int, per_plane: Int, bytes: [u8]
   require bytes.size == record * per_plane * segment_size
   claim 0 <= partner(width, record, per_plane, i) < record * per_plane
   claim partner(width, record, per_plane, partner(width, record, per_plane, i)) == i
-  claim segment(split(record, swapped(width, bytes)), i)
-    == segment(split(record, bytes), partner(width, record, per_plane, i))
+  claim segment_of(split(record, swapped(width, bytes)), i)
+    == segment_of(split(record, bytes), partner(width, record, per_plane, i))
 
   (plane, part, count) = (i / per_plane, i % per_plane, per_plane * segment_size)
   other = mirror(width, record, plane)
@@ -208,7 +208,7 @@ proof fn segment_of_a_plane(width: Int, record: Int, per_plane: Int, bytes: [u8]
   j = other * per_plane + part
   prove j == partner(width, record, per_plane, i)
   (a, b) = (split(record, bytes), split(record, swapped(width, bytes)))
-  prove every at in 0..segment_size { segment(b, i)[at] == segment(a, j)[at] } by {
+  prove every at in 0..segment_size { segment_of(b, i)[at] == segment_of(a, j)[at] } by {
     element = part * segment_size + at
     byte_of_split(record, count, bytes, element, other)
     byte_of_split(record, count, swapped(width, bytes), element, plane)
