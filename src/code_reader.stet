@@ -1,6 +1,9 @@
 // Reads the codes of a run of bytes, several with each lookup, from four lanes at once.
+part proofs/code_tables
+
 import cpu/simd512
-import ./canonical
+import ./bit_strings { word_bits }
+import ./canonical { count_below, first_code, has_codes, is_complete, message }
 import ./code_lengths { Lengths, max_length }
 import ./counting { segment_size }
 import ./vectors { load, store }
@@ -37,6 +40,9 @@ pub type Reader {
   values: [u8; 6144] = [0; 6144],
 }
 
+// Each string of the longest length has an entry that gives some of the values it starts with.
+pub spec fn Reader.has_code(self, lengths: Lengths) -> Bool { is_table(@tables, lengths) }
+
 pub fn Reader.new() -> Reader { Reader {} }
 
 // Returns false unless every string of bits starts with exactly one code.
@@ -44,57 +50,157 @@ pub fn Reader.new() -> Reader { Reader {} }
 // What follows a code is a shorter string, so its entries are a shorter string's table with one
 // value put in front. Those tables are kept with their values moved up to leave room for it.
 pub simd fn Reader.set_code(edit self, lengths: Lengths) -> Bool {
+  claim result == is_complete(lengths)
+  claim if result { @has_code(lengths) }
+
   simd512.enable()
   counts = canonical.count_by_length(lengths)
-  var next = [u8(0); max_length + 1], used = 0
-  for length in 1..=max_length {
+  var next = [u8(0); max_length + 1], used = 0, codes = 0
+  for length in 1..max_length + 1 {
+    invariant used == shorter(lengths, length, 256) and 2 * codes == first_code(lengths, length)
+    invariant every done in 1..length { next[done] == u8.wrap(shorter(lengths, done, 256)) }
+
+    proof shorter_grows(lengths, length, length + 1, 256)
     next[length] = u8.wrap(used)
     used += counts[length]
+    codes = 2 * codes + counts[length]
   }
 
-  if used == 0 { return false }
+  if codes != table_size { return false }
 
   // An entry for each code by itself, in the order of the codes.
-  var singles = [u64(0); 256]
+  var all_singles = [u64(0); 256]
   values = canonical.list_values(lengths)
-  for value in values.items[..values.count] {
+  for i, value in values.items[..values.count] {
+    invariant has_sorted(lengths, all_singles, next, values.after(i))
+
+    spec before = (all_singles, next)
     length = lengths[value]
-    singles[next[length]] = (1 << (8 * count_byte)) | (u64(length) << (8 * bits_byte)) | u64(value)
+    all_singles[next[length]] = single_of(value, length)
     next[length] +%= 1
+    proof single_is_sorted(lengths, before.0, before.1, all_singles, next, values.after(i), value)
   }
+
+  singles = all_singles.first_items(used)
+  proof singles_are_sorted(lengths, all_singles, next, values.after(values.count))
 
   // A code of one bit could give too many values, so then the last few bits give none.
   shortest = bits_of(singles[0])
   ignored = if shortest == 1 { max_length - max_values } else { 0 }
-  for bits in 0..=min(max_length - shortest, max_length - 1) {
-    end = @fill_table(bits, singles.first_items(if bits > ignored { used } else { 0 }), leave_room)
-      else return false
-    for at in end..2 << bits by 8 { store(edit @tables, 8 * at, [u8(0); 64]) }
+  for bits in 0..max_length + 1 - max(shortest, 1) {
+    invariant has_tables(@tables, lengths, shortest, bits)
+
+    spec before = @tables
+    end = @fill_table(bits, singles, is_ignored: bits <= ignored, lengths: proof_only(lengths))
+    spec filled = @tables
+    @clear_table(bits, end)
+    proof table_is_added(before, filled, @tables, lengths, shortest, bits, end)
   }
 
-  @fill_table(max_length, singles.first_items(used), entry => entry) == 2 * table_size
+  _ = @fill_table(max_length, singles, is_ignored: false, lengths: proof_only(lengths))
+  proof last_table(@tables, lengths, shortest)
+  true
 }
 
-// Returns where the strings that start with a whole code end, or none if there are too many codes.
-// It writes eight entries at a time, and any that run over are overwritten.
-inline fn Reader.fill_table(edit self, bits: Int, singles: [u64], finish: fn(u64) -> u64) -> Size? {
+inline fn single_of(value: u8, length: u8) -> u64 {
+  (1 << (8 * count_byte)) | (u64(length) << (8 * bits_byte)) | u64(value)
+}
+
+// Returns where the strings that start with a whole code end. It writes eight entries at a time,
+// and any that run over are overwritten.
+inline fn Reader.fill_table(
+  edit self,
+  bits: Int,
+  singles: [u64],
+  is_ignored: Bool,
+  lengths: ProofOnly<Lengths>,
+) -> Size {
+  proved require 0 <= bits <= max_length, are_singles(lengths, singles)
+  proved require is_ignored
+    or most_values(bits_of(singles[0]), bits) > 0
+    or bits < bits_of(singles[0])
+  proved require has_tables(@tables, lengths, bits_of(singles[0]), bits + 1 - bits_of(singles[0]))
+  claim 1 << bits <= result <= 2 << bits
+    and (bits < max_length or is_ignored or result == 2 * table_size)
+  claim keeps_entries(old @tables, @tables, 1 << bits)
+  claim has_entries(@tables, lengths, bits_of(singles[0]), bits, result)
+
+  spec shortest = bits_of(singles[0])
   var at: Size = 1 << bits
-  for single in singles {
+  if is_ignored { return at }
+  for i, single in singles {
+    invariant is_place(lengths, bits, i, at)
+    invariant keeps_entries(old @tables, @tables, 1 << bits)
+      and has_entries(@tables, lengths, shortest, bits, at)
+
     length = bits_of(single)
     if length > bits { break }
     size = 1 << (bits - length)
-    if at + size > 2 << bits { return none }
-    for i in 0..size by 8 {
-      var row = load<64>(@tables, 8 * (size + i)), entries = [u64(0); 8]
-      for k in 0..8 { entries[k] = finish(row.load_le64(8 * k) +% single) }
-      for k in 0..8 { row.store_le64(8 * k, entries[k]) }
-      store(edit @tables, 8 * (at + i), row)
-    }
-
+    spec before = @tables
+    proof place_of_a_single(lengths, singles, bits, i, at)
+    @put_in_front(single, size, at, is_last: bits == max_length)
+    proof entries_are_added(old @tables, before, @tables, lengths, shortest, bits, single, at)
     at += size
   }
 
   at
+}
+
+// Copies the table that has `size` entries to `at`, and puts a value in front of each.
+inline fn Reader.put_in_front(edit self, single: u64, size: Size, at: Size, is_last: Bool) {
+  proved require 2 * size <= at, at + size <= 2 * table_size
+  claim keeps_entries(old @tables, @tables, at)
+    and are_in_front(old @tables, @tables, single, size, at, size, is_last)
+
+  for i in 0..size by 8 {
+    invariant keeps_entries(old @tables, @tables, at)
+      and are_in_front(old @tables, @tables, single, size, at, min(i, size), is_last)
+
+    spec before = @tables
+    row = in_front(single, load<64>(@tables, 8 * (size + i)), is_last)
+    store(edit @tables, 8 * (at + i), row)
+    proof row_of_entries(before, @tables, at + i, row)
+    proof entries_of_a_row(before, size + i, before[8 * (size + i)..][..64])
+  }
+}
+
+inline fn in_front(single: u64, row: [u8; 64], is_last: Bool) -> [u8; 64] {
+  claim every k in 0..8 {
+    entry_at(result, k) == with_value(entry_at(row, k), single, is_last)
+  }
+
+  var entries = [u64(0); 8], out = [u8(0); 64]
+  for k in 0..8 {
+    entries[k] = with_value(row.load_le64(8 * k), single, is_last)
+  }
+
+  for k in 0..8 {
+    invariant every done in 0..k { out.load_le64(8 * done) == entries[done] }
+
+    out.store_le64(8 * k, entries[k])
+  }
+
+  out
+}
+
+inline fn with_value(entry: u64, single: u64, is_last: Bool) -> u64 {
+  if is_last { entry +% single } else { leave_room(entry +% single) }
+}
+
+// The strings from `end` on give no values.
+inline fn Reader.clear_table(edit self, bits: Int, end: Size) {
+  proved require 0 <= bits < max_length, 1 << bits <= end <= 2 << bits
+  claim keeps_entries(old @tables, @tables, end)
+    and every at in end..2 << bits { entry_at(@tables, at) == 0 }
+
+  for at in end..2 << bits by 8 {
+    invariant keeps_entries(old @tables, @tables, end)
+      and every done in end..at { entry_at(@tables, done) == 0 }
+
+    spec before = @tables
+    store(edit @tables, 8 * at, [u8(0); 64])
+    proof row_of_entries(before, @tables, at, [u8(0); 64])
+  }
 }
 
 inline fn leave_room(entry: u64) -> u64 {
