@@ -1,8 +1,8 @@
 // Reads the codes of a run of bytes, several with each lookup, from four lanes at once.
-part proofs/code_tables
+part proofs/code_lanes, proofs/code_tables
 
 import cpu/simd512
-import ./bit_strings { word_bits }
+import ./bit_strings { stream_bits, word_bits }
 import ./canonical { count_below, first_code, has_codes, is_complete, message }
 import ./code_lengths { Lengths, max_length }
 import ./counting { segment_size }
@@ -12,6 +12,26 @@ pub const lanes = 4
 pub const max_bits = segment_size * max_length
 
 pub type Position = Int where 0 <= it <= max_bits
+
+// The first byte of a lane. The last lane also has the remainder.
+pub spec fn lane_start(size: Int, lane: Int) -> Int {
+  require size >= 0
+  claim 0 <= result <= size
+
+  match lane {
+    0..=3 => lane * (size / lanes)
+    else => size
+  }
+}
+
+// The stream starts with the codes of these bytes, and their lanes end at these positions.
+pub spec fn spells(stream: [u8], ends: [Position; lanes], lengths: Lengths, bytes: [u8]) -> Bool {
+  has_codes(lengths, bytes)
+    and message(lengths, bytes).is_prefix_of(stream_bits(stream))
+    and every lane in 0..lanes {
+      ends[lane] == message(lengths, bytes[..lane_start(bytes.size, lane + 1)]).size
+    }
+}
 
 const table_size = 1 << max_length
 
@@ -218,13 +238,22 @@ pub simd fn Reader.read(
   edit to: [u8],
 ) -> Bool {
   require stream.size <= max_bits / 8, to.size <= segment_size
+  proved require is_complete(lengths), @has_code(lengths)
+  claim every original: List<u8> {
+    if original.size == to.size and spells(stream, ends, lengths, original) {
+      result and to == original
+    }
+  }
 
   @stream[..stream.size].copy_from(stream)
   lane_size = to.size / lanes
-  var a = Lane { position: 0 }, b = Lane { position: ends[0] }
-  var c = Lane { position: ends[1] }, d = Lane { position: ends[2] }
+  var a = Lane.new(0, 0, lengths), b = Lane.new(1, ends[0], lengths)
+  var c = Lane.new(2, ends[1], lengths), d = Lane.new(3, ends[2], lengths)
+  spec tracks = [a.track, b.track, c.track, d.track]
   for word in 0..max_words {
     invariant a.is_within(word) and b.is_within(word) and c.is_within(word) and d.is_within(word)
+    invariant [a.track, b.track, c.track, d.track] == tracks
+    invariant @has_read(a) and @has_read(b) and @has_read(c) and @has_read(d)
 
     if a.count >= lane_size or b.count >= lane_size { break }
     if c.count >= lane_size or d.count >= lane_size { break }
@@ -232,11 +261,17 @@ pub simd fn Reader.read(
     @fill_window(edit b)
     @fill_window(edit c)
     @fill_window(edit d)
-    for _ in 0..lookups_per_word {
-      @look_up(0, edit a)
-      @look_up(1, edit b)
-      @look_up(2, edit c)
-      @look_up(3, edit d)
+    for lookup in 0..lookups_per_word {
+      invariant [a.track, b.track, c.track, d.track] == tracks
+      invariant @is_reading(a, lookup)
+        and @is_reading(b, lookup)
+        and @is_reading(c, lookup)
+        and @is_reading(d, lookup)
+
+      @look_up(0, edit a, proof_only(lookup))
+      @look_up(1, edit b, proof_only(lookup))
+      @look_up(2, edit c, proof_only(lookup))
+      @look_up(3, edit d, proof_only(lookup))
     }
 
     a.advance()
@@ -245,14 +280,42 @@ pub simd fn Reader.read(
     d.advance()
   }
 
-  @finish_lane(0, a, lengths, edit to[..lane_size]) == ends[0]
-    and @finish_lane(1, b, lengths, edit to[lane_size..2 * lane_size]) == ends[1]
-    and @finish_lane(2, c, lengths, edit to[2 * lane_size..3 * lane_size]) == ends[2]
-    and @finish_lane(3, d, lengths, edit to[3 * lane_size..]) == ends[3]
+  first = @finish_lane(0, a, lengths, edit to[..lane_size])
+  spec run_a = to[..lane_size]
+  second = @finish_lane(1, b, lengths, edit to[lane_size..2 * lane_size])
+  spec run_b = to[lane_size..2 * lane_size]
+  third = @finish_lane(2, c, lengths, edit to[2 * lane_size..3 * lane_size])
+  spec run_c = to[2 * lane_size..3 * lane_size]
+  fourth = @finish_lane(3, d, lengths, edit to[3 * lane_size..])
+  spec found = [first, second, third, fourth]
+  prove to[..lane_size] == run_a
+    and to[lane_size..2 * lane_size] == run_b
+    and to[2 * lane_size..3 * lane_size] == run_c
+  prove every lane in 0..lanes { is_lane(@stream, ends, lengths, to, lane, found[lane]) } by {
+    cases lane
+  }
+
+  prove every original: List<u8> {
+    if original.size == to.size and spells(stream, ends, lengths, original) {
+      to == original and every lane in 0..lanes { found[lane] == ends[lane] }
+    }
+  } by {
+    lanes_are_the_original(stream, @stream, ends, lengths, to, found, original)
+  }
+
+  first == ends[0] and second == ends[1] and third == ends[2] and fourth == ends[3]
 }
 
 // A position in bits, the bits from there on, and how many values have been read.
-type Lane { position: Int, window: u64 = 0, count: Int = 0 }
+type Lane { position: Int, window: u64 = 0, count: Int = 0, track: ProofOnly<Track> }
+
+inline fn Lane.new(_number: Int, position: Position, _lengths: Lengths) -> Lane {
+  proof canonical.short_message(_lengths, [])
+  Lane {
+    position,
+    track: proof_only(Track { number: _number, start: position, lengths: _lengths }),
+  }
+}
 
 spec fn Lane.is_within(self, words: Int) -> Bool {
   0 <= @position <= max_bits + 64 * words and 0 <= @count <= lane_room + 255 * lookups_per_word
@@ -261,14 +324,22 @@ spec fn Lane.is_within(self, words: Int) -> Bool {
 // The lowest bit is a marker, which shows later how far the window has been shifted.
 inline fn Reader.fill_window(self, edit lane: Lane) {
   lane.window = (@stream.load_be64(lane.position >> 3) <<% (lane.position & 7)) | 1
+  proof window_is_full(@stream, lane)
 }
 
-inline fn Reader.look_up(edit self, number: Int, edit lane: Lane) {
+inline fn Reader.look_up(edit self, number: Int, edit lane: Lane, lookup: ProofOnly<Int>) {
+  proved require number == lane.track.number, 0 <= lookup < lookups_per_word
+  proved require @has_code(lane.track.lengths), @is_reading(lane, lookup)
+  claim @is_reading(lane, lookup + 1)
+    and lane.count > old lane.count
+    and keeps_other_lanes(old @values, @values, number)
+
   at = 8 * (table_size + Int(lane.window >> (64 - max_length)))
   lane.window <<%= @tables[at + bits_byte] & 63
   found = @tables[at + count_byte]
   @values.store_le64(number * lane_room + lane.count, @tables.load_le64(at))
   lane.count += found
+  proof lookup_is_right(@tables, @stream, old @values, @values, old lane, lane, lookup)
 }
 
 inline fn Lane.advance(edit self) { @position += @window.trailing_zeros() }
@@ -281,36 +352,83 @@ inline fn Reader.finish_lane(
   lengths: Lengths,
   edit to: [u8],
 ) -> Int {
-  proved require start.is_within(max_words), 0 <= number < lanes, to.size <= lane_room
+  proved require start.is_within(max_words),
+    0 <= number < lanes,
+    to.size < segment_size / lanes + lanes
+  proved require number == start.track.number,
+    lengths == start.track.lengths,
+    @has_code(lengths),
+    @has_read(start)
+  claim is_run(@stream, lengths, to, start.track.start, result)
+    and keeps_other_lanes(old @values, @values, number)
 
   var lane = start
   for word in 0..max_words {
     invariant lane.is_within(max_words + word)
+    invariant lane.track == start.track
+      and @has_read(lane)
+      and lane.count >= lookups_per_word * word
+    invariant keeps_other_lanes(old @values, @values, number)
 
     if lane.count >= to.size { break }
     @fill_window(edit lane)
-    for _ in 0..lookups_per_word { @look_up(number, edit lane) }
+    for lookup in 0..lookups_per_word {
+      invariant lane.track == start.track
+        and @is_reading(lane, lookup)
+        and lane.count >= lookups_per_word * word + lookup
+      invariant keeps_other_lanes(old @values, @values, number)
+
+      @look_up(number, edit lane, proof_only(lookup))
+    }
+
     lane.advance()
   }
 
   values = @values[number * lane_room..]
   to.copy_from(values[..to.size])
-  for extra in to.size..lane.count { lane.position -= lengths[values[extra]] }
-  lane.position
+  var end = lane.position
+  prove area_of(@values, number)[..lane.count] == values[..lane.count]
+  for extra in reverse to.size..lane.count {
+    invariant is_run(@stream, lengths, values[..extra], start.track.start, end)
+
+    proof run_is_shortened(@stream, lengths, values[..extra + 1], start.track.start, end)
+    prove values[..extra + 1][..extra] == values[..extra]
+    end -= lengths[values[extra]]
+  }
+
+  end
 }
 
 // Does what `read` does for a code with just two values, and a whole segment.
 pub simd fn read_bits(stream: [u8], zero: u8, one: u8, edit to: [u8]) {
   require stream.size == segment_size / 8, to.size == segment_size
+  claim every i in 0..segment_size {
+    to[i] == if bit_strings.bit_at(stream, i) { one } else { zero }
+  }
 
   simd512.enable()
   for i in 0..segment_size / 512 {
+    invariant every at in 0..512 * i {
+      to[at] == if bit_strings.bit_at(stream, at) { one } else { zero }
+    }
+
     bytes = load<64>(stream, 64 * i)
     for part in 0..8 {
-      var row = [u8(0); 64]
-      for k in 0..64 { row[k] = bytes[8 * part + k / 8] }
+      invariant every at in 0..512 * i + 64 * part {
+        to[at] == if bit_strings.bit_at(stream, at) { one } else { zero }
+      }
+
+      var spread = [u8(0); 64], row = [u8(0); 64]
+      for k in 0..64 { spread[k] = bytes[8 * part + k / 8] }
       for k in 0..64 {
-        row[k] = if row[k] & (u8(0x80) >> (k % 8)) != 0 { one } else { zero }
+        row[k] = if spread[k] & (u8(0x80) >> (k % 8)) != 0 { one } else { zero }
+      }
+
+      prove every k in 0..64 {
+        (spread[k] & (u8(0x80) >> (k % 8)) != 0)
+          == bit_strings.bit_at(stream, 512 * i + 64 * part + k)
+      } by {
+        prove (spread[k] & (u8(0x80) >> (k % 8)) != 0) == has_bit(spread[k], 7 - k % 8)
       }
 
       store(edit to, 512 * i + 64 * part, row)

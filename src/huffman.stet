@@ -17,7 +17,7 @@ import ./canonical {
   ByLength, count_by_length, has_codes, is_complete, list_values, message, used_values,
 }
 import ./code_lengths { Lengths, max_length }
-import ./code_reader { Position, Reader, lanes }
+import ./code_reader { Position, Reader, lane_start, lanes }
 import ./code_writer { Code, Cursor, Script, Stream, run_size }
 import ./counting
 import ./processor { Vectors }
@@ -62,16 +62,6 @@ spec fn two_lengths(input: [u8], k: Int) -> u8 {
 spec fn table_size(input: [u8]) -> Int { 4 + 4 * ones(groups_in(input), 32) }
 
 spec fn groups_in(input: [u8]) -> u64 { u64(input.le32(0) else 0) }
-
-spec fn lane_start(size: Int, lane: Int) -> Int {
-  require size >= 0
-  claim 0 <= result <= size
-
-  match lane {
-    0..=3 => lane * (size / lanes)
-    else => size
-  }
-}
 
 // Returns the exact number of bytes that `encode` adds, given the quads of values that occur and
 // the bits that the codes take. A group is two quads.
