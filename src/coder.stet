@@ -248,8 +248,27 @@ fn Encoder.encode_segment(edit self, index: Size, segment: [u8], edit out: List<
 
 // Fills `to`. Returns false unless the input is exactly that many bytes' worth of segments.
 pub fn decode(input: [u8], edit to: [u8]) -> Bool {
+  claim every original: List<u8> {
+    if original.size == to.size and spells(input, original) { result and to == original }
+  }
+
   var reader = Reader.new(), at: Size = 0
   for start in 0..to.size by segment_size {
+    invariant at <= input.size
+    invariant every original: List<u8> {
+      if original.size == to.size and spells(input, original) {
+        has_decoded(input, at, original, to, min(start, to.size))
+      }
+    }
+
+    prove every original: List<u8> {
+      if original.size == to.size and spells(input, original) {
+        comes_next(input, at, original, start)
+      }
+    } by {
+      next_segment(input, at, original, start)
+    }
+
     tag = input.get(at) else return false
     edit segment = to[start..min(start + segment_size, to.size)]
     used = decode_segment(tag, input[at + 1..], edit reader, edit segment) else return false
@@ -263,6 +282,11 @@ pub fn decode(input: [u8], edit to: [u8]) -> Bool {
 fn decode_segment(tag: u8, input: [u8], edit reader: Reader, edit to: [u8]) -> Size? {
   require to.size <= segment_size
   claim if result is some(size) { size <= input.size }
+  claim every original: List<u8> {
+    if original.size == to.size and starts_with_form(tag, input, original) {
+      result == size_of_form(tag, input, to.size) and to == original
+    }
+  }
 
   if tag == sparse_tag { return decode_sparse(input, edit to) }
   if tag == huffman_tag { return huffman.decode(input, edit reader, edit to) }
@@ -344,14 +368,41 @@ inline fn put_other(
 }
 
 fn decode_sparse(input: [u8], edit to: [u8]) -> Size? {
-  to.fill(try input.get(0))
-  end = 3 + 3 * Int(try input.le16(1))
-  if end > input.size { return none }
-  for at in 3..end by 3 {
-    position = input.load_le16(at)
-    if position >= to.size { return none }
-    to[position] = input[at + 2]
+  claim if result is some(size) { size <= input.size }
+  claim every original: List<u8> {
+    if original.size == to.size and starts_with_form(sparse_tag, input, original) {
+      result == size_of_form(sparse_tag, input, to.size) and to == original
+    }
   }
 
-  end
+  common = try input.get(0)
+  to.fill(common)
+  count = Int(try input.le16(1))
+  if 3 + 3 * count > input.size { return none }
+  for i in 0..count {
+    invariant every original: List<u8> {
+      if original.size == to.size and starts_with_form(sparse_tag, input, original) {
+        has_patched(to, original, common, i)
+      }
+    }
+
+    position = input.load_le16(3 + 3 * i)
+    prove every original: List<u8> {
+      if original.size == to.size and starts_with_form(sparse_tag, input, original) {
+        others(original, common, to.size).get(i) == Int(position)
+          and original.get(position) == input[5 + 3 * i]
+      }
+    }
+
+    if position >= to.size { return none }
+    to[position] = input[5 + 3 * i]
+  }
+
+  prove every original: List<u8> {
+    if original.size == to.size and starts_with_form(sparse_tag, input, original) { to == original }
+  } by {
+    all_are_patched(to, original, common)
+  }
+
+  3 + 3 * count
 }

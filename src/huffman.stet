@@ -206,26 +206,93 @@ inline fn first_codes(lengths: Lengths) -> ByLength {
 pub fn decode(input: [u8], edit reader: Reader, edit to: [u8]) -> Size? {
   require to.size <= max_input
   claim if result is some(size) { size <= input.size }
-
-  (lengths, ends_at) = try read_lengths(input)
-  var ends: [Position; lanes] = [0; lanes]
-  for lane in 0..lanes {
-    ends[lane] = try Position.of(try input.le16(ends_at + 2 * lane))
+  claim every code: Lengths {
+    every original: List<u8> {
+      if original.size == to.size and spells(input, code, original) {
+        result == size_in(input) and to == original
+      }
+    }
   }
 
+  prove every code: Lengths {
+    every original: List<u8> {
+      if original.size == to.size and spells(input, code, original) { has_ends(input) }
+    }
+  } by {
+    ends_are_positions(input, code, original)
+  }
+
+  (lengths, ends_at) = try read_lengths(input)
+  ends = try read_ends(input, ends_at)
   stream_at = ends_at + 2 * lanes
   used = stream_at + ends[lanes - 1].ceil_div(8)
   stream = try input.slice(stream_at, used)
+  prove every code: Lengths {
+    every original: List<u8> {
+      if spells(input, code, original) {
+        code == lengths and code_reader.spells(stream, ends, lengths, original)
+      }
+    }
+  }
+
+  if read_codes(lengths, stream, ends, edit reader, edit to) { used } else { none }
+}
+
+inline fn read_ends(input: [u8], at: Size) -> [Position; lanes]? {
+  proved require at == table_size(input)
+  claim if result is some(ends) {
+    every lane in 0..lanes { ends[lane] == end_in(input, lane) }
+  } else {
+    not has_ends(input)
+  }
+
+  var ends: [Position; lanes] = [0; lanes]
+  for lane in 0..lanes { ends[lane] = try Position.of(try input.le16(at + 2 * lane)) }
+
+  ends
+}
+
+inline fn read_codes(
+  lengths: Lengths,
+  stream: [u8],
+  ends: [Position; lanes],
+  edit reader: Reader,
+  edit to: [u8],
+) -> Bool {
+  require to.size <= max_input, stream.size == ends[lanes - 1].ceil_div(8)
+  claim every original: List<u8> {
+    if original.size == to.size
+        and is_complete(lengths)
+        and code_reader.spells(stream, ends, lengths, original) {
+      result and to == original
+    }
+  }
+
   is_a_bit_each = to.size == max_input and ends == [1024, 2048, 3072, 4096]
   if is_a_bit_each and two_values(lengths) is some((zero, one)) {
     code_reader.read_bits(stream, zero, one, edit to)
-    return used
+    prove every original: List<u8> {
+      if original.size == to.size and code_reader.spells(stream, ends, lengths, original) {
+        to == original
+      }
+    } by {
+      canonical.message_of_a_pair(lengths, zero, one, original)
+      prove every i in 0..to.size {
+        bit_strings.bit_at(stream, i) == message(lengths, original)[i]
+      }
+    }
+
+    return true
   }
 
-  if reader.set_code(lengths) and reader.read(lengths, stream, ends, edit to) { used } else { none }
+  reader.set_code(lengths) and reader.read(lengths, stream, ends, edit to)
 }
 
-simd fn two_values(lengths: Lengths) -> (u8, u8)? { list_values(lengths).pair(lengths) }
+simd fn two_values(lengths: Lengths) -> (u8, u8)? {
+  claim if result is some((zero, one)) { canonical.is_pair(lengths, zero, one) }
+
+  list_values(lengths).pair(lengths)
+}
 
 inline fn lane_range(size: Size, lane: Int) -> (Size, Size) {
   (lane * (size / lanes), if lane == lanes - 1 { size } else { (lane + 1) * (size / lanes) })
@@ -265,20 +332,66 @@ inline fn write_lengths(lengths: Lengths, edit out: List<u8>) {
 
 // Returns the lengths and where they end.
 simd fn read_lengths(input: [u8]) -> (Lengths, Size)? {
-  var groups = u64(try input.le32(0)), nibbles = [u8(0); 128], at: Size = 4
-  while groups != 0 {
-    nibbles.store_le32(4 * masks.first_set_bit(groups), try input.le32(at))
-    groups = masks.clear_first_set_bit(groups)
-    at += 4
+  claim if result is some((_, end)) { end == table_size(input) }
+  claim every code: Lengths {
+    if has_lengths(input, code) { result is some((lengths, _)) and lengths == code }
   }
 
+  (nibbles, end) = try read_nibbles(input)
   var lengths: Lengths = [0; 256], longest = u8(0)
   for k in 0..128 {
+    invariant every value in 0..2 * k { lengths[value] == min(nibble(nibbles, value), max_length) }
+    invariant longest == 0 or any value in 0..2 * k { longest == nibble(nibbles, value) }
+
     (even, odd) = (nibbles[k] & 15, nibbles[k] >> 4)
+    prove even == nibble(nibbles, 2 * k) and odd == nibble(nibbles, 2 * k + 1)
     longest = max(longest, max(even, odd))
     lengths[2 * k] = min(even, max_length)
     lengths[2 * k + 1] = min(odd, max_length)
   }
 
-  if longest <= max_length { (lengths, at) } else { none }
+  prove every code: Lengths {
+    if has_lengths(input, code) {
+      every value in 0..256 { code[value] == nibble(nibbles, value) }
+    }
+  } by {
+    prove every value in 0..256 { code[value] == nibble(nibbles, value) } by {
+      prove nibbles[value / 2] == code[2 * (value / 2)] + 16 * code[2 * (value / 2) + 1]
+    }
+  }
+
+  if longest <= max_length { (lengths, end) } else { none }
+}
+
+inline fn read_nibbles(input: [u8]) -> ([u8; 128], Size)? {
+  claim if result is some((nibbles, end)) {
+    end == table_size(input) and every k in 0..128 { nibbles[k] == two_lengths(input, k) }
+  } else {
+    table_size(input) > input.size
+  }
+
+  groups = try input.le32(0)
+  var left = u64(groups), nibbles = [u8(0); 128], at: Size = 4
+  spec var done = 0
+  while left != 0 {
+    invariant are_left(groups, left, done) and at == 4 + 4 * ones(groups, done)
+    invariant every k in 0..128 {
+      nibbles[k] == if k < 4 * done { two_lengths(input, k) } else { 0 }
+    }
+
+    group = masks.first_set_bit(left)
+    proof next_group(groups, left, done, group)
+    proof ones_grow(groups, group + 1, 32)
+    nibbles.store_le32(4 * group, try input.le32(at))
+    prove every k in 4 * group..4 * group + 4 { nibbles[k] == input[at + k % 4] } by {
+      cases k - 4 * group
+    }
+
+    left = masks.clear_first_set_bit(left)
+    at += 4
+    spec done = group + 1
+  }
+
+  proof next_group(groups, left, done, 32)
+  (nibbles, at)
 }

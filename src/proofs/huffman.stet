@@ -216,3 +216,22 @@ pub proof fn spelling_is_kept(input: [u8], longer: [u8], lengths: Lengths, bytes
   prove longer[table_size(input) + 2 * lanes..size_in(input)]
     == input[table_size(input) + 2 * lanes..size_in(input)]
 }
+
+spec fn nibble(nibbles: [u8; 128], value: Int) -> u8 {
+  if not 0 <= value < 256 { return 0 }
+  if value % 2 == 0 { nibbles[value / 2] % 16 } else { nibbles[value / 2] / 16 }
+}
+
+spec fn has_ends(input: [u8]) -> Bool {
+  table_size(input) + 2 * lanes <= input.size
+    and every lane in 0..lanes { end_in(input, lane) <= code_reader.max_bits }
+}
+
+proof fn ends_are_positions(input: [u8], lengths: Lengths, bytes: [u8]) {
+  require spells(input, lengths, bytes), bytes.size <= max_input
+  claim has_ends(input)
+
+  prove every lane in 0..lanes { end_in(input, lane) <= code_reader.max_bits } by {
+    canonical.size_of_a_message(lengths, bytes[..lane_start(bytes.size, lane + 1)])
+  }
+}
