@@ -16,6 +16,7 @@
 import crc
 import ./buffers { Buffers }
 import ./coder { Encoder }
+import ./definitions { applied }
 import ./delta
 import ./planes
 import ./recipes { Filter, Recipe, max_filters }
@@ -143,6 +144,13 @@ fn word_filter(word: u32) -> Filter? {
   }
 }
 
+spec fn is_frame(frame: [u8], recipe: Recipe, number: Size, original: [u8]) -> Bool {
+  frame.size >= frame_header_size
+    and frame.load_le32(0) == frame.size - frame_header_size
+    and frame.load_le32(4) == crc.crc32_of(u32.wrap(number), original)
+    and coder.spells(frame[frame_header_size..], applied(recipe.filters, original))
+}
+
 // Replaces `frame` with the frame of the block that's in the buffers.
 pub fn pack_block(
   recipe: Recipe,
@@ -152,6 +160,8 @@ pub fn pack_block(
   edit frame: List<u8>,
 ) {
   require block.bytes().size <= block_size
+  claim is_frame(frame, recipe, number, (old block).bytes())
+  claim frame.size <= frame_header_size + coder.max_encoded_size((old block).bytes().size)
 
   frame.clear()
   frame.reserve(frame_header_size + coder.max_encoded_size(block.bytes().size))
@@ -159,7 +169,9 @@ pub fn pack_block(
   frame.put_le32(checksum(number, block.bytes()))
   block.apply(recipe)
   encoder.encode(block.bytes(), edit frame)
+  spec coded = frame[frame_header_size..]
   frame.store_le32(0, u32(frame.size - frame_header_size))
+  prove frame[frame_header_size..] == coded
 }
 
 // Returns the size of the whole frame that the input starts with.
@@ -168,6 +180,9 @@ pub fn frame_size(number: Size, input: [u8]) -> Size {
 
   // A damaged size can't make the caller fill its memory.
   claim if succeeds { frame_header_size <= result <= block_size + 72 }
+  claim if input.le32(0) is some(size) and size <= block_size + 64 {
+    succeeds and result == frame_header_size + size
+  }
 
   coded_size = input.le32(0) else fail Damaged.cut_short
   if coded_size > coder.max_encoded_size(block_size) { fail Damaged.bad_block(number) }
@@ -179,6 +194,25 @@ pub fn unpack_block(header: Header, number: Size, frame: [u8], edit block: Buffe
   require number < block_count(header.size), frame.size >= frame_header_size
   claim never panics
 
+  // A block is only accepted if it has the right size and checksum.
+  claim if succeeds {
+    block.bytes().size == size_of_block(header.size, number)
+      and crc.crc32_of(u32.wrap(number), block.bytes()) == frame.load_le32(4)
+  }
+
+  claim every original: List<u8> {
+    if original.size == size_of_block(header.size, number)
+        and is_frame(frame, header.recipe, number, original) {
+      succeeds and block.bytes() == original
+    }
+  }
+
+  prove every original: List<u8> {
+    definitions.undone(header.recipe.filters, applied(header.recipe.filters, original)) == original
+  } by {
+    definitions.every_chain_undoes(header.recipe.filters, original)
+  }
+
   block.resize(size_of_block(header.size, number))
   if not coder.decode(frame[frame_header_size..], edit block.bytes()) {
     fail Damaged.bad_block(number)
@@ -189,3 +223,32 @@ pub fn unpack_block(header: Header, number: Size, frame: [u8], edit block: Buffe
 }
 
 fn checksum(number: Size, block: [u8]) -> u32 { crc.crc32(u32.wrap(number), block) }
+
+// This is here for its claim: a block that's packed comes back exactly, by the recipe in the file's
+// own header. That's so for any chain and any processor, whatever was left in the working memory,
+// and whatever follows the header and the frame.
+pub fn comes_back(
+  header: Header,
+  number: Size,
+  original: [u8],
+  later: [u8],
+  edit packing: Buffers,
+  edit encoder: Encoder,
+  edit unpacking: Buffers,
+) -> Bool {
+  require number < block_count(header.size), original.size == size_of_block(header.size, number)
+  claim succeeds and result
+
+  var frame = List<u8>()
+  packing.load(original)
+  pack_block(header.recipe, number, edit packing, edit encoder, edit frame)
+
+  start = header.encode() + later.list()
+  spec packed = frame
+  rest = frame + later.list()
+  proof header_reads_back(header, start)
+  size = frame_size(number, rest)
+  prove rest[..size] == packed
+  unpack_block(Header.decode(start), number, rest[..size], edit unpacking)
+  unpacking.bytes() == original
+}

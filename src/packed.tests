@@ -56,6 +56,15 @@ test "a block comes back through any recipe" (recipe: Recipe, size: u16, mask: u
   expect unpacked(Header { size: bytes.size, recipe }, 0, frame) == bytes
 }
 
+test "a whole block and then a short one come back, in the same memory" {
+  header = Header { size: block_size + 5003, recipe: chain }
+  var packing = Buffers.new(), encoder = Encoder.new(:wide), unpacking = Buffers.new()
+  for number in 0..2 {
+    bytes = plain.noise(size_of_block(header.size, number), 1).map(byte => byte & 7)
+    expect comes_back(header, number, bytes, "later", edit packing, edit encoder, edit unpacking)
+  }
+}
+
 test "a frame in another's place is refused" {
   header = Header { size: block_size + 3, recipe: chain }
   expect unpacked(header, 1, frame_of(chain, 1, "abc")) == "abc".bytes
