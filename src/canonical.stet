@@ -70,7 +70,7 @@ pub spec fn are_used(lengths: Lengths, used: [u64; 4]) -> Bool {
 }
 
 // The values that have a code, from the lowest.
-pub data Values { items: [u8; 256], count: Size } where count <= 256
+pub data Values { items: [u8; 256], count: u16 }
 
 pub inline fn list_values(lengths: Lengths) -> Values {
   claim result.are_listed(lengths, 256)
@@ -88,10 +88,9 @@ pub inline fn list_values(lengths: Lengths) -> Values {
         has_bit(left, k) == (k >= done and lengths[64 * quarter + k] != 0)
       }
 
-      spec before = values
       bit = masks.first_set_bit(left)
-      values.items[values.count] = u8(64 * quarter + bit)
-      values.count += 1
+      values.items[u8.wrap(values.count)] = u8(64 * quarter + bit)
+      values.count +%= 1
       prove every value in 64 * quarter + done..64 * quarter + bit { lengths[value] == 0 } by {
         prove not has_bit(left, value - 64 * quarter)
       }

@@ -135,7 +135,8 @@ inline fn Reader.fill_table(
   is_ignored: Bool,
   lengths: ProofOnly<Lengths>,
 ) -> Size {
-  proved require 0 <= bits <= max_length, are_singles(lengths, singles)
+  require 0 <= bits <= max_length
+  proved require are_singles(lengths, singles)
   proved require is_ignored
     or most_values(bits_of(singles[0]), bits) > 0
     or bits < bits_of(singles[0])
@@ -168,7 +169,8 @@ inline fn Reader.fill_table(
 
 // Copies the table that has `size` entries to `at`, and puts a value in front of each.
 inline fn Reader.put_in_front(edit self, single: u64, size: Size, at: Size, is_last: Bool) {
-  proved require 2 * size <= at, at + size <= 2 * table_size
+  require at + size <= 2 * table_size
+  proved require 2 * size <= at
   claim keeps_entries(old @tables, @tables, at)
     and are_in_front(old @tables, @tables, single, size, at, size, is_last)
 
@@ -209,7 +211,8 @@ inline fn with_value(entry: u64, single: u64, is_last: Bool) -> u64 {
 
 // The strings from `end` on give no values.
 inline fn Reader.clear_table(edit self, bits: Int, end: Size) {
-  proved require 0 <= bits < max_length, 1 << bits <= end <= 2 << bits
+  require 0 <= bits < max_length
+  proved require 1 << bits <= end <= 2 << bits
   claim keeps_entries(old @tables, @tables, end)
     and every at in end..2 << bits { entry_at(@tables, at) == 0 }
 

@@ -176,7 +176,7 @@ inline fn make_code(lengths: Lengths, values: canonical.Values, mask: u8) -> Cod
     length = lengths[value]
     code.lengths[value & mask] = length
     code.bits[value & mask] = next[length]
-    next[length] += 1
+    next[length] +%= 1
   }
 
   code
