@@ -147,17 +147,38 @@ fn Score.stem(self) -> [Filter] { @entry.filters[..@entry.stem] }
 // Afterward each score is exact, or else larger than the pace. The first sweep uses no more detail
 // than it takes to stay behind the pace, and the second finishes the chains that caught up.
 fn Job.run(take self, sample: [List<u8>]) -> Job {
+  claim result.pace == @pace
+    and every score in result.scores { score.is_settled(@pace, sample.size) }
+
+  spec pace_before = @pace
   var job = self
   if copy job.pace is some(pace) {
     for index, block in sample { job.sweep(index, block, pace[..index + 1].sum()) }
   }
 
-  for index, block in sample { job.sweep(index, block, none) }
+  for index, block in sample {
+    invariant job.pace == pace_before
+      and every score in job.scores { score.is_settled(job.pace, index) }
+
+    job.sweep(index, block, none)
+  }
+
   job
+}
+
+// The first few blocks' sizes are exact, unless the chain is already larger than the pace.
+spec fn Score.is_settled(self, pace: List<Size>?, blocks: Int) -> Bool {
+  (pace is some(sizes) and @sizes.sum() > sizes.sum())
+    or every index in 0..blocks { @is_exact.get(index) == true }
 }
 
 // Measures a block for each chain that needs it: exactly, or until the chain's total passes `goal`.
 fn Job.sweep(edit self, index: Size, block: [u8], goal: Int?) {
+  claim @pace == old @pace and @scores.size == old @scores.size
+  claim goal is not none or every i, score in @scores {
+    if (old @scores)[i].is_settled(@pace, index) { score.is_settled(@pace, index + 1) }
+  }
+
   limit = @pace.map(sizes => sizes.sum()) else Int.max_value()
   count = @scores.count(score => score.needs(index, limit))
   if count == 0 { return }
@@ -182,6 +203,8 @@ fn Score.needs(self, index: Size, limit: Int) -> Bool {
 }
 
 fn Score.refine(edit self, index: Size, filtered: [u8], goal: Int?, edit encoder: Encoder) {
+  claim goal is not none or @is_exact == (old @is_exact).with_item_at(index, true)
+
   if goal is some(total) {
     enough = total - @sizes.sum()
     while @detail < full_detail {

@@ -37,6 +37,9 @@ table Refusal     | message: LogLine {
   not_a_file      | "FILE has to be a regular file, since it's sampled before it's read"
 }
 
+// Files are only changed by saving an output, which is all or nothing.
+claim never uses files except [files.read, output.save_or_print, output.Draft.write_at]
+
 fn open_raw(path: Path) -> io.File {
   file = io.open(path)
   if file.stat().kind is not :file { fail Refusal.not_a_file }
@@ -44,12 +47,17 @@ fn open_raw(path: Path) -> io.File {
 }
 
 fn refuse_to_overwrite(input: Path?, out: Path?) {
+  claim if succeeds { io.is_same_file never returned true }
+  claim if succeeds and input is not none and out is not none { io.is_same_file returned false }
+
   if input is some(from) and out is some(to) and io.is_same_file(from, to) {
     fail Refusal.output_is_input
   }
 }
 
 fn find(path: Path, options: FindOptions) {
+  claim never uses files except [files.read]
+
   file = open_raw(path)
   sample = file.fail_if_changed(() => streaming.read_sample(file, file.size()))
   found = search.run(sample, options.beam, Vectors.detect())
@@ -66,6 +74,8 @@ fn find(path: Path, options: FindOptions) {
 }
 
 fn pack(path: Path, out: Path?, options: PackOptions) {
+  claim before output.save_or_print { refuse_to_overwrite returned _ }
+
   refuse_to_overwrite(path, out)
   (chosen, packed_size) = output.save_or_print(
     out,
@@ -97,6 +107,8 @@ fn change_text(before: Int, after: Int) -> Text {
 }
 
 fn unpack(path: Path?, out: Path?) {
+  claim before output.save_or_print { refuse_to_overwrite returned _ }
+
   refuse_to_overwrite(path, out)
   var input = io.reader_or_stdin(path)
   header = streaming.read_header(edit input)
@@ -109,6 +121,8 @@ fn unpack(path: Path?, out: Path?) {
 }
 
 fn show(path: Path?) {
+  claim never uses files except [files.read]
+
   var input = io.reader_or_stdin(path)
   header = streaming.read_header(edit input)
   io.write_stdout("recipe: {header.recipe}\noriginal: {header.size.with_commas()} bytes\n")

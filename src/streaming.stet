@@ -152,6 +152,8 @@ pub fn unpack_to_stream(take input: io.Reader, header: Header, write: fn([u8]) f
     var batch = List<Frame>()
     while batch.size < batch_size and frames.next(header) is some(frame) { batch.push(frame) }
     blocks[..batch.size].parallel_each((i, edit block) => {
+      claim if succeeds { packed.unpack_block returned _ }
+
       packed.unpack_block(header, batch[i].number, batch[i].bytes, edit block)
     })
 
@@ -163,6 +165,8 @@ pub fn unpack_to_stream(take input: io.Reader, header: Header, write: fn([u8]) f
 
 // A block is only passed on once its checksum matches.
 fn restore(header: Header, frame: Frame, write: fn([u8]) fails io.Error) {
+  claim if succeeds { packed.unpack_block returned _ }
+
   var block = SpareBuffers.borrow() else Buffers.new()
   packed.unpack_block(header, frame.number, frame.bytes, edit block)
   write(block.bytes())
