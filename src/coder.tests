@@ -70,6 +70,37 @@ test "peaks of any width are coded as the plain version codes them" (
   expect decoded(out, bytes.size) == bytes
 }
 
+// Segments of every form, with trees of many sizes, and then a short one.
+fn medley(segments: Size) -> List<u8> {
+  var bytes = List<u8>()
+  for i in 0..segments {
+    bytes.extend(
+      plain_coder.peaked(segment_size, u8.wrap(37 * i), 0.05 * F64(1.9).powi(i % 14), u64(i))
+    )
+  }
+
+  bytes + plain.noise(77, 1)
+}
+
+test "the claim on the size holds past the end of a batch, in an encoder that has been used before" {
+  // A generated test can't be given enough steps to check that claim on more than a few KB.
+  set_max_claim_steps(300_000_000)
+  bytes = medley(batch_segments + 3)
+  var encoder = Encoder.new(each(Vectors.all))
+  for input in [bytes[..], bytes[5 * segment_size..][..2 * segment_size + 9]] {
+    var out: List<u8> = [1, 2, 3]
+    encoder.encode(input, edit out)
+    expect out[3..] == plain_coder.encode(input)
+    expect encoder.measure(input) == out.size - 3
+    expect decoded(out[3..], input.size) == input.list()
+  }
+}
+
+test "the size doesn't depend on the order of the segments, or of the bytes in them" {
+  bytes = medley(14)[..14 * segment_size].list()
+  expect encoded_size(bytes.reversed()) == encoded_size(bytes)
+}
+
 test "noise on both sides of where a code starts to pay" {
   noise = plain.noise(segment_size, 7)
   var tags = Set<u8>()
@@ -91,6 +122,41 @@ test "less detail never measures more than the real size" (width: u8, mask: u8, 
     for detail in 4..full_detail { expect encoder.measure(bytes, detail) <= size }
     expect encoder.measure(bytes) == size
   }
+}
+
+fn check_lower_bounds(bytes: [u8], edit encoder: Encoder) {
+  size = plain_coder.encode(bytes).size
+  for detail in 4..full_detail { expect encoder.measure(bytes, detail) <= size }
+}
+
+// When the high bits say nothing, only the limit on a code's length separates the bound from the
+// size.
+test "a lower bound holds where it's tightest, even if its tree is too deep" {
+  var encoder = Encoder.new(:wide)
+  for values in 13..=16 {
+    for rare in 0..=16 by 4 {
+      var bytes = List<u8>(), counts = (1, 1)
+      for value in 0..values {
+        bytes.grow_by(counts.0, u8(value))
+        counts = (counts.1, counts.0 + counts.1)
+      }
+
+      for value in 16..16 + rare { bytes.push(u8(value)) }
+      bytes.grow_to(segment_size, u8(values - 1))
+      check_lower_bounds(bytes, edit encoder)
+    }
+  }
+}
+
+test "a lower bound holds for a few values with any counts" (
+  runs: List<(u8, u16)>,
+  rest: u8,
+  mask: u8,
+) {
+  var bytes = List<u8>(), encoder = Encoder.new(:wide)
+  for (value, count) in runs { bytes.grow_by(count % 600, value & mask) }
+  bytes.grow_to(segment_size, rest & mask)
+  check_lower_bounds(bytes[..segment_size], edit encoder)
 }
 
 test "input that's too short, too long or impossible is refused" {
