@@ -144,6 +144,9 @@ test "a lower bound holds where it's tightest, even if its tree is too deep" {
       for value in 16..16 + rare { bytes.push(u8(value)) }
       bytes.grow_to(segment_size, u8(values - 1))
       check_lower_bounds(bytes, edit encoder)
+
+      // Making room for long codes doesn't find the best code, so a bound mustn't pay for it.
+      if values == 16 and rare == 0 { expect encoder.measure(bytes, 4) < encoder.measure(bytes) }
     }
   }
 }

@@ -43,6 +43,33 @@ test "chains that are twins on whole blocks are measured apart if the last block
   expect sizes.map(size => Int(size)) == entries.map(entry => real_size(entry, sample))
 }
 
+// Returns what the judge says of the second round.
+fn second_round(beam_width: Int, first: [Str], second: [Str], sample: [List<u8>]) -> List<Int> {
+  (judge, _) = Judge.new(beam_width, 1, :wide).measure(entries_of(first), sample)
+  judge.measure(entries_of(second), sample).1.map(size => Int(size))
+}
+
+test "a chain that's behind on the first block and then catches up gets its exact size" {
+  // A difference spreads out the first block's values, but leaves next to nothing of the second.
+  sample = [
+    plain_coder.peaked(8192, 0, each(1.0, 2.0, 4.0), 1),
+    List.filled_by(8192, i => u8.wrap(i)),
+  ]
+  expect second_round(1, ["none"], ["delta:1:1"], sample)
+    == [real_size(entries_of(["delta:1:1"])[0], sample)]
+}
+
+test "a twin of an earlier round's chain takes one place in the beam" {
+  sample = [readings(16_384, 1)]
+  (best, next) =
+    (real_size(entries_of(["split:4"])[0], sample), real_size(entries_of(["split:2"])[0], sample))
+  expect best + 1 < next
+  expect second_round(3, ["none", "split:4"], ["split:2,split:2", "split:2"], sample)
+    == [best, next]
+  expect second_round(2, ["none", "split:4"], ["split:2,split:2", "split:2"], sample)
+    == [best, best + 1]
+}
+
 const contest = [
   "none",
   "bits",

@@ -85,11 +85,12 @@ test "an empty file" with scenarios {
 test "any file comes back through any recipe" (bytes: List<u8>, recipe: Recipe) with scenarios {
   with_tool(() => {
     write_file("in", bytes)
-    expect run_command("pack in p --recipe {recipe}").exit_code == 0
+    packing = run_command("pack in p --recipe {recipe}")
+    expect packing.exit_code == 0
     expect run_command("unpack p out") == CommandResult {}
     expect read_file_bytes("out") == bytes
 
-    expect run_command("pack in link --recipe {recipe}").exit_code == 0
+    expect run_command("pack in link --recipe {recipe}") == packing
     expect read_file_bytes("old") == read_file_bytes("p")
     expect run_command("unpack p link") == CommandResult {}
     expect read_file_bytes("old") == bytes
@@ -134,19 +135,21 @@ test "a damaged file is refused, and the output is left alone" with scenarios {
 test "a file that changes meanwhile is packed as it was or as it is, or else refused"
     with scenarios {
   (out, operation) = (each("old", "link"), each(1..=30))
-  changed = each(ramp().reversed(), ramp() + [1], ramp()[..1000].list())
+  size = packed.block_size + 2
+  (original, changed) = (List.filled(size, u8(1)), List.filled(size + each(-1, 0, 1), u8(2)))
   with_tool(() => {
+    write_file("in", original)
     (packing, change) = sim.pause_at_file_operation(
       operation,
       1m,
-      () => run_command("pack in {out} -r bits"),
+      () => run_command("pack in {out} -r none"),
       _ => write_file("in", changed),
     )
 
     if operation == 30 { expect change is none }  // So no operation was left out.
     if packing.exit_code == 0 {
       expect run_command("unpack old back") == CommandResult {}
-      expect read_file_bytes("back") == ramp() or read_file_bytes("back") == changed
+      expect read_file_bytes("back") == original or read_file_bytes("back") == changed
     } else {
       expect packing == failure(2, "\"in\": it has changed since it was read")
       expect read_file("old") == "old"

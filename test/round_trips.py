@@ -69,6 +69,21 @@ def the_winner_matches_what_an_expert_would_choose():
         assert size <= round_trip("-r", expert), (make, winner)
 
 
+def a_large_file_is_sampled_in_the_middle_of_each_quarter():
+    blocks = [bytes(BLOCK) if number % 3 == 1 else instruments.noise(BLOCK) for number in range(12)]
+    Path("raw").write_bytes(b"".join(blocks))
+
+    # Each 4 KB of zeros takes four bytes.
+    assert run("find", "raw").stdout.splitlines()[1].split() == [b"1,024", b"none"]
+
+
+def pack_uses_the_beam_that_it_is_given():
+    Path("raw").write_bytes(instruments.doubles(BLOCK))
+    found = [run("find", "raw", "-b", beam).stdout.splitlines()[-1] for beam in ("1", "8")]
+    assert found[0] != found[1], found
+    assert [run("pack", "raw", "-", "-b", beam).stderr.splitlines()[0] for beam in ("1", "8")] == found
+
+
 def files_that_end_near_the_edge_of_a_block_or_batch():
     readings = instruments.adc(BLOCK + 6) * 17
     for size in [BLOCK - 1, BLOCK, BLOCK + 1, 16 * BLOCK, 16 * BLOCK + 7]:
@@ -173,6 +188,8 @@ def an_output_keeps_its_mode_and_a_link_stays_a_link():
 random.seed(1)
 a_large_file_takes_little_memory()
 the_winner_matches_what_an_expert_would_choose()
+a_large_file_is_sampled_in_the_middle_of_each_quarter()
+pack_uses_the_beam_that_it_is_given()
 files_that_end_near_the_edge_of_a_block_or_batch()
 damage_is_refused()
 a_file_and_a_stream_refuse_the_same_damage()
