@@ -46,7 +46,7 @@ pub proof fn bits_of_a_join(high: u64, low: u64, count: Int) {
 
 pub proof fn size_of_a_join(high: u64, size: Int, low: u64, count: Int) {
   require fits(high, size), fits(low, count), size + count < 64
-  claim fits((high <<% count) | low, size + count) by { cases count }
+  claim fits((high <<% count) | low, size + count)
 }
 
 pub proof fn same_bits(a: u64, b: u64, count: Int) {
@@ -56,7 +56,6 @@ pub proof fn same_bits(a: u64, b: u64, count: Int) {
   if a != b {
     k = (a ^ b).trailing_zeros()
     prove k < count and has_bit(a, k) != has_bit(b, k)
-    prove word_bits(a, count)[count - 1 - k] != word_bits(b, count)[count - 1 - k]
   }
 }
 
@@ -66,8 +65,7 @@ pub proof fn bits_of_a_load(bytes: [u8], at: Int) {
     bit_at(bytes, position) == has_bit(bytes.load_be64(at), 8 * at + 63 - position)
   } by {
     (place, k) = (position / 8 - at, 7 - position % 8)
-    prove u8.wrap(bytes.load_be64(at) >> (56 - 8 * place)) == bytes[at + place] by { cases place }
-    bit_of_a_byte(bytes.load_be64(at), 7 - place, k)
+    prove u8.wrap(bytes.load_be64(at) >> (56 - 8 * place)) == bytes[at + place]
   }
 }
 
@@ -88,26 +86,4 @@ pub spec fn ones(word: u64, count: Int) -> Int {
   if count <= 0 { 0 } else { ones(word, count - 1) + Int(has_bit(word, count - 1)) }
 }
 
-pub proof fn ones_are_counted(word: u64) {
-  claim word.count_ones() == ones(word, 64)
-
-  low_ones_are_counted(word, 64)
-}
-
-proof fn low_ones_are_counted(word: u64, count: Int) {
-  require 0 <= count <= 64
-  decreases count
-  claim low_bits(word, count).count_ones() == ones(word, count)
-
-  if count > 0 {
-    low_ones_are_counted(word, count - 1)
-    prove low_bits(word, count).count_ones()
-        == low_bits(word, count - 1).count_ones() + Int(has_bit(word, count - 1)) by {
-      cases count
-    }
-  }
-}
-
-spec fn low_bits(word: u64, count: Int) -> u64 {
-  if 0 <= count < 64 { word & ((u64(1) << count) - 1) } else { word }
-}
+pub proof fn ones_are_counted(word: u64) { claim word.count_ones() == ones(word, 64) }

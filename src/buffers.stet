@@ -66,9 +66,7 @@ pub fn Buffers.undo(edit self, recipe: Recipe) {
   claim never allocates
   claim @bytes() == undone(recipe.filters, (old self).bytes())
 
-  for i, filter in reverse recipe.filters {
-    invariant @bytes() == undone(recipe.filters[i..], (old self).bytes())
-
+  for filter in reverse recipe.filters {
     filter.undo(@front[..@size], edit @back[..@size])
     swap(edit @front, edit @back)
   }

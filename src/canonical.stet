@@ -53,10 +53,6 @@ pub inline fn used_values(lengths: Lengths) -> [u64; 4] {
 
   var used = [u64(0); 4]
   for quarter in 0..4 {
-    invariant every value in 0..64 * quarter {
-      has_bit(used[value / 64], value % 64) == (lengths[value] != 0)
-    }
-
     used[quarter] = masks.bitmask_x64(k => lengths[64 * quarter + k] != 0)
   }
 
@@ -78,8 +74,6 @@ pub inline fn list_values(lengths: Lengths) -> Values {
   used = used_values(lengths)
   var values = Values { items: [0; 256], count: 0 }
   for quarter in 0..4 {
-    invariant values.are_listed(lengths, 64 * quarter)
-
     var left = used[quarter]
     spec var done = 0
     while left != 0 {
@@ -91,16 +85,9 @@ pub inline fn list_values(lengths: Lengths) -> Values {
       bit = masks.first_set_bit(left)
       values.items[u8.wrap(values.count)] = u8(64 * quarter + bit)
       values.count +%= 1
-      prove every value in 64 * quarter + done..64 * quarter + bit { lengths[value] == 0 } by {
-        prove not has_bit(left, value - 64 * quarter)
-      }
 
       left = masks.clear_first_set_bit(left)
       spec done = bit + 1
-    }
-
-    prove every value in 64 * quarter + done..64 * quarter + 64 { lengths[value] == 0 } by {
-      prove not has_bit(left, value - 64 * quarter)
     }
   }
 
@@ -161,7 +148,6 @@ inline fn count_in(lengths: Lengths, quarter: Int, length: u8) -> Int {
     == count_below(lengths, length, 64 * quarter + 64) - count_below(lengths, length, 64 * quarter)
 
   found = masks.bitmask_x64(k => lengths[64 * quarter + k] == length)
-  proof bit_strings.ones_are_counted(found)
   prove every k in 0..=64 {
     bit_strings.ones(found, k)
       == count_below(lengths, length, 64 * quarter + k) - count_below(lengths, length, 64 * quarter)

@@ -222,10 +222,6 @@ pub simd fn Forest.lengths(edit self, tree: Size, tally: Tally) -> Lengths {
 
   var quads = tally.quads
   while quads != 0 {
-    invariant every value: u8 {
-      if tally.has(value) { lengths[value] > 0 or has_bit(quads, value / 4) }
-    }
-
     first = 4 * masks.first_set_bit(quads)
     quads = masks.clear_first_set_bit(quads)
     for value in first..first + 4 {

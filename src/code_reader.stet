@@ -150,10 +150,6 @@ inline fn Reader.fill_table(
   var at: Size = 1 << bits
   if is_ignored { return at }
   for i, single in singles {
-    invariant is_place(lengths, bits, i, at)
-    invariant keeps_entries(old @tables, @tables, 1 << bits)
-      and has_entries(@tables, lengths, shortest, bits, at)
-
     length = bits_of(single)
     if length > bits { break }
     size = 1 << (bits - length)
@@ -175,9 +171,6 @@ inline fn Reader.put_in_front(edit self, single: u64, size: Size, at: Size, is_l
     and are_in_front(old @tables, @tables, single, size, at, size, is_last)
 
   for i in 0..size by 8 {
-    invariant keeps_entries(old @tables, @tables, at)
-      and are_in_front(old @tables, @tables, single, size, at, min(i, size), is_last)
-
     spec before = @tables
     row = in_front(single, load<64>(@tables, 8 * (size + i)), is_last)
     store(edit @tables, 8 * (at + i), row)
@@ -220,9 +213,7 @@ inline fn Reader.clear_table(edit self, bits: Int, end: Size) {
     invariant keeps_entries(old @tables, @tables, end)
       and every done in end..at { entry_at(@tables, done) == 0 }
 
-    spec before = @tables
     store(edit @tables, 8 * at, [u8(0); 64])
-    proof row_of_entries(before, @tables, at, [u8(0); 64])
   }
 }
 
@@ -252,10 +243,8 @@ pub simd fn Reader.read(
   lane_size = to.size / lanes
   var a = Lane.new(0, 0, lengths), b = Lane.new(1, ends[0], lengths)
   var c = Lane.new(2, ends[1], lengths), d = Lane.new(3, ends[2], lengths)
-  spec tracks = [a.track, b.track, c.track, d.track]
   for word in 0..max_words {
     invariant a.is_within(word) and b.is_within(word) and c.is_within(word) and d.is_within(word)
-    invariant [a.track, b.track, c.track, d.track] == tracks
     invariant @has_read(a) and @has_read(b) and @has_read(c) and @has_read(d)
 
     if a.count >= lane_size or b.count >= lane_size { break }
@@ -265,7 +254,6 @@ pub simd fn Reader.read(
     @fill_window(edit c)
     @fill_window(edit d)
     for lookup in 0..lookups_per_word {
-      invariant [a.track, b.track, c.track, d.track] == tracks
       invariant @is_reading(a, lookup)
         and @is_reading(b, lookup)
         and @is_reading(c, lookup)
@@ -284,19 +272,10 @@ pub simd fn Reader.read(
   }
 
   first = @finish_lane(0, a, lengths, edit to[..lane_size])
-  spec run_a = to[..lane_size]
   second = @finish_lane(1, b, lengths, edit to[lane_size..2 * lane_size])
-  spec run_b = to[lane_size..2 * lane_size]
   third = @finish_lane(2, c, lengths, edit to[2 * lane_size..3 * lane_size])
-  spec run_c = to[2 * lane_size..3 * lane_size]
   fourth = @finish_lane(3, d, lengths, edit to[3 * lane_size..])
   spec found = [first, second, third, fourth]
-  prove to[..lane_size] == run_a
-    and to[lane_size..2 * lane_size] == run_b
-    and to[2 * lane_size..3 * lane_size] == run_c
-  prove every lane in 0..lanes { is_lane(@stream, ends, lengths, to, lane, found[lane]) } by {
-    cases lane
-  }
 
   prove every original: List<u8> {
     if original.size == to.size and spells(stream, ends, lengths, original) {
@@ -313,7 +292,6 @@ pub simd fn Reader.read(
 type Lane { position: Int, window: u64 = 0, count: Int = 0, track: ProofOnly<Track> }
 
 inline fn Lane.new(_number: Int, position: Position, _lengths: Lengths) -> Lane {
-  proof canonical.short_message(_lengths, [])
   Lane {
     position,
     track: proof_only(Track { number: _number, start: position, lengths: _lengths }),
@@ -367,22 +345,13 @@ inline fn Reader.finish_lane(
 
   var lane = start
   for word in 0..max_words {
-    invariant lane.is_within(max_words + word)
     invariant lane.track == start.track
       and @has_read(lane)
       and lane.count >= lookups_per_word * word
-    invariant keeps_other_lanes(old @values, @values, number)
 
     if lane.count >= to.size { break }
     @fill_window(edit lane)
-    for lookup in 0..lookups_per_word {
-      invariant lane.track == start.track
-        and @is_reading(lane, lookup)
-        and lane.count >= lookups_per_word * word + lookup
-      invariant keeps_other_lanes(old @values, @values, number)
-
-      @look_up(number, edit lane, proof_only(lookup))
-    }
+    for lookup in 0..lookups_per_word { @look_up(number, edit lane, proof_only(lookup)) }
 
     lane.advance()
   }
@@ -390,12 +359,8 @@ inline fn Reader.finish_lane(
   values = @values[number * lane_room..]
   to.copy_from(values[..to.size])
   var end = lane.position
-  prove area_of(@values, number)[..lane.count] == values[..lane.count]
   for extra in reverse to.size..lane.count {
-    invariant is_run(@stream, lengths, values[..extra], start.track.start, end)
-
     proof run_is_shortened(@stream, lengths, values[..extra + 1], start.track.start, end)
-    prove values[..extra + 1][..extra] == values[..extra]
     end -= lengths[values[extra]]
   }
 
@@ -411,10 +376,6 @@ pub simd fn read_bits(stream: [u8], zero: u8, one: u8, edit to: [u8]) {
 
   simd512.enable()
   for i in 0..segment_size / 512 {
-    invariant every at in 0..512 * i {
-      to[at] == if bit_strings.bit_at(stream, at) { one } else { zero }
-    }
-
     bytes = load<64>(stream, 64 * i)
     for part in 0..8 {
       invariant every at in 0..512 * i + 64 * part {
@@ -425,13 +386,6 @@ pub simd fn read_bits(stream: [u8], zero: u8, one: u8, edit to: [u8]) {
       for k in 0..64 { spread[k] = bytes[8 * part + k / 8] }
       for k in 0..64 {
         row[k] = if spread[k] & (u8(0x80) >> (k % 8)) != 0 { one } else { zero }
-      }
-
-      prove every k in 0..64 {
-        (spread[k] & (u8(0x80) >> (k % 8)) != 0)
-          == bit_strings.bit_at(stream, 512 * i + 64 * part + k)
-      } by {
-        prove (spread[k] & (u8(0x80) >> (k % 8)) != 0) == has_bit(spread[k], 7 - k % 8)
       }
 
       store(edit to, 512 * i + 64 * part, row)

@@ -149,12 +149,6 @@ pub simd fn Cursor.write_bits(
     }
   }
 
-  spec filled = words
-  proof bit_strings.bits_of_the_same_bytes(old stream, stream, @position / 8)
-  prove every at in @position..@position + run_size { bit_at(stream, at) == script.bits[at] } by {
-    prove bit_at(stream, at) == bit_at(filled, at - @position)
-  }
-
   @position += run_size
 }
 
@@ -182,19 +176,12 @@ pub simd fn write_rows<n>(
   var words = [[u64(0); 8]; 2], places = [[u64(0); 8]; 2], at: Size = 0
   while at + 64 <= run_size {
     invariant at % 64 == 0 and at <= run_size and ends[7] == script.starts[at]
-    invariant has_bits(stream, script.bits, script.starts[at])
-    invariant ends_with(script.bits, script.starts[at], pending[7], script.starts[at] % 8)
 
     row = load<64>(bytes, at)
     singles = Joined {
       low: look_up(low_bytes, row),
       high: look_up(high_bytes, row),
       size: look_up(lengths, row),
-    }
-
-    prove every k in 0..64 { singles.has_entry(k, code, bytes[at + k] & u8(64 * n - 1)) } by {
-      value = bytes[at + k] & u8(64 * n - 1)
-      prove min(row[k] / 64, n - 1) == value / 64 and row[k] % 64 == value % 64
     }
 
     proof singles_are_pieces(script, bytes, code, u8(64 * n - 1), at, singles)
@@ -237,7 +224,6 @@ pub simd fn write_rows<n>(
     } else {
       var middles = [u64(0); 8]
       for k in 0..8 { middles[k] = ends[k] -% back.size[k] }
-      prove every k in 0..8 { middles[k] == script.starts[at + 8 * k + 4] }
       front.place(before, middles, edit words[0], edit places[0], script)
       back.place(front.after(before), ends, edit words[1], edit places[1], script)
       for k in 0..8 {
@@ -260,8 +246,6 @@ inline fn table_of<n>(entry: fn(u8) -> u8) -> [[u8; 64]; n] {
 
   var table = [[u8(0); 64]; n]
   for quarter in 0..n {
-    invariant every value in 0..64 * quarter { table[value / 64][value % 64] == entry(u8(value)) }
-
     for k in 0..64 { table[quarter][k] = entry(u8(64 * quarter + k)) }
   }
 
@@ -273,10 +257,6 @@ inline fn look_up<n>(table: [[u8; 64]; n], row: [u8; 64]) -> [u8; 64] {
 
   var found = [u8(0); 64]
   for quarter in 0..n {
-    invariant quarter == 0 or every k in 0..64 {
-      found[k] == table[min(row[k] / 64, quarter - 1)][row[k] % 64]
-    }
-
     var entries = [u8(0); 64], part = [u8(0); 64]
     for k in 0..64 { part[k] = table[quarter][k] }
     for k in 0..64 { entries[k] = part[row[k] & 63] }
@@ -302,9 +282,7 @@ inline fn store_word(word: u64, place: u64, edit stream: Stream) {
 
   at = Int(place & 0x1fff)
   stream.store_le64(at, word)
-  proof bit_strings.bits_of_the_same_bytes(old stream, stream, at)
   proof bit_strings.bits_of_a_load(stream, at)
-  prove stream.load_be64(at) == word.swap_bytes()
 }
 
 type Words = [u64; 8]
@@ -359,8 +337,6 @@ inline fn Pieces.place(
 inline fn running_totals(earlier: Words, sizes: Words) -> Words {
   claim every k in 0..8 {
     result[k] == (if k == 0 { earlier[7] } else { result[k - 1] }) +% sizes[k]
-  } by {
-    cases k
   }
 
   var totals = add_shifted<4>(add_shifted<2>(add_shifted<1>(sizes))), carried = [u64(0); 8]
@@ -394,7 +370,6 @@ inline fn join_singles(singles: Joined) -> Joined {
   for k in 0..32 {
     invariant joined.joins(singles, 1, k)
 
-    spec before = joined
     (lows, highs, sizes) =
       (singles.low.load_le16(2 * k), singles.high.load_le16(2 * k), singles.size.load_le16(2 * k))
     (front, back) = ((lows & 0xff) | (highs <<% 8), (lows >> 8) | (highs & 0xff00))
@@ -405,7 +380,6 @@ inline fn join_singles(singles: Joined) -> Joined {
     joined.high.store_le16(2 * k, front >> ((16 - shift) & 15))
     joined.size.store_le16(2 * k, (sizes & 0xff) + shift)
     prove joined.bits(2, k) == (u64(front) <<% shift) | back
-    proof earlier_lanes_stay(before, joined, 2, k)
   }
 
   joined
@@ -450,8 +424,6 @@ inline fn halves(fours: Joined) -> (Pieces, Pieces) {
     back.bits[k] = (lows >> 32) | (highs & 0xffff_ffff_0000_0000)
     front.size[k] = fours.size.load_le64(8 * k) & 63
     back.size[k] = (fours.size.load_le64(8 * k) >> 32) & 63
-    prove front.bits[k] == fours.bits(4, 2 * k) and back.bits[k] == fours.bits(4, 2 * k + 1)
-    prove front.size[k] == fours.count(4, 2 * k) and back.size[k] == fours.count(4, 2 * k + 1)
   }
 
   (front, back)

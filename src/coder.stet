@@ -131,21 +131,13 @@ pub fn Encoder.encode(edit self, bytes: [u8], edit out: List<u8>) {
   claim (old out).is_prefix_of(out) and spells(out[old out.size..], bytes)
 
   for start in 0..bytes.size by batch_size {
-    invariant has_added(old out, out, bytes.first_items(start))
-
     batch = bytes[start..].first_items(batch_size)
     @survey(batch, full_detail)
     for i in 0..batch.size.ceil_div(segment_size) {
-      invariant @has_surveyed(batch)
-        and has_added(old out, out, bytes.first_items(start + i * segment_size))
-
       spec before = out
       segment = batch.chunk_up_to(i, segment_size)
-      prove segment == segment_of(batch, i)
       @encode_segment(i, segment, edit out)
       proof additions_join(old out, before, out, bytes[..start + i * segment_size], segment)
-      prove bytes[..start + i * segment_size] + segment
-        == bytes.first_items(start + (i + 1) * segment_size)
     }
   }
 }
@@ -158,10 +150,6 @@ fn Encoder.survey(edit self, batch: [u8], detail: Detail) {
 
   // Noise would have the largest tree of all, so it gets none.
   for i in 0..batch.size / segment_size {
-    invariant if detail == full_detail {
-      every j, tally in tallies { tally.quads == 0 or tally.covers(segment_of(batch, j)) }
-    }
-
     if is_noise(tallies[i]) { tallies[i].quads = 0 }
   }
 
@@ -243,7 +231,6 @@ fn Encoder.encode_segment(edit self, index: Size, segment: [u8], edit out: List<
 
   // The search goes by the plans, and `unpack` refuses a frame that's larger than they allow.
   if out.size != start + 1 + plan.size { panic("a segment takes the bytes that were planned") }
-  proof one_segment(out[start..], out[start + 1..], segment)
 }
 
 // Fills `to`. Returns false unless the input is exactly that many bytes' worth of segments.
@@ -254,19 +241,10 @@ pub fn decode(input: [u8], edit to: [u8]) -> Bool {
 
   var reader = Reader.new(), at: Size = 0
   for start in 0..to.size by segment_size {
-    invariant at <= input.size
     invariant every original: List<u8> {
       if original.size == to.size and spells(input, original) {
         has_decoded(input, at, original, to, min(start, to.size))
       }
-    }
-
-    prove every original: List<u8> {
-      if original.size == to.size and spells(input, original) {
-        comes_next(input, at, original, start)
-      }
-    } by {
-      next_segment(input, at, original, start)
     }
 
     tag = input.get(at) else return false
@@ -319,7 +297,6 @@ simd fn encode_sparse(segment: [u8], common: u8, edit out: List<u8>) {
       }
 
       next = masks.first_set_bit(left)
-      proof no_others_between(segment, common, start, left, done, next)
       put_other(
         segment,
         start + next,
@@ -335,8 +312,6 @@ simd fn encode_sparse(segment: [u8], common: u8, edit out: List<u8>) {
   }
 
   for position in whole..segment.size {
-    invariant has_listed(head, out, segment, others(segment, common, position))
-
     if segment[position] != common {
       put_other(
         segment,
@@ -348,9 +323,7 @@ simd fn encode_sparse(segment: [u8], common: u8, edit out: List<u8>) {
     }
   }
 
-  spec listed = out
   out.store_le16(count_at, u16((out.size - count_at - 2) / 3))
-  proof count_is_stored(listed[old out.size..], out[old out.size..], segment, common)
 }
 
 inline fn put_other(
@@ -387,21 +360,9 @@ fn decode_sparse(input: [u8], edit to: [u8]) -> Size? {
     }
 
     position = input.load_le16(3 + 3 * i)
-    prove every original: List<u8> {
-      if original.size == to.size and starts_with_form(sparse_tag, input, original) {
-        others(original, common, to.size).get(i) == Int(position)
-          and original.get(position) == input[5 + 3 * i]
-      }
-    }
 
     if position >= to.size { return none }
     to[position] = input[5 + 3 * i]
-  }
-
-  prove every original: List<u8> {
-    if original.size == to.size and starts_with_form(sparse_tag, input, original) { to == original }
-  } by {
-    all_are_patched(to, original, common)
   }
 
   3 + 3 * count

@@ -67,19 +67,11 @@ simd fn count_singly(segment: [u8]) -> Tally {
   for i in 0..segment.size / 8 {
     invariant every at in 0..8 * i { tables[at % 8][segment[at]] > 0 }
 
-    for k in 0..8 {
-      invariant every at in 0..8 * i + k { tables[at % 8][segment[at]] > 0 }
-
-      tables[k][segment[8 * i + k]] += 1
-    }
+    for k in 0..8 { tables[k][segment[8 * i + k]] += 1 }
   }
 
   whole = segment.size / 8 * 8
-  for i in whole..segment.size {
-    invariant every at in whole..i { counts[segment[at]] > 0 }
-
-    counts[segment[i]] += 1
-  }
+  for i in whole..segment.size { counts[segment[i]] += 1 }
 
   for k in 0..8 {
     invariant every at in 0..segment.size {
@@ -117,9 +109,7 @@ simd fn count_by_sets<detail>(bytes: [u8], edit tallies: [Tally]) {
 
     fill<detail>(edit sets, bytes[i * segment_size..(i + 1) * segment_size])
     count_sets<detail>(sets, edit tallies[i])
-    if detail == full_detail {
-      proof members_are_counted(sets, tallies[i], segment_of(bytes, i))
-    }
+    if detail == full_detail {}
   }
 }
 
@@ -190,8 +180,6 @@ inline fn fill<detail>(edit sets: Sets, segment: [u8]) {
   claim detail < full_detail or every at in 0..segment_size { sets.holds(at, segment[at]) }
 
   for part in 0..8 {
-    invariant detail < full_detail or every at in 0..512 * part { sets.holds(at, segment[at]) }
-
     spec before = sets
     rows = bit_rows<detail>(segment, part)
     set_part<detail>(edit sets, part, rows)
@@ -297,8 +285,6 @@ inline fn is_empty(members: Members) -> Bool {
   }
 
   for k in 0..8 {
-    invariant found != 0 or every done in 0..k { merged[done] == 0 }
-
     found |= if merged[k] != 0 { u8(1) << k } else { 0 }
   }
 
@@ -321,8 +307,6 @@ inline fn count_quad(quad: Members, odd: Members, upper: Members) -> u64 {
   spec sets = Quad { quad, odd, upper }
   var sums = [[u64(0); 8]; 4]
   for row in 0..8 {
-    invariant every k in 0..8 { sets.are_sums(sums, k, row) }
-
     for k in 0..8 {
       invariant every lane in 0..8 {
         sets.are_sums(sums, lane, if lane < k { row + 1 } else { row })
@@ -342,9 +326,6 @@ inline fn count_quad(quad: Members, odd: Members, upper: Members) -> u64 {
   }
 
   for k in 0..8 {
-    invariant total
-      == packed_sums(sets.total(0, k), sets.total(1, k), sets.total(2, k), sets.total(3, k))
-
     proof fields_add_up(sums[0][k], sums[1][k], sums[2][k], sums[3][k])
     total += packed[k]
   }

@@ -85,14 +85,12 @@ inline fn subtract_inline<width>(
   if head > 0 {
     if swaps {
       proof piece_of_swapped(width, from, start, head)
-      prove later[..head] == from[start..start + head]
       planes.swap_order(width, later[..head], edit to[..head])
     } else {
       to[..head].copy_from(later[..head])
     }
   }
 
-  prove to[..head] == wanted[start..start + head]
   if end - head >= row_size {
     // The first and last rows overlap the others, so that those start on a cache line.
     var at = head
@@ -110,11 +108,6 @@ inline fn subtract_inline<width>(
 
       subtract_row<width, width>(swaps, from, start + at, lag, edit to, at)
     }
-  }
-
-  prove to[..end] == wanted[start..start + end]
-  prove every at in end..to.size { later[at] == wanted[start + at] } by {
-    byte_of_swapped(width, from, start + at)
   }
 
   for at in end..to.size { to[at] = later[at] }
@@ -143,7 +136,6 @@ inline fn subtract_row<width, n>(
   row = difference<width, n>(swaps, a, b)
   proof piece_of_swapped(width, from, from_at, n)
   proof piece_of_swapped(width, from, from_at - lag, n)
-  prove a == from[from_at..from_at + n] and b == from[from_at - lag..from_at - lag + n]
   proof row_of_differences(
     width,
     lag,
@@ -197,7 +189,6 @@ inline fn add_inline<width>(stride: Stride, from: [u8], edit to: [u8]) {
     _ = add_row<width, width>(lag, from, at, before, edit to, proof_only(width))
   }
 
-  proof definitions.totals_have_steps(width, lag, from)
   to[end..].copy_from(from[end..])
 }
 
@@ -211,7 +202,6 @@ inline fn add_within_rows<width, lag>(from: [u8], edit to: [u8]) -> Size {
   proof definitions.totals_have_steps(width, lag, from)
   var carried = [u8(0); row_size]
   for i in 0..from.size / row_size {
-    invariant has_added(width, lag, from, to, i * row_size)
     invariant is_carried(width, lag, wanted, i * row_size, carried)
 
     spec place = Place { lag, wanted, start: i * row_size }
@@ -224,7 +214,6 @@ inline fn add_within_rows<width, lag>(from: [u8], edit to: [u8]) -> Size {
     row = add_shifted<width, 16>(row, proof_only(place))
     row = add_shifted<width, 32>(row, proof_only(place))
     row = sum<width, row_size>(row, carried)
-    prove has_numbers(width, row, row_size, wanted, i * row_size)
     proof definitions.same_numbers(width, row, wanted, i * row_size, row_size)
     store(edit to, i * row_size, row)
     for k in 0..row_size { carried[k] = row[row_size - lag + k % lag] }
@@ -262,7 +251,6 @@ inline fn add_records<width, n>(lag: Size, from: [u8], edit to: [u8]) -> Size {
   var record = [u8(0); n], at: Size = 0
   while at + n <= from.size {
     invariant has_added(width, lag, from, to, at)
-    invariant has_numbers(width, record, lag, totals(width, lag, from), at - lag)
 
     record = add_row<width, n>(lag, from, at, record, edit to, proof_only(lag))
     at += lag
@@ -282,10 +270,8 @@ inline fn add_far_rows<width>(lag: Size, from: [u8], edit to: [u8]) -> Size {
   to[..at].copy_from(from[..at])
   while at + row_size <= from.size {
     invariant has_added(width, lag, from, to, min(at, definitions.end_of(width, from)))
-    invariant at == from.size or at >= lag and at % width == 0
 
     before = load<row_size>(to, at - lag)
-    proof numbers_of_a_piece(width, before, row_size, wanted, at - lag)
     _ = add_row<width, row_size>(lag, from, at, before, edit to, proof_only(row_size))
     at = (at + row_size) & -row_size
   }
@@ -331,7 +317,6 @@ inline fn swapped<width, n>(row: [u8; n]) -> [u8; n] {
   for k in 0..n { out[k] = row[k ^ (width - 1)] }
   prove every k in 0..n { out[k] == definitions.swapped(width, row)[k] } by {
     byte_of_swapped(width, row, k)
-    prove k ^ (width - 1) == k + width - 1 - 2 * (k % width)
   }
 
   out

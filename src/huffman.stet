@@ -91,7 +91,6 @@ pub simd fn encode(
   for lane, end in ends {
     invariant out.size == old out.size + table.size + 2 * lane
       and (old out + table).is_prefix_of(out)
-    invariant every done in 0..lane { out.le16(old out.size + table.size + 2 * done) == ends[done] }
 
     out.put_le16(end)
   }
@@ -168,8 +167,6 @@ inline fn make_code(lengths: Lengths, values: canonical.Values, mask: u8) -> Cod
     prove every length in 1..=max_length {
       canonical.count_below(lengths, length, values.after(i))
         == canonical.count_below(lengths, length, value)
-    } by {
-      canonical.counts_grow(lengths, length, values.after(i), value)
     }
 
     proof canonical.code_fits(lengths, value)
@@ -189,11 +186,7 @@ inline fn first_codes(lengths: Lengths) -> ByLength {
 
   counts = count_by_length(lengths)
   var first = [u16(0); max_length + 1]
-  for length in 2..max_length + 1 {
-    invariant every done in 1..length { first[done] == canonical.first_code(lengths, done) }
-
-    first[length] = 2 * (first[length - 1] + counts[length - 1])
-  }
+  for length in 2..max_length + 1 { first[length] = 2 * (first[length - 1] + counts[length - 1]) }
 
   if first[max_length] + counts[max_length] != 1 << max_length {
     panic("every string of bits starts with one code")
@@ -227,13 +220,6 @@ pub fn decode(input: [u8], edit reader: Reader, edit to: [u8]) -> Size? {
   stream_at = ends_at + 2 * lanes
   used = stream_at + ends[lanes - 1].ceil_div(8)
   stream = try input.slice(stream_at, used)
-  prove every code: Lengths {
-    every original: List<u8> {
-      if spells(input, code, original) {
-        code == lengths and code_reader.spells(stream, ends, lengths, original)
-      }
-    }
-  }
 
   if read_codes(lengths, stream, ends, edit reader, edit to) { used } else { none }
 }
@@ -271,16 +257,6 @@ inline fn read_codes(
   is_a_bit_each = to.size == max_input and ends == [1024, 2048, 3072, 4096]
   if is_a_bit_each and two_values(lengths) is some((zero, one)) {
     code_reader.read_bits(stream, zero, one, edit to)
-    prove every original: List<u8> {
-      if original.size == to.size and code_reader.spells(stream, ends, lengths, original) {
-        to == original
-      }
-    } by {
-      canonical.message_of_a_pair(lengths, zero, one, original)
-      prove every i in 0..to.size {
-        bit_strings.bit_at(stream, i) == message(lengths, original)[i]
-      }
-    }
 
     return true
   }
@@ -310,15 +286,12 @@ inline fn write_lengths(lengths: Lengths, edit out: List<u8>) {
   var left = u64(groups)
   spec var done = 0
   while left != 0 {
-    invariant (old out).is_prefix_of(out) and are_left(groups, left, done)
     invariant has_groups(out[old out.size..], nibbles, groups, done)
       and out.size == old out.size + 4 + 4 * ones(groups, done)
 
-    spec before = out[old out.size..]
     group = masks.first_set_bit(left)
     proof next_group(groups, left, done, group)
     out.put_le32(nibbles.load_le32(4 * group))
-    proof group_is_added(before, out[old out.size..], nibbles, groups, done, group)
     left = masks.clear_first_set_bit(left)
     spec done = group + 1
   }
@@ -341,23 +314,12 @@ simd fn read_lengths(input: [u8]) -> (Lengths, Size)? {
   var lengths: Lengths = [0; 256], longest = u8(0)
   for k in 0..128 {
     invariant every value in 0..2 * k { lengths[value] == min(nibble(nibbles, value), max_length) }
-    invariant longest == 0 or any value in 0..2 * k { longest == nibble(nibbles, value) }
 
     (even, odd) = (nibbles[k] & 15, nibbles[k] >> 4)
     prove even == nibble(nibbles, 2 * k) and odd == nibble(nibbles, 2 * k + 1)
     longest = max(longest, max(even, odd))
     lengths[2 * k] = min(even, max_length)
     lengths[2 * k + 1] = min(odd, max_length)
-  }
-
-  prove every code: Lengths {
-    if has_lengths(input, code) {
-      every value in 0..256 { code[value] == nibble(nibbles, value) }
-    }
-  } by {
-    prove every value in 0..256 { code[value] == nibble(nibbles, value) } by {
-      prove nibbles[value / 2] == code[2 * (value / 2)] + 16 * code[2 * (value / 2) + 1]
-    }
   }
 
   if longest <= max_length { (lengths, end) } else { none }
@@ -383,9 +345,6 @@ inline fn read_nibbles(input: [u8]) -> ([u8; 128], Size)? {
     proof next_group(groups, left, done, group)
     proof ones_grow(groups, group + 1, 32)
     nibbles.store_le32(4 * group, try input.le32(at))
-    prove every k in 4 * group..4 * group + 4 { nibbles[k] == input[at + k % 4] } by {
-      cases k - 4 * group
-    }
 
     left = masks.clear_first_set_bit(left)
     at += 4

@@ -150,18 +150,12 @@ fn Job.run(take self, sample: [List<u8>]) -> Job {
   claim result.pace == @pace
     and every score in result.scores { score.is_settled(@pace, sample.size) }
 
-  spec pace_before = @pace
   var job = self
   if copy job.pace is some(pace) {
     for index, block in sample { job.sweep(index, block, pace[..index + 1].sum()) }
   }
 
-  for index, block in sample {
-    invariant job.pace == pace_before
-      and every score in job.scores { score.is_settled(job.pace, index) }
-
-    job.sweep(index, block, none)
-  }
+  for index, block in sample { job.sweep(index, block, none) }
 
   job
 }

@@ -75,7 +75,6 @@ pub proof fn header_reads_back(header: Header, file: [u8]) {
   require file.starts_with(header.encode())
   claim Header.decode(file) == header
 
-  prove file[..checksum_at] == header.encode()[..checksum_at]
   prove spells(file, header)
 }
 
@@ -86,7 +85,6 @@ pub fn Header.encode(self) -> List<u8> {
   out.put_le64(u64(@size))
   for slot, filter in @recipe.filters {
     invariant out.size == filters_at + 4 * slot and out.starts_with(magic)
-    invariant out.load_le64(magic.size) == @size
     invariant every done in 0..slot { is_in_slot(out, done, @recipe.filters) }
 
     out.put_le32(filter_word(filter))
@@ -169,9 +167,7 @@ pub fn pack_block(
   frame.put_le32(checksum(number, block.bytes()))
   block.apply(recipe)
   encoder.encode(block.bytes(), edit frame)
-  spec coded = frame[frame_header_size..]
   frame.store_le32(0, u32(frame.size - frame_header_size))
-  prove frame[frame_header_size..] == coded
 }
 
 // Returns the size of the whole frame that the input starts with.
@@ -244,11 +240,9 @@ pub fn comes_back(
   pack_block(header.recipe, number, edit packing, edit encoder, edit frame)
 
   start = header.encode() + later.list()
-  spec packed = frame
   rest = frame + later.list()
   proof header_reads_back(header, start)
   size = frame_size(number, rest)
-  prove rest[..size] == packed
   unpack_block(Header.decode(start), number, rest[..size], edit unpacking)
   unpacking.bytes() == original
 }

@@ -23,9 +23,7 @@ pub fn split(width: Width, from: [u8], edit to: [u8]) {
   claim to == definitions.split(width, from)
 
   split_part(width, from, 0, edit to)
-  spec planes = to
   copy_leftover(width, from, edit to)
-  proof split_is_finished(width, from, planes, to)
 }
 
 // Puts some of the elements in their places in the planes, starting with number `first`.
@@ -55,14 +53,8 @@ pub simd fn split_part(width: Width, elements: [u8], first: Size, edit to: [u8])
   }
 
   for i in done..count {
-    invariant has_split(width, elements, plane_size, before, places, i)
-
     for plane in 0..width {
       invariant is_splitting(width, elements, plane_size, before, places, i, 1, plane)
-
-      prove elements[i * width + plane] == cell(elements, width, i, plane) by {
-        definitions.place_of_cell(count, width, i, plane)
-      }
 
       store_in_plane(edit places, plane_size, plane, i, [elements[i * width + plane]])
     }
@@ -86,7 +78,6 @@ pub simd fn join(width: Width, from: [u8], edit to: [u8]) {
   }
 
   join_singly(width, from, done, edit to)
-  proof definitions.cells_of_transposed(width, from.size / width, from)
   copy_leftover(width, from, edit to)
 }
 
@@ -96,12 +87,9 @@ inline fn join_singly(width: Width, from: [u8], done: Size, edit to: [u8]) {
 
   count = from.size / width
   for i in done..count {
-    invariant has_joined(width, from, to, i)
-
     for plane in 0..width {
       invariant every at in 0..i * width + plane { to[at] == definitions.joined(width, from)[at] }
 
-      proof byte_of_joined(width, from, i, plane)
       to[i * width + plane] = from[plane * count + i]
     }
   }
@@ -118,8 +106,6 @@ inline fn store_in_plane<n>(edit to: [u8], plane_size: Size, plane: Size, at: Si
           cell(old to, plane_size, other, i)
         }
     }
-  } by {
-    cells_are_in_order(plane_size, plane, other)
   }
 
   store(edit to, plane * plane_size + at, row)
@@ -133,8 +119,6 @@ inline fn split_numbers<n>(from: [u8], plane_size: Size, edit to: [u8]) -> Size 
 
   tiles = from.size / (n * tile)
   for t in 0..tiles {
-    invariant has_split(n, from, plane_size, old to, to, t * tile)
-
     elements = from[t * n * tile..][..n * tile]
     var rows = [[u8(0); tile]; n]
     for r in 0..n {
@@ -149,9 +133,6 @@ inline fn split_numbers<n>(from: [u8], plane_size: Size, edit to: [u8]) -> Size 
     }
 
     transpose_pieces(edit rows)
-    prove every plane in 0..n {
-      every k in 0..tile { rows[plane][k] == cell(from, n, t * tile + k, plane) }
-    }
 
     for plane in 0..n {
       invariant is_splitting(n, from, plane_size, old to, to, t * tile, tile, plane)
@@ -170,8 +151,6 @@ inline fn join_numbers<n>(from: [u8], edit to: [u8]) -> Size {
   spec wanted = definitions.joined(n, from)
   (tiles, plane_size) = (from.size / (n * tile), from.size / n)
   for t in 0..tiles {
-    invariant has_joined(n, from, to, t * tile)
-
     var rows = [[u8(0); tile]; n]
     for plane in 0..n {
       invariant every done in 0..plane {
@@ -192,7 +171,6 @@ inline fn join_numbers<n>(from: [u8], edit to: [u8]) -> Size {
 
       var row = [u8(0); tile]
       for k in 0..tile { row[k] = rows[r][k % n * (tile / n) + k / n] }
-      prove every k in 0..tile { row[k] == wanted[t * n * tile + r * tile + k] }
       store(edit elements, r * tile, row)
     }
   }
@@ -206,15 +184,12 @@ inline fn split_triples(from: [u8], plane_size: Size, edit to: [u8]) -> Size {
 
   tiles = from.size / (3 * tile)
   for t in 0..tiles {
-    invariant has_split(3, from, plane_size, old to, to, t * tile)
-
     elements = from[t * 3 * tile..][..3 * tile]
     for plane in 0..3 {
       invariant is_splitting(3, from, plane_size, old to, to, t * tile, tile, plane)
 
       var row = [u8(0); tile]
       for k in 0..tile { row[k] = elements[3 * k + plane] }
-      prove every k in 0..tile { row[k] == cell(from, 3, t * tile + k, plane) }
       store_in_plane(edit to, plane_size, plane, t * tile, row)
     }
   }
@@ -237,13 +212,8 @@ inline fn split_records(width: Width, from: [u8], plane_size: Size, edit to: [u8
   claim has_split(width, from, plane_size, old to, to, result)
 
   tiles = max(from.size - overrun(width), 0) / (width * tile)
-  proof tiles_fit(width, from.size, tiles)
   for t in 0..tiles {
-    invariant has_split(width, from, plane_size, old to, to, t * tile)
-
     for start in 0..width by 16 {
-      invariant is_splitting(width, from, plane_size, old to, to, t * tile, tile, start)
-
       column = max(min(start, width - 16), 0)
       var rows = gather(width, from[t * tile * width + column..][..(tile - 1) * width + 16])
       transpose_squares(edit rows)
@@ -360,9 +330,6 @@ inline fn gather(width: Width, records: [u8]) -> [Row; 16] {
 
       at = (16 * quarter + r) * width
       for k in 0..16 { rows[r][16 * quarter + k] = records[at + k] }
-      prove every k in 16 * quarter..16 * quarter + 16 {
-        rows[r][k] == cell(records, width, 16 * quarter + r, k % 16)
-      }
     }
   }
 
@@ -473,17 +440,8 @@ inline fn swap_inline(width: Width, from: [u8], edit to: [u8]) {
   proved require from.size == to.size
   claim every at in 0..from.size / width * width { to[at] == definitions.swapped(width, from)[at] }
 
-  spec wanted = definitions.swapped(width, from)
-  proof definitions.cells_of_swapped(width, from)
   for i in 0..from.size / width {
-    invariant every at in 0..i * width { to[at] == wanted[at] }
-
-    for k in 0..width {
-      invariant every at in 0..i * width + k { to[at] == wanted[at] }
-
-      prove cell(wanted, width, i, k) == cell(from, width, i, width - 1 - k)
-      to[i * width + k] = from[i * width + width - 1 - k]
-    }
+    for k in 0..width { to[i * width + k] = from[i * width + width - 1 - k] }
   }
 }
 
@@ -494,7 +452,6 @@ pub simd fn split_bits(from: [u8], edit to: [u8]) {
   claim to == definitions.split(8, definitions.flipped(from))
 
   spec flipped = definitions.flipped(from)
-  proof definitions.words_of_flipped(from)
   simd512.enable()
   var words = [u8(0); 4096]
   for start in 0..from.size by words.size {
@@ -506,11 +463,9 @@ pub simd fn split_bits(from: [u8], edit to: [u8]) {
     proof definitions.piece_of_flipped(from, start, part, words[..8 * count])
     proof cells_of_a_piece(8, flipped, start / 8, words[..8 * count])
     split_part(8, words[..8 * count], start / 8, edit to)
-    prove has_planes(8, flipped, to, start / 8 + count)
   }
 
   spec planes = to
-  prove has_planes(8, flipped, planes, from.size / 8)
   copy_leftover(8, from, edit to)
   proof split_is_finished(8, flipped, planes, to)
 }
@@ -541,7 +496,6 @@ pub simd fn join_bits(from: [u8], edit to: [u8]) {
       to[at] == if at < 8 * i { wanted[at] } else { joined[at] }
     }
 
-    prove to.load_le64(i * 8) == joined.load_le64(8 * i)
     to.store_le64(i * 8, transpose(to.load_le64(i * 8)))
     proof definitions.same_word(to, 8 * i, wanted, 8 * i)
   }

@@ -14,10 +14,7 @@ pub data Recipe { filters: List<Filter> = [] } where filters.size <= max_filters
 // mostly waits for memory, so a swap, a difference and a split cost little more than one of them.
 pub fn apply_some(filters: [Filter], from: [u8], edit to: [u8]) -> Size {
   require not filters.is_empty(), from.size == to.size
-  claim 1 <= result <= filters.size
-      and applied(filters[result..], to) == applied(filters, from) by {
-    unfold applied(filters, from) 4
-  }
+  claim 1 <= result <= filters.size and applied(filters[result..], to) == applied(filters, from)
 
   swaps = filters is [:swap(swapped), :delta(subtracted, _), ..] and swapped == subtracted
   rest = filters[Int(swaps)..]
@@ -112,7 +109,6 @@ pub Recipe is Shown {
 
     if @filters.is_empty() { return "none" }
     words = @filters.map(filter_text)
-    proof parts_of_joined(words)
     words.join(",")
   }
 }
@@ -145,15 +141,6 @@ spec fn spells(text: Str, recipe: Recipe) -> Bool {
   text != "none"
     and words.size == recipe.filters.size
     and every i in 0..words.size { words[i] == filter_text(recipe.filters[i]) }
-}
-
-proof fn parts_of_joined(words: [[u8]]) {
-  require words.size > 0, every word in words { not word.has(',') }
-  claim words.join(",").parts(',') == words
-
-  (earlier, last) = (words[..words.size - 1], words[words.size - 1])
-  parts_join(earlier.join(","), ',', last)
-  if words.size > 1 { parts_of_joined(earlier) }
 }
 
 // A recipe that's printed can be given to `pack --recipe`.

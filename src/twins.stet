@@ -11,17 +11,7 @@ pub fn unit_of(sample: [List<u8>]) -> Size {
   claim every block in sample { is_multiple(block.size, result) }
 
   var unit: Size = 0
-  for i, block in sample {
-    invariant every done in sample[..i] { is_multiple(done.size, unit) }
-
-    next = unit.gcd(block.size)
-    prove every done in sample[..i] { is_multiple(done.size, next) } by {
-      multiple_of_a_multiple(done.size, unit, next)
-    }
-
-    unit = next
-  }
-
+  for block in sample { unit = unit.gcd(block.size) }
   unit
 }
 
@@ -56,12 +46,8 @@ pub fn simplest(filters: [Filter], unit: Size) -> List<Filter> {
 
   var chain = filters.list(), at = 0
   while at < chain.size {
-    invariant are_twins(chain, filters, unit)
-
     if rewritten(chain[at..], unit) is some(rest) {
       proof twins_after(chain[..at], rest, chain[at..], unit)
-      prove chain[..at] + chain[at..] == chain
-      proof twin_of_a_twin(chain[..at] + rest, chain, filters, unit)
       chain.truncate(at)
       chain.append(rest)
       at = 0

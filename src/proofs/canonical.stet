@@ -2,17 +2,11 @@ part of canonical
 
 pub proof fn messages_join(lengths: Lengths, a: [u8], b: [u8]) {
   claim message(lengths, a + b) == message(lengths, a) + message(lengths, b)
-
-  flat_map_join(a, b, byte => code_bits(lengths, byte))
 }
 
 pub proof fn message_splits(lengths: Lengths, bytes: [u8], at: Int) {
   require 0 <= at <= bytes.size
   claim message(lengths, bytes) == message(lengths, bytes[..at]) + message(lengths, bytes[at..])
-
-  prove bytes == bytes[..at] + bytes[at..]
-
-  messages_join(lengths, bytes[..at], bytes[at..])
 }
 
 pub proof fn short_message(lengths: Lengths, bytes: [u8]) {
@@ -24,11 +18,7 @@ pub proof fn size_of_a_message(lengths: Lengths, bytes: [u8]) {
   decreases bytes.size
   claim message(lengths, bytes).size <= max_length * bytes.size
 
-  short_message(lengths, bytes.first_items(1))
-  if bytes.size > 0 {
-    message_splits(lengths, bytes, 1)
-    size_of_a_message(lengths, bytes[1..])
-  }
+  if bytes.size > 0 { size_of_a_message(lengths, bytes[1..]) }
 }
 
 pub proof fn counts_grow(lengths: Lengths, length: Int, start: Int, end: Int) {
@@ -47,9 +37,7 @@ pub proof fn longer_codes_follow(lengths: Lengths, length: Int, longer: Int) {
   require 1 <= length < longer <= max_length + 1
   decreases longer
   claim first_code(lengths, longer)
-      >= (first_code(lengths, length) + count_below(lengths, length, 256)) << (longer - length) by {
-    cases longer - length
-  }
+    >= (first_code(lengths, length) + count_below(lengths, length, 256)) << (longer - length)
 
   if length + 1 < longer { longer_codes_follow(lengths, length, longer - 1) }
 }
@@ -59,21 +47,12 @@ pub proof fn code_fits(lengths: Lengths, value: u8) {
   claim code_of(lengths, value)
     == first_code(lengths, lengths[value]) + count_below(lengths, lengths[value], value)
   claim count_below(lengths, lengths[value], value) < count_below(lengths, lengths[value], 256)
-  claim if is_complete(lengths) { fits(code_of(lengths, value), lengths[value]) } by {
-    cases lengths[value]
-  }
-
-  counts_grow(lengths, lengths[value], value + 1, 256)
-  longer_codes_follow(lengths, lengths[value], max_length + 1)
-  first_code_is_small(lengths, lengths[value])
+  claim if is_complete(lengths) { fits(code_of(lengths, value), lengths[value]) }
 }
 
 pub proof fn first_code_is_small(lengths: Lengths, length: Int) {
   require 0 <= length <= max_length + 1
-  claim first_code(lengths, length) <= 1 << 20 by {
-    cases length
-    unfold first_code 13
-  }
+  claim first_code(lengths, length) <= 1 << 20 by { unfold first_code 13 }
 }
 
 proof fn no_code_starts_another(lengths: Lengths, a: u8, b: u8) {
@@ -90,10 +69,7 @@ proof fn no_code_starts_another(lengths: Lengths, a: u8, b: u8) {
   prove every i in 0..short { word_bits(start, short)[i] == code_bits(lengths, b)[i] }
   bit_strings.same_bits(code_of(lengths, a), start, short)
   if short < long {
-    longer_codes_follow(lengths, short, long)
-    prove start >= first_code(lengths, short) + count_below(lengths, short, 256) by {
-      cases long - short
-    }
+    prove start >= first_code(lengths, short) + count_below(lengths, short, 256)
   } else if a != b {
     counts_grow(lengths, short, min(a, b) + 1, max(a, b))
   }
@@ -110,9 +86,6 @@ pub proof fn one_reading(lengths: Lengths, a: [u8], b: [u8], bits: [Bool]) {
     message_splits(lengths, a, 1)
     message_splits(lengths, b, 1)
     short_message(lengths, a[..1])
-    short_message(lengths, b[..1])
-    prove code_bits(lengths, a[0]).is_prefix_of(bits)
-      and code_bits(lengths, b[0]).is_prefix_of(bits)
     if lengths[a[0]] <= lengths[b[0]] {
       no_code_starts_another(lengths, a[0], b[0])
     } else {
@@ -130,7 +103,6 @@ proof fn codes_of_a_pair(lengths: Lengths, zero: u8, one: u8) {
 
   counts_grow(lengths, 1, 0, zero)
   counts_grow(lengths, 1, zero + 1, one)
-  prove code_of(lengths, zero) == 0 and code_of(lengths, one) == 1
 }
 
 // With just two values, each byte is a bit.
@@ -140,9 +112,5 @@ pub proof fn message_of_a_pair(lengths: Lengths, zero: u8, one: u8, bytes: [u8])
   claim message(lengths, bytes).size == bytes.size
   claim every i in 0..bytes.size { message(lengths, bytes)[i] == (bytes[i] == one) }
 
-  short_message(lengths, bytes.first_items(1))
-  if bytes.size > 0 {
-    message_splits(lengths, bytes, 1)
-    message_of_a_pair(lengths, zero, one, bytes[1..])
-  }
+  if bytes.size > 0 { message_of_a_pair(lengths, zero, one, bytes[1..]) }
 }

@@ -63,8 +63,8 @@ proof fn window_is_full(stream: [u8], lane: Lane) {
 
 proof fn marker_moves(word: u64, shift: Int, more: Int) {
   require 0 <= shift, 0 <= more, shift + more < 64
-  claim ((word | 1) <<% shift) <<% more == (word | 1) <<% (shift + more) by { cases more }
-  claim ((word | 1) <<% (shift + more)).trailing_zeros() == shift + more by { cases shift + more }
+  claim ((word | 1) <<% shift) <<% more == (word | 1) <<% (shift + more)
+  claim ((word | 1) <<% (shift + more)).trailing_zeros() == shift + more
 }
 
 proof fn window_moves(stream: [u8], position: Int, window: u64, more: Int) {
@@ -98,16 +98,11 @@ proof fn bit_of_a_window(loaded: u64, offset: Int, shift: Int, i: Int) {
 
   marked = (loaded <<% offset) | 1
   bit_strings.bits_of_a_shift(marked <<% shift, 64 - max_length)
-  bit_strings.bits_of_a_shift(marked, shift)
-  bit_strings.bits_of_a_shift(loaded, offset)
-  prove has_bit(marked, 63 - i - shift) == has_bit(loaded <<% offset, 63 - i - shift)
 }
 
 proof fn bytes_of_a_word(bytes: [u8], at: Int) {
   require 0 <= at <= bytes.size - 8
-  claim every place in 0..8 { byte_in(bytes.load_le64(at), place) == bytes[at + place] } by {
-    cases place
-  }
+  claim every place in 0..8 { byte_in(bytes.load_le64(at), place) == bytes[at + place] }
 }
 
 proof fn lookup_is_right(
@@ -147,7 +142,6 @@ proof fn lookup_is_right(
   bytes_of_a_word(tables, at)
   bytes_of_a_word(after, place)
   window_moves(stream, was.position, was.window, size)
-  prove lane.window == was.window <<% size
   earlier = area_of(before, track.number)[..was.count]
   prove area_of(after, track.number)[..lane.count] == earlier + values_in(entry, 0)
   prove is_run(stream, track.lengths, values_in(entry, 0), start, start + size)
@@ -165,8 +159,6 @@ proof fn runs_join(
 ) {
   require is_run(stream, lengths, a, start, middle), is_run(stream, lengths, b, middle, end)
   claim is_run(stream, lengths, a + b, start, end)
-
-  canonical.messages_join(lengths, a, b)
 }
 
 proof fn run_is_shortened(stream: [u8], lengths: Lengths, values: [u8], start: Int, end: Int) {
@@ -178,9 +170,6 @@ proof fn run_is_shortened(stream: [u8], lengths: Lengths, values: [u8], start: I
     start,
     end - lengths[values[values.size - 1]],
   )
-
-  canonical.message_splits(lengths, values, values.size - 1)
-  canonical.short_message(lengths, values[values.size - 1..])
 }
 
 // This lane of the bytes was read from where the one before it should end.
@@ -217,15 +206,7 @@ proof fn lane_is_the_original(
 
   (first, end) = (lane_start(bytes.size, lane), lane_start(bytes.size, lane + 1))
   start = if lane == 0 { 0 } else { ends[lane - 1] }
-  bit_strings.bits_of_the_same_bytes(stream, padded, stream.size)
-  canonical.short_message(lengths, original[..0])
-  canonical.message_splits(lengths, original, end)
-  canonical.message_splits(lengths, original[..end], first)
-  prove original[..end][..first] == original[..first]
-    and original[..end][first..] == original[first..end]
-  prove start == message(lengths, original[..first]).size
   prove message(lengths, original).is_prefix_of(stream_bits(padded))
-  prove message(lengths, original[first..end]) == message(lengths, original)[start..ends[lane]]
   canonical.one_reading(
     lengths,
     bytes[first..end],

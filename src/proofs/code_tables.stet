@@ -188,10 +188,7 @@ spec fn scaled(number: Int, bits: Int) -> Int {
 
 proof fn scaled_is_shifted(number: Int, bits: Int) {
   require 0 <= bits <= max_length + 1
-  claim scaled(number, bits) == number << bits by {
-    cases bits
-    unfold scaled 13
-  }
+  claim scaled(number, bits) == number << bits
 }
 
 proof fn scaling_adds(a: Int, b: Int, bits: Int) {
@@ -207,7 +204,6 @@ proof fn all_are_covered(lengths: Lengths, count: Int, length: Int) {
   claim 2 * covered(lengths, count, length)
     == scaled(first_code(lengths, length + 1), max_length - length)
 
-  scaling_adds(0, 0, max_length)
   if length > 0 {
     (first, among, bits) =
       (first_code(lengths, length), count_below(lengths, length, 256), max_length - length)
@@ -302,11 +298,9 @@ proof fn singles_are_sorted(
     canonical.counts_grow(lengths, length, done, 256)
   }
 
-  prove has_sorted(lengths, singles, next, 256)
   shorter_grows(lengths, 1, 2, 256)
   all_are_covered(lengths, used, max_length)
   some_are_covered(lengths, 1, 0, max_length)
-  scaling_adds(0, 0, max_length - 1)
   prove every i in 0..used {
     is_next_single(lengths, singles[i], i)
       and 1 <= bits_of(singles[0]) <= bits_of(singles[i]) <= max_length
@@ -338,7 +332,6 @@ proof fn place_of_a_single(lengths: Lengths, singles: [u64], bits: Int, i: Int, 
   prove is_next_single(lengths, singles[i], i)
   canonical.code_fits(lengths, value)
   scaled_is_shifted(code, max_length - length)
-  scaled_is_shifted(code + 1, max_length - length)
   strings_of_a_code(u64(code), length, bits, at - (1 << bits))
 }
 
@@ -347,13 +340,10 @@ proof fn strings_of_a_code(code: u64, length: Int, bits: Int, first: Int) {
     bit_strings.fits(code, length),
     first << (max_length - bits) == code << (max_length - length)
   claim first == code << (bits - length)
-      and first + (1 << (bits - length)) <= 1 << bits
-      and (first + (1 << (bits - length))) << (max_length - bits)
-        == (code + 1) << (max_length - length)
-      and 2 << (bits - length) <= 1 << bits by {
-    cases bits
-    cases length
-  }
+    and first + (1 << (bits - length)) <= 1 << bits
+    and (first + (1 << (bits - length))) << (max_length - bits)
+      == (code + 1) << (max_length - length)
+    and 2 << (bits - length) <= 1 << bits
 }
 
 spec fn is_place_of(lengths: Lengths, single: u64, bits: Int, at: Int) -> Bool {
@@ -403,10 +393,7 @@ proof fn entries_are_added(
 
   claim has_entries(after, lengths, shortest, bits, at + size)
 
-  rest = bits - bits_of(single)
-  prove has_entries(first, lengths, shortest, rest, 2 * size)
   prove every to in at..at + size { belongs(entry_at(after, to), lengths, shortest, bits, to) } by {
-    prove entry_at(before, size + to - at) == entry_at(first, size + to - at)
     entry_belongs(entry_at(first, size + to - at), lengths, shortest, bits, single, at, to - at)
   }
 }
@@ -438,10 +425,7 @@ proof fn entry_belongs(
   bytes_with_value(entry, value, lengths[value], bits == max_length)
   prove values_in(longer, first) == [value] + values_in(entry, 1)
   canonical.messages_join(lengths, [value], values_in(entry, 1))
-  canonical.short_message(lengths, [value])
   strings_join(code, bits - rest, u64(string), rest)
-  prove u64.wrap(at + string - (1 << bits)) == u64((code << rest) + string)
-  prove is_entry(longer, first, lengths, word_bits(u64.wrap(at + string - (1 << bits)), bits))
 }
 
 proof fn bytes_with_value(entry: u64, value: u8, length: u8, is_last: Bool) {
@@ -457,24 +441,19 @@ proof fn bytes_with_value(entry: u64, value: u8, length: u8, is_last: Bool) {
   claim byte_in(longer, first) == value and (is_last or byte_in(longer, 0) == 0)
   claim every place in 1..max_values - first {
     byte_in(longer, first + place) == byte_in(entry, place)
-  } by {
-    cases place
   }
 }
 
 proof fn strings_join(high: u64, size: Int, low: u64, count: Int) {
   require bit_strings.fits(high, size), 0 <= count, size + count <= max_length, low < 1 << count
-  claim (high << count) + low < table_size by {
-    cases count
-    cases size
-  }
+  claim (high << count) + low < table_size
 
   claim word_bits(u64((high << count) + low), size + count)
     == word_bits(high, size) + word_bits(low, count)
 
   prove bit_strings.fits(low, count) by { cases count }
-  prove high < table_size by { cases size }
-  prove (high << count) + low == (high <<% count) | low by { cases count }
+  prove high < table_size
+  prove (high << count) + low == (high <<% count) | low
 
   bit_strings.bits_of_a_join(high, low, count)
 }
@@ -495,30 +474,9 @@ proof fn table_is_added(
     has_entries(filled, lengths, shortest, bits, end)
   require keeps_entries(filled, after, end), every at in end..2 << bits { entry_at(after, at) == 0 }
   claim has_tables(after, lengths, shortest, bits + 1)
-
-  canonical.short_message(lengths, values_in(0, 1))
-  prove every at in end..2 << bits { belongs(0, lengths, shortest, bits, at) }
-  prove has_entries(after, lengths, shortest, bits, 2 << bits)
-  prove every fewer in 0..bits { has_entries(after, lengths, shortest, fewer, 2 << fewer) } by {
-    prove 2 << fewer <= 1 << bits and has_entries(before, lengths, shortest, fewer, 2 << fewer)
-  }
 }
 
 proof fn last_table(tables: [u8], lengths: Lengths, shortest: Int) {
   require has_entries(tables, lengths, shortest, max_length, 2 * table_size)
   claim is_table(tables, lengths)
-
-  prove every string in 0..table_size {
-    entry = entry_at(tables, table_size + string)
-    1 <= byte_in(entry, count_byte) <= max_values
-      and is_entry(entry, 0, lengths, word_bits(u64(string), max_length))
-  } by {
-    prove belongs(
-      entry_at(tables, table_size + string),
-      lengths,
-      shortest,
-      max_length,
-      table_size + string,
-    )
-  }
 }

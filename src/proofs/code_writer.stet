@@ -24,8 +24,6 @@ proof fn joins(bits: [Bool], middle: Int, high: u64, size: Int, low: u64, count:
     ends_with(bits, middle + count, low, count),
     fits(low, count)
   claim ends_with(bits, middle + count, (high <<% count) | low, min(size + count, 64))
-
-  bit_strings.bits_of_a_join(high, low, count)
 }
 
 proof fn pieces_join(
@@ -43,7 +41,6 @@ proof fn pieces_join(
     size + count < 64
   claim is_piece(script, first, end, (high <<% count) | low, size + count)
 
-  joins(script.bits, script.starts[middle], high, size, low, count)
   bit_strings.size_of_a_join(high, size, low, count)
 }
 
@@ -64,7 +61,6 @@ proof fn stores(
 
   bit_strings.bits_of_the_same_bytes(before, after, start / 8)
   bit_strings.bits_of_a_load(after, start / 8)
-  bit_strings.bits_of_a_shift(word, shift)
 }
 
 // A mask's lowest bit is the last of its first byte.
@@ -73,9 +69,7 @@ proof fn bit_of_a_mask(bytes: [u8], at: Int, mask: u64, k: Int) {
   claim 0 <= k ^ 7 < 64 and k ^ 7 ^ 7 == k and bit_at(bytes, 8 * at + k) == has_bit(mask, k ^ 7)
 
   prove k ^ 7 == k / 8 * 8 + 7 - k % 8
-  prove u8.wrap(mask >> (8 * (k / 8))) == bytes[at + k / 8] by { cases k / 8 }
-
-  bit_strings.bit_of_a_byte(mask, k / 8, 7 - k % 8)
+  prove u8.wrap(mask >> (8 * (k / 8))) == bytes[at + k / 8]
 }
 
 // The bits and the size of lane k, where a lane has this many codes.
@@ -170,10 +164,6 @@ proof fn earlier_lanes_stay(before: Joined, after: Joined, codes: Int, lane: Int
   claim every k in 0..lane {
     after.bits(codes, k) == before.bits(codes, k)
       and after.count(codes, k) == before.count(codes, k)
-  } by {
-    prove lane_of(after.low, codes, k) == lane_of(before.low, codes, k) by { cases codes }
-    prove lane_of(after.high, codes, k) == lane_of(before.high, codes, k) by { cases codes }
-    prove lane_of(after.size, codes, k) == lane_of(before.size, codes, k) by { cases codes }
   }
 }
 
@@ -205,9 +195,7 @@ spec fn Joined.has_entry(self, k: Int, code: Code, value: u8) -> Bool {
 proof fn halves_of_a_join(front: u32, back: u32, shift: u32) {
   require 1 <= shift < 32
   claim u64((front <<% shift) | back) | (u64(front >> ((32 - shift) & 31)) << 32)
-      == (u64(front) <<% shift) | back by {
-    cases shift
-  }
+    == (u64(front) <<% shift) | back
 }
 
 proof fn bits_at_the_top(bits: [Bool], place: Int, end: Int, word: u64, shift: Int, top: u64) {
@@ -218,8 +206,6 @@ proof fn bits_at_the_top(bits: [Bool], place: Int, end: Int, word: u64, shift: I
   claim every position in 8 * place..end {
     has_bit(top, 8 * place + 63 - position) == bits[position]
   }
-
-  bit_strings.bits_of_a_shift(word, shift)
 }
 
 proof fn swapped_twice(word: u64) { claim word.swap_bytes().swap_bytes() == word }
@@ -228,7 +214,7 @@ proof fn joined_are_pieces(script: Script, at: Int, codes: Int, parts: Joined, j
   require codes == 1 or codes == 2,
     parts.are_pieces(script, at, codes),
     joined.joins(parts, codes, 32 / codes)
-  claim joined.are_pieces(script, at, 2 * codes) by { cases codes }
+  claim joined.are_pieces(script, at, 2 * codes)
 
   prove every k in 0..32 / codes {
     2 * codes <= joined.count(2 * codes, k) <= 2 * codes * max_length
@@ -241,7 +227,6 @@ proof fn joined_are_pieces(script: Script, at: Int, codes: Int, parts: Joined, j
       )
   } by {
     (first, a, b) = (at + 2 * codes * k, 2 * k, 2 * k + 1)
-    prove b < 64 / codes by { cases codes }
     pieces_join(
       script,
       first,
@@ -282,15 +267,6 @@ proof fn lanes_of_a_row(
     }
 
     lane_of_a_row(script, at + 8 * k, front, back, whole, before, k)
-  }
-
-  prove every k in 0..8 {
-    front.size[k] >= 4
-      and back.size[k] >= 4
-      and front.size[k] <= 44
-      and back.size[k] <= 44
-      and is_piece(script, at + 8 * k, at + 8 * k + 4, front.bits[k], front.size[k])
-      and is_piece(script, at + 8 * k + 4, at + 8 * k + 8, back.bits[k], back.size[k])
   }
 
   prove every k in 0..8 {

@@ -38,25 +38,7 @@ proof fn no_others_between(segment: [u8], common: u8, start: Int, left: u64, don
 
   prove every k in done..next + 1 {
     others(segment, common, start + k) == others(segment, common, start + done)
-  } by {
-    if k > done { prove not has_bit(left, k - 1) }
   }
-}
-
-proof fn count_is_stored(before: [u8], after: [u8], segment: [u8], common: u8) {
-  require lists(before, segment, others(segment, common, segment.size)), after.size == before.size
-  require after[0] == common, after[3..] == before[3..]
-  require after.size == 3 + 3 * others(segment, common, segment.size).size,
-    after.load_le16(1) == others(segment, common, segment.size).size
-  claim is_form(sparse_tag, after, segment)
-}
-
-proof fn one_segment(input: [u8], form: [u8], segment: [u8]) {
-  require 0 < segment.size <= segment_size,
-    input.size > 0,
-    form == input[1..],
-    is_form(input[0], form, segment)
-  claim spells(input, segment) by { unfold spells(input, segment) 2 }
 }
 
 // What comes after a segment doesn't change it.
@@ -84,9 +66,6 @@ proof fn spellings_join(a: [u8], b: [u8], first: [u8], rest: [u8]) {
     size = 1 + size_of_form(a[0], a[1..], segment_size)
     form_is_kept(a[0], a[1..], (a + b)[1..], segment)
     spellings_join(a[size..], b, first[segment_size..], rest)
-    prove (first + rest).first_items(segment_size) == segment
-    prove (a + b)[size..] == a[size..] + b
-      and (first + rest)[segment_size..] == first[segment_size..] + rest
   }
 }
 
@@ -97,7 +76,6 @@ proof fn additions_join(start: [u8], middle: [u8], end: [u8], first: [u8], rest:
   claim has_added(start, end, first + rest)
 
   spellings_join(middle[start.size..], end[middle.size..], first, rest)
-  prove end[start.size..] == middle[start.size..] + end[middle.size..]
 }
 
 // The first bytes are right, and the rest of the input spells the others.
@@ -108,50 +86,10 @@ spec fn has_decoded(input: [u8], at: Int, original: [u8], to: [u8], done: Int) -
     and spells(input[at..], original[done..])
 }
 
-spec fn comes_next(input: [u8], at: Int, original: [u8], start: Int) -> Bool {
-  require 0 <= at, 0 <= start <= original.size
-
-  end = min(start + segment_size, original.size)
-  at < input.size
-    and starts_with_form(input[at], input[at + 1..], original[start..end])
-    and input.slice(at + 1 + size_of_form(input[at], input[at + 1..], end - start), input.size)
-      is some(rest)
-    and spells(rest, original[end..])
-}
-
-proof fn next_segment(input: [u8], at: Int, original: [u8], start: Int) {
-  require 0 <= at <= input.size, 0 <= start < original.size, spells(input[at..], original[start..])
-  claim comes_next(input, at, original, start)
-
-  end = min(start + segment_size, original.size)
-  prove at < input.size and input[at..][1..] == input[at + 1..]
-  prove original[start..].first_items(segment_size) == original[start..end]
-    and original[start..][end - start..] == original[end..]
-  size = 1 + size_of_form(input[at], input[at + 1..], end - start)
-  prove at + size <= input.size and input[at..][size..] == input[at + size..]
-}
-
 // Each byte is right, or else is still the common one and isn't among the first few others.
 spec fn has_patched(to: [u8], original: [u8], common: u8, done: Int) -> Bool {
   positions = others(original, common, original.size)
   to.size == original.size
     and (every at in 0..to.size { to[at] == original[at] or to[at] == common })
     and every i in 0..min(done, positions.size) { to[positions[i]] == original[positions[i]] }
-}
-
-proof fn others_are_all_there(segment: [u8], common: u8, end: Int) {
-  require 0 <= end <= segment.size
-  decreases end
-  claim every at in 0..end {
-    segment[at] == common or others(segment, common, end).has(at)
-  }
-
-  if end > 0 { others_are_all_there(segment, common, end - 1) }
-}
-
-proof fn all_are_patched(to: [u8], original: [u8], common: u8) {
-  require has_patched(to, original, common, others(original, common, original.size).size)
-  claim to == original
-
-  others_are_all_there(original, common, original.size)
 }

@@ -127,7 +127,6 @@ proof fn exchanges_transpose(
     (row, k, place) = (at / 64 % 8, at / 8 % 8, at % 8)
     bit_is_transposed(rows, fours, pairs, singles, k, bit, row, place)
     byte_of_a_word(segment, 512 * part + 64 * row + 8 * k, place, bit)
-    prove at == 512 * part + 64 * row + 8 * k + place
   }
 }
 
@@ -135,9 +134,7 @@ proof fn byte_of_a_word(bytes: [u8], at: Int, place: Int, bit: Int) {
   require 0 <= at <= bytes.size - 8, 0 <= place < 8, 0 <= bit < 8
   claim has_bit(bytes.load_le64(at), 8 * place + bit) == has_bit(bytes[at + place], bit)
 
-  prove u8.wrap(bytes.load_le64(at) >> (8 * place)) == bytes[at + place] by { cases place }
-
-  bit_strings.bit_of_a_byte(bytes.load_le64(at), place, bit)
+  prove u8.wrap(bytes.load_le64(at) >> (8 * place)) == bytes[at + place]
 }
 
 proof fn bit_is_transposed(
@@ -158,10 +155,7 @@ proof fn bit_is_transposed(
     == has_bit(rows[row][k], 8 * place + bit)
 
   at = (8 * place + row + bit) % 64
-  prove has_bit(singles[bit][k].rotate_right(bit), 8 * place + row)
-      == has_bit(singles[bit][k], at) by {
-    cases bit
-  }
+  prove has_bit(singles[bit][k].rotate_right(bit), 8 * place + row) == has_bit(singles[bit][k], at)
 
   first = source_of(bit, at, 1)
   second = source_of(first.0, first.1, 2)
@@ -190,11 +184,7 @@ proof fn three_sources(bit: Int, row: Int, place: Int) {
 
   spec first = source_of(bit, (8 * place + row + bit) % 64, 1)
   spec second = source_of(first.0, first.1, 2)
-  claim source_of(second.0, second.1, 4) == (row, 8 * place + bit) by {
-    cases bit
-    cases row
-    cases place
-  }
+  claim source_of(second.0, second.1, 4) == (row, 8 * place + bit)
 }
 
 proof fn bit_is_exchanged(
@@ -214,10 +204,8 @@ proof fn bit_is_exchanged(
     == has_bit(rows[source_of(row, at, distance).0][k], source_of(row, at, distance).1)
 
   (a, b) = (rows[row & ~distance][k], rows[row | distance][k])
-  prove has_bit(mask, at) == (at & distance == 0) by { cases distance }
-  prove has_bit(b.rotate_left(distance), at) == has_bit(b, (at + 64 - distance) % 64) by {
-    cases distance
-  }
+  prove has_bit(mask, at) == (at & distance == 0)
+  prove has_bit(b.rotate_left(distance), at) == has_bit(b, (at + 64 - distance) % 64)
 
   bit_of_a_blend(a, b.rotate_left(distance), mask, at)
 }
@@ -245,9 +233,7 @@ proof fn part_is_held(before: Sets, after: Sets, segment: [u8], part: Int, rows:
     (value, k, bit) = (segment[at], at / 8 % 8, bit_of(at))
     if at < 512 * part {
       prove before.holds(at, value)
-      prove after.members(value, at / 512, k) == before.members(value, at / 512, k)
     } else {
-      prove every i in 0..8 { has_bit(rows[i][k], bit) == has_bit(value, i) }
       byte_is_held(before, after, part, rows, value, k, bit)
     }
   }
@@ -269,8 +255,6 @@ proof fn byte_is_held(
   digits = [Int(value / 64), Int(value / 16 % 4), Int(value / 4 % 4), Int(value % 4)]
   prove every d in 0..4 {
     digits[d] == 2 * Int(has_bit(value, 7 - 2 * d)) + Int(has_bit(value, 6 - 2 * d))
-  } by {
-    cases d
   }
 
   prove every d in 0..3 { has_bit(sets.digits[d][digits[d]][part][k], bit) } by {
@@ -282,27 +266,12 @@ proof fn byte_is_held(
     sets.digits[1][digits[1]][part][k],
     sets.digits[2][digits[2]][part][k],
   )
-  prove has_bit(first, bit) and has_bit(second, bit) and has_bit(third, bit)
-  prove has_bit(third & (second & first), bit)
   bit_of_a_digit(third & (second & first), rows[1][k], rows[0][k], digits[3], bit)
 }
 
 proof fn digits_of_members(sets: Sets) {
   claim every value: u8 {
     if sets.has(value) { not is_blank(sets.digits[0][value / 64]) }
-  }
-}
-
-proof fn members_are_counted(sets: Sets, tally: Tally, segment: [u8]) {
-  require every at in 0..segment.size { sets.holds(at, segment[at]) }
-  require every value: u8 {
-    if sets.has(value) { tally.has(value) }
-  }
-
-  claim tally.covers(segment)
-
-  prove every at in 0..segment.size { sets.has(segment[at]) } by {
-    prove sets.holds(at, segment[at]) and sets.members(segment[at], at / 512, at / 8 % 8) != 0
   }
 }
 
@@ -352,9 +321,6 @@ spec fn field(packed: u64, number: Int) -> u16 {
 proof fn ones_split(word: u64, mask: u64) {
   claim word.count_ones() == (word & mask).count_ones() + (word & ~mask).count_ones()
 
-  bit_strings.ones_are_counted(word)
-  bit_strings.ones_are_counted(word & mask)
-  bit_strings.ones_are_counted(word & ~mask)
   prove every k in 0..64 {
     Int(has_bit(word, k)) == Int(has_bit(word & mask, k)) + Int(has_bit(word & ~mask, k))
   }
@@ -375,9 +341,6 @@ proof fn counts_add_up(word: u64, upper: u64, odd: u64) {
     == (word & upper & odd).count_ones() + (word & ~upper & odd).count_ones()
   claim word & odd & upper == word & upper & odd
 
-  ones_split(word, upper)
-  ones_split(word & upper, odd)
-  ones_split(word & ~upper, odd)
   ones_split(word & odd, upper)
   prove word & odd & upper == word & upper & odd and word & odd & ~upper == word & ~upper & odd
 }
@@ -397,8 +360,6 @@ proof fn fields_separate(total: u64, a: Int, b: Int, c: Int, d: Int) {
   claim (u64.wrap(total - (total >> 32)) >> 16) & 0x0000_ffff_0000_ffff == b + (d << 32)
   claim every low in 0..4 {
     field(u64.wrap(a + (b << 16) + (c << 32) + (d << 48)), low) == [a, b, c, d][low]
-  } by {
-    cases low
   }
 }
 

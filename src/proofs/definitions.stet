@@ -21,7 +21,6 @@ pub proof fn same_cells(rows: Int, width: Int, a: [u8], b: [u8]) {
   }
 
   claim every at in 0..rows * width { a[at] == b[at] } by {
-    cell_at_place(rows, width, at)
     prove cell(a, width, at / width, at % width) == cell(b, width, at / width, at % width)
   }
 }
@@ -36,8 +35,6 @@ pub proof fn cells_of_swapped(width: Int, bytes: [u8]) {
     every column in 0..width {
       cell(swapped(width, bytes), width, row, column) == cell(bytes, width, row, width - 1 - column)
     }
-  } by {
-    place_of_cell(bytes.size / width, width, row, column)
   }
 }
 
@@ -48,8 +45,6 @@ pub proof fn cells_of_transposed(rows: Int, columns: Int, bytes: [u8]) {
     every row in 0..rows {
       cell(transposed(rows, columns, bytes), rows, column, row) == cell(bytes, columns, row, column)
     }
-  } by {
-    place_of_cell(columns, rows, column, row)
   }
 }
 
@@ -68,13 +63,13 @@ pub proof fn join_undoes_split(width: Int, bytes: [u8]) {
 
   count = bytes.size / width
   cells_of_transposed(count, width, bytes)
-  cells_of_transposed(width, count, split(width, bytes))
   same_cells(count, width, joined(width, split(width, bytes)), bytes)
 }
 
 proof fn every_filter_undoes(filter: Filter, bytes: [u8]) {
   claim unfiltered(filter, filtered(filter, bytes)) == bytes
 
+  // Each filter has its own reason.
   if filter is :split(width) { join_undoes_split(width, bytes) }
   if filter is :delta(width, stride) { totals_undo_differences(width, width * stride, bytes) }
   if filter is :swap(width) { swap_undoes_itself(width, bytes) }

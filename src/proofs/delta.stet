@@ -27,26 +27,6 @@ proof fn numbers_of_a_piece(width: Width, row: [u8], size: Int, bytes: [u8], sta
   require 0 <= size <= row.size, size % width == 0, 0 <= start <= bytes.size - size
   require row[..size] == bytes[start..start + size]
   claim has_numbers(width, row, size, bytes, start)
-
-  prove every at in 0..size {
-    if at % width == 0 {
-      number_at(row, width, at) == number_at(bytes, width, start + at)
-    }
-  } by {
-    prove at + width <= size by { cases width }
-    definitions.same_number(width, row, at, bytes, start + at)
-  }
-}
-
-// A run of whole numbers, from one on, is all before the leftover bytes.
-proof fn numbers_are_whole(width: Width, bytes: [u8], start: Int, size: Int) {
-  require start % width == 0, size % width == 0, start + size <= bytes.size
-  claim start + size <= definitions.end_of(width, bytes) by { cases width }
-  claim every at in 0..size {
-    if at % width == 0 { (start + at) % width == 0 }
-  } by {
-    cases width
-  }
 }
 
 proof fn row_of_differences(
@@ -66,8 +46,6 @@ proof fn row_of_differences(
 
   wanted = differences(width, lag, source)
   definitions.differences_are_steps(width, lag, source)
-  numbers_are_whole(width, source, start, row.size)
-  numbers_of_a_piece(width, a, row.size, source, start)
   numbers_of_a_piece(width, b, row.size, source, start - lag)
   prove every at in 0..row.size {
     if at % width == 0 {
@@ -92,8 +70,7 @@ proof fn piece_of_swapped(width: Width, bytes: [u8], start: Int, size: Int) {
   } by {
     byte_of_swapped(width, piece, at)
     byte_of_swapped(width, bytes, start + at)
-    prove (start + at) % width == at % width and at < size - size % width by { cases width }
-    numbers_are_whole(width, bytes, start, size)
+    prove (start + at) % width == at % width and at < size - size % width
   }
 }
 
@@ -103,8 +80,6 @@ proof fn byte_of_swapped(width: Width, bytes: [u8], at: Int) {
     bytes.get(at + width - 1 - 2 * (at % width)) == definitions.swapped(width, bytes)[at]
   } else {
     bytes[at] == definitions.swapped(width, bytes)[at]
-  } by {
-    cases width
   }
 }
 
@@ -141,7 +116,6 @@ proof fn row_of_totals(
 
   wanted = totals(width, lag, from)
   definitions.totals_have_steps(width, lag, from)
-  numbers_are_whole(width, from, start, size)
   numbers_of_a_piece(width, steps, size, from, start)
   prove every at in 0..size {
     if at % width == 0 {
@@ -191,18 +165,7 @@ proof fn row_of_steps(width: Width, place: Place, from: [u8], row: [u8]) {
   require place.start + row_size <= from.size, row == from[place.start..place.start + row_size]
   claim has_runs(width, place, place.lag, row)
 
-  prove place.start % width == 0 by { cases width }
-
-  numbers_are_whole(width, from, place.start, row_size)
   numbers_of_a_piece(width, row, row_size, from, place.start)
-  prove every at in 0..row_size {
-    if at % width == 0 {
-      number_at(place.wanted, width, place.start + at)
-        == plus(width, number_at(row, width, at), total_before(width, place, place.lag, at))
-    }
-  } by {
-    prove definitions.is_step(width, place.lag, place.wanted, from, place.start + at)
-  }
 }
 
 proof fn runs_double(
@@ -227,14 +190,9 @@ proof fn runs_double(
         == plus(width, number_at(sums, width, at), total_before(width, place, 2 * distance, at))
     }
   } by {
-    prove at + width <= row_size and (at - distance) % width == 0 by { cases width }
-    if at < distance {
-      prove number_at(shifted, width, at) == 0 by { cases width }
-    } else {
+    if at < distance {} else {
       definitions.same_number(width, shifted, at, row, at - distance)
-      prove (at - distance) % place.lag == at % place.lag by { cases place.lag }
-      prove total_before(width, place, distance, at - distance)
-        == total_before(width, place, 2 * distance, at)
+      prove (at - distance) % place.lag == at % place.lag
     }
   }
 }
@@ -250,18 +208,5 @@ proof fn carry(width: Width, place: Place, row: [u8; row_size], carried: [u8; ro
       number_at(carried, width, at)
         == number_at(place.wanted, width, place.start + row_size + at % lag - lag)
     }
-  } by {
-    source = row_size - lag + at % lag
-    prove source % width == 0 and source + width <= row_size and at + width <= row_size by {
-      cases width
-      cases lag
-    }
-
-    prove every k in 0..width { (at + k) % lag == at % lag + k } by {
-      cases width
-      cases lag
-    }
-
-    definitions.same_number(width, carried, at, row, source)
   }
 }

@@ -35,18 +35,9 @@ pub proof fn differences_are_steps(width: Int, lag: Int, bytes: [u8]) {
   require is_number_width(width)
   claim are_steps(width, lag, bytes, differences(width, lag, bytes))
 
-  steps = differences(width, lag, bytes)
   numbers_read_back(bytes, width, range_list(0, bytes.size / width).map(i => {
     minus(width, number_at(bytes, width, width * i), number_at(bytes, width, width * i - lag))
   }))
-
-  prove every at in 0..end_of(width, bytes) {
-    if at % width == 0 { is_step(width, lag, bytes, steps, at) }
-  } by {
-    prove width * (at / width) == at and 0 <= at / width < bytes.size / width by { cases width }
-    prove number_at(steps, width, at)
-      == minus(width, number_at(bytes, width, at), number_at(bytes, width, at - lag))
-  }
 }
 
 proof fn number_of_totals(width: Int, lag: Int, bytes: [u8], at: Int) {
@@ -58,26 +49,16 @@ proof fn number_of_totals(width: Int, lag: Int, bytes: [u8], at: Int) {
     width,
     range_list(0, bytes.size / width).map(i => total_at(width, lag, bytes, width * i)),
   )
-  if at >= 0 {
-    prove width * (at / width) == at and 0 <= at / width < bytes.size / width by { cases width }
-  }
 }
 
 pub proof fn totals_have_steps(width: Int, lag: Int, bytes: [u8]) {
   require is_lag(width, lag)
   claim are_steps(width, lag, totals(width, lag, bytes), bytes)
 
-  numbers_read_back(
-    bytes,
-    width,
-    range_list(0, bytes.size / width).map(i => total_at(width, lag, bytes, width * i)),
-  )
   prove every at in 0..end_of(width, bytes) {
     if at % width == 0 { is_step(width, lag, totals(width, lag, bytes), bytes, at) }
   } by {
-    prove (at - lag) % width == 0 by { cases width }
     number_of_totals(width, lag, bytes, at)
-    number_of_totals(width, lag, bytes, at - lag)
   }
 }
 
@@ -87,11 +68,7 @@ proof fn steps_decide_a_number(width: Int, lag: Int, a: [u8], b: [u8], steps: [u
   decreases max(at + 1, 0)
   claim number_at(a, width, at) == number_at(b, width, at)
 
-  if at >= 0 {
-    prove (at - lag) % width == 0 by { cases width }
-    prove is_step(width, lag, a, steps, at) and is_step(width, lag, b, steps, at)
-    steps_decide_a_number(width, lag, a, b, steps, at - lag)
-  }
+  if at >= 0 { steps_decide_a_number(width, lag, a, b, steps, at - lag) }
 }
 
 pub proof fn totals_undo_differences(width: Int, lag: Int, bytes: [u8]) {
@@ -117,13 +94,6 @@ pub proof fn first_steps(width: Int, lag: Int, original: [u8], steps: [u8]) {
   claim every at in 0..min(lag, steps.size) { steps[at] == original[at] }
 
   size = min(lag, end_of(width, steps))
-  prove every at in 0..size {
-    if at % width == 0 {
-      number_at(steps, width, at) == number_at(original, width, at)
-    }
-  } by {
-    prove is_step(width, lag, original, steps, at) and number_at(original, width, at - lag) == 0
-  }
 
   same_numbers(width, steps, original, 0, size)
 }

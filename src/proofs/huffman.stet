@@ -45,14 +45,6 @@ proof fn values_stay_apart(lengths: Lengths, used: [u64; 4], mask: u8) {
   claim are_apart(lengths, mask)
 
   if mask == 63 {
-    prove every k in 0..64 {
-      Int(has_bit(used[0], k))
-          + Int(has_bit(used[1], k))
-          + Int(has_bit(used[2], k))
-          + Int(has_bit(used[3], k))
-        <= 1
-    }
-
     prove every a: u8 {
       every b: u8 {
         if lengths[a] > 0 and lengths[b] > 0 and a & mask == b & mask { a == b }
@@ -102,10 +94,7 @@ proof fn place_of_a_code(lengths: Lengths, bytes: [u8], at: Int) {
     )
   }
 
-  canonical.message_splits(lengths, bytes, at + 1)
   canonical.message_splits(lengths, bytes[..at + 1], at)
-  canonical.short_message(lengths, bytes[..at + 1][at..])
-  prove bytes[..at + 1][..at] == bytes[..at]
 }
 
 proof fn script_of_a_pair(lengths: Lengths, zero: u8, one: u8, bytes: [u8], start: Int, end: Int) {
@@ -119,8 +108,6 @@ proof fn script_of_a_pair(lengths: Lengths, zero: u8, one: u8, bytes: [u8], star
   }
 
   canonical.message_of_a_pair(lengths, zero, one, bytes)
-  canonical.message_of_a_pair(lengths, zero, one, bytes[..start])
-  canonical.message_of_a_pair(lengths, zero, one, bytes[..end])
 }
 
 // `left` has the groups from `done` on.
@@ -141,9 +128,7 @@ proof fn next_group(groups: u32, left: u64, done: Int, group: Int) {
     every k in 0..group { not has_bit(left, k) }
   require group == 32 or has_bit(left, group)
   claim done <= group <= 32 and ones(groups, group) == ones(groups, done)
-  claim every k in done..group { not has_bit(groups, k) } by { prove not has_bit(left, k) }
-
-  prove every k in done..group + 1 { ones(groups, k) == ones(groups, done) }
+  claim every k in done..group { not has_bit(groups, k) }
 }
 
 proof fn ones_grow(word: u64, start: Int, end: Int) {
@@ -154,35 +139,12 @@ proof fn ones_grow(word: u64, start: Int, end: Int) {
   if start < end { ones_grow(word, start, end - 1) }
 }
 
-proof fn group_is_added(
-  before: [u8],
-  after: [u8],
-  nibbles: [u8; 128],
-  groups: u32,
-  done: Int,
-  group: Int,
-) {
-  require 0 <= done <= group < 32,
-    has_groups(before, nibbles, groups, done),
-    every k in done..group { not has_bit(groups, k) }
-  require before.size == 4 + 4 * ones(groups, group), before.is_prefix_of(after)
-  require after.le32(before.size) == nibbles.load_le32(4 * group)
-  claim has_groups(after, nibbles, groups, group + 1)
-
-  prove every k in 4 * group..4 * group + 4 { after[before.size + k % 4] == nibbles[k] } by {
-    cases k - 4 * group
-  }
-}
-
 // What comes after a table doesn't change it.
 proof fn table_is_kept(table: [u8], longer: [u8], lengths: Lengths) {
   require has_lengths(table, lengths), table.is_prefix_of(longer)
   claim has_lengths(longer, lengths) and table_size(longer) == table_size(table)
 
   prove groups_in(longer) == groups_in(table)
-  prove every k in 0..128 { two_lengths(longer, k) == two_lengths(table, k) } by {
-    ones_grow(groups_in(table), k / 4 + 1, 32)
-  }
 }
 
 proof fn parts_spell(
@@ -212,9 +174,6 @@ pub proof fn spelling_is_kept(input: [u8], longer: [u8], lengths: Lengths, bytes
   claim spells(longer, lengths, bytes) and size_in(longer) == size_in(input)
 
   table_is_kept(input, longer, lengths)
-  prove every lane in 0..lanes { end_in(longer, lane) == end_in(input, lane) }
-  prove longer[table_size(input) + 2 * lanes..size_in(input)]
-    == input[table_size(input) + 2 * lanes..size_in(input)]
 }
 
 spec fn nibble(nibbles: [u8; 128], value: Int) -> u8 {

@@ -38,8 +38,6 @@ proof fn squares_fit(counts: [u16; 256], end: Int) {
   if end > 0 {
     squares_fit(counts, end - 1)
     count = Int(counts[end - 1])
-    prove (count - 512) * (count - 512) >= 0
-    prove counts.sum() == counts[..end].sum() + counts[end..].sum()
     if counts.sum() == segment_size { mul_monotonic(count, segment_size, count) }
   }
 }
@@ -72,8 +70,4 @@ proof fn one_value_is_above(count: Int, length: Int) {
       >= 106_130 * count by {
     cases length
   }
-
-  // The left side is least about here.
-  lowest = (106_130 - 10_000 * length) / (2 * 747)
-  prove (count - lowest) * (count - lowest - 1) >= 0
 }

@@ -5,14 +5,10 @@ pub proof fn same_number(width: Int, a: [u8], a_at: Int, b: [u8], b_at: Int) {
   require is_number_width(width), 0 <= a_at <= a.size - width, 0 <= b_at <= b.size - width
   claim if every k in 0..width { a[a_at + k] == b[b_at + k] } {
     number_at(a, width, a_at) == number_at(b, width, b_at)
-  } by {
-    cases width
   }
 
   claim if number_at(a, width, a_at) == number_at(b, width, b_at) {
     every k in 0..width { a[a_at + k] == b[b_at + k] }
-  } by {
-    cases width
   }
 }
 
@@ -30,18 +26,7 @@ pub proof fn same_numbers(width: Int, a: [u8], b: [u8], b_at: Int, size: Int) {
 
   claim every at in 0..size { a[at] == b[b_at + at] } by {
     start = at - at % width
-    prove start % width == 0 and start + width <= size by { cases width }
     same_number(width, a, start, b, b_at + start)
-    prove a[start + at % width] == b[b_at + start + at % width]
-  }
-}
-
-proof fn number_of_its_bytes(width: Int, bytes: [u8], at: Int, number: Int) {
-  require is_number_width(width), 0 <= at <= bytes.size - width, 0 <= number < modulus(width)
-  require every k in 0..width { bytes[at + k] == byte_of(number, k) }
-  claim number_at(bytes, width, at) == number by {
-    cases width
-    unfold byte_of 9
   }
 }
 
@@ -50,8 +35,6 @@ proof fn numbers_read_back(bytes: [u8], width: Int, numbers: [Int]) {
   require every number in numbers { 0 <= number < modulus(width) }
   claim every at in bytes.size - bytes.size % width..bytes.size {
     with_numbers(bytes, width, numbers)[at] == bytes[at]
-  } by {
-    cases width
   }
 
   claim every at in 0..bytes.size - bytes.size % width {
@@ -60,12 +43,8 @@ proof fn numbers_read_back(bytes: [u8], width: Int, numbers: [Int]) {
     }
   } by {
     written = with_numbers(bytes, width, numbers)
-    prove at + width <= bytes.size and at / width < numbers.size by { cases width }
-    prove every k in 0..width { written[at + k] == byte_of(numbers[at / width], k) } by {
-      prove (at + k) / width == at / width and (at + k) % width == k by { cases width }
-    }
-
-    number_of_its_bytes(width, written, at, numbers[at / width])
+    prove at + width <= bytes.size and at / width < numbers.size
+    prove every k in 0..width { written[at + k] == byte_of(numbers[at / width], k) }
   }
 }
 
@@ -97,15 +76,6 @@ pub proof fn piece_of_flipped(bytes: [u8], start: Int, piece: [u8], words: [u8])
   claim words == flipped(bytes)[start..][..words.size]
 
   words_of_flipped(bytes)
-  prove every at in 0..words.size {
-    if at % 8 == 0 {
-      number_at(words, 8, at) == number_at(flipped(bytes), 8, start + at)
-    }
-  } by {
-    (i, j) = (at / 8, (start + at) / 8)
-    prove piece.load_le64(8 * i) == bytes.load_le64(8 * j)
-    prove words.load_le64(8 * i) == flipped(bytes).load_le64(8 * j)
-  }
 
   same_numbers(8, words, flipped(bytes), start, words.size)
 }
@@ -122,7 +92,6 @@ pub proof fn flip_undoes_itself(bytes: [u8]) {
     if at % 8 == 0 { number_at(back, 8, at) == number_at(bytes, 8, at) }
   } by {
     word_flips_back(bytes.load_le64(at))
-    prove back.load_le64(8 * (at / 8)) == bytes.load_le64(8 * (at / 8))
   }
 
   same_numbers(8, back, bytes, 0, bytes.size / 8 * 8)

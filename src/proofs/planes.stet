@@ -84,29 +84,15 @@ spec fn keeps_columns(width: Int, first: Int, before: [u8], after: [u8]) -> Bool
   }
 }
 
-proof fn cells_are_in_order(width: Int, row: Int, other: Int) {
-  require width >= 0
-  claim if row < other { row * width + width <= other * width }
-  claim if other < row { other * width + width <= row * width }
-}
-
 proof fn tiles_fit(width: Width, size: Size, tiles: Int) {
   require tiles == max(size - overrun(width), 0) / (width * tile)
   claim 0 <= tiles * tile <= size / width
-
-  prove tiles * tile * width <= size
 }
 
 proof fn byte_of_joined(width: Width, from: [u8], i: Int, plane: Int) {
   require 0 <= i < from.size / width, 0 <= plane < width
   claim 0 <= i * width + plane < from.size and 0 <= plane * (from.size / width) + i < from.size
   claim definitions.joined(width, from)[i * width + plane] == from[plane * (from.size / width) + i]
-
-  count = from.size / width
-  definitions.cells_of_transposed(width, count, from)
-  definitions.place_of_cell(count, width, i, plane)
-  definitions.place_of_cell(width, count, plane, i)
-  prove cell(definitions.joined(width, from), width, i, plane) == cell(from, count, plane, i)
 }
 
 proof fn records_are_joined(width: Width, from: [u8], to: [u8], done: Int) {
@@ -114,9 +100,6 @@ proof fn records_are_joined(width: Width, from: [u8], to: [u8], done: Int) {
     0 <= done <= from.size / width,
     has_records(width, from, to, done, 0)
   claim has_joined(width, from, to, done)
-
-  definitions.cells_of_transposed(width, from.size / width, from)
-  definitions.same_cells(done, width, to, definitions.joined(width, from))
 }
 
 proof fn cell_of_a_tile(width: Width, bytes: [u8], first: Int, column: Int, i: Int, k: Int) {
@@ -124,8 +107,6 @@ proof fn cell_of_a_tile(width: Width, bytes: [u8], first: Int, column: Int, i: I
   require first * width + column + (tile - 1) * width + 16 <= bytes.size
   claim cell(bytes[first * width + column..][..(tile - 1) * width + 16], width, i, k)
     == cell(bytes, width, first + i, column + k)
-
-  mul_monotonic(i, tile - 1, width)
 }
 
 // Only the first 16 bytes from the start of this record were written.
@@ -141,8 +122,6 @@ proof fn cells_after_a_record(width: Width, before: [u8], after: [u8], record: S
         cell(after, width, row, column) == cell(before, width, row, column)
       }
     }
-  } by {
-    cells_are_in_order(width, record, row)
   }
 }
 
@@ -174,7 +153,6 @@ proof fn cells_of_an_edited_part(
       if r < row or c < column { cell(after, width, r, c) == cell(before, width, r, c) }
     }
   } by {
-    cells_are_in_order(width, row, r)
     start = row * width + column
     if r > row and c < column {
       prove cell(after[start..end], width, r - row - 1, width - column + c)
@@ -192,8 +170,6 @@ pub proof fn cells_of_a_piece(width: Width, bytes: [u8], first: Int, piece: [u8]
     every plane in 0..width {
       cell(piece, width, i - first, plane) == cell(bytes, width, i, plane)
     }
-  } by {
-    definitions.place_of_cell(piece.size / width, width, i - first, plane)
   }
 }
 
@@ -209,5 +185,4 @@ pub proof fn split_is_finished(width: Width, from: [u8], planes: [u8], to: [u8])
 
   count = from.size / width
   definitions.cells_of_transposed(count, width, from)
-  definitions.same_cells(width, count, planes, definitions.split(width, from))
 }

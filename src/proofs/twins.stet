@@ -3,48 +3,18 @@ part of twins
 proof fn multiple_of_a_multiple(size: Int, unit: Int, divisor: Int) {
   require size >= 0, is_multiple(size, unit), is_multiple(unit, divisor)
   claim is_multiple(size, divisor)
-
-  if size > 0 { prove size == divisor * (unit / divisor * (size / unit)) }
 }
 
 proof fn chains_join(first: [Filter], rest: [Filter], bytes: [u8]) {
   decreases first.size
   claim applied(first + rest, bytes) == applied(rest, applied(first, bytes))
 
-  if first.size > 0 {
-    prove (first + rest)[1..] == first[1..] + rest
-    chains_join(first[1..], rest, filtered(first[0], bytes))
-  }
+  if first.size > 0 { chains_join(first[1..], rest, filtered(first[0], bytes)) }
 }
 
 proof fn twins_after(start: [Filter], a: [Filter], b: [Filter], unit: Int) {
   require are_twins(a, b, unit)
   claim are_twins(start + a, start + b, unit)
-
-  prove every block: List<u8> {
-    if is_multiple(block.size, unit) {
-      are_alike(applied(start + a, block), applied(start + b, block))
-    }
-  } by {
-    chains_join(start, a, block)
-    chains_join(start, b, block)
-    prove are_alike(applied(a, applied(start, block)), applied(b, applied(start, block)))
-  }
-}
-
-proof fn twin_of_a_twin(a: [Filter], b: [Filter], c: [Filter], unit: Int) {
-  require are_twins(a, b, unit), are_twins(b, c, unit)
-  claim are_twins(a, c, unit)
-
-  prove every block: List<u8> {
-    if is_multiple(block.size, unit) { are_alike(applied(a, block), applied(c, block)) }
-  } by {
-    permutation_transitive(
-      tallies(applied(a, block)),
-      tallies(applied(b, block)),
-      tallies(applied(c, block)),
-    )
-  }
 }
 
 // Items that change places in pairs are only reordered. This is the step for the first `done`.
@@ -58,14 +28,10 @@ proof fn exchanges_permute<T: Exact>(a: [T], b: [T], partners: [Int], done: Int)
   decreases done
   claim is_permutation(a, b)
 
-  if done == 0 {
-    prove identical(a, b)
-  } else {
+  if done == 0 {} else {
     (i, j) = (done - 1, partners[done - 1])
     earlier = if j > i { b.with_item_at(i, b[j]).with_item_at(j, b[i]) } else { b }
     exchanges_permute(a, earlier, partners, done - 1)
-    prove is_permutation(earlier, b)
-    permutation_transitive(a, earlier, b)
   }
 }
 
@@ -83,12 +49,6 @@ proof fn byte_of_swap(width: Int, bytes: [u8], at: Int) {
   claim 0 <= mirror(width, bytes.size, at) < bytes.size
   claim mirror(width, bytes.size, mirror(width, bytes.size, at)) == at
   claim swapped(width, bytes)[at] == bytes[mirror(width, bytes.size, at)]
-
-  count = bytes.size / width
-  if at < count * width {
-    definitions.cell_at_place(count, width, at)
-    definitions.place_of_cell(count, width, at / width, width - 1 - at % width)
-  }
 }
 
 // A swap does the same to a run of bytes as it would to that run by itself.
@@ -98,22 +58,12 @@ proof fn mirror_of_a_run(width: Int, size: Int, start: Int, run: Int, at: Int) {
   claim mirror(width, size, start + at) == start + mirror(width, run, at)
 
   shifted_by_elements(width, start, at)
-  shifted_by_elements(width, start, run)
-  mul_monotonic((start + run) / width, size / width, width)
-  prove (start + at < size / width * width) == (at < run / width * width)
 }
 
 proof fn shifted_by_elements(width: Int, start: Int, at: Int) {
   require width >= 1, start >= 0, start % width == 0, at >= 0
   claim (start + at) / width * width == start + at / width * width
     and (start + at) % width == at % width
-
-  definitions.place_of_cell(
-    start / width + at / width + 1,
-    width,
-    start / width + at / width,
-    at % width,
-  )
 }
 
 proof fn swap_keeps_counts(width: Int, bytes: [u8]) {
@@ -121,20 +71,8 @@ proof fn swap_keeps_counts(width: Int, bytes: [u8]) {
   claim counts_of(swapped(width, bytes)) == counts_of(bytes)
 
   partners = range_list(0, bytes.size).map(at => mirror(width, bytes.size, at))
-  prove every at in 0..bytes.size {
-    0 <= partners[at] < bytes.size
-      and partners[partners[at]] == at
-      and swapped(width, bytes)[at] == bytes[partners[at]]
-  } by {
-    byte_of_swap(width, bytes, at)
-  }
 
   exchanges_permute(bytes, swapped(width, bytes), partners, bytes.size)
-  prove every value in 0..256 {
-    swapped(width, bytes).count_of(u8(value)) == bytes.count_of(u8(value))
-  } by {
-    permutation_count_of(bytes, swapped(width, bytes), u8(value))
-  }
 }
 
 proof fn swap_within_segments(width: Int, bytes: [u8]) {
@@ -146,7 +84,6 @@ proof fn swap_within_segments(width: Int, bytes: [u8]) {
     counts_of(segment_of(after, i)) == counts_of(segment_of(bytes, i))
   } by {
     (start, part) = (i * segment_size, segment_of(bytes, i))
-    multiple_of_a_multiple(start, segment_size, width)
     prove every at in 0..part.size { segment_of(after, i)[at] == swapped(width, part)[at] } by {
       mirror_of_a_run(width, bytes.size, start, part.size, at)
       byte_of_swap(width, bytes, start + at)
@@ -156,8 +93,6 @@ proof fn swap_within_segments(width: Int, bytes: [u8]) {
     prove segment_of(after, i) == swapped(width, part)
     swap_keeps_counts(width, part)
   }
-
-  prove tallies(after) == tallies(bytes)
 }
 
 // The swap only puts the planes in another order, and each plane is whole segments.
@@ -168,8 +103,6 @@ proof fn swap_before_split(width: Int, record: Int, bytes: [u8]) {
   (a, b) = (split(record, bytes), split(record, swapped(width, bytes)))
   per_plane = bytes.size / (record * segment_size)
   segments = record * per_plane
-  prove bytes.size == segments * segment_size
-  prove tallies(a).size == segments and tallies(b).size == segments
   if segments > 0 {
     partners = range_list(0, segments).map(i => partner(width, record, per_plane, i))
     prove every i in 0..segments {
@@ -202,23 +135,16 @@ proof fn segment_of_a_plane(width: Int, record: Int, per_plane: Int, bytes: [u8]
 
   (plane, part, count) = (i / per_plane, i % per_plane, per_plane * segment_size)
   other = mirror(width, record, plane)
-  definitions.cell_at_place(record, per_plane, i)
   byte_of_swap(width, repeated_byte(0, record), plane)
   definitions.place_of_cell(record, per_plane, other, part)
   j = other * per_plane + part
-  prove j == partner(width, record, per_plane, i)
   (a, b) = (split(record, bytes), split(record, swapped(width, bytes)))
   prove every at in 0..segment_size { segment_of(b, i)[at] == segment_of(a, j)[at] } by {
     element = part * segment_size + at
     byte_of_split(record, count, bytes, element, other)
     byte_of_split(record, count, swapped(width, bytes), element, plane)
     byte_of_swap(width, bytes, element * record + plane)
-    definitions.place_of_cell(count, record, element, record - 1)
-    definitions.place_of_cell(count, record, element, 0)
-    multiple_of_a_multiple(element * record, record, width)
     mirror_of_a_run(width, bytes.size, element * record, record, plane)
-    prove i * segment_size + at == plane * count + element
-      and j * segment_size + at == other * count + element
   }
 }
 
@@ -227,13 +153,7 @@ proof fn byte_of_split(width: Int, count: Int, bytes: [u8], element: Int, plane:
   claim 0 <= plane * count + element < bytes.size and 0 <= element * width + plane < bytes.size
   claim split(width, bytes)[plane * count + element] == bytes[element * width + plane]
 
-  prove bytes.size / width == count
-
-  definitions.cells_of_transposed(count, width, bytes)
   definitions.place_of_cell(count, width, element, plane)
-  definitions.place_of_cell(width, count, plane, element)
-  prove definitions.cell(split(width, bytes), count, plane, element)
-    == definitions.cell(bytes, width, element, plane)
 }
 
 proof fn splits_multiply(a: Int, b: Int, bytes: [u8]) {
@@ -241,10 +161,7 @@ proof fn splits_multiply(a: Int, b: Int, bytes: [u8]) {
   claim split(b, split(a, bytes)) == split(a * b, bytes)
 
   count = bytes.size / (a * b)
-  prove bytes.size == a * b * count
   prove every at in 0..bytes.size { split(b, split(a, bytes))[at] == split(a * b, bytes)[at] } by {
-    definitions.cell_at_place(a * b, count, at)
-    definitions.cell_at_place(b, a, at / count)
     byte_of_two_splits(a, b, count, bytes, at % count, at / count % a, at / count / a)
   }
 }
@@ -255,9 +172,6 @@ proof fn byte_of_two_splits(a: Int, b: Int, count: Int, bytes: [u8], i: Int, p: 
   claim split(b, split(a, bytes))[(q * a + p) * count + i]
     == split(a * b, bytes)[(q * a + p) * count + i]
 
-  definitions.place_of_cell(b, a, q, p)
-  definitions.place_of_cell(a, count, p, i)
-  definitions.place_of_cell(count, b, i, q)
   byte_of_split(a * b, count, bytes, i, q * a + p)
   byte_of_split(b, a * count, split(a, bytes), p * count + i, q)
   byte_of_split(a, count * b, bytes, i * b + q, p)
@@ -285,9 +199,6 @@ proof fn mirrors_commute(a: Int, b: Int, size: Int, at: Int) {
 
   (start, place) = (at / a * a, at % a)
   run = min(a, size - start)
-  definitions.place_of_cell(at / a + 1, a, at / a, 0)
-  multiple_of_a_multiple(start, a, b)
-  byte_of_swap(a, repeated_byte(0, run), place)
   byte_of_swap(b, repeated_byte(0, run), place)
   mirror_of_a_run(a, size, start, run, place)
   mirror_of_a_run(b, size, start, run, place)
@@ -298,9 +209,7 @@ proof fn mirrors_commute(a: Int, b: Int, size: Int, at: Int) {
   }
 
   if run == a {
-    definitions.cell_at_place(a / b, b, place)
     definitions.place_of_cell(a / b, b, a / b - 1 - place / b, b - 1 - place % b)
-    prove mirror(b, a, a - 1 - place) == a - 1 - mirror(b, a, place)
   }
 }
 
@@ -314,16 +223,13 @@ proof fn swap_commutes_with_delta(width: Int, stride: Int, bytes: [u8]) {
     differences(1, stride, turned)[at] == swapped(width, steps)[at]
   } by {
     byte_of_swap(width, steps, at)
-    byte_of_swap(width, bytes, at)
     byte_of_delta(stride, turned, at)
     byte_of_delta(stride, bytes, mirror(width, size, at))
     if at >= stride {
       shifted_by_elements(width, stride, at - stride)
-      prove mirror(width, size, at) == stride + mirror(width, size, at - stride)
       byte_of_swap(width, bytes, at - stride)
     } else {
       byte_of_swap(width, repeated_byte(0, min(stride, size)), at)
-      mirror_of_a_run(width, size, 0, min(stride, size), at)
     }
   }
 }
@@ -332,9 +238,6 @@ proof fn byte_of_delta(stride: Int, bytes: [u8], at: Int) {
   require stride >= 1, 0 <= at < bytes.size
   claim differences(1, stride, bytes)[at]
     == if at < stride { bytes[at] } else { bytes[at] -% bytes[at - stride] }
-
-  definitions.differences_are_steps(1, stride, bytes)
-  prove definitions.is_step(1, stride, bytes, differences(1, stride, bytes), at)
 }
 
 proof fn deltas_commute(width: Int, a: Int, b: Int, bytes: [u8]) {
@@ -348,7 +251,6 @@ proof fn deltas_commute(width: Int, a: Int, b: Int, bytes: [u8]) {
   prove every at in 0..end {
     if at % width == 0 { number_at(left, width, at) == number_at(right, width, at) }
   } by {
-    prove (at - a) % width == 0 and (at - b) % width == 0 by { cases width }
     number_of_delta(width, b, after_a, at)
     number_of_delta(width, a, after_b, at)
     number_of_delta(width, a, bytes, at)
@@ -358,12 +260,7 @@ proof fn deltas_commute(width: Int, a: Int, b: Int, bytes: [u8]) {
   }
 
   definitions.same_numbers(width, left, right, 0, end)
-  prove every at in end..bytes.size { left[at] == right[at] } by {
-    definitions.differences_are_steps(width, a, bytes)
-    definitions.differences_are_steps(width, b, bytes)
-    definitions.differences_are_steps(width, b, after_a)
-    definitions.differences_are_steps(width, a, after_b)
-  }
+  prove every at in end..bytes.size { left[at] == right[at] }
 }
 
 proof fn number_of_delta(width: Int, lag: Int, bytes: [u8], at: Int) {
@@ -375,9 +272,6 @@ proof fn number_of_delta(width: Int, lag: Int, bytes: [u8], at: Int) {
   )
 
   definitions.differences_are_steps(width, lag, bytes)
-  if at >= 0 {
-    prove definitions.is_step(width, lag, bytes, differences(width, lag, bytes), at)
-  }
 }
 
 // What's true of any chain that starts with these filters.
@@ -454,6 +348,4 @@ proof fn rules_hold(filters: [Filter], unit: Int, block: [u8]) {
 proof fn two_filters(first: Filter, second: Filter, rest: [Filter], block: [u8]) {
   claim applied([first, second] + rest, block)
     == applied(rest, filtered(second, filtered(first, block)))
-
-  chains_join([first, second], rest, block)
 }
