@@ -134,26 +134,34 @@ test "a damaged file is refused, and the output is left alone" with scenarios {
 
 test "a file that changes meanwhile is packed as it was or as it is, or else refused"
     with scenarios {
-  (out, operation) = (each("old", "link"), each(1..=30))
-  size = packed.block_size + 2
+  set_time_limit(120s)
+  (out, size) = (each("old", "link"), packed.block_size + 2)
   (original, changed) = (List.filled(size, u8(1)), List.filled(size + each(-1, 0, 1), u8(2)))
   with_tool(() => {
-    write_file("in", original)
-    (packing, change) = sim.pause_at_file_operation(
-      operation,
-      1m,
-      () => run_command("pack in {out} -r none"),
-      _ => write_file("in", changed),
-    )
+    var refusals = 0
+    for operation in 1..=30 {
+      write_file("in", original)
+      write_file("old", "old")
+      (packing, change) = sim.pause_at_file_operation(
+        operation,
+        1m,
+        () => run_command("pack in {out} -r none"),
+        _ => write_file("in", changed),
+      )
 
-    if operation == 30 { expect change is none }  // So no operation was left out.
-    if packing.exit_code == 0 {
-      expect run_command("unpack old back") == CommandResult {}
-      expect read_file_bytes("back") == original or read_file_bytes("back") == changed
-    } else {
-      expect packing == failure(2, "\"in\": it has changed since it was read")
-      expect read_file("old") == "old"
+      if operation == 30 { expect change is none }  // So no operation was left out.
+      if packing.exit_code == 0 {
+        expect run_command("unpack old back") == CommandResult {}
+        expect read_file_bytes("back") == original or read_file_bytes("back") == changed
+      } else {
+        expect packing == failure(2, "\"in\": it has changed since it was read")
+        expect read_file("old") == "old"
+        refusals += 1
+      }
     }
+
+    // Even a change that keeps the size is noticed.
+    expect refusals > 0
   })
 }
 
