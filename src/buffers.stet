@@ -44,6 +44,7 @@ pub fn Buffers.set_aside(edit self, edit aside: List<u8>) {
 
 pub fn Buffers.apply(edit self, recipe: Recipe) {
   claim never allocates
+  claim never panics
   claim @bytes() == applied(recipe.filters, (old self).bytes())
 
   @run(recipe.filters)
