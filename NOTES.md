@@ -5,6 +5,10 @@
   sampled blocks aren't like the rest, it can be worse overall. `pack` doesn't go back and check.
 - "Compress best" is taken to mean with the built-in coder, and among the chains that the beam
   reaches. Another compressor may prefer another chain.
+- Rule 5 rests on a CRC-32 for each block, and nothing ties a block to the rest of its file. So a whole
+  frame from another packed file, with the same recipe, size and place, is accepted, and so is about
+  one in four billion other kinds of damage. A checksum of the whole file would catch the first, but
+  it would change the format.
 
 ## Rules that must always hold
 1. I get my file back exactly, whatever the chain, including bytes that don't fill an element.
@@ -15,6 +19,7 @@
 6. A run that fails leaves my files as they were.
 7. However long the chain or the file, the filters work in two buffers that are reused. Each core
    has its own pair. In the search it also keeps one block aside, as the input of chains that start alike.
+   Unpacking to a stream has a pair for each of the 16 blocks that it works on at a time.
 
 ## Other rules
 - Any gain counts, so the winner may have a filter that saves only a few bytes of the sample. Of two
@@ -27,4 +32,5 @@
 - When unpacking to a pipe, blocks before a damaged one may already have been written.
 - If a packed file is damaged in several places, which one is named can depend on whether the output
   is a file or a stream.
+- Damage that leaves every block's bytes as they were, such as to padding, isn't refused.
 - `show` only reads and checks the header.

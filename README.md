@@ -68,23 +68,55 @@ Counting bytes and writing codes are fastest with AVX-512. Other processors writ
 take about three times as long to pack them.
 
 ## What's proved
-- Going by the sizes that the search recorded, the winner is no larger than no filter or any other
-  chain that was tried, and no shorter chain that was tried ties with it. A chain that misses the beam
-  is recorded with a lower bound. Measuring, and that those bounds are right, are only tested.
-- Applying or undoing a chain allocates no memory, so it stays in its two buffers.
-- No bytes can crash the code that decodes a header, or decodes and unfilters a block. The loop that
-  reads the file and calls it is only tested.
-- Each filter's entry in the header reads back as that filter.
-- The 8x8 transpose inside `bits` puts every bit in its place.
-- The blocks chosen for the sample are all different and inside the file, and are all of a small one.
+The proofs are about the code that runs, vector loops included. The claims are beside that code, and
+the longer lemmas are in src/proofs/.
 
-## What's only tested, or checked at run time
-- That every chain undoes exactly, leftover bytes included, is tested. So is that the filters and
-  the encoder match slow and obvious versions, and that the coder and whole packed files round-trip.
-- That the search tries and keeps the same chains as one that measures each in full is tested, and so
-  is that the number of cores changes nothing.
-- That the search's sizes are what `pack` really writes, that no filter can be dropped from the
-  winner for free, and that it does as well as a hand-picked chain on nine kinds of data, are tested.
-- The header and each block are checked against a CRC-32 on every unpack.
-- That a kill, a power cut or a failing disk leaves the old output or the whole new one is tested in
+**Getting your file back**
+- Every chain undoes exactly, on bytes of any size, leftover ones included, whatever was in the
+  buffers before. Each filter, alone or sharing a pass, does what src/definitions.stet says.
+- A block that was packed comes back exactly, by the recipe in the header, on any processor. That
+  takes in the filters, all three of the coder's forms, the frame and its checksum (`comes_back` in
+  src/packed.stet). It isn't proved that the coder never stops at one of its own checks, below.
+  Cutting a file into blocks, and reading and writing them in order, are only tested.
+- The whole header reads back, and so does a printed recipe.
+- Applying or undoing a chain can't crash and allocates no memory, so it stays in its two buffers.
+
+**Damage and failures**
+- No bytes can crash the code that decodes a header, or decodes and unfilters a block, and neither
+  is accepted unless its CRC-32 matches. The loop that reads the file and calls it is only tested.
+- To a file or to a stream, `unpack` only succeeds after finding no more bytes in its input.
+- Files are only changed through src/output.stet, and never by `find` or `show`. That it saves all or
+  nothing is only tested.
+
+**The search**
+- Going by the sizes that the search recorded, the winner is no larger than any other chain that was
+  tried, and no shorter one that was tried ties with it. A chain that misses the beam may be
+  recorded with a lower bound. That those bounds are right is only tested.
+- Two chains that are measured as one give each block of the sample segments with the same counts of
+  each byte, in some order, even if the last block is short. That the coder's size depends only on
+  those counts is only tested.
+- If a segment's counts are taken for noise, neither the sparse form nor any Huffman code would make
+  it smaller. The counts are proved to leave out no value, but that they're exact is only tested.
+- The blocks chosen for the sample are all different and inside the file, and are all of a small one.
+  Reading them is only tested.
+
+## What's checked at run time
+Only a bug could fail one of these, and the program then panics without saving an output file.
+- Every search ends by packing the sample with the winner and with no filter, and checks both recorded
+  sizes. It's proved from this that the winner really does no worse on the sample than no filter.
+- Each segment is checked to take the bytes that were planned for it. It's proved from this that a
+  frame is never larger than `unpack` accepts.
+- Each Huffman code is checked to be complete before it's used.
+
+## What's only tested
+- That the filters and the encoder match slow and obvious versions, and that whole files round-trip,
+  as files and as streams. Both ways refuse the same damage, and a file that changes meanwhile.
+- That Huffman codes are as short as they should be, and that measuring gives the size that encoding
+  does. That last is a `tested claim`. It's too costly for generated inputs of more than a few KB, so
+  the coder's tests check it directly, and one has it checked on 140 KB.
+- That the search tries and keeps the same chains as one that measures each in full, whatever the
+  order in which its jobs finish and the number of cores.
+- That no filter can be dropped from the winner for free, and that it does as well as a hand-picked
+  chain on nine kinds of data.
+- That a kill, a power cut or a failing disk leaves the old output or the whole new one, in
   simulation.
