@@ -49,6 +49,17 @@ test "bytes that only vary in their lowest bit are transposed" {
   expect winner(plain.noise(8 * 4096, 8).map(byte => byte & 1)) == "bits"
 }
 
+// Records in which each byte has a range of its own. They're too noisy for their size to be
+// guessed.
+fn noisy_records(width: Int, size: Size, seed: u64) -> List<u8> {
+  noise = plain.noise(size, seed)
+  List.filled_by(size, i => u8.wrap(noise[i] / 2 + 37 * (i % width)))
+}
+
+test "two splits don't win if one does the same" {
+  expect winner(noisy_records(16, 16 * 4096, 1)) == "split:16"
+}
+
 test "the winner really does no worse than no filter, and needs each of its filters" (
   blocks: List<(u8, u8)>,
   width: u8,
