@@ -54,5 +54,19 @@ def doubles(size):
     return pack("<d", [100 + wave(i / 10) for i in range(size // 8)])
 
 
+def telemetry(size):
+    """Records of a few counters, in a layout that's different each time."""
+    fields = [
+        (random.choice([1, 2, 3, 4, 8]), random.choice(["little", "big"]), random.getrandbits(64),
+         random.choice([0, 1, 259]), random.choice([1, 16, 300, 1 << 20]))
+        for _ in range(random.choice([1, 2, 4, 8, 16]))
+    ]
+    return b"".join(
+        ((start + step * i + random.randrange(jitter)) % 256**width).to_bytes(width, order)
+        for i in range(size // sum(field[0] for field in fields) + 1)
+        for width, order, start, step, jitter in fields
+    )
+
+
 def noise(size):
     return random.randbytes(size)

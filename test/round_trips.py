@@ -1,6 +1,8 @@
 #!/usr/bin/env python3
 """Runs the built program, $PROGRAM, on files of a real size. It starts in an empty folder."""
 import filecmp
+import functools
+import itertools
 import os
 import random
 import resource
@@ -67,6 +69,26 @@ def the_winner_matches_what_an_expert_would_choose():
         assert size == sizes[winner] + overhead, make
         assert size <= round_trip("-r", "none") == sizes["none"] + overhead, make
         assert size <= round_trip("-r", expert), (make, winner)
+
+
+def no_part_of_the_winner_can_be_done_by_fewer_filters():
+    size = 30 * 4096
+    Path("noise").write_bytes(instruments.noise(size))
+
+    # Noise is stored as it is, so its frame shows just what the filters did.
+    @functools.cache
+    def effect(recipe):
+        return run("pack", "noise", "-", "-r", recipe).stdout[HEADER:]
+
+    singles = ["none", "bits"] + [f"{kind}:{w}" for kind in ("split", "swap") for w in range(2, 256)]
+    for make in [instruments.adc, instruments.big_endian_adc] + [instruments.telemetry] * 100:
+        Path("raw").write_bytes(make(size)[:size])
+        winner = run("find", "raw", "-b", random.choice("128")).stdout.split()[-1].decode()
+        filters = winner.split(",")
+        for first, last in itertools.combinations(range(len(filters)), 2):
+            part = ",".join(filters[first:last + 1])
+            for single in singles + filters:
+                assert effect(part) != effect(single), f"in {winner}, {part} is {single}"
 
 
 def a_large_file_is_sampled_in_the_middle_of_each_quarter():
@@ -188,6 +210,7 @@ def an_output_keeps_its_mode_and_a_link_stays_a_link():
 random.seed(1)
 a_large_file_takes_little_memory()
 the_winner_matches_what_an_expert_would_choose()
+no_part_of_the_winner_can_be_done_by_fewer_filters()
 a_large_file_is_sampled_in_the_middle_of_each_quarter()
 pack_uses_the_beam_that_it_is_given()
 files_that_end_near_the_edge_of_a_block_or_batch()
