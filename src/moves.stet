@@ -1,5 +1,6 @@
 // Which chains the search tries next, from one that it has kept.
 import ./delta
+import ./planes
 import ./recipes { Filter, Recipe, max_filters }
 
 const number_widths = [1, 2, 4, 8]
@@ -59,4 +60,43 @@ fn with_width(filter: Filter, width: delta.Width) -> Filter {
   } else {
     filter
   }
+}
+
+// Shorter chains that may write just the same bytes, and that dropping one filter doesn't give.
+pub fn shorter_forms(recipe: Recipe) -> List<Recipe> {
+  filters = recipe.filters
+  var chains = List<List<Filter>>()
+  for last in 1..filters.size {
+    for first in 0..last {
+      (before, after) = (filters[..first].list(), filters[last + 1..].list())
+      if merged_splits(filters[first..last + 1]) is some(splits) {
+        chains.push(before + splits + after)
+      }
+
+      // Two swaps cancel out, unless what's between them depends on the order of the bytes.
+      if filters[first] is :swap(_) and filters[first] == filters[last] {
+        chains.push(before + filters[first + 1..last].list() + after)
+      }
+    }
+  }
+
+  chains.map(chain => Recipe { filters: chain })
+}
+
+// If these are all splits, returns fewer that make the same number of planes.
+fn merged_splits(filters: [Filter]) -> List<Filter>? {
+  var count = 1, merged = List<Filter>()
+  for filter in filters {
+    :split(width) = filter else return none
+    count *= width
+  }
+
+  for width in reverse 2..=planes.max_width {
+    while count % width == 0 {
+      merged.push(:split(width))
+      count /= width
+    }
+  }
+
+  if merged.size < filters.size { merged } else { none }
 }

@@ -23,3 +23,19 @@ test with_width {
   :delta(8, 65_535), 1 => :delta(8, 65_535)
   :split(8), 4         => :split(8)
 }
+
+fn shorter(text: Str) -> Text {
+  recipe = Recipe.read(text) else panic("it's a recipe")
+  shorter_forms(recipe).map(form => "{form}").join(" ")
+}
+
+test shorter {
+  "none"                              => ""
+  "split:8,bits,split:2"              => ""
+  "split:16,split:16"                 => ""
+  "swap:2,delta:1:2,swap:4"           => ""
+  "delta:1:5,split:5,split:51,bits"   => "delta:1:5,split:255,bits"
+  "split:2,split:3,split:4"           => "split:6,split:4 split:24 split:2,split:12"
+  "split:16,split:16,split:16"        => "split:128,split:32"
+  "swap:2,delta:1:2,swap:2,delta:1:4" => "delta:1:2,delta:1:4"
+}

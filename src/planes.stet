@@ -9,7 +9,9 @@ import ./definitions { cell }
 import ./vectors { load, store }
 
 // The size of an element in bytes. It may be a whole record, such as three 32-bit coordinates.
-pub type Width = Int where 2 <= it <= 255
+pub type Width = Int where 2 <= it <= max_width
+
+pub const max_width = 255
 
 // How many elements are moved at once. That many bytes are a row, which is one of AVX-512's
 // vectors.

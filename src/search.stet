@@ -5,7 +5,7 @@ import ./buffers { Buffers }
 import ./coder { Encoder }
 import ./findings { Findings, Trial }
 import ./judging { Entry, Judge }
-import ./moves { Moves }
+import ./moves { Moves, shorter_forms }
 import ./packed
 import ./periods { Periods }
 import ./recipes { Recipe }
@@ -46,7 +46,7 @@ fn packed_size(recipe: Recipe, sample: [List<u8>], vectors: Vectors) -> Int {
 }
 
 // Each round tries the neighbors of the best few chains so far, and the search ends when they have
-// no new ones.
+// no new ones, and the winner has no shorter form left to try.
 fn explore(sample: [List<u8>], beam_width: BeamWidth, vectors: Vectors) -> Findings {
   moves = moves_for(periods.guess(sample))
   var (judge, sizes) =
@@ -58,6 +58,13 @@ fn explore(sample: [List<u8>], beam_width: BeamWidth, vectors: Vectors) -> Findi
       for recipe in moves.neighbors(kept.recipe) {
         stem = recipe.filters.common_prefix(kept.recipe.filters).size
         if seen.add(recipe) { round.push(Entry { filters: recipe.filters, stem }) }
+      }
+    }
+
+    // These come last, or they'd fill the beam with forms of one chain.
+    if round.is_empty() {
+      for recipe in shorter_forms(findings.winner.recipe) {
+        if seen.add(recipe) { round.push(Entry { filters: recipe.filters }) }
       }
     }
 

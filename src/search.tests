@@ -89,7 +89,9 @@ fn plain_run(sample: [List<u8>], beam_width: BeamWidth) -> Findings {
   var encoder = Encoder.new(:narrow), buffers = Buffers.new()
   loop {
     tried = seen.size
-    for recipe in findings.best(beam_width).flat_map(kept => moves.neighbors(kept.recipe)) {
+    var round = findings.best(beam_width).flat_map(kept => moves.neighbors(kept.recipe))
+    if round.all(recipe => seen.has(recipe)) { round = shorter_forms(findings.winner.recipe) }
+    for recipe in round {
       if not seen.add(recipe) { continue }
       var size = 0
       for block in sample {
@@ -118,6 +120,8 @@ test "it tries the same chains as a plain search, and keeps the same ones" {
   (width, step, beam_width) = each((2, 9, 1), (2, 200, 3), (4, 3000, 2), (3, 50, 2))
   compare(walk(8300 / width, width, step, 1).chunks(4096).map(block => block.list()), beam_width)
 }
+
+test "so it does if the winner has a shorter form" { compare([noisy_records(16, 16 * 4096, 1)], 2) }
 
 test "so it does if the last block is short, and ends partway through a reading" {
   (width, size) = each((2, 14_001), (4, 13_322))
