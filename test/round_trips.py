@@ -179,6 +179,13 @@ def input_of_an_unknown_size_is_refused():
     assert not os.path.exists("new")
 
 
+def packing_to_a_redirected_output_spares_the_input():
+    original = instruments.adc(5000)
+    Path("raw").write_bytes(original)
+    done = subprocess.run('"$PROGRAM" pack raw - 1<> raw', shell=True, capture_output=True)
+    assert done.returncode == 2 and Path("raw").read_bytes() == original, done.stderr
+
+
 def any_number_of_cores_writes_the_same():
     Path("raw").write_bytes(instruments.camera(BLOCK + 2000) * 21)
     expected = run("pack", "raw", "-").stdout, run("find", "raw").stdout
@@ -217,5 +224,6 @@ files_that_end_near_the_edge_of_a_block_or_batch()
 damage_is_refused()
 a_file_and_a_stream_refuse_the_same_damage()
 input_of_an_unknown_size_is_refused()
+packing_to_a_redirected_output_spares_the_input()
 any_number_of_cores_writes_the_same()
 an_output_keeps_its_mode_and_a_link_stays_a_link()
