@@ -6,6 +6,7 @@ import itertools
 import os
 import random
 import resource
+import socket
 import subprocess
 import sys
 from pathlib import Path
@@ -186,6 +187,47 @@ def packing_to_a_redirected_output_spares_the_input():
     assert done.returncode == 2 and Path("raw").read_bytes() == original, done.stderr
 
 
+def no_command_writes_to_its_input_by_any_name():
+    Path("raw").write_bytes(instruments.adc(5000))
+    packed = run("pack", "raw", "-").stdout  # Every command can read this.
+    Path("in").write_bytes(packed)
+    os.symlink("in", "soft")
+    os.link("in", "hard")
+
+    names = ["in", "./in", "soft", "hard"]
+    redirects = [">> in", "1<> in", ">> soft", ">> hard"]
+    files = names + ["/dev/stdin < in"]
+    streams = files + ["- < in", "- < hard", "- <> in"]
+    outputs = names + [f"{out} {redirect}" for out in ("-", "/dev/stdout") for redirect in redirects]
+    for command, inputs, outs in [
+        ("pack", files, outputs),
+        ("unpack", streams, outputs),
+        ("find", files, redirects),
+        ("show", streams, redirects),
+    ]:
+        for line in map(" ".join, itertools.product([command], inputs, outs)):
+            done = subprocess.run(f'"$PROGRAM" {line}', shell=True, capture_output=True)
+            assert Path("in").read_bytes() == packed, line
+            assert done.returncode == 2, line
+            assert done.stderr == b"refilter: the output would overwrite the input\n", line
+
+
+def other_redirections_are_allowed():
+    original = instruments.adc(5000)
+    Path("raw").write_bytes(original)
+    line = '"$PROGRAM" pack raw - > packed && "$PROGRAM" unpack - - < packed > back'
+    subprocess.run(line, shell=True, capture_output=True, check=True)
+    assert Path("back").read_bytes() == original
+
+    # One socket may be both streams, since what's written to it isn't what's read.
+    ours, theirs = socket.socketpair()
+    ours.sendall(Path("packed").read_bytes())
+    ours.shutdown(socket.SHUT_WR)
+    with theirs:
+        subprocess.run([os.environ["PROGRAM"], "unpack", "-", "-"], stdin=theirs, stdout=theirs, check=True)
+    assert ours.makefile("rb").read() == original
+
+
 def any_number_of_cores_writes_the_same():
     Path("raw").write_bytes(instruments.camera(BLOCK + 2000) * 21)
     expected = run("pack", "raw", "-").stdout, run("find", "raw").stdout
@@ -225,5 +267,7 @@ damage_is_refused()
 a_file_and_a_stream_refuse_the_same_damage()
 input_of_an_unknown_size_is_refused()
 packing_to_a_redirected_output_spares_the_input()
+no_command_writes_to_its_input_by_any_name()
+other_redirections_are_allowed()
 any_number_of_cores_writes_the_same()
 an_output_keeps_its_mode_and_a_link_stays_a_link()
