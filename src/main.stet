@@ -46,18 +46,26 @@ fn open_raw(path: Path) -> io.File {
   file
 }
 
+// A path that's none is a standard stream, which the shell may have redirected to any file.
 fn refuse_to_overwrite(input: Path?, out: Path?) {
   claim if succeeds { io.is_same_file never returned true }
   claim if succeeds and input is not none and out is not none { io.is_same_file returned false }
+  claim if succeeds { io.is_same_file returned false or is_two_way returned true }
 
-  if input is some(from) and out is some(to) and io.is_same_file(from, to) {
-    fail Refusal.output_is_input
-  }
+  from: Path = input else "/dev/stdin"
+  if (input is none or out is none) and is_two_way(from) { return }
+  if io.is_same_file(from, out else "/dev/stdout") { fail Refusal.output_is_input }
+}
+
+// One terminal or socket may well be both streams, since what's written to it isn't what's read.
+fn is_two_way(path: Path) -> Bool {
+  io.stat(path) is some(found) and found.kind is :char_device | :socket
 }
 
 fn find(path: Path, options: FindOptions) {
   claim never uses files except [files.read]
 
+  refuse_to_overwrite(path, none)
   file = open_raw(path)
   sample = file.fail_if_changed(() => streaming.read_sample(file, file.size()))
   found = search.run(sample, options.beam, Vectors.detect())
@@ -74,7 +82,7 @@ fn find(path: Path, options: FindOptions) {
 }
 
 fn pack(path: Path, out: Path?, options: PackOptions) {
-  claim before output.save_or_print { refuse_to_overwrite returned _ }
+  claim before output.save_or_print(saved) { refuse_to_overwrite(path, saved) returned _ }
 
   refuse_to_overwrite(path, out)
   (chosen, packed_size) = output.save_or_print(
@@ -107,7 +115,7 @@ fn change_text(before: Int, after: Int) -> Text {
 }
 
 fn unpack(path: Path?, out: Path?) {
-  claim before output.save_or_print { refuse_to_overwrite returned _ }
+  claim before output.save_or_print(saved) { refuse_to_overwrite(path, saved) returned _ }
 
   refuse_to_overwrite(path, out)
   var input = io.reader_or_stdin(path)
@@ -123,6 +131,7 @@ fn unpack(path: Path?, out: Path?) {
 fn show(path: Path?) {
   claim never uses files except [files.read]
 
+  refuse_to_overwrite(path, none)
   var input = io.reader_or_stdin(path)
   header = streaming.read_header(edit input)
   io.write_stdout("recipe: {header.recipe}\noriginal: {header.size.with_commas()} bytes\n")
