@@ -1,7 +1,8 @@
 // These tests run the real main on a simulated machine.
 import file_details
 import server/scenarios {
-  CommandResult, check_all_or_nothing, read_file, read_file_bytes, run_command, write_file,
+  CommandResult, check_all_or_nothing, main_host, read_file, read_file_bytes, run_command,
+  start_command, write_file,
 }
 import sim
 
@@ -185,5 +186,22 @@ test "whatever fails, the output is the old file or the whole new one" with scen
   with_tool(() => {
     _ = pack_ramp()
     check_all_or_nothing(command)
+  })
+}
+
+// Hidden files included.
+fn names_on_disk() -> List<Text> { main_host().edit_disk(disk => disk.files.keys().sorted()) }
+
+test "Ctrl-C while unpacking leaves no draft behind" with scenarios {
+  with_tool(() => {
+    good = pack_ramp()
+    names = names_on_disk()
+    unpacking = start_command("unpack - old")
+    unpacking.type_bytes(good[..100])
+    expect unpacking.wait_for_exit(1s) is none
+
+    unpacking.signal(:int)
+    expect unpacking.wait_for_exit(1s) == 130
+    expect names_on_disk() == names and read_file("old") == "old"
   })
 }
