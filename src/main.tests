@@ -5,6 +5,7 @@ import server/scenarios {
   start_command, write_file,
 }
 import sim
+import unix
 
 // 1,000 16-bit readings that rise by 259, and a leftover byte.
 fn ramp() -> List<u8> {
@@ -203,5 +204,38 @@ test "Ctrl-C while unpacking leaves no draft behind" with scenarios {
     unpacking.signal(:int)
     expect unpacking.wait_for_exit(1s) == 130
     expect names_on_disk() == names and read_file("old") == "old"
+  })
+}
+
+test "wherever a signal stops a command, it leaves the old output or the new one, and nothing else"
+    with scenarios {
+  command = each("pack in old -b 1", "pack in link -b 1", "unpack p old", "unpack p link")
+  signal = each(unix.SignalKind.int, :term, :hup)
+  with_tool(() => {
+    _ = pack_ramp()
+    expect run_command(command).exit_code == 0
+    (names, whole) = (names_on_disk(), read_file_bytes("old"))
+    for operation in 1..=40 {
+      write_file("old", "old")
+      process = start_command(command)
+      (exit_code, sent) = sim.pause_at_file_operation(
+        operation,
+        1m,
+        () => process.wait_for_exit(1s),
+        _ => process.signal(signal),
+      )
+
+      expect names_on_disk() == names
+      if sent is none {
+        expect exit_code == 0 and read_file_bytes("old") == whole
+        expect operation > 1
+        return
+      }
+
+      expect exit_code == Int(signal.exit_code())
+      expect read_file("old") == "old" or read_file_bytes("old") == whole
+    }
+
+    panic("no command takes that many operations")
   })
 }

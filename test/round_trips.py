@@ -6,9 +6,11 @@ import itertools
 import os
 import random
 import resource
+import signal
 import socket
 import subprocess
 import sys
+import time
 from pathlib import Path
 
 sys.dont_write_bytecode = True
@@ -228,6 +230,56 @@ def other_redirections_are_allowed():
     assert ours.makefile("rb").read() == original
 
 
+def signal_once_drafting(number, *arguments, **options):
+    """Starts a command, and signals it as soon as it has begun a hidden file."""
+    names = set(os.listdir())
+    process = subprocess.Popen([os.environ["PROGRAM"], *arguments], stderr=subprocess.PIPE, **options)
+    while set(os.listdir()) == names:
+        assert process.poll() is None, arguments
+        time.sleep(0.001)
+    process.send_signal(number)
+    return process
+
+
+def a_signal_stops_the_work_and_leaves_nothing_behind():
+    with open("vast", "wb") as file:
+        file.truncate(1 << 40)  # This takes no room, but minutes to pack.
+    Path("raw").write_bytes(instruments.adc(BLOCK))
+    start = run("pack", "raw", "-").stdout[:1000]
+    Path("kept").write_bytes(b"old")
+    os.symlink("kept", "to_kept")
+    names = set(os.listdir())
+
+    for number, out in itertools.product([signal.SIGINT, signal.SIGTERM, signal.SIGHUP], ["kept", "to_kept"]):
+        reading, writing = os.pipe()
+        os.write(writing, start)  # The rest never comes.
+        for arguments in ["pack", "vast", out], ["unpack", "-", out]:
+            process = signal_once_drafting(
+                number, *arguments, stdin=reading, preexec_fn=lambda: signal.signal(number, signal.SIG_DFL)
+            )
+            assert process.wait() == -number, (arguments, process.returncode)
+            assert set(os.listdir()) == names and Path("kept").read_bytes() == b"old", (number, arguments)
+        os.close(reading)
+        os.close(writing)
+
+    os.remove("vast")
+
+
+def a_hangup_is_ignored_under_nohup():
+    Path("raw").write_bytes(instruments.adc(BLOCK))
+    packed = run("pack", "raw", "-").stdout
+    reading, writing = os.pipe()
+    os.write(writing, packed[:1000])
+    process = signal_once_drafting(
+        signal.SIGHUP, "unpack", "-", "back", stdin=reading,
+        preexec_fn=lambda: signal.signal(signal.SIGHUP, signal.SIG_IGN),
+    )
+    os.close(reading)
+    with open(writing, "wb") as rest:
+        rest.write(packed[1000:])
+    assert process.wait() == 0 and Path("back").read_bytes() == Path("raw").read_bytes()
+
+
 def any_number_of_cores_writes_the_same():
     Path("raw").write_bytes(instruments.camera(BLOCK + 2000) * 21)
     expected = run("pack", "raw", "-").stdout, run("find", "raw").stdout
@@ -269,5 +321,7 @@ input_of_an_unknown_size_is_refused()
 packing_to_a_redirected_output_spares_the_input()
 no_command_writes_to_its_input_by_any_name()
 other_redirections_are_allowed()
+a_signal_stops_the_work_and_leaves_nothing_behind()
+a_hangup_is_ignored_under_nohup()
 any_number_of_cores_writes_the_same()
 an_output_keeps_its_mode_and_a_link_stays_a_link()
