@@ -85,21 +85,32 @@ fn pack(path: Path, out: Path?, options: PackOptions) {
   claim before output.save_or_print(saved) { refuse_to_overwrite(path, saved) returned _ }
 
   refuse_to_overwrite(path, out)
-  (chosen, packed_size) = output.save_or_print(
+  raw = open_raw(path)
+  opened = raw.stat()
+
+  // A search can't be canceled, so it has to be over before there's a draft to clean up.
+  header = choose_header(raw, options)
+  packed_size = output.save_or_print(
     out,
-    open_raw(path),
-    fill: (take file, draft) => file.fail_if_changed(() => {
-      header = choose_header(file, options)
-      (header, streaming.pack(file, header, draft))
-    }),
-    stream: (take file, write) => file.fail_if_changed(() => {
-      header = choose_header(file, options)
-      (header, streaming.pack_to_stream(file, header, write))
-    }),
+    raw,
+    fill: (take file, draft) => {
+      size = streaming.pack(file, header, draft)
+      refuse_changed(file, opened)
+      size
+    },
+    stream: (take file, write) => {
+      size = streaming.pack_to_stream(file, header, write)
+      refuse_changed(file, opened)
+      size
+    },
   )
 
   // This goes to standard error, since the packed file may be on standard output.
-  io.print_error("recipe: {chosen.recipe}\n{change_text(chosen.size, packed_size)}")
+  io.print_error("recipe: {header.recipe}\n{change_text(header.size, packed_size)}")
+}
+
+fn refuse_changed(file: io.File, opened: io.Stat) {
+  if file.stat() != opened { fail file.error(:changed) }
 }
 
 fn choose_header(file: io.File, options: PackOptions) -> Header {

@@ -2,6 +2,7 @@
 import file_changes { SaveOptions }
 import file_details
 import io
+import sockets
 import system { FileId }
 import tasks
 
@@ -23,22 +24,34 @@ pub fn save_or_print<S: Owned, T: Owned, E>(
   sync_step: Size = 8 << 20,
 ) -> T {
   var unused: S? = source, outcome: T? = none
-  if out is some(path) {
-    save_regular(path, sync_step, draft => {
-      if unused.take() is some(taken) { outcome = fill(taken, draft) }
-    }) catch io.Error(error) {
-      // If there can't even be a draft, the usual way says why.
-      if unused is none { fail error }
+  cancel_at_signal(out, () => {
+    if out is some(path) {
+      save_regular(path, sync_step, draft => {
+        if unused.take() is some(taken) { outcome = fill(taken, draft) }
+      }) catch io.Error(error) {
+        // If there can't even be a draft, the usual way says why.
+        if unused is none { fail error }
+      }
     }
-  }
 
-  if unused is not none {
-    io.save_or_print(out, write => {
-      if unused.take() is some(taken) { outcome = stream(taken, write) }
-    })
-  }
+    if unused is not none {
+      io.save_or_print(out, write => {
+        if unused.take() is some(taken) { outcome = stream(taken, write) }
+      })
+    }
+  })
 
   outcome else panic("a save that succeeds has been filled")
+}
+
+// A signal would otherwise end the program at once, and leave the draft behind. A pipe or a device
+// has no draft, and may block where a cancel can't reach, so there a signal is left to do that.
+fn cancel_at_signal<E>(out: Path?, save: fn() fails E | io.Error) {
+  path = out else return save()
+  if io.stat(path) is some(found) and found.kind is not :file { return save() }
+
+  (_, received) = sockets.until_signal([:int, :term, :hup], 5s, save)
+  if received is some(signal) { Signals.exit_with_signal(signal) }
 }
 
 // Does nothing unless the path is free, or is a regular file's.

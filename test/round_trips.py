@@ -265,6 +265,20 @@ def a_signal_stops_the_work_and_leaves_nothing_behind():
     os.remove("vast")
 
 
+def a_signal_ends_a_long_search_or_a_blocked_write_at_once():
+    Path("raw").write_bytes(instruments.adc(4 * BLOCK))
+    names = set(os.listdir())
+    for arguments in ["new", "-b", "100000"], ["-", "-r", "none"], ["/dev/stdout", "-r", "none"]:
+        command = [os.environ["PROGRAM"], "pack", "raw", *arguments]
+        with subprocess.Popen(command, stdout=subprocess.PIPE, stderr=subprocess.PIPE) as process:
+            time.sleep(0.3)
+            process.terminate()
+
+            # If it had been ended by its grace period running out, it would have said so.
+            assert (process.wait(), process.stderr.read()) == (-signal.SIGTERM, b""), arguments
+            assert set(os.listdir()) == names, arguments
+
+
 def a_hangup_is_ignored_under_nohup():
     Path("raw").write_bytes(instruments.adc(BLOCK))
     packed = run("pack", "raw", "-").stdout
@@ -322,6 +336,7 @@ packing_to_a_redirected_output_spares_the_input()
 no_command_writes_to_its_input_by_any_name()
 other_redirections_are_allowed()
 a_signal_stops_the_work_and_leaves_nothing_behind()
+a_signal_ends_a_long_search_or_a_blocked_write_at_once()
 a_hangup_is_ignored_under_nohup()
 any_number_of_cores_writes_the_same()
 an_output_keeps_its_mode_and_a_link_stays_a_link()
