@@ -178,6 +178,7 @@ def input_of_an_unknown_size_is_refused():
     if os.path.exists("/proc/version"):  # Its size is 0, but it isn't empty.
         for out in "new", "-":
             run("pack", "/proc/version", out, code=2)
+        assert run("find", "/proc/version", code=2).stdout == b""
 
     assert not os.path.exists("new")
 
