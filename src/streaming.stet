@@ -98,6 +98,8 @@ fn next_number(header: Header, edit count: Size) -> Size? {
 }
 
 pub fn read_sample(file: io.File, file_size: Size) -> List<List<u8>> {
+  claim if succeeds { refuse_longer returned _ }
+
   sampling.choose(block_count(file_size)).map(number => {
     var block = List.filled(size_of_block(file_size, number), u8(0))
     read_block(file, number, edit block)
