@@ -47,7 +47,7 @@ pub fn pack(file: io.File, header: Header, draft: Draft) -> Size {
     )
   }
 
-  refuse_longer(file, header)
+  refuse_longer(file, header.size)
   size
 }
 
@@ -71,7 +71,7 @@ pub fn pack_to_stream(file: io.File, header: Header, write: fn([u8]) fails io.Er
     }
   }
 
-  refuse_longer(file, header)
+  refuse_longer(file, header.size)
   size
 }
 
@@ -87,8 +87,8 @@ fn make_frame(file: io.File, header: Header, number: Size, vectors: Vectors) -> 
 }
 
 // Some files, such as those in /proc, hold more than their size says.
-fn refuse_longer(file: io.File, header: Header) {
-  if file.read_exact(header.size, 1) is not none { fail file.error(:changed) }
+fn refuse_longer(file: io.File, size: Size) {
+  if file.read_exact(size, 1) is not none { fail file.error(:changed) }
 }
 
 fn next_number(header: Header, edit count: Size) -> Size? {
@@ -100,6 +100,7 @@ fn next_number(header: Header, edit count: Size) -> Size? {
 pub fn read_sample(file: io.File, file_size: Size) -> List<List<u8>> {
   claim if succeeds { refuse_longer returned _ }
 
+  refuse_longer(file, file_size)
   sampling.choose(block_count(file_size)).map(number => {
     var block = List.filled(size_of_block(file_size, number), u8(0))
     read_block(file, number, edit block)
