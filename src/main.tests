@@ -1,4 +1,5 @@
 // These tests run the real main on a simulated machine.
+import codec
 import file_details
 import server/scenarios {
   CommandResult, check_all_or_nothing, main_host, read_file, read_file_bytes, run_command,
@@ -96,6 +97,37 @@ test "any file comes back through any recipe" (bytes: List<u8>, recipe: Recipe) 
     expect read_file_bytes("old") == read_file_bytes("p")
     expect run_command("unpack p link") == CommandResult {}
     expect read_file_bytes("old") == bytes
+  })
+}
+
+test "files that an earlier build packed still unpack" with scenarios {
+  spell = "abracadabra".repeat(6).bytes.list()
+
+  // In turn: differences in the sparse form, planes in a Huffman code, and bits as they are.
+  (hex, original) = each(
+    (
+      "52464631d107000000000000020201000201020000000000000000000000000000000000bb5e23cb"
+        + "0d000000e502512201000300020003030001d00727",
+      ramp(),
+    ),
+    (
+      "524646314200000000000000030300000102000000000000000000000000000000000000419e4cd9"
+        + "2700000002e2ff8d020050000010330300000300002200420062008a00eb311cbf240ff5903c0ff5"
+        + "903f5988e5f900",
+      spell,
+    ),
+    (
+      "524646314200000000000000040000000000000000000000000000000000000000000000bcad628f"
+        + "4300000002e2ff8d00b9cc652e7399cb5c16b398c52c66318b400002108000042000000000000000"
+        + "000422108108442002ffffffffffffffffffffffffffffffff00000000000000007261",
+      spell,
+    ),
+  )
+
+  with_tool(() => {
+    write_file("p", codec.from_hex(hex) else panic("it's hex"))
+    expect run_command("unpack p out") == CommandResult {}
+    expect read_file_bytes("out") == original
   })
 }
 
