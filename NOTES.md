@@ -2,18 +2,25 @@
 
 ## Open questions
 - SPEC.md promises that the winner is no worse than no filter *on the sample*. On a large file whose
-  sampled blocks aren't like the rest, it can be worse overall. `pack` doesn't go back and check.
+  sampled blocks aren't like the rest, it can be worse overall: 1.8 times the size, on a file
+  made to show it. `pack` doesn't go back and check. Should it? That would take a second pass.
+- "Ties go to the shorter chain" is taken to mean among the chains that are tried, which include the
+  winner with a filter dropped, its splits merged or two swaps canceled. An unrelated shorter chain can
+  still tie by chance, as for 5 of some 4,400 generated files. Only trying every chain would find it.
 - "Compress best" is taken to mean with the built-in coder, and among the chains that the beam
   reaches. Another compressor may prefer another chain.
 - Rule 5 rests on a CRC-32 for each block, and nothing ties a block to the rest of its file. So a whole
   frame from another packed file, with the same recipe, size and place, is accepted, and so is about
-  one in four billion other kinds of damage. A checksum of the whole file would catch the first, but
-  it would change the format.
+  one in four billion other kinds of damage. A copy in place that stops between two frames could give
+  such a mix of two versions. Is a checksum of the whole file wanted? It would catch that, but earlier
+  builds couldn't read the new format.
+- A new output gets the usual permissions, so packing a private file can give one that others may
+  read. Should it take the input's, as gzip's does?
 
 ## Rules that must always hold
 1. I get my file back exactly, whatever the chain, including bytes that don't fill an element.
 2. The winner never packs the sample into more bytes than no filter does.
-3. Of two chains that do equally well, I get the shorter one.
+3. Of two chains that were tried and do equally well, I get the shorter one.
 4. The packed file is all that I need to unpack it: it carries its recipe.
 5. A damaged packed file is refused. It doesn't crash the program, or pass off wrong bytes as mine.
 6. A run that fails leaves my files as they were.
@@ -27,8 +34,12 @@
 - The same file and options give the same packed file, on any processor and number of cores.
 - A file of up to 1 MB is sampled whole. A larger one gives the middle block of each quarter.
 - The coder's statistics change every 4 KB, so splitting seldom helps a file of just a few KB.
-- The file to search or pack has to be a regular file. `pack` fails if it changes meanwhile.
-- An existing output is replaced, but only by a whole one. An output that names the input is refused.
+- The file to search or pack has to be a regular file that's as long as it says, unlike those in /proc.
+  `pack` fails if it changes meanwhile.
+- An existing output is replaced, but only by a whole one. An output that's the input is refused, even
+  if it's reached by a link, or by redirecting standard input or output.
+- Ctrl-C, SIGTERM or SIGHUP removes the unfinished output, and the program ends by that signal. After
+  SIGKILL, a power cut or a disk that stalls for 5 s, a hidden `.NAME.*.saving~` may be left beside it.
 - When unpacking to a pipe, blocks before a damaged one may already have been written.
 - If a packed file is damaged in several places, which one is named can depend on whether the output
   is a file or a stream.

@@ -10,7 +10,7 @@ Build it with `stet build -o refilter`, and try it on some big-endian 16-bit rea
     $ python3 -c 'import math, struct; open("wave.raw", "wb").write(b"".join(
         struct.pack(">h", int(20000 * math.sin(i / 90))) for i in range(1000000)))'
     $ ./refilter find wave.raw
-    tried 691 chains on a sample of 951,424 bytes
+    tried 692 chains on a sample of 951,424 bytes
         134,796  swap:2,delta:2:1,swap:2,delta:2:20923,delta:1:4,split:2
         134,799  swap:2,delta:2:1,delta:1:41846,swap:2,delta:2:2,split:2
         134,799  swap:2,delta:2:1,swap:2,delta:2:20923,delta:2:2,split:2
@@ -87,11 +87,14 @@ the longer lemmas are in src/proofs/.
 - To a file or to a stream, `unpack` only succeeds after finding no more bytes in its input.
 - Files are only changed through src/output.stet, and never by `find` or `show`. That it saves all or
   nothing is only tested.
+- `pack` and `unpack` only save after checking that the output isn't the input. That the check sees
+  through links and redirections is only tested.
 
 **The search**
 - Going by the sizes that the search recorded, the winner is no larger than any other chain that was
-  tried, and no shorter one that was tried ties with it. A chain that misses the beam may be
-  recorded with a lower bound. That those bounds are right is only tested.
+  tried, and no shorter one that was tried ties with it. Nothing is proved about which chains are
+  tried. A chain that misses the beam may be recorded with a lower bound. That those bounds are
+  right is only tested.
 - Two chains that are measured as one give each block of the sample segments with the same counts of
   each byte, in some order, even if the last block is short. That the coder's size depends only on
   those counts is only tested.
@@ -116,7 +119,7 @@ Only a bug could fail one of these, and the program then panics without saving a
   the coder's tests check it directly, and one has it checked on 140 KB.
 - That the search tries and keeps the same chains as one that measures each in full, whatever the
   order in which its jobs finish and the number of cores.
-- That no filter can be dropped from the winner for free, and that it does as well as a hand-picked
-  chain on nine kinds of data.
+- That no filter can be dropped from the winner for free, that no run of its filters does the same
+  as a single one, and that it does as well as a hand-picked chain on nine kinds of data.
 - That a kill, a power cut or a failing disk leaves the old output or the whole new one, in
-  simulation.
+  simulation, and that Ctrl-C, SIGTERM or SIGHUP also leaves no temporary file.
