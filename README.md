@@ -87,8 +87,8 @@ the longer lemmas are in src/proofs/.
 - To a file or to a stream, `unpack` only succeeds after finding no more bytes in its input.
 - Files are only changed through src/output.stet, and never by `find` or `show`. That it saves all or
   nothing is only tested.
-- `pack` and `unpack` only save after checking that the output isn't the input. That the check sees
-  through links and redirections is only tested.
+- `pack` and `unpack` only save after checking that the output isn't the input. That the check compares
+  the right files, even through links and redirections, is only tested.
 
 **The search**
 - Going by the sizes that the search recorded, the winner is no larger than any other chain that was
