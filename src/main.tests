@@ -43,6 +43,8 @@ fn failure(exit_code: Int, message: Str) -> CommandResult {
   CommandResult { exit_code, stderr: "refilter: {message}\n" }
 }
 
+fn from_hex(hex: Str) -> List<u8> { codec.from_hex(hex) else panic("it's hex") }
+
 test "pack prints the recipe, and the packed file carries it" with scenarios {
   with_tool(() => {
     expect run_command("pack in p --recipe delta:2:1,split:2")
@@ -125,9 +127,48 @@ test "files that an earlier build packed still unpack" with scenarios {
   )
 
   with_tool(() => {
-    write_file("p", codec.from_hex(hex) else panic("it's hex"))
+    write_file("p", from_hex(hex))
     expect run_command("unpack p out") == CommandResult {}
     expect read_file_bytes("out") == original
+  })
+}
+
+test "an old file with a recipe unpacks to standard output" with scenarios {
+  with_tool(() => {
+    write_file(
+      "p",
+      from_hex(
+        "5246463119000000000000000302000001050000000000000000000000000000000000007816364a"
+          + "1a00000049074b5500753130203072393032302030303030"
+          + "6e20312033303a30300a"
+      ),
+    )
+    expect run_command("unpack p -") == CommandResult { stdout: "run 1009: 0010 0020 0030\n" }
+  })
+}
+
+// The header and the frames of `three_blocks`, as an earlier build packed it.
+const old_header = "524646312300080000000000" + "00".repeat(24) + "3e4e1f60"
+
+const three_frames: List<Text> = [
+  "00010000116c7f10" + "01230000".repeat(64),
+  "000100000c62177a" + "01270000".repeat(64),
+  "040000006f23115c" + "01610000",
+]
+
+fn three_blocks() -> Text { "#".repeat(262_144) + "'".repeat(262_144) + "a".repeat(35) }
+
+test "an old file of several blocks still unpacks and shows" with scenarios {
+  with_tool(() => {
+    write_file("p", from_hex(old_header + three_frames.join("")))
+    expect run_command("show p")
+      == CommandResult { stdout: "recipe: none\noriginal: 524,323 bytes\n" }
+    expect run_command("unpack p out") == CommandResult {}
+    expect read_file("out") == three_blocks()
+    expect run_command("unpack p -") == CommandResult { stdout: three_blocks() }
+
+    write_file("p", from_hex(old_header + three_frames[..2].join("")))
+    expect run_command("unpack p new") == failure(1, "can't read the input: it's cut short")
   })
 }
 

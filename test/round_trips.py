@@ -11,6 +11,7 @@ import socket
 import subprocess
 import sys
 import time
+import zlib
 from pathlib import Path
 
 sys.dont_write_bytecode = True
@@ -173,6 +174,26 @@ def a_file_and_a_stream_refuse_the_same_damage():
                 assert original.startswith(done.stdout) and Path("back").read_bytes() == b"old"
 
 
+def packed_by_hand(values):
+    """Follows the format's description, for a file in which each block repeats one of these bytes."""
+    header = b"RFF1" + (len(values) * BLOCK).to_bytes(8, "little") + bytes(24)
+    packed = header + zlib.crc32(header).to_bytes(4, "little")
+    for number, value in enumerate(values):
+        coded = bytes([1, value, 0, 0]) * (BLOCK // 4096)
+        checksum = zlib.crc32(bytes([value]) * BLOCK, number)
+        packed += len(coded).to_bytes(4, "little") + checksum.to_bytes(4, "little") + coded
+    return packed
+
+
+def a_file_of_many_blocks_that_another_build_packed_unpacks():
+    values = random.randbytes(258)  # That's many batches, and more blocks than a byte can count.
+    original = b"".join(bytes([value]) * BLOCK for value in values)
+    Path("packed").write_bytes(packed_by_hand(values))
+    run("unpack", "packed", "back")
+    assert Path("back").read_bytes() == original
+    assert run("unpack", "packed", "-").stdout == original
+
+
 def input_of_an_unknown_size_is_refused():
     assert b"regular file" in run("pack", "/dev/stdin", "new", input=b"abc", code=2).stderr
     if os.path.exists("/proc/version"):  # Its size is 0, but it isn't empty.
@@ -332,6 +353,7 @@ pack_uses_the_beam_that_it_is_given()
 files_that_end_near_the_edge_of_a_block_or_batch()
 damage_is_refused()
 a_file_and_a_stream_refuse_the_same_damage()
+a_file_of_many_blocks_that_another_build_packed_unpacks()
 input_of_an_unknown_size_is_refused()
 packing_to_a_redirected_output_spares_the_input()
 no_command_writes_to_its_input_by_any_name()
