@@ -207,6 +207,27 @@ test "a damaged file is refused, and the output is left alone" with scenarios {
   })
 }
 
+fn pack_letters(letter: Str) -> List<u8> {
+  write_file("in", letter.repeat(600_000))
+  expect run_command("pack in p -r none").exit_code == 0
+  read_file_bytes("p") else panic("pack succeeded")
+}
+
+test "the start of one packed file joined to the rest of another is refused" with scenarios {
+  with_tool(() => {
+    (first, second) = (pack_letters("A"), pack_letters("B"))
+    edge = packed.header_size + packed.frame_size(0, first[packed.header_size..])
+    write_file("p", concat([first[..edge], second[edge..]]))
+    for out in ["old", "link", "new", "-"] {
+      unpacking = run_command("unpack p {out}")
+      expect unpacking.exit_code == 1
+      expect unpacking.stderr.starts_with("refilter: can't read the input:")
+    }
+
+    expect read_file("old") == "old" and read_file("new") is none
+  })
+}
+
 test "a file that changes meanwhile is packed as it was or as it is, or else refused"
     with scenarios {
   set_time_limit(120s)
