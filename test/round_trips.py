@@ -136,13 +136,66 @@ def damage_is_refused():
         assert original.startswith(done.stdout)
 
 
-def frames_of(packed):
-    frames, at = [], HEADER
-    while at < len(packed):
+def parts_of(packed):
+    """Returns the header, each frame, and whatever comes after the last."""
+    parts, at = [packed[:HEADER]], HEADER
+    for _ in range(0, int.from_bytes(packed[4:12], "little"), BLOCK):
         end = at + FRAME_HEADER + int.from_bytes(packed[at:at + 4], "little")
-        frames.append(packed[at:end])
+        parts.append(packed[at:end])
         at = end
-    return frames
+    return parts + [packed[at:]]
+
+
+def crc64(data):
+    """xz's, a bit at a time."""
+    register = ones = (1 << 64) - 1
+    for byte in data:
+        register ^= byte
+        for _ in range(8):
+            register = register >> 1 ^ (0xC96C5795D7870F42 if register & 1 else 0)
+    return register ^ ones
+
+
+def mixes_of(files):
+    """Cuts and joins packed files in many ways, both between their parts and inside them."""
+    for first, second in itertools.permutations(files, 2):
+        at = random.randrange(len(first))
+        yield first[:at] + second[at:]
+
+        ours, theirs = parts_of(first), parts_of(second)
+        for i in range(1, len(ours)):
+            yield b"".join(ours[:i] + theirs[i:])
+            yield b"".join(ours[:i] + theirs[i:i + 1] + ours[i + 1:])
+            yield b"".join(ours[:i] + theirs[-1:])
+
+    for _ in range(30):
+        yield b"".join(map(random.choice, zip(*map(parts_of, files))))
+
+
+def a_mix_of_packed_files_is_refused_or_gives_one_of_them():
+    # If each record ends with its own CRC, then every block has the same CRC of that kind.
+    for check in [
+        lambda record: b"",
+        lambda record: zlib.crc32(record).to_bytes(4, "little"),
+        lambda record: crc64(record).to_bytes(8, "little"),
+    ]:
+        originals, files = [], []
+        for size, recipe in [(2 * BLOCK + 64, "none")] * 2 + [(2 * BLOCK, "none"), (2 * BLOCK, "bits")]:
+            record = random.randbytes(64 - len(check(b"")))
+            originals.append((record + check(record)) * (size // 64))
+            Path("raw").write_bytes(originals[-1])
+            files.append(run("pack", "raw", "-", "-r", recipe).stdout)
+
+        for mix in dict.fromkeys(mixes_of(files)):
+            for out in "back", "-":
+                Path("back").write_bytes(b"old")
+                done = subprocess.run([os.environ["PROGRAM"], "unpack", "-", out], input=mix, capture_output=True)
+                back = Path("back").read_bytes()
+                if done.returncode == 0:
+                    assert (done.stdout if out == "-" else back) in originals, "a mix was unpacked"
+                else:
+                    assert done.returncode == 1 and back == b"old" and mix not in files, done.stderr
+                    assert done.stderr.startswith(b"refilter: can't read the input: "), done.stderr
 
 
 def a_file_and_a_stream_refuse_the_same_damage():
@@ -151,7 +204,7 @@ def a_file_and_a_stream_refuse_the_same_damage():
         original = readings[:blocks * BLOCK]
         Path("raw").write_bytes(original)
         good = run("pack", "raw", "-", "-r", "delta:2:1,split:2").stdout
-        header, frames = good[:HEADER], frames_of(good)
+        header, *frames, _ = parts_of(good)
         cases = [(frames + [b"\0"], "there's more data after its last block")]
         if blocks > 0:
             *rest, last = frames
@@ -352,6 +405,7 @@ a_large_file_is_sampled_in_the_middle_of_each_quarter()
 pack_uses_the_beam_that_it_is_given()
 files_that_end_near_the_edge_of_a_block_or_batch()
 damage_is_refused()
+a_mix_of_packed_files_is_refused_or_gives_one_of_them()
 a_file_and_a_stream_refuse_the_same_damage()
 a_file_of_many_blocks_that_another_build_packed_unpacks()
 input_of_an_unknown_size_is_refused()
