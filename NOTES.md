@@ -9,11 +9,6 @@
   still tie by chance, as for 5 of some 4,400 generated files. Only trying every chain would find it.
 - "Compress best" is taken to mean with the built-in coder, and among the chains that the beam
   reaches. Another compressor may prefer another chain.
-- Rule 5 rests on a CRC-32 for each block, and nothing ties a block to the rest of its file. So a whole
-  frame from another packed file, with the same recipe, size and place, is accepted, and so is about
-  one in four billion other kinds of damage. A copy in place that stops between two frames could give
-  such a mix of two versions. Is a checksum of the whole file wanted? It would catch that, but earlier
-  builds couldn't read the new format.
 - A new output gets the usual permissions, so packing a private file can give one that others may
   read. Should it take the input's, as gzip's does?
 
@@ -27,6 +22,9 @@
 7. However long the chain or the file, the filters work in two buffers that are reused. Each core
    has its own pair. In the search it also keeps one block aside, as the input of chains that start alike.
    Unpacking to a stream has a pair for each of the 16 blocks that it works on at a time.
+8. If `unpack` succeeds on a newly packed file, I get exactly a file that was packed, never a mix, but
+   for a checksum's chance.
+9. Every file that I've already packed still unpacks exactly.
 
 ## Other rules
 - Any gain counts, so the winner may have a filter that saves only a few bytes of the sample. Of two
@@ -40,8 +38,10 @@
   if it's reached by a link, or by redirecting standard input or output.
 - Ctrl-C, SIGTERM or SIGHUP removes the unfinished output, and the program ends by that signal. After
   SIGKILL, a power cut or a disk that stalls for 5 s, a hidden `.NAME.*.saving~` may be left beside it.
-- When unpacking to a pipe, blocks before a damaged one may already have been written.
+- When unpacking to a pipe, blocks before a damaged one may already have been written. A mix is only
+  found at the end, so all of it may have been. The exit code is still 1.
 - If a packed file is damaged in several places, which one is named can depend on whether the output
   is a file or a stream.
-- Damage that leaves every block's bytes as they were, such as to padding, isn't refused.
+- In an old file, which begins with `RFF1`, damage that leaves every block's bytes as they were, such as
+  to padding, isn't refused. In a new one it is.
 - `show` only reads and checks the header.

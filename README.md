@@ -23,7 +23,7 @@ Build it with `stet build -o refilter`, and try it on some big-endian 16-bit rea
     recipe: swap:2,delta:2:1,swap:2,delta:2:20923,delta:1:4,split:2
     $ ./refilter pack wave.raw wave.rff
     recipe: swap:2,delta:2:1,swap:2,delta:2:20923,delta:1:4,split:2
-    2,000,000 -> 280,830 bytes (7.12x)
+    2,000,000 -> 280,838 bytes (7.12x)
     $ ./refilter show wave.rff
     recipe: swap:2,delta:2:1,swap:2,delta:2:20923,delta:1:4,split:2
     original: 2,000,000 bytes
@@ -33,6 +33,11 @@ Build it with `stet build -o refilter`, and try it on some big-endian 16-bit rea
 skips the search. `pack` prints its recipe on standard error. A packed file or an output may be `-`.
 The exit code is 1 for a damaged packed file, and 2 for a bad command line or a file that can't be
 read or written.
+
+A packed file ends with a checksum of all of it, so `unpack` refuses a mix of packed files, such as an
+interrupted copy can leave. Files from earlier builds, which begin with `RFF1` and not `RFF2`, still
+unpack, but **they lack this protection**: a mix of two of them can unpack with no error. To protect
+one, unpack it and pack it again. Earlier builds can't read the new files.
 
 ## Filters
 A recipe is `none`, or up to six of these with commas between them. They run from left to right on

@@ -48,7 +48,7 @@ fn from_hex(hex: Str) -> List<u8> { codec.from_hex(hex) else panic("it's hex") }
 test "pack prints the recipe, and the packed file carries it" with scenarios {
   with_tool(() => {
     expect run_command("pack in p --recipe delta:2:1,split:2")
-      == CommandResult { stderr: "recipe: delta:2:1,split:2\n2,001 -> 445 bytes (4.50x)\n" }
+      == CommandResult { stderr: "recipe: delta:2:1,split:2\n2,001 -> 453 bytes (4.42x)\n" }
     expect run_command("show p")
       == CommandResult { stdout: "recipe: delta:2:1,split:2\noriginal: 2,001 bytes\n" }
     expect run_command("unpack p out") == CommandResult {}
@@ -69,7 +69,7 @@ test "find lists the best chains beside no filter, and pack uses the winner" wit
       """
     expect run_command("find in --beam 2") == CommandResult { stdout: report }
     expect run_command("pack in p --beam 2")
-      == CommandResult { stderr: "recipe: delta:2:1,delta:1:2\n2,001 -> 61 bytes (32.80x)\n" }
+      == CommandResult { stderr: "recipe: delta:2:1,delta:1:2\n2,001 -> 69 bytes (29.00x)\n" }
     expect run_command("unpack p out") == CommandResult {}
     expect read_file_bytes("out") == ramp()
   })
@@ -81,7 +81,7 @@ test "an empty file" with scenarios {
     expect run_command("find in -b 1").stdout
       .ends_with(" 0 bytes\n          0  none\nrecipe: none\n")
     expect run_command("pack in p")
-      == CommandResult { stderr: "recipe: none\n0 -> 40 bytes (0.00x)\n" }
+      == CommandResult { stderr: "recipe: none\n0 -> 48 bytes (0.00x)\n" }
     expect run_command("unpack p old") == CommandResult {}
     expect read_file("old") == ""
   })
@@ -169,6 +169,9 @@ test "an old file of several blocks still unpacks and shows" with scenarios {
 
     write_file("p", from_hex(old_header + three_frames[..2].join("")))
     expect run_command("unpack p new") == failure(1, "can't read the input: it's cut short")
+    write_file("p", from_hex(old_header + three_frames.join("") + "00"))
+    expect run_command("unpack p new")
+      == failure(1, "can't read the input: there's more data after its last block")
   })
 }
 
@@ -183,16 +186,20 @@ test "unpack reads and writes the standard streams" with scenarios {
 test "a damaged file is refused, and the output is left alone" with scenarios {
   with_tool(() => {
     good = pack_ramp()
-    var bad_header = copy good, bad_block = copy good
+    var bad_header = copy good, bad_block = copy good, bad_trailer = copy good
     bad_header[5] ^= 1
     bad_block[200] ^= 1
+    bad_trailer[good.size - 1] ^= 1
     for (bytes, reason) in [
       (ramp(), "it isn't a packed file"),
       (bad_header, "its header is damaged"),
       (bad_block, "block 0 is damaged"),
+      (bad_trailer, "it's damaged, or is a mix of packed files"),
       (good[..20].list(), "it's cut short"),
       (good[..40].list(), "it's cut short"),
       (good[..46].list(), "it's cut short"),
+      (good[..good.size - 9].list(), "it's cut short"),
+      (good[..good.size - 8].list(), "it's cut short"),
       (good[..good.size - 1].list(), "it's cut short"),
       (good + [0], "there's more data after its last block"),
     ] {

@@ -1,7 +1,7 @@
-// The packed file: a header, and then a frame for each 256 KB block of the original. Numbers are
-// little-endian. The header is:
+// The packed file: a header, a frame for each 256 KB block of the original, and a trailer. Numbers
+// are little-endian. The header is:
 //
-//   4 bytes      "RFF1"
+//   4 bytes      "RFF2"
 //   8 bytes      the size of the original
 //   4 bytes x 6  the filters, and zeros for the rest. Each is a kind (1 split, 2 delta, 3 swap or
 //                4 bits), a width and a stride (2 bytes), with 0 for those that it doesn't have
@@ -13,6 +13,12 @@
 //   4 bytes      the CRC-32 of the original block. It starts from the block's number in place of 0,
 //                so that a frame that's out of order is caught
 //   the rest     the block, filtered by itself and then coded
+//
+// The trailer ties those parts together, so that some can't come from another file:
+//
+//   8 bytes      xz's CRC-64 of all the packed bytes before it
+//
+// Earlier builds wrote "RFF1" and no trailer. Their files are otherwise the same, and still unpack.
 import crc
 import ./buffers { Buffers }
 import ./coder { Encoder }
@@ -26,12 +32,19 @@ pub const block_size = 1 << 18
 
 pub const header_size = 40
 pub const frame_header_size = 8
+pub const trailer_size = 8
 
-const magic = "RFF1"
+const size_at = 4
 const filters_at = 12
 const checksum_at = 36
 
-pub type Damaged = not_packed | bad_header | cut_short | bad_block(Size) | trailing_bytes
+pub type Damaged =
+  | not_packed
+  | bad_header
+  | cut_short
+  | bad_block(Size)
+  | bad_trailer
+  | trailing_bytes
 
 pub Damaged is Shown {
   fn text(self) -> Text {
@@ -40,12 +53,17 @@ pub Damaged is Shown {
       :bad_header => "its header is damaged"
       :cut_short => "it's cut short"
       :bad_block(number) => "block {number} is damaged"
+      :bad_trailer => "it's damaged, or is a mix of packed files"
       :trailing_bytes => "there's more data after its last block"
     }
   }
 }
 
-pub data Header { size: Size, recipe: Recipe }
+pub data Header { size: Size, recipe: Recipe, has_trailer: Bool = true }
+
+fn magic(has_trailer: Bool) -> Str {
+  if has_trailer { "RFF2" } else { "RFF1" }
+}
 
 pub fn block_count(file_size: Size) -> Size { file_size.ceil_div(block_size) }
 
@@ -59,8 +77,8 @@ pub fn size_of_block(file_size: Size, number: Size) -> Size {
 // The bytes start with this header.
 spec fn spells(bytes: [u8], header: Header) -> Bool {
   bytes.size >= header_size
-    and bytes.starts_with(magic)
-    and bytes.load_le64(magic.size) == header.size
+    and bytes.starts_with(magic(header.has_trailer))
+    and bytes.load_le64(size_at) == header.size
     and (every slot in 0..max_filters { is_in_slot(bytes, slot, header.recipe.filters) })
     and bytes.load_le32(checksum_at) == crc.crc32_of(0, bytes[..checksum_at])
 }
@@ -81,10 +99,10 @@ pub proof fn header_reads_back(header: Header, file: [u8]) {
 pub fn Header.encode(self) -> List<u8> {
   claim result.size == header_size and spells(result, self)
 
-  var out = copy magic.bytes
+  var out = copy magic(@has_trailer).bytes
   out.put_le64(u64(@size))
   for slot, filter in @recipe.filters {
-    invariant out.size == filters_at + 4 * slot and out.starts_with(magic)
+    invariant out.size == filters_at + 4 * slot and out.starts_with(magic(@has_trailer))
     invariant every done in 0..slot { is_in_slot(out, done, @recipe.filters) }
 
     out.put_le32(filter_word(filter))
@@ -103,11 +121,12 @@ pub fn Header.decode(input: [u8]) -> Header {
     if spells(input, header) { succeeds and result == header }
   }
 
-  if not input.starts_with(magic) { fail Damaged.not_packed }
+  has_trailer = input.starts_with(magic(true))
+  if not input.starts_with(magic(has_trailer)) { fail Damaged.not_packed }
   if input.size < header_size { fail Damaged.cut_short }
   if input.load_le32(checksum_at) != crc.crc32(0, input[..checksum_at]) { fail Damaged.bad_header }
 
-  size = Size.of(input.load_le64(magic.size)) else fail Damaged.bad_header
+  size = Size.of(input.load_le64(size_at)) else fail Damaged.bad_header
   var filters = List<Filter>()
   for slot in 0..max_filters {
     invariant filters.size <= slot and every done in 0..slot { is_in_slot(input, done, filters) }
@@ -118,7 +137,7 @@ pub fn Header.decode(input: [u8]) -> Header {
     filters.push(word_filter(word) else fail Damaged.bad_header)
   }
 
-  Header { size, recipe: Recipe { filters } }
+  Header { size, recipe: Recipe { filters }, has_trailer }
 }
 
 fn filter_word(filter: Filter) -> u32 {
@@ -219,6 +238,39 @@ pub fn unpack_block(header: Header, number: Size, frame: [u8], edit block: Buffe
 }
 
 fn checksum(number: Size, block: [u8]) -> u32 { crc.crc32(u32.wrap(number), block) }
+
+// The size and the CRC-64 of the parts of a packed file that have been written or read so far.
+pub type Tally { pub readonly size: Size = 0, pub readonly checksum: u64 = 0 }
+
+pub fn Tally.new(header: Header) -> Tally {
+  claim result.checksum == crc.crc64_of(0, header.encode())
+
+  var tally = Tally {}
+  tally.add(header.encode())
+  tally
+}
+
+pub fn Tally.add(edit self, part: [u8]) {
+  claim @checksum == crc.crc64_of(old @checksum, part)
+
+  @size += part.size
+  @checksum = crc.crc64(@checksum, part)
+}
+
+pub fn Tally.trailer(self) -> [u8; 8] {
+  claim result.le64(0) == @checksum
+
+  @checksum.le_bytes()
+}
+
+// Checks the trailer that the input starts with.
+pub fn Tally.check_trailer(self, input: [u8]) {
+  claim never panics
+  claim succeeds == (input.le64(0) == @checksum)
+
+  stored = input.le64(0) else fail Damaged.cut_short
+  if stored != @checksum { fail Damaged.bad_trailer }
+}
 
 // This is here for its claim: a block that's packed comes back exactly, by the recipe in the file's
 // own header. That's so for any chain and any processor, whatever was left in the working memory,

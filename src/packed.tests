@@ -3,9 +3,10 @@ import ./plain
 const chain = Recipe { filters: [:swap(2), :delta(2, 640), :split(12), :bits] }
 
 test "a header, worked by hand" {
-  bytes = Header { size: 0x0102, recipe: chain }.encode()
+  (has_trailer, name) = each((true, "RFF2"), (false, "RFF1"))
+  bytes = Header { size: 0x0102, recipe: chain, has_trailer }.encode()
   expect bytes.size == header_size
-  expect bytes[..filters_at] == concat(["RFF1", [2, 1, 0, 0, 0, 0, 0, 0]])
+  expect bytes[..filters_at] == concat([name, [2, 1, 0, 0, 0, 0, 0, 0]])
   expect bytes[filters_at..checksum_at]
     == [3, 2, 0, 0, 2, 2, 0x80, 2, 1, 12, 0, 0, 4, 0, 0, 0, 0, 0, 0, 0, 0, 0, 0, 0]
 }
@@ -15,8 +16,9 @@ test "a header carries its recipe and size" (header: Header) {
 }
 
 test "a header with any bit flipped is refused" {
+  has_trailer = each(true, false)
   for bit in 0..8 * header_size {
-    var bytes = Header { size: 1000, recipe: chain }.encode()
+    var bytes = Header { size: 1000, recipe: chain, has_trailer }.encode()
     bytes[bit / 8] ^= u8(1) << (bit % 8)
     if bit < 32 {
       expect Header.decode(bytes) fails :not_packed
@@ -24,6 +26,12 @@ test "a header with any bit flipped is refused" {
       expect Header.decode(bytes) fails :bad_header
     }
   }
+}
+
+test "damage can't make a new file pass for an old one" {
+  var bytes = Header { size: 1000, recipe: chain }.encode()
+  bytes[3] = '1'
+  expect Header.decode(bytes) fails :bad_header
 }
 
 test "an impossible header is refused, even with the right checksum" {

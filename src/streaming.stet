@@ -1,11 +1,12 @@
 // Packs and unpacks whole files, a block at a time on each core, so memory doesn't grow with the
 // file.
 import cores
+import crc
 import io
 import ./buffers { Buffers }
 import ./coder { Encoder }
 import ./output { Draft }
-import ./packed { Damaged, Header, block_count, block_size, size_of_block }
+import ./packed { Damaged, Header, Tally, block_count, block_size, size_of_block }
 import ./sampling
 import ./processor { Vectors }
 
@@ -26,38 +27,41 @@ const batch_size = 16
 
 // Writes the packed file, and returns its size.
 pub fn pack(file: io.File, header: Header, draft: Draft) -> Size {
+  require header.has_trailer
   claim if succeeds { refuse_longer returned _ }
 
   draft.write_at(0, header.encode())
   vectors = Vectors.detect()
-  (size, _) = with SpareBuffers = Shelf<Buffers> {},
+  (tally, _) = with SpareBuffers = Shelf<Buffers> {},
       SpareFrames = Shelf<List<u8>> {},
       SpareEncoders = Shelf<Box<Encoder>> {} {
     cores.fold_stream(
       Size(0),
       (edit count) => next_number(header, edit count),
       :in_order,
-      Size(packed.header_size),
+      Tally.new(header),
       (take number) => make_frame(file, header, number, vectors),
-      (edit at, take frame) => {
-        draft.write_at(at, frame)
-        at += frame.size
+      (edit written, take frame) => {
+        draft.write_at(written.size, frame)
+        written.add(frame)
         SpareFrames.put_back(frame)
       },
     )
   }
 
   refuse_longer(file, header.size)
-  size
+  draft.write_at(tally.size, tally.trailer())
+  tally.size + packed.trailer_size
 }
 
 // The same, but passes it to `write` in pieces.
 pub fn pack_to_stream(file: io.File, header: Header, write: fn([u8]) fails io.Error) -> Size {
+  require header.has_trailer
   claim if succeeds { refuse_longer returned _ }
 
   write(header.encode())
   (blocks, vectors) = (block_count(header.size), Vectors.detect())
-  var size: Size = packed.header_size
+  var tally = Tally.new(header)
   with SpareBuffers = Shelf<Buffers> {},
       SpareFrames = Shelf<List<u8>> {},
       SpareEncoders = Shelf<Box<Encoder>> {} {
@@ -65,14 +69,15 @@ pub fn pack_to_stream(file: io.File, header: Header, write: fn([u8]) fails io.Er
       numbers = List.filled_by(min(batch_size, blocks - first), i => first + i)
       for frame in take cores.map(numbers, number => make_frame(file, header, number, vectors)) {
         write(frame)
-        size += frame.size
+        tally.add(frame)
         SpareFrames.put_back(frame)
       }
     }
   }
 
   refuse_longer(file, header.size)
-  size
+  write(tally.trailer())
+  tally.size + packed.trailer_size
 }
 
 fn make_frame(file: io.File, header: Header, number: Size, vectors: Vectors) -> List<u8> {
@@ -120,17 +125,17 @@ pub fn read_header(edit input: io.Reader) -> Header {
 }
 
 // The rest of a packed file, after this many frames.
-type Frames { input: io.Reader, count: Size = 0 }
+type Frames { input: io.Reader, tally: Tally, count: Size = 0 }
 
 type Frame { number: Size, bytes: List<u8> }
 
 // Writes the original. Each core writes its own blocks, straight from its buffers.
 pub fn unpack(take input: io.Reader, header: Header, draft: Draft) {
-  claim if succeeds { Frames.refuse_more returned _ }
+  claim if succeeds { Frames.finish(_, header) returned _ }
 
   (_, rest) = with SpareBuffers = Shelf<Buffers> {} {
     cores.fold_stream(
-      Frames { input },
+      Frames { input, tally: Tally.new(header) },
       (edit frames) => frames.next(header),
       :in_order,
       (),
@@ -143,14 +148,15 @@ pub fn unpack(take input: io.Reader, header: Header, draft: Draft) {
     )
   }
 
-  rest.refuse_more()
+  rest.finish(header)
 }
 
 // The same, but passes it to `write` in pieces.
 pub fn unpack_to_stream(take input: io.Reader, header: Header, write: fn([u8]) fails io.Error) {
-  claim if succeeds { Frames.refuse_more returned _ }
+  claim if succeeds { Frames.finish(_, header) returned _ }
 
-  var frames = Frames { input }, blocks = List.filled(batch_size, Buffers.new())
+  var frames = Frames { input, tally: Tally.new(header) }
+  var blocks = List.filled(batch_size, Buffers.new())
   for _ in 0..block_count(header.size) by batch_size {
     var batch = List<Frame>()
     while batch.size < batch_size and frames.next(header) is some(frame) { batch.push(frame) }
@@ -163,7 +169,7 @@ pub fn unpack_to_stream(take input: io.Reader, header: Header, write: fn([u8]) f
     for block in blocks[..batch.size] { write(block.bytes()) }
   }
 
-  frames.refuse_more()
+  frames.finish(header)
 }
 
 // A block is only passed on once its checksum matches.
@@ -176,19 +182,32 @@ fn restore(header: Header, frame: Frame, write: fn([u8]) fails io.Error) {
   SpareBuffers.put_back(block)
 }
 
-fn Frames.refuse_more(take self) {
+// Checks what comes after the last frame.
+fn Frames.finish(take self, header: Header) {
+  claim if succeeds and header.has_trailer { Tally.check_trailer(old @tally, _) returned _ }
   claim if succeeds { last io.Reader.fill returned 0 }
 
   var input = take @input
+  if header.has_trailer {
+    _ = input.fill(packed.trailer_size)
+    @tally.check_trailer(input.buffered())
+    input.skip(packed.trailer_size)
+  }
+
   if input.fill(1) > 0 { fail Damaged.trailing_bytes }
 }
 
 fn Frames.next(edit self, header: Header) -> Frame? {
+  claim if succeeds and result is some(frame) {
+    @tally.checksum == crc.crc64_of(old @tally.checksum, frame.bytes)
+  }
+
   number = try next_number(header, edit @count)
   _ = @input.fill(packed.frame_header_size)
   size = packed.frame_size(number, @input.buffered())
   if @input.fill(size) < size { fail Damaged.cut_short }
   bytes = @input.buffered()[..size].list()
   @input.skip(size)
+  @tally.add(bytes)
   Frame { number, bytes }
 }

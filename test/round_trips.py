@@ -20,6 +20,7 @@ import instruments
 BLOCK = 1 << 18
 HEADER = 40
 FRAME_HEADER = 8
+TRAILER = 8
 
 
 def run(*arguments, code=0, input=None):
@@ -63,7 +64,7 @@ def the_winner_matches_what_an_expert_would_choose():
     ]:
         # The sample is all of this file, so the sizes that `find` prints have to be exact.
         Path("raw").write_bytes(make(3 * BLOCK + 5000) + b"\1\2\3")
-        overhead = HEADER + 4 * FRAME_HEADER
+        overhead = HEADER + 4 * FRAME_HEADER + TRAILER
         lines = run("find", "raw").stdout.decode().splitlines()
         sizes = {name: int(size.replace(",", "")) for size, name in map(str.split, lines[1:-1])}
         winner = lines[-1].split()[1]
@@ -82,7 +83,7 @@ def no_part_of_the_winner_can_be_done_by_fewer_filters():
     # Noise is stored as it is, so its frame shows just what the filters did.
     @functools.cache
     def effect(recipe):
-        return run("pack", "noise", "-", "-r", recipe).stdout[HEADER:]
+        return run("pack", "noise", "-", "-r", recipe).stdout[HEADER:-TRAILER]
 
     singles = ["none", "bits"] + [f"{kind}:{w}" for kind in ("split", "swap") for w in range(2, 256)]
     for make in [instruments.adc, instruments.big_endian_adc] + [instruments.telemetry] * 100:
@@ -131,8 +132,8 @@ def damage_is_refused():
         bad[random.randrange(len(bad))] ^= random.randrange(1, 256)
         done = subprocess.run([os.environ["PROGRAM"], "unpack", "-", "-"], input=bad, capture_output=True)
 
-        # A change to padding is harmless. Otherwise, only blocks before the damage may get out.
-        assert done.returncode == (0 if done.stdout == original else 1), done.stderr
+        # Only blocks that are undamaged may get out.
+        assert done.returncode == 1, done.stderr
         assert original.startswith(done.stdout)
 
 
@@ -204,19 +205,25 @@ def a_file_and_a_stream_refuse_the_same_damage():
         original = readings[:blocks * BLOCK]
         Path("raw").write_bytes(original)
         good = run("pack", "raw", "-", "-r", "delta:2:1,split:2").stdout
-        header, *frames, _ = parts_of(good)
-        cases = [(frames + [b"\0"], "there's more data after its last block")]
+        header, *frames, trailer = parts_of(good)
+        cases = [
+            (frames + [trailer, b"\0"], "there's more data after its last block"),
+            (frames + [bytes(TRAILER)], "it's damaged, or is a mix of packed files"),
+            (frames + [trailer[:-1]], "it's cut short"),
+            (frames, "it's cut short"),
+        ]
         if blocks > 0:
             *rest, last = frames
             flipped = last[:4] + bytes([last[4] ^ 1]) + last[5:]
             cases += [
-                (frames + [last], "there's more data after its last block"),
+                (frames + [trailer, last], "there's more data after its last block"),
+                (frames + [last, trailer], "it's damaged, or is a mix of packed files"),
                 (rest, "it's cut short"),
                 (rest + [last[:-1]], "it's cut short"),
-                (rest + [flipped], f"block {blocks - 1} is damaged"),
+                (rest + [flipped, trailer], f"block {blocks - 1} is damaged"),
             ]
         if blocks > 1:
-            cases.append((rest + [rest[-1]], f"block {blocks - 1} is damaged"))
+            cases.append((rest + [rest[-1], trailer], f"block {blocks - 1} is damaged"))
 
         for parts, reason in cases:
             Path("packed").write_bytes(header + b"".join(parts))
