@@ -175,6 +175,22 @@ test "an old file of several blocks still unpacks and shows" with scenarios {
   })
 }
 
+// These bytes were worked out apart from the program. Users have files like this one, so if the
+// format changes again, it still has to unpack.
+test "a new file of several blocks is just what the format says, and unpacks" with scenarios {
+  header = "524646322300080000000000" + "00".repeat(24) + "2bff083b"
+  expected = from_hex(header + three_frames.join("") + "92e6157e0ff6031a")
+  with_tool(() => {
+    write_file("p", expected)
+    expect run_command("unpack p out") == CommandResult {}
+    expect read_file("out") == three_blocks()
+    expect run_command("unpack p -") == CommandResult { stdout: three_blocks() }
+
+    expect run_command("pack out {each("old", "link")} -r none").exit_code == 0
+    expect read_file_bytes("old") == expected
+  })
+}
+
 test "unpack reads and writes the standard streams" with scenarios {
   with_tool(() => {
     expect run_command("pack old p -r swap:2").exit_code == 0

@@ -234,24 +234,25 @@ def a_file_and_a_stream_refuse_the_same_damage():
                 assert original.startswith(done.stdout) and Path("back").read_bytes() == b"old"
 
 
-def packed_by_hand(values):
+def packed_by_hand(magic, values):
     """Follows the format's description, for a file in which each block repeats one of these bytes."""
-    header = b"RFF1" + (len(values) * BLOCK).to_bytes(8, "little") + bytes(24)
+    header = magic + (len(values) * BLOCK).to_bytes(8, "little") + bytes(24)
     packed = header + zlib.crc32(header).to_bytes(4, "little")
     for number, value in enumerate(values):
         coded = bytes([1, value, 0, 0]) * (BLOCK // 4096)
         checksum = zlib.crc32(bytes([value]) * BLOCK, number)
         packed += len(coded).to_bytes(4, "little") + checksum.to_bytes(4, "little") + coded
-    return packed
+    return packed if magic == b"RFF1" else packed + crc64(packed).to_bytes(TRAILER, "little")
 
 
 def a_file_of_many_blocks_that_another_build_packed_unpacks():
     values = random.randbytes(258)  # That's many batches, and more blocks than a byte can count.
     original = b"".join(bytes([value]) * BLOCK for value in values)
-    Path("packed").write_bytes(packed_by_hand(values))
-    run("unpack", "packed", "back")
-    assert Path("back").read_bytes() == original
-    assert run("unpack", "packed", "-").stdout == original
+    for magic in b"RFF1", b"RFF2":
+        Path("packed").write_bytes(packed_by_hand(magic, values))
+        run("unpack", "packed", "back")
+        assert Path("back").read_bytes() == original, magic
+        assert run("unpack", "packed", "-").stdout == original, magic
 
 
 def input_of_an_unknown_size_is_refused():
