@@ -356,3 +356,22 @@ test "wherever a signal stops a command, it leaves the old output or the new one
     panic("no command takes that many operations")
   })
 }
+
+fn set_mode(name: Str, mode: Int) {
+  main_host()
+    .run_function(() => file_details.chmod("./{name}", mode) catch _ { panic("it exists") })
+}
+
+fn mode_of(name: Str) -> Int? {
+  main_host().run_function(() => (file_details.metadata("./{name}", false) catch _ { none })?.mode)
+}
+
+test "a private file packs and unpacks to a private one" with scenarios {
+  with_tool(() => {
+    set_mode("in", 0o600)
+    _ = pack_ramp()
+    expect mode_of("p") == 0o600
+    expect run_command("unpack p out") == CommandResult {}
+    expect mode_of("out") == 0o600
+  })
+}
