@@ -2,8 +2,8 @@
 import codec
 import file_details
 import server/scenarios {
-  CommandResult, check_all_or_nothing, main_host, read_file, read_file_bytes, run_command,
-  start_command, write_file,
+  CommandResult, check_all_or_nothing, main_host, read_file, read_file_bytes, remove_file,
+  run_command, start_command, write_file,
 }
 import sim
 import unix
@@ -373,5 +373,98 @@ test "a private file packs and unpacks to a private one" with scenarios {
     expect mode_of("p") == 0o600
     expect run_command("unpack p out") == CommandResult {}
     expect mode_of("out") == 0o600
+  })
+}
+
+// Packs "in", and gives both files this mode. With "old" gone, "link" leads to a new file too.
+fn prepare_new_output(mode: Int) {
+  _ = pack_ramp()
+  for name in ["in", "p"] { set_mode(name, mode) }
+  if read_file_bytes("old") is not none { remove_file("old") }
+}
+
+fn each_save() -> Text {
+  "{each("pack in -r bits", "unpack p")} {each("old", "link")}"
+}
+
+test "a new output has the usual permissions, less those that the input denies to other people" (
+  bits: u16,
+  mask: u8,
+) with scenarios {
+  (command, mode, umask) = (each_save(), Int(bits % 0o1000) | 0o400, Int(mask % 0o100))
+  with_tool(() => {
+    main_host().edit_disk(disk => { disk.default_umask = umask })
+    prepare_new_output(mode)
+    expect run_command(command).exit_code == 0
+
+    shared_bits = [0o040, 0o020, 0o004, 0o002].filter(bit => mode & bit != 0 and umask & bit == 0)
+    expect mode_of("old") == 0o600 + shared_bits.sum()
+  })
+}
+
+// Hidden files included.
+fn is_all_private() -> Bool { names_on_disk().all(name => mode_of(name) == 0o600) }
+
+test "at no point is a private file's output open to others, even unfinished" with scenarios {
+  command = each_save()
+  with_tool(() => {
+    for operation in 1..=40 {
+      prepare_new_output(0o600)
+      (saving, was_private) = sim.pause_at_file_operation(
+        operation,
+        1m,
+        () => run_command(command),
+        _ => is_all_private(),
+      )
+
+      expect saving.exit_code == 0 and is_all_private() and was_private != false
+      if was_private is none { return }
+    }
+
+    panic("no command takes that many operations")
+  })
+}
+
+test "whichever call on the disk fails, no output of a private file is open to others"
+    with scenarios {
+  command = each_save()
+  with_tool(() => {
+    for call in 0..=40 {
+      prepare_new_output(0o600)
+      main_host().edit_disk(disk => { disk.failing_calls = [call] })
+      _ = run_command(command)
+      unused = main_host().edit_disk(disk => replace(edit disk.failing_calls, []))
+      expect is_all_private()
+      if not unused.is_empty() { return }
+    }
+
+    panic("no command takes that many calls")
+  })
+}
+
+test "whenever the input or the old output is removed, a new output is still private"
+    with scenarios {
+  (command, removed) = (each_save(), each(["old"], ["in", "p"]))
+  with_tool(() => {
+    for operation in 1..=40 {
+      write_file("in", ramp())
+      prepare_new_output(0o600)
+      if removed.has("old") {
+        write_file("old", "old")
+        set_mode("old", 0o600)
+      }
+
+      (_, removal) = sim.pause_at_file_operation(
+        operation,
+        1m,
+        () => run_command(command),
+        _ => for name in removed { remove_file(name) },
+      )
+
+      expect is_all_private()
+      if removal is none { return }
+    }
+
+    panic("no command takes that many operations")
   })
 }

@@ -8,6 +8,7 @@ import random
 import resource
 import signal
 import socket
+import struct
 import subprocess
 import sys
 import time
@@ -23,8 +24,8 @@ FRAME_HEADER = 8
 TRAILER = 8
 
 
-def run(*arguments, code=0, input=None):
-    done = subprocess.run([os.environ["PROGRAM"], *arguments], input=input, capture_output=True)
+def run(*arguments, code=0, **options):
+    done = subprocess.run([os.environ["PROGRAM"], *arguments], capture_output=True, **options)
     assert done.returncode == code, (arguments, done.returncode, done.stderr)
     return done
 
@@ -405,6 +406,64 @@ def an_output_keeps_its_mode_and_a_link_stays_a_link():
     run("unpack", "packed", "missing/out", code=2)
 
 
+def mode_of(path):
+    return os.stat(path).st_mode & 0o7777
+
+
+def a_new_output_lacks_what_its_input_denies_to_other_people():
+    Path("raw").write_bytes(instruments.adc(5000))
+    run("pack", "raw", "packed")
+    os.mkdir("made")
+    odd = os.fsdecode(b"made/\xff")
+    os.symlink("made/new", "dangling")
+    os.symlink(os.path.abspath("dangling"), "chained")
+    os.symlink(odd, "to_odd")
+    routes = [("made/new", "made/new"), ("dangling", "made/new"), ("chained", "made/new")]
+    if sys.platform == "linux":  # Others may insist on UTF-8 names.
+        routes += [(odd, odd), ("to_odd", odd)]
+
+    def check(umask, mode, expected):
+        for (command, source), (out, made) in itertools.product([("pack", "raw"), ("unpack", "packed")], routes):
+            os.chmod(source, mode)
+            run(command, source, out, *(["-r", "bits"] if command == "pack" else []), umask=umask)
+            assert mode_of(made) == expected, (command, out, oct(umask), oct(mode), oct(mode_of(made)))
+            os.remove(made)
+
+    for umask, mode, expected in [
+        (0o022, 0o600, 0o600), (0o022, 0o400, 0o600), (0o022, 0o640, 0o640), (0o022, 0o777, 0o644),
+        (0o077, 0o644, 0o600), (0o000, 0o604, 0o604), (0o002, 0o6770, 0o660), (0o222, 0o640, 0o440),
+    ]:
+        check(umask, mode, expected)
+
+    # A folder's default ACL takes the place of the umask. This one gives everyone everything.
+    everyone = struct.pack("<I" + "HHi" * 3, 2, 0x01, 7, -1, 0x04, 7, -1, 0x20, 7, -1)
+    try:
+        os.setxattr("made", "system.posix_acl_default", everyone)
+    except (AttributeError, OSError):
+        return  # This disk has no ACLs.
+    check(0o022, 0o600, 0o600)
+    check(0o022, 0o660, 0o660)
+
+
+def only_a_named_regular_input_limits_only_a_new_output():
+    Path("raw").write_bytes(instruments.adc(5000))
+    run("pack", "raw", "packed")
+    os.chmod("packed", 0o600)
+    os.symlink("packed", "to_packed")
+    os.mkfifo("fifo", 0o600)
+    for line, expected in [
+        ('"$PROGRAM" unpack to_packed fresh', 0o600),
+        ('"$PROGRAM" unpack /dev/stdin fresh < packed', 0o600),
+        ('"$PROGRAM" unpack - fresh < packed', 0o644),
+        ('cat packed | "$PROGRAM" unpack /dev/stdin fresh', 0o644),
+        ('cat packed > fifo & "$PROGRAM" unpack fifo fresh', 0o644),
+        ('touch fresh && chmod 664 fresh && "$PROGRAM" unpack packed fresh', 0o664),
+    ]:
+        subprocess.run(line, shell=True, check=True, umask=0o022)
+        assert mode_of("fresh") == expected and Path("fresh").read_bytes() == Path("raw").read_bytes(), line
+        os.remove("fresh")
+
+
 random.seed(1)
 a_large_file_takes_little_memory()
 the_winner_matches_what_an_expert_would_choose()
@@ -425,3 +484,5 @@ a_signal_ends_a_long_search_or_a_blocked_write_at_once()
 a_hangup_is_ignored_under_nohup()
 any_number_of_cores_writes_the_same()
 an_output_keeps_its_mode_and_a_link_stays_a_link()
+a_new_output_lacks_what_its_input_denies_to_other_people()
+only_a_named_regular_input_limits_only_a_new_output()
