@@ -9,8 +9,6 @@
   still tie by chance, as for 5 of some 4,400 generated files. Only trying every chain would find it.
 - "Compress best" is taken to mean with the built-in coder, and among the chains that the beam
   reaches. Another compressor may prefer another chain.
-- A new output gets the usual permissions, so packing a private file can give one that others may
-  read. Should it take the input's, as gzip's does?
 
 ## Rules that must always hold
 1. I get my file back exactly, whatever the chain, including bytes that don't fill an element.
@@ -25,6 +23,8 @@
 8. If `unpack` succeeds on a newly packed file, I get exactly a file that was packed, never a mix, but
    for a checksum's chance.
 9. Every file that I've already packed still unpacks exactly.
+10. A new output made from a named regular file never has a permission for the group or others that the
+    file lacks, even while it's unfinished.
 
 ## Other rules
 - Any gain counts, so the winner may have a filter that saves only a few bytes of the sample. Of two
@@ -36,6 +36,8 @@
   `pack` fails if it changes meanwhile.
 - An existing output is replaced, but only by a whole one. An output that's the input is refused, even
   if it's reached by a link, or by redirecting standard input or output.
+- An input that's named by a link, or as /dev/stdin, limits a new output's permissions if it leads to a
+  regular file. Only the input's mode counts, and not its ACL.
 - Ctrl-C, SIGTERM or SIGHUP removes the unfinished output, and the program ends by that signal. After
   SIGKILL, a power cut or a disk that stalls for 5 s, a hidden `.NAME.*.saving~` may be left beside it.
 - When unpacking to a pipe, blocks before a damaged one may already have been written. A mix is only

@@ -39,6 +39,11 @@ interrupted copy can leave. Files from earlier builds, which begin with `RFF1` a
 unpack, but **they lack this protection**: a mix of two of them can unpack with no error. To protect
 one, unpack it and pack it again. Earlier builds can't read the new files.
 
+A new output gets the usual permissions, less each one for the group or others that the input lacks, so
+with umask 022 a file of mode 0600 or 0400 gives 0600, and 0777 gives 0644. If the input is `-` or
+isn't a regular file, the usual ones apply. An existing output keeps its own mode. Owners, groups and
+times aren't copied.
+
 ## Filters
 A recipe is `none`, or up to six of these with commas between them. They run from left to right on
 each 256 KB block. Bytes at the end of a block that don't fill an element stay as they are.

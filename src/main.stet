@@ -1,4 +1,5 @@
 import cli
+import file_details
 import io
 import system
 import ./findings { Trial }
@@ -83,6 +84,7 @@ fn find(path: Path, options: FindOptions) {
 
 fn pack(path: Path, out: Path?, options: PackOptions) {
   claim before output.save_or_print(saved) { refuse_to_overwrite(path, saved) returned _ }
+  claim before output.save_or_print(_, asked) { output.mode_for returned asked }
 
   refuse_to_overwrite(path, out)
   raw = open_raw(path)
@@ -92,6 +94,7 @@ fn pack(path: Path, out: Path?, options: PackOptions) {
   header = choose_header(raw, options)
   packed_size = output.save_or_print(
     out,
+    output.mode_for(file_details.metadata_of(raw)),
     raw,
     fill: (take file, draft) => {
       size = streaming.pack(file, header, draft)
@@ -125,14 +128,24 @@ fn change_text(before: Int, after: Int) -> Text {
   "{before.with_commas()} -> {after.with_commas()} bytes ({ratio.to_fixed(2)}x)"
 }
 
+// Also returns the mode for its output. That's taken from the open file, since by now its name
+// could lead to another.
+fn open_packed(path: Path?) -> (io.Reader, output.Mode) {
+  file = io.open(path else return (io.stdin(), output.usual_mode))
+  mode = output.mode_for(file_details.metadata_of(file))
+  (file.into_reader(), mode)
+}
+
 fn unpack(path: Path?, out: Path?) {
   claim before output.save_or_print(saved) { refuse_to_overwrite(path, saved) returned _ }
+  claim before output.save_or_print(_, asked) { path is none or output.mode_for returned asked }
 
   refuse_to_overwrite(path, out)
-  var input = io.reader_or_stdin(path)
+  var (input, mode) = open_packed(path)
   header = streaming.read_header(edit input)
   output.save_or_print(
     out,
+    mode,
     input,
     fill: (take frames, draft) => streaming.unpack(frames, header, draft),
     stream: (take frames, write) => streaming.unpack_to_stream(frames, header, write),

@@ -258,7 +258,7 @@ test "a file that changes meanwhile is packed as it was or as it is, or else ref
   (original, changed) = (List.filled(size, u8(1)), List.filled(size + each(-1, 0, 1), u8(2)))
   with_tool(() => {
     var refusals = 0
-    for operation in 1..=30 {
+    for operation in 1..=40 {
       write_file("in", original)
       write_file("old", "old")
       (packing, change) = sim.pause_at_file_operation(
@@ -268,7 +268,7 @@ test "a file that changes meanwhile is packed as it was or as it is, or else ref
         _ => write_file("in", changed),
       )
 
-      if operation == 30 { expect change is none }  // So no operation was left out.
+      if operation == 40 { expect change is none }  // So no operation was left out.
       if packing.exit_code == 0 {
         expect run_command("unpack old back") == CommandResult {}
         expect read_file_bytes("back") == original or read_file_bytes("back") == changed
@@ -380,7 +380,7 @@ test "a private file packs and unpacks to a private one" with scenarios {
 fn prepare_new_output(mode: Int) {
   _ = pack_ramp()
   for name in ["in", "p"] { set_mode(name, mode) }
-  if read_file_bytes("old") is not none { remove_file("old") }
+  remove_file("old")
 }
 
 fn each_save() -> Text {
@@ -402,8 +402,11 @@ test "a new output has the usual permissions, less those that the input denies t
   })
 }
 
-// Hidden files included.
-fn is_all_private() -> Bool { names_on_disk().all(name => mode_of(name) == 0o600) }
+// Hidden files included. The fake disk also lists one that was removed while it was open, under a
+// name that begins with NUL, but nobody can reach that.
+fn is_all_private() -> Bool {
+  names_on_disk().all(name => name.starts_with("\0") or mode_of(name) == 0o600)
+}
 
 test "at no point is a private file's output open to others, even unfinished" with scenarios {
   command = each_save()
@@ -429,7 +432,7 @@ test "whichever call on the disk fails, no output of a private file is open to o
     with scenarios {
   command = each_save()
   with_tool(() => {
-    for call in 0..=40 {
+    for call in 0..=80 {
       prepare_new_output(0o600)
       main_host().edit_disk(disk => { disk.failing_calls = [call] })
       _ = run_command(command)
@@ -466,5 +469,14 @@ test "whenever the input or the old output is removed, a new output is still pri
     }
 
     panic("no command takes that many operations")
+  })
+}
+
+test "a new output can go in a folder that can't be listed" with scenarios {
+  command = each_save()
+  with_tool(() => {
+    prepare_new_output(0o600)
+    main_host().run_function(() => file_details.chmod(".", 0o300) catch _ { panic("it exists") })
+    expect run_command(command).exit_code == 0 and mode_of("old") == 0o600
   })
 }
