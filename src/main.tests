@@ -299,6 +299,16 @@ test "mistakes on the command line" with scenarios {
   })
 }
 
+test "a mistyped beam is refused before any work, even with a recipe" with scenarios {
+  with_tool(() => {
+    for command in ["pack in new -b 100000 -r none", "find in --beam 1025"] {
+      refusal = run_command(command)
+      expect refusal.exit_code == 2 and refusal.stdout == "" and read_file("new") is none
+      expect refusal.stderr.contains("beam") and refusal.stderr.contains("1024")
+    }
+  })
+}
+
 test "whatever fails, the output is the old file or the whole new one" with scenarios {
   command = each("pack in old -r bits", "pack in link -r bits", "unpack p old", "unpack p link")
   with_tool(() => {
