@@ -309,6 +309,30 @@ test "a mistyped beam is refused before any work, even with a recipe" with scena
   })
 }
 
+fn each_beam_option() -> Str {
+  each("pack in new -r none -b", "pack in new --beam", "find in -b", "find in --beam")
+}
+
+test "no command takes a beam above 1,024, however large" (excess: u16, zeros: u8) with scenarios {
+  beam = "{1025 + Int(excess)}{"0".repeat(Int(zeros % 32))}"
+  command = "{each_beam_option()} {beam}"
+  with_tool(() => {
+    names = names_on_disk()
+    expect run_command(command) == failure(2, "--beam must be 1 to 1024 (see --help)")
+    expect names_on_disk() == names
+  })
+}
+
+test "the narrowest and the widest beam are allowed" with scenarios {
+  (text, beam) = ("0010 0020 0030 0040 0050 0060 0070\n", each(1, 1024))
+  with_tool(() => {
+    write_file("in", text)
+    expect run_command("find in --beam {beam}").exit_code == 0
+    expect run_command("pack in p --beam {beam}").exit_code == 0
+    expect run_command("unpack p -") == CommandResult { stdout: text }
+  })
+}
+
 test "whatever fails, the output is the old file or the whole new one" with scenarios {
   command = each("pack in old -r bits", "pack in link -r bits", "unpack p old", "unpack p link")
   with_tool(() => {
