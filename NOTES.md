@@ -27,6 +27,7 @@
     file lacks, even while it's unfinished.
 
 ## Other rules
+- A beam outside 1 to 1,024 is a bad command line, even with `--recipe`, which doesn't use it.
 - Any gain counts, so the winner may have a filter that saves only a few bytes of the sample. Of two
   chains with the same size and length, the one that was tried first wins.
 - The same file and options give the same packed file, on any processor and number of cores.

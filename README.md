@@ -29,10 +29,10 @@ Build it with `stet build -o refilter`, and try it on some big-endian 16-bit rea
     original: 2,000,000 bytes
     $ ./refilter unpack wave.rff back.raw && cmp wave.raw back.raw
 
-`--beam N` sets how many chains are kept in each round (8 by default), and `pack --recipe CHAIN`
-skips the search. `pack` prints its recipe on standard error. A packed file or an output may be `-`.
-The exit code is 1 for a damaged packed file, and 2 for a bad command line or a file that can't be
-read or written.
+`--beam N` sets how many chains are kept in each round, from 1 to 1,024 (8 by default), and
+`pack --recipe CHAIN` skips the search. `pack` prints its recipe on standard error. A packed file or an
+output may be `-`. The exit code is 1 for a damaged packed file, and 2 for a bad command line or a file
+that can't be read or written.
 
 A packed file ends with a checksum of all of it, so `unpack` refuses a mix of packed files, such as an
 interrupted copy can leave. Files from earlier builds, which begin with `RFF1` and not `RFF2`, still

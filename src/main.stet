@@ -18,15 +18,28 @@ type Command =
   | unpack(packed: cli.FileOrDash, out: cli.FileOrDash)  // restore the original
   | show(packed: cli.FileOrDash)  // print the recipe that a packed file carries
 
-const default_beam = 8
+// This is read from its text, so that even a number that's too large for an Int is told the limit.
+data Beam { width: search.BeamWidth }
+
+Beam is Shown {
+  fn text(self) -> Text { "{@width}" }
+}
+
+Beam is FromText {
+  misfit = "must be 1 to 1024"
+
+  fn read(text: Str) -> Beam? { Beam { width: try search.BeamWidth.of(try text.to_int()) } }
+}
+
+const default_beam = Beam { width: 8 }
 
 data FindOptions {
-  beam: search.BeamWidth = default_beam,  // how many chains to keep in each round
+  beam: Beam = default_beam,  // how many chains to keep in each round, from 1 to 1024
 }
 
 data PackOptions {
-  beam: search.BeamWidth = default_beam,  // how many chains to keep in each round
-  recipe: Recipe?,  // skip the search and use this chain, such as delta:2:1,split:2
+  beam: Beam = default_beam,  // how many chains to keep in each round, from 1 to 1024
+  recipe: Recipe?,            // skip the search and use this chain, such as delta:2:1,split:2
 }
 
 Command is cli.Cli
@@ -69,11 +82,11 @@ fn find(path: Path, options: FindOptions) {
   refuse_to_overwrite(path, none)
   file = open_raw(path)
   sample = file.fail_if_changed(() => streaming.read_sample(file, file.size()))
-  found = search.run(sample, options.beam, Vectors.detect())
+  found = search.run(sample, options.beam.width, Vectors.detect())
 
   sample_size = sample.sum(block => block.size).with_commas()
   var report = "tried {found.trials.size} chains on a sample of {sample_size} bytes\n"
-  var rows = found.best(options.beam)
+  var rows = found.best(options.beam.width)
   rows.push_unique(Trial { recipe: Recipe {}, size: found.unfiltered_size })
   for row in rows {
     report.add("{row.size.with_commas().pad_start(11)}  {row.recipe}\n")
@@ -117,9 +130,9 @@ fn refuse_changed(file: io.File, opened: io.Stat) {
 }
 
 fn choose_header(file: io.File, options: PackOptions) -> Header {
-  size = file.size()
+  (size, beam_width) = (file.size(), options.beam.width)
   recipe = options.recipe
-    else search.run(streaming.read_sample(file, size), options.beam, Vectors.detect()).winner.recipe
+    else search.run(streaming.read_sample(file, size), beam_width, Vectors.detect()).winner.recipe
   Header { size, recipe }
 }
 

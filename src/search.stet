@@ -12,7 +12,7 @@ import ./recipes { Recipe }
 import ./processor { Vectors }
 
 // How many chains are kept after each round.
-pub type BeamWidth = Int where it >= 1
+pub type BeamWidth = Int where 1 <= it <= 1024
 
 // The sample is a few blocks of the file. The search takes shortcuts to its sizes, so the two that
 // the rules rest on are checked by packing the sample.

@@ -112,6 +112,12 @@ def pack_uses_the_beam_that_it_is_given():
     assert [run("pack", "raw", "-", "-b", beam).stderr.splitlines()[0] for beam in ("1", "8")] == found
 
 
+def the_widest_beam_works():
+    Path("raw").write_bytes(b"0010 0020 0030 0040 0050 0060 0070\n")
+    run("find", "raw", "--beam", "1024")
+    round_trip("--beam", "1024")
+
+
 def files_that_end_near_the_edge_of_a_block_or_batch():
     readings = instruments.adc(BLOCK + 6) * 17
     for size in [BLOCK - 1, BLOCK, BLOCK + 1, 16 * BLOCK, 16 * BLOCK + 7]:
@@ -352,9 +358,10 @@ def a_signal_stops_the_work_and_leaves_nothing_behind():
 def a_signal_ends_a_long_search_or_a_blocked_write_at_once():
     Path("raw").write_bytes(instruments.adc(4 * BLOCK))
     names = set(os.listdir())
-    for arguments in ["new", "-b", "100000"], ["-", "-r", "none"], ["/dev/stdout", "-r", "none"]:
+    one_core = {**os.environ, "STET_CORES": "1"}  # So the widest search takes seconds on any machine.
+    for arguments in ["new", "-b", "1024"], ["-", "-r", "none"], ["/dev/stdout", "-r", "none"]:
         command = [os.environ["PROGRAM"], "pack", "raw", *arguments]
-        with subprocess.Popen(command, stdout=subprocess.PIPE, stderr=subprocess.PIPE) as process:
+        with subprocess.Popen(command, stdout=subprocess.PIPE, stderr=subprocess.PIPE, env=one_core) as process:
             time.sleep(0.3)
             process.terminate()
 
@@ -470,6 +477,7 @@ the_winner_matches_what_an_expert_would_choose()
 no_part_of_the_winner_can_be_done_by_fewer_filters()
 a_large_file_is_sampled_in_the_middle_of_each_quarter()
 pack_uses_the_beam_that_it_is_given()
+the_widest_beam_works()
 files_that_end_near_the_edge_of_a_block_or_batch()
 damage_is_refused()
 a_mix_of_packed_files_is_refused_or_gives_one_of_them()
