@@ -1,14 +1,7 @@
 # Notes
 
 ## Open questions
-- SPEC.md promises that the winner is no worse than no filter *on the sample*. On a large file whose
-  sampled blocks aren't like the rest, it can be worse overall: 1.8 times the size, on a file
-  made to show it. `pack` doesn't go back and check. Should it? That would take a second pass.
-- "Ties go to the shorter chain" is taken to mean among the chains that are tried, which include the
-  winner with a filter dropped, its splits merged or two swaps canceled. An unrelated shorter chain can
-  still tie by chance, as for 5 of some 4,400 generated files. Only trying every chain would find it.
-- "Compress best" is taken to mean with the built-in coder, and among the chains that the beam
-  reaches. Another compressor may prefer another chain.
+None.
 
 ## Rules that must always hold
 1. I get my file back exactly, whatever the chain, including bytes that don't fill an element.
@@ -16,6 +9,7 @@
 3. Of two chains that were tried and do equally well, I get the shorter one.
 4. The packed file is all that I need to unpack it: it carries its recipe.
 5. A damaged packed file is refused. It doesn't crash the program, or pass off wrong bytes as mine.
+   An old file, which begins with `RFF1`, only has a checksum for each block, so a mix of two can pass.
 6. A run that fails leaves my files as they were.
 7. However long the chain or the file, the filters work in two buffers that are reused. Each core
    has its own pair. In the search it also keeps one block aside, as the input of chains that start alike.
@@ -27,6 +21,11 @@
     file lacks, even while it's unfinished.
 
 ## Other rules
+- Rule 2 is about the sample. If the sampled blocks aren't like the rest, the whole file can pack larger
+  with the winner than with no filter.
+- Rule 3 is about the chains that are tried, which include the winner with a filter dropped, its splits
+  merged or two swaps canceled. An unrelated shorter chain can still tie by chance.
+- "Best" means with the built-in coder, among the chains that the beam reaches.
 - A beam outside 1 to 1,024 is a bad command line, even with `--recipe`, which doesn't use it.
 - Any gain counts, so the winner may have a filter that saves only a few bytes of the sample. Of two
   chains with the same size and length, the one that was tried first wins.
@@ -45,6 +44,6 @@
   found at the end, so all of it may have been. The exit code is still 1.
 - If a packed file is damaged in several places, which one is named can depend on whether the output
   is a file or a stream.
-- In an old file, which begins with `RFF1`, damage that leaves every block's bytes as they were, such as
-  to padding, isn't refused. In a new one it is.
+- In an old file, damage that leaves every block's bytes as they were, such as to padding, isn't
+  refused. In a new one it is.
 - `show` only reads and checks the header.

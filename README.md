@@ -94,11 +94,18 @@ the longer lemmas are in src/proofs/.
 **Damage and failures**
 - No bytes can crash the code that decodes a header, or decodes and unfilters a block, and neither
   is accepted unless its CRC-32 matches. The loop that reads the file and calls it is only tested.
-- To a file or to a stream, `unpack` only succeeds after finding no more bytes in its input.
+- To a file or to a stream, `unpack` only succeeds after finding no more bytes in its input. On a new
+  file it also has to find that the trailer matches a running CRC-64, to which each frame is added as
+  it's read. That `pack` writes the right trailer, and that mixes are refused, are only tested.
 - Files are only changed through src/output.stet, and never by `find` or `show`. That it saves all or
   nothing is only tested.
 - `pack` and `unpack` only save after checking that the output isn't the input. That the check compares
   the right files, even through links and redirections, is only tested.
+
+**Permissions**
+- The mode that `pack` and `unpack` ask for has no permission for the group or others that a regular
+  input lacks, and is otherwise the usual one. The program's own draft is created with that mode. That
+  the right input is looked at, and that every new output starts as such a draft, are only tested.
 
 **The search**
 - Going by the sizes that the search recorded, the winner is no larger than any other chain that was
@@ -124,6 +131,9 @@ Only a bug could fail one of these, and the program then panics without saving a
 ## What's only tested
 - That the filters and the encoder match slow and obvious versions, and that whole files round-trip,
   as files and as streams. Both ways refuse the same damage, and a file that changes meanwhile.
+- That files in the old format and the new one unpack, from bytes that are written out in the tests.
+- That an output is never more open than it should be, even unfinished, through a link, under a default
+  ACL, or when a call on the disk fails.
 - That Huffman codes are as short as they should be, and that measuring gives the size that encoding
   does. That last is a `tested claim`. It's too costly for generated inputs of more than a few KB, so
   the coder's tests check it directly, and one has it checked on 140 KB.
