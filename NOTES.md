@@ -4,7 +4,8 @@
 None.
 
 ## Rules that must always hold
-1. I get my file back exactly, whatever the chain, including bytes that don't fill an element.
+1. I get my file back exactly, whatever the chains and wherever its parts start, including bytes that
+   don't fill an element.
 2. The winner never packs the sample into more bytes than no filter does.
 3. Of two chains that were tried and do equally well, I get the shorter one.
 4. The packed file is all that I need to unpack it: it carries its recipe.
@@ -19,14 +20,21 @@ None.
 9. Every file that I've already packed still unpacks exactly.
 10. A new output made from a named regular file never has a permission for the group or others that the
     file lacks, even while it's unfinished.
+11. With `--parts`, the whole packed file is never larger than without it, or than with no filter. It's
+    exactly the smaller of those two (no filter, if they tie), unless it's at least 1% smaller.
+12. A packed file is no larger than its parts packed separately with the same chains. With one part,
+    it's byte for byte what builds without parts wrote.
+13. The recipe that's printed, given to `--recipe`, makes the same packed file.
 
 ## Other rules
 - Rule 2 is about the sample. If the sampled blocks aren't like the rest, the whole file can pack larger
-  with the winner than with no filter.
+  with the winner than with no filter. So can a part whose chain is `auto`.
 - Rule 3 is about the chains that are tried, which include the winner with a filter dropped, its splits
   merged or two swaps canceled. An unrelated shorter chain can still tie by chance.
 - "Best" means with the built-in coder, among the chains that the beam reaches.
-- A beam outside 1 to 1,024 is a bad command line, even with `--recipe`, which doesn't use it.
+- A beam outside 1 to 1,024 is a bad command line, even with a `--recipe` that doesn't use it.
+- A part's start may have leading zeros, and any number of digits. The whole recipe has to be well
+  formed, with at most 1,000 parts, even those that are then dropped.
 - Any gain counts, so the winner may have a filter that saves only a few bytes of the sample. Of two
   chains with the same size and length, the one that was tried first wins.
 - The same file and options give the same packed file, on any processor and number of cores.
@@ -46,4 +54,5 @@ None.
   is a file or a stream.
 - In an old file, damage that leaves every block's bytes as they were, such as to padding, isn't
   refused. In a new one it is.
-- `show` only reads and checks the header.
+- A damaged block's number counts from 0 at the start of the file, through all its parts.
+- `show` only reads and checks the header, which holds the whole recipe.
