@@ -122,7 +122,7 @@ fn pack(path: Path, out: Path?, options: PackOptions) {
   )
 
   // This goes to standard error, since the packed file may be on standard output.
-  io.print_error("recipe: {header.recipe}\n{change_text(header.size, packed_size)}")
+  io.print_error("recipe: {recipe_text(header)}\n{change_text(header.size(), packed_size)}")
 }
 
 fn refuse_changed(file: io.File, opened: io.Stat) {
@@ -133,7 +133,16 @@ fn choose_header(file: io.File, options: PackOptions) -> Header {
   (size, beam_width) = (file.size(), options.beam.width)
   recipe = options.recipe
     else search.run(streaming.read_sample(file, size), beam_width, Vectors.detect()).winner.recipe
-  Header { size, recipe }
+  Header.whole(size, recipe)
+}
+
+fn recipe_text(header: Header) -> Text {
+  var text = "{header.parts[0].recipe}"
+  for i in 1..header.parts.size {
+    text.add("/{header.parts[i - 1].end}={header.parts[i].recipe}")
+  }
+
+  text
 }
 
 fn change_text(before: Int, after: Int) -> Text {
@@ -171,7 +180,7 @@ fn show(path: Path?) {
   refuse_to_overwrite(path, none)
   var input = io.reader_or_stdin(path)
   header = streaming.read_header(edit input)
-  io.write_stdout("recipe: {header.recipe}\noriginal: {header.size.with_commas()} bytes\n")
+  io.write_stdout("recipe: {recipe_text(header)}\noriginal: {header.size().with_commas()} bytes\n")
 }
 
 fn run(command: Command) {

@@ -191,6 +191,53 @@ test "a new file of several blocks is just what the format says, and unpacks" wi
   })
 }
 
+// These bytes were also worked out apart from the program. The first part is "abc", and the second
+// is the last two of `three_blocks`.
+fn file_with_parts() -> List<u8> {
+  first = "52464650030000000000000003030000" + "00".repeat(20) + "648efbc3"
+  second = "524646322600040000000000" + "00".repeat(24) + "ead4281a"
+  frames = "04000000c241243500636261" + three_frames[1..].join("")
+  from_hex(first + second + frames + "bb935324538d5e04")
+}
+
+test "a file with parts unpacks and shows" with scenarios {
+  original = "abc" + "'".repeat(262_144) + "a".repeat(35)
+  with_tool(() => {
+    write_file("p", file_with_parts())
+    expect run_command("show p")
+      == CommandResult { stdout: "recipe: swap:3/3=none\noriginal: 262,182 bytes\n" }
+    expect run_command("unpack p out") == CommandResult {}
+    expect read_file("out") == original
+    expect run_command("unpack - -", file_with_parts()) == CommandResult { stdout: original }
+  })
+}
+
+test "show checks the whole recipe, and waits for no block" with scenarios {
+  with_tool(() => {
+    var header = file_with_parts()[..80].list()
+    showing = start_command("show -")
+    showing.type_bytes(header[..50])
+    expect showing.wait_for_exit(1s) is none
+    showing.type_bytes(header[50..])
+    expect showing.wait_for_exit(1s) == 0
+
+    expect run_command("show -", header[..79]) == failure(1, "can't read the input: it's cut short")
+    header[60] ^= 4
+    expect run_command("show -", header)
+      == failure(1, "can't read the input: its header is damaged")
+  })
+}
+
+test "a damaged block's number counts through all the parts" with scenarios {
+  with_tool(() => {
+    var bytes = file_with_parts()
+    bytes[bytes.size - 11] ^= 1
+    expect run_command("unpack - {each("old", "link")}", bytes)
+      == failure(1, "can't read the input: block 2 is damaged")
+    expect read_file("old") == "old"
+  })
+}
+
 test "unpack reads and writes the standard streams" with scenarios {
   with_tool(() => {
     expect run_command("pack old p -r swap:2").exit_code == 0
@@ -239,7 +286,7 @@ fn pack_letters(letter: Str) -> List<u8> {
 test "the start of one packed file joined to the rest of another is refused" with scenarios {
   with_tool(() => {
     (first, second) = (pack_letters("A"), pack_letters("B"))
-    edge = packed.header_size + packed.frame_size(0, first[packed.header_size..])
+    edge = packed.entry_size + packed.frame_size(0, first[packed.entry_size..])
     write_file("p", concat([first[..edge], second[edge..]]))
     for out in ["old", "link", "new", "-"] {
       unpacking = run_command("unpack p {out}")

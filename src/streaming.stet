@@ -6,7 +6,7 @@ import io
 import ./buffers { Buffers }
 import ./coder { Encoder }
 import ./output { Draft }
-import ./packed { Damaged, Header, Tally, block_count, block_size, size_of_block }
+import ./packed { Block, Damaged, Header, Progress, Tally, block_count, block_size, size_of_block }
 import ./sampling
 import ./processor { Vectors }
 
@@ -36,11 +36,11 @@ pub fn pack(file: io.File, header: Header, draft: Draft) -> Size {
       SpareFrames = Shelf<List<u8>> {},
       SpareEncoders = Shelf<Box<Encoder>> {} {
     cores.fold_stream(
-      Size(0),
-      (edit count) => next_number(header, edit count),
+      Progress {},
+      (edit done) => header.next_block(edit done),
       :in_order,
       Tally.new(header),
-      (take number) => make_frame(file, header, number, vectors),
+      (take block) => make_frame(file, block, vectors),
       (edit written, take frame) => {
         draft.write_at(written.size, frame)
         written.add(frame)
@@ -49,7 +49,7 @@ pub fn pack(file: io.File, header: Header, draft: Draft) -> Size {
     )
   }
 
-  refuse_longer(file, header.size)
+  refuse_longer(file, header.size())
   draft.write_at(tally.size, tally.trailer())
   tally.size + packed.trailer_size
 }
@@ -60,14 +60,18 @@ pub fn pack_to_stream(file: io.File, header: Header, write: fn([u8]) fails io.Er
   claim if succeeds { refuse_longer returned _ }
 
   write(header.encode())
-  (blocks, vectors) = (block_count(header.size), Vectors.detect())
-  var tally = Tally.new(header)
+  vectors = Vectors.detect()
+  var tally = Tally.new(header), done = Progress {}
   with SpareBuffers = Shelf<Buffers> {},
       SpareFrames = Shelf<List<u8>> {},
       SpareEncoders = Shelf<Box<Encoder>> {} {
-    for first in 0..blocks by batch_size {
-      numbers = List.filled_by(min(batch_size, blocks - first), i => first + i)
-      for frame in take cores.map(numbers, number => make_frame(file, header, number, vectors)) {
+    while done.end < header.size() {
+      var batch = List<Block>()
+      while batch.size < batch_size and header.next_block(edit done) is some(block) {
+        batch.push(block)
+      }
+
+      for frame in take cores.map(batch, block => make_frame(file, block, vectors)) {
         write(frame)
         tally.add(frame)
         SpareFrames.put_back(frame)
@@ -75,18 +79,18 @@ pub fn pack_to_stream(file: io.File, header: Header, write: fn([u8]) fails io.Er
     }
   }
 
-  refuse_longer(file, header.size)
+  refuse_longer(file, header.size())
   write(tally.trailer())
   tally.size + packed.trailer_size
 }
 
-fn make_frame(file: io.File, header: Header, number: Size, vectors: Vectors) -> List<u8> {
-  var block = SpareBuffers.borrow() else Buffers.new(), frame = SpareFrames.borrow() else []
+fn make_frame(file: io.File, block: Block, vectors: Vectors) -> List<u8> {
+  var buffers = SpareBuffers.borrow() else Buffers.new(), frame = SpareFrames.borrow() else []
   var encoder = SpareEncoders.borrow() else Box.of(Encoder.new(vectors))
-  block.resize(size_of_block(header.size, number))
-  read_block(file, number, edit block.bytes())
-  packed.pack_block(header.recipe, number, edit block, edit encoder.value, edit frame)
-  SpareBuffers.put_back(block)
+  buffers.resize(block.size)
+  read_block(file, block.start, edit buffers.bytes())
+  packed.pack_block(block.recipe, block.number, edit buffers, edit encoder.value, edit frame)
+  SpareBuffers.put_back(buffers)
   SpareEncoders.put_back(encoder)
   frame
 }
@@ -96,38 +100,38 @@ fn refuse_longer(file: io.File, size: Size) {
   if file.read_exact(size, 1) is not none { fail file.error(:changed) }
 }
 
-fn next_number(header: Header, edit count: Size) -> Size? {
-  if count == block_count(header.size) { return none }
-  count += 1
-  count - 1
-}
-
 pub fn read_sample(file: io.File, file_size: Size) -> List<List<u8>> {
   claim if succeeds { refuse_longer returned _ }
 
   refuse_longer(file, file_size)
   sampling.choose(block_count(file_size)).map(number => {
     var block = List.filled(size_of_block(file_size, number), u8(0))
-    read_block(file, number, edit block)
+    read_block(file, number * block_size, edit block)
     block
   })
 }
 
-fn read_block(file: io.File, number: Size, edit into: [u8]) {
-  if file.read_at(number * block_size, edit into) < into.size { fail file.error(:changed) }
+fn read_block(file: io.File, start: Size, edit into: [u8]) {
+  if file.read_at(start, edit into) < into.size { fail file.error(:changed) }
 }
 
+// It waits for no more of a stream than the header.
 pub fn read_header(edit input: io.Reader) -> Header {
-  _ = input.fill(packed.header_size)
+  var count = 1
+  while input.fill(count * packed.entry_size) >= count * packed.entry_size
+      and packed.has_more_entries(input.buffered(), count) {
+    count += 1
+  }
+
   header = Header.decode(input.buffered())
-  input.skip(packed.header_size)
+  input.skip(header.parts.size * packed.entry_size)
   header
 }
 
-// The rest of a packed file, after this many frames.
-type Frames { input: io.Reader, tally: Tally, count: Size = 0 }
+// The rest of a packed file, after the frames of the blocks that are done.
+type Frames { input: io.Reader, tally: Tally, done: Progress = Progress {} }
 
-type Frame { number: Size, bytes: List<u8> }
+type Frame { block: Block, bytes: List<u8> }
 
 // Writes the original. Each core writes its own blocks, straight from its buffers.
 pub fn unpack(take input: io.Reader, header: Header, draft: Draft) {
@@ -139,11 +143,7 @@ pub fn unpack(take input: io.Reader, header: Header, draft: Draft) {
       (edit frames) => frames.next(header),
       :in_order,
       (),
-      (take frame) => restore(
-        header,
-        frame,
-        block => draft.write_at(frame.number * block_size, block),
-      ),
+      (take frame) => restore(frame, bytes => draft.write_at(frame.block.start, bytes)),
       (edit _, take _) => {},
     )
   }
@@ -157,13 +157,13 @@ pub fn unpack_to_stream(take input: io.Reader, header: Header, write: fn([u8]) f
 
   var frames = Frames { input, tally: Tally.new(header) }
   var blocks = List.filled(batch_size, Buffers.new())
-  for _ in 0..block_count(header.size) by batch_size {
+  while frames.done.end < header.size() {
     var batch = List<Frame>()
     while batch.size < batch_size and frames.next(header) is some(frame) { batch.push(frame) }
     blocks[..batch.size].parallel_each((i, edit block) => {
       claim if succeeds { packed.unpack_block returned _ }
 
-      packed.unpack_block(header, batch[i].number, batch[i].bytes, edit block)
+      packed.unpack_block(batch[i].block, batch[i].bytes, edit block)
     })
 
     for block in blocks[..batch.size] { write(block.bytes()) }
@@ -173,11 +173,11 @@ pub fn unpack_to_stream(take input: io.Reader, header: Header, write: fn([u8]) f
 }
 
 // A block is only passed on once its checksum matches.
-fn restore(header: Header, frame: Frame, write: fn([u8]) fails io.Error) {
+fn restore(frame: Frame, write: fn([u8]) fails io.Error) {
   claim if succeeds { packed.unpack_block returned _ }
 
   var block = SpareBuffers.borrow() else Buffers.new()
-  packed.unpack_block(header, frame.number, frame.bytes, edit block)
+  packed.unpack_block(frame.block, frame.bytes, edit block)
   write(block.bytes())
   SpareBuffers.put_back(block)
 }
@@ -202,12 +202,12 @@ fn Frames.next(edit self, header: Header) -> Frame? {
     @tally.checksum == crc.crc64_of(old @tally.checksum, frame.bytes)
   }
 
-  number = try next_number(header, edit @count)
+  block = try header.next_block(edit @done)
   _ = @input.fill(packed.frame_header_size)
-  size = packed.frame_size(number, @input.buffered())
+  size = packed.frame_size(block.number, @input.buffered())
   if @input.fill(size) < size { fail Damaged.cut_short }
   bytes = @input.buffered()[..size].list()
   @input.skip(size)
   @tally.add(bytes)
-  Frame { number, bytes }
+  Frame { block, bytes }
 }
