@@ -7,6 +7,7 @@ import ./output
 import ./packed { Damaged, Header }
 import ./processor { Vectors }
 import ./recipes { Recipe }
+import ./requests { Request }
 import ./search
 import ./streaming
 
@@ -39,12 +40,15 @@ data FindOptions {
 
 data PackOptions {
   beam: Beam = default_beam,  // how many chains to keep in each round, from 1 to 1024
-  recipe: Recipe?,            // skip the search and use this chain, such as delta:2:1,split:2
+
+  // use this chain, such as delta:2:1,split:2, or one for each part of the file, as in
+  // CHAIN/START=CHAIN/START=CHAIN, where a START is a byte offset
+  recipe: Request?,
 }
 
 Command is cli.Cli
 FindOptions is cli.Cli { beam as "-b --beam N" }
-PackOptions is cli.Cli { beam as "-b --beam N", recipe as "-r --recipe CHAIN" }
+PackOptions is cli.Cli { beam as "-b --beam N", recipe as "-r --recipe RECIPE" }
 
 table Refusal     | message: LogLine {
   output_is_input | "the output would overwrite the input"
@@ -122,7 +126,7 @@ fn pack(path: Path, out: Path?, options: PackOptions) {
   )
 
   // This goes to standard error, since the packed file may be on standard output.
-  io.print_error("recipe: {recipe_text(header)}\n{change_text(header.size(), packed_size)}")
+  io.print_error("recipe: {Request.of(header)}\n{change_text(header.size(), packed_size)}")
 }
 
 fn refuse_changed(file: io.File, opened: io.Stat) {
@@ -131,18 +135,9 @@ fn refuse_changed(file: io.File, opened: io.Stat) {
 
 fn choose_header(file: io.File, options: PackOptions) -> Header {
   (size, beam_width) = (file.size(), options.beam.width)
-  recipe = options.recipe
-    else search.run(streaming.read_sample(file, size), beam_width, Vectors.detect()).winner.recipe
-  Header.whole(size, recipe)
-}
-
-fn recipe_text(header: Header) -> Text {
-  var text = "{header.parts[0].recipe}"
-  for i in 1..header.parts.size {
-    text.add("/{header.parts[i - 1].end}={header.parts[i].recipe}")
-  }
-
-  text
+  if options.recipe is some(request) { return request.header(size) }
+  found = search.run(streaming.read_sample(file, size), beam_width, Vectors.detect())
+  Header.whole(size, found.winner.recipe)
 }
 
 fn change_text(before: Int, after: Int) -> Text {
@@ -180,7 +175,7 @@ fn show(path: Path?) {
   refuse_to_overwrite(path, none)
   var input = io.reader_or_stdin(path)
   header = streaming.read_header(edit input)
-  io.write_stdout("recipe: {recipe_text(header)}\noriginal: {header.size().with_commas()} bytes\n")
+  io.write_stdout("recipe: {Request.of(header)}\noriginal: {header.size().with_commas()} bytes\n")
 }
 
 fn run(command: Command) {

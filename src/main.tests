@@ -200,7 +200,7 @@ fn file_with_parts() -> List<u8> {
   from_hex(first + second + frames + "bb935324538d5e04")
 }
 
-test "a file with parts unpacks and shows" with scenarios {
+test "a file with parts is just what the format says, and unpacks and shows" with scenarios {
   original = "abc" + "'".repeat(262_144) + "a".repeat(35)
   with_tool(() => {
     write_file("p", file_with_parts())
@@ -209,6 +209,67 @@ test "a file with parts unpacks and shows" with scenarios {
     expect run_command("unpack p out") == CommandResult {}
     expect read_file("out") == original
     expect run_command("unpack - -", file_with_parts()) == CommandResult { stdout: original }
+
+    expect run_command("pack out {each("old", "link")} -r swap:3/3=none").exit_code == 0
+    expect read_file_bytes("old") == file_with_parts()
+  })
+}
+
+test "neighbors with the same chain stay apart" with scenarios {
+  text = "run 7\n0010 0020 0030 0040 0050 0060 0070\ndone\n"
+  recipe = "none/6=delta:1:5,split:5/21=delta:1:5,split:5/41=swap:2"
+  with_tool(() => {
+    write_file("in", text)
+    packing = run_command("pack in p --recipe {recipe}")
+    expect packing.exit_code == 0 and packing.stderr.starts_with("recipe: {recipe}\n")
+    expect run_command("show p")
+      == CommandResult { stdout: "recipe: {recipe}\noriginal: 46 bytes\n" }
+    expect run_command("unpack p -") == CommandResult { stdout: text }
+  })
+}
+
+fn packed_with(bytes: [u8], options: Str) -> List<u8> {
+  write_file("in", bytes)
+  expect run_command("pack in p {options}").exit_code == 0
+  read_file_bytes("p") else panic("pack succeeded")
+}
+
+test "any file comes back through any parts, which are no larger than when packed separately" (
+  bytes: List<u8>,
+  first: Recipe,
+  others: List<(u8, Recipe)>,
+) with scenarios {
+  var recipe = "{first}", used = "{first}", start = 0, kept: List<(Int, Recipe)> = [(0, first)]
+  for (gap, chain) in others.first_items(4) {
+    start += 1 + gap % 16
+    recipe.add("/{start}={chain}")
+    if start >= bytes.size { continue }
+    used.add("/{start}={chain}")
+    kept.push((start, chain))
+  }
+
+  with_tool(() => {
+    whole = packed_with(bytes, "-r {recipe}")
+    expect run_command("show p").stdout.starts_with("recipe: {used}\n")
+    expect run_command("unpack p {each("old", "link")}") == CommandResult {}
+    expect read_file_bytes("old") == bytes
+    expect packed_with(bytes, "-r {used}") == whole
+
+    var separate = 0
+    for i, (from, chain) in kept {
+      to = if i + 1 < kept.size { kept[i + 1].0 } else { bytes.size }
+      separate += packed_with(bytes[from..to], "-r {chain}").size
+    }
+
+    expect whole.size <= separate
+  })
+}
+
+test "a start that doesn't rise is a bad command line" with scenarios {
+  with_tool(() => {
+    refusal = run_command("pack in p -r none/20=bits/20=swap:2")
+    expect refusal.exit_code == 2 and refusal.stdout == "" and read_file("p") is none
+    expect refusal.stderr.starts_with("refilter: --recipe must be")
   })
 }
 

@@ -1,5 +1,5 @@
-// A recipe is a chain of filters, which run from first to last. It's written as in
-// `swap:2,delta:2:1,split:2,bits`, or as `none` if it's empty.
+// The recipe for one part of a file is a chain of filters, which run from first to last. It's
+// written as in `swap:2,delta:2:1,split:2,bits`, or as `none` if it's empty.
 import ./definitions { applied, differences }
 import ./delta
 import ./planes
@@ -114,8 +114,6 @@ pub Recipe is Shown {
 }
 
 pub Recipe is FromText {
-  misfit = "must be none, or up to 6 of split:W, delta:W:STRIDE, swap:W and bits"
-
   fn read(text: Str) -> Recipe? {
     claim every recipe: Recipe {
       if spells(text, recipe) { result == recipe }
