@@ -42,7 +42,8 @@ data PackOptions {
   beam: Beam = default_beam,  // how many chains to keep in each round, from 1 to 1024
 
   // use this chain, such as delta:2:1,split:2, or one for each part of the file, as in
-  // CHAIN/START=CHAIN/START=CHAIN, where a START is a byte offset
+  // CHAIN/START=CHAIN/START=CHAIN, where a START is a byte offset, and a CHAIN may be auto, to
+  // search for it in just that part
   recipe: Request?,
 }
 
@@ -85,7 +86,11 @@ fn find(path: Path, options: FindOptions) {
 
   refuse_to_overwrite(path, none)
   file = open_raw(path)
-  sample = file.fail_if_changed(() => streaming.read_sample(file, file.size()))
+  sample = file.fail_if_changed(() => {
+    size = file.size()
+    streaming.read_sample(file, size, 0, size)
+  })
+
   found = search.run(sample, options.beam.width, Vectors.detect())
 
   sample_size = sample.sum(block => block.size).with_commas()
@@ -135,9 +140,10 @@ fn refuse_changed(file: io.File, opened: io.Stat) {
 
 fn choose_header(file: io.File, options: PackOptions) -> Header {
   (size, beam_width) = (file.size(), options.beam.width)
-  if options.recipe is some(request) { return request.header(size) }
-  found = search.run(streaming.read_sample(file, size), beam_width, Vectors.detect())
-  Header.whole(size, found.winner.recipe)
+  (options.recipe else requests.one_search).header(size, (start, end) => {
+    sample = streaming.read_sample(file, size, start, end)
+    search.run(sample, beam_width, Vectors.detect()).winner.recipe
+  })
 }
 
 fn change_text(before: Int, after: Int) -> Text {

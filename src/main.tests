@@ -265,6 +265,20 @@ test "any file comes back through any parts, which are no larger than when packe
   })
 }
 
+test "auto stands for the winner on its part's bytes alone" with scenarios {
+  letters = List.filled_by(640, i => u8('0' + i % 64))
+  with_tool(() => {
+    recipe = "auto/3=auto/643=bits/647=swap:2/5000000000=auto"
+    bytes = concat(["HDR", letters, "end\n"])
+    searched = packed_with(bytes, "-b 1 -r {recipe}")
+    expect run_command("show p")
+      == CommandResult { stdout: "recipe: none/3=delta:1:1/643=bits\noriginal: 647 bytes\n" }
+    expect packed_with(bytes, "-r none/3=delta:1:1/643=bits") == searched
+
+    expect packed_with(ramp(), "-b 2 -r auto") == packed_with(ramp(), "-b 2")
+  })
+}
+
 test "a start that doesn't rise is a bad command line" with scenarios {
   with_tool(() => {
     refusal = run_command("pack in p -r none/20=bits/20=swap:2")

@@ -2,30 +2,41 @@
 import ./packed { Header, Part, max_parts }
 import ./recipes { Recipe }
 
+pub type Chain = auto | given(Recipe)
+
 // A part that's asked for. It runs to the next one's start, or to the end of the file.
-pub data Wanted { start: Size, recipe: Recipe }
+pub data Wanted { start: Size, chain: Chain }
 
 pub data Request { parts: List<Wanted> }
   where 1 <= parts.size <= max_parts
     and parts[0].start == 0
     and every i in 1..parts.size { parts[i - 1].start < parts[i].start }
 
+// What `pack` does if it's given no recipe.
+pub const one_search = Request { parts: [Wanted { start: 0, chain: :auto }] }
+
 // The request that gives this header again.
 pub fn Request.of(header: Header) -> Request {
   Request {
     parts: List.filled_by(header.parts.size, i => Wanted {
       start: if i == 0 { 0 } else { header.parts[i - 1].end },
-      recipe: header.parts[i].recipe,
+      chain: :given(header.parts[i].recipe),
     }),
   }
 }
 
 // Fits the parts to a file of this size. Any but the first is dropped if it has no bytes there.
-pub fn Request.header(self, size: Size) -> Header {
+// `search` gives the chain for the bytes from a start to an end, if it's `auto`.
+pub fn Request.header<E>(self, size: Size, search: fn(Size, Size) -> Recipe fails E) -> Header {
   var parts = List<Part>()
   for i, wanted in @parts {
     end = min(@parts.get(i + 1)?.start else size, size)
-    parts.push(Part { end, recipe: wanted.recipe })
+    recipe = match wanted.chain {
+      :auto => search(wanted.start, end)
+      :given(given) => given
+    }
+
+    parts.push(Part { end, recipe })
     if end == size { break }
   }
 
@@ -40,28 +51,40 @@ pub Request is Shown {
 }
 
 fn part_text(part: Wanted) -> Text {
-  if part.start == 0 { "{part.recipe}" } else { "{part.start}={part.recipe}" }
+  chain = chain_text(part.chain)
+  if part.start == 0 { chain } else { "{part.start}={chain}" }
+}
+
+fn chain_text(chain: Chain) -> Text {
+  match chain {
+    :auto => "auto"
+    :given(recipe) => recipe.text()
+  }
+}
+
+fn read_chain(text: Str) -> Chain? {
+  if text == "auto" { :auto } else { :given(try Recipe.read(text)) }
 }
 
 pub Request is FromText {
-  misfit = "must be none, or up to 6 of split:W, delta:W:STRIDE, swap:W and bits, "
+  misfit = "must be none, or up to 6 of split:W, delta:W:STRIDE, swap:W and bits, or auto, "
     + "or up to 1000 such parts, as in CHAIN/START=CHAIN, with rising starts"
 
   fn read(text: Str) -> Request? {
     words = text.split('/').list()
     if words.size > max_parts { return none }
-    var parts: List<Wanted> = [Wanted { start: 0, recipe: try Recipe.read(words[0]) }]
+    var parts: List<Wanted> = [Wanted { start: 0, chain: try read_chain(words[0]) }]
     var previous: Str = "0"
     for word in words[1..] {
-      (digits, chain) = word.cut('=')
+      (digits, rest) = word.cut('=')
       if not digits.bytes.all(byte => byte.is_digit()) or not is_below(previous, digits) {
         return none
       }
 
       // A start that's too large for a size is past the end of every file.
-      recipe = try Recipe.read(try chain)
+      chain = try read_chain(try rest)
       if digits.parse_digits(10) is some(number) and Size.of(number) is some(start) {
-        parts.push(Wanted { start, recipe })
+        parts.push(Wanted { start, chain })
       }
 
       previous = digits

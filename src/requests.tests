@@ -1,5 +1,12 @@
+// In place of a search, this gives a chain that shows which bytes it was asked about.
+fn telltale(start: Size, end: Size) -> Recipe {
+  Recipe { filters: [:delta(1, 1000 + start), :delta(1, 1000 + end)] }
+}
+
 // The recipe that's really used on a file of this size.
-fn used(text: Str, size: Size) -> Text? { "{Request.of((try Request.read(text)).header(size))}" }
+fn used(text: Str, size: Size) -> Text? {
+  "{Request.of((try Request.read(text)).header(size, telltale))}"
+}
 
 test used {
   "bits", 0                              => "bits"
@@ -8,6 +15,12 @@ test used {
   "bits/1=none", 0                       => "bits"
   "bits/9=bits/10=bits/100=swap:2", 100  => "bits/9=bits/10=bits"
   "none/007=bits/10=none/011=bits", 1000 => "none/7=bits/10=none/11=bits"
+}
+
+test "auto is searched for in its own part, unless that's dropped" {
+  expect used("auto", 0) == "delta:1:1000,delta:1:1000"
+  expect used("auto/3=bits/20=auto/99999=auto", 50)
+    == "delta:1:1000,delta:1:1003/3=bits/20=delta:1:1020,delta:1:1050"
 }
 
 test "a start may have any number of digits" {
@@ -41,6 +54,8 @@ test "what isn't a recipe with parts" {
     "none/1_000=bits",
     "none/4k=bits",
     "none/4=split:1",
+    "none/4=auto,bits",
+    "bits,auto",
     "none/20=bits/20=swap:2",
     "none/20=bits/020=swap:2",
     "none/20=bits/9=swap:2",
@@ -64,6 +79,6 @@ test "a printed recipe gives the same header" (first: Recipe, others: List<(u32,
   }
 
   header = Header { parts }
-  expect Request.read("{Request.of(header)}").map(request => request.header(header.size()))
-    == header
+  request = Request.read("{Request.of(header)}") else panic("it reads back")
+  expect request.header(header.size(), telltale) == header
 }

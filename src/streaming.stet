@@ -100,13 +100,15 @@ fn refuse_longer(file: io.File, size: Size) {
   if file.read_exact(size, 1) is not none { fail file.error(:changed) }
 }
 
-pub fn read_sample(file: io.File, file_size: Size) -> List<List<u8>> {
+// Samples the bytes from `start` to `end`, as if they were a file of their own.
+pub fn read_sample(file: io.File, file_size: Size, start: Size, end: Size) -> List<List<u8>> {
+  require start <= end <= file_size
   claim if succeeds { refuse_longer returned _ }
 
   refuse_longer(file, file_size)
-  sampling.choose(block_count(file_size)).map(number => {
-    var block = List.filled(size_of_block(file_size, number), u8(0))
-    read_block(file, number * block_size, edit block)
+  sampling.choose(block_count(end - start)).map(number => {
+    var block = List.filled(size_of_block(end - start, number), u8(0))
+    read_block(file, start + number * block_size, edit block)
     block
   })
 }

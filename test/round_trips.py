@@ -128,10 +128,45 @@ def files_that_end_near_the_edge_of_a_block_or_batch():
         assert run("unpack", "packed", "-").stdout == readings[:size], size
 
 
-def damage_is_refused():
+def recipe_of(packed):
+    return run("show", packed).stdout.split()[1].decode()
+
+
+def auto_is_what_find_gives_on_that_part_alone():
+    # The last piece is too large to be sampled whole, and only its sampled blocks are noise.
+    patchy = [instruments.noise(BLOCK) if number % 3 == 1 else bytes(range(256)) * 1024 for number in range(12)]
+    pieces = [b"HEAD", instruments.doubles(BLOCK), instruments.camera(BLOCK + 2001), b"".join(patchy)]
+    starts = [0, *itertools.accumulate(map(len, pieces[:-1]))]
+    for beam in "1", "8":
+        chains, separate = [], 0
+        for piece in pieces:
+            Path("raw").write_bytes(piece)
+            chains.append(run("find", "raw", "-b", beam).stdout.split()[-1].decode())
+            separate += round_trip("-r", chains[-1])
+
+        Path("raw").write_bytes(b"".join(pieces))
+        assert round_trip("-b", beam, "-r", "auto" + "".join(f"/{start}=auto" for start in starts[1:])) <= separate
+        assert recipe_of("packed") == chains[0] + "".join(map("/{}={}".format, starts[1:], chains[1:]))
+
+
+def the_longest_recipe_works_as_a_file_and_as_a_stream():
+    original = instruments.adc(BLOCK + 6) * 20
+    Path("raw").write_bytes(original)
+    chain = ",".join(["delta:1:65535"] * 6)
+    starts = sorted(random.sample(range(1, 2 * BLOCK), 998)) + [19 * BLOCK]
+    recipe = chain + "".join(f"/{start}={chain}" for start in starts)
+    round_trip("-r", recipe)
+    streamed = run("pack", "raw", "-", "-r", recipe)
+    assert streamed.stdout == Path("packed").read_bytes()
+    assert streamed.stderr.split()[1].decode() == recipe_of("packed") == recipe
+    assert run("unpack", "-", "-", input=streamed.stdout).stdout == original
+    assert b"recipe" in run("pack", "raw", "new", "-r", f"{recipe}/{20 * BLOCK}=none", code=2).stderr
+
+
+def damage_is_refused(recipe):
     original = instruments.adc(2 * BLOCK) + instruments.photons(BLOCK) + instruments.noise(5000)
     Path("raw").write_bytes(original)
-    good = run("pack", "raw", "-", "-r", "delta:2:1,split:2").stdout
+    good = run("pack", "raw", "-", "-r", recipe).stdout
     assert run("unpack", "-", "-", input=good).stdout == original
 
     for _ in range(200):
@@ -145,13 +180,18 @@ def damage_is_refused():
 
 
 def parts_of(packed):
-    """Returns the header, each frame, and whatever comes after the last."""
-    parts, at = [packed[:HEADER]], HEADER
-    for _ in range(0, int.from_bytes(packed[4:12], "little"), BLOCK):
+    """Returns each entry of the header, each frame, and whatever comes after the last."""
+    entries = [packed[:HEADER]]
+    while entries[-1].startswith(b"RFFP"):
+        entries.append(packed[len(entries) * HEADER:][:HEADER])
+
+    ends = [int.from_bytes(entry[4:12], "little") for entry in entries]
+    frames, at = [], len(entries) * HEADER
+    for _ in itertools.chain(*map(range, [0] + ends, ends, itertools.repeat(BLOCK))):
         end = at + FRAME_HEADER + int.from_bytes(packed[at:at + 4], "little")
-        parts.append(packed[at:end])
+        frames.append(packed[at:end])
         at = end
-    return parts + [packed[at:]]
+    return entries + frames + [packed[at:]]
 
 
 def crc64(data):
@@ -180,7 +220,7 @@ def mixes_of(files):
         yield b"".join(map(random.choice, zip(*map(parts_of, files))))
 
 
-def a_mix_of_packed_files_is_refused_or_gives_one_of_them():
+def a_mix_of_packed_files_is_refused_or_gives_one_of_them(cases):
     # If each record ends with its own CRC, then every block has the same CRC of that kind.
     for check in [
         lambda record: b"",
@@ -188,7 +228,7 @@ def a_mix_of_packed_files_is_refused_or_gives_one_of_them():
         lambda record: crc64(record).to_bytes(8, "little"),
     ]:
         originals, files = [], []
-        for size, recipe in [(2 * BLOCK + 64, "none")] * 2 + [(2 * BLOCK, "none"), (2 * BLOCK, "bits")]:
+        for size, recipe in cases:
             record = random.randbytes(64 - len(check(b"")))
             originals.append((record + check(record)) * (size // 64))
             Path("raw").write_bytes(originals[-1])
@@ -479,8 +519,16 @@ a_large_file_is_sampled_in_the_middle_of_each_quarter()
 pack_uses_the_beam_that_it_is_given()
 the_widest_beam_works()
 files_that_end_near_the_edge_of_a_block_or_batch()
-damage_is_refused()
-a_mix_of_packed_files_is_refused_or_gives_one_of_them()
+auto_is_what_find_gives_on_that_part_alone()
+the_longest_recipe_works_as_a_file_and_as_a_stream()
+damage_is_refused("delta:2:1,split:2")
+damage_is_refused(f"none/6=delta:2:1,split:2/{2 * BLOCK}=split:4,bits/{3 * BLOCK}=none")
+a_mix_of_packed_files_is_refused_or_gives_one_of_them(
+    [(2 * BLOCK + 64, "none")] * 2 + [(2 * BLOCK, "none"), (2 * BLOCK, "bits")]
+)
+a_mix_of_packed_files_is_refused_or_gives_one_of_them(
+    [(4096, "none/64=bits/128=none")] * 2 + [(4096, "bits/64=bits/128=none"), (4096, "none")]
+)
 a_file_and_a_stream_refuse_the_same_damage()
 a_file_of_many_blocks_that_another_build_packed_unpacks()
 input_of_an_unknown_size_is_refused()
