@@ -2,9 +2,11 @@ import cli
 import file_details
 import io
 import system
+import ./costs { Plan }
 import ./findings { Trial }
 import ./output
 import ./packed { Damaged, Header }
+import ./planning
 import ./processor { Vectors }
 import ./recipes { Recipe }
 import ./requests { Request }
@@ -36,20 +38,25 @@ const default_beam = Beam { width: 8 }
 
 data FindOptions {
   beam: Beam = default_beam,  // how many chains to keep in each round, from 1 to 1024
+  parts: Bool,                // only print the recipe and the size that pack --parts would give
 }
 
 data PackOptions {
   beam: Beam = default_beam,  // how many chains to keep in each round, from 1 to 1024
+  parts: Bool,                // find the parts of the file that need chains of their own
 
   // use this chain, such as delta:2:1,split:2, or one for each part of the file, as in
   // CHAIN/START=CHAIN/START=CHAIN, where a START is a byte offset, and a CHAIN may be auto, to
   // search for it in just that part
   recipe: Request?,
-}
+} where not parts or recipe is none, "--parts can't be used with --recipe"
 
 Command is cli.Cli
-FindOptions is cli.Cli { beam as "-b --beam N" }
-PackOptions is cli.Cli { beam as "-b --beam N", recipe as "-r --recipe RECIPE" }
+FindOptions is cli.Cli { beam as "-b --beam N", parts as "-p --parts" }
+
+PackOptions is cli.Cli {
+  beam as "-b --beam N", parts as "-p --parts", recipe as "-r --recipe RECIPE"
+}
 
 table Refusal     | message: LogLine {
   output_is_input | "the output would overwrite the input"
@@ -86,6 +93,11 @@ fn find(path: Path, options: FindOptions) {
 
   refuse_to_overwrite(path, none)
   file = open_raw(path)
+  if options.parts {
+    plan = file.fail_if_changed(() => find_parts(file, options.beam))
+    return io.write_stdout("{summary(plan.header, plan.size)}\n")
+  }
+
   sample = file.fail_if_changed(() => {
     size = file.size()
     streaming.read_sample(file, size, 0, size)
@@ -113,37 +125,56 @@ fn pack(path: Path, out: Path?, options: PackOptions) {
   opened = raw.stat()
 
   // A search can't be canceled, so it has to be over before there's a draft to clean up.
-  header = choose_header(raw, options)
+  plan: Plan? = if options.parts { find_parts(raw, options.beam) } else { none }
+  header =
+    plan?.header else choose_header(raw, options.recipe else requests.one_search, options.beam)
   packed_size = output.save_or_print(
     out,
     output.mode_for(file_details.metadata_of(raw)),
     raw,
     fill: (take file, draft) => {
       size = streaming.pack(file, header, draft)
-      refuse_changed(file, opened)
+      refuse_changed(file, opened, size, plan?.size)
       size
     },
     stream: (take file, write) => {
       size = streaming.pack_to_stream(file, header, write)
-      refuse_changed(file, opened)
+      refuse_changed(file, opened, size, plan?.size)
       size
     },
   )
 
   // This goes to standard error, since the packed file may be on standard output.
-  io.print_error("recipe: {Request.of(header)}\n{change_text(header.size(), packed_size)}")
+  io.print_error(summary(header, packed_size))
 }
 
-fn refuse_changed(file: io.File, opened: io.Stat) {
+// A file that's mapped into a writer's memory can change and keep its time. What `--parts` promises
+// rests on the sizes that it measured, so those have to hold too.
+fn refuse_changed(file: io.File, opened: io.Stat, packed_size: Size, planned_size: Size?) {
+  claim if succeeds { planned_size is none or planned_size == packed_size }
+
   if file.stat() != opened { fail file.error(:changed) }
+  if planned_size is some(planned) and planned != packed_size { fail file.error(:changed) }
 }
 
-fn choose_header(file: io.File, options: PackOptions) -> Header {
-  (size, beam_width) = (file.size(), options.beam.width)
-  (options.recipe else requests.one_search).header(size, (start, end) => {
-    sample = streaming.read_sample(file, size, start, end)
-    search.run(sample, beam_width, Vectors.detect()).winner.recipe
+fn choose_header(file: io.File, request: Request, beam: Beam) -> Header {
+  size = file.size()
+  request.header(size, (start, end) => {
+    search.run(
+      streaming.read_sample(file, size, start, end),
+      beam.width,
+      Vectors.detect(),
+    ).winner.recipe
   })
+}
+
+fn find_parts(file: io.File, beam: Beam) -> Plan {
+  usual = choose_header(file, requests.one_search, beam)
+  planning.plan(file, usual.size(), usual.parts[0].recipe)
+}
+
+fn summary(header: Header, packed_size: Size) -> Text {
+  "recipe: {Request.of(header)}\n{change_text(header.size(), packed_size)}"
 }
 
 fn change_text(before: Int, after: Int) -> Text {

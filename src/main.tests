@@ -279,6 +279,50 @@ test "auto stands for the winner on its part's bytes alone" with scenarios {
   })
 }
 
+test "--parts can't be given with a recipe" with scenarios {
+  with_tool(() => {
+    expect run_command("pack in p {each("--parts -r none", "--recipe auto -p")}")
+      == failure(2, "--parts can't be used with --recipe (see --help)")
+    expect read_file("p") is none
+  })
+}
+
+test "find --parts prints the recipe and the size, and writes no file" with scenarios {
+  (text, sizes) = each(
+    ("0010 0020 0030 0040 0050 0060 0070\n", "35 -> 91 bytes (0.38x)"),
+    ("", "0 -> 48 bytes (0.00x)"),
+  )
+  with_tool(() => {
+    write_file("in", text)
+    names = names_on_disk()
+    expect run_command("find in --parts") == CommandResult { stdout: "recipe: none\n{sizes}\n" }
+    expect names_on_disk() == names
+  })
+}
+
+test "--parts writes the baseline, or a file that's 1% smaller, just as find says" (
+  steps: List<u8>,
+  repeats: u8,
+) with scenarios {
+  var bytes = List<u8>(), reading = u16(0)
+  for _ in 0..=repeats % 8 {
+    for step in steps.first_items(40) {
+      reading +%= u16(step)
+      bytes.put_le16(reading)
+    }
+  }
+
+  with_tool(() => {
+    (unfiltered, usual) = (packed_with(bytes, "-r none"), packed_with(bytes, "-b 1"))
+    baseline = if unfiltered.size <= usual.size { unfiltered } else { usual }
+    found = run_command("find in -p -b 1")
+    expect run_command("pack in link -p -b 1") == CommandResult { stderr: found.stdout }
+    written = read_file_bytes("old") else panic("pack succeeded")
+    expect written == baseline or 100 * written.size <= 99 * baseline.size
+    expect packed_with(bytes, "-r {found.stdout.lines()[0].trim_prefix("recipe: ")}") == written
+  })
+}
+
 test "a start that doesn't rise is a bad command line" with scenarios {
   with_tool(() => {
     refusal = run_command("pack in p -r none/20=bits/20=swap:2")

@@ -163,6 +163,33 @@ def the_longest_recipe_works_as_a_file_and_as_a_stream():
     assert b"recipe" in run("pack", "raw", "new", "-r", f"{recipe}/{20 * BLOCK}=none", code=2).stderr
 
 
+def pack_in_parts(original, *options):
+    """Checks all that --parts promises for any file, and returns the size and the recipe's parts."""
+    Path("raw").write_bytes(original)
+    baseline = min(run("pack", "raw", "-", "-r", "none").stdout, run("pack", "raw", "-", *options).stdout, key=len)
+    size = round_trip("--parts", *options)
+    packed, recipe = Path("packed").read_bytes(), recipe_of("packed")
+    assert packed == baseline or 100 * size <= 99 * len(baseline), recipe
+
+    streamed = run("pack", "raw", "-", "-p", *options)
+    assert streamed.stdout == packed == run("pack", "raw", "-", "-r", recipe).stdout, recipe
+    assert run("find", "raw", "-p", *options).stdout == streamed.stderr, recipe
+    return size, recipe.split("/")
+
+
+def parts_take_account_of_blocks_that_the_sample_misses():
+    # Only the sampled blocks are silent.
+    loud = instruments.adc(BLOCK)
+    size, _ = pack_in_parts(b"".join(bytes(BLOCK) if number % 3 == 1 else loud for number in range(12)))
+    assert size <= round_trip("-r", "delta:2:1,split:2") < 0.6 * round_trip()
+
+    # Only the sampled blocks gain by a filter, and the others lose by it.
+    ramp = bytes(i // 256 % 256 for i in range(BLOCK))
+    few = bytes(random.choices(b"\x00\x11\x57\xc9", k=BLOCK))
+    size, _ = pack_in_parts(b"".join(ramp if number % 3 == 1 else few for number in range(12)))
+    assert size <= round_trip("-r", "none") < round_trip()
+
+
 def damage_is_refused(recipe):
     original = instruments.adc(2 * BLOCK) + instruments.photons(BLOCK) + instruments.noise(5000)
     Path("raw").write_bytes(original)
@@ -307,7 +334,9 @@ def input_of_an_unknown_size_is_refused():
     if os.path.exists("/proc/version"):  # Its size is 0, but it isn't empty.
         for out in "new", "-":
             run("pack", "/proc/version", out, code=2)
+            run("pack", "/proc/version", out, "--parts", code=2)
         assert run("find", "/proc/version", code=2).stdout == b""
+        assert run("find", "/proc/version", "--parts", code=2).stdout == b""
 
     assert not os.path.exists("new")
 
@@ -521,6 +550,7 @@ the_widest_beam_works()
 files_that_end_near_the_edge_of_a_block_or_batch()
 auto_is_what_find_gives_on_that_part_alone()
 the_longest_recipe_works_as_a_file_and_as_a_stream()
+parts_take_account_of_blocks_that_the_sample_misses()
 damage_is_refused("delta:2:1,split:2")
 damage_is_refused(f"none/6=delta:2:1,split:2/{2 * BLOCK}=split:4,bits/{3 * BLOCK}=none")
 a_mix_of_packed_files_is_refused_or_gives_one_of_them(
