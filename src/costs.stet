@@ -41,6 +41,13 @@ pub fn Costs.best(self, first: Size, end: Size) -> read Column {
 
 pub fn Costs.least(self, first: Size, end: Size) -> Size { @best(first, end).between(first, end) }
 
+// The size of all the frames if each cell had the chain that does best on it.
+pub fn Costs.least_total(self) -> Size {
+  var total: Size = 0
+  for cell in 0..@cells.count() { total += @least(cell, cell + 1) }
+  total
+}
+
 // A way to pack the file, and the size of the whole packed file.
 pub data Plan { header: Header, size: Size }
 

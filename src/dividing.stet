@@ -11,39 +11,36 @@ pub fn choose(costs: Costs, unfiltered: Plan, usual: Plan) -> Plan {
     or 100 * result.size <= 99 * min(unfiltered.size, usual.size)
 
   baseline = if usual.size < unfiltered.size { usual } else { unfiltered }
-  goal = baseline.size - baseline.size.ceil_div(100)
-  divided = costs.plan(edges_of_parts(costs, goal))
-  if divided.size <= goal { divided } else { baseline }
+  divided = costs.plan(edges_of_parts(costs))
+  if divided.size <= baseline.size - baseline.size.ceil_div(100) { divided } else { baseline }
 }
 
-// Every cell starts as a part, and the two neighbors that lose least by it are joined, over and
-// over. Chains that are nearly as good as each other would take turns by chance, so up to 1% of the
-// size is given up for fewer parts, as long as that doesn't miss the goal.
-fn edges_of_parts(costs: Costs, goal: Size) -> List<Size> {
-  count = costs.cells.count()
+// Every cell starts as a part. Then the two neighbors that lose least by it are joined, over and
+// over, until each edge that's left earns its place and there aren't too many.
+fn edges_of_parts(costs: Costs) -> List<Size> {
+  (count, total) = (costs.cells.count(), costs.least_total())
   var edges = List.filled_by(count + 1, cell => Size(cell))
-  var losses = List.filled_by(count - 1, part => loss_by_joining(costs, edges, part))
-  var size = packed.trailer_size, least = Int.max_value()
-  for cell in 0..count { size += entry_size + costs.least(cell, cell + 1) }
-
-  while losses.find_min_by(loss => loss) is some(part) {
-    if edges.size - 1 <= max_parts {
-      least = min(least, size)
-      if losses[part] > 0 and size + losses[part] > min(least + least / 100, goal) { break }
-    }
-
-    size += losses.remove(part)
+  var seams = List.filled_by(count - 1, part => seam_after(costs, edges, part, total))
+  while seams.find_min_by(seam => (seam.earns_its_place, seam.saving)) is some(part) {
+    if seams[part].earns_its_place and seams.size < max_parts { break }
+    _ = seams.remove(part)
     _ = edges.remove(part + 1)
-    for neighbor in max(part - 1, 0)..min(part + 1, losses.size) {
-      losses[neighbor] = loss_by_joining(costs, edges, neighbor)
+    for neighbor in max(part - 1, 0)..min(part + 1, seams.size) {
+      seams[neighbor] = seam_after(costs, edges, neighbor, total)
     }
   }
 
   edges
 }
 
-// How much the packed file grows if this part and the next become one.
-fn loss_by_joining(costs: Costs, edges: [Size], part: Size) -> Int {
+// The edge between two parts, and how much the packed file would grow without it.
+data Seam { saving: Int, earns_its_place: Bool }
+
+// On a steady signal, chains that are nearly as good as each other lead in turn by chance. So an
+// edge has to save more than an eighth of the smaller of its parts, or else 1% of the total.
+fn seam_after(costs: Costs, edges: [Size], part: Size, total: Size) -> Seam {
   (first, middle, end) = (edges[part], edges[part + 1], edges[part + 2])
-  costs.least(first, end) - costs.least(first, middle) - costs.least(middle, end) - entry_size
+  (left, right) = (costs.least(first, middle), costs.least(middle, end))
+  saving = costs.least(first, end) - left - right - entry_size
+  Seam { saving, earns_its_place: saving > min(min(left, right) / 8, total / 100) }
 }

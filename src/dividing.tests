@@ -43,6 +43,11 @@ test "chains that are nearly as good as each other don't take turns" {
   expect summary(steady + [[10_000, 90_000, 90_000]]) == "bits/2097152=none 410088"
 }
 
+test "but a slight lead gets a part if it lasts long enough to save 1%" {
+  rows: List<[Size; 3]> = List.filled_by(8, i => [90_000, 50_000, 48_000 + 4000 * (i / 4)])
+  expect summary(rows) == "split:2/1048576=bits 392088"
+}
+
 test "of two chains that tie on a part, it gets the shorter" {
   expect summary([[9000, 500, 9000], [500, 9000, 500]]) == "bits/262144=none 1088"
 }
@@ -57,9 +62,10 @@ test "kinds that take turns too often for the limit still get nearly 1,000 parts
 }
 
 test "but only the baseline if 1,000 parts can't save 1%" {
-  // With 2,000 parts it would be 1.4% smaller.
-  (odd, even) = ([Size(90_000), 10_000, 10_370], [Size(90_000), 10_370, 10_000])
-  expect summary(List.filled_by(2000, i => if i % 2 == 0 { even } else { odd })) == "bits 20370048"
+  // With 2,000 parts it would be 1.3% smaller. The last block is noise.
+  (odd, even) = ([Size(9000), 1000, 1200], [Size(9000), 1200, 1000])
+  rows = List.filled_by(2000, i => if i % 2 == 0 { even } else { odd })
+  expect summary(rows + [[7_000_000; 3]]) == "bits 9200048"
 }
 
 test "a plan's size is that of its parts" (drawn: List<[u16; 3]>, last: [u16; 3]) {

@@ -170,7 +170,7 @@ fn choose_header(file: io.File, request: Request, beam: Beam) -> Header {
 
 fn find_parts(file: io.File, beam: Beam) -> Plan {
   usual = choose_header(file, requests.one_search, beam)
-  planning.plan(file, usual.size(), usual.parts[0].recipe)
+  planning.plan(file, usual.size(), usual.parts[0].recipe, beam.width)
 }
 
 fn summary(header: Header, packed_size: Size) -> Text {

@@ -34,7 +34,7 @@ pub fn run(sample: [List<u8>], beam_width: BeamWidth, vectors: Vectors) -> Findi
 }
 
 // How many bytes `pack` writes for these blocks, apart from the headers.
-fn packed_size(recipe: Recipe, sample: [List<u8>], vectors: Vectors) -> Int {
+pub fn packed_size(recipe: Recipe, sample: [List<u8>], vectors: Vectors) -> Int {
   parallel
     .map(sample, bytes => {
       var block = Buffers.new(), encoder = Box.of(Encoder.new(vectors)), frame = List<u8>()

@@ -45,6 +45,15 @@ def camera(size):
     return pack("<H", [int(level) + columns[i % 1000] for i, level in enumerate(light)])
 
 
+def grid(size):
+    """Rows of 1,024 32-bit floats, from a smooth field."""
+    return pack("<f", [280 + 10 * math.sin(i % 1024 / 70) * math.cos(i // 1024 / 50) for i in range(size // 4)])
+
+
+def stereo(size):
+    return pack("<h", [int(9000 * wave(i // 2 * 3, i % 2 * 2) + random.gauss(0, 8)) for i in range(size // 2)])
+
+
 def photons(size):
     """32-bit counts that are mostly 0."""
     return pack("<I", [int(random.expovariate(3)) for _ in range(size // 4)])

@@ -51,6 +51,19 @@ def a_large_file_takes_little_memory():
     assert peak < 64 * (1 << 20 if sys.platform == "darwin" else 1 << 10), peak
 
 
+def kinds_that_take_turns_too_often_get_1000_parts_in_little_memory():
+    turn = instruments.camera(BLOCK) + instruments.doubles(BLOCK)
+    with open("raw", "wb") as file:
+        for _ in range(550):
+            file.write(turn)
+
+    usual = round_trip()
+    assert round_trip("--parts") < 0.8 * usual
+    assert 990 <= len(recipe_of("packed").split("/")) <= 1000
+    peak = resource.getrusage(resource.RUSAGE_CHILDREN).ru_maxrss
+    assert peak < 64 * (1 << 20 if sys.platform == "darwin" else 1 << 10), peak
+
+
 def the_winner_matches_what_an_expert_would_choose():
     for make, expert in [
         (instruments.adc, "delta:2:1,split:2"),
@@ -188,6 +201,44 @@ def parts_take_account_of_blocks_that_the_sample_misses():
     few = bytes(random.choices(b"\x00\x11\x57\xc9", k=BLOCK))
     size, _ = pack_in_parts(b"".join(ramp if number % 3 == 1 else few for number in range(12)))
     assert size <= round_trip("-r", "none") < round_trip()
+
+
+def parts_come_close_to_the_pieces_packed_separately():
+    makers = [
+        instruments.camera, instruments.grid, instruments.stereo,
+        instruments.timestamps, instruments.doubles, instruments.big_endian_adc,
+    ]
+    kinds = [make(16 * BLOCK) for make in makers]
+    for size in 16 * BLOCK, 4_000_000:  # The second ends partway through a block.
+        pieces, separate = [kind[:size] for kind in kinds], []
+        for piece in pieces:
+            Path("raw").write_bytes(piece)
+            separate.append(round_trip())
+
+        for count in 3, 6:
+            packed, parts = pack_in_parts(b"".join(pieces[:count]))
+            assert packed <= 1.1 * sum(separate[:count]) and len(parts) <= 3 * count, parts
+
+    for make, kind in zip(makers, kinds):
+        assert len(pack_in_parts(kind)[1]) == 1, make
+
+
+def parts_find_a_kind_that_looks_like_noise():
+    rows = (instruments.noise(3001) * 300)[:3 * BLOCK]
+    size, _ = pack_in_parts(instruments.noise(20 * BLOCK) + rows + instruments.noise(BLOCK))
+    assert size < 22 * BLOCK
+
+
+def parts_that_would_save_less_than_a_hundredth_are_not_made():
+    for readings, count in (3000, 1), (60_000, 2):
+        original = instruments.noise(8 * BLOCK) + instruments.adc(readings)
+        size, parts = pack_in_parts(original + instruments.noise(BLOCK - readings), "-b", "2")
+        assert len(parts) <= count and (size < round_trip("-r", "none")) == (count > 1), parts
+
+
+def parts_are_searched_with_the_beam_that_is_given():
+    original = instruments.noise(6 * BLOCK) + instruments.doubles(BLOCK) + instruments.noise(BLOCK)
+    assert pack_in_parts(original, "-b", "8")[0] < pack_in_parts(original, "-b", "1")[0]
 
 
 def damage_is_refused(recipe):
@@ -428,7 +479,7 @@ def a_signal_ends_a_long_search_or_a_blocked_write_at_once():
     Path("raw").write_bytes(instruments.adc(4 * BLOCK))
     names = set(os.listdir())
     one_core = {**os.environ, "STET_CORES": "1"}  # So the widest search takes seconds on any machine.
-    for arguments in ["new", "-b", "1024"], ["-", "-r", "none"], ["/dev/stdout", "-r", "none"]:
+    for arguments in ["new", "-b", "1024"], ["new", "-p", "-b", "64"], ["-", "-r", "none"], ["/dev/stdout", "-r", "none"]:
         command = [os.environ["PROGRAM"], "pack", "raw", *arguments]
         with subprocess.Popen(command, stdout=subprocess.PIPE, stderr=subprocess.PIPE, env=one_core) as process:
             time.sleep(0.3)
@@ -464,6 +515,14 @@ def any_number_of_cores_writes_the_same():
         assert run("unpack", "packed", "-").stdout == Path("raw").read_bytes(), cores
 
     del os.environ["STET_CORES"]
+
+
+def any_number_of_cores_finds_the_same_parts():
+    Path("raw").write_bytes((instruments.camera(700_000) + instruments.track(900_000)) * 3)
+    expected = run("pack", "raw", "-", "-p").stdout
+    assert expected.startswith(b"RFFP")
+    for cores in "1", "3", "16":
+        assert run("pack", "raw", "-", "-p", env={**os.environ, "STET_CORES": cores}).stdout == expected, cores
 
 
 def an_output_keeps_its_mode_and_a_link_stays_a_link():
@@ -542,6 +601,7 @@ def only_a_named_regular_input_limits_only_a_new_output():
 
 random.seed(1)
 a_large_file_takes_little_memory()
+kinds_that_take_turns_too_often_get_1000_parts_in_little_memory()
 the_winner_matches_what_an_expert_would_choose()
 no_part_of_the_winner_can_be_done_by_fewer_filters()
 a_large_file_is_sampled_in_the_middle_of_each_quarter()
@@ -551,6 +611,10 @@ files_that_end_near_the_edge_of_a_block_or_batch()
 auto_is_what_find_gives_on_that_part_alone()
 the_longest_recipe_works_as_a_file_and_as_a_stream()
 parts_take_account_of_blocks_that_the_sample_misses()
+parts_come_close_to_the_pieces_packed_separately()
+parts_find_a_kind_that_looks_like_noise()
+parts_that_would_save_less_than_a_hundredth_are_not_made()
+parts_are_searched_with_the_beam_that_is_given()
 damage_is_refused("delta:2:1,split:2")
 damage_is_refused(f"none/6=delta:2:1,split:2/{2 * BLOCK}=split:4,bits/{3 * BLOCK}=none")
 a_mix_of_packed_files_is_refused_or_gives_one_of_them(
@@ -569,6 +633,7 @@ a_signal_stops_the_work_and_leaves_nothing_behind()
 a_signal_ends_a_long_search_or_a_blocked_write_at_once()
 a_hangup_is_ignored_under_nohup()
 any_number_of_cores_writes_the_same()
+any_number_of_cores_finds_the_same_parts()
 an_output_keeps_its_mode_and_a_link_stays_a_link()
 a_new_output_lacks_what_its_input_denies_to_other_people()
 only_a_named_regular_input_limits_only_a_new_output()
