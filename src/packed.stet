@@ -214,10 +214,21 @@ pub fn Header.decode(input: [u8]) -> Header {
     if spells(input, header) { succeeds and result == header }
   }
 
+  prove every header: Header {
+    if spells(input, header) { has_entry(input, 0, header.mark(0), header.parts[0]) }
+  }
+
   if mark_of(input) is none { fail Damaged.not_packed }
   var parts = List<Part>()
   for i in 0..max_parts {
     invariant parts.size == i and every done in 0..i { has_entry(input, done, :more, parts[done]) }
+    invariant every header: Header {
+      if spells(input, header) { i < header.parts.size and parts == header.parts[..i] }
+    }
+
+    prove every header: Header {
+      if spells(input, header) { has_entry(input, i, header.mark(i), header.parts[i]) }
+    }
 
     entry = input.slice(i * entry_size, (i + 1) * entry_size) else fail Damaged.cut_short
     (mark, part) = decode_entry(entry, last_checksum(input[..i * entry_size]))

@@ -133,7 +133,7 @@ pub Recipe is FromText {
   }
 }
 
-spec fn spells(text: Str, recipe: Recipe) -> Bool {
+pub spec fn spells(text: Str, recipe: Recipe) -> Bool {
   if recipe.filters.is_empty() { return text == "none" }
   words = text.parts(',')
   text != "none"

@@ -17,6 +17,11 @@ pub const one_search = Request { parts: [Wanted { start: 0, chain: :auto }] }
 
 // The request that gives this header again.
 pub fn Request.of(header: Header) -> Request {
+  claim result.parts.size == header.parts.size and every i, part in header.parts {
+    result.parts[i].chain == :given(part.recipe)
+      and (i == header.parts.size - 1 or result.parts[i + 1].start == part.end)
+  }
+
   Request {
     parts: List.filled_by(header.parts.size, i => Wanted {
       start: if i == 0 { 0 } else { header.parts[i - 1].end },
@@ -28,8 +33,18 @@ pub fn Request.of(header: Header) -> Request {
 // Fits the parts to a file of this size. Any but the first is dropped if it has no bytes there.
 // `search` gives the chain for the bytes from a start to an end, if it's `auto`.
 pub fn Request.header<E>(self, size: Size, search: fn(Size, Size) -> Recipe fails E) -> Header {
+  claim if succeeds {
+    result.size() == size
+      and result.has_trailer
+      and @is_followed_by(result.parts)
+      and (result.parts.size == @parts.size or @parts[result.parts.size].start >= size)
+  }
+
   var parts = List<Part>()
   for i, wanted in @parts {
+    invariant parts.size == i and @is_followed_by(parts)
+    invariant i == 0 or (i < @parts.size and parts[i - 1].end == @parts[i].start < size)
+
     end = min(@parts.get(i + 1)?.start else size, size)
     recipe = match wanted.chain {
       :auto => search(wanted.start, end)
@@ -43,19 +58,64 @@ pub fn Request.header<E>(self, size: Size, search: fn(Size, Size) -> Recipe fail
   Header { parts }
 }
 
+// These are its first few parts. Each starts where it was asked to, and has any chain that was
+// given.
+spec fn Request.is_followed_by(self, parts: [Part]) -> Bool {
+  parts.size <= @parts.size and every i, part in parts {
+    (i == 0 or parts[i - 1].end == @parts[i].start)
+      and (@parts[i].chain is :auto or @parts[i].chain == :given(part.recipe))
+  }
+}
+
+// This is here for its claim: the recipe that's printed gives the same header again.
+pub fn gives_the_same(header: Header) -> Bool {
+  require header.has_trailer
+  claim result
+
+  request = Request.read(Request.of(header).text()) else return false
+  request.header(header.size(), (_, _) => Recipe {}) == header
+}
+
+spec fn spells(text: Str, request: Request) -> Bool {
+  words = text.parts('/')
+  words.size == request.parts.size
+    and every i in 0..words.size { spells_part(words[i], request.parts[i]) }
+}
+
+spec fn spells_part(word: Str, part: Wanted) -> Bool {
+  if part.start == 0 { return spells_chain(word, part.chain) }
+  word.cut('=') is (digits, some(rest))
+    and digits.bytes.all(byte => byte.is_digit())
+    and digits.parse_digits(10) == part.start
+    and spells_chain(rest, part.chain)
+}
+
+spec fn spells_chain(text: Str, chain: Chain) -> Bool {
+  match chain {
+    :auto => text == "auto"
+    :given(recipe) => text != "auto" and recipes.spells(text, recipe)
+  }
+}
+
 pub Request is Shown {
   fn text(self) -> Text {
+    claim spells(result, self)
+
     words = List.filled_by(@parts.size, i => part_text(@parts[i]))
     words.join("/")
   }
 }
 
 fn part_text(part: Wanted) -> Text {
+  claim not result.has('/') and spells_part(result, part)
+
   chain = chain_text(part.chain)
   if part.start == 0 { chain } else { "{part.start}={chain}" }
 }
 
 fn chain_text(chain: Chain) -> Text {
+  claim spells_chain(result, chain) and not result.has('/')
+
   match chain {
     :auto => "auto"
     :given(recipe) => recipe.text()
@@ -63,6 +123,10 @@ fn chain_text(chain: Chain) -> Text {
 }
 
 fn read_chain(text: Str) -> Chain? {
+  claim every chain: Chain {
+    if spells_chain(text, chain) { result == chain }
+  }
+
   if text == "auto" { :auto } else { :given(try Recipe.read(text)) }
 }
 
@@ -71,11 +135,21 @@ pub Request is FromText {
     + "or up to 1000 such parts, as in CHAIN/START=CHAIN, with rising starts"
 
   fn read(text: Str) -> Request? {
+    claim every request: Request {
+      if spells(text, request) { result == request }
+    }
+
     words = text.split('/').list()
     if words.size > max_parts { return none }
     var parts: List<Wanted> = [Wanted { start: 0, chain: try read_chain(words[0]) }]
     var previous: Str = "0"
-    for word in words[1..] {
+    for i, word in words[1..] {
+      invariant every request: Request {
+        if spells(text, request) {
+          parts == request.parts[..i + 1] and previous.parse_digits(10) == request.parts[i].start
+        }
+      }
+
       (digits, rest) = word.cut('=')
       if not digits.bytes.all(byte => byte.is_digit()) or not is_below(previous, digits) {
         return none
@@ -94,8 +168,9 @@ pub Request is FromText {
   }
 }
 
-// Compares two numbers of any length.
+// Compares two numbers, even if they're too large for an Int.
 fn is_below(first: Str, second: Str) -> Bool {
+  if (first.parse_digits(10), second.parse_digits(10)) is (some(x), some(y)) { return x < y }
   (a, b) = (first.trim_start_chars("0"), second.trim_start_chars("0"))
   (a.size, a) < (b.size, b)
 }
