@@ -450,6 +450,33 @@ test "a file that changes meanwhile is packed as it was or as it is, or else ref
   })
 }
 
+test "--parts on a file that changes meanwhile gives its answer before or after, or refuses it"
+    with scenarios {
+  (command, changed) = (each("find in -p -b 1", "pack in p -p -b 1"), each("b", "abc").repeat(20))
+  original = "ab".repeat(30)
+  with_tool(() => {
+    answers = [original, changed].map(text => {
+      write_file("in", text)
+      run_command(command)
+    })
+
+    for operation in 1..=60 {
+      write_file("in", original)
+      (answer, change) = sim.pause_at_file_operation(
+        operation,
+        1m,
+        () => run_command(command),
+        _ => write_file("in", changed),
+      )
+
+      expect answers.has(answer) or answer == failure(2, "\"in\": it has changed since it was read")
+      if change is none { return }
+    }
+
+    panic("no command takes that many operations")
+  })
+}
+
 test "mistakes on the command line" with scenarios {
   with_tool(() => {
     expect run_command("pack x p -r none") == failure(2, "\"x\": no such file or folder")
@@ -561,6 +588,15 @@ fn set_mode(name: Str, mode: Int) {
 
 fn mode_of(name: Str) -> Int? {
   main_host().run_function(() => (file_details.metadata("./{name}", false) catch _ { none })?.mode)
+}
+
+test "a private file stays private if it's packed in parts" with scenarios {
+  with_tool(() => {
+    set_mode("in", 0o600)
+    expect run_command("pack in p {each("-r none/1=auto -b 1", "-p -b 1")}").exit_code == 0
+    expect run_command("unpack p out") == CommandResult {}
+    expect mode_of("p") == 0o600 and mode_of("out") == 0o600
+  })
 }
 
 test "a private file packs and unpacks to a private one" with scenarios {
