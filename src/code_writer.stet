@@ -417,8 +417,6 @@ inline fn halves(fours: Joined) -> (Pieces, Pieces) {
 
   var front = Pieces { bits: [0; 8], size: [0; 8] }, back = Pieces { bits: [0; 8], size: [0; 8] }
   for k in 0..8 {
-    invariant are_halves(fours, front, back, k)
-
     (lows, highs) = (fours.low.load_le64(8 * k), fours.high.load_le64(8 * k))
     front.bits[k] = (lows & 0xffff_ffff) | (highs <<% 32)
     back.bits[k] = (lows >> 32) | (highs & 0xffff_ffff_0000_0000)

@@ -316,7 +316,6 @@ simd fn read_lengths(input: [u8]) -> (Lengths, Size)? {
     invariant every value in 0..2 * k { lengths[value] == min(nibble(nibbles, value), max_length) }
 
     (even, odd) = (nibbles[k] & 15, nibbles[k] >> 4)
-    prove even == nibble(nibbles, 2 * k) and odd == nibble(nibbles, 2 * k + 1)
     longest = max(longest, max(even, odd))
     lengths[2 * k] = min(even, max_length)
     lengths[2 * k + 1] = min(odd, max_length)

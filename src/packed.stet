@@ -162,8 +162,6 @@ spec fn is_in_slot(bytes: [u8], slot: Int, filters: [Filter]) -> Bool {
 pub proof fn header_reads_back(header: Header, file: [u8]) {
   require file.starts_with(header.encode())
   claim Header.decode(file) == header
-
-  prove spells(file, header)
 }
 
 pub fn Header.encode(self) -> List<u8> {

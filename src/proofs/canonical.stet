@@ -65,8 +65,6 @@ proof fn no_code_starts_another(lengths: Lengths, a: u8, b: u8) {
   start = code_of(lengths, b) >> (long - short)
   code_fits(lengths, a)
   code_fits(lengths, b)
-  bit_strings.bits_of_a_shift(code_of(lengths, b), long - short)
-  prove every i in 0..short { word_bits(start, short)[i] == code_bits(lengths, b)[i] }
   bit_strings.same_bits(code_of(lengths, a), start, short)
   if short < long {
     prove start >= first_code(lengths, short) + count_below(lengths, short, 256)

@@ -260,13 +260,6 @@ proof fn byte_is_held(
   prove every d in 0..3 { has_bit(sets.digits[d][digits[d]][part][k], bit) } by {
     bit_of_a_digit(u64.max_value(), rows[7 - 2 * d][k], rows[6 - 2 * d][k], digits[d], bit)
   }
-
-  (first, second, third) = (
-    sets.digits[0][digits[0]][part][k],
-    sets.digits[1][digits[1]][part][k],
-    sets.digits[2][digits[2]][part][k],
-  )
-  bit_of_a_digit(third & (second & first), rows[1][k], rows[0][k], digits[3], bit)
 }
 
 proof fn digits_of_members(sets: Sets) {
@@ -320,14 +313,6 @@ spec fn field(packed: u64, number: Int) -> u16 {
 
 proof fn ones_split(word: u64, mask: u64) {
   claim word.count_ones() == (word & mask).count_ones() + (word & ~mask).count_ones()
-
-  prove every k in 0..64 {
-    Int(has_bit(word, k)) == Int(has_bit(word & mask, k)) + Int(has_bit(word & ~mask, k))
-  }
-
-  prove every k in 0..=64 {
-    ones(word, k) == ones(word & mask, k) + ones(word & ~mask, k)
-  }
 }
 
 proof fn counts_add_up(word: u64, upper: u64, odd: u64) {

@@ -72,7 +72,7 @@ proof fn every_filter_undoes(filter: Filter, bytes: [u8]) {
   // Each filter has its own reason.
   if filter is :split(width) { join_undoes_split(width, bytes) }
   if filter is :delta(width, stride) { totals_undo_differences(width, width * stride, bytes) }
-  if filter is :swap(width) { swap_undoes_itself(width, bytes) }
+  if filter is :swap(width) { swap_undoes_itself(width, bytes) }  // A swap is its own inverse.
   if filter is :bits {
     join_undoes_split(8, flipped(bytes))
     flip_undoes_itself(bytes)

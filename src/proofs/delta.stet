@@ -70,7 +70,6 @@ proof fn piece_of_swapped(width: Width, bytes: [u8], start: Int, size: Int) {
   } by {
     byte_of_swapped(width, piece, at)
     byte_of_swapped(width, bytes, start + at)
-    prove (start + at) % width == at % width and at < size - size % width
   }
 }
 
@@ -116,7 +115,6 @@ proof fn row_of_totals(
 
   wanted = totals(width, lag, from)
   definitions.totals_have_steps(width, lag, from)
-  numbers_of_a_piece(width, steps, size, from, start)
   prove every at in 0..size {
     if at % width == 0 {
       number_at(row, width, at) == number_at(wanted, width, start + at)
@@ -164,8 +162,6 @@ proof fn row_of_steps(width: Width, place: Place, from: [u8], row: [u8]) {
   require definitions.are_steps(width, place.lag, place.wanted, from), place.start % row_size == 0
   require place.start + row_size <= from.size, row == from[place.start..place.start + row_size]
   claim has_runs(width, place, place.lag, row)
-
-  numbers_of_a_piece(width, row, row_size, from, place.start)
 }
 
 proof fn runs_double(

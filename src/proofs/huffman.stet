@@ -78,23 +78,8 @@ proof fn code_follows_the_script(
       lengths[bytes[start + i]],
     )
   } by {
-    place_of_a_code(lengths, bytes, start + i)
     canonical.code_fits(lengths, bytes[start + i])
   }
-}
-
-proof fn place_of_a_code(lengths: Lengths, bytes: [u8], at: Int) {
-  require 0 <= at < bytes.size
-  claim position_of(lengths, bytes, at + 1) == position_of(lengths, bytes, at) + lengths[bytes[at]]
-  claim position_of(lengths, bytes, at + 1) <= message(lengths, bytes).size
-  claim every position in position_of(lengths, bytes, at)..position_of(lengths, bytes, at + 1) {
-    message(lengths, bytes)[position] == has_bit(
-      canonical.code_of(lengths, bytes[at]),
-      position_of(lengths, bytes, at + 1) - 1 - position,
-    )
-  }
-
-  canonical.message_splits(lengths, bytes[..at + 1], at)
 }
 
 proof fn script_of_a_pair(lengths: Lengths, zero: u8, one: u8, bytes: [u8], start: Int, end: Int) {

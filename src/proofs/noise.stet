@@ -35,11 +35,7 @@ proof fn squares_fit(counts: [u16; 256], end: Int) {
 
   claim squares(counts, end) >= 0
 
-  if end > 0 {
-    squares_fit(counts, end - 1)
-    count = Int(counts[end - 1])
-    if counts.sum() == segment_size { mul_monotonic(count, segment_size, count) }
-  }
+  if end > 0 { squares_fit(counts, end - 1) }
 }
 
 // A straight-line form of the entropy bound, which is tight where 212 values are equally common.

@@ -90,7 +90,6 @@ proof fn swap_within_segments(width: Int, bytes: [u8]) {
       byte_of_swap(width, part, at)
     }
 
-    prove segment_of(after, i) == swapped(width, part)
     swap_keeps_counts(width, part)
   }
 }
@@ -152,8 +151,6 @@ proof fn byte_of_split(width: Int, count: Int, bytes: [u8], element: Int, plane:
   require bytes.size == count * width, 0 <= element < count, 0 <= plane < width
   claim 0 <= plane * count + element < bytes.size and 0 <= element * width + plane < bytes.size
   claim split(width, bytes)[plane * count + element] == bytes[element * width + plane]
-
-  definitions.place_of_cell(count, width, element, plane)
 }
 
 proof fn splits_multiply(a: Int, b: Int, bytes: [u8]) {
@@ -199,7 +196,6 @@ proof fn mirrors_commute(a: Int, b: Int, size: Int, at: Int) {
 
   (start, place) = (at / a * a, at % a)
   run = min(a, size - start)
-  byte_of_swap(b, repeated_byte(0, run), place)
   mirror_of_a_run(a, size, start, run, place)
   mirror_of_a_run(b, size, start, run, place)
   mirror_of_a_run(a, size, start, run, mirror(b, run, place))
@@ -260,7 +256,6 @@ proof fn deltas_commute(width: Int, a: Int, b: Int, bytes: [u8]) {
   }
 
   definitions.same_numbers(width, left, right, 0, end)
-  prove every at in end..bytes.size { left[at] == right[at] }
 }
 
 proof fn number_of_delta(width: Int, lag: Int, bytes: [u8], at: Int) {
