@@ -13,7 +13,8 @@ None.
    An old file, which begins with `RFF1`, only has a checksum for each block, so a mix of two can pass.
 6. A run that fails leaves my files as they were.
 7. However long the chain or the file, the filters work in two buffers that are reused. Each core
-   has its own pair. In the search it also keeps one block aside, as the input of chains that start alike.
+   has its own pair. In the search, and while `--parts` measures, it also keeps one block aside, as the
+   input of several chains.
    Unpacking to a stream has a pair for each of the 16 blocks that it works on at a time.
 8. If `unpack` succeeds on a newly packed file, I get exactly a file that was packed, never a mix, but
    for a checksum's chance.
@@ -35,13 +36,23 @@ None.
 - A beam outside 1 to 1,024 is a bad command line, even with a `--recipe` that doesn't use it.
 - A part's start may have leading zeros, and any number of digits. The whole recipe has to be well
   formed, with at most 1,000 parts, even those that are then dropped.
-- Any gain counts, so the winner may have a filter that saves only a few bytes of the sample. Of two
-  chains with the same size and length, the one that was tried first wins.
+- `--parts` doesn't try everything, so it can miss a gain:
+  - It searches single blocks, and stops after eight in a row that each take less than 0.5% off the
+    file, or once it has 64 chains. So a few blocks that look just like their neighbors under every
+    chain so far, such as repeated rows of noise amid noise, may get no chain of their own.
+  - An edge between two parts has to save more than an eighth of the smaller one's packed size, or 1%
+    of the file's. That's what keeps a steady signal in one part.
+  - If more than 1,000 parts are left, the edges that save least are given up.
+  - Its starts are multiples of 256 KB, and above 4 GB of enough blocks to leave 16,384 places for them.
+    So it doesn't realign numbers that follow a header or a piece of an odd size.
+- `--parts` may give one part, with a chain that beats the usual winner on the whole file.
+- Any gain counts in a search, so the winner may have a filter that saves only a few bytes of the
+  sample. Of two chains with the same size and length, the one that was tried first wins.
 - The same file and options give the same packed file, on any processor and number of cores.
 - A file of up to 1 MB is sampled whole. A larger one gives the middle block of each quarter.
 - The coder's statistics change every 4 KB, so splitting seldom helps a file of just a few KB.
 - The file to search or pack has to be a regular file that's as long as it says, unlike those in /proc.
-  `pack` fails if it changes meanwhile.
+  `pack` and `find` fail if it changes meanwhile.
 - An existing output is replaced, but only by a whole one. An output that's the input is refused, even
   if it's reached by a link, or by redirecting standard input or output.
 - An input that's named by a link, or as /dev/stdin, limits a new output's permissions if it leads to a

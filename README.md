@@ -30,7 +30,7 @@ Build it with `stet build -o refilter`, and try it on some big-endian 16-bit rea
     $ ./refilter unpack wave.rff back.raw && cmp wave.raw back.raw
 
 `--beam N` sets how many chains are kept in each round, from 1 to 1,024 (8 by default), and
-`pack --recipe CHAIN` skips the search. `pack` prints its recipe on standard error. A packed file or an
+`pack --recipe CHAIN` uses that chain in place of a search. `pack` prints its recipe on standard error. A packed file or an
 output may be `-`. The exit code is 1 for a damaged packed file, and 2 for a bad command line or a file
 that can't be read or written.
 
@@ -44,8 +44,45 @@ with umask 022 a file of mode 0600 or 0400 gives 0600, and 0777 gives 0644. If t
 isn't a regular file, the usual ones apply. An existing output keeps its own mode. Owners, groups and
 times aren't copied.
 
+## Parts
+A file that isn't alike throughout can have a chain for each part. `pack --parts`, or `-p`, finds the
+parts and their chains. Here some doubles follow the readings above:
+
+    $ python3 -c 'import math, struct; open("slow.raw", "wb").write(b"".join(
+        struct.pack("<d", 100 + math.sin(i / 900)) for i in range(500000)))'
+    $ cat wave.raw slow.raw > both.raw
+    $ ./refilter pack both.raw both.rff
+    recipe: delta:8:5655,delta:8:1,delta:8:1,delta:1:8,split:8
+    6,000,000 -> 1,375,762 bytes (4.36x)
+    $ ./refilter pack both.raw both.rff --parts
+    recipe: swap:2,delta:2:1,delta:1:41846,delta:1:4,split:2/1835008=swap:2,delta:2:4,delta:2:4,delta:2:4,split:8/2097152=delta:8:5655,delta:8:1,delta:8:1,delta:1:8,delta:1:8,split:8
+    6,000,000 -> 795,148 bytes (7.55x)
+
+It measures a few chains on every block, searches for more in blocks that are unlike those that it
+has searched, and divides the file among them. The baseline is the smaller of the file that `pack`
+would write without it and that of `--recipe none`, which wins a tie. It writes exactly the baseline,
+unless it finds a way that's at least 1% smaller. `--beam` applies to its searches, and `--recipe`
+can't be given with it. `find --parts` prints the same two lines on standard output, and writes no file.
+
+The starts that it finds are multiples of 256 KB. If you know where the parts start, or if a header
+puts your numbers out of step, give a recipe with 1 to 1,000 parts, as `CHAIN/START=CHAIN/START=CHAIN`:
+
+    $ ./refilter pack both.raw both.rff --recipe auto/2000000=auto
+    recipe: swap:2,delta:2:1,swap:2,delta:2:20923,delta:1:4,split:2/2000000=delta:8:5655,delta:8:1,delta:8:1,delta:1:8,delta:1:8,split:8
+    6,000,000 -> 750,114 bytes (8.00x)
+
+- The first part starts at byte 0. Each other start is a byte offset in decimal digits, larger than the
+  one before, so `none/4=delta:8:1,split:8` suits doubles after a 4-byte header.
+- Each part is cut into blocks from its own start, and filtered as a file of its own would be.
+- A part that starts at or past the file's end is dropped, except the first.
+- `auto` stands for the winner that `find` gives on that part's bytes alone, with the same beam.
+
+`pack` and `show` print the recipe that was really used, and giving it to `--recipe` makes the same
+packed file. `unpack` needs no option. Each part after the first adds 40 bytes to the header. A file
+of several parts begins with `RFFP`, and builds from before parts can't read it.
+
 ## Filters
-A recipe is `none`, or up to six of these with commas between them. They run from left to right on
+A chain is `none`, or up to six of these with commas between them. They run from left to right on
 each 256 KB block. Bytes at the end of a block that don't fill an element stay as they are.
 
 | Filter | What it does |
@@ -77,6 +114,10 @@ gives up on a chain once it's sure to miss the beam, so it finds just what measu
 Counting bytes and writing codes are fastest with AVX-512. Other processors write the same files, but
 take about three times as long to pack them.
 
+`--parts` reads the file once more for each chain that it finds. With six kinds that take turns every
+4 MB, it packed 25 MB in 0.6 s and 13 MB of memory, and 2 GB in 6 s and 16 MB. Its table of sizes stops
+growing at 4 GB, and a file of 40 GB also took 16 MB.
+
 ## What's proved
 The proofs are about the code that runs, vector loops included. The claims are beside that code, and
 the longer lemmas are in src/proofs/.
@@ -87,13 +128,16 @@ the longer lemmas are in src/proofs/.
 - A block that was packed comes back exactly, by the recipe in the header, on any processor. That
   takes in the filters, all three of the coder's forms, the frame and its checksum (`comes_back` in
   src/packed.stet). It isn't proved that the coder never stops at one of its own checks, below.
-  Cutting a file into blocks, and reading and writing them in order, are only tested.
-- The whole header reads back, and so does a printed recipe.
+- Wherever the parts start, each block begins where the last one ended, until the file's end, and is
+  inside one part and has its chain. Reading and writing the blocks in order is only tested.
+- The whole header reads back, with all its parts. Its printed recipe gives the same header again.
+- A recipe's parts get their starts and their given chains, and only those at or past the file's end
+  are dropped. That `auto` searches the right bytes, and that bad recipes are refused, are only tested.
 - Applying or undoing a chain can't crash and allocates no memory, so it stays in its two buffers.
 
 **Damage and failures**
 - No bytes can crash the code that decodes a header, or decodes and unfilters a block, and neither
-  is accepted unless its CRC-32 matches. The loop that reads the file and calls it is only tested.
+  is accepted unless its CRC-32s match. The loop that reads the file and calls it is only tested.
 - To a file or to a stream, `unpack` only succeeds after finding no more bytes in its input. On a new
   file it also has to find that the trailer matches a running CRC-64, to which each frame is added as
   it's read. That `pack` writes the right trailer, and that mixes are refused, are only tested.
@@ -120,6 +164,11 @@ the longer lemmas are in src/proofs/.
 - The blocks chosen for the sample are all different and inside the file, and are all of a small one.
   Reading them is only tested.
 
+**Finding the parts**
+- Going by the sizes that it worked out, `--parts` chooses the baseline, or else a file that's at least
+  1% smaller. That those sizes are right, the baseline's included, is only tested. Nothing is proved
+  about how good its parts are.
+
 ## What's checked at run time
 Only a bug could fail one of these, and the program then panics without saving an output file.
 - Every search ends by packing the sample with the winner and with no filter, and checks both recorded
@@ -128,10 +177,17 @@ Only a bug could fail one of these, and the program then panics without saving a
   frame is never larger than `unpack` accepts.
 - Each Huffman code is checked to be complete before it's used.
 
+`pack --parts` also checks that it wrote just as many bytes as it had worked out. If not, it fails as it
+does for a file that has changed.
+
 ## What's only tested
 - That the filters and the encoder match slow and obvious versions, and that whole files round-trip,
   as files and as streams. Both ways refuse the same damage, and a file that changes meanwhile.
-- That files in the old format and the new one unpack, from bytes that are written out in the tests.
+- That a file with parts is no larger than they are when packed separately. That `--parts` comes within
+  10% of the pieces on three and six kinds, keeps each of six steady signals in one part, and gives
+  the same on any number of cores.
+- That files in the old format, in the new one and with parts unpack, from bytes that are written
+  out in the tests.
 - That an output is never more open than it should be, even unfinished, through a link, under a default
   ACL, or when a call on the disk fails.
 - That Huffman codes are as short as they should be, and that measuring gives the size that encoding
