@@ -115,8 +115,8 @@ Counting bytes and writing codes are fastest with AVX-512. Other processors writ
 take about three times as long to pack them.
 
 `--parts` reads the file once more for each chain that it finds. With six kinds that take turns every
-4 MB, it packed 25 MB in 0.6 s and 13 MB of memory, and 2 GB in 6 s and 16 MB. Its table of sizes stops
-growing at 4 GB, and a file of 40 GB also took 16 MB.
+4 MB, it packed 25 MB in 0.6 s and 2 GB in 6 s. Its table of sizes stops growing at 4 GB, and files of
+up to 40 GB took under 20 MB of memory.
 
 ## What's proved
 The proofs are about the code that runs, vector loops included. The claims are beside that code, and

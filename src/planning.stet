@@ -3,8 +3,8 @@
 import io
 import ./costs { Cells, Costs, Plan }
 import ./dividing
-import ./recipes { Recipe }
 import ./processor { Vectors }
+import ./recipes { Recipe }
 import ./scouting { Scout }
 import ./search { BeamWidth }
 import ./streaming
