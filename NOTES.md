@@ -16,8 +16,8 @@ None.
    has its own pair. In the search, and while `--parts` measures, it also keeps one block aside, as the
    input of several chains.
    Unpacking to a stream has a pair for each of the 16 blocks that it works on at a time.
-8. If `unpack` succeeds on a newly packed file, I get exactly a file that was packed, never a mix, but
-   for a checksum's chance.
+8. If `unpack` succeeds on a newly packed file, I get exactly a file that was packed, or the range of it
+   that I asked for, and never a mix, but for a checksum's chance.
 9. Every file that I've already packed still unpacks exactly.
 10. A new output made from a named regular file never has a permission for the group or others that the
     file lacks, even while it's unfinished.
@@ -26,6 +26,9 @@ None.
 12. A packed file is no larger than its parts packed separately with the same chains. With one part,
     it's byte for byte what builds without parts wrote.
 13. The recipe that's printed, given to `--recipe`, makes the same packed file.
+14. A range gives exactly those bytes of my original, whatever the chains and wherever its blocks and
+    parts start.
+15. Ranges that follow one another from byte 0 to the end, joined, are my whole file.
 
 ## Other rules
 - Rule 2 is about the sample. If the sampled blocks aren't like the rest, the whole file can pack larger
@@ -66,4 +69,10 @@ None.
 - In an old file, damage that leaves every block's bytes as they were, such as to padding, isn't
   refused. In a new one it is.
 - A damaged block's number counts from 0 at the start of the file, through all its parts.
+- Rules 5 and 8 hold for every range, even an empty one, so damage outside the range is refused too.
+  In a new file, it's the trailer that finds such damage, so the message may name no block, or a later
+  one than the first that's damaged.
+- `--from` and `--length` may have leading zeros, and any number of digits.
+- A `--from` past the end is refused as soon as the header has been checked, so it exits with 2 even if
+  the rest of the file is damaged.
 - `show` only reads and checks the header, which holds the whole recipe.
