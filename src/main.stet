@@ -8,6 +8,7 @@ import ./output
 import ./packed { Damaged, Header }
 import ./planning
 import ./processor { Vectors }
+import ./ranges { Range }
 import ./recipes { Recipe }
 import ./requests { Request }
 import ./search
@@ -18,7 +19,7 @@ import ./streaming
 type Command =
   | find(file: cli.File, FindOptions)  // print the best chains for a file
   | pack(file: cli.File, out: cli.FileOrDash, PackOptions)  // filter and compress a file
-  | unpack(packed: cli.FileOrDash, out: cli.FileOrDash)  // restore the original
+  | unpack(packed: cli.FileOrDash, out: cli.FileOrDash, UnpackOptions)  // restore the original
   | show(packed: cli.FileOrDash)  // print the recipe that a packed file carries
 
 // This is read from its text, so that even a number that's too large for an Int is told the limit.
@@ -51,6 +52,26 @@ data PackOptions {
   recipe: Request?,
 } where not parts or recipe is none, "--parts can't be used with --recipe"
 
+// It may have any number of digits. One that's too large for a size is past the end of every file.
+data ByteCount { bytes: Size }
+
+ByteCount is Shown {
+  fn text(self) -> Text { "{@bytes}" }
+}
+
+ByteCount is FromText {
+  misfit = "must be a number of bytes, in decimal digits"
+
+  fn read(text: Str) -> ByteCount? { ByteCount { bytes: try text.bytes.parse_size_clamped() } }
+}
+
+data UnpackOptions {
+  // the offset in the original of the first byte to write, counting from 0
+  from: ByteCount = ByteCount { bytes: 0 },
+
+  length: ByteCount?,  // the most bytes to write (all the rest by default)
+}
+
 Command is cli.Cli
 FindOptions is cli.Cli { beam as "-b --beam N", parts as "-p --parts" }
 
@@ -58,10 +79,14 @@ PackOptions is cli.Cli {
   beam as "-b --beam N", parts as "-p --parts", recipe as "-r --recipe RECIPE"
 }
 
+UnpackOptions is cli.Cli { from as "--from N", length as "--length N" }
+
 table Refusal     | message: LogLine {
   output_is_input | "the output would overwrite the input"
   not_a_file      | "FILE has to be a regular file, since it's sampled before it's read"
 }
+
+type PastTheEnd { original_size: Size }
 
 // Files are only changed by saving an output, which is all or nothing.
 claim never uses files except [files.read, output.save_or_print, output.Draft.write_at]
@@ -190,19 +215,21 @@ fn open_packed(path: Path?) -> (io.Reader, output.Mode) {
   (file.into_reader(), mode)
 }
 
-fn unpack(path: Path?, out: Path?) {
+fn unpack(path: Path?, out: Path?, options: UnpackOptions) {
   claim before output.save_or_print(saved) { refuse_to_overwrite(path, saved) returned _ }
   claim before output.save_or_print(_, asked) { path is none or output.mode_for returned asked }
 
   refuse_to_overwrite(path, out)
   var (input, mode) = open_packed(path)
   header = streaming.read_header(edit input)
+  range = Range.inside(header.size(), options.from.bytes, options.length?.bytes)
+    else fail PastTheEnd { original_size: header.size() }
   output.save_or_print(
     out,
     mode,
     input,
-    fill: (take frames, draft) => streaming.unpack(frames, header, draft),
-    stream: (take frames, write) => streaming.unpack_to_stream(frames, header, write),
+    fill: (take frames, draft) => streaming.unpack(frames, header, range, draft),
+    stream: (take frames, write) => streaming.unpack_to_stream(frames, header, range, write),
   )
 }
 
@@ -219,7 +246,7 @@ fn run(command: Command) {
   match command {
     :find(file, options) => find(file.path(), options)
     :pack(file, out, options) => pack(file.path(), out.path(), options)
-    :unpack(file, out) => unpack(file.path(), out.path())
+    :unpack(file, out, options) => unpack(file.path(), out.path(), options)
     :show(file) => show(file.path())
   }
 }
@@ -231,6 +258,10 @@ fn main() -> u8 {
       Damaged(damage) =>
         io.report(1, "refilter: can't read the input: {system.unquoted_line(damage.text())}")
       Refusal(refusal) => io.report(2, "refilter: {refusal.message}")
+      PastTheEnd(past) => {
+        size = system.unquoted_line(past.original_size.with_commas())
+        io.report(2, "refilter: --from is past the end of the original, which has {size} bytes")
+      }
       io.Error(error) => io.report(2, "refilter: {error}")
     }
   }

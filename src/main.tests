@@ -365,6 +365,106 @@ test "unpack reads and writes the standard streams" with scenarios {
   })
 }
 
+const run_log = "run 7\n0010 0020 0030 0040 0050 0060 0070\ndone\n"
+
+fn pack_run_log() -> List<u8> {
+  packed_with(run_log, "-r none/6=delta:1:5,split:5/21=delta:2:1,bits/41=swap:2")
+}
+
+test "a range gives just its bytes, and stops at the end of the original" with scenarios {
+  with_tool(() => {
+    input = pack_run_log()
+    for (options, wanted) in [
+      ("--from 11 --length 4", "0020"),
+      ("--length 27 --from 16", "0030 0040 0050 0060 0070\ndo"),
+      ("--length 6", "run 7\n"),
+      ("--from 41", "done\n"),
+      ("--from 36 --length 5000000000", "0070\ndone\n"),
+      ("--from {"0".repeat(40)}36 --length {"9".repeat(40)}", "0070\ndone\n"),
+      ("--from 46", ""),
+      ("--from 11 --length 0", ""),
+    ] {
+      expect run_command("unpack p - {options}") == CommandResult { stdout: wanted }
+      expect run_command("unpack - - {options}", input) == CommandResult { stdout: wanted }
+      for out in ["old", "link"] {
+        write_file("old", "old")
+        expect run_command("unpack p {out} {options}") == CommandResult {}
+        expect read_file("old") == wanted
+      }
+    }
+  })
+}
+
+test "ranges that follow one another give any file back, through any parts" (
+  bytes: List<u8>,
+  parts: List<(u8, Recipe)>,
+  lengths: List<u8>,
+) with scenarios {
+  var recipe = "none", start = 0
+  for (gap, chain) in parts.first_items(4) {
+    start += 1 + gap % 16
+    recipe.add("/{start}={chain}")
+  }
+
+  out = each("old", "link")
+  with_tool(() => {
+    _ = packed_with(bytes, "-r {recipe}")
+    var from = 0
+    for length in lengths.first_items(3).map(n => Int(n % 24)) {
+      expect run_command("unpack p {out} --from {from} --length {length}") == CommandResult {}
+      wanted = bytes[from..].first_items(length)
+      expect read_file_bytes("old") == wanted.list()
+      from += wanted.size
+    }
+
+    expect run_command("unpack p {out} --from {from}") == CommandResult {}
+    expect read_file_bytes("old") == bytes[from..].list()
+  })
+}
+
+test "a range of an old file can cross its blocks" with scenarios {
+  with_tool(() => {
+    write_file("p", from_hex(old_header + three_frames.join("")))
+    expect run_command("unpack p {each("old", "link")} --from 524286 --length 5")
+      == CommandResult {}
+    expect read_file("old") == "''aaa"
+  })
+}
+
+test "--from past the end gives the original's size, and writes nothing" with scenarios {
+  with_tool(() => {
+    for (original, from, size) in [
+      (run_log.bytes.list(), "47", "46"),
+      (ramp(), "2002 --length 0", "2,001"),
+      (ramp(), "9".repeat(40), "2,001"),
+      ([], "1", "0"),
+    ] {
+      _ = packed_with(original, "-r none")
+      names = names_on_disk()
+      for out in ["old", "link", "new", "-"] {
+        expect run_command("unpack p {out} --from {from}")
+          == failure(2, "--from is past the end of the original, which has {size} bytes")
+      }
+
+      expect names_on_disk() == names and read_file("old") == "old"
+    }
+  })
+}
+
+test "a range's numbers are decimal digits alone" with scenarios {
+  option = each("--from", "--length")
+  with_tool(() => {
+    _ = pack_run_log()
+    for text in ["1k", "", "+4", "-4", "-0", "0x10", "1_0", "1,000", "4.0", "1e1", "٤"] {
+      expect run_command("unpack p new {option}={text}")
+        == failure(2, "{option} must be a number of bytes, in decimal digits (see --help)")
+    }
+
+    expect run_command("unpack p - --from 4 --length 1k").exit_code == 2
+    expect read_file("new") is none
+  })
+}
+
 test "a damaged file is refused, and the output is left alone" with scenarios {
   with_tool(() => {
     good = pack_ramp()
@@ -524,7 +624,13 @@ test "the narrowest and the widest beam are allowed" with scenarios {
 }
 
 test "whatever fails, the output is the old file or the whole new one" with scenarios {
-  command = each("pack in old -r bits", "pack in link -r bits", "unpack p old", "unpack p link")
+  command = each(
+    "pack in old -r bits",
+    "pack in link -r bits",
+    "unpack p old",
+    "unpack p link",
+    "unpack p old --from 5 --length 9",
+  )
   with_tool(() => {
     _ = pack_ramp()
     check_all_or_nothing(command)
@@ -606,6 +712,8 @@ test "a private file packs and unpacks to a private one" with scenarios {
     expect mode_of("p") == 0o600
     expect run_command("unpack p out") == CommandResult {}
     expect mode_of("out") == 0o600
+    expect run_command("unpack p piece --from 5") == CommandResult {}
+    expect mode_of("piece") == 0o600
   })
 }
 

@@ -8,6 +8,7 @@ import ./coder { Encoder }
 import ./costs { Cells, Column }
 import ./output { Draft }
 import ./packed { Block, Damaged, Header, Progress, Tally, block_count, block_size, size_of_block }
+import ./ranges { Range }
 import ./recipes { Recipe }
 import ./sampling
 import ./processor { Vectors }
@@ -183,8 +184,8 @@ type Frames { input: io.Reader, tally: Tally, done: Progress = Progress {} }
 
 type Frame { block: Block, bytes: List<u8> }
 
-// Writes the original. Each core writes its own blocks, straight from its buffers.
-pub fn unpack(take input: io.Reader, header: Header, draft: Draft) {
+// Writes a range of the original. Each core writes its own blocks, straight from its buffers.
+pub fn unpack(take input: io.Reader, header: Header, range: Range, draft: Draft) {
   claim if succeeds { Frames.finish(_, header) returned _ }
 
   (_, rest) = with SpareBuffers = Shelf<Buffers> {} {
@@ -193,7 +194,9 @@ pub fn unpack(take input: io.Reader, header: Header, draft: Draft) {
       (edit frames) => frames.next(header),
       :in_order,
       (),
-      (take frame) => restore(frame, bytes => draft.write_at(frame.block.start, bytes)),
+      (take frame) => restore(frame, bytes => {
+        if range.cut(frame.block, bytes) is some(piece) { draft.write_at(piece.at, piece.bytes) }
+      }),
       (edit _, take _) => {},
     )
   }
@@ -202,7 +205,12 @@ pub fn unpack(take input: io.Reader, header: Header, draft: Draft) {
 }
 
 // The same, but passes it to `write` in pieces.
-pub fn unpack_to_stream(take input: io.Reader, header: Header, write: fn([u8]) fails io.Error) {
+pub fn unpack_to_stream(
+  take input: io.Reader,
+  header: Header,
+  range: Range,
+  write: fn([u8]) fails io.Error,
+) {
   claim if succeeds { Frames.finish(_, header) returned _ }
 
   var frames = Frames { input, tally: Tally.new(header) }
@@ -216,7 +224,9 @@ pub fn unpack_to_stream(take input: io.Reader, header: Header, write: fn([u8]) f
       packed.unpack_block(batch[i].block, batch[i].bytes, edit block)
     })
 
-    for block in blocks[..batch.size] { write(block.bytes()) }
+    for i, frame in batch {
+      if range.cut(frame.block, blocks[i].bytes()) is some(piece) { write(piece.bytes) }
+    }
   }
 
   frames.finish(header)
