@@ -496,6 +496,54 @@ test "a damaged file is refused, and the output is left alone" with scenarios {
   })
 }
 
+test "a byte that's changed anywhere is refused, whatever the range" with scenarios {
+  options = each("--length 0", "--length 3", "--from 11 --length 4", "--from 46")
+  with_tool(() => {
+    good = pack_run_log()
+    for at in 0..good.size {
+      var bytes = copy good
+      bytes[at] ^= 1
+      for out in ["old", "link"] {
+        expect run_command("unpack - {out} {options}", bytes).exit_code == 1
+      }
+    }
+
+    expect read_file("old") == "old"
+  })
+}
+
+test "outside a range, a new file's trailer finds damage, and an old file's blocks are checked"
+    with scenarios {
+  (options, out) = (each("--length 0", "--from 262144 --length 3"), each("old", "link"))
+  with_tool(() => {
+    var bytes = file_with_parts()
+    bytes[bytes.size - 11] ^= 1
+    expect run_command("unpack - {out} {options}", bytes)
+      == failure(1, "can't read the input: it's damaged, or is a mix of packed files")
+
+    for number in [0, 2] {
+      var frames = three_frames.map(from_hex)
+      frames[number][9] ^= 1
+      expect run_command("unpack - {out} {options}", from_hex(old_header) + frames.join([]))
+        == failure(1, "can't read the input: block {number} is damaged")
+    }
+
+    expect read_file("old") == "old"
+  })
+}
+
+test "a range is refused if the file is cut short or goes on" with scenarios {
+  good = each(file_with_parts(), from_hex(old_header + three_frames.join("")))
+  command = "unpack - {each("old", "link")} --length {each(0, 2)}"
+  with_tool(() => {
+    expect run_command(command, good[..good.size - 1])
+      == failure(1, "can't read the input: it's cut short")
+    expect run_command(command, good + [0])
+      == failure(1, "can't read the input: there's more data after its last block")
+    expect read_file("old") == "old"
+  })
+}
+
 fn pack_letters(letter: Str) -> List<u8> {
   write_file("in", letter.repeat(600_000))
   expect run_command("pack in p -r none").exit_code == 0
@@ -511,6 +559,12 @@ test "the start of one packed file joined to the rest of another is refused" wit
       unpacking = run_command("unpack p {out}")
       expect unpacking.exit_code == 1
       expect unpacking.stderr.starts_with("refilter: can't read the input:")
+
+      // Whether a range takes from one of them or from both.
+      for range in ["--length 2", "--from 262143 --length 2", "--from 599999"] {
+        piece = run_command("unpack p {out} {range}")
+        expect (piece.exit_code, piece.stderr) == (1, unpacking.stderr)
+      }
     }
 
     expect read_file("old") == "old" and read_file("new") is none

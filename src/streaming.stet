@@ -191,7 +191,7 @@ pub fn unpack(take input: io.Reader, header: Header, range: Range, draft: Draft)
   (_, rest) = with SpareBuffers = Shelf<Buffers> {} {
     cores.fold_stream(
       Frames { input, tally: Tally.new(header) },
-      (edit frames) => frames.next(header),
+      (edit frames) => frames.next_needed(header, range),
       :in_order,
       (),
       (take frame) => restore(frame, bytes => {
@@ -217,7 +217,10 @@ pub fn unpack_to_stream(
   var blocks = List.filled(batch_size, Buffers.new())
   while frames.done.end < header.size() {
     var batch = List<Frame>()
-    while batch.size < batch_size and frames.next(header) is some(frame) { batch.push(frame) }
+    while batch.size < batch_size and frames.next_needed(header, range) is some(frame) {
+      batch.push(frame)
+    }
+
     blocks[..batch.size].parallel_each((i, edit block) => {
       claim if succeeds { packed.unpack_block returned _ }
 
@@ -255,6 +258,16 @@ fn Frames.finish(take self, header: Header) {
   }
 
   if input.fill(1) > 0 { fail Damaged.trailing_bytes }
+}
+
+// Passes over the frames that a range doesn't need decoded. They're still read, so that the trailer
+// finds any damage or mix. An old file has only its blocks' own checksums, so it needs them all.
+fn Frames.next_needed(edit self, header: Header, range: Range) -> Frame? {
+  while @next(header) is some(frame) {
+    if range.overlaps(frame.block) or not header.has_trailer { return frame }
+  }
+
+  none
 }
 
 fn Frames.next(edit self, header: Header) -> Frame? {
