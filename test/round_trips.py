@@ -31,6 +31,12 @@ def a_large_file_takes_little_memory():
         file.write(b"!")
 
     assert round_trip() < 100_000_000
+    for start, length in (len(piece) * 1200, len(piece) * 10), (len(piece), len(piece) * 2400):
+        run("unpack", "packed", "back", "--from", str(start), "--length", str(length))
+        with open("back", "rb") as file:
+            assert all(file.read(len(piece)) == piece for _ in range(length // len(piece)))
+            assert file.read() == b""
+
     peak = resource.getrusage(resource.RUSAGE_CHILDREN).ru_maxrss
     assert peak < 64 * (1 << 20 if sys.platform == "darwin" else 1 << 10), peak
 
@@ -112,6 +118,40 @@ def files_that_end_near_the_edge_of_a_block_or_batch():
         assert run("unpack", "packed", "-").stdout == readings[:size], size
 
 
+def unpack_range(start, length):
+    """Takes a range of `packed` as a file and as a stream, which have to agree."""
+    options = "--from", str(start), "--length", str(length)
+    run("unpack", "packed", "back", *options)
+    streamed = run("unpack", "-", "-", *options, input=Path("packed").read_bytes()).stdout
+    assert streamed == Path("back").read_bytes(), options
+    return streamed
+
+
+def ranges_begin_and_end_anywhere():
+    original = (instruments.adc(BLOCK + 6) * 20)[:19 * BLOCK + 11]
+    Path("raw").write_bytes(original)
+    second, third = 6, 18 * BLOCK + 1  # The second part has more blocks than a stream's batch.
+    run("pack", "raw", "packed", "-r", f"bits/{second}=delta:2:1,split:2/{third}=swap:8,delta:4:3")
+    edges = [second, second + BLOCK, second + 16 * BLOCK, third, third + BLOCK]
+    places = [0] + [edge + step for edge in edges for step in (-1, 0, 1)] + [len(original)]
+    for start, end in itertools.combinations_with_replacement(places, 2):
+        assert unpack_range(start, end - start) == original[start:end], (start, end)
+
+    for length in BLOCK, 1_000_003:
+        assert b"".join(unpack_range(start, length) for start in range(0, len(original), length)) == original
+
+
+def a_range_can_start_past_4_gb():
+    with open("vast", "wb") as file:
+        file.seek(5_000_000_000)
+        file.write(b"the end")
+
+    run("pack", "vast", "packed", "-r", "none")
+    os.remove("vast")
+    assert unpack_range(4_999_999_998, 5) == b"\0\0the"
+    assert b" 5,000,000,007 bytes" in run("unpack", "packed", "-", "--from", "5000000008", code=2).stderr
+
+
 def damage_is_refused(recipe):
     original = instruments.adc(2 * BLOCK) + instruments.photons(BLOCK) + instruments.noise(5000)
     Path("raw").write_bytes(original)
@@ -126,6 +166,10 @@ def damage_is_refused(recipe):
         # Only blocks that are undamaged may get out.
         assert done.returncode == 1, done.stderr
         assert original.startswith(done.stdout)
+
+        start = random.randrange(len(original))
+        done = run("unpack", "-", "-", "--from", str(start), "--length", "9000", input=bad, code=1)
+        assert original[start:start + 9000].startswith(done.stdout)
 
 
 def parts_of(packed):
@@ -194,6 +238,8 @@ def a_mix_of_packed_files_is_refused_or_gives_one_of_them(cases):
                     assert done.returncode == 1 and back == b"old" and mix not in files, done.stderr
                     assert done.stderr.startswith(b"refilter: can't read the input: "), done.stderr
 
+            run("unpack", "-", "-", "--from", "60", "--length", "9", input=mix, code=done.returncode)
+
 
 def a_file_and_a_stream_refuse_the_same_damage():
     readings = instruments.adc(BLOCK + 6) * 18
@@ -249,6 +295,8 @@ def a_file_of_many_blocks_that_another_build_packed_unpacks():
         run("unpack", "packed", "back")
         assert Path("back").read_bytes() == original, magic
         assert run("unpack", "packed", "-").stdout == original, magic
+        for start, length in (0, 1), (256 * BLOCK - 1, BLOCK + 2), (BLOCK + 1, 40 * BLOCK):
+            assert unpack_range(start, length) == original[start:start + length], (magic, start)
 
 
 def input_of_an_unknown_size_is_refused():
@@ -325,6 +373,10 @@ def signal_once_drafting(number, *arguments, **options):
 def a_signal_stops_the_work_and_leaves_nothing_behind():
     with open("vast", "wb") as file:
         file.truncate(1 << 40)  # This takes no room, but minutes to pack.
+    with open("far", "wb") as file:
+        header = b"RFF2" + (1 << 56).to_bytes(8, "little") + bytes(24)
+        file.write(header + zlib.crc32(header).to_bytes(4, "little"))
+        file.truncate(1 << 40)  # These are empty frames, which take minutes to pass on the way to a range.
     Path("raw").write_bytes(instruments.adc(BLOCK))
     start = run("pack", "raw", "-").stdout[:1000]
     Path("kept").write_bytes(b"old")
@@ -334,7 +386,7 @@ def a_signal_stops_the_work_and_leaves_nothing_behind():
     for number, out in itertools.product([signal.SIGINT, signal.SIGTERM, signal.SIGHUP], ["kept", "to_kept"]):
         reading, writing = os.pipe()
         os.write(writing, start)  # The rest never comes.
-        for arguments in ["pack", "vast", out], ["unpack", "-", out]:
+        for arguments in ["pack", "vast", out], ["unpack", "-", out], ["unpack", "far", out, "--from", str(1 << 56)]:
             process = signal_once_drafting(
                 number, *arguments, stdin=reading, preexec_fn=lambda: signal.signal(number, signal.SIG_DFL)
             )
@@ -344,6 +396,7 @@ def a_signal_stops_the_work_and_leaves_nothing_behind():
         os.close(writing)
 
     os.remove("vast")
+    os.remove("far")
 
 
 def a_signal_ends_a_long_search_or_a_blocked_write_at_once():
@@ -470,6 +523,8 @@ a_large_file_is_sampled_in_the_middle_of_each_quarter()
 pack_uses_the_beam_that_it_is_given()
 the_widest_beam_works()
 files_that_end_near_the_edge_of_a_block_or_batch()
+ranges_begin_and_end_anywhere()
+a_range_can_start_past_4_gb()
 damage_is_refused("delta:2:1,split:2")
 damage_is_refused(f"none/6=delta:2:1,split:2/{2 * BLOCK}=split:4,bits/{3 * BLOCK}=none")
 a_mix_of_packed_files_is_refused_or_gives_one_of_them(
