@@ -218,6 +218,7 @@ fn open_packed(path: Path?) -> (io.Reader, output.Mode) {
 fn unpack(path: Path?, out: Path?, options: UnpackOptions) {
   claim before output.save_or_print(saved) { refuse_to_overwrite(path, saved) returned _ }
   claim before output.save_or_print(_, asked) { path is none or output.mode_for returned asked }
+  claim before output.save_or_print(_) { Range.inside returned some(_) }
 
   refuse_to_overwrite(path, out)
   var (input, mode) = open_packed(path)

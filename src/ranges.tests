@@ -29,3 +29,9 @@ test taken {
   15, 99 => none
   12, 12 => none
 }
+
+test "ranges join up across parts" (lengths: List<u8>) {
+  header = Header { parts: [3, 4, 11].map(end => packed.Part { end, recipe: Recipe {} }) }
+  expect join_ranges(header, "hello world", lengths.map(n => Size(n % 6)))
+    == "hello world".bytes.list()
+}

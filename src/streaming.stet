@@ -263,7 +263,18 @@ fn Frames.finish(take self, header: Header) {
 // Passes over the frames that a range doesn't need decoded. They're still read, so that the trailer
 // finds any damage or mix. An old file has only its blocks' own checksums, so it needs them all.
 fn Frames.next_needed(edit self, header: Header, range: Range) -> Frame? {
+  // No byte of the range is passed over, and nor is any of an old file.
+  claim if succeeds {
+    reached = result?.block.start else header.size()
+    range.misses(old @done.end, reached) and (header.has_trailer or reached <= old @done.end)
+  }
+
+  claim if succeeds and result is some(frame) { @done.end == frame.block.start + frame.block.size }
+
   while @next(header) is some(frame) {
+    invariant range.misses(old @done.end, @done.end)
+    invariant header.has_trailer or @done.end == old @done.end
+
     if range.overlaps(frame.block) or not header.has_trailer { return frame }
   }
 
