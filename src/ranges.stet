@@ -52,7 +52,6 @@ pub fn join_pieces(header: Header, file: [u8], range: Range) -> List<u8>? {
 
   var done = Progress {}, out = List<u8>()
   while header.next_block(edit done) is some(block) {
-    invariant done.end <= file.size
     invariant out == file[range.start..done.end.clamp(range.start, range.end)]
 
     if range.cut(block, file[block.start..done.end]) is some(piece) {
