@@ -44,6 +44,24 @@ with umask 022 a file of mode 0600 or 0400 gives 0600, and 0777 gives 0644. If t
 isn't a regular file, the usual ones apply. An existing output keeps its own mode. Owners, groups and
 times aren't copied.
 
+## Unpacking a range
+`unpack` takes two options, alone or together, to write just some bytes of the original:
+- `--from N` is the offset of the first one, counting from 0. It's 0 by default.
+- `--length N` is the most that it writes. By default that's all the rest.
+
+Here are four readings from the middle of the file above:
+
+    $ ./refilter unpack wave.rff - --from 1000000 --length 8 | od -An -td2 --endian=big
+      18780  18855  18928  18999
+
+N is decimal digits alone. A range may begin and end anywhere, and one that runs past the original's
+end stops there. A length of 0, or a `--from` equal to the original's size, gives an empty output. A
+larger `--from` exits with 2, writes nothing and tells you that size.
+
+Only the blocks that hold the range are decoded, but all of the packed file is still read and checked,
+so damage or a mix is refused even outside the range. An `RFF1` file has no checksum of all of it, so
+there every block is decoded to check it, which is slower.
+
 ## Parts
 A file that isn't alike throughout can have a chain for each part. `pack --parts`, or `-p`, finds the
 parts and their chains. Here some doubles follow the readings above:
@@ -118,6 +136,14 @@ take about three times as long to pack them.
 4 MB, it packed 25 MB in 0.6 s and 2 GB in 6 s. Its table of sizes stops growing at 4 GB, and files of
 up to 40 GB took under 20 MB of memory.
 
+A range's time goes by the size of the packed file. These are for 2 GB, with the packed file in memory:
+
+| Packed size | All of it, to disk | 1 MB | 1 MB from `RFF1`, to a file | The same, to a stream |
+|-|-|-|-|-|
+| 167 MB | 1.1 s | 0.05 s | 0.25 s | 0.4 s |
+| 641 MB | 1.1 s | 0.15 s | 0.4 s | 0.7 s |
+| 2 GB (noise) | 1.1 s | 0.4 s | 0.55 s | 0.75 s |
+
 ## What's proved
 The proofs are about the code that runs, vector loops included. The claims are beside that code, and
 the longer lemmas are in src/proofs/.
@@ -135,12 +161,21 @@ the longer lemmas are in src/proofs/.
   are dropped. That `auto` searches the right bytes, and that bad recipes are refused, are only tested.
 - Applying or undoing a chain can't crash and allocates no memory, so it stays in its two buffers.
 
+**Ranges**
+- A range starts at `--from`, and has `--length` bytes unless the original ends first. It's refused
+  just when `--from` is past the end. Reading those numbers from the command line is only tested.
+- Wherever the parts start, what's cut from the blocks is exactly the range's bytes, each at its own
+  place in the output. Ranges that follow one another, joined, are the whole file (`join_pieces` and
+  `join_ranges` in src/ranges.stet). The loops that decode the blocks and write those cuts are only tested.
+- No block that has a byte of the range is passed over, and nor is any block of an old file.
+
 **Damage and failures**
 - No bytes can crash the code that decodes a header, or decodes and unfilters a block, and neither
   is accepted unless its CRC-32s match. The loop that reads the file and calls it is only tested.
-- To a file or to a stream, `unpack` only succeeds after finding no more bytes in its input. On a new
-  file it also has to find that the trailer matches a running CRC-64, to which each frame is added as
-  it's read. That `pack` writes the right trailer, and that mixes are refused, are only tested.
+- To a file or to a stream, and whatever the range, `unpack` only succeeds after finding no more bytes
+  in its input. On a new file it also has to find that the trailer matches a running CRC-64, to which
+  each frame is added as it's read. That `pack` writes the right trailer, and that mixes are refused,
+  are only tested.
 - Files are only changed through src/output.stet, and never by `find` or `show`. That it saves all or
   nothing is only tested.
 - `pack` and `unpack` only save after checking that the output isn't the input. That the check compares
@@ -183,6 +218,7 @@ does for a file that has changed.
 ## What's only tested
 - That the filters and the encoder match slow and obvious versions, and that whole files round-trip,
   as files and as streams. Both ways refuse the same damage, and a file that changes meanwhile.
+- That damage outside a range is refused, in old files and new, and that a range takes little memory.
 - That a file with parts is no larger than they are when packed separately. That `--parts` comes within
   10% of the pieces on three and six kinds, keeps each of six steady signals in one part, and gives
   the same on any number of cores.

@@ -17,9 +17,10 @@ import ./streaming
 // Finds the chain of reversible filters that makes a raw numeric file compress best.
 // PACKED and OUT may be -, for standard input and output.
 type Command =
-  | find(file: cli.File, FindOptions)  // print the best chains for a file
+  | find(file: cli.File, FindOptions)                       // print the best chains for a file
   | pack(file: cli.File, out: cli.FileOrDash, PackOptions)  // filter and compress a file
-  | unpack(packed: cli.FileOrDash, out: cli.FileOrDash, UnpackOptions)  // restore the original
+  // restore the original, or just the bytes that --from and --length choose
+  | unpack(packed: cli.FileOrDash, out: cli.FileOrDash, UnpackOptions)
   | show(packed: cli.FileOrDash)  // print the recipe that a packed file carries
 
 // This is read from its text, so that even a number that's too large for an Int is told the limit.

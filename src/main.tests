@@ -451,6 +451,13 @@ test "--from past the end gives the original's size, and writes nothing" with sc
   })
 }
 
+test "the help names both options for a range" with scenarios {
+  with_tool(() => {
+    help = run_command(each("--help", "unpack --help")).stdout
+    expect help.contains("--from") and help.contains("--length")
+  })
+}
+
 test "a range's numbers are decimal digits alone" with scenarios {
   option = each("--from", "--length")
   with_tool(() => {
