@@ -148,56 +148,59 @@ A range's time goes by the size of the packed file. These are for 2 GB, with the
 The proofs are about the code that runs, vector loops included. The claims are beside that code, and
 the longer lemmas are in src/proofs/.
 
+They cover the steps, and not a whole command. Reading the command line, and the loops that read a
+file, pass its blocks to those steps and write the results, are only tested, except where it says
+otherwise below.
+
 **Getting your file back**
-- Every chain undoes exactly, on bytes of any size, leftover ones included, whatever was in the
-  buffers before. Each filter, alone or sharing a pass, does what src/definitions.stet says.
-- A block that was packed comes back exactly, by the recipe in the header, on any processor. That
-  takes in the filters, all three of the coder's forms, the frame and its checksum (`comes_back` in
-  src/packed.stet). It isn't proved that the coder never stops at one of its own checks, below.
-- Wherever the parts start, each block begins where the last one ended, until the file's end, and is
-  inside one part and has its chain. Reading and writing the blocks in order is only tested.
-- The whole header reads back, with all its parts. Its printed recipe gives the same header again.
-- A recipe's parts get their starts and their given chains, and only those at or past the file's end
-  are dropped. That `auto` searches the right bytes, and that bad recipes are refused, are only tested.
-- Applying or undoing a chain can't crash and allocates no memory, so it stays in its two buffers.
+- Every chain undoes exactly, on bytes of any size, leftover ones included. Each filter does what
+  src/definitions.stet says.
+- A block that was packed comes back exactly, by the recipe in the header, on any processor
+  (`comes_back` in src/packed.stet). It isn't proved that packing never crashes.
+- The blocks cover the file with no gap or overlap, wherever the parts start. Each is inside one part,
+  and has that part's chain.
+- The header reads back with all its parts, and the recipe that's printed gives the same parts again.
+- Your recipe's parts get the starts and the chains that you gave, and only those at or past the file's
+  end are dropped. That `auto` searches the right bytes is only tested.
+- Applying or undoing a chain on a block can't crash and allocates no memory, so it stays in its two
+  buffers.
 
 **Ranges**
 - A range starts at `--from`, and has `--length` bytes unless the original ends first. It's refused
-  just when `--from` is past the end. Reading those numbers from the command line is only tested.
-- Wherever the parts start, what's cut from the blocks is exactly the range's bytes, each at its own
-  place in the output. Ranges that follow one another, joined, are the whole file (`join_pieces` and
-  `join_ranges` in src/ranges.stet). The loops that decode the blocks and write those cuts are only tested.
-- No block that has a byte of the range is passed over, and nor is any block of an old file.
+  just when `--from` is past the end.
+- The pieces that are cut from the blocks are exactly the range's bytes, each at its right place in the
+  output. Ranges that follow one another, joined, are the whole file (`join_pieces` and `join_ranges`
+  in src/ranges.stet).
+- `unpack` skips no block that has a byte of the range, and no block at all of an `RFF1` file.
 
 **Damage and failures**
-- No bytes can crash the code that decodes a header, or decodes and unfilters a block, and neither
-  is accepted unless its CRC-32s match. The loop that reads the file and calls it is only tested.
-- To a file or to a stream, and whatever the range, `unpack` only succeeds after finding no more bytes
-  in its input. On a new file it also has to find that the trailer matches a running CRC-64, to which
-  each frame is added as it's read. That `pack` writes the right trailer, and that mixes are refused,
-  are only tested.
-- Files are only changed through src/output.stet, and never by `find` or `show`. That it saves all or
+- No bytes can crash the code that decodes a header or a block, and it refuses one whose CRC-32 doesn't
+  match. A block that a range skips isn't decoded, so only the checksum of the whole file covers it.
+- Whatever the range, `unpack` only succeeds after it has reached the end of its input, and has found
+  that the checksum at the end matches the one that it worked out. An `RFF1` file has no such checksum.
+  That `pack` writes the right one, and that it catches a mix of packed files, are only tested.
+- Files are only changed through src/output.stet, and never by `find` or `show`. That a save is all or
   nothing is only tested.
-- `pack` and `unpack` only save after checking that the output isn't the input. That the check compares
-  the right files, even through links and redirections, is only tested.
+- `pack` and `unpack` only save after checking that the output isn't the input. That the check is right,
+  even through links and redirections, is only tested.
 
 **Permissions**
-- The mode that `pack` and `unpack` ask for has no permission for the group or others that a regular
-  input lacks, and is otherwise the usual one. The program's own draft is created with that mode. That
-  the right input is looked at, and that every new output starts as such a draft, are only tested.
+- If the input is a regular file that you name, the mode that's asked for a new output has no permission
+  for the group or others that the input's mode lacks. Nothing else is taken from the usual mode. That
+  the right input is looked at, and that every new output has that mode from the start, are only tested.
+- That's about the mode, and not about who can read the file. The input's group and ACL aren't copied,
+  so the output may be open to people who couldn't read the input.
 
 **The search**
-- Going by the sizes that the search recorded, the winner is no larger than any other chain that was
-  tried, and no shorter one that was tried ties with it. Nothing is proved about which chains are
-  tried. A chain that misses the beam may be recorded with a lower bound. That those bounds are
-  right is only tested.
-- Two chains that are measured as one give each block of the sample segments with the same counts of
-  each byte, in some order, even if the last block is short. That the coder's size depends only on
-  those counts is only tested.
-- If a segment's counts are taken for noise, neither the sparse form nor any Huffman code would make
-  it smaller. The counts are proved to leave out no value, but that they're exact is only tested.
-- The blocks chosen for the sample are all different and inside the file, and are all of a small one.
-  Reading them is only tested.
+- Going by the sizes that the search recorded, no chain that it tried beats the winner on the sample,
+  and no shorter one ties with it. That no chain is recorded as worse than it is, and that `pack` uses
+  the winner, are only tested. Nothing is proved about which chains are tried.
+- To save time, the search measures only one of two chains that should do equally well. It's proved
+  that they give the coder 4 KB pieces with the same counts of each byte. That the packed size depends
+  only on those counts is only tested.
+- When the coder takes 4 KB for noise and stores it as it is, neither of its other two forms would have
+  been smaller. That assumes that it counted the bytes correctly, which is only tested.
+- The sample's blocks are all different and inside the file, and are all of a file of up to 1 MB.
 
 **Finding the parts**
 - Going by the sizes that it worked out, `--parts` chooses the baseline, or else a file that's at least
@@ -206,26 +209,28 @@ the longer lemmas are in src/proofs/.
 
 ## What's checked at run time
 Only a bug could fail one of these, and the program then panics without saving an output file.
-- Every search ends by packing the sample with the winner and with no filter, and checks both recorded
-  sizes. It's proved from this that the winner really does no worse on the sample than no filter.
-- Each segment is checked to take the bytes that were planned for it. It's proved from this that a
-  frame is never larger than `unpack` accepts.
-- Each Huffman code is checked to be complete before it's used.
+- The winner does no worse on the sample than no filter. Every search ends by packing the sample both
+  ways, and checks that the sizes are the ones that it recorded.
+- A packed block is never larger than `unpack` accepts. Each 4 KB is checked to take the bytes that
+  were planned for it.
+- Each Huffman code can be decoded. It's checked before it's used.
 
 `pack --parts` also checks that it wrote just as many bytes as it had worked out. If not, it fails as it
 does for a file that has changed.
 
 ## What's only tested
 - That the filters and the encoder match slow and obvious versions, and that whole files round-trip,
-  as files and as streams. Both ways refuse the same damage, and a file that changes meanwhile.
+  as files and as streams. Both ways refuse the same damage.
+- That `pack` refuses a file that changes meanwhile. It goes by the file's size and time, so it can miss
+  a change that's made through a memory map, and pack a mix of the old bytes and the new.
 - That damage outside a range is refused, in old files and new, and that a range takes little memory.
 - That a file with parts is no larger than they are when packed separately. That `--parts` comes within
   10% of the pieces on three and six kinds, keeps each of six steady signals in one part, and gives
   the same on any number of cores.
 - That files in the old format, in the new one and with parts unpack, from bytes that are written
   out in the tests.
-- That an output is never more open than it should be, even unfinished, through a link, under a default
-  ACL, or when a call on the disk fails.
+- That an output's mode is never more open than it should be, even unfinished, through a link, under a
+  default ACL, or when a call on the disk fails.
 - That Huffman codes are as short as they should be, and that measuring gives the size that encoding
   does. That last is a `tested claim`. It's too costly for generated inputs of more than a few KB, so
   the coder's tests check it directly, and one has it checked on 140 KB.
