@@ -59,3 +59,69 @@ These are known gaps, or may be meant. I saw each one, and each could hurt a use
 - **A mix of two `RFF1` files passes for a range too.** Four bytes across the join came out as two from
   each file, with exit code 0. The same mix of new files exits with 1, but a stream already has the
   range's bytes by then, so a pipeline that ignores the exit code won't know.
+
+## 2027-01-07, a second look, at 2c26baf
+The code is as it was for the review above, so its bugs and gaps are still open.
+
+### What I tried
+- Four earlier builds, made from the history, on 227 generated files. The `RFF1` files of b92bd93 and
+  32546ac unpacked exactly, whole and in ranges. `pack` wrote the same bytes as 89c9e48 and 213d876, and
+  no winner was worse than the untuned search's. `find` printed the same on 1, 3, 4 and 64 cores, and 28
+  of the files packed the same without AVX-512.
+- The search against hand-picked chains, on 68 files: 3 to 1,024 channels of five kinds of number,
+  masked images, padded records and packets. It was never 0.1% worse.
+- `--parts` on 300 mixes of three or six kinds, in any order. Each came within 7% of its pieces.
+- 1,500 signals at random moments, which always left the old output or the whole new one. The input
+  renamed, replaced, removed, grown or emptied during a run, and the output's folder moved or removed.
+- Outputs with another owner, an ACL, a hard link, or a long or non-UTF-8 name, appending through
+  /dev/stdout and /dev/fd, a full or closed standard error, and low limits on file size, stack, memory
+  and open files, the last with up to 256 cores.
+
+### Bugs
+**3. A file that's being filled by one long `write` is packed half written, with exit code 0.** It breaks
+the same rule as bug 1, but with no memory map, which is the only exception that README.md names. The
+write has to begin before `pack` does, and leave the size as it was, as when a recorder saves a large
+array into a file that it has made room in.
+
+    import os, subprocess as s, threading, time
+    N = 1 << 30
+    f = open("rec.raw", "w+b"); f.truncate(N)
+    t = threading.Thread(target=os.pwrite, args=(f.fileno(), b"B" * N, 0))
+    t.start(); time.sleep(0.02)
+    code = s.run(["tmp/main", "pack", "rec.raw", "rec.rff"]).returncode
+    t.join()
+    back = s.run(["tmp/main", "unpack", "rec.rff", "-"], stdout=s.PIPE, check=True).stdout
+    print(code, back.count(b"B"), back.count(0))
+
+- Right: `pack` exits with 2, since NOTES.md says that "`pack` and `find` fail if it changes meanwhile".
+  It does if the same bytes are written 1 MB at a time.
+- Seen, on six runs of six: exit code 0 and no warning, as in `0 166887424 906854400`. So over 80% of the
+  recording came back as zeros, and whoever then deletes the original loses it.
+
+### For the owner to decide
+These are known gaps, or may be meant. I saw each one.
+- **With many kinds, `--parts` can miss nearly all of the gain.** NOTES.md gives its limits on searching,
+  but speaks of "a few blocks". These are 16-bit images of 1 MB, joined. Image i is 1,000 + 7i pixels
+  wide, with an offset for each column and two bits of noise. Sizes are in millions of bytes:
+
+  | Images | No option | `--parts` | `--recipe` with `auto` at each image's start |
+  |-|-|-|-|
+  | 60 | 49.6 | 11.3 | 11.3 |
+  | 100 | 83.2 | 44.9 | 19.0 |
+  | 200 | 167.0 | 164.4 | 38.2 |
+  | 300 | 250.9 | 250.9, in one part | 57.8 |
+
+  Nothing tells the user that it gave up. It also missed 8 MB of repeated rows amid 101 MB of noise, in
+  three places of six.
+- **A range of an `RFF1` file may be no quicker than unpacking all of it.** The ticket asks for "clearly
+  quicker", and for old files to work. README.md says that they're slower, but its table has them at no
+  more than 0.75 s against 1.1 s. For 2 GB of 23-byte records that 32546ac packed, all of it to disk took
+  1.23 s, and 1 MB took 1.18 s to a stream or 0.89 s to a file. On two cores that's 2.20, 2.13 and 1.70 s.
+  Each is the median of seven runs. Such records in a new file take 0.11 s. That's the price of refusing
+  damage outside the range.
+- **More signals leave the unfinished output behind than NOTES.md lists.** SIGQUIT (Ctrl-\\), SIGXCPU,
+  SIGUSR1, SIGUSR2 and SIGALRM each leave the hidden `.NAME.*.saving~`, which may be gigabytes. A batch
+  scheduler may send the middle three. The old output is safe.
+- **`--parts` can give more than three parts for each piece,** which its ticket ruled out. It did in 16 of
+  the 300 mixes, with up to 12 parts for three pieces. Each had a smooth grid of floats, 1,440 wide, on
+  which two chains took turns. Those files were smaller than their pieces, so only the recipe is longer.
