@@ -1,0 +1,85 @@
+#!/usr/bin/env python3
+"""Packs files that are being written in ways that leave their size and time alone."""
+import mmap
+import os
+import random
+import subprocess
+import sys
+import threading
+import time
+from pathlib import Path
+
+sys.dont_write_bytecode = True
+import instruments
+from program import BLOCK, round_trip, run
+
+
+def pack_around(meanwhile, head, *options):
+    """Packs `raw` to a pipe, and calls `meanwhile` once `head` bytes have come out of it.
+
+    The result has to be the file as it is afterward, or else a refusal. Returns whether it's refused.
+    """
+    command = [os.environ["PROGRAM"], "pack", "raw", "-", *options]
+    with subprocess.Popen(command, stdout=subprocess.PIPE, stderr=subprocess.PIPE) as process:
+        packed = process.stdout.read(head)
+        meanwhile()
+        packed += process.stdout.read()
+        message = process.stderr.read()
+
+    if process.returncode == 0:
+        assert run("unpack", "-", "-", input=packed).stdout == Path("raw").read_bytes(), options
+        return False
+
+    assert (process.returncode, message) == (2, b'refilter: "raw": it has changed since it was read\n'), message
+    run("unpack", "-", os.devnull, input=packed, code=1)
+    return True
+
+
+def mapped(contents):
+    """Makes `raw` through a map. Its pages are then dirty, so later writes don't change its time."""
+    with open("raw", "w+b") as file:
+        file.truncate(len(contents))
+        memory = mmap.mmap(file.fileno(), 0)
+    memory[:] = contents
+    return memory
+
+
+def a_file_that_one_long_write_is_filling_is_not_packed_half_written():
+    blocks = 1024
+    with open("raw", "wb", buffering=0) as file:
+        file.seek(blocks * BLOCK)
+        file.write(instruments.noise(4 * BLOCK))  # The pipe stalls here until the write is over.
+        writer = threading.Thread(target=os.pwrite, args=(file.fileno(), b"B" * (blocks * BLOCK), 0))
+        writer.start()
+        time.sleep(0.005)
+        pack_around(writer.join, 264 * blocks, "-r", "none")  # A block of one byte packs to 264.
+
+
+def a_file_that_is_written_through_a_map_is_refused():
+    with mapped(instruments.noise(64 << 20)) as memory:
+        def change():
+            memory[0] = 2
+            memory[-1] = 2
+
+        for options in [], ["--parts"], ["-r", "bits/5=auto"]:
+            memory[0] = memory[-1] = 1
+            assert pack_around(change, 100_000, *options)
+
+
+def a_stream_of_a_file_that_was_seen_to_change_does_not_unpack():
+    Path("raw").write_bytes(instruments.noise(20 * BLOCK))
+    with open("raw", "r+b", buffering=0) as file:
+        assert pack_around(lambda: file.write(b"changed"), 100_000)
+
+
+def a_file_that_is_open_and_mapped_but_unchanged_packs():
+    with mapped(instruments.adc(3 * BLOCK)), open("raw", "ab"):
+        round_trip()
+        assert not pack_around(lambda: None, 1000, "--parts")
+
+
+random.seed(1)
+a_file_that_one_long_write_is_filling_is_not_packed_half_written()
+a_file_that_is_written_through_a_map_is_refused()
+a_stream_of_a_file_that_was_seen_to_change_does_not_unpack()
+a_file_that_is_open_and_mapped_but_unchanged_packs()
