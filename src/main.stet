@@ -146,6 +146,10 @@ fn pack(path: Path, out: Path?, options: PackOptions) {
   claim before output.save_or_print(saved) { refuse_to_overwrite(path, saved) returned _ }
   claim before output.save_or_print(_, asked) { output.mode_for returned asked }
 
+  // `unpack` refuses a file that has no trailer, so one that's written after the check vouches for
+  // it, even on a stream.
+  claim before packed.Tally.trailer(_) { refuse_changed returned _ }
+
   refuse_to_overwrite(path, out)
   raw = open_raw(path)
   opened = raw.stat()

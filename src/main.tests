@@ -611,6 +611,50 @@ test "a file that changes meanwhile is packed as it was or as it is, or else ref
   })
 }
 
+// Nothing tells of this change but the bytes, as when they're written through a memory map.
+fn change_silently(bytes: [u8]) {
+  main_host().edit_disk(disk => { disk.files["in"] = bytes })
+}
+
+test "whenever a file changes unannounced, it's packed as it was or as it is, or else refused"
+    with scenarios {
+  // Each byte is a block, and there are more of them than are read at once.
+  (original, changed) = ("a".repeat(18), "b".repeat(18))
+  recipe = List.filled_by(17, i => "/{i + 1}=none").join("")
+  command = "pack in {each("old", "-")} -r none{recipe}"
+  with_tool(() => {
+    for operation in 1..=100 {
+      write_file("in", original)
+      write_file("old", "old")
+      packing = start_command(command)
+      (exit_code, change) = sim.pause_at_file_operation(
+        operation,
+        1m,
+        () => packing.wait_for_exit(1s),
+        _ => change_silently(changed),
+      )
+
+      written = packing.stdout_bytes()
+      unpacking = run_command("unpack {if written.is_empty() { "old" } else { "-" }} back", written)
+      if exit_code == 0 {
+        expect unpacking == CommandResult {}
+        expect read_file("back") == original or read_file("back") == changed
+      } else {
+        expect exit_code == 2
+        expect packing.stderr() == "refilter: \"in\": it has changed since it was read\n"
+        expect unpacking.exit_code == 1 and read_file("old") == "old"
+      }
+
+      if change is none {
+        expect exit_code == 0
+        return
+      }
+    }
+
+    panic("no command takes that many operations")
+  })
+}
+
 test "--parts on a file that changes meanwhile gives its answer before or after, or refuses it"
     with scenarios {
   (command, changed) = (each("find in -p -b 1", "pack in p -p -b 1"), each("b", "abc").repeat(20))

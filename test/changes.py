@@ -7,11 +7,12 @@ import subprocess
 import sys
 import threading
 import time
+import zlib
 from pathlib import Path
 
 sys.dont_write_bytecode = True
 import instruments
-from program import BLOCK, round_trip, run
+from program import BLOCK, crc64, round_trip, run
 
 
 def pack_around(meanwhile, head, *options):
@@ -66,6 +67,41 @@ def a_file_that_is_written_through_a_map_is_refused():
             assert pack_around(change, 100_000, *options)
 
 
+def any_change_to_bytes_that_are_already_packed_is_refused():
+    size = 20 * BLOCK + 64
+    read = 15 * BLOCK  # A stream's first 16 blocks are read before any of them is written.
+
+    def flip_a_bit(memory):
+        memory[random.randrange(read)] ^= 1 << random.randrange(8)
+
+    def flip_the_same_bit_in_two_blocks(memory):
+        at, shift = random.randrange(8, read - 2 * BLOCK), random.choice([-8, 0, 8])
+        memory[at] ^= 1
+        memory[at + BLOCK + shift] ^= 1
+
+    def swap_two_blocks(memory):
+        a, b = (slice(number * BLOCK, (number + 1) * BLOCK) for number in random.sample(range(15), 2))
+        memory[a], memory[b] = memory[b], memory[a]
+
+    # If each record ends with its own CRC, then replacing one leaves that CRC of the file as it was.
+    checks = [lambda body: zlib.crc32(body).to_bytes(4, "little"), lambda body: crc64(body).to_bytes(8, "little")]
+
+    def record(check):
+        body = random.randbytes(64 - len(check(b"")))
+        return body + check(body)
+
+    def replace_a_record(memory):
+        at = 64 * random.randrange(read // 64)
+        memory[at:at + 64] = record(check)
+
+    for check in checks:
+        contents = b"".join(random.choices([record(check) for _ in range(1000)], k=size // 64))
+        for change in [replace_a_record, flip_a_bit, flip_the_same_bit_in_two_blocks, swap_two_blocks] * 6:
+            options = random.choice([["-r", "none"], ["-r", "bits/7=split:4"], ["-p", "-b", "1"]])
+            with mapped(contents) as memory:
+                assert pack_around(lambda: change(memory), 1000, *options), (change, options)
+
+
 def a_stream_of_a_file_that_was_seen_to_change_does_not_unpack():
     Path("raw").write_bytes(instruments.noise(20 * BLOCK))
     with open("raw", "r+b", buffering=0) as file:
@@ -81,5 +117,6 @@ def a_file_that_is_open_and_mapped_but_unchanged_packs():
 random.seed(1)
 a_file_that_one_long_write_is_filling_is_not_packed_half_written()
 a_file_that_is_written_through_a_map_is_refused()
+any_change_to_bytes_that_are_already_packed_is_refused()
 a_stream_of_a_file_that_was_seen_to_change_does_not_unpack()
 a_file_that_is_open_and_mapped_but_unchanged_packs()

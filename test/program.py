@@ -19,3 +19,13 @@ def round_trip(*options):
     filecmp.clear_cache()
     assert filecmp.cmp("raw", "back", shallow=False), options
     return os.path.getsize("packed")
+
+
+def crc64(data):
+    """xz's, a bit at a time."""
+    register = ones = (1 << 64) - 1
+    for byte in data:
+        register ^= byte
+        for _ in range(8):
+            register = register >> 1 ^ (0xC96C5795D7870F42 if register & 1 else 0)
+    return register ^ ones

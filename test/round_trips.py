@@ -16,7 +16,7 @@ from pathlib import Path
 
 sys.dont_write_bytecode = True
 import instruments
-from program import BLOCK, round_trip, run
+from program import BLOCK, crc64, round_trip, run
 
 HEADER = 40
 FRAME_HEADER = 8
@@ -185,16 +185,6 @@ def parts_of(packed):
         frames.append(packed[at:end])
         at = end
     return entries + frames + [packed[at:]]
-
-
-def crc64(data):
-    """xz's, a bit at a time."""
-    register = ones = (1 << 64) - 1
-    for byte in data:
-        register ^= byte
-        for _ in range(8):
-            register = register >> 1 ^ (0xC96C5795D7870F42 if register & 1 else 0)
-    return register ^ ones
 
 
 def mixes_of(files):
