@@ -29,6 +29,8 @@ None.
 14. A range gives exactly those bytes of my original, whatever the chains and wherever its blocks and
     parts start.
 15. Ranges that follow one another from byte 0 to the end, joined, are my whole file.
+16. If `pack` succeeds, what it packed matched my file once it had packed it all, but for a checksum's
+    chance. If it refuses the file as changed, `unpack` refuses what it wrote to a stream.
 
 ## Other rules
 - Rule 2 is about the sample. If the sampled blocks aren't like the rest, the whole file can pack larger
@@ -55,7 +57,7 @@ None.
 - A file of up to 1 MB is sampled whole. A larger one gives the middle block of each quarter.
 - The coder's statistics change every 4 KB, so splitting seldom helps a file of just a few KB.
 - The file to search or pack has to be a regular file that's as long as it says, unlike those in /proc.
-  `pack` and `find` fail if it changes meanwhile.
+  `pack` and `find` fail if its size or time changes meanwhile, even if its bytes don't.
 - An existing output is replaced, but only by a whole one. An output that's the input is refused, even
   if it's reached by a link, or by redirecting standard input or output.
 - An input that's named by a link, or as /dev/stdin, limits a new output's permissions if it leads to a

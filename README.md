@@ -44,6 +44,24 @@ with umask 022 a file of mode 0600 or 0400 gives 0600, and 0777 gives 0644. If t
 isn't a regular file, the usual ones apply. An existing output keeps its own mode. Owners, groups and
 times aren't copied.
 
+## A file that's still being written
+Once `pack` has packed a whole file, it reads it all again, and compares a 64-bit checksum of its bytes,
+its size and its time. If any differs, it exits with 2, says that the file has changed, and leaves the
+output as it was. What it wrote to a stream then has no checksum at its end, so `unpack` refuses it. A
+file that's only open or mapped still packs.
+
+The second reading adds a fifth to a third to the time for a large recording, and up to 85% for a file of
+zeros. A file that's too large for the system's cache comes from the disk twice, which can double the
+time. It takes no more memory.
+
+These can still slip through, so let your recorder finish before you delete an original:
+- A writer that pauses for both readings. You get what the file held then, which may be half a recording.
+- A change to bytes that have already been read for the second time, unless it changes the file's size
+  or time before the check ends. You get the file as it was before that change.
+- Bytes that change and change back between their two readings, or a checksum that matches by chance.
+
+`find` only goes by the file's size and time.
+
 ## Unpacking a range
 `unpack` takes two options, alone or together, to write just some bytes of the original:
 - `--from N` is the offset of the first one, counting from 0. It's 0 by default.
@@ -179,6 +197,8 @@ otherwise below.
 - Whatever the range, `unpack` only succeeds after it has reached the end of its input, and has found
   that the checksum at the end matches the one that it worked out. An `RFF1` file has no such checksum.
   That `pack` writes the right one, and that it catches a mix of packed files, are only tested.
+- `pack` only works out the checksum at the end after it has read the file again, and found the
+  fingerprint that it recorded while packing. That a change alters the fingerprint is only tested.
 - Files are only changed through src/output.stet, and never by `find` or `show`. That a save is all or
   nothing is only tested.
 - `pack` and `unpack` only save after checking that the output isn't the input. That the check is right,
@@ -221,8 +241,8 @@ does for a file that has changed.
 ## What's only tested
 - That the filters and the encoder match slow and obvious versions, and that whole files round-trip,
   as files and as streams. Both ways refuse the same damage.
-- That `pack` refuses a file that changes meanwhile. It goes by the file's size and time, so it can miss
-  a change that's made through a memory map, and pack a mix of the old bytes and the new.
+- That `pack` refuses a file that changes meanwhile, even through a memory map or by one long write, and
+  that `unpack` refuses what it had streamed.
 - That damage outside a range is refused, in old files and new, and that a range takes little memory.
 - That a file with parts is no larger than they are when packed separately. That `--parts` comes within
   10% of the pieces on three and six kinds, keeps each of six steady signals in one part, and gives

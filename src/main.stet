@@ -148,7 +148,7 @@ fn pack(path: Path, out: Path?, options: PackOptions) {
 
   // `unpack` refuses a file that has no trailer, so one that's written after the check vouches for
   // it, even on a stream.
-  claim before packed.Tally.trailer(_) { refuse_changed returned _ }
+  claim before packed.Tally.trailer(_) { streaming.refuse_changed returned _ }
 
   refuse_to_overwrite(path, out)
   raw = open_raw(path)
@@ -158,33 +158,17 @@ fn pack(path: Path, out: Path?, options: PackOptions) {
   plan: Plan? = if options.parts { find_parts(raw, options.beam) } else { none }
   header =
     plan?.header else choose_header(raw, options.recipe else requests.one_search, options.beam)
+  expected = streaming.Expected { stat: opened, packed_size: plan?.size }
   packed_size = output.save_or_print(
     out,
     output.mode_for(file_details.metadata_of(raw)),
     raw,
-    fill: (take file, draft) => {
-      size = streaming.pack(file, header, draft)
-      refuse_changed(file, opened, size, plan?.size)
-      size
-    },
-    stream: (take file, write) => {
-      size = streaming.pack_to_stream(file, header, write)
-      refuse_changed(file, opened, size, plan?.size)
-      size
-    },
+    fill: (take file, draft) => streaming.pack(file, header, expected, draft),
+    stream: (take file, write) => streaming.pack_to_stream(file, header, expected, write),
   )
 
   // This goes to standard error, since the packed file may be on standard output.
   io.print_error(summary(header, packed_size))
-}
-
-// A file that's mapped into a writer's memory can change and keep its time. What `--parts` promises
-// rests on the sizes that it measured, so those have to hold too.
-fn refuse_changed(file: io.File, opened: io.Stat, packed_size: Size, planned_size: Size?) {
-  claim if succeeds { planned_size is none or planned_size == packed_size }
-
-  if file.stat() != opened { fail file.error(:changed) }
-  if planned_size is some(planned) and planned != packed_size { fail file.error(:changed) }
 }
 
 fn choose_header(file: io.File, request: Request, beam: Beam) -> Header {

@@ -3,6 +3,7 @@
 import cores
 import crc
 import io
+import xxh
 import ./buffers { Buffers }
 import ./coder { Encoder }
 import ./costs { Cells, Column }
@@ -28,43 +29,65 @@ locked port SpareEncoders = Shelf<Box<Encoder>> { borrow, put_back }
 // How many blocks are worked on side by side for a stream, which only the first core can write to.
 const batch_size = 16
 
+// How a file looked when it was opened, and the size that `--parts` worked out for it.
+pub data Expected { stat: io.Stat, packed_size: Size? }
+
+// A block's frame, and the fingerprint of the bytes that it was made from.
+type Made { frame: List<u8>, fingerprint: u64 }
+
+// The packed file so far, and the sum of its blocks' fingerprints.
+type Written { tally: Tally, fingerprint: u64 = 0 }
+
+fn Written.add(edit self, made: Made) {
+  @tally.add(made.frame)
+  @fingerprint +%= made.fingerprint
+}
+
+// The size of the packed file, once it has its trailer.
+fn Written.whole_size(self) -> Size { @tally.size + packed.trailer_size }
+
 // Writes the packed file, and returns its size.
-pub fn pack(file: io.File, header: Header, draft: Draft) -> Size {
+pub fn pack(file: io.File, header: Header, expected: Expected, draft: Draft) -> Size {
   require header.has_trailer
   claim if succeeds { refuse_longer returned _ }
 
   draft.write_at(0, header.encode())
   vectors = Vectors.detect()
-  (tally, _) = with SpareBuffers = Shelf<Buffers> {},
+  (written, _) = with SpareBuffers = Shelf<Buffers> {},
       SpareFrames = Shelf<List<u8>> {},
       SpareEncoders = Shelf<Box<Encoder>> {} {
     cores.fold_stream(
       Progress {},
       (edit done) => header.next_block(edit done),
       :in_order,
-      Tally.new(header),
+      Written { tally: Tally.new(header) },
       (take block) => make_frame(file, block, vectors),
-      (edit written, take frame) => {
-        draft.write_at(written.size, frame)
-        written.add(frame)
-        SpareFrames.put_back(frame)
+      (edit so_far, take made) => {
+        draft.write_at(so_far.tally.size, made.frame)
+        so_far.add(made)
+        SpareFrames.put_back(take made.frame)
       },
     )
   }
 
-  refuse_longer(file, header.size())
-  draft.write_at(tally.size, tally.trailer())
-  tally.size + packed.trailer_size
+  refuse_changed(file, header, expected, written)
+  draft.write_at(written.tally.size, written.tally.trailer())
+  written.whole_size()
 }
 
 // The same, but passes it to `write` in pieces.
-pub fn pack_to_stream(file: io.File, header: Header, write: fn([u8]) fails io.Error) -> Size {
+pub fn pack_to_stream(
+  file: io.File,
+  header: Header,
+  expected: Expected,
+  write: fn([u8]) fails io.Error,
+) -> Size {
   require header.has_trailer
   claim if succeeds { refuse_longer returned _ }
 
   write(header.encode())
   vectors = Vectors.detect()
-  var tally = Tally.new(header), done = Progress {}
+  var written = Written { tally: Tally.new(header) }, done = Progress {}
   with SpareBuffers = Shelf<Buffers> {},
       SpareFrames = Shelf<List<u8>> {},
       SpareEncoders = Shelf<Box<Encoder>> {} {
@@ -74,28 +97,80 @@ pub fn pack_to_stream(file: io.File, header: Header, write: fn([u8]) fails io.Er
         batch.push(block)
       }
 
-      for frame in take cores.map(batch, block => make_frame(file, block, vectors)) {
-        write(frame)
-        tally.add(frame)
-        SpareFrames.put_back(frame)
+      for made in take cores.map(batch, block => make_frame(file, block, vectors)) {
+        write(made.frame)
+        written.add(made)
+        SpareFrames.put_back(take made.frame)
       }
     }
   }
 
-  refuse_longer(file, header.size())
-  write(tally.trailer())
-  tally.size + packed.trailer_size
+  refuse_changed(file, header, expected, written)
+  write(written.tally.trailer())
+  written.whole_size()
 }
 
-fn make_frame(file: io.File, block: Block, vectors: Vectors) -> List<u8> {
+fn make_frame(file: io.File, block: Block, vectors: Vectors) -> Made {
   var buffers = SpareBuffers.borrow() else Buffers.new(), frame = SpareFrames.borrow() else []
   var encoder = SpareEncoders.borrow() else Box.of(Encoder.new(vectors))
   buffers.resize(block.size)
   read_block(file, block.start, edit buffers.bytes())
+  fingerprint = fingerprint_of(block, buffers.bytes())
   packed.pack_block(block.recipe, block.number, edit buffers, edit encoder.value, edit frame)
   SpareBuffers.put_back(buffers)
   SpareEncoders.put_back(encoder)
-  frame
+  Made { frame, fingerprint }
+}
+
+// This is a primitive polynomial that was drawn at random. A standard one wouldn't do, since a
+// record that ends with its own CRC has the same CRC of that kind whatever it holds.
+const private_crc = crc.Crc64.of(0xc985_5058_59c4_4792)
+
+// The CRC is for speed. Hashing it with the block's place keeps two changes from canceling in a
+// sum.
+fn fingerprint_of(block: Block, bytes: [u8]) -> u64 {
+  xxh.xxh64(private_crc.update_raw(0, bytes).le_bytes(), u64(block.start))
+}
+
+// A write through a memory map, or one that began before the file was opened, can leave its size
+// and time as they were. So once it's all packed, it's read again.
+fn refuse_changed(file: io.File, header: Header, expected: Expected, written: Written) {
+  claim if succeeds { read_fingerprint(_, header) returned written.fingerprint }
+
+  // What `--parts` promises rests on the sizes that it measured, so those have to hold too.
+  claim if succeeds {
+    expected.packed_size is none or expected.packed_size == written.whole_size()
+  }
+
+  if expected.packed_size is some(planned) and planned != written.whole_size() {
+    fail file.error(:changed)
+  }
+
+  if read_fingerprint(file, header) != written.fingerprint { fail file.error(:changed) }
+  refuse_longer(file, header.size())
+  if file.stat() != expected.stat { fail file.error(:changed) }
+}
+
+// The sum of the fingerprints of the file's blocks, as they are now.
+fn read_fingerprint(file: io.File, header: Header) -> u64 {
+  (sum, _) = with SpareFrames = Shelf<List<u8>> {} {
+    cores.fold_stream(
+      Progress {},
+      (edit done) => header.next_block(edit done),
+      :any_order,
+      u64(0),
+      (take block) => {
+        var room = SpareFrames.borrow() else List.filled(block_size, u8(0))
+        read_block(file, block.start, edit room[..block.size])
+        fingerprint = fingerprint_of(block, room[..block.size])
+        SpareFrames.put_back(room)
+        fingerprint
+      },
+      (edit so_far, take fingerprint) => { so_far +%= fingerprint },
+    )
+  }
+
+  sum
 }
 
 // Works out the size of every frame that each of these chains would give, in one reading of the
