@@ -5,6 +5,7 @@ import itertools
 import os
 import random
 import resource
+import shutil
 import signal
 import socket
 import struct
@@ -486,7 +487,33 @@ def a_new_output_lacks_what_its_input_denies_to_other_people():
     check(0o022, 0o660, 0o660)
 
 
-def only_a_named_regular_input_limits_only_a_new_output():
+def a_new_output_is_closed_to_people_that_a_group_or_an_acl_kept_out():
+    Path("raw").write_bytes(instruments.adc(5000))
+    run("pack", "raw", "packed")
+
+    def check(prepare, expected):
+        for source, line in [("raw", "pack raw"), ("packed", "unpack packed"), ("packed", "unpack - < packed")]:
+            shutil.copyfile(source, "copy")
+            prepare("copy")
+            subprocess.run(f'"$PROGRAM" {line.replace(source, "copy")} fresh', shell=True, check=True,
+                           umask=0o022, capture_output=True)
+            assert mode_of("fresh") == expected, (line, oct(mode_of("copy")), oct(mode_of("fresh")))
+            os.remove("copy")
+            os.remove("fresh")
+
+    for group in ({1234} if os.geteuid() == 0 else set(os.getgroups())) - {os.stat("raw").st_gid}:
+        for mode, expected in (0o640, 0o600), (0o604, 0o600), (0o644, 0o644):
+            check(lambda name: (os.chown(name, -1, group), os.chmod(name, mode)), expected)
+
+    # It admits user 1234, and neither the file's group nor others. The mode then reads 0640.
+    colleague = struct.pack("<I" + "HHi" * 5, 2, 1, 6, -1, 2, 4, 1234, 4, 0, -1, 0x10, 4, -1, 0x20, 0, -1)
+    try:
+        check(lambda name: os.setxattr(name, "system.posix_acl_access", colleague), 0o600)
+    except (AttributeError, OSError):
+        Path("copy").unlink()  # This disk has no ACLs.
+
+
+def only_a_regular_input_limits_only_a_new_output():
     Path("raw").write_bytes(instruments.adc(5000))
     run("pack", "raw", "packed")
     os.chmod("packed", 0o600)
@@ -495,7 +522,7 @@ def only_a_named_regular_input_limits_only_a_new_output():
     for line, expected in [
         ('"$PROGRAM" unpack to_packed fresh', 0o600),
         ('"$PROGRAM" unpack /dev/stdin fresh < packed', 0o600),
-        ('"$PROGRAM" unpack - fresh < packed', 0o644),
+        ('"$PROGRAM" unpack - fresh < packed', 0o600),
         ('cat packed | "$PROGRAM" unpack /dev/stdin fresh', 0o644),
         ('cat packed > fifo & "$PROGRAM" unpack fifo fresh', 0o644),
         ('touch fresh && chmod 664 fresh && "$PROGRAM" unpack packed fresh', 0o664),
@@ -535,4 +562,5 @@ a_hangup_is_ignored_under_nohup()
 any_number_of_cores_writes_the_same()
 an_output_keeps_its_mode_and_a_link_stays_a_link()
 a_new_output_lacks_what_its_input_denies_to_other_people()
-only_a_named_regular_input_limits_only_a_new_output()
+a_new_output_is_closed_to_people_that_a_group_or_an_acl_kept_out()
+only_a_regular_input_limits_only_a_new_output()
