@@ -797,9 +797,11 @@ fn set_mode(name: Str, mode: Int) {
     .run_function(() => file_details.chmod("./{name}", mode) catch _ { panic("it exists") })
 }
 
-fn mode_of(name: Str) -> Int? {
-  main_host().run_function(() => (file_details.metadata("./{name}", false) catch _ { none })?.mode)
+fn metadata(name: Str) -> unix.Metadata? {
+  main_host().run_function(() => file_details.metadata("./{name}", false) catch _ { none })
 }
+
+fn mode_of(name: Str) -> Int? { metadata(name)?.mode }
 
 test "a private file stays private if it's packed in parts" with scenarios {
   with_tool(() => {
@@ -845,6 +847,84 @@ test "a new output has the usual permissions, less those that the input denies t
 
     shared_bits = [0o040, 0o020, 0o004, 0o002].filter(bit => mode & bit != 0 and umask & bit == 0)
     expect mode_of("old") == 0o600 + shared_bits.sum()
+  })
+}
+
+fn set_group(name: Str, group: Int) {
+  main_host()
+    .run_function(() => file_details.chown("./{name}", none, group) catch _ { panic("it exists") })
+}
+
+// What someone who doesn't own a file may do with it, if they're in these groups.
+fn rights(file: unix.Metadata, groups: [Int]) -> Int {
+  if groups.has(file.group) { (file.mode >> 3) & 7 } else { file.mode & 7 }
+}
+
+// Whether nobody gains a right by any file on the disk, hidden ones included.
+fn admits_nobody_new(input: unix.Metadata) -> Bool {
+  people: List<List<Int>> = [[], [0], [1], [0, 1]]
+  names_on_disk().filter(name => not name.starts_with("\0")).filter_map(metadata).all(file => {
+    people.all(groups => rights(file, groups) & ~rights(input, groups) == 0)
+  })
+}
+
+// A new file is in my own group, which is 0, unless its folder is set-group-ID. The fake disk has
+// no ACLs, so test/round_trips.py tries those.
+fn prepare_groups(mode: Int, input_group: Int, folder_group: Int?) -> unix.Metadata {
+  prepare_new_output(mode)
+  for name in ["in", "p"] { set_group(name, input_group) }
+  if folder_group is not none {
+    main_host().run_function(() => share_folder(folder_group) catch _ { panic("it exists") })
+  }
+
+  main_host().edit_disk(disk => { disk.default_umask = 0 })
+  metadata("in") else panic("it exists")
+}
+
+fn share_folder(group: Int?) {
+  file_details.chown(".", none, group)
+  file_details.chmod(".", 0o2755)
+}
+
+test "whatever the mode and the groups, a new output gives nobody more, and takes no more away"
+    with scenarios {
+  (command, input_group, folder_group) = (each_save(), each(0, 1), each<Int?>(none, 1))
+  with_tool(() => {
+    for group_rights in [0, 2, 4, 7] {
+      for other_rights in [0, 3, 4, 6] {
+        mode = 0o600 + 8 * group_rights + other_rights
+        input = prepare_groups(mode, input_group, folder_group)
+        expect run_command(command).exit_code == 0 and admits_nobody_new(input)
+
+        made = metadata("old") else panic("it was saved")
+        expect made.group == (folder_group else 0)
+        both = group_rights & other_rights & 6
+        expect made.mode
+          == if made.group == input_group { mode & 0o666 } else { 0o600 + 0o11 * both }
+      }
+    }
+  })
+}
+
+test "at no point does anybody gain a right by an unfinished output in another group"
+    with scenarios {
+  (command, mode) = (each_save(), each(0o640, 0o604))
+  (input_group, folder_group) = each<(Int, Int?)>((1, none), (0, 1))
+  with_tool(() => {
+    for operation in 1..=60 {
+      input = prepare_groups(mode, input_group, folder_group)
+      (saving, was_safe) = sim.pause_at_file_operation(
+        operation,
+        1m,
+        () => run_command(command),
+        _ => admits_nobody_new(input),
+      )
+
+      expect saving.exit_code == 0 and was_safe != false
+      if was_safe is none { return }
+    }
+
+    panic("no command takes that many operations")
   })
 }
 

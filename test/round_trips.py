@@ -492,7 +492,7 @@ def a_new_output_is_closed_to_people_that_a_group_or_an_acl_kept_out():
     run("pack", "raw", "packed")
 
     def check(prepare, expected):
-        for source, line in [("raw", "pack raw"), ("packed", "unpack packed"), ("packed", "unpack - < packed")]:
+        for source, line in [("raw", "pack raw"), *(("packed", f"unpack {how} packed") for how in ("", "- <", "- <>"))]:
             shutil.copyfile(source, "copy")
             prepare("copy")
             subprocess.run(f'"$PROGRAM" {line.replace(source, "copy")} fresh', shell=True, check=True,
@@ -505,10 +505,14 @@ def a_new_output_is_closed_to_people_that_a_group_or_an_acl_kept_out():
         for mode, expected in (0o640, 0o600), (0o604, 0o600), (0o644, 0o644):
             check(lambda name: (os.chown(name, -1, group), os.chmod(name, mode)), expected)
 
-    # It admits user 1234, and neither the file's group nor others. The mode then reads 0640.
-    colleague = struct.pack("<I" + "HHi" * 5, 2, 1, 6, -1, 2, 4, 1234, 4, 0, -1, 0x10, 4, -1, 0x20, 0, -1)
+    # The first admits user 1234, and neither the file's group nor others. The mode then reads 0640.
+    rights = [(4, 0, 4, 0)] + [random.choices(range(8), k=4) for _ in range(20)]
     try:
-        check(lambda name: os.setxattr(name, "system.posix_acl_access", colleague), 0o600)
+        for colleague, group, mask, others in rights:
+            entries = 0x01, 6, -1, 0x02, colleague, 1234, 0x04, group, -1, 0x10, mask, -1, 0x20, others, -1
+            acl = struct.pack("<I" + "HHi" * 5, 2, *entries)
+            check(lambda name: os.setxattr(name, "system.posix_acl_access", acl), 0o600)
+        check(lambda name: (os.setxattr(name, "user.note", b"no ACL"), os.chmod(name, 0o644)), 0o644)
     except (AttributeError, OSError):
         Path("copy").unlink()  # This disk has no ACLs.
 
@@ -519,10 +523,20 @@ def only_a_regular_input_limits_only_a_new_output():
     os.chmod("packed", 0o600)
     os.symlink("packed", "to_packed")
     os.mkfifo("fifo", 0o600)
+    for name, label, mode in ("shared", b"", 0o640), ("labeled", b"run7", 0o600):
+        Path(name).write_bytes(label + Path("packed").read_bytes())
+        os.chmod(name, mode)
+
     for line, expected in [
         ('"$PROGRAM" unpack to_packed fresh', 0o600),
         ('"$PROGRAM" unpack /dev/stdin fresh < packed', 0o600),
         ('"$PROGRAM" unpack - fresh < packed', 0o600),
+        ('"$PROGRAM" unpack - fresh <> packed', 0o600),
+        ('"$PROGRAM" unpack - fresh < shared', 0o640),
+        ('"$PROGRAM" unpack - fresh <> shared', 0o640),
+        ('cp -p packed gone && { rm gone; "$PROGRAM" unpack - fresh; } <> gone', 0o600),
+        ('{ dd bs=4 count=1 >/dev/null 2>&1; "$PROGRAM" unpack - fresh; } < labeled', 0o600),
+        ('cat packed | "$PROGRAM" unpack - fresh', 0o644),
         ('cat packed | "$PROGRAM" unpack /dev/stdin fresh', 0o644),
         ('cat packed > fifo & "$PROGRAM" unpack fifo fresh', 0o644),
         ('touch fresh && chmod 664 fresh && "$PROGRAM" unpack packed fresh', 0o664),
