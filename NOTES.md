@@ -19,8 +19,8 @@ None.
 8. If `unpack` succeeds on a newly packed file, I get exactly a file that was packed, or the range of it
    that I asked for, and never a mix, but for a checksum's chance.
 9. Every file that I've already packed still unpacks exactly.
-10. A new output made from a named regular file never has a permission for the group or others that the
-    file lacks, even while it's unfinished.
+10. The mode of a new output that's made from a regular file, even through standard input, never admits
+    a group or others that the file kept out, even while it's unfinished.
 11. With `--parts`, the whole packed file is never larger than without it, or than with no filter. It's
     exactly the smaller of those two (no filter, if they tie), unless it's at least 1% smaller.
 12. A packed file is no larger than its parts packed separately with the same chains. With one part,
@@ -61,7 +61,9 @@ None.
 - An existing output is replaced, but only by a whole one. An output that's the input is refused, even
   if it's reached by a link, or by redirecting standard input or output.
 - An input that's named by a link, or as /dev/stdin, limits a new output's permissions if it leads to a
-  regular file. Only the input's mode counts, and not its ACL.
+  regular file.
+- "An ACL" is a POSIX one, so NFSv4's and macOS's aren't seen. An input that can't be asked whether it has
+  one, such as standard input that I couldn't open myself, counts as having one.
 - Ctrl-C, SIGTERM or SIGHUP removes the unfinished output, and the program ends by that signal. After
   SIGKILL, a power cut or a disk that stalls for 5 s, a hidden `.NAME.*.saving~` may be left beside it.
 - When unpacking to a pipe, blocks before a damaged one may already have been written. A mix is only

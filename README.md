@@ -40,9 +40,14 @@ unpack, but **they lack this protection**: a mix of two of them can unpack with 
 one, unpack it and pack it again. Earlier builds can't read the new files.
 
 A new output gets the usual permissions, less each one for the group or others that the input lacks, so
-with umask 022 a file of mode 0600 or 0400 gives 0600, and 0777 gives 0644. If the input is `-` or
-isn't a regular file, the usual ones apply. An existing output keeps its own mode. Owners, groups and
-times aren't copied.
+with umask 022 a file of mode 0600 or 0400 gives 0600, and 0777 gives 0644. That holds while it's
+unfinished too.
+- If its group isn't the input's, its group and others get only what the input gives to both. So 0640
+  and 0604 give 0600, and 0644 stays 0644.
+- If the input has an ACL, they get nothing.
+- Standard input that's a regular file counts as if you'd named it. If the input is a pipe or the like,
+  the usual permissions apply.
+- An existing output keeps its own mode. Owners, groups, ACLs and times aren't copied.
 
 ## A file that's still being written
 Once `pack` has packed a whole file, it reads it all again, and compares a 64-bit checksum of its bytes,
@@ -205,11 +210,13 @@ otherwise below.
   even through links and redirections, is only tested.
 
 **Permissions**
-- If the input is a regular file that you name, the mode that's asked for a new output has no permission
-  for the group or others that the input's mode lacks. Nothing else is taken from the usual mode. That
-  the right input is looked at, and that every new output has that mode from the start, are only tested.
-- That's about the mode, and not about who can read the file. The input's group and ACL aren't copied,
-  so the output may be open to people who couldn't read the input.
+- The mode that's asked for a new output gives nobody but its owner a permission that the input's mode
+  denies them, whichever groups they're in, and gives them none if the input has an ACL. Nothing else is
+  taken from the usual mode. The file that's filled was made with the mode for the group that it got.
+- That the input's mode, group and ACL are read correctly, and that no output is made in another way,
+  are only tested.
+- That's about the mode. People that the default ACL of the output's folder names can still get as much
+  as the output's group does.
 
 **The search**
 - Going by the sizes that the search recorded, no chain that it tried beats the winner on the sample,
@@ -250,7 +257,7 @@ does for a file that has changed.
 - That files in the old format, in the new one and with parts unpack, from bytes that are written
   out in the tests.
 - That an output's mode is never more open than it should be, even unfinished, through a link, under a
-  default ACL, or when a call on the disk fails.
+  default ACL, in a set-group-ID folder, from standard input, or when a call on the disk fails.
 - That Huffman codes are as short as they should be, and that measuring gives the size that encoding
   does. That last is a `tested claim`. It's too costly for generated inputs of more than a few KB, so
   the coder's tests check it directly, and one has it checked on 140 KB.

@@ -1,5 +1,4 @@
 import cli
-import file_details
 import io
 import system
 import ./costs { Plan }
@@ -144,7 +143,7 @@ fn find(path: Path, options: FindOptions) {
 
 fn pack(path: Path, out: Path?, options: PackOptions) {
   claim before output.save_or_print(saved) { refuse_to_overwrite(path, saved) returned _ }
-  claim before output.save_or_print(_, asked) { output.mode_for returned asked }
+  claim before output.save_or_print(_, given) { output.access_of returned given }
 
   // `unpack` refuses a file that has no trailer, so one that's written after the check vouches for
   // it, even on a stream.
@@ -161,7 +160,7 @@ fn pack(path: Path, out: Path?, options: PackOptions) {
   expected = streaming.Expected { stat: opened, packed_size: plan?.size }
   packed_size = output.save_or_print(
     out,
-    output.mode_for(file_details.metadata_of(raw)),
+    output.access_of(raw),
     raw,
     fill: (take file, draft) => streaming.pack(file, header, expected, draft),
     stream: (take file, write) => streaming.pack_to_stream(file, header, expected, write),
@@ -196,27 +195,34 @@ fn change_text(before: Int, after: Int) -> Text {
   "{before.with_commas()} -> {after.with_commas()} bytes ({ratio.to_fixed(2)}x)"
 }
 
-// Also returns the mode for its output. That's taken from the open file, since by now its name
-// could lead to another.
-fn open_packed(path: Path?) -> (io.Reader, output.Mode) {
-  file = io.open(path else return (io.stdin(), output.usual_mode))
-  mode = output.mode_for(file_details.metadata_of(file))
-  (file.into_reader(), mode)
+// Also returns who may use it. That's taken from the open file, since by now its name could lead to
+// another.
+fn open_packed(path: Path?) -> (io.Reader, output.Access?) {
+  file = io.open(path else return (io.stdin(), output.access_of_stdin()))
+  access = output.access_of(file)
+  (file.into_reader(), access)
 }
 
 fn unpack(path: Path?, out: Path?, options: UnpackOptions) {
   claim before output.save_or_print(saved) { refuse_to_overwrite(path, saved) returned _ }
-  claim before output.save_or_print(_, asked) { path is none or output.mode_for returned asked }
+  claim before output.save_or_print(_, given) {
+    if path is none {
+      output.access_of_stdin returned given
+    } else {
+      output.access_of returned given
+    }
+  }
+
   claim before output.save_or_print(_) { Range.inside returned some(_) }
 
   refuse_to_overwrite(path, out)
-  var (input, mode) = open_packed(path)
+  var (input, access) = open_packed(path)
   header = streaming.read_header(edit input)
   range = Range.inside(header.size(), options.from.bytes, options.length?.bytes)
     else fail PastTheEnd { original_size: header.size() }
   output.save_or_print(
     out,
-    mode,
+    access,
     input,
     fill: (take frames, draft) => streaming.unpack(frames, header, range, draft),
     stream: (take frames, write) => streaming.unpack_to_stream(frames, header, range, write),

@@ -2,9 +2,8 @@
 import file_details
 import io
 import sockets
-import system { FileId }
+import system { FileId, OpenFile }
 import tasks
-import unix { Metadata }
 
 // The hidden file that takes the output's name once it's whole.
 pub type Draft { file: FileId, name: Text }
@@ -13,38 +12,90 @@ pub fn Draft.write_at(self, at: Size, bytes: [u8]) {
   @file.write_at(at, bytes) catch reason { fail io.Error { path: @name, reason } }
 }
 
+// Who may use an input. Only a regular file has this, so where it's optional, none is a pipe or the
+// like.
+pub data Access { mode: Int, group: Int, has_acl: Bool }
+
+// This is for a file that can't be asked, and so may keep anyone out.
+const unknown_access = Access { mode: 0o600, group: 0, has_acl: true }
+
+pub fn access_of(file: io.File) -> Access? {
+  found = file_details.metadata_of(file)
+  if found.kind is not :file { return none }
+  names = file_details.attributes(file) catch error {
+    if error.reason is not :unsupported { return unknown_access }
+    []
+  }
+
+  has_acl = names.any(name => name == "system.posix_acl_access".bytes)
+  Access { mode: found.mode, group: found.group, has_acl }
+}
+
+// The file is opened again by name, since `io.open_stdin` doesn't give one that's partly read or is
+// open for writing too, and the limits don't allow asking its handle for attributes.
+pub fn access_of_stdin() -> Access? {
+  is_file = Stdin.stat_file() is :ok(_) or io.stat("/dev/stdin")?.kind == :file
+  if not is_file { return none }
+  access_of(io.open("/dev/stdin") catch _ { return unknown_access })
+}
+
 // The permissions that a new output asks for. The umask may take more away.
-pub type Mode = Int where 0 < it <= 0o777
+type Mode = Int where 0 < it <= 0o777
 
-pub const usual_mode = 0o666
+// The mode for an output that's made from this input. If its group isn't known yet, the mode suits
+// any.
+fn mode_for(input: Access?, group: Int?) -> Mode {
+  // Nobody gains a permission that a regular file denies them, whichever groups they're in.
+  claim if input is some(file) {
+    every in_old: Bool, in_new: Bool {
+      if group != file.group or in_old == in_new {
+        rights(result, in_new) & ~(if file.has_acl { 0 } else { rights(file.mode, in_old) }) == 0
+      }
+    }
+  }
 
-// The mode for an output that's made from this input.
-pub fn mode_for(input: Metadata) -> Mode {
-  // Nobody gains a permission that a regular file denies them, and nothing else is taken away.
-  claim if input.kind is :file { result & 0o077 & ~input.mode == 0 } else { result == 0o666 }
-  claim result & 0o711 == 0o600 and input.mode & 0o066 & ~result == 0
+  // Nothing else is taken away.
+  claim result & 0o711 == 0o600 and (input is not none or result == 0o666)
+  claim if input is some(file) and not file.has_acl {
+    if group == file.group {
+      file.mode & 0o066 & ~result == 0
+    } else {
+      every in_new: Bool {
+        rights(file.mode, true) & rights(file.mode, false) & 6 & ~rights(result, in_new) == 0
+      }
+    }
+  }
 
-  if input.kind is :file { 0o600 | (input.mode & 0o066) } else { usual_mode }
+  file = input else return 0o666
+  if file.has_acl { return 0o600 }
+  if group == file.group { return 0o600 | (file.mode & 0o066) }
+  both = (file.mode >> 3) & file.mode & 0o006
+  0o600 | (both << 3) | both
+}
+
+// What a mode gives to someone who doesn't own the file.
+spec fn rights(mode: Int, is_in_group: Bool) -> Int {
+  if is_in_group { (mode >> 3) & 7 } else { mode & 7 }
 }
 
 // Does what `io.save_or_print` does, and gives the source to one of two functions to make the
 // output. A new or regular file is made by `fill`, and anything else, such as a pipe or a link to a
-// file that exists, by `stream`. A new file has `mode` from the start, and an old one keeps its
-// own. A draft is also synced along the way, whenever it has grown by `sync_step` bytes.
+// file that exists, by `stream`. A new file is never more open than `input`, and an old one keeps
+// its mode. A draft is also synced along the way, whenever it has grown by `sync_step` bytes.
 pub fn save_or_print<S: Owned, T: Owned, E>(
   out: Path?,
-  mode: Mode,
+  input: Access?,
   take source: S,
   fill: fn(take S, Draft) -> T fails E | io.Error,
   stream: fn(take S, fn([u8]) fails io.Error) -> T fails E | io.Error,
   sync_step: Size = 8 << 20,
 ) -> T {
-  claim before save_regular(_, given) { given == mode }
+  claim before save_regular(_, given) { given == input }
 
   var unused: S? = source, outcome: T? = none, draft_error: io.Error? = none
   cancel_at_signal(out, () => {
     if out is some(path) {
-      save_regular(path, mode, sync_step, draft => {
+      save_regular(path, input, sync_step, draft => {
         if unused.take() is some(taken) { outcome = fill(taken, draft) }
       }) catch io.Error(error) {
         // If there can't even be a draft, the usual way says why.
@@ -79,8 +130,13 @@ fn cancel_at_signal<E>(out: Path?, save: fn() fails E | io.Error) {
 }
 
 // Does nothing unless the path is free, is a regular file's, or is a link to a name that's free.
-fn save_regular<E>(path: Path, mode: Mode, sync_step: Size, fill: fn(Draft) fails E | io.Error) {
-  claim before Disk.draft(_, _, _, given) { given == mode }
+fn save_regular<E>(
+  path: Path,
+  input: Access?,
+  sync_step: Size,
+  fill: fn(Draft) fails E | io.Error,
+) {
+  claim before open_draft(input: given) { given == input }
 
   target = if io.stat(path) is none { file_details.resolve_link(path) } else { path }
   if io.stat_no_follow(target) is some(found) and found.kind is not :file { return }
@@ -93,18 +149,56 @@ fn save_regular<E>(path: Path, mode: Mode, sync_step: Size, fill: fn(Draft) fail
     :failed(reason) => fail io.error(path, reason)
   }
 
-  file = match Disk.draft(folder, last.bytes, :writable, mode) {
-    :ok(handle) => io.File.of(handle, path.display())
-    :failed(reason) => fail io.error(path, reason)
-  }
-
+  file = open_draft(folder, last.bytes, path, input)
   fill_and_publish(file, sync_step, fill) catch error {
-    _ = Disk.unlink(file.handle)
-    _ = Disk.close(file.handle)
+    discard(file)
     fail error
   }
 
   io.sync_parent(target)
+}
+
+// Which group a new file gets depends on its folder and its disk, and a mode can't be widened
+// later without knowing the umask. So the first draft has a mode that suits any group, and gives
+// way to another if the one that it got may have more.
+fn open_draft(folder: OpenFile, name: [u8], path: Path, input: Access?) -> io.File {
+  claim if succeeds {
+    last Disk.draft(_, _, _, given) returned _
+      and last group_of returned group
+      and given == mode_for(input, group)
+  }
+
+  cautious = mode_for(input, none)
+  first = new_draft(folder, name, path, cautious)
+  first_group = group_of(first)
+  mode = mode_for(input, first_group)
+  if mode == cautious { return first }
+  discard(first)
+
+  second = new_draft(folder, name, path, mode)
+  if group_of(second) == first_group { return second }
+  discard(second)
+  fail io.error(path, :changed)
+}
+
+fn new_draft(folder: OpenFile, name: [u8], path: Path, mode: Mode) -> io.File {
+  match Disk.draft(folder, name, :writable, mode) {
+    :ok(handle) => io.File.of(handle, path.display())
+    :failed(reason) => fail io.error(path, reason)
+  }
+}
+
+// Discards the draft if it fails.
+fn group_of(draft: io.File) -> Int {
+  file_details.metadata_of(draft).group catch error {
+    discard(draft)
+    fail error
+  }
+}
+
+fn discard(draft: io.File) {
+  _ = Disk.unlink(draft.handle)
+  _ = Disk.close(draft.handle)
 }
 
 fn fill_and_publish<E>(file: io.File, sync_step: Size, fill: fn(Draft) fails E | io.Error) {

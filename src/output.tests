@@ -4,7 +4,7 @@ import server/scenarios { CommandResult, check_all_or_nothing, read_file, run_co
 fn save_slowly() -> u8 {
   save_or_print(
     "out",
-    usual_mode,
+    none,
     (),
     fill: (take _, draft) => {
       Log.line("drafting")
