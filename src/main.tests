@@ -20,7 +20,7 @@ fn make_link() -> u8 {
   0
 }
 
-// "old" is written as a file, and "link", which leads to it, as a stream.
+// "link" leads to "old".
 fn with_tool(scene: fn()) {
   scenarios.run(
     main,
@@ -32,6 +32,17 @@ fn with_tool(scene: fn()) {
       scene()
     },
   )
+}
+
+const outputs: List<Text> = ["old", "link", "-"]
+
+// Runs a command with one of those outputs. What it streams goes to "old" too, if it succeeds.
+fn run_into(out: Str, command: Str, input: [u8] = []) -> CommandResult {
+  if out != "-" { return run_command("{command} {out}", input) }
+  process = start_command("{command} -", piped_input: input)
+  exit_code = process.wait_for_exit(10m) else panic("it ends")
+  if exit_code == 0 { write_file("old", process.stdout_bytes()) }
+  CommandResult { exit_code, stderr: process.stderr() }
 }
 
 fn pack_ramp() -> List<u8> {
@@ -95,10 +106,12 @@ test "any file comes back through any recipe" (bytes: List<u8>, recipe: Recipe) 
     expect run_command("unpack p out") == CommandResult {}
     expect read_file_bytes("out") == bytes
 
-    expect run_command("pack in link --recipe {recipe}") == packing
-    expect read_file_bytes("old") == read_file_bytes("p")
-    expect run_command("unpack p link") == CommandResult {}
-    expect read_file_bytes("old") == bytes
+    for out in ["link", "-"] {
+      expect run_into(out, "pack in --recipe {recipe}") == packing
+      expect read_file_bytes("old") == read_file_bytes("p")
+      expect run_into(out, "unpack p") == CommandResult {}
+      expect read_file_bytes("old") == bytes
+    }
   })
 }
 
@@ -186,7 +199,7 @@ test "a new file of several blocks is just what the format says, and unpacks" wi
     expect read_file("out") == three_blocks()
     expect run_command("unpack p -") == CommandResult { stdout: three_blocks() }
 
-    expect run_command("pack out {each("old", "link")} -r none").exit_code == 0
+    expect run_into(each(outputs), "pack out -r none").exit_code == 0
     expect read_file_bytes("old") == expected
   })
 }
@@ -210,7 +223,7 @@ test "a file with parts is just what the format says, and unpacks and shows" wit
     expect read_file("out") == original
     expect run_command("unpack - -", file_with_parts()) == CommandResult { stdout: original }
 
-    expect run_command("pack out {each("old", "link")} -r swap:3/3=none").exit_code == 0
+    expect run_into(each(outputs), "pack out -r swap:3/3=none").exit_code == 0
     expect read_file_bytes("old") == file_with_parts()
   })
 }
@@ -251,7 +264,7 @@ test "any file comes back through any parts, which are no larger than when packe
   with_tool(() => {
     whole = packed_with(bytes, "-r {recipe}")
     expect run_command("show p").stdout.starts_with("recipe: {used}\n")
-    expect run_command("unpack p {each("old", "link")}") == CommandResult {}
+    expect run_into(each(outputs), "unpack p") == CommandResult {}
     expect read_file_bytes("old") == bytes
     expect packed_with(bytes, "-r {used}") == whole
 
@@ -316,7 +329,7 @@ test "--parts writes the baseline, or a file that's 1% smaller, just as find say
     (unfiltered, usual) = (packed_with(bytes, "-r none"), packed_with(bytes, "-b 1"))
     baseline = if unfiltered.size <= usual.size { unfiltered } else { usual }
     found = run_command("find in -p -b 1")
-    expect run_command("pack in link -p -b 1") == CommandResult { stderr: found.stdout }
+    expect run_into(each("link", "-"), "pack in -p -b 1") == CommandResult { stderr: found.stdout }
     written = read_file_bytes("old") else panic("pack succeeded")
     expect written == baseline or 100 * written.size <= 99 * baseline.size
     expect packed_with(bytes, "-r {found.stdout.lines()[0].trim_prefix("recipe: ")}") == written
@@ -351,7 +364,7 @@ test "a damaged block's number counts through all the parts" with scenarios {
   with_tool(() => {
     var bytes = file_with_parts()
     bytes[bytes.size - 11] ^= 1
-    expect run_command("unpack - {each("old", "link")}", bytes)
+    expect run_into(each(outputs), "unpack -", bytes)
       == failure(1, "can't read the input: block 2 is damaged")
     expect read_file("old") == "old"
   })
@@ -406,18 +419,18 @@ test "ranges that follow one another give any file back, through any parts" (
     recipe.add("/{start}={chain}")
   }
 
-  out = each("old", "link")
+  out = each(outputs)
   with_tool(() => {
     _ = packed_with(bytes, "-r {recipe}")
     var from = 0
     for length in lengths.first_items(3).map(n => Int(n % 24)) {
-      expect run_command("unpack p {out} --from {from} --length {length}") == CommandResult {}
+      expect run_into(out, "unpack p --from {from} --length {length}") == CommandResult {}
       wanted = bytes[from..].first_items(length)
       expect read_file_bytes("old") == wanted.list()
       from += wanted.size
     }
 
-    expect run_command("unpack p {out} --from {from}") == CommandResult {}
+    expect run_into(out, "unpack p --from {from}") == CommandResult {}
     expect read_file_bytes("old") == bytes[from..].list()
   })
 }
@@ -425,8 +438,7 @@ test "ranges that follow one another give any file back, through any parts" (
 test "a range of an old file can cross its blocks" with scenarios {
   with_tool(() => {
     write_file("p", from_hex(old_header + three_frames.join("")))
-    expect run_command("unpack p {each("old", "link")} --from 524286 --length 5")
-      == CommandResult {}
+    expect run_into(each(outputs), "unpack p --from 524286 --length 5") == CommandResult {}
     expect read_file("old") == "''aaa"
   })
 }
@@ -510,8 +522,8 @@ test "a byte that's changed anywhere is refused, whatever the range" with scenar
     for at in 0..good.size {
       var bytes = copy good
       bytes[at] ^= 1
-      for out in ["old", "link"] {
-        expect run_command("unpack - {out} {options}", bytes).exit_code == 1
+      for out in outputs {
+        expect run_into(out, "unpack - {options}", bytes).exit_code == 1
       }
     }
 
@@ -521,17 +533,17 @@ test "a byte that's changed anywhere is refused, whatever the range" with scenar
 
 test "outside a range, a new file's trailer finds damage, and an old file's blocks are checked"
     with scenarios {
-  (options, out) = (each("--length 0", "--from 262144 --length 3"), each("old", "link"))
+  (options, out) = (each("--length 0", "--from 262144 --length 3"), each(outputs))
   with_tool(() => {
     var bytes = file_with_parts()
     bytes[bytes.size - 11] ^= 1
-    expect run_command("unpack - {out} {options}", bytes)
+    expect run_into(out, "unpack - {options}", bytes)
       == failure(1, "can't read the input: it's damaged, or is a mix of packed files")
 
     for number in [0, 2] {
       var frames = three_frames.map(from_hex)
       frames[number][9] ^= 1
-      expect run_command("unpack - {out} {options}", from_hex(old_header) + frames.join([]))
+      expect run_into(out, "unpack - {options}", from_hex(old_header) + frames.join([]))
         == failure(1, "can't read the input: block {number} is damaged")
     }
 
@@ -541,11 +553,11 @@ test "outside a range, a new file's trailer finds damage, and an old file's bloc
 
 test "a range is refused if the file is cut short or goes on" with scenarios {
   good = each(file_with_parts(), from_hex(old_header + three_frames.join("")))
-  command = "unpack - {each("old", "link")} --length {each(0, 2)}"
+  (out, command) = (each(outputs), "unpack - --length {each(0, 2)}")
   with_tool(() => {
-    expect run_command(command, good[..good.size - 1])
+    expect run_into(out, command, good[..good.size - 1])
       == failure(1, "can't read the input: it's cut short")
-    expect run_command(command, good + [0])
+    expect run_into(out, command, good + [0])
       == failure(1, "can't read the input: there's more data after its last block")
     expect read_file("old") == "old"
   })
@@ -581,7 +593,7 @@ test "the start of one packed file joined to the rest of another is refused" wit
 test "a file that changes meanwhile is packed as it was or as it is, or else refused"
     with scenarios {
   set_time_limit(120s)
-  (out, size) = (each("old", "link"), packed.block_size + 2)
+  (out, size) = (each(outputs), packed.block_size + 2)
   (original, changed) = (List.filled(size, u8(1)), List.filled(size + each(-1, 0, 1), u8(2)))
   with_tool(() => {
     var refusals = 0
@@ -591,7 +603,7 @@ test "a file that changes meanwhile is packed as it was or as it is, or else ref
       (packing, change) = sim.pause_at_file_operation(
         operation,
         1m,
-        () => run_command("pack in {out} -r none"),
+        () => run_into(out, "pack in -r none"),
         _ => write_file("in", changed),
       )
 
