@@ -754,6 +754,21 @@ test "whatever fails, the output is the old file or the whole new one" with scen
   })
 }
 
+const in_place = "the new output is in place, whole, and may not survive a power cut"
+
+test "if the output's folder can't be synced, the message says that it's in place" with scenarios {
+  (command, out) = (each("pack in -r delta:2:1,split:2", "unpack p"), each("old", "link", "new"))
+  with_tool(() => {
+    whole = pack_ramp()
+
+    // The file itself is synced first.
+    main_host().edit_disk(disk => { disk.syncs_before_failure = 1 })
+    expect run_into(out, command)
+      == failure(2, "\"{out}\": the system reported an error, but {in_place}")
+    expect read_file_bytes(out) == if command.starts_with("pack") { whole } else { ramp() }
+  })
+}
+
 // Hidden files included.
 fn names_on_disk() -> List<Text> { main_host().edit_disk(disk => disk.files.keys().sorted()) }
 
