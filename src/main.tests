@@ -769,6 +769,42 @@ test "if the output's folder can't be synced, the message says that it's in plac
   })
 }
 
+// Checks that "old" is what a run said that it is.
+fn check_report(run: CommandResult, before: Text?, whole: List<u8>?) {
+  if run.exit_code == 0 or run.stderr.contains(in_place) {
+    expect read_file_bytes("old") == whole
+  } else if run.stderr.contains("may be the old one or the whole new one") {
+    expect read_file("old") == before or read_file_bytes("old") == whole
+  } else {
+    expect read_file_bytes("old") == before.map(text => text.bytes.list())
+  }
+}
+
+test "whichever calls on the disk fail, a run leaves the output as it was, or says that it didn't"
+    with scenarios {
+  (command, before) = (each_save(), each<Text?>("old", none))
+
+  // After the first, the next call may fail too, or a later one, or all the rest.
+  later = each<List<Int>>([], [0], [1], [3], List.filled(50, 0))
+  with_tool(() => {
+    _ = pack_ramp()
+    expect run_command(command).exit_code == 0
+    whole = read_file_bytes("old")
+    for call in 0..=100 {
+      write_file("old", before else "")
+      if before is none { remove_file("old") }
+      main_host().edit_disk(disk => { disk.failing_calls = [call] + later })
+      saving = run_command(command)
+      unused = main_host().edit_disk(disk => replace(edit disk.failing_calls, []))
+      expect saving.exit_code is 0 | 2
+      check_report(saving, before, whole)
+      if unused.size > later.size { return }
+    }
+
+    panic("no command takes that many calls")
+  })
+}
+
 // Hidden files included.
 fn names_on_disk() -> List<Text> { main_host().edit_disk(disk => disk.files.keys().sorted()) }
 
@@ -813,6 +849,7 @@ test "wherever a signal stops a command, it leaves the old output or the new one
 
       expect exit_code == Int(signal.exit_code())
       expect read_file("old") == "old" or read_file_bytes("old") == whole
+      check_report(CommandResult { exit_code: 1, stderr: process.stderr() }, "old", whole)
     }
 
     panic("no command takes that many operations")
