@@ -11,7 +11,9 @@ None.
 4. The packed file is all that I need to unpack it: it carries its recipe.
 5. A damaged packed file is refused. It doesn't crash the program, or pass off wrong bytes as mine.
    An old file, which begins with `RFF1`, only has a checksum for each block, so a mix of two can pass.
-6. A run that fails leaves my files as they were.
+6. A run that fails leaves my files as they were, or says that it didn't. The one exception is a failure
+   at the very end, once the new output is in place, as when the disk can't sync its folder. The run then
+   exits with 2, and says that the new output is in place, whole, and may not survive a power cut.
 7. However long the chain or the file, the filters work in two buffers that are reused. Each core
    has its own pair. In the search, and while `--parts` measures, it also keeps one block aside, as the
    input of several chains.
@@ -66,6 +68,10 @@ None.
   one, such as standard input that I couldn't open myself, counts as having one.
 - Ctrl-C, SIGTERM or SIGHUP removes the unfinished output, and the program ends by that signal. After
   SIGKILL, a power cut or a disk that stalls for 5 s, a hidden `.NAME.*.saving~` may be left beside it.
+- Rule 6's exception has two rarer forms. If the disk fails both to rename the unfinished output and to
+  remove it, the message says that the output may be the old one or the whole new one. If one of those
+  signals comes while the folder is being synced, the program says that the new output is in place, and
+  ends by the signal. One that comes later still, as the program exits, ends it with no message.
 - When unpacking to a pipe, blocks before a damaged one may already have been written. A mix is only
   found at the end, so all of it may have been. The exit code is still 1.
 - If a packed file is damaged in several places, which one is named can depend on whether the output

@@ -34,6 +34,10 @@ Build it with `stet build -o refilter`, and try it on some big-endian 16-bit rea
 output may be `-`. The exit code is 1 for a damaged packed file, and 2 for a bad command line or a file
 that can't be read or written.
 
+A run that fails leaves your files as they were, with one exception: it can fail at the very end, once
+the new output has taken the old one's place. If the disk then can't sync the output's folder, the run
+exits with 2, and says that the new output is in place, whole, and may not survive a power cut.
+
 A packed file ends with a checksum of all of it, so `unpack` refuses a mix of packed files, such as an
 interrupted copy can leave. Files from earlier builds, which begin with `RFF1` and not `RFF2`, still
 unpack, but **they lack this protection**: a mix of two of them can unpack with no error. To protect
@@ -267,3 +271,4 @@ does for a file that has changed.
   as a single one, and that it does as well as a hand-picked chain on nine kinds of data.
 - That a kill, a power cut or a failing disk leaves the old output or the whole new one, in
   simulation, and that Ctrl-C, SIGTERM or SIGHUP also leaves no temporary file.
+- That a run that a failing disk or one of those signals stops says so if it has replaced the output.

@@ -247,6 +247,22 @@ fn run(command: Command) {
   }
 }
 
+fn report_too_late(late: output.TooLate) -> u8 {
+  match late {
+    :unsynced(error) => io.report(
+      2,
+      "refilter: {error}, but the new output is in place, whole, and may not survive a power cut",
+    )
+    :unsure(error) =>
+      io.report(2, "refilter: {error}, and the output may be the old one or the whole new one")
+    :signaled(signal) => {
+      io.print_error("refilter: it was stopped, but the new output is in place, whole")
+      Signals.exit_with_signal(signal)
+      signal.exit_code()
+    }
+  }
+}
+
 fn main() -> u8 {
   command = cli.read<Command>("refilter") catch e { return cli.report(e) }
   run(command) catch e {
@@ -258,6 +274,7 @@ fn main() -> u8 {
         size = system.unquoted_line(past.original_size.with_commas())
         io.report(2, "refilter: --from is past the end of the original, which has {size} bytes")
       }
+      output.TooLate(late) => report_too_late(late)
       io.Error(error) => io.report(2, "refilter: {error}")
     }
   }

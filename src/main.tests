@@ -754,7 +754,7 @@ test "whatever fails, the output is the old file or the whole new one" with scen
   })
 }
 
-const in_place = "the new output is in place, whole, and may not survive a power cut"
+const in_place = "the new output is in place, whole"
 
 test "if the output's folder can't be synced, the message says that it's in place" with scenarios {
   (command, out) = (each("pack in -r delta:2:1,split:2", "unpack p"), each("old", "link", "new"))
@@ -763,9 +763,12 @@ test "if the output's folder can't be synced, the message says that it's in plac
 
     // The file itself is synced first.
     main_host().edit_disk(disk => { disk.syncs_before_failure = 1 })
-    expect run_into(out, command)
-      == failure(2, "\"{out}\": the system reported an error, but {in_place}")
-    expect read_file_bytes(out) == if command.starts_with("pack") { whole } else { ramp() }
+    expect run_into(out, command) == failure(
+      2,
+      "\"{out}\": the system reported an error, but {in_place}, and may not survive a power cut",
+    )
+    made = read_file_bytes(if out == "link" { "old" } else { out })
+    expect made == if command.starts_with("pack") { whole } else { ramp() }
   })
 }
 

@@ -2,8 +2,9 @@
 import file_details
 import io
 import sockets
-import system { FileId, OpenFile }
+import system { FileId, FsError, OpenFile }
 import tasks
+import unix
 
 // The hidden file that takes the output's name once it's whole.
 pub type Draft { file: FileId, name: Text }
@@ -11,6 +12,12 @@ pub type Draft { file: FileId, name: Text }
 pub fn Draft.write_at(self, at: Size, bytes: [u8]) {
   @file.write_at(at, bytes) catch reason { fail io.Error { path: @name, reason } }
 }
+
+// A failure that comes too late to leave the old output as it was. Any other does leave it.
+pub type TooLate =
+  | unsynced(io.Error)         // The new one has its name, but that may not be on the disk.
+  | unsure(io.Error)           // The disk can't tell whether it has.
+  | signaled(unix.SignalKind)  // It's saved, and the program has yet to end by this signal.
 
 // Who may use an input. Only a regular file has this, so where it's optional, none is a pipe or the
 // like.
@@ -79,9 +86,9 @@ spec fn rights(mode: Int, is_in_group: Bool) -> Int {
 }
 
 // Does what `io.save_or_print` does, and gives the source to one of two functions to make the
-// output. A new or regular file is made by `fill`, and anything else, such as a pipe or a link to a
-// file that exists, by `stream`. A new file is never more open than `input`, and an old one keeps
-// its mode. A draft is also synced along the way, whenever it has grown by `sync_step` bytes.
+// output. A new or regular file is made by `fill`, and anything else, such as a pipe, by `stream`.
+// A new file is never more open than `input`, and an old one keeps its mode. A draft is also synced
+// along the way, whenever it has grown by `sync_step` bytes.
 pub fn save_or_print<S: Owned, T: Owned, E>(
   out: Path?,
   input: Access?,
@@ -106,10 +113,10 @@ pub fn save_or_print<S: Owned, T: Owned, E>(
 
     if unused is not none {
       io.save_or_print(out, write => {
-        // The usual way takes no mode, so it mustn't be the one to make a new file.
-        if out is some(path) and io.stat(path) is none {
-          fail draft_error.take() else io.error(path, :changed)
-        }
+        // The usual way takes no mode, and doesn't say when it fails too late. So it mustn't be the
+        // one to make a file or to replace one.
+        if draft_error.take() is some(error) { fail error }
+        if out is some(path) and io.stat(path) is none { fail io.error(path, :changed) }
 
         if unused.take() is some(taken) { outcome = stream(taken, write) }
       })
@@ -126,10 +133,10 @@ fn cancel_at_signal<E>(out: Path?, save: fn() fails E | io.Error) {
   if io.stat(path) is some(found) and found.kind is not :file { return save() }
 
   (_, received) = sockets.until_signal([:int, :term, :hup], 5s, save)
-  if received is some(signal) { Signals.exit_with_signal(signal) }
+  if received is some(signal) { fail TooLate.signaled(signal) }
 }
 
-// Does nothing unless the path is free, is a regular file's, or is a link to a name that's free.
+// Does nothing unless the path is free, or is a regular file's, or is a link to either.
 fn save_regular<E>(
   path: Path,
   input: Access?,
@@ -138,7 +145,10 @@ fn save_regular<E>(
 ) {
   claim before open_draft(input: given) { given == input }
 
-  target = if io.stat(path) is none { file_details.resolve_link(path) } else { path }
+  if io.stat(path) is some(found) and found.kind is not :file { return }
+
+  // A link to a standard stream is denied, or in /dev is left as it is, even if that's a file.
+  target = file_details.resolve_link(path) catch io.Error { reason: :denied, .. } { return }
   if io.stat_no_follow(target) is some(found) and found.kind is not :file { return }
   last = target.name() else return
   if not target.display().ends_with(system.decode_file_name(last.bytes)) { return }
@@ -150,12 +160,13 @@ fn save_regular<E>(
   }
 
   file = open_draft(folder, last.bytes, path, input)
-  fill_and_publish(file, sync_step, fill) catch error {
-    discard(file)
+  fill_and_sync(file, sync_step, fill) catch error {
+    _ = discard(file)
     fail error
   }
 
-  io.sync_parent(target)
+  publish(file)
+  io.sync_parent(target) catch error { fail TooLate.unsynced(file.error(error.reason)) }
 }
 
 // Which group a new file gets depends on its folder and its disk, and a mode can't be widened
@@ -173,11 +184,11 @@ fn open_draft(folder: OpenFile, name: [u8], path: Path, input: Access?) -> io.Fi
   first_group = group_of(first)
   mode = mode_for(input, first_group)
   if mode == cautious { return first }
-  discard(first)
+  _ = discard(first)
 
   second = new_draft(folder, name, path, mode)
   if group_of(second) == first_group { return second }
-  discard(second)
+  _ = discard(second)
   fail io.error(path, :changed)
 }
 
@@ -191,26 +202,36 @@ fn new_draft(folder: OpenFile, name: [u8], path: Path, mode: Mode) -> io.File {
 // Discards the draft if it fails.
 fn group_of(draft: io.File) -> Int {
   file_details.metadata_of(draft).group catch error {
-    discard(draft)
+    _ = discard(draft)
     fail error
   }
 }
 
-fn discard(draft: io.File) {
-  _ = Disk.unlink(draft.handle)
+// Returns whether it was removed.
+fn discard(draft: io.File) -> Bool {
+  removal = Disk.unlink(draft.handle)
   _ = Disk.close(draft.handle)
+  removal is :done
 }
 
-fn fill_and_publish<E>(file: io.File, sync_step: Size, fill: fn(Draft) fails E | io.Error) {
+fn fill_and_sync<E>(file: io.File, sync_step: Size, fill: fn(Draft) fails E | io.Error) {
   draft = Draft { file: file.handle.id(), name: file.name }
   tasks.cancel_when(() => fill(draft), () => keep_syncing(draft.file, sync_step))
   file.sync()
-  match Disk.publish(file.handle, even_if_canceled: false, stays_open: true) {
-    :done => {}
-    :failed(reason) => fail file.error(reason)
-    :canceled => fail file.error(:canceled)
-    else => fail file.error(:other)
+}
+
+fn publish(draft: io.File) {
+  reason: FsError = match Disk.publish(draft.handle, even_if_canceled: false, stays_open: true) {
+    :done => return
+    :failed(why) => why
+    :canceled => :canceled
+    else => :other
   }
+
+  // A failing disk may have renamed it all the same, unless it's still there to be removed.
+  was_removed = discard(draft)
+  if reason is :other and not was_removed { fail TooLate.unsure(draft.error(reason)) }
+  fail draft.error(reason)
 }
 
 // How often `keep_syncing` looks at the draft.
