@@ -22,5 +22,24 @@ def rows_of_64_kb_are_found():
             assert round_trip(*options) <= 1.1 * round_trip("-r", expert), (expert, options)
 
 
+def any_row_that_a_delta_can_reach_is_found():
+    for width in 1, 2, 3, 4, 8:
+        edges = [65_535, 65_536 + width, 131_070, 131_072]
+        for limit in edges + [random.randrange(256, 65_536), random.randrange(65_536, 131_072)]:
+            row, order = limit // width * width, random.choice(["little", "big"])
+            Path("raw").write_bytes(image(random.randrange(1_000_000, 1_400_000), width, row, order))
+            split = f",split:{width}" if width > 1 else ""
+            experts = [
+                f"{swap}delta:{step}:{row // step}{split}"
+                for step in (1, 2, 4, 8) if row % step == 0 and row // step <= 65_535
+                for swap in ([""] if step == 1 else ["", f"swap:{step},"])
+            ]
+
+            # No delta reaches a long row of an odd size, but that still has to pack.
+            best = min(round_trip("-r", expert) for expert in experts + ["none"])
+            assert round_trip() <= 1.1 * best, (width, row, order)
+
+
 random.seed(1)
 rows_of_64_kb_are_found()
+any_row_that_a_delta_can_reach_is_found()
