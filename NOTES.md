@@ -40,6 +40,8 @@ None.
 - Rule 3 is about the chains that are tried, which include the winner with a filter dropped, its splits
   merged or two swaps canceled. An unrelated shorter chain can still tie by chance.
 - "Best" means with the built-in coder, among the chains that the beam reaches.
+- A row of 65,536 bytes or more is only tried if the sample's bytes match clearly better at that distance
+  than at any shorter row's, and only once the search without it is over. So it never makes a winner worse.
 - A beam outside 1 to 1,024 is a bad command line, even with a `--recipe` that doesn't use it.
 - A part's start may have leading zeros, and any number of digits. The whole recipe has to be well
   formed, with at most 1,000 parts, even those that are then dropped.

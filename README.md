@@ -10,7 +10,7 @@ Build it with `stet build -o refilter`, and try it on some big-endian 16-bit rea
     $ python3 -c 'import math, struct; open("wave.raw", "wb").write(b"".join(
         struct.pack(">h", int(20000 * math.sin(i / 90))) for i in range(1000000)))'
     $ ./refilter find wave.raw
-    tried 692 chains on a sample of 951,424 bytes
+    tried 728 chains on a sample of 951,424 bytes
         134,796  swap:2,delta:2:1,swap:2,delta:2:20923,delta:1:4,split:2
         134,799  swap:2,delta:2:1,delta:1:41846,swap:2,delta:2:2,split:2
         134,799  swap:2,delta:2:1,swap:2,delta:2:20923,delta:2:2,split:2
@@ -138,8 +138,11 @@ each 256 KB block. Bytes at the end of a block that don't fill an element stay a
 | `bits` | Writes the lowest bit of every byte, then the next bit of every byte, and so on. An element is 8 bytes |
 
 The search scores a chain by the exact size that the coder gives the sample, which is up to four
-whole blocks. It tries the usual sizes of numbers, and the record and row sizes that it detects. The
-coder writes each 4 KB as it is, as exceptions to one byte, or in a Huffman code. The format is at
+whole blocks. It tries the usual sizes of numbers, and the record and row sizes that it detects. It
+finds rows of up to 131,072 bytes, which is half a block, in a file that holds at least two. Above 65,535
+bytes their size has to be even, for a `delta` to reach them.
+
+The coder writes each 4 KB as it is, as exceptions to one byte, or in a Huffman code. The format is at
 the top of src/packed.stet, src/coder.stet and src/huffman.stet.
 
 ## Speed
@@ -268,7 +271,8 @@ does for a file that has changed.
 - That the search tries and keeps the same chains as one that measures each in full, whatever the
   order in which its jobs finish and the number of cores.
 - That no filter can be dropped from the winner for free, that no run of its filters does the same
-  as a single one, and that it does as well as a hand-picked chain on nine kinds of data.
+  as a single one, and that it does as well as a hand-picked chain on nine kinds of data. On images with
+  rows of up to 131,072 bytes, that it comes within 10% of one.
 - That a kill, a power cut or a failing disk leaves the old output or the whole new one, in
   simulation, and that Ctrl-C, SIGTERM or SIGHUP also leaves no temporary file.
 - That a run that a failing disk or one of those signals stops says so if it has replaced the output.

@@ -11,11 +11,17 @@ pub type Moves { differences: List<List<Filter>>, shuffles: List<Filter> }
 // `lags` are the distances in bytes at which to subtract, and `widths` are the sizes of element to
 // split.
 pub fn Moves.new(lags: [Int], widths: [Int]) -> Moves {
+  Moves {
+    differences: differences_at(lags),
+    shuffles: widths.map(width => Filter.split(width)) + [:bits],
+  }
+}
+
+fn differences_at(lags: [Int]) -> List<List<Filter>> {
   var differences = List<List<Filter>>()
   for lag in lags {
     for width in number_widths {
-      if lag % width != 0 { continue }
-      difference = Filter.delta(width, lag / width)
+      difference = delta_at(lag, width) else continue
       differences.push([difference])
 
       // A swap leaves the count of each byte as it was, so it would never stay in the beam alone.
@@ -23,7 +29,18 @@ pub fn Moves.new(lags: [Int], widths: [Int]) -> Moves {
     }
   }
 
-  Moves { differences, shuffles: widths.map(width => Filter.split(width)) + [:bits] }
+  differences
+}
+
+// Each difference at these lags, alone and before each shuffle.
+pub fn Moves.openings(self, lags: [Int]) -> List<Recipe> {
+  var chains = List<List<Filter>>()
+  for difference in differences_at(lags) {
+    chains.push(difference)
+    for shuffle in @shuffles { chains.push(difference + [shuffle]) }
+  }
+
+  chains.map(chain => Recipe { filters: chain })
 }
 
 pub fn Moves.neighbors(self, recipe: Recipe) -> List<Recipe> {
@@ -54,12 +71,13 @@ pub fn Moves.neighbors(self, recipe: Recipe) -> List<Recipe> {
 // Gives a difference another width, if its distance in bytes can stay the same.
 fn with_width(filter: Filter, width: delta.Width) -> Filter {
   :delta(old_width, old_stride) = filter else return filter
-  lag = old_width * old_stride
-  if lag % width == 0 and delta.Stride.of(lag / width) is some(stride) {
-    :delta(width, stride)
-  } else {
-    filter
-  }
+  delta_at(old_width * old_stride, width) else filter
+}
+
+// The difference of this width whose distance is `lag` bytes, if there is one.
+fn delta_at(lag: Int, width: delta.Width) -> Filter? {
+  if lag % width != 0 { return none }
+  Filter.delta(width, try delta.Stride.of(lag / width))
 }
 
 // Shorter chains that may write just the same bytes, and that dropping one filter doesn't give.

@@ -17,6 +17,21 @@ test "a chain of the greatest length can only get shorter" {
   expect neighbors.map(recipe => recipe.filters.size) == [max_filters - 1; max_filters]
 }
 
+test "a long row only gets the differences that reach it" {
+  moves = Moves.new([1], [2])
+  expect moves.openings([131_070]).map(recipe => "{recipe}") == [
+    "delta:2:65535",
+    "delta:2:65535,split:2",
+    "delta:2:65535,bits",
+    "swap:2,delta:2:65535",
+    "swap:2,delta:2:65535,split:2",
+    "swap:2,delta:2:65535,bits",
+  ]
+
+  expect moves.openings([131_072])[0] == Recipe { filters: [:delta(4, 32_768)] }
+  expect moves.openings([65_537]).is_empty()
+}
+
 test with_width {
   :delta(1, 2880), 4   => :delta(4, 720)
   :delta(2, 3), 4      => :delta(2, 3)

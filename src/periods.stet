@@ -7,8 +7,11 @@ import ./vectors { load }
 // A period of up to this many bytes is a record, which can be split into planes.
 const max_record = 255
 
-// A block has to hold several rows for a difference between them to pay.
-const max_row = 65_535
+// A block has to hold two rows for a difference between them to pay.
+const max_row = 131_072
+
+// A difference of single bytes can't reach a row that's this long, so only even sizes count.
+const min_long_row = 65_536
 
 // Only a few windows of each block are compared. They're spread out, since one place may resemble
 // another by chance.
@@ -22,7 +25,7 @@ const unrelated = 16
 const lags_per_job = 2048
 
 // Sizes in bytes. There are none if the sample is too small to tell.
-pub data Periods { record: Int?, rows: List<Int> }
+pub data Periods { record: Int?, rows: List<Int>, long_rows: List<Int> = [] }
 
 pub fn guess(sample: [List<u8>]) -> Periods {
   // Only a file's last block can be short, and it's left out if so.
@@ -30,40 +33,49 @@ pub fn guess(sample: [List<u8>]) -> Periods {
   blocks = sample.filter_map(block => if block.size == size { block[..] } else { none })
 
   longest = min(max_row, size / 2)
+  rows = likely_rows(blocks, max_record + 1, min(longest, min_long_row - 1))
+  long_rows = likely_rows(blocks, min_long_row, longest, step: 2)
+
+  // A long row leaves much of each block with nothing to subtract, so it has to fit clearly better.
+  is_better = long_rows is [long, ..]
+    and not is_about_as_close(distance(blocks, rows[0]), distance(blocks, long))
   Periods {
     record: period_between(blocks, 1, min(max_record, longest)),
-    rows: likely_rows(blocks, longest),
+    rows,
+    long_rows: if is_better { long_rows } else { [] },
   }
 }
 
 // If readings climb steadily, their low bytes can match several rows apart better than they do in
 // neighboring rows. So the closest divisor of the best period is worth a try too.
-fn likely_rows(blocks: [[u8]], longest: Size) -> List<Int> {
-  best = period_between(blocks, max_record + 1, longest) else return []
-  divisor = divisors(best, max_record + 1).min_by(lag => distance(blocks, lag)) else return [best]
+fn likely_rows(blocks: [[u8]], low: Size, high: Size, step: Size = 1) -> List<Int> {
+  best = period_between(blocks, low, high, step) else return []
+  divisor = divisors(best, low).min_by(lag => distance(blocks, lag)) else return [best]
   [best, divisor]
 }
 
 // Finds the lag in the range with the least distance. Multiples of a period fit about as well as it
-// does, so this returns that lag's first divisor whose distance is within a tenth of its own.
-fn period_between(blocks: [[u8]], low: Size, high: Size) -> Int? {
+// does, so this returns that lag's first divisor whose distance is about as small as its own.
+fn period_between(blocks: [[u8]], low: Size, high: Size, step: Size = 1) -> Int? {
   if low > high { return none }
   (least, best) = try parallel
     .filled_by((high + 1 - low).ceil_div(lags_per_job), job => {
       first = low + job * lags_per_job
-      closest(blocks, first, min(first + lags_per_job, high + 1))
+      closest(blocks, first, min(first + lags_per_job, high + 1), step)
     })
     .min()
-  divisors(best, low).first_where(lag => 10 * distance(blocks, lag) <= 11 * least) else best
+  divisors(best, low).first_where(lag => is_about_as_close(distance(blocks, lag), least)) else best
 }
+
+fn is_about_as_close(other: Int, least: Int) -> Bool { 10 * other <= 11 * least }
 
 fn distance(blocks: [[u8]], lag: Size) -> Int { closest(blocks, lag, lag + 1).0 }
 
 // Returns the least distance at any lag in the range, and the first lag that has it.
-simd fn closest(blocks: [[u8]], first: Size, end: Size) -> (Int, Size) {
+simd fn closest(blocks: [[u8]], first: Size, end: Size, step: Size = 1) -> (Int, Size) {
   simd512.enable()
   var least = Int.max_value(), best = first
-  for lag in first..end {
+  for lag in first..end by step {
     var total = 0
     for block in blocks {
       total += distance_at(block, lag)

@@ -46,9 +46,11 @@ pub fn packed_size(recipe: Recipe, sample: [List<u8>], vectors: Vectors) -> Int 
 }
 
 // Each round tries the neighbors of the best few chains so far, and the search ends when they have
-// no new ones, and the winner has no shorter form left to try.
+// no new ones, and the winner has no shorter form left to try. Long rows only come in then, since
+// from the start they can crowd out a chain that would have done better.
 fn explore(sample: [List<u8>], beam_width: BeamWidth, vectors: Vectors) -> Findings {
-  moves = moves_for(periods.guess(sample))
+  guessed = periods.guess(sample)
+  var moves = moves_for(guessed)
   var (judge, sizes) =
     Judge.new(beam_width, cores.count(), vectors).measure([Entry { filters: [] }], sample)
   var findings = Findings.new(sizes[0]), seen = Set.of([Recipe {}])
@@ -68,6 +70,14 @@ fn explore(sample: [List<u8>], beam_width: BeamWidth, vectors: Vectors) -> Findi
       }
     }
 
+    // These start afresh, since the beam's chains may have no room for another filter.
+    if round.is_empty() {
+      moves = moves_for(guessed, guessed.long_rows)
+      for recipe in moves.openings(guessed.long_rows) {
+        if seen.add(recipe) { round.push(Entry { filters: recipe.filters }) }
+      }
+    }
+
     if round.is_empty() { return findings }
 
     (judge, sizes) = judge.measure(round, sample)
@@ -78,12 +88,12 @@ fn explore(sample: [List<u8>], beam_width: BeamWidth, vectors: Vectors) -> Findi
 }
 
 // The sizes of ordinary numbers are always tried, and the sample's own periods as well.
-fn moves_for(found: Periods) -> Moves {
+fn moves_for(found: Periods, long_rows: List<Int> = []) -> Moves {
   var lags: List<Int> = [1, 2, 4, 8], widths: List<Int> = [2, 4, 8]
   if found.record is some(record) and record > 1 {
     lags.push_unique(record)
     widths.push_unique(record)
   }
 
-  Moves.new(lags + found.rows, widths)
+  Moves.new(lags + found.rows + long_rows, widths)
 }

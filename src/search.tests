@@ -84,13 +84,19 @@ test "the winner really does no worse than no filter, and needs each of its filt
 
 // Measures every chain in full, one after another.
 fn plain_run(sample: [List<u8>], beam_width: BeamWidth) -> Findings {
-  moves = moves_for(periods.guess(sample))
+  guessed = periods.guess(sample)
+  var moves = moves_for(guessed)
   var findings = Findings.new(real_size(Recipe {}, sample)), seen = Set.of([Recipe {}])
   var encoder = Encoder.new(:narrow), buffers = Buffers.new()
   loop {
     tried = seen.size
     var round = findings.best(beam_width).flat_map(kept => moves.neighbors(kept.recipe))
     if round.all(recipe => seen.has(recipe)) { round = shorter_forms(findings.winner.recipe) }
+    if round.all(recipe => seen.has(recipe)) {
+      moves = moves_for(guessed, guessed.long_rows)
+      round = moves.openings(guessed.long_rows)
+    }
+
     for recipe in round {
       if not seen.add(recipe) { continue }
       var size = 0
@@ -126,4 +132,12 @@ test "so it does if the winner has a shorter form" { compare([noisy_records(16, 
 test "so it does if the last block is short, and ends partway through a reading" {
   (width, size) = each((2, 14_001), (4, 13_322))
   compare(walk(4 * 4096, width, 200, 2)[..size].chunks(8192).map(block => block.list()), 3)
+}
+
+test "so it does if the rows are long" {
+  set_time_limit(120s)
+  (columns, jitter) = (plain.noise(65_538, 1), plain.noise(2 * 65_538, 2))
+  sample = [List.filled_by(2 * 65_538, i => columns[i % 65_538] / 2 + jitter[i] % 4)]
+  expect "{run(sample, 1, :wide).winner.recipe}".contains("delta:2:32769")
+  compare(sample, 1)
 }

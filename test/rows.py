@@ -1,10 +1,12 @@
 #!/usr/bin/env python3
 """Checks that the search finds the rows of wide images. It starts in an empty folder."""
+import math
 import random
 import sys
 from pathlib import Path
 
 sys.dont_write_bytecode = True
+import instruments
 from program import round_trip
 
 
@@ -40,6 +42,14 @@ def any_row_that_a_delta_can_reach_is_found():
             assert round_trip() <= 1.1 * best, (width, row, order)
 
 
+def a_wave_that_also_repeats_far_apart_packs_no_worse_for_it():
+    Path("raw").write_bytes(instruments.pack(">h", [int(20000 * math.sin(i / 90)) for i in range(1_000_000)]))
+    assert round_trip() <= round_trip("-r", "swap:2,delta:2:1,swap:2,delta:2:20923,delta:1:4,split:2")
+    Path("raw").write_bytes(instruments.pack("<h", [int(20000 * math.sin(i / 411)) for i in range(2_000_000)]))
+    assert round_trip() <= round_trip("-r", "delta:2:1,swap:2,delta:2:2,split:2")
+
+
 random.seed(1)
 rows_of_64_kb_are_found()
 any_row_that_a_delta_can_reach_is_found()
+a_wave_that_also_repeats_far_apart_packs_no_worse_for_it()
