@@ -173,6 +173,11 @@ fn save_regular<E>(
 // later without knowing the umask. So the first draft has a mode that suits any group, and gives
 // way to another if the one that it got may have more.
 fn open_draft(folder: OpenFile, name: [u8], path: Path, input: Access?) -> io.File {
+  claim before Disk.draft(_, _, _, given) {
+    given == mode_for(input, none)
+      or (last group_of returned group and given == mode_for(input, group))
+  }
+
   claim if succeeds {
     last Disk.draft(_, _, _, given) returned _
       and last group_of returned group
