@@ -59,7 +59,7 @@ its size and its time. If any differs, it exits with 2, says that the file has c
 output as it was. What it wrote to a stream then has no checksum at its end, so `unpack` refuses it. A
 file that's only open or mapped still packs.
 
-The second reading adds a fifth to a third to the time for a large recording, and up to 85% for a file of
+The second reading adds up to a third to the time for a large recording, and up to 85% for a file of
 zeros. A file that's too large for the system's cache comes from the disk twice, which can double the
 time. It takes no more memory.
 
@@ -154,11 +154,12 @@ output synced to a disk that takes about 2.3 GB/s. Times vary by a quarter with 
 |-|-|-|-|
 | Pack forty files of 4 MB | 14.6 s | 2.5 s | 10 MB |
 | Unpack them | 0.4 s | 0.3 s | 6 MB |
-| Pack five files of 2 GB | 11.0 s | 2.8 s | 10 to 11 MB |
+| Pack five files of 2 GB | 11.0 s | 3.5 s | 10 to 11 MB |
 | Unpack them | 9.4 s | 4.7 s | 6 MB |
 
-A small file's time goes to the search, and a large one unpacks at about the disk's speed. The search
-gives up on a chain once it's sure to miss the beam, so it finds just what measuring them all would.
+A small file's time goes to the search, which takes about half as long again if it finds rows of 64 KB
+or more. A large one unpacks at about the disk's speed. The search gives up on a chain once it's sure to
+miss the beam, so it finds just what measuring them all would.
 Counting bytes and writing codes are fastest with AVX-512. Other processors write the same files, but
 take about three times as long to pack them.
 
@@ -209,19 +210,19 @@ otherwise below.
 - Whatever the range, `unpack` only succeeds after it has reached the end of its input, and has found
   that the checksum at the end matches the one that it worked out. An `RFF1` file has no such checksum.
   That `pack` writes the right one, and that it catches a mix of packed files, are only tested.
-- `pack` only works out the checksum at the end after it has read the file again, and found the
-  fingerprint that it recorded while packing. That a change alters the fingerprint is only tested.
+- `pack` only makes the checksum at the end once its second reading has given the same checksum as the
+  first. That each reading covers every byte, and that a change makes them differ, are only tested.
 - Files are only changed through src/output.stet, and never by `find` or `show`. That a save is all or
   nothing is only tested.
 - `pack` and `unpack` only save after checking that the output isn't the input. That the check is right,
   even through links and redirections, is only tested.
 
 **Permissions**
-- The mode that's asked for a new output gives nobody but its owner a permission that the input's mode
-  denies them, whichever groups they're in, and gives them none if the input has an ACL. Nothing else is
-  taken from the usual mode. The file that's filled was made with the mode for the group that it got.
-- That the input's mode, group and ACL are read correctly, and that no output is made in another way,
-  are only tested.
+- Leaving aside the two files' owners, the mode that's asked for a new output gives nobody a permission
+  that the input's mode denies them, whichever groups they're in. If the input has an ACL, it gives them
+  none. Nothing else is taken from the usual mode.
+- That the input's mode, group and ACL and the output's group are read correctly, and that every new
+  output has that mode from the start, are only tested.
 - That's about the mode. People that the default ACL of the output's folder names can still get as much
   as the output's group does.
 
