@@ -754,6 +754,28 @@ test "whatever fails, the output is the old file or the whole new one" with scen
   })
 }
 
+test "an output outlasts runs that fail, and is replaced by the next that succeeds" with scenarios {
+  scan = "scan 12\n0105 0210 0315 0420\n0106 0211 0316 0421\n"
+  with_tool(() => {
+    write_file("in", scan)
+    expect run_command("pack in old -r delta:4:32768,split:4").exit_code == 0
+    expect run_command("show old")
+      == CommandResult { stdout: "recipe: delta:4:32768,split:4\noriginal: 48 bytes\n" }
+
+    expect run_command("pack missing old") == failure(2, "\"missing\": no such file or folder")
+    expect run_command(
+      "unpack - old",
+      "this is not a packed file, though it is longer than a header\n",
+    ) == failure(1, "can't read the input: it isn't a packed file")
+    expect run_command("unpack old -") == CommandResult { stdout: scan }
+
+    write_file("in", "")
+    expect run_command("pack in old --parts").exit_code == 0
+    expect run_command("show old") == CommandResult { stdout: "recipe: none\noriginal: 0 bytes\n" }
+    expect run_command("unpack old -") == CommandResult {}
+  })
+}
+
 const in_place = "the new output is in place, whole"
 
 test "if the output's folder can't be synced, the message says that it's in place" with scenarios {
