@@ -109,7 +109,8 @@ would write without it and that of `--recipe none`, which wins a tie. It writes 
 unless it finds a way that's at least 1% smaller. `--beam` applies to its searches, and `--recipe`
 can't be given with it. `find --parts` prints the same two lines on standard output, and writes no file.
 
-The starts that it finds are multiples of 256 KB. If you know where the parts start, or if a header
+The starts that it finds are multiples of 256 KB, so it doesn't realign numbers that follow a header or
+a piece of an odd size. If you know where the parts start, or if a header
 puts your numbers out of step, give a recipe with 1 to 1,000 parts, as `CHAIN/START=CHAIN/START=CHAIN`:
 
     $ ./refilter pack both.raw both.rff --recipe auto/2000000=auto
