@@ -38,6 +38,9 @@ A run that fails leaves your files as they were, with one exception: it can fail
 the new output has taken the old one's place. If the disk then can't sync the output's folder, the run
 exits with 2, and says that the new output is in place, whole, and may not survive a power cut.
 
+SIGQUIT, SIGXCPU, SIGUSR1, SIGUSR2 and SIGALRM leave the unfinished output behind, as a hidden
+`.NAME.*.saving~` beside the output. The old output is safe.
+
 A packed file ends with a checksum of all of it, so `unpack` refuses a mix of packed files, such as an
 interrupted copy can leave. Files from earlier builds, which begin with `RFF1` and not `RFF2`, still
 unpack, but **they lack this protection**: a mix of two of them can unpack with no error. To protect
@@ -108,6 +111,9 @@ has searched, and divides the file among them. The baseline is the smaller of th
 would write without it and that of `--recipe none`, which wins a tie. It writes exactly the baseline,
 unless it finds a way that's at least 1% smaller. `--beam` applies to its searches, and `--recipe`
 can't be given with it. `find --parts` prints the same two lines on standard output, and writes no file.
+
+With very many kinds of data, `--parts` can miss nearly all of the gain, and it doesn't say so. On 200
+joined images of different widths, it gave about four times the size that `auto` at each start did.
 
 The starts that it finds are multiples of 256 KB, so it doesn't realign numbers that follow a header or
 a piece of an odd size. If you know where the parts start, or if a header
