@@ -86,6 +86,21 @@ test "find lists the best chains beside no filter, and pack uses the winner" wit
   })
 }
 
+test "find gives a tie to the shorter chain" with scenarios {
+  with_tool(() => {
+    write_file("in", List.filled_by(640, i => u8('0' + i % 64)))
+    report = """
+      tried 141 chains on a sample of 640 bytes
+               34  delta:1:1
+               34  delta:1:1,split:2
+              525  none
+      recipe: delta:1:1
+
+      """
+    expect run_command("find in -b 2") == CommandResult { stdout: report }
+  })
+}
+
 test "an empty file" with scenarios {
   with_tool(() => {
     write_file("in", "")
@@ -146,17 +161,35 @@ test "files that an earlier build packed still unpack" with scenarios {
   })
 }
 
+// An earlier build packed "run 1009: 0010 0020 0030\n" into this, with swap:2,split:5.
+fn old_file_with_a_recipe() -> List<u8> {
+  from_hex(
+    "5246463119000000000000000302000001050000000000000000000000000000000000007816364a"
+      + "1a00000049074b55007531302030723930323020303030306e20312033303a30300a"
+  )
+}
+
 test "an old file with a recipe unpacks to standard output" with scenarios {
   with_tool(() => {
-    write_file(
-      "p",
-      from_hex(
-        "5246463119000000000000000302000001050000000000000000000000000000000000007816364a"
-          + "1a00000049074b5500753130203072393032302030303030"
-          + "6e20312033303a30300a"
-      ),
-    )
+    write_file("p", old_file_with_a_recipe())
     expect run_command("unpack p -") == CommandResult { stdout: "run 1009: 0010 0020 0030\n" }
+    expect run_command("unpack - - --from 0010 --length 4", old_file_with_a_recipe())
+      == CommandResult { stdout: "0010" }
+  })
+}
+
+test "an old file with a recipe is refused if a byte is changed or added" with scenarios {
+  with_tool(() => {
+    var changed = old_file_with_a_recipe()
+    changed[changed.size - 2] = '1'
+    write_file("p", changed)
+    expect run_command("unpack p - --length 0")
+      == failure(1, "can't read the input: block 0 is damaged")
+
+    write_file("p", old_file_with_a_recipe() + ['x'])
+    expect run_command("unpack p new")
+      == failure(1, "can't read the input: there's more data after its last block")
+    expect read_file("new") is none
   })
 }
 
@@ -241,6 +274,18 @@ test "neighbors with the same chain stay apart" with scenarios {
   })
 }
 
+const seven_readings = "0010 0020 0030 0040 0050 0060 0070\n"
+
+test "a start may have leading zeros, and one at the file's end is dropped" with scenarios {
+  with_tool(() => {
+    write_file("in", seven_readings)
+    packing = run_command("pack in p -r swap:2/007=bits/035=split:5")
+    expect packing.exit_code == 0 and packing.stdout == ""
+    expect packing.stderr.starts_with("recipe: swap:2/7=bits\n")
+    expect run_command("unpack p -") == CommandResult { stdout: seven_readings }
+  })
+}
+
 fn packed_with(bytes: [u8], options: Str) -> List<u8> {
   write_file("in", bytes)
   expect run_command("pack in p {options}").exit_code == 0
@@ -301,10 +346,7 @@ test "--parts can't be given with a recipe" with scenarios {
 }
 
 test "find --parts prints the recipe and the size, and writes no file" with scenarios {
-  (text, sizes) = each(
-    ("0010 0020 0030 0040 0050 0060 0070\n", "35 -> 91 bytes (0.38x)"),
-    ("", "0 -> 48 bytes (0.00x)"),
-  )
+  (text, sizes) = each((seven_readings, "35 -> 91 bytes (0.38x)"), ("", "0 -> 48 bytes (0.00x)"))
   with_tool(() => {
     write_file("in", text)
     names = names_on_disk()
@@ -336,9 +378,10 @@ test "--parts writes the baseline, or a file that's 1% smaller, just as find say
   })
 }
 
-test "a start that doesn't rise is a bad command line" with scenarios {
+test "a start that doesn't rise, or a seventh filter, is a bad command line" with scenarios {
+  recipe = each("none/20=bits/20=swap:2", "bits,bits,bits,bits,bits,bits,bits")
   with_tool(() => {
-    refusal = run_command("pack in p -r none/20=bits/20=swap:2")
+    refusal = run_command("pack in p -r {recipe}")
     expect refusal.exit_code == 2 and refusal.stdout == "" and read_file("p") is none
     expect refusal.stderr.starts_with("refilter: --recipe must be")
   })
@@ -701,7 +744,13 @@ test "mistakes on the command line" with scenarios {
     expect run_command("pack in p --beam 0").exit_code == 2
     expect read_file("p") is none
 
-    for command in ["pack in ./in -r none", "unpack in in", "pack old link", "unpack link old"] {
+    for command in [
+      "pack in ./in",
+      "pack in ./in -r none",
+      "unpack in in",
+      "pack old link",
+      "unpack link old",
+    ] {
       expect run_command(command) == failure(2, "the output would overwrite the input")
     }
 
