@@ -5,13 +5,15 @@ import ./costs { Plan }
 import ./findings { Trial }
 import ./output
 import ./packed { Damaged, Header }
+import ./packing
 import ./planning
 import ./processor { Vectors }
 import ./ranges { Range }
 import ./recipes { Recipe }
 import ./requests { Request }
+import ./sampling
 import ./search
-import ./streaming
+import ./unpacking
 
 // Finds the chain of reversible filters that makes a raw numeric file compress best.
 // PACKED and OUT may be -, for standard input and output.
@@ -125,7 +127,7 @@ fn find(path: Path, options: FindOptions) {
 
   sample = file.fail_if_changed(() => {
     size = file.size()
-    streaming.read_sample(file, size, 0, size)
+    sampling.read_sample(file, size, 0, size)
   })
 
   found = search.run(sample, options.beam.width, Vectors.detect())
@@ -147,7 +149,7 @@ fn pack(path: Path, out: Path?, options: PackOptions) {
 
   // `unpack` refuses a file that has no trailer, so one that's written after the check vouches for
   // it, even on a stream.
-  claim before packed.Tally.trailer(_) { streaming.refuse_changed returned _ }
+  claim before packed.Tally.trailer(_) { packing.refuse_changed returned _ }
 
   refuse_to_overwrite(path, out)
   raw = open_raw(path)
@@ -157,13 +159,13 @@ fn pack(path: Path, out: Path?, options: PackOptions) {
   plan: Plan? = if options.parts { find_parts(raw, options.beam) } else { none }
   header =
     plan?.header else choose_header(raw, options.recipe else requests.one_search, options.beam)
-  expected = streaming.Expected { stat: opened, packed_size: plan?.size }
+  expected = packing.Expected { stat: opened, packed_size: plan?.size }
   packed_size = output.save_or_print(
     out,
     output.access_of(raw),
     raw,
-    fill: (take file, draft) => streaming.pack(file, header, expected, draft),
-    stream: (take file, write) => streaming.pack_to_stream(file, header, expected, write),
+    fill: (take file, draft) => packing.pack(file, header, expected, draft),
+    stream: (take file, write) => packing.pack_to_stream(file, header, expected, write),
   )
 
   // This goes to standard error, since the packed file may be on standard output.
@@ -174,7 +176,7 @@ fn choose_header(file: io.File, request: Request, beam: Beam) -> Header {
   size = file.size()
   request.header(size, (start, end) => {
     search.run(
-      streaming.read_sample(file, size, start, end),
+      sampling.read_sample(file, size, start, end),
       beam.width,
       Vectors.detect(),
     ).winner.recipe
@@ -217,15 +219,15 @@ fn unpack(path: Path?, out: Path?, options: UnpackOptions) {
 
   refuse_to_overwrite(path, out)
   var (input, access) = open_packed(path)
-  header = streaming.read_header(edit input)
+  header = unpacking.read_header(edit input)
   range = Range.inside(header.size(), options.from.bytes, options.length?.bytes)
     else fail PastTheEnd { original_size: header.size() }
   output.save_or_print(
     out,
     access,
     input,
-    fill: (take frames, draft) => streaming.unpack(frames, header, range, draft),
-    stream: (take frames, write) => streaming.unpack_to_stream(frames, header, range, write),
+    fill: (take frames, draft) => unpacking.unpack(frames, header, range, draft),
+    stream: (take frames, write) => unpacking.unpack_to_stream(frames, header, range, write),
   )
 }
 
@@ -234,7 +236,7 @@ fn show(path: Path?) {
 
   refuse_to_overwrite(path, none)
   var input = io.reader_or_stdin(path)
-  header = streaming.read_header(edit input)
+  header = unpacking.read_header(edit input)
   io.write_stdout("recipe: {Request.of(header)}\noriginal: {header.size().with_commas()} bytes\n")
 }
 

@@ -13,6 +13,9 @@ pub fn Draft.write_at(self, at: Size, bytes: [u8]) {
   @file.write_at(at, bytes) catch reason { fail io.Error { path: @name, reason } }
 }
 
+// How many blocks are worked on side by side for a stream, which only the first core can write to.
+pub const batch_size = 16
+
 // A failure that comes too late to leave the old output as it was. Any other does leave it.
 pub type TooLate =
   | unsynced(io.Error)         // The new one has its name, but that may not be on the disk.

@@ -3,11 +3,12 @@
 import io
 import ./costs { Cells, Costs, Plan }
 import ./dividing
+import ./measuring
 import ./processor { Vectors }
 import ./recipes { Recipe }
+import ./sampling
 import ./scouting { Scout }
 import ./search { BeamWidth }
-import ./streaming
 
 // These suit the usual sizes of numbers, so they tell most kinds apart before any search.
 const common_chains: List<Recipe> = [
@@ -19,7 +20,7 @@ const common_chains: List<Recipe> = [
 // `usual` is the chain that the file would get without `--parts`.
 pub fn plan(file: io.File, file_size: Size, usual: Recipe, beam_width: BeamWidth) -> Plan {
   cells = Cells.of(file_size)
-  columns = streaming.measure(file, cells, [Recipe {}, usual] + common_chains)
+  columns = measuring.measure(file, cells, [Recipe {}, usual] + common_chains)
   var costs = Costs { cells, columns }
   add_chains(file, beam_width, edit costs)
   dividing.choose(costs, costs.whole(costs.columns[0]), costs.whole(costs.columns[1]))
@@ -37,14 +38,14 @@ fn add_chains(file: io.File, beam_width: BeamWidth, edit costs: Costs) {
   var scout = Scout.new(), misses = 0
   while misses < max_misses and costs.columns.size < max_chains {
     cell = scout.next(costs) else return
-    sample = streaming.read_sample(file, cells.file_size, cells.edge(cell), cells.edge(cell + 1))
+    sample = sampling.read_sample(file, cells.file_size, cells.edge(cell), cells.edge(cell + 1))
     known = search.packed_size(costs.best(cell, cell + 1).recipe, sample, vectors)
     winner = search.run(sample, beam_width, vectors).winner
 
     // It's promising if the same gain on all the cells like this one would take 0.1% off the file.
     total = costs.least_total()
     if i128(known - winner.size) * scout.kindred_size(costs) > i128(known) * (total / 1000) {
-      costs.columns.append(streaming.measure(file, cells, [winner.recipe]))
+      costs.columns.append(measuring.measure(file, cells, [winner.recipe]))
     }
 
     misses = if total - costs.least_total() > total / 200 { 0 } else { misses + 1 }

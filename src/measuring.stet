@@ -1,0 +1,57 @@
+// Measures chains on every block of a file for `--parts`, and writes nothing.
+import cores
+import io
+import ./buffers { Buffers }
+import ./coder { Encoder }
+import ./costs { Cells, Column }
+import ./packed { block_size }
+import ./processor { Vectors }
+import ./raw_file
+import ./recipes { Recipe }
+import ./shelves { Shelf, SpareBuffers, SpareEncoders, SpareFrames }
+
+// Works out the size of every frame that each of these chains would give, in one reading of the
+// file.
+pub fn measure(file: io.File, cells: Cells, chains: [Recipe]) -> List<Column> {
+  claim if succeeds { result.size == chains.size }
+  claim if succeeds {
+    every i, column in result { column.recipe == chains[i] }
+  }
+
+  (numbers, vectors) = (List.filled_by(cells.count(), cell => Size(cell)), Vectors.detect())
+  rows = with SpareBuffers = Shelf.new<Buffers>(),
+      SpareFrames = Shelf.new<List<u8>>(),
+      SpareEncoders = Shelf.new<Box<Encoder>>() {
+    cores.map(numbers, cell => {
+      measure_blocks(file, cells.edge(cell), cells.edge(cell + 1), chains, vectors)
+    })
+  }
+
+  List.filled_by(chains.size, i => Column.new(chains[i], rows.map(row => row[i])))
+}
+
+fn measure_blocks(
+  file: io.File,
+  start: Size,
+  end: Size,
+  chains: [Recipe],
+  vectors: Vectors,
+) -> List<Size> {
+  var buffers = SpareBuffers.borrow() else Buffers.new()
+  var room = SpareFrames.borrow() else List.filled(block_size, u8(0))
+  var encoder = SpareEncoders.borrow() else Box.of(Encoder.new(vectors))
+  var sizes = List.filled(chains.size, Size(0))
+  for at in start..end by block_size {
+    edit block = room.first_items(end - at)
+    raw_file.read_block(file, at, edit block)
+    for i, chain in chains {
+      buffers.load(block, chain.filters)
+      sizes[i] += packed.frame_header_size + encoder.value.measure(buffers.bytes())
+    }
+  }
+
+  SpareBuffers.put_back(buffers)
+  SpareFrames.put_back(room)
+  SpareEncoders.put_back(encoder)
+  sizes
+}

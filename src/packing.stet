@@ -1,0 +1,125 @@
+// Writes a packed file, a block at a time on each core, and refuses one whose original has changed.
+import cores
+import io
+import ./buffers { Buffers }
+import ./coder { Encoder }
+import ./fingerprints
+import ./output { Draft, batch_size }
+import ./packed { Block, Header, Progress, Tally }
+import ./processor { Vectors }
+import ./raw_file
+import ./shelves { Shelf, SpareBuffers, SpareEncoders, SpareFrames }
+
+// How a file looked when it was opened, and the size that `--parts` worked out for it.
+pub data Expected { stat: io.Stat, packed_size: Size? }
+
+// A block's frame, and the fingerprint of the bytes that it was made from.
+type Made { frame: List<u8>, fingerprint: u64 }
+
+// The packed file so far, and the sum of its blocks' fingerprints.
+type Written { tally: Tally, fingerprint: u64 = 0 }
+
+fn Written.add(edit self, made: Made) {
+  @tally.add(made.frame)
+  @fingerprint +%= made.fingerprint
+}
+
+// The size of the packed file, once it has its trailer.
+fn Written.whole_size(self) -> Size { @tally.size + packed.trailer_size }
+
+// Writes the packed file, and returns its size.
+pub fn pack(file: io.File, header: Header, expected: Expected, draft: Draft) -> Size {
+  require header.has_trailer
+  claim if succeeds { raw_file.refuse_longer returned _ }
+
+  draft.write_at(0, header.encode())
+  vectors = Vectors.detect()
+  (written, _) = with SpareBuffers = Shelf.new<Buffers>(),
+      SpareFrames = Shelf.new<List<u8>>(),
+      SpareEncoders = Shelf.new<Box<Encoder>>() {
+    cores.fold_stream(
+      Progress {},
+      (edit done) => header.next_block(edit done),
+      :in_order,
+      Written { tally: Tally.new(header) },
+      (take block) => make_frame(file, block, vectors),
+      (edit so_far, take made) => {
+        draft.write_at(so_far.tally.size, made.frame)
+        so_far.add(made)
+        SpareFrames.put_back(take made.frame)
+      },
+    )
+  }
+
+  refuse_changed(file, header, expected, written)
+  draft.write_at(written.tally.size, written.tally.trailer())
+  written.whole_size()
+}
+
+// The same, but passes it to `write` in pieces.
+pub fn pack_to_stream(
+  file: io.File,
+  header: Header,
+  expected: Expected,
+  write: fn([u8]) fails io.Error,
+) -> Size {
+  require header.has_trailer
+  claim if succeeds { raw_file.refuse_longer returned _ }
+
+  write(header.encode())
+  vectors = Vectors.detect()
+  var written = Written { tally: Tally.new(header) }, done = Progress {}
+  with SpareBuffers = Shelf.new<Buffers>(),
+      SpareFrames = Shelf.new<List<u8>>(),
+      SpareEncoders = Shelf.new<Box<Encoder>>() {
+    while done.end < header.size() {
+      var batch = List<Block>()
+      while batch.size < batch_size and header.next_block(edit done) is some(block) {
+        batch.push(block)
+      }
+
+      for made in take cores.map(batch, block => make_frame(file, block, vectors)) {
+        write(made.frame)
+        written.add(made)
+        SpareFrames.put_back(take made.frame)
+      }
+    }
+  }
+
+  refuse_changed(file, header, expected, written)
+  write(written.tally.trailer())
+  written.whole_size()
+}
+
+fn make_frame(file: io.File, block: Block, vectors: Vectors) -> Made {
+  var buffers = SpareBuffers.borrow() else Buffers.new(), frame = SpareFrames.borrow() else []
+  var encoder = SpareEncoders.borrow() else Box.of(Encoder.new(vectors))
+  buffers.resize(block.size)
+  raw_file.read_block(file, block.start, edit buffers.bytes())
+  fingerprint = fingerprints.of_block(block, buffers.bytes())
+  packed.pack_block(block.recipe, block.number, edit buffers, edit encoder.value, edit frame)
+  SpareBuffers.put_back(buffers)
+  SpareEncoders.put_back(encoder)
+  Made { frame, fingerprint }
+}
+
+// A write through a memory map, or one that began before the file was opened, can leave its size
+// and time as they were. So once it's all packed, it's read again.
+fn refuse_changed(file: io.File, header: Header, expected: Expected, written: Written) {
+  claim if succeeds {
+    fingerprints.read_again(_, header) returned written.fingerprint
+  }
+
+  // What `--parts` promises rests on the sizes that it measured, so those have to hold too.
+  claim if succeeds {
+    expected.packed_size is none or expected.packed_size == written.whole_size()
+  }
+
+  if expected.packed_size is some(planned) and planned != written.whole_size() {
+    fail file.error(:changed)
+  }
+
+  if fingerprints.read_again(file, header) != written.fingerprint { fail file.error(:changed) }
+  raw_file.refuse_longer(file, header.size())
+  if file.stat() != expected.stat { fail file.error(:changed) }
+}
