@@ -8,7 +8,20 @@ import ./packed { block_size }
 import ./processor { Vectors }
 import ./raw_file
 import ./recipes { Recipe }
-import ./shelves { Shelf, SpareBuffers, SpareEncoders, SpareFrames }
+import ./shelves { Shelf }
+
+// One core's memory. `block` keeps a block of the original aside, as the input of every chain.
+type Gauge { block: List<u8>, buffers: Buffers, encoder: Box<Encoder> }
+
+fn Gauge.new(vectors: Vectors) -> Gauge {
+  Gauge {
+    block: List.filled(block_size, u8(0)),
+    buffers: Buffers.new(),
+    encoder: Box.of(Encoder.new(vectors)),
+  }
+}
+
+locked port SpareGauges = Shelf<Gauge> { borrow, put_back }
 
 // Works out the size of every frame that each of these chains would give, in one reading of the
 // file.
@@ -19,9 +32,7 @@ pub fn measure(file: io.File, cells: Cells, chains: [Recipe]) -> List<Column> {
   }
 
   (numbers, vectors) = (List.filled_by(cells.count(), cell => Size(cell)), Vectors.detect())
-  rows = with SpareBuffers = Shelf.new<Buffers>(),
-      SpareFrames = Shelf.new<List<u8>>(),
-      SpareEncoders = Shelf.new<Box<Encoder>>() {
+  rows = with SpareGauges = Shelf.new<Gauge>() {
     cores.map(numbers, cell => {
       measure_blocks(file, cells.edge(cell), cells.edge(cell + 1), chains, vectors)
     })
@@ -37,21 +48,17 @@ fn measure_blocks(
   chains: [Recipe],
   vectors: Vectors,
 ) -> List<Size> {
-  var buffers = SpareBuffers.borrow() else Buffers.new()
-  var room = SpareFrames.borrow() else List.filled(block_size, u8(0))
-  var encoder = SpareEncoders.borrow() else Box.of(Encoder.new(vectors))
+  var gauge = SpareGauges.borrow() else Gauge.new(vectors)
   var sizes = List.filled(chains.size, Size(0))
   for at in start..end by block_size {
-    edit block = room.first_items(end - at)
+    edit block = gauge.block.first_items(end - at)
     raw_file.read_block(file, at, edit block)
     for i, chain in chains {
-      buffers.load(block, chain.filters)
-      sizes[i] += packed.frame_header_size + encoder.value.measure(buffers.bytes())
+      gauge.buffers.load(block, chain.filters)
+      sizes[i] += packed.frame_header_size + gauge.encoder.value.measure(gauge.buffers.bytes())
     }
   }
 
-  SpareBuffers.put_back(buffers)
-  SpareFrames.put_back(room)
-  SpareEncoders.put_back(encoder)
+  SpareGauges.put_back(gauge)
   sizes
 }

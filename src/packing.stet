@@ -8,7 +8,17 @@ import ./output { Draft, batch_size }
 import ./packed { Block, Header, Progress, Tally }
 import ./processor { Vectors }
 import ./raw_file
-import ./shelves { Shelf, SpareBuffers, SpareEncoders, SpareFrames }
+import ./shelves { Shelf }
+
+// One core's memory. A frame isn't part of it, since that has to wait for its turn to be written.
+type Packer { buffers: Buffers, encoder: Box<Encoder> }
+
+fn Packer.new(vectors: Vectors) -> Packer {
+  Packer { buffers: Buffers.new(), encoder: Box.of(Encoder.new(vectors)) }
+}
+
+locked port SparePackers = Shelf<Packer> { borrow, put_back }
+locked port SpareFrames = Shelf<List<u8>> { borrow, put_back }
 
 // How a file looked when it was opened, and the size that `--parts` worked out for it.
 pub data Expected { stat: io.Stat, packed_size: Size? }
@@ -19,9 +29,11 @@ type Made { frame: List<u8>, fingerprint: u64 }
 // The packed file so far, and the sum of its blocks' fingerprints.
 type Written { tally: Tally, fingerprint: u64 = 0 }
 
-fn Written.add(edit self, made: Made) {
+// Counts a frame that has been written, and frees its room for another.
+fn Written.add(edit self, take made: Made) {
   @tally.add(made.frame)
   @fingerprint +%= made.fingerprint
+  SpareFrames.put_back(take made.frame)
 }
 
 // The size of the packed file, once it has its trailer.
@@ -32,28 +44,7 @@ pub fn pack(file: io.File, header: Header, expected: Expected, draft: Draft) -> 
   require header.has_trailer
   claim if succeeds { raw_file.refuse_longer returned _ }
 
-  draft.write_at(0, header.encode())
-  vectors = Vectors.detect()
-  (written, _) = with SpareBuffers = Shelf.new<Buffers>(),
-      SpareFrames = Shelf.new<List<u8>>(),
-      SpareEncoders = Shelf.new<Box<Encoder>>() {
-    cores.fold_stream(
-      Progress {},
-      (edit done) => header.next_block(edit done),
-      :in_order,
-      Written { tally: Tally.new(header) },
-      (take block) => make_frame(file, block, vectors),
-      (edit so_far, take made) => {
-        draft.write_at(so_far.tally.size, made.frame)
-        so_far.add(made)
-        SpareFrames.put_back(take made.frame)
-      },
-    )
-  }
-
-  refuse_changed(file, header, expected, written)
-  draft.write_at(written.tally.size, written.tally.trailer())
-  written.whole_size()
+  write_file(file, header, expected, draft, (at, bytes) => draft.write_at(at, bytes))
 }
 
 // The same, but passes it to `write` in pieces.
@@ -66,40 +57,78 @@ pub fn pack_to_stream(
   require header.has_trailer
   claim if succeeds { raw_file.refuse_longer returned _ }
 
-  write(header.encode())
-  vectors = Vectors.detect()
-  var written = Written { tally: Tally.new(header) }, done = Progress {}
-  with SpareBuffers = Shelf.new<Buffers>(),
-      SpareFrames = Shelf.new<List<u8>>(),
-      SpareEncoders = Shelf.new<Box<Encoder>>() {
-    while done.end < header.size() {
-      var batch = List<Block>()
-      while batch.size < batch_size and header.next_block(edit done) is some(block) {
-        batch.push(block)
-      }
+  write_file(file, header, expected, none, (_, bytes) => write(bytes))
+}
 
-      for made in take cores.map(batch, block => make_frame(file, block, vectors)) {
-        write(made.frame)
-        written.add(made)
-        SpareFrames.put_back(take made.frame)
-      }
+// Writes the header, the frames and the trailer, in that order. Only this core can call `write_at`,
+// so if the output is a draft, the frames go straight to that.
+fn write_file(
+  file: io.File,
+  header: Header,
+  expected: Expected,
+  draft: Draft?,
+  write_at: fn(Size, [u8]) fails io.Error,
+) -> Size {
+  write_at(0, header.encode())
+  written = with SparePackers = Shelf.new<Packer>(), SpareFrames = Shelf.new<List<u8>>() {
+    match draft {
+      some(open) => write_frames_as_made(file, header, open)
+      none => write_frames_in_batches(file, header, write_at)
     }
   }
 
   refuse_changed(file, header, expected, written)
-  write(written.tally.trailer())
+  write_at(written.tally.size, written.tally.trailer())
   written.whole_size()
 }
 
+fn write_frames_as_made(file: io.File, header: Header, draft: Draft) -> Written {
+  vectors = Vectors.detect()
+  (written, _) = cores.fold_stream(
+    Progress {},
+    (edit done) => header.next_block(edit done),
+    :in_order,
+    Written { tally: Tally.new(header) },
+    (take block) => make_frame(file, block, vectors),
+    (edit so_far, take made) => {
+      draft.write_at(so_far.tally.size, made.frame)
+      so_far.add(made)
+    },
+  )
+
+  written
+}
+
+fn write_frames_in_batches(
+  file: io.File,
+  header: Header,
+  write_at: fn(Size, [u8]) fails io.Error,
+) -> Written {
+  vectors = Vectors.detect()
+  var written = Written { tally: Tally.new(header) }, done = Progress {}
+  while done.end < header.size() {
+    var batch = List<Block>()
+    while batch.size < batch_size and header.next_block(edit done) is some(block) {
+      batch.push(block)
+    }
+
+    for made in take cores.map(batch, block => make_frame(file, block, vectors)) {
+      write_at(written.tally.size, made.frame)
+      written.add(made)
+    }
+  }
+
+  written
+}
+
 fn make_frame(file: io.File, block: Block, vectors: Vectors) -> Made {
-  var buffers = SpareBuffers.borrow() else Buffers.new(), frame = SpareFrames.borrow() else []
-  var encoder = SpareEncoders.borrow() else Box.of(Encoder.new(vectors))
+  var packer = SparePackers.borrow() else Packer.new(vectors), frame = SpareFrames.borrow() else []
+  edit buffers = packer.buffers
   buffers.resize(block.size)
   raw_file.read_block(file, block.start, edit buffers.bytes())
   fingerprint = fingerprints.of_block(block, buffers.bytes())
-  packed.pack_block(block.recipe, block.number, edit buffers, edit encoder.value, edit frame)
-  SpareBuffers.put_back(buffers)
-  SpareEncoders.put_back(encoder)
+  packed.pack_block(block.recipe, block.number, edit buffers, edit packer.encoder.value, edit frame)
+  SparePackers.put_back(packer)
   Made { frame, fingerprint }
 }
 

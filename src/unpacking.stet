@@ -6,7 +6,9 @@ import ./buffers { Buffers }
 import ./output { Draft, batch_size }
 import ./packed { Block, Damaged, Header, Progress, Tally }
 import ./ranges { Range }
-import ./shelves { Shelf, SpareBuffers }
+import ./shelves { Shelf }
+
+locked port SpareBuffers = Shelf<Buffers> { borrow, put_back }
 
 // It waits for no more of a stream than the header.
 pub fn read_header(edit input: io.Reader) -> Header {
