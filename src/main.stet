@@ -6,6 +6,7 @@ import ./findings { Trial }
 import ./output
 import ./packed { Damaged, Header }
 import ./packing
+import ./permissions
 import ./planning
 import ./processor { Vectors }
 import ./ranges { Range }
@@ -145,7 +146,7 @@ fn find(path: Path, options: FindOptions) {
 
 fn pack(path: Path, out: Path?, options: PackOptions) {
   claim before output.save_or_print(saved) { refuse_to_overwrite(path, saved) returned _ }
-  claim before output.save_or_print(_, given) { output.access_of returned given }
+  claim before output.save_or_print(_, given) { permissions.access_of returned given }
 
   // `unpack` refuses a file that has no trailer, so one that's written after the check vouches for
   // it, even on a stream.
@@ -162,7 +163,7 @@ fn pack(path: Path, out: Path?, options: PackOptions) {
   expected = packing.Expected { stat: opened, packed_size: plan?.size }
   packed_size = output.save_or_print(
     out,
-    output.access_of(raw),
+    permissions.access_of(raw),
     raw,
     fill: (take file, draft) => packing.pack(file, header, expected, draft),
     stream: (take file, write) => packing.pack_to_stream(file, header, expected, write),
@@ -199,9 +200,9 @@ fn change_text(before: Int, after: Int) -> Text {
 
 // Also returns who may use it. That's taken from the open file, since by now its name could lead to
 // another.
-fn open_packed(path: Path?) -> (io.Reader, output.Access?) {
-  file = io.open(path else return (io.stdin(), output.access_of_stdin()))
-  access = output.access_of(file)
+fn open_packed(path: Path?) -> (io.Reader, permissions.Access?) {
+  file = io.open(path else return (io.stdin(), permissions.access_of_stdin()))
+  access = permissions.access_of(file)
   (file.into_reader(), access)
 }
 
@@ -209,9 +210,9 @@ fn unpack(path: Path?, out: Path?, options: UnpackOptions) {
   claim before output.save_or_print(saved) { refuse_to_overwrite(path, saved) returned _ }
   claim before output.save_or_print(_, given) {
     if path is none {
-      output.access_of_stdin returned given
+      permissions.access_of_stdin returned given
     } else {
-      output.access_of returned given
+      permissions.access_of returned given
     }
   }
 
