@@ -24,9 +24,11 @@ pub type TooLate =
   | signaled(unix.SignalKind)  // It's saved, and the program has yet to end by this signal.
 
 // Does what `io.save_or_print` does, and gives the source to one of two functions to make the
-// output. A new or regular file is made by `fill`, and anything else, such as a pipe, by `stream`.
-// A new file is never more open than `input`, and an old one keeps its mode. A draft is also synced
-// along the way, whenever it has grown by `sync_step` bytes.
+// output.
+// - A new or regular file, or a link to either, gets a draft, which `fill` writes. A new file is
+//   never more open than `input`, and an old one keeps its mode. The draft is also synced along the
+//   way, whenever it has grown by `sync_step` bytes.
+// - Anything else is written in order, by `stream`.
 pub fn save_or_print<S: Owned, T: Owned, E>(
   out: Path?,
   input: Access?,
@@ -35,76 +37,104 @@ pub fn save_or_print<S: Owned, T: Owned, E>(
   stream: fn(take S, fn([u8]) fails io.Error) -> T fails E | io.Error,
   sync_step: Size = 8 << 20,
 ) -> T {
-  claim before save_regular(_, given) { given == input }
+  claim before save_draft(_, given) { given == input }
 
-  var unused: S? = source, outcome: T? = none, draft_error: io.Error? = none
-  cancel_at_signal(out, () => {
-    if out is some(path) {
-      save_regular(path, input, sync_step, draft => {
-        if unused.take() is some(taken) { outcome = fill(taken, draft) }
-      }) catch io.Error(error) {
-        // If there can't even be a draft, the usual way says why.
-        if unused is none { fail error }
-        draft_error = error
-      }
-    }
+  var held: S? = source
 
-    if unused is not none {
-      io.save_or_print(out, write => {
-        // The usual way takes no mode, and doesn't say when it fails too late. So it mustn't be the
-        // one to make a file or to replace one.
-        if draft_error.take() is some(error) { fail error }
-        if out is some(path) and io.stat(path) is none { fail io.error(path, :changed) }
-
-        if unused.take() is some(taken) { outcome = stream(taken, write) }
-      })
-    }
-  })
-
-  outcome else panic("a save that succeeds has been filled")
-}
-
-// A signal would otherwise end the program at once, and leave the draft behind. A pipe or a device
-// has no draft, and may block where a cancel can't reach, so there a signal is left to do that.
-fn cancel_at_signal<E>(out: Path?, save: fn() fails E | io.Error) {
-  path = out else return save()
-  if io.stat(path) is some(found) and found.kind is not :file { return save() }
-
-  (_, received) = sockets.until_signal([:int, :term, :hup], 5s, save)
-  if received is some(signal) { fail TooLate.signaled(signal) }
-}
-
-// Does nothing unless the path is free, or is a regular file's, or is a link to either.
-fn save_regular<E>(
-  path: Path,
-  input: Access?,
-  sync_step: Size,
-  fill: fn(Draft) fails E | io.Error,
-) {
-  claim before open_draft(input: given) { given == input }
-
-  if io.stat(path) is some(found) and found.kind is not :file { return }
-
-  // A link to a standard stream is denied, or in /dev is left as it is, even if that's a file.
-  target = file_details.resolve_link(path) catch io.Error { reason: :denied, .. } { return }
-  if io.stat_no_follow(target) is some(found) and found.kind is not :file { return }
-  last = target.name() else return
-  if not target.display().ends_with(system.decode_file_name(last.bytes)) { return }
-
-  // std's saves that take a mode need a folder that can be listed, which a drop box can't.
-  folder = match Disk.open_to_change(:path(target)) {
-    :ok(handle) => handle
-    :failed(reason) => fail io.error(path, reason)
+  // Standard output, a pipe or a device has no draft to clean up, and may block where a cancel
+  // can't reach. So a signal is left to end the program.
+  if out is not some(path) or is_special(io.stat(path)) {
+    return save_stream(out, write => stream(hand_over(edit held), write))
   }
 
-  file = open_draft(folder, last.bytes, path, input)
-  fill_and_sync(file, sync_step, fill) catch error {
+  cancel_at_signal(() => {
+    target = find_target(path) catch error { fail explained(path, error) }
+    match target {
+      some(file) => save_draft(file, input, sync_step, draft => fill(hand_over(edit held), draft))
+      none => save_stream(path, write => stream(hand_over(edit held), write))
+    }
+  })
+}
+
+// A closure can't give away what it captures, but it can empty an optional.
+fn hand_over<S: Owned>(edit held: S?) -> S { held.take() else panic("an output is made once") }
+
+// Whether there's something there that isn't a regular file.
+fn is_special(found: io.Stat?) -> Bool { found is some(stat) and stat.kind is not :file }
+
+// A signal would otherwise end the program at once, and leave the draft behind.
+fn cancel_at_signal<T: Owned, E>(save: fn() -> T fails E | io.Error | TooLate) -> T {
+  (saved, received) = sockets.until_signal([:int, :term, :hup], 5s, save)
+  if received is some(signal) { fail TooLate.signaled(signal) }
+  saved
+}
+
+fn save_stream<T: Owned, E>(
+  out: Path?,
+  stream: fn(fn([u8]) fails io.Error) -> T fails E | io.Error,
+) -> T {
+  var streamed: T? = none
+  io.save_or_print(out, write => {
+    // std's save takes no mode, and doesn't say when it fails too late. So it mustn't be the one to
+    // make a file, if this output has gone meanwhile.
+    if out is some(path) and io.stat(path) is none { fail io.error(path, :changed) }
+
+    streamed = stream(write)
+  })
+
+  streamed else panic("a save that succeeds has been written")
+}
+
+// The file that a draft will replace or create. `given` is its path as the user gave it, which is
+// for messages, `real` is where that leads, and `name` is its name in that folder.
+type Target { given: Path, real: Path, name: List<u8> }
+
+// Follows any links. Returns none if they lead to nothing that a draft could replace. That's so for
+// /dev/stdout, even if the shell has redirected it to a file, and for a path that ends in a slash.
+fn find_target(path: Path) -> Target? {
+  // A link to a standard stream is denied, or in /dev is left as it is.
+  real = file_details.resolve_link(path) catch io.Error { reason: :denied, .. } { return none }
+  if is_special(io.stat_no_follow(real)) { return none }
+  last = try real.name()
+  if not real.display().ends_with(system.decode_file_name(last.bytes)) { return none }
+  Target { given: path, real, name: last.bytes }
+}
+
+fn save_draft<T: Owned, E>(
+  target: Target,
+  input: Access?,
+  sync_step: Size,
+  fill: fn(Draft) -> T fails E | io.Error,
+) -> T {
+  claim before open_draft(input: given) { given == input }
+
+  // The folder has to stay open for as long as the draft is.
+  path = target.given
+  folder = open_folder(target) catch error { fail explained(path, error) }
+  file = open_draft(folder, target.name, path, input) catch error { fail explained(path, error) }
+  filled = fill_and_sync(file, sync_step, fill) catch error {
     _ = discard(file)
     fail error
   }
 
   publish(file)
-  io.sync_parent(target) catch error { fail TooLate.unsynced(file.error(error.reason)) }
+  io.sync_parent(target.real) catch error { fail TooLate.unsynced(file.error(error.reason)) }
+  filled
+}
+
+// If there can't even be a draft, std's save is left to say why. Should it find nothing wrong, it's
+// stopped by our own error before it writes anything.
+fn explained(path: Path, error: io.Error) -> io.Error {
+  io.save_or_print(path, _ => fail error) catch usual { return usual }
+  error
+}
+
+// std's saves that take a mode need a folder that can be listed, which a drop box can't.
+fn open_folder(target: Target) -> OpenFile {
+  match Disk.open_to_change(:path(target.real)) {
+    :ok(handle) => handle
+    :failed(reason) => fail io.error(target.given, reason)
+  }
 }
 
 // Which group a new file gets depends on its folder and its disk, and a mode can't be widened
@@ -157,10 +187,15 @@ fn discard(draft: io.File) -> Bool {
   removal is :done
 }
 
-fn fill_and_sync<E>(file: io.File, sync_step: Size, fill: fn(Draft) fails E | io.Error) {
+fn fill_and_sync<T: Owned, E>(
+  file: io.File,
+  sync_step: Size,
+  fill: fn(Draft) -> T fails E | io.Error,
+) -> T {
   draft = Draft { file: file.handle.id(), name: file.name }
-  tasks.cancel_when(() => fill(draft), () => keep_syncing(draft.file, sync_step))
+  filled = tasks.cancel_when(() => fill(draft), () => keep_syncing(draft.file, sync_step))
   file.sync()
+  filled
 }
 
 fn publish(draft: io.File) {
