@@ -2,8 +2,8 @@
 import codec
 import file_details
 import server/scenarios {
-  CommandResult, check_all_or_nothing, main_host, read_file, read_file_bytes, remove_file,
-  run_command, start_command, write_file,
+  CommandResult, HostProcess, check_all_or_nothing, main_host, read_file, read_file_bytes,
+  remove_file, run_command, start_command, write_file,
 }
 import sim
 import unix
@@ -40,14 +40,77 @@ const outputs: List<Text> = ["old", "link", "-"]
 fn run_into(out: Str, command: Str, input: [u8] = []) -> CommandResult {
   if out != "-" { return run_command("{command} {out}", input) }
   process = start_command("{command} -", piped_input: input)
-  exit_code = process.wait_for_exit(10m) else panic("it ends")
-  if exit_code == 0 { write_file("old", process.stdout_bytes()) }
-  CommandResult { exit_code, stderr: process.stderr() }
+  _ = process.wait_for_exit(10m)
+  keep_streamed(process)
 }
 
-fn pack_ramp() -> List<u8> {
-  expect run_command("pack in p --recipe delta:2:1,split:2").exit_code == 0
+// The result of a command that has ended.
+fn result_of(process: HostProcess) -> CommandResult {
+  exit_code = process.exit_code() else panic("it has ended")
+  CommandResult { exit_code, stdout: process.stdout(), stderr: process.stderr() }
+}
+
+// The same, but if it succeeded, its standard output goes to "old" instead.
+fn keep_streamed(process: HostProcess) -> CommandResult {
+  if process.exit_code() == 0 { write_file("old", process.stdout_bytes()) }
+  CommandResult { ..result_of(process), stdout: "" }
+}
+
+// Packs these bytes from "in" to "p", and returns the packed file.
+fn packed_with(bytes: [u8], options: Str) -> List<u8> {
+  write_file("in", bytes)
+  expect run_command("pack in p {options}").exit_code == 0
   read_file_bytes("p") else panic("pack succeeded")
+}
+
+fn pack_ramp() -> List<u8> { packed_with(ramp(), "--recipe delta:2:1,split:2") }
+
+// Calls `attempt` with 0, 1, 2 and so on, until it returns that its command ended before that step.
+fn try_each_step(attempt: fn(Int) -> Bool) {
+  for step in 0..100 {
+    if attempt(step) { continue }
+    expect step > 0
+    return
+  }
+
+  panic("no command takes that many steps")
+}
+
+// Runs a command once for each of its file operations, and pauses it there to call `meanwhile`. In
+// the last run it isn't paused, and `check` is told which it was.
+fn at_each_file_operation(
+  command: Str,
+  prepare: fn(),
+  meanwhile: concurrent fn(HostProcess),
+  check: fn(HostProcess, Bool),
+) {
+  try_each_step(step => {
+    prepare()
+    process = start_command(command)
+    (exit_code, pause) = sim.pause_at_file_operation(
+      step + 1,
+      1m,
+      () => process.wait_for_exit(1s),
+      _ => meanwhile(process),
+    )
+
+    expect exit_code is not none
+    check(process, pause is not none)
+    pause is not none
+  })
+}
+
+// Runs a command once for each of its calls on the disk, and makes that call fail. `later` has more
+// failures, each as the number of calls that succeed after the one before.
+fn at_each_failing_call(command: Str, later: List<Int>, prepare: fn(), check: fn(CommandResult)) {
+  try_each_step(call => {
+    prepare()
+    main_host().edit_disk(disk => { disk.failing_calls = [call] + later })
+    run = run_command(command)
+    unused = main_host().edit_disk(disk => replace(edit disk.failing_calls, []))
+    check(run)
+    unused.size <= later.size
+  })
 }
 
 fn failure(exit_code: Int, message: Str) -> CommandResult {
@@ -284,12 +347,6 @@ test "a start may have leading zeros, and one at the file's end is dropped" with
     expect packing.stderr.starts_with("recipe: swap:2/7=bits\n")
     expect run_command("unpack p -") == CommandResult { stdout: seven_readings }
   })
-}
-
-fn packed_with(bytes: [u8], options: Str) -> List<u8> {
-  write_file("in", bytes)
-  expect run_command("pack in p {options}").exit_code == 0
-  read_file_bytes("p") else panic("pack succeeded")
 }
 
 test "any file comes back through any parts, which are no larger than when packed separately" (
@@ -606,15 +663,10 @@ test "a range is refused if the file is cut short or goes on" with scenarios {
   })
 }
 
-fn pack_letters(letter: Str) -> List<u8> {
-  write_file("in", letter.repeat(600_000))
-  expect run_command("pack in p -r none").exit_code == 0
-  read_file_bytes("p") else panic("pack succeeded")
-}
-
 test "the start of one packed file joined to the rest of another is refused" with scenarios {
   with_tool(() => {
-    (first, second) = (pack_letters("A"), pack_letters("B"))
+    first = packed_with("A".repeat(600_000), "-r none")
+    second = packed_with("B".repeat(600_000), "-r none")
     edge = packed.entry_size + packed.frame_size(0, first[packed.entry_size..])
     write_file("p", concat([first[..edge], second[edge..]]))
     for out in ["old", "link", "new", "-"] {
@@ -633,6 +685,8 @@ test "the start of one packed file joined to the rest of another is refused" wit
   })
 }
 
+const changed_meanwhile = failure(2, "\"in\": it has changed since it was read")
+
 test "a file that changes meanwhile is packed as it was or as it is, or else refused"
     with scenarios {
   set_time_limit(120s)
@@ -640,26 +694,24 @@ test "a file that changes meanwhile is packed as it was or as it is, or else ref
   (original, changed) = (List.filled(size, u8(1)), List.filled(size + each(-1, 0, 1), u8(2)))
   with_tool(() => {
     var refusals = 0
-    for operation in 1..=40 {
-      write_file("in", original)
-      write_file("old", "old")
-      (packing, change) = sim.pause_at_file_operation(
-        operation,
-        1m,
-        () => run_into(out, "pack in -r none"),
-        _ => write_file("in", changed),
-      )
-
-      if operation == 40 { expect change is none }  // So no operation was left out.
-      if packing.exit_code == 0 {
-        expect run_command("unpack old back") == CommandResult {}
-        expect read_file_bytes("back") == original or read_file_bytes("back") == changed
-      } else {
-        expect packing == failure(2, "\"in\": it has changed since it was read")
-        expect read_file("old") == "old"
-        refusals += 1
-      }
-    }
+    at_each_file_operation(
+      "pack in -r none {out}",
+      prepare: () => {
+        write_file("in", original)
+        write_file("old", "old")
+      },
+      meanwhile: _ => write_file("in", changed),
+      check: (process, _) => {
+        packing = if out == "-" { keep_streamed(process) } else { result_of(process) }
+        if packing.exit_code == 0 {
+          expect run_command("unpack old back") == CommandResult {}
+          expect read_file_bytes("back") == original or read_file_bytes("back") == changed
+        } else {
+          expect packing == changed_meanwhile and read_file("old") == "old"
+          refusals += 1
+        }
+      },
+    )
 
     // Even a change that keeps the size is noticed.
     expect refusals > 0
@@ -677,37 +729,29 @@ test "whenever a file changes unannounced, it's packed as it was or as it is, or
   (original, changed) = ("a".repeat(18), "b".repeat(18))
   recipe = List.filled_by(17, i => "/{i + 1}=none").join("")
   command = "pack in {each("old", "-")} -r none{recipe}"
-  with_tool(() => {
-    for operation in 1..=100 {
-      write_file("in", original)
-      write_file("old", "old")
-      packing = start_command(command)
-      (exit_code, change) = sim.pause_at_file_operation(
-        operation,
-        1m,
-        () => packing.wait_for_exit(1s),
-        _ => change_silently(changed),
-      )
-
-      written = packing.stdout_bytes()
-      unpacking = run_command("unpack {if written.is_empty() { "old" } else { "-" }} back", written)
-      if exit_code == 0 {
-        expect unpacking == CommandResult {}
-        expect read_file("back") == original or read_file("back") == changed
-      } else {
-        expect exit_code == 2
-        expect packing.stderr() == "refilter: \"in\": it has changed since it was read\n"
-        expect unpacking.exit_code == 1 and read_file("old") == "old"
-      }
-
-      if change is none {
-        expect exit_code == 0
-        return
-      }
-    }
-
-    panic("no command takes that many operations")
-  })
+  with_tool(
+    () => at_each_file_operation(
+      command,
+      prepare: () => {
+        write_file("in", original)
+        write_file("old", "old")
+      },
+      meanwhile: _ => change_silently(changed),
+      check: (packing, was_changed) => {
+        written = packing.stdout_bytes()
+        unpacking =
+          run_command("unpack {if written.is_empty() { "old" } else { "-" }} back", written)
+        if packing.exit_code() == 0 {
+          expect unpacking == CommandResult {}
+          expect read_file("back") == original or read_file("back") == changed
+        } else {
+          expect was_changed
+          expect packing.exit_code() == 2 and packing.stderr() == changed_meanwhile.stderr
+          expect unpacking.exit_code == 1 and read_file("old") == "old"
+        }
+      },
+    )
+  )
 }
 
 test "--parts on a file that changes meanwhile gives its answer before or after, or refuses it"
@@ -720,20 +764,14 @@ test "--parts on a file that changes meanwhile gives its answer before or after,
       run_command(command)
     })
 
-    for operation in 1..=60 {
-      write_file("in", original)
-      (answer, change) = sim.pause_at_file_operation(
-        operation,
-        1m,
-        () => run_command(command),
-        _ => write_file("in", changed),
-      )
-
-      expect answers.has(answer) or answer == failure(2, "\"in\": it has changed since it was read")
-      if change is none { return }
-    }
-
-    panic("no command takes that many operations")
+    at_each_file_operation(
+      command,
+      prepare: () => write_file("in", original),
+      meanwhile: _ => write_file("in", changed),
+      check: (process, _) => {
+        expect answers.has(result_of(process)) or result_of(process) == changed_meanwhile
+      },
+    )
   })
 }
 
@@ -864,18 +902,18 @@ test "whichever calls on the disk fail, a run leaves the output as it was, or sa
     _ = pack_ramp()
     expect run_command(command).exit_code == 0
     whole = read_file_bytes("old")
-    for call in 0..=100 {
-      write_file("old", before else "")
-      if before is none { remove_file("old") }
-      main_host().edit_disk(disk => { disk.failing_calls = [call] + later })
-      saving = run_command(command)
-      unused = main_host().edit_disk(disk => replace(edit disk.failing_calls, []))
-      expect saving.exit_code is 0 | 2
-      check_report(saving, before, whole)
-      if unused.size > later.size { return }
-    }
-
-    panic("no command takes that many calls")
+    at_each_failing_call(
+      command,
+      later,
+      prepare: () => {
+        write_file("old", before else "")
+        if before is none { remove_file("old") }
+      },
+      check: saving => {
+        expect saving.exit_code is 0 | 2
+        check_report(saving, before, whole)
+      },
+    )
   })
 }
 
@@ -904,29 +942,16 @@ test "wherever a signal stops a command, it leaves the old output or the new one
     _ = pack_ramp()
     expect run_command(command).exit_code == 0
     (names, whole) = (names_on_disk(), read_file_bytes("old"))
-    for operation in 1..=40 {
-      write_file("old", "old")
-      process = start_command(command)
-      (exit_code, sent) = sim.pause_at_file_operation(
-        operation,
-        1m,
-        () => process.wait_for_exit(1s),
-        _ => process.signal(signal),
-      )
-
-      expect names_on_disk() == names
-      if sent is none {
-        expect exit_code == 0 and read_file_bytes("old") == whole
-        expect operation > 1
-        return
-      }
-
-      expect exit_code == Int(signal.exit_code())
-      expect read_file("old") == "old" or read_file_bytes("old") == whole
-      check_report(CommandResult { exit_code: 1, stderr: process.stderr() }, "old", whole)
-    }
-
-    panic("no command takes that many operations")
+    at_each_file_operation(
+      command,
+      prepare: () => write_file("old", "old"),
+      meanwhile: process => process.signal(signal),
+      check: (process, was_sent) => {
+        expect names_on_disk() == names
+        expect process.exit_code() == if was_sent { Int(signal.exit_code()) } else { 0 }
+        check_report(result_of(process), "old", whole)
+      },
+    )
   })
 }
 
@@ -1049,20 +1074,13 @@ test "at no point does anybody gain a right by an unfinished output in another g
   (command, mode) = (each_save(), each(0o640, 0o604))
   (input_group, folder_group) = each<(Int, Int?)>((1, none), (0, 1))
   with_tool(() => {
-    for operation in 1..=60 {
-      input = prepare_groups(mode, input_group, folder_group)
-      (saving, was_safe) = sim.pause_at_file_operation(
-        operation,
-        1m,
-        () => run_command(command),
-        _ => admits_nobody_new(input),
-      )
-
-      expect saving.exit_code == 0 and was_safe != false
-      if was_safe is none { return }
-    }
-
-    panic("no command takes that many operations")
+    input = prepare_groups(mode, input_group, folder_group)
+    at_each_file_operation(
+      command,
+      prepare: () => { _ = prepare_groups(mode, input_group, folder_group) },
+      meanwhile: _ => { expect admits_nobody_new(input) },
+      check: (saving, _) => { expect saving.exit_code() == 0 },
+    )
   })
 }
 
@@ -1074,66 +1092,46 @@ fn is_all_private() -> Bool {
 
 test "at no point is a private file's output open to others, even unfinished" with scenarios {
   command = each_save()
-  with_tool(() => {
-    for operation in 1..=40 {
-      prepare_new_output(0o600)
-      (saving, was_private) = sim.pause_at_file_operation(
-        operation,
-        1m,
-        () => run_command(command),
-        _ => is_all_private(),
-      )
-
-      expect saving.exit_code == 0 and is_all_private() and was_private != false
-      if was_private is none { return }
-    }
-
-    panic("no command takes that many operations")
-  })
+  with_tool(
+    () => at_each_file_operation(
+      command,
+      prepare: () => prepare_new_output(0o600),
+      meanwhile: _ => { expect is_all_private() },
+      check: (saving, _) => { expect saving.exit_code() == 0 and is_all_private() },
+    )
+  )
 }
 
 test "whichever call on the disk fails, no output of a private file is open to others"
     with scenarios {
   command = each_save()
-  with_tool(() => {
-    for call in 0..=80 {
-      prepare_new_output(0o600)
-      main_host().edit_disk(disk => { disk.failing_calls = [call] })
-      _ = run_command(command)
-      unused = main_host().edit_disk(disk => replace(edit disk.failing_calls, []))
-      expect is_all_private()
-      if not unused.is_empty() { return }
-    }
-
-    panic("no command takes that many calls")
-  })
+  with_tool(
+    () => at_each_failing_call(
+      command,
+      later: [],
+      prepare: () => prepare_new_output(0o600),
+      check: _ => { expect is_all_private() },
+    )
+  )
 }
 
 test "whenever the input or the old output is removed, a new output is still private"
     with scenarios {
   (command, removed) = (each_save(), each(["old"], ["in", "p"]))
-  with_tool(() => {
-    for operation in 1..=40 {
-      write_file("in", ramp())
-      prepare_new_output(0o600)
-      if removed.has("old") {
-        write_file("old", "old")
-        set_mode("old", 0o600)
-      }
-
-      (_, removal) = sim.pause_at_file_operation(
-        operation,
-        1m,
-        () => run_command(command),
-        _ => for name in removed { remove_file(name) },
-      )
-
-      expect is_all_private()
-      if removal is none { return }
-    }
-
-    panic("no command takes that many operations")
-  })
+  with_tool(
+    () => at_each_file_operation(
+      command,
+      prepare: () => {
+        prepare_new_output(0o600)
+        if removed.has("old") {
+          write_file("old", "old")
+          set_mode("old", 0o600)
+        }
+      },
+      meanwhile: _ => for name in removed { remove_file(name) },
+      check: (_, _) => { expect is_all_private() },
+    )
+  )
 }
 
 test "a new output can go in a folder that can't be listed" with scenarios {
