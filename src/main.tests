@@ -1,123 +1,18 @@
-// These tests run the real main on a simulated machine.
-import codec
+// The everyday commands, run on a simulated machine. end_to_end/ has a file for each other subject.
 import file_details
-import server/scenarios {
-  CommandResult, HostProcess, check_all_or_nothing, main_host, read_file, read_file_bytes,
-  remove_file, run_command, start_command, write_file,
-}
-import sim
 import unix
-
-// 1,000 16-bit readings that rise by 259, and a leftover byte.
-fn ramp() -> List<u8> {
-  var bytes = List<u8>()
-  for i in 0..1000 { bytes.put_le16(u16.wrap(259 * i)) }
-  bytes + [42]
+import server/scenarios {
+  CommandResult, check_all_or_nothing, main_host, read_file, read_file_bytes, remove_file,
+  run_command, start_command, write_file,
 }
-
-fn make_link() -> u8 {
-  file_details.make_symlink("old", "link") catch _ { return 1 }
-  0
+import ./end_to_end/faults { at_each_failing_call, at_each_file_operation }
+import ./end_to_end/format {
+  file_with_parts, from_hex, old_file_with_a_recipe, old_header, three_frames,
 }
-
-// "link" leads to "old".
-fn with_tool(scene: fn()) {
-  scenarios.run(
-    main,
-    autostart: false,
-    files: [("in", ramp()), ("old", "old")],
-    other_programs: _ => make_link(),
-    () => {
-      expect run_command("", program: "ln") == CommandResult {}
-      scene()
-    },
-  )
+import ./end_to_end/machine {
+  each_save, failure, keep_streamed, names_on_disk, outputs, pack_ramp, pack_run_log, packed_with,
+  ramp, result_of, run_into, run_log, seven_readings, with_tool,
 }
-
-const outputs: List<Text> = ["old", "link", "-"]
-
-// Runs a command with one of those outputs. What it streams goes to "old" too, if it succeeds.
-fn run_into(out: Str, command: Str, input: [u8] = []) -> CommandResult {
-  if out != "-" { return run_command("{command} {out}", input) }
-  process = start_command("{command} -", piped_input: input)
-  _ = process.wait_for_exit(10m)
-  keep_streamed(process)
-}
-
-// The result of a command that has ended.
-fn result_of(process: HostProcess) -> CommandResult {
-  exit_code = process.exit_code() else panic("it has ended")
-  CommandResult { exit_code, stdout: process.stdout(), stderr: process.stderr() }
-}
-
-// The same, but if it succeeded, its standard output goes to "old" instead.
-fn keep_streamed(process: HostProcess) -> CommandResult {
-  if process.exit_code() == 0 { write_file("old", process.stdout_bytes()) }
-  CommandResult { ..result_of(process), stdout: "" }
-}
-
-// Packs these bytes from "in" to "p", and returns the packed file.
-fn packed_with(bytes: [u8], options: Str) -> List<u8> {
-  write_file("in", bytes)
-  expect run_command("pack in p {options}").exit_code == 0
-  read_file_bytes("p") else panic("pack succeeded")
-}
-
-fn pack_ramp() -> List<u8> { packed_with(ramp(), "--recipe delta:2:1,split:2") }
-
-// Calls `attempt` with 0, 1, 2 and so on, until it returns that its command ended before that step.
-fn try_each_step(attempt: fn(Int) -> Bool) {
-  for step in 0..100 {
-    if attempt(step) { continue }
-    expect step > 0
-    return
-  }
-
-  panic("no command takes that many steps")
-}
-
-// Runs a command once for each of its file operations, and pauses it there to call `meanwhile`. In
-// the last run it isn't paused, and `check` is told which it was.
-fn at_each_file_operation(
-  command: Str,
-  prepare: fn(),
-  meanwhile: concurrent fn(HostProcess),
-  check: fn(HostProcess, Bool),
-) {
-  try_each_step(step => {
-    prepare()
-    process = start_command(command)
-    (exit_code, pause) = sim.pause_at_file_operation(
-      step + 1,
-      1m,
-      () => process.wait_for_exit(1s),
-      _ => meanwhile(process),
-    )
-
-    expect exit_code is not none
-    check(process, pause is not none)
-    pause is not none
-  })
-}
-
-// Runs a command once for each of its calls on the disk, and makes that call fail. `later` has more
-// failures, each as the number of calls that succeed after the one before.
-fn at_each_failing_call(command: Str, later: List<Int>, prepare: fn(), check: fn(CommandResult)) {
-  try_each_step(call => {
-    prepare()
-    main_host().edit_disk(disk => { disk.failing_calls = [call] + later })
-    run = run_command(command)
-    unused = main_host().edit_disk(disk => replace(edit disk.failing_calls, []))
-    check(run)
-    unused.size <= later.size
-  })
-}
-
-fn failure(exit_code: Int, message: Str) -> CommandResult {
-  CommandResult { exit_code, stderr: "refilter: {message}\n" }
-}
-
-fn from_hex(hex: Str) -> List<u8> { codec.from_hex(hex) else panic("it's hex") }
 
 test "pack prints the recipe, and the packed file carries it" with scenarios {
   with_tool(() => {
@@ -193,54 +88,6 @@ test "any file comes back through any recipe" (bytes: List<u8>, recipe: Recipe) 
   })
 }
 
-test "files that an earlier build packed still unpack" with scenarios {
-  spell = "abracadabra".repeat(6).bytes.list()
-
-  // In turn: differences in the sparse form, planes in a Huffman code, and bits as they are.
-  (hex, original) = each(
-    (
-      "52464631d107000000000000020201000201020000000000000000000000000000000000bb5e23cb"
-        + "0d000000e502512201000300020003030001d00727",
-      ramp(),
-    ),
-    (
-      "524646314200000000000000030300000102000000000000000000000000000000000000419e4cd9"
-        + "2700000002e2ff8d020050000010330300000300002200420062008a00eb311cbf240ff5903c0ff5"
-        + "903f5988e5f900",
-      spell,
-    ),
-    (
-      "524646314200000000000000040000000000000000000000000000000000000000000000bcad628f"
-        + "4300000002e2ff8d00b9cc652e7399cb5c16b398c52c66318b400002108000042000000000000000"
-        + "000422108108442002ffffffffffffffffffffffffffffffff00000000000000007261",
-      spell,
-    ),
-  )
-
-  with_tool(() => {
-    write_file("p", from_hex(hex))
-    expect run_command("unpack p out") == CommandResult {}
-    expect read_file_bytes("out") == original
-  })
-}
-
-// An earlier build packed "run 1009: 0010 0020 0030\n" into this, with swap:2,split:5.
-fn old_file_with_a_recipe() -> List<u8> {
-  from_hex(
-    "5246463119000000000000000302000001050000000000000000000000000000000000007816364a"
-      + "1a00000049074b55007531302030723930323020303030306e20312033303a30300a"
-  )
-}
-
-test "an old file with a recipe unpacks to standard output" with scenarios {
-  with_tool(() => {
-    write_file("p", old_file_with_a_recipe())
-    expect run_command("unpack p -") == CommandResult { stdout: "run 1009: 0010 0020 0030\n" }
-    expect run_command("unpack - - --from 0010 --length 4", old_file_with_a_recipe())
-      == CommandResult { stdout: "0010" }
-  })
-}
-
 test "an old file with a recipe is refused if a byte is changed or added" with scenarios {
   with_tool(() => {
     var changed = old_file_with_a_recipe()
@@ -256,74 +103,6 @@ test "an old file with a recipe is refused if a byte is changed or added" with s
   })
 }
 
-// The header and the frames of `three_blocks`, as an earlier build packed it.
-const old_header = "524646312300080000000000" + "00".repeat(24) + "3e4e1f60"
-
-const three_frames: List<Text> = [
-  "00010000116c7f10" + "01230000".repeat(64),
-  "000100000c62177a" + "01270000".repeat(64),
-  "040000006f23115c" + "01610000",
-]
-
-fn three_blocks() -> Text { "#".repeat(262_144) + "'".repeat(262_144) + "a".repeat(35) }
-
-test "an old file of several blocks still unpacks and shows" with scenarios {
-  with_tool(() => {
-    write_file("p", from_hex(old_header + three_frames.join("")))
-    expect run_command("show p")
-      == CommandResult { stdout: "recipe: none\noriginal: 524,323 bytes\n" }
-    expect run_command("unpack p out") == CommandResult {}
-    expect read_file("out") == three_blocks()
-    expect run_command("unpack p -") == CommandResult { stdout: three_blocks() }
-
-    write_file("p", from_hex(old_header + three_frames[..2].join("")))
-    expect run_command("unpack p new") == failure(1, "can't read the input: it's cut short")
-    write_file("p", from_hex(old_header + three_frames.join("") + "00"))
-    expect run_command("unpack p new")
-      == failure(1, "can't read the input: there's more data after its last block")
-  })
-}
-
-// These bytes were worked out apart from the program. Users have files like this one, so if the
-// format changes again, it still has to unpack.
-test "a new file of several blocks is just what the format says, and unpacks" with scenarios {
-  header = "524646322300080000000000" + "00".repeat(24) + "2bff083b"
-  expected = from_hex(header + three_frames.join("") + "92e6157e0ff6031a")
-  with_tool(() => {
-    write_file("p", expected)
-    expect run_command("unpack p out") == CommandResult {}
-    expect read_file("out") == three_blocks()
-    expect run_command("unpack p -") == CommandResult { stdout: three_blocks() }
-
-    expect run_into(each(outputs), "pack out -r none").exit_code == 0
-    expect read_file_bytes("old") == expected
-  })
-}
-
-// These bytes were also worked out apart from the program. The first part is "abc", and the second
-// is the last two of `three_blocks`.
-fn file_with_parts() -> List<u8> {
-  first = "52464650030000000000000003030000" + "00".repeat(20) + "648efbc3"
-  second = "524646322600040000000000" + "00".repeat(24) + "ead4281a"
-  frames = "04000000c241243500636261" + three_frames[1..].join("")
-  from_hex(first + second + frames + "bb935324538d5e04")
-}
-
-test "a file with parts is just what the format says, and unpacks and shows" with scenarios {
-  original = "abc" + "'".repeat(262_144) + "a".repeat(35)
-  with_tool(() => {
-    write_file("p", file_with_parts())
-    expect run_command("show p")
-      == CommandResult { stdout: "recipe: swap:3/3=none\noriginal: 262,182 bytes\n" }
-    expect run_command("unpack p out") == CommandResult {}
-    expect read_file("out") == original
-    expect run_command("unpack - -", file_with_parts()) == CommandResult { stdout: original }
-
-    expect run_into(each(outputs), "pack out -r swap:3/3=none").exit_code == 0
-    expect read_file_bytes("old") == file_with_parts()
-  })
-}
-
 test "neighbors with the same chain stay apart" with scenarios {
   text = "run 7\n0010 0020 0030 0040 0050 0060 0070\ndone\n"
   recipe = "none/6=delta:1:5,split:5/21=delta:1:5,split:5/41=swap:2"
@@ -336,8 +115,6 @@ test "neighbors with the same chain stay apart" with scenarios {
     expect run_command("unpack p -") == CommandResult { stdout: text }
   })
 }
-
-const seven_readings = "0010 0020 0030 0040 0050 0060 0070\n"
 
 test "a start may have leading zeros, and one at the file's end is dropped" with scenarios {
   with_tool(() => {
@@ -476,12 +253,6 @@ test "unpack reads and writes the standard streams" with scenarios {
     input = read_file_bytes("p") else panic("pack succeeded")
     expect run_command("unpack - -", input) == CommandResult { stdout: "old" }
   })
-}
-
-const run_log = "run 7\n0010 0020 0030 0040 0050 0060 0070\ndone\n"
-
-fn pack_run_log() -> List<u8> {
-  packed_with(run_log, "-r none/6=delta:1:5,split:5/21=delta:2:1,bits/41=swap:2")
 }
 
 test "a range gives just its bytes, and stops at the end of the original" with scenarios {
@@ -917,9 +688,6 @@ test "whichever calls on the disk fail, a run leaves the output as it was, or sa
   })
 }
 
-// Hidden files included.
-fn names_on_disk() -> List<Text> { main_host().edit_disk(disk => disk.files.keys().sorted()) }
-
 test "Ctrl-C while unpacking leaves no draft behind" with scenarios {
   with_tool(() => {
     good = pack_ramp()
@@ -992,10 +760,6 @@ fn prepare_new_output(mode: Int) {
   _ = pack_ramp()
   for name in ["in", "p"] { set_mode(name, mode) }
   remove_file("old")
-}
-
-fn each_save() -> Text {
-  "{each("pack in -r bits", "unpack p")} {each("old", "link")}"
 }
 
 test "a new output has the usual permissions, less those that the input denies to other people" (
