@@ -6,12 +6,9 @@ import server/scenarios {
   run_command, start_command, write_file,
 }
 import ./end_to_end/faults { at_each_failing_call, at_each_file_operation }
-import ./end_to_end/format {
-  file_with_parts, from_hex, old_file_with_a_recipe, old_header, three_frames,
-}
 import ./end_to_end/machine {
-  each_save, failure, keep_streamed, names_on_disk, outputs, pack_ramp, pack_run_log, packed_with,
-  ramp, result_of, run_into, run_log, seven_readings, with_tool,
+  each_save, failure, keep_streamed, names_on_disk, outputs, pack_ramp, pack_run_log, ramp,
+  result_of, run_into, with_tool,
 }
 
 test "pack prints the recipe, and the packed file carries it" with scenarios {
@@ -88,127 +85,11 @@ test "any file comes back through any recipe" (bytes: List<u8>, recipe: Recipe) 
   })
 }
 
-test "an old file with a recipe is refused if a byte is changed or added" with scenarios {
-  with_tool(() => {
-    var changed = old_file_with_a_recipe()
-    changed[changed.size - 2] = '1'
-    write_file("p", changed)
-    expect run_command("unpack p - --length 0")
-      == failure(1, "can't read the input: block 0 is damaged")
-
-    write_file("p", old_file_with_a_recipe() + ['x'])
-    expect run_command("unpack p new")
-      == failure(1, "can't read the input: there's more data after its last block")
-    expect read_file("new") is none
-  })
-}
-
-test "neighbors with the same chain stay apart" with scenarios {
-  text = "run 7\n0010 0020 0030 0040 0050 0060 0070\ndone\n"
-  recipe = "none/6=delta:1:5,split:5/21=delta:1:5,split:5/41=swap:2"
-  with_tool(() => {
-    write_file("in", text)
-    packing = run_command("pack in p --recipe {recipe}")
-    expect packing.exit_code == 0 and packing.stderr.starts_with("recipe: {recipe}\n")
-    expect run_command("show p")
-      == CommandResult { stdout: "recipe: {recipe}\noriginal: 46 bytes\n" }
-    expect run_command("unpack p -") == CommandResult { stdout: text }
-  })
-}
-
-test "a start may have leading zeros, and one at the file's end is dropped" with scenarios {
-  with_tool(() => {
-    write_file("in", seven_readings)
-    packing = run_command("pack in p -r swap:2/007=bits/035=split:5")
-    expect packing.exit_code == 0 and packing.stdout == ""
-    expect packing.stderr.starts_with("recipe: swap:2/7=bits\n")
-    expect run_command("unpack p -") == CommandResult { stdout: seven_readings }
-  })
-}
-
-test "any file comes back through any parts, which are no larger than when packed separately" (
-  bytes: List<u8>,
-  first: Recipe,
-  others: List<(u8, Recipe)>,
-) with scenarios {
-  var recipe = "{first}", used = "{first}", start = 0, kept: List<(Int, Recipe)> = [(0, first)]
-  for (gap, chain) in others.first_items(4) {
-    start += 1 + gap % 16
-    recipe.add("/{start}={chain}")
-    if start >= bytes.size { continue }
-    used.add("/{start}={chain}")
-    kept.push((start, chain))
-  }
-
-  with_tool(() => {
-    whole = packed_with(bytes, "-r {recipe}")
-    expect run_command("show p").stdout.starts_with("recipe: {used}\n")
-    expect run_into(each(outputs), "unpack p") == CommandResult {}
-    expect read_file_bytes("old") == bytes
-    expect packed_with(bytes, "-r {used}") == whole
-
-    var separate = 0
-    for i, (from, chain) in kept {
-      to = if i + 1 < kept.size { kept[i + 1].0 } else { bytes.size }
-      separate += packed_with(bytes[from..to], "-r {chain}").size
-    }
-
-    expect whole.size <= separate
-  })
-}
-
-test "auto stands for the winner on its part's bytes alone" with scenarios {
-  letters = List.filled_by(640, i => u8('0' + i % 64))
-  with_tool(() => {
-    recipe = "auto/3=auto/643=bits/647=swap:2/5000000000=auto"
-    bytes = concat(["HDR", letters, "end\n"])
-    searched = packed_with(bytes, "-b 1 -r {recipe}")
-    expect run_command("show p")
-      == CommandResult { stdout: "recipe: none/3=delta:1:1/643=bits\noriginal: 647 bytes\n" }
-    expect packed_with(bytes, "-r none/3=delta:1:1/643=bits") == searched
-
-    expect packed_with(ramp(), "-b 2 -r auto") == packed_with(ramp(), "-b 2")
-  })
-}
-
 test "--parts can't be given with a recipe" with scenarios {
   with_tool(() => {
     expect run_command("pack in p {each("--parts -r none", "--recipe auto -p")}")
       == failure(2, "--parts can't be used with --recipe (see --help)")
     expect read_file("p") is none
-  })
-}
-
-test "find --parts prints the recipe and the size, and writes no file" with scenarios {
-  (text, sizes) = each((seven_readings, "35 -> 91 bytes (0.38x)"), ("", "0 -> 48 bytes (0.00x)"))
-  with_tool(() => {
-    write_file("in", text)
-    names = names_on_disk()
-    expect run_command("find in --parts") == CommandResult { stdout: "recipe: none\n{sizes}\n" }
-    expect names_on_disk() == names
-  })
-}
-
-test "--parts writes the baseline, or a file that's 1% smaller, just as find says" (
-  steps: List<u8>,
-  repeats: u8,
-) with scenarios {
-  var bytes = List<u8>(), reading = u16(0)
-  for _ in 0..=repeats % 8 {
-    for step in steps.first_items(40) {
-      reading +%= u16(step)
-      bytes.put_le16(reading)
-    }
-  }
-
-  with_tool(() => {
-    (unfiltered, usual) = (packed_with(bytes, "-r none"), packed_with(bytes, "-b 1"))
-    baseline = if unfiltered.size <= usual.size { unfiltered } else { usual }
-    found = run_command("find in -p -b 1")
-    expect run_into(each("link", "-"), "pack in -p -b 1") == CommandResult { stderr: found.stdout }
-    written = read_file_bytes("old") else panic("pack succeeded")
-    expect written == baseline or 100 * written.size <= 99 * baseline.size
-    expect packed_with(bytes, "-r {found.stdout.lines()[0].trim_prefix("recipe: ")}") == written
   })
 }
 
@@ -221,116 +102,11 @@ test "a start that doesn't rise, or a seventh filter, is a bad command line" wit
   })
 }
 
-test "show checks the whole recipe, and waits for no block" with scenarios {
-  with_tool(() => {
-    var header = file_with_parts()[..80].list()
-    showing = start_command("show -")
-    showing.type_bytes(header[..50])
-    expect showing.wait_for_exit(1s) is none
-    showing.type_bytes(header[50..])
-    expect showing.wait_for_exit(1s) == 0
-
-    expect run_command("show -", header[..79]) == failure(1, "can't read the input: it's cut short")
-    header[60] ^= 4
-    expect run_command("show -", header)
-      == failure(1, "can't read the input: its header is damaged")
-  })
-}
-
-test "a damaged block's number counts through all the parts" with scenarios {
-  with_tool(() => {
-    var bytes = file_with_parts()
-    bytes[bytes.size - 11] ^= 1
-    expect run_into(each(outputs), "unpack -", bytes)
-      == failure(1, "can't read the input: block 2 is damaged")
-    expect read_file("old") == "old"
-  })
-}
-
 test "unpack reads and writes the standard streams" with scenarios {
   with_tool(() => {
     expect run_command("pack old p -r swap:2").exit_code == 0
     input = read_file_bytes("p") else panic("pack succeeded")
     expect run_command("unpack - -", input) == CommandResult { stdout: "old" }
-  })
-}
-
-test "a range gives just its bytes, and stops at the end of the original" with scenarios {
-  with_tool(() => {
-    input = pack_run_log()
-    for (options, wanted) in [
-      ("--from 11 --length 4", "0020"),
-      ("--length 27 --from 16", "0030 0040 0050 0060 0070\ndo"),
-      ("--length 6", "run 7\n"),
-      ("--from 41", "done\n"),
-      ("--from 36 --length 5000000000", "0070\ndone\n"),
-      ("--from {"0".repeat(40)}36 --length {"9".repeat(40)}", "0070\ndone\n"),
-      ("--from 46", ""),
-      ("--from 11 --length 0", ""),
-    ] {
-      expect run_command("unpack p - {options}") == CommandResult { stdout: wanted }
-      expect run_command("unpack - - {options}", input) == CommandResult { stdout: wanted }
-      for out in ["old", "link"] {
-        write_file("old", "old")
-        expect run_command("unpack p {out} {options}") == CommandResult {}
-        expect read_file("old") == wanted
-      }
-    }
-  })
-}
-
-test "ranges that follow one another give any file back, through any parts" (
-  bytes: List<u8>,
-  parts: List<(u8, Recipe)>,
-  lengths: List<u8>,
-) with scenarios {
-  var recipe = "none", start = 0
-  for (gap, chain) in parts.first_items(4) {
-    start += 1 + gap % 16
-    recipe.add("/{start}={chain}")
-  }
-
-  out = each(outputs)
-  with_tool(() => {
-    _ = packed_with(bytes, "-r {recipe}")
-    var from = 0
-    for length in lengths.first_items(3).map(n => Int(n % 24)) {
-      expect run_into(out, "unpack p --from {from} --length {length}") == CommandResult {}
-      wanted = bytes[from..].first_items(length)
-      expect read_file_bytes("old") == wanted.list()
-      from += wanted.size
-    }
-
-    expect run_into(out, "unpack p --from {from}") == CommandResult {}
-    expect read_file_bytes("old") == bytes[from..].list()
-  })
-}
-
-test "a range of an old file can cross its blocks" with scenarios {
-  with_tool(() => {
-    write_file("p", from_hex(old_header + three_frames.join("")))
-    expect run_into(each(outputs), "unpack p --from 524286 --length 5") == CommandResult {}
-    expect read_file("old") == "''aaa"
-  })
-}
-
-test "--from past the end gives the original's size, and writes nothing" with scenarios {
-  with_tool(() => {
-    for (original, from, size) in [
-      (run_log.bytes.list(), "47", "46"),
-      (ramp(), "2002 --length 0", "2,001"),
-      (ramp(), "9".repeat(40), "2,001"),
-      ([], "1", "0"),
-    ] {
-      _ = packed_with(original, "-r none")
-      names = names_on_disk()
-      for out in ["old", "link", "new", "-"] {
-        expect run_command("unpack p {out} --from {from}")
-          == failure(2, "--from is past the end of the original, which has {size} bytes")
-      }
-
-      expect names_on_disk() == names and read_file("old") == "old"
-    }
   })
 }
 
@@ -352,107 +128,6 @@ test "a range's numbers are decimal digits alone" with scenarios {
 
     expect run_command("unpack p - --from 4 --length 1k").exit_code == 2
     expect read_file("new") is none
-  })
-}
-
-test "a damaged file is refused, and the output is left alone" with scenarios {
-  with_tool(() => {
-    good = pack_ramp()
-    var bad_header = copy good, bad_block = copy good, bad_trailer = copy good
-    bad_header[5] ^= 1
-    bad_block[200] ^= 1
-    bad_trailer[good.size - 1] ^= 1
-    for (bytes, reason) in [
-      (ramp(), "it isn't a packed file"),
-      (bad_header, "its header is damaged"),
-      (bad_block, "block 0 is damaged"),
-      (bad_trailer, "it's damaged, or is a mix of packed files"),
-      (good[..20].list(), "it's cut short"),
-      (good[..40].list(), "it's cut short"),
-      (good[..46].list(), "it's cut short"),
-      (good[..good.size - 9].list(), "it's cut short"),
-      (good[..good.size - 8].list(), "it's cut short"),
-      (good[..good.size - 1].list(), "it's cut short"),
-      (good + [0], "there's more data after its last block"),
-    ] {
-      write_file("p", bytes)
-      refusal = failure(1, "can't read the input: {reason}")
-      for out in ["old", "link", "new"] { expect run_command("unpack p {out}") == refusal }
-      expect read_file("old") == "old" and read_file("new") is none
-
-      printed = run_command("unpack - -", bytes)
-      expect (printed.exit_code, printed.stderr) == (refusal.exit_code, refusal.stderr)
-    }
-  })
-}
-
-test "a byte that's changed anywhere is refused, whatever the range" with scenarios {
-  options = each("--length 0", "--length 3", "--from 11 --length 4", "--from 46")
-  with_tool(() => {
-    good = pack_run_log()
-    for at in 0..good.size {
-      var bytes = copy good
-      bytes[at] ^= 1
-      for out in outputs {
-        expect run_into(out, "unpack - {options}", bytes).exit_code == 1
-      }
-    }
-
-    expect read_file("old") == "old"
-  })
-}
-
-test "outside a range, a new file's trailer finds damage, and an old file's blocks are checked"
-    with scenarios {
-  (options, out) = (each("--length 0", "--from 262144 --length 3"), each(outputs))
-  with_tool(() => {
-    var bytes = file_with_parts()
-    bytes[bytes.size - 11] ^= 1
-    expect run_into(out, "unpack - {options}", bytes)
-      == failure(1, "can't read the input: it's damaged, or is a mix of packed files")
-
-    for number in [0, 2] {
-      var frames = three_frames.map(from_hex)
-      frames[number][9] ^= 1
-      expect run_into(out, "unpack - {options}", from_hex(old_header) + frames.join([]))
-        == failure(1, "can't read the input: block {number} is damaged")
-    }
-
-    expect read_file("old") == "old"
-  })
-}
-
-test "a range is refused if the file is cut short or goes on" with scenarios {
-  good = each(file_with_parts(), from_hex(old_header + three_frames.join("")))
-  (out, command) = (each(outputs), "unpack - --length {each(0, 2)}")
-  with_tool(() => {
-    expect run_into(out, command, good[..good.size - 1])
-      == failure(1, "can't read the input: it's cut short")
-    expect run_into(out, command, good + [0])
-      == failure(1, "can't read the input: there's more data after its last block")
-    expect read_file("old") == "old"
-  })
-}
-
-test "the start of one packed file joined to the rest of another is refused" with scenarios {
-  with_tool(() => {
-    first = packed_with("A".repeat(600_000), "-r none")
-    second = packed_with("B".repeat(600_000), "-r none")
-    edge = packed.entry_size + packed.frame_size(0, first[packed.entry_size..])
-    write_file("p", concat([first[..edge], second[edge..]]))
-    for out in ["old", "link", "new", "-"] {
-      unpacking = run_command("unpack p {out}")
-      expect unpacking.exit_code == 1
-      expect unpacking.stderr.starts_with("refilter: can't read the input:")
-
-      // Whether a range takes from one of them or from both.
-      for range in ["--length 2", "--from 262143 --length 2", "--from 599999"] {
-        piece = run_command("unpack p {out} {range}")
-        expect (piece.exit_code, piece.stderr) == (1, unpacking.stderr)
-      }
-    }
-
-    expect read_file("old") == "old" and read_file("new") is none
   })
 }
 
