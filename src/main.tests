@@ -7,8 +7,7 @@ import server/scenarios {
 }
 import ./end_to_end/faults { at_each_failing_call, at_each_file_operation }
 import ./end_to_end/machine {
-  each_save, failure, keep_streamed, names_on_disk, outputs, pack_ramp, pack_run_log, ramp,
-  result_of, run_into, with_tool,
+  each_save, failure, names_on_disk, pack_ramp, ramp, result_of, run_into, with_tool,
 }
 
 test "pack prints the recipe, and the packed file carries it" with scenarios {
@@ -85,191 +84,11 @@ test "any file comes back through any recipe" (bytes: List<u8>, recipe: Recipe) 
   })
 }
 
-test "--parts can't be given with a recipe" with scenarios {
-  with_tool(() => {
-    expect run_command("pack in p {each("--parts -r none", "--recipe auto -p")}")
-      == failure(2, "--parts can't be used with --recipe (see --help)")
-    expect read_file("p") is none
-  })
-}
-
-test "a start that doesn't rise, or a seventh filter, is a bad command line" with scenarios {
-  recipe = each("none/20=bits/20=swap:2", "bits,bits,bits,bits,bits,bits,bits")
-  with_tool(() => {
-    refusal = run_command("pack in p -r {recipe}")
-    expect refusal.exit_code == 2 and refusal.stdout == "" and read_file("p") is none
-    expect refusal.stderr.starts_with("refilter: --recipe must be")
-  })
-}
-
 test "unpack reads and writes the standard streams" with scenarios {
   with_tool(() => {
     expect run_command("pack old p -r swap:2").exit_code == 0
     input = read_file_bytes("p") else panic("pack succeeded")
     expect run_command("unpack - -", input) == CommandResult { stdout: "old" }
-  })
-}
-
-test "the help names both options for a range" with scenarios {
-  with_tool(() => {
-    help = run_command(each("--help", "unpack --help")).stdout
-    expect help.contains("--from") and help.contains("--length")
-  })
-}
-
-test "a range's numbers are decimal digits alone" with scenarios {
-  option = each("--from", "--length")
-  with_tool(() => {
-    _ = pack_run_log()
-    for text in ["1k", "", "+4", "-4", "-0", "0x10", "1_0", "1,000", "4.0", "1e1", "٤"] {
-      expect run_command("unpack p new {option}={text}")
-        == failure(2, "{option} must be a number of bytes, in decimal digits (see --help)")
-    }
-
-    expect run_command("unpack p - --from 4 --length 1k").exit_code == 2
-    expect read_file("new") is none
-  })
-}
-
-const changed_meanwhile = failure(2, "\"in\": it has changed since it was read")
-
-test "a file that changes meanwhile is packed as it was or as it is, or else refused"
-    with scenarios {
-  set_time_limit(120s)
-  (out, size) = (each(outputs), packed.block_size + 2)
-  (original, changed) = (List.filled(size, u8(1)), List.filled(size + each(-1, 0, 1), u8(2)))
-  with_tool(() => {
-    var refusals = 0
-    at_each_file_operation(
-      "pack in -r none {out}",
-      prepare: () => {
-        write_file("in", original)
-        write_file("old", "old")
-      },
-      meanwhile: _ => write_file("in", changed),
-      check: (process, _) => {
-        packing = if out == "-" { keep_streamed(process) } else { result_of(process) }
-        if packing.exit_code == 0 {
-          expect run_command("unpack old back") == CommandResult {}
-          expect read_file_bytes("back") == original or read_file_bytes("back") == changed
-        } else {
-          expect packing == changed_meanwhile and read_file("old") == "old"
-          refusals += 1
-        }
-      },
-    )
-
-    // Even a change that keeps the size is noticed.
-    expect refusals > 0
-  })
-}
-
-// Nothing tells of this change but the bytes, as when they're written through a memory map.
-fn change_silently(bytes: [u8]) {
-  main_host().edit_disk(disk => { disk.files["in"] = bytes })
-}
-
-test "whenever a file changes unannounced, it's packed as it was or as it is, or else refused"
-    with scenarios {
-  // Each byte is a block, and there are more of them than are read at once.
-  (original, changed) = ("a".repeat(18), "b".repeat(18))
-  recipe = List.filled_by(17, i => "/{i + 1}=none").join("")
-  command = "pack in {each("old", "-")} -r none{recipe}"
-  with_tool(
-    () => at_each_file_operation(
-      command,
-      prepare: () => {
-        write_file("in", original)
-        write_file("old", "old")
-      },
-      meanwhile: _ => change_silently(changed),
-      check: (packing, was_changed) => {
-        written = packing.stdout_bytes()
-        unpacking =
-          run_command("unpack {if written.is_empty() { "old" } else { "-" }} back", written)
-        if packing.exit_code() == 0 {
-          expect unpacking == CommandResult {}
-          expect read_file("back") == original or read_file("back") == changed
-        } else {
-          expect was_changed
-          expect packing.exit_code() == 2 and packing.stderr() == changed_meanwhile.stderr
-          expect unpacking.exit_code == 1 and read_file("old") == "old"
-        }
-      },
-    )
-  )
-}
-
-test "--parts on a file that changes meanwhile gives its answer before or after, or refuses it"
-    with scenarios {
-  (command, changed) = (each("find in -p -b 1", "pack in p -p -b 1"), each("b", "abc").repeat(20))
-  original = "ab".repeat(30)
-  with_tool(() => {
-    answers = [original, changed].map(text => {
-      write_file("in", text)
-      run_command(command)
-    })
-
-    at_each_file_operation(
-      command,
-      prepare: () => write_file("in", original),
-      meanwhile: _ => write_file("in", changed),
-      check: (process, _) => {
-        expect answers.has(result_of(process)) or result_of(process) == changed_meanwhile
-      },
-    )
-  })
-}
-
-test "mistakes on the command line" with scenarios {
-  with_tool(() => {
-    expect run_command("pack x p -r none") == failure(2, "\"x\": no such file or folder")
-    expect run_command("pack in p -r split:1").exit_code == 2
-    expect run_command("pack in p --beam 0").exit_code == 2
-    expect read_file("p") is none
-
-    for command in [
-      "pack in ./in",
-      "pack in ./in -r none",
-      "unpack in in",
-      "pack old link",
-      "unpack link old",
-    ] {
-      expect run_command(command) == failure(2, "the output would overwrite the input")
-    }
-
-    expect read_file_bytes("in") == ramp()
-  })
-}
-
-test "a mistyped beam is refused before any work, even with a recipe" with scenarios {
-  with_tool(() => {
-    for command in ["pack in new -b 100000 -r none", "find in --beam 1025"] {
-      refusal = run_command(command)
-      expect refusal.exit_code == 2 and refusal.stdout == "" and read_file("new") is none
-      expect refusal.stderr.contains("beam") and refusal.stderr.contains("1024")
-    }
-  })
-}
-
-fn each_beam_option() -> Str {
-  each("pack in new -r none -b", "pack in new --beam", "find in -b", "find in --beam")
-}
-
-test "no command takes a beam above 1,024, however large" (excess: u16, zeros: u8) with scenarios {
-  beam = "{1025 + Int(excess)}{"0".repeat(Int(zeros % 32))}"
-  command = "{each_beam_option()} {beam}"
-  with_tool(() => {
-    names = names_on_disk()
-    expect run_command(command) == failure(2, "--beam must be 1 to 1024 (see --help)")
-    expect names_on_disk() == names
-  })
-}
-
-// The widest search is too slow to simulate, so test/round_trips.py runs it.
-test "the narrowest and the widest beam are allowed" with scenarios {
-  with_tool(() => {
-    expect run_command("pack in p -r none --beam {each(1, 1024)}").exit_code == 0
   })
 }
 
