@@ -1,6 +1,7 @@
 import sim
 import ./plain
 import ./plain_coder
+import ./real_sizes { real_size }
 import ./recipes { Recipe }
 
 // Readings whose bytes each have their own spread, so that a byte in the wrong place shows.
@@ -17,14 +18,8 @@ fn entries_of(recipes: [Str]) -> List<Entry> {
   })
 }
 
-// Codes the sample for real, after the plain filters.
-fn real_size(entry: Entry, sample: [List<u8>]) -> Int {
-  var encoder = Encoder.new(:narrow), out = List<u8>()
-  for block in sample {
-    encoder.encode(plain.apply(Recipe { filters: entry.filters }, block), edit out)
-  }
-
-  out.size
+fn real_sizes_of(entries: [Entry], sample: [List<u8>]) -> List<Int> {
+  entries.map(entry => real_size(entry.filters, sample))
 }
 
 test "chains that are twins on whole blocks are measured apart if the last block is short" {
@@ -40,7 +35,7 @@ test "chains that are twins on whole blocks are measured apart if the last block
   var sample = [readings(16_384, 1), readings(each(9003, 10_002, 12_288), 2)]
   if each(false, true) { sample.reverse() }
   (_, sizes) = Judge.new(entries.size, 1, :wide).measure(entries, sample)
-  expect sizes.map(size => Int(size)) == entries.map(entry => real_size(entry, sample))
+  expect sizes.map(size => Int(size)) == real_sizes_of(entries, sample)
 }
 
 // Returns what the judge says of the second round.
@@ -56,13 +51,12 @@ test "a chain that's behind on the first block and then catches up gets its exac
     List.filled_by(8192, i => u8.wrap(i)),
   ]
   expect second_round(1, ["none"], ["delta:1:1"], sample)
-    == [real_size(entries_of(["delta:1:1"])[0], sample)]
+    == real_sizes_of(entries_of(["delta:1:1"]), sample)
 }
 
 test "a twin of an earlier round's chain takes one place in the beam" {
   sample = [readings(16_384, 1)]
-  (best, next) =
-    (real_size(entries_of(["split:4"])[0], sample), real_size(entries_of(["split:2"])[0], sample))
+  (best, next) = (real_size([:split(4)], sample), real_size([:split(2)], sample))
   expect best + 1 < next
   expect second_round(3, ["none", "split:4"], ["split:2,split:2", "split:2"], sample)
     == [best, next]
@@ -106,11 +100,11 @@ test "in whatever order jobs finish, a size is exact unless it's a lower bound t
     }
   }
 
-  real_sizes = entries.map(entry => real_size(entry, sample))
-  best = real_sizes.sorted()[..beam_width].list()
+  exact = real_sizes_of(entries, sample)
+  best = exact.sorted()[..beam_width].list()
   expect judge.beam.map(sizes => sizes.sum()) == best
   for i, key in keys {
     size = judge.known[key].sum()
-    expect size == real_sizes[i] or best[beam_width - 1] < size < real_sizes[i]
+    expect size == exact[i] or best[beam_width - 1] < size < exact[i]
   }
 }

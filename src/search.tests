@@ -2,13 +2,7 @@ import random
 import ./buffers { Buffers }
 import ./coder { Encoder }
 import ./plain
-
-// Codes the sample for real, after the plain filters.
-fn real_size(recipe: Recipe, sample: [List<u8>]) -> Int {
-  var encoder = Encoder.new(:narrow), out = List<u8>()
-  for block in sample { encoder.encode(plain.apply(recipe, block), edit out) }
-  out.size
-}
+import ./real_sizes { real_size }
 
 // Little-endian readings that move by up to `step` at a time.
 fn walk(count: Size, width: Int, step: Int, seed: u64) -> List<u8> {
@@ -70,15 +64,15 @@ test "the winner really does no worse than no filter, and needs each of its filt
   sample = blocks.first_items(2).map(((count, step)) => walk(count, 1 + width % 4, step, seed))
   found = run(sample, 1 + beam_width % 2, vectors)
   filters = found.winner.recipe.filters
-  size = real_size(found.winner.recipe, sample)
+  size = real_size(filters, sample)
   expect size == found.winner.size
-  expect found.unfiltered_size == real_size(Recipe {}, sample)
+  expect found.unfiltered_size == real_size([], sample)
   expect size <= found.unfiltered_size
 
   for i in 0..filters.size {
     var shorter = copy filters
     _ = shorter.remove(i)
-    expect real_size(Recipe { filters: shorter }, sample) > size
+    expect real_size(shorter, sample) > size
   }
 }
 
@@ -86,7 +80,7 @@ test "the winner really does no worse than no filter, and needs each of its filt
 fn plain_run(sample: [List<u8>], beam_width: BeamWidth) -> Findings {
   guessed = periods.guess(sample)
   var moves = moves_for(guessed)
-  var findings = Findings.new(real_size(Recipe {}, sample)), seen = Set.of([Recipe {}])
+  var findings = Findings.new(real_size([], sample)), seen = Set.of([Recipe {}])
   var encoder = Encoder.new(:narrow), buffers = Buffers.new()
   loop {
     tried = seen.size
