@@ -7,12 +7,12 @@ import subprocess
 import sys
 import threading
 import time
-import zlib
 from pathlib import Path
 
 sys.dont_write_bytecode = True
 import instruments
-from program import BLOCK, crc64, round_trip, run
+from checksums import crc32, crc64, record_ending_with
+from program import BLOCK, round_trip, run
 
 
 def pack_around(meanwhile, head, *options):
@@ -83,19 +83,12 @@ def any_change_to_bytes_that_are_already_packed_is_refused():
         a, b = (slice(number * BLOCK, (number + 1) * BLOCK) for number in random.sample(range(15), 2))
         memory[a], memory[b] = memory[b], memory[a]
 
-    # If each record ends with its own CRC, then replacing one leaves that CRC of the file as it was.
-    checks = [lambda body: zlib.crc32(body).to_bytes(4, "little"), lambda body: crc64(body).to_bytes(8, "little")]
-
-    def record(check):
-        body = random.randbytes(64 - len(check(b"")))
-        return body + check(body)
-
     def replace_a_record(memory):
         at = 64 * random.randrange(read // 64)
-        memory[at:at + 64] = record(check)
+        memory[at:at + 64] = record_ending_with(check)
 
-    for check in checks:
-        contents = b"".join(random.choices([record(check) for _ in range(1000)], k=size // 64))
+    for check in crc32, crc64:
+        contents = b"".join(random.choices([record_ending_with(check) for _ in range(1000)], k=size // 64))
         for change in [replace_a_record, flip_a_bit, flip_the_same_bit_in_two_blocks, swap_two_blocks] * 6:
             options = random.choice([["-r", "none"], ["-r", "bits/7=split:4"], ["-p", "-b", "1"]])
             with mapped(contents) as memory:

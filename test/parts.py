@@ -3,14 +3,13 @@
 import itertools
 import os
 import random
-import resource
 import subprocess
 import sys
 from pathlib import Path
 
 sys.dont_write_bytecode = True
 import instruments
-from program import BLOCK, round_trip, run
+from program import BLOCK, check_peak_memory, round_trip, run
 
 
 def recipe_of(packed):
@@ -40,8 +39,7 @@ def kinds_that_take_turns_too_often_get_1000_parts_in_little_memory():
     usual = round_trip()
     assert round_trip("--parts") < 0.8 * usual
     assert 990 <= len(recipe_of("packed").split("/")) <= 1000
-    peak = resource.getrusage(resource.RUSAGE_CHILDREN).ru_maxrss
-    assert peak < 64 * (1 << 20 if sys.platform == "darwin" else 1 << 10), peak
+    check_peak_memory()
 
 
 def auto_is_what_find_gives_on_that_part_alone():

@@ -1,7 +1,9 @@
 """Runs the built program, $PROGRAM, for the scripts beside this."""
 import filecmp
 import os
+import resource
 import subprocess
+import sys
 
 BLOCK = 1 << 18
 
@@ -21,11 +23,7 @@ def round_trip(*options):
     return os.path.getsize("packed")
 
 
-def crc64(data):
-    """xz's, a bit at a time."""
-    register = ones = (1 << 64) - 1
-    for byte in data:
-        register ^= byte
-        for _ in range(8):
-            register = register >> 1 ^ (0xC96C5795D7870F42 if register & 1 else 0)
-    return register ^ ones
+def check_peak_memory():
+    """Checks every run of the program so far. A run counts its parent's memory, so hold little."""
+    peak = resource.getrusage(resource.RUSAGE_CHILDREN).ru_maxrss
+    assert peak < 64 * (1 << 20 if sys.platform == "darwin" else 1 << 10), peak

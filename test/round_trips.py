@@ -4,7 +4,6 @@ import functools
 import itertools
 import os
 import random
-import resource
 import shutil
 import signal
 import socket
@@ -12,12 +11,12 @@ import struct
 import subprocess
 import sys
 import time
-import zlib
 from pathlib import Path
 
 sys.dont_write_bytecode = True
 import instruments
-from program import BLOCK, crc64, round_trip, run
+from checksums import crc32, crc64, record_ending_with
+from program import BLOCK, check_peak_memory, round_trip, run
 
 HEADER = 40
 FRAME_HEADER = 8
@@ -38,8 +37,7 @@ def a_large_file_takes_little_memory():
             assert all(file.read(len(piece)) == piece for _ in range(length // len(piece)))
             assert file.read() == b""
 
-    peak = resource.getrusage(resource.RUSAGE_CHILDREN).ru_maxrss
-    assert peak < 64 * (1 << 20 if sys.platform == "darwin" else 1 << 10), peak
+    check_peak_memory()
 
 
 def the_winner_matches_what_an_expert_would_choose():
@@ -205,16 +203,10 @@ def mixes_of(files):
 
 
 def a_mix_of_packed_files_is_refused_or_gives_one_of_them(cases):
-    # If each record ends with its own CRC, then every block has the same CRC of that kind.
-    for check in [
-        lambda record: b"",
-        lambda record: zlib.crc32(record).to_bytes(4, "little"),
-        lambda record: crc64(record).to_bytes(8, "little"),
-    ]:
+    for check in lambda body: b"", crc32, crc64:
         originals, files = [], []
         for size, recipe in cases:
-            record = random.randbytes(64 - len(check(b"")))
-            originals.append((record + check(record)) * (size // 64))
+            originals.append(record_ending_with(check) * (size // 64))
             Path("raw").write_bytes(originals[-1])
             files.append(run("pack", "raw", "-", "-r", recipe).stdout)
 
@@ -270,12 +262,11 @@ def a_file_and_a_stream_refuse_the_same_damage():
 def packed_by_hand(magic, values):
     """Follows the format's description, for a file in which each block repeats one of these bytes."""
     header = magic + (len(values) * BLOCK).to_bytes(8, "little") + bytes(24)
-    packed = header + zlib.crc32(header).to_bytes(4, "little")
+    packed = header + crc32(header)
     for number, value in enumerate(values):
         coded = bytes([1, value, 0, 0]) * (BLOCK // 4096)
-        checksum = zlib.crc32(bytes([value]) * BLOCK, number)
-        packed += len(coded).to_bytes(4, "little") + checksum.to_bytes(4, "little") + coded
-    return packed if magic == b"RFF1" else packed + crc64(packed).to_bytes(TRAILER, "little")
+        packed += len(coded).to_bytes(4, "little") + crc32(bytes([value]) * BLOCK, number) + coded
+    return packed if magic == b"RFF1" else packed + crc64(packed)
 
 
 def a_file_of_many_blocks_that_another_build_packed_unpacks():
@@ -366,7 +357,7 @@ def a_signal_stops_the_work_and_leaves_nothing_behind():
         file.truncate(1 << 40)  # This takes no room, but minutes to pack.
     with open("far", "wb") as file:
         header = b"RFF2" + (1 << 56).to_bytes(8, "little") + bytes(24)
-        file.write(header + zlib.crc32(header).to_bytes(4, "little"))
+        file.write(header + crc32(header))
         file.truncate(1 << 40)  # These are empty frames, which take minutes to pass on the way to a range.
     Path("raw").write_bytes(instruments.adc(BLOCK))
     start = run("pack", "raw", "-").stdout[:1000]
