@@ -13,6 +13,7 @@ sys.dont_write_bytecode = True
 import instruments
 from checksums import crc32, crc64, record_ending_with
 from program import BLOCK, round_trip, run
+from runner import run_tests
 
 
 def pack_around(meanwhile, head, *options):
@@ -107,9 +108,4 @@ def a_file_that_is_open_and_mapped_but_unchanged_packs():
         assert not pack_around(lambda: None, 1000, "--parts")
 
 
-random.seed(1)
-a_file_that_one_long_write_is_filling_is_not_packed_half_written()
-a_file_that_is_written_through_a_map_is_refused()
-any_change_to_bytes_that_are_already_packed_is_refused()
-a_stream_of_a_file_that_was_seen_to_change_does_not_unpack()
-a_file_that_is_open_and_mapped_but_unchanged_packs()
+run_tests()

@@ -1,5 +1,5 @@
 #!/usr/bin/env python3
-"""Tries recipes with parts, and --parts, on files of a real size. It starts in an empty folder."""
+"""Tries recipes with parts, and --parts, on files of a real size."""
 import itertools
 import os
 import random
@@ -10,6 +10,7 @@ from pathlib import Path
 sys.dont_write_bytecode = True
 import instruments
 from program import BLOCK, check_peak_memory, round_trip, run
+from runner import run_tests
 
 
 def recipe_of(packed):
@@ -145,14 +146,4 @@ def any_number_of_cores_finds_the_same_parts():
         assert run("pack", "raw", "-", "-p", env={**os.environ, "STET_CORES": cores}).stdout == expected, cores
 
 
-random.seed(1)
-kinds_that_take_turns_too_often_get_1000_parts_in_little_memory()
-auto_is_what_find_gives_on_that_part_alone()
-the_longest_recipe_works_as_a_file_and_as_a_stream()
-parts_take_account_of_blocks_that_the_sample_misses()
-parts_come_close_to_the_pieces_packed_separately()
-parts_find_a_kind_that_looks_like_noise()
-parts_that_would_save_less_than_a_hundredth_are_not_made()
-parts_are_searched_with_the_beam_that_is_given()
-a_file_that_changes_once_it_is_measured_is_refused_even_if_it_keeps_its_time()
-any_number_of_cores_finds_the_same_parts()
+run_tests()

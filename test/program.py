@@ -24,6 +24,6 @@ def round_trip(*options):
 
 
 def check_peak_memory():
-    """Checks every run of the program so far. A run counts its parent's memory, so hold little."""
+    """Covers every run of the program by this test. A run also counts what the test held as it began."""
     peak = resource.getrusage(resource.RUSAGE_CHILDREN).ru_maxrss
     assert peak < 64 * (1 << 20 if sys.platform == "darwin" else 1 << 10), peak

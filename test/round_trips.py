@@ -1,5 +1,5 @@
 #!/usr/bin/env python3
-"""Runs the built program, $PROGRAM, on files of a real size. It starts in an empty folder."""
+"""Runs the built program, $PROGRAM, on files of a real size."""
 import functools
 import itertools
 import os
@@ -17,6 +17,7 @@ sys.dont_write_bytecode = True
 import instruments
 from checksums import crc32, crc64, record_ending_with
 from program import BLOCK, check_peak_memory, round_trip, run
+from runner import run_tests
 
 HEADER = 40
 FRAME_HEADER = 8
@@ -146,12 +147,11 @@ def a_range_can_start_past_4_gb():
         file.write(b"the end")
 
     run("pack", "vast", "packed", "-r", "none")
-    os.remove("vast")
     assert unpack_range(4_999_999_998, 5) == b"\0\0the"
     assert b" 5,000,000,007 bytes" in run("unpack", "packed", "-", "--from", "5000000008", code=2).stderr
 
 
-def damage_is_refused(recipe):
+def check_damage(recipe):
     original = instruments.adc(2 * BLOCK) + instruments.photons(BLOCK) + instruments.noise(5000)
     Path("raw").write_bytes(original)
     good = run("pack", "raw", "-", "-r", recipe).stdout
@@ -169,6 +169,11 @@ def damage_is_refused(recipe):
         start = random.randrange(len(original))
         done = run("unpack", "-", "-", "--from", str(start), "--length", "9000", input=bad, code=1)
         assert original[start:start + 9000].startswith(done.stdout)
+
+
+def damage_is_refused():
+    check_damage("delta:2:1,split:2")
+    check_damage(f"none/6=delta:2:1,split:2/{2 * BLOCK}=split:4,bits/{3 * BLOCK}=none")
 
 
 def parts_of(packed):
@@ -202,7 +207,7 @@ def mixes_of(files):
         yield b"".join(map(random.choice, zip(*map(parts_of, files))))
 
 
-def a_mix_of_packed_files_is_refused_or_gives_one_of_them(cases):
+def check_mixes(cases):
     for check in lambda body: b"", crc32, crc64:
         originals, files = [], []
         for size, recipe in cases:
@@ -222,6 +227,11 @@ def a_mix_of_packed_files_is_refused_or_gives_one_of_them(cases):
                     assert done.stderr.startswith(b"refilter: can't read the input: "), done.stderr
 
             run("unpack", "-", "-", "--from", "60", "--length", "9", input=mix, code=done.returncode)
+
+
+def a_mix_of_packed_files_is_refused_or_gives_one_of_them():
+    check_mixes([(2 * BLOCK + 64, "none")] * 2 + [(2 * BLOCK, "none"), (2 * BLOCK, "bits")])
+    check_mixes([(4096, "none/64=bits/128=none")] * 2 + [(4096, "bits/64=bits/128=none"), (4096, "none")])
 
 
 def a_file_and_a_stream_refuse_the_same_damage():
@@ -377,9 +387,6 @@ def a_signal_stops_the_work_and_leaves_nothing_behind():
         os.close(reading)
         os.close(writing)
 
-    os.remove("vast")
-    os.remove("far")
-
 
 def a_signal_ends_a_long_search_or_a_blocked_write_at_once():
     Path("raw").write_bytes(instruments.adc(4 * BLOCK))
@@ -419,8 +426,6 @@ def any_number_of_cores_writes_the_same():
         round_trip()
         assert (Path("packed").read_bytes(), run("find", "raw").stdout) == expected, cores
         assert run("unpack", "packed", "-").stdout == Path("raw").read_bytes(), cores
-
-    del os.environ["STET_CORES"]
 
 
 def an_output_keeps_its_mode_and_a_link_stays_a_link():
@@ -505,7 +510,7 @@ def a_new_output_is_closed_to_people_that_a_group_or_an_acl_kept_out():
             check(lambda name: os.setxattr(name, "system.posix_acl_access", acl), 0o600)
         check(lambda name: (os.setxattr(name, "user.note", b"no ACL"), os.chmod(name, 0o644)), 0o644)
     except (AttributeError, OSError):
-        Path("copy").unlink()  # This disk has no ACLs.
+        pass  # This disk has no ACLs.
 
 
 def only_a_regular_input_limits_only_a_new_output():
@@ -537,35 +542,4 @@ def only_a_regular_input_limits_only_a_new_output():
         os.remove("fresh")
 
 
-random.seed(1)
-a_large_file_takes_little_memory()
-the_winner_matches_what_an_expert_would_choose()
-no_part_of_the_winner_can_be_done_by_fewer_filters()
-a_large_file_is_sampled_in_the_middle_of_each_quarter()
-pack_uses_the_beam_that_it_is_given()
-the_widest_beam_works()
-files_that_end_near_the_edge_of_a_block_or_batch()
-ranges_begin_and_end_anywhere()
-a_range_can_start_past_4_gb()
-damage_is_refused("delta:2:1,split:2")
-damage_is_refused(f"none/6=delta:2:1,split:2/{2 * BLOCK}=split:4,bits/{3 * BLOCK}=none")
-a_mix_of_packed_files_is_refused_or_gives_one_of_them(
-    [(2 * BLOCK + 64, "none")] * 2 + [(2 * BLOCK, "none"), (2 * BLOCK, "bits")]
-)
-a_mix_of_packed_files_is_refused_or_gives_one_of_them(
-    [(4096, "none/64=bits/128=none")] * 2 + [(4096, "bits/64=bits/128=none"), (4096, "none")]
-)
-a_file_and_a_stream_refuse_the_same_damage()
-a_file_of_many_blocks_that_another_build_packed_unpacks()
-input_of_an_unknown_size_is_refused()
-packing_to_a_redirected_output_spares_the_input()
-no_command_writes_to_its_input_by_any_name()
-other_redirections_are_allowed()
-a_signal_stops_the_work_and_leaves_nothing_behind()
-a_signal_ends_a_long_search_or_a_blocked_write_at_once()
-a_hangup_is_ignored_under_nohup()
-any_number_of_cores_writes_the_same()
-an_output_keeps_its_mode_and_a_link_stays_a_link()
-a_new_output_lacks_what_its_input_denies_to_other_people()
-a_new_output_is_closed_to_people_that_a_group_or_an_acl_kept_out()
-only_a_regular_input_limits_only_a_new_output()
+run_tests()

@@ -1,5 +1,5 @@
 #!/usr/bin/env python3
-"""Checks that the search finds the rows of wide images. It starts in an empty folder."""
+"""Checks that the search finds the rows of wide images."""
 import math
 import random
 import sys
@@ -8,6 +8,7 @@ from pathlib import Path
 sys.dont_write_bytecode = True
 import instruments
 from program import round_trip
+from runner import run_tests
 
 
 def image(size, width, row, order="little"):
@@ -49,7 +50,4 @@ def a_wave_that_also_repeats_far_apart_packs_no_worse_for_it():
     assert round_trip() <= round_trip("-r", "delta:2:1,swap:2,delta:2:2,split:2")
 
 
-random.seed(1)
-rows_of_64_kb_are_found()
-any_row_that_a_delta_can_reach_is_found()
-a_wave_that_also_repeats_far_apart_packs_no_worse_for_it()
+run_tests()
