@@ -4,8 +4,13 @@ import os
 import resource
 import subprocess
 import sys
+from pathlib import Path
 
+# The sizes in bytes that the format at the top of src/packed.stet gives.
 BLOCK = 1 << 18
+HEADER = 40
+FRAME_HEADER = 8
+TRAILER = 8
 
 
 def run(*arguments, code=0, **options):
@@ -21,6 +26,15 @@ def round_trip(*options):
     filecmp.clear_cache()
     assert filecmp.cmp("raw", "back", shallow=False), options
     return os.path.getsize("packed")
+
+
+def unpack_range(start, length):
+    """Takes a range of `packed` as a file and as a stream, which have to agree."""
+    options = "--from", str(start), "--length", str(length)
+    run("unpack", "packed", "back", *options)
+    streamed = run("unpack", "-", "-", *options, input=Path("packed").read_bytes()).stdout
+    assert streamed == Path("back").read_bytes(), options
+    return streamed
 
 
 def check_peak_memory():

@@ -1,6 +1,5 @@
 #!/usr/bin/env python3
-"""Runs the built program, $PROGRAM, on files of a real size."""
-import functools
+"""Packs and unpacks files of a real size."""
 import itertools
 import os
 import random
@@ -15,13 +14,9 @@ from pathlib import Path
 
 sys.dont_write_bytecode = True
 import instruments
-from checksums import crc32, crc64, record_ending_with
-from program import BLOCK, check_peak_memory, round_trip, run
+from checksums import crc32, crc64
+from program import BLOCK, check_peak_memory, round_trip, run, unpack_range
 from runner import run_tests
-
-HEADER = 40
-FRAME_HEADER = 8
-TRAILER = 8
 
 
 def a_large_file_takes_little_memory():
@@ -41,73 +36,6 @@ def a_large_file_takes_little_memory():
     check_peak_memory()
 
 
-def the_winner_matches_what_an_expert_would_choose():
-    for make, expert in [
-        (instruments.adc, "delta:2:1,split:2"),
-        (instruments.big_endian_adc, "swap:2,delta:2:1,split:2"),
-        (instruments.accelerometer, "delta:2:3,split:2"),
-        (instruments.track, "delta:4:5,split:4"),
-        (instruments.timestamps, "swap:8,delta:8:1,split:8"),
-        (instruments.camera, "delta:2:1000,split:2"),
-        (instruments.photons, "split:4,bits"),
-        (instruments.doubles, "delta:8:1,delta:8:1,split:8"),
-        (instruments.noise, "none"),
-    ]:
-        # The sample is all of this file, so the sizes that `find` prints have to be exact.
-        Path("raw").write_bytes(make(3 * BLOCK + 5000) + b"\1\2\3")
-        overhead = HEADER + 4 * FRAME_HEADER + TRAILER
-        lines = run("find", "raw").stdout.decode().splitlines()
-        sizes = {name: int(size.replace(",", "")) for size, name in map(str.split, lines[1:-1])}
-        winner = lines[-1].split()[1]
-
-        size = round_trip()
-        assert run("show", "packed").stdout.decode().splitlines()[0] == lines[-1]
-        assert size == sizes[winner] + overhead, make
-        assert size <= round_trip("-r", "none") == sizes["none"] + overhead, make
-        assert size <= round_trip("-r", expert), (make, winner)
-
-
-def no_part_of_the_winner_can_be_done_by_fewer_filters():
-    size = 30 * 4096
-    Path("noise").write_bytes(instruments.noise(size))
-
-    # Noise is stored as it is, so its frame shows just what the filters did.
-    @functools.cache
-    def effect(recipe):
-        return run("pack", "noise", "-", "-r", recipe).stdout[HEADER:-TRAILER]
-
-    singles = ["none", "bits"] + [f"{kind}:{w}" for kind in ("split", "swap") for w in range(2, 256)]
-    for make in [instruments.adc, instruments.big_endian_adc] + [instruments.telemetry] * 100:
-        Path("raw").write_bytes(make(size)[:size])
-        winner = run("find", "raw", "-b", random.choice("128")).stdout.split()[-1].decode()
-        filters = winner.split(",")
-        for first, last in itertools.combinations(range(len(filters)), 2):
-            part = ",".join(filters[first:last + 1])
-            for single in singles + filters:
-                assert effect(part) != effect(single), f"in {winner}, {part} is {single}"
-
-
-def a_large_file_is_sampled_in_the_middle_of_each_quarter():
-    blocks = [bytes(BLOCK) if number % 3 == 1 else instruments.noise(BLOCK) for number in range(12)]
-    Path("raw").write_bytes(b"".join(blocks))
-
-    # Each 4 KB of zeros takes four bytes.
-    assert run("find", "raw").stdout.splitlines()[1].split() == [b"1,024", b"none"]
-
-
-def pack_uses_the_beam_that_it_is_given():
-    Path("raw").write_bytes(instruments.doubles(BLOCK))
-    found = [run("find", "raw", "-b", beam).stdout.splitlines()[-1] for beam in ("1", "8")]
-    assert found[0] != found[1], found
-    assert [run("pack", "raw", "-", "-b", beam).stderr.splitlines()[0] for beam in ("1", "8")] == found
-
-
-def the_widest_beam_works():
-    Path("raw").write_bytes(b"0010 0020 0030 0040 0050 0060 0070\n")
-    run("find", "raw", "--beam", "1024")
-    round_trip("--beam", "1024")
-
-
 def files_that_end_near_the_edge_of_a_block_or_batch():
     readings = instruments.adc(BLOCK + 6) * 17
     for size in [BLOCK - 1, BLOCK, BLOCK + 1, 16 * BLOCK, 16 * BLOCK + 7]:
@@ -116,157 +44,6 @@ def files_that_end_near_the_edge_of_a_block_or_batch():
         round_trip("-r", recipe)
         assert run("pack", "raw", "-", "-r", recipe).stdout == Path("packed").read_bytes(), size
         assert run("unpack", "packed", "-").stdout == readings[:size], size
-
-
-def unpack_range(start, length):
-    """Takes a range of `packed` as a file and as a stream, which have to agree."""
-    options = "--from", str(start), "--length", str(length)
-    run("unpack", "packed", "back", *options)
-    streamed = run("unpack", "-", "-", *options, input=Path("packed").read_bytes()).stdout
-    assert streamed == Path("back").read_bytes(), options
-    return streamed
-
-
-def ranges_begin_and_end_anywhere():
-    original = (instruments.adc(BLOCK + 6) * 20)[:19 * BLOCK + 11]
-    Path("raw").write_bytes(original)
-    second, third = 6, 18 * BLOCK + 1  # The second part has more blocks than a stream's batch.
-    run("pack", "raw", "packed", "-r", f"bits/{second}=delta:2:1,split:2/{third}=swap:8,delta:4:3")
-    edges = [second, second + BLOCK, second + 16 * BLOCK, third, third + BLOCK]
-    places = [0] + [edge + step for edge in edges for step in (-1, 0, 1)] + [len(original)]
-    for start, end in itertools.combinations_with_replacement(places, 2):
-        assert unpack_range(start, end - start) == original[start:end], (start, end)
-
-    for length in BLOCK, 1_000_003:
-        assert b"".join(unpack_range(start, length) for start in range(0, len(original), length)) == original
-
-
-def a_range_can_start_past_4_gb():
-    with open("vast", "wb") as file:
-        file.seek(5_000_000_000)
-        file.write(b"the end")
-
-    run("pack", "vast", "packed", "-r", "none")
-    assert unpack_range(4_999_999_998, 5) == b"\0\0the"
-    assert b" 5,000,000,007 bytes" in run("unpack", "packed", "-", "--from", "5000000008", code=2).stderr
-
-
-def check_damage(recipe):
-    original = instruments.adc(2 * BLOCK) + instruments.photons(BLOCK) + instruments.noise(5000)
-    Path("raw").write_bytes(original)
-    good = run("pack", "raw", "-", "-r", recipe).stdout
-    assert run("unpack", "-", "-", input=good).stdout == original
-
-    for _ in range(200):
-        bad = bytearray(good)
-        bad[random.randrange(len(bad))] ^= random.randrange(1, 256)
-        done = subprocess.run([os.environ["PROGRAM"], "unpack", "-", "-"], input=bad, capture_output=True)
-
-        # Only blocks that are undamaged may get out.
-        assert done.returncode == 1, done.stderr
-        assert original.startswith(done.stdout)
-
-        start = random.randrange(len(original))
-        done = run("unpack", "-", "-", "--from", str(start), "--length", "9000", input=bad, code=1)
-        assert original[start:start + 9000].startswith(done.stdout)
-
-
-def damage_is_refused():
-    check_damage("delta:2:1,split:2")
-    check_damage(f"none/6=delta:2:1,split:2/{2 * BLOCK}=split:4,bits/{3 * BLOCK}=none")
-
-
-def parts_of(packed):
-    """Returns each entry of the header, each frame, and whatever comes after the last."""
-    entries = [packed[:HEADER]]
-    while entries[-1].startswith(b"RFFP"):
-        entries.append(packed[len(entries) * HEADER:][:HEADER])
-
-    ends = [int.from_bytes(entry[4:12], "little") for entry in entries]
-    frames, at = [], len(entries) * HEADER
-    for _ in itertools.chain(*map(range, [0] + ends, ends, itertools.repeat(BLOCK))):
-        end = at + FRAME_HEADER + int.from_bytes(packed[at:at + 4], "little")
-        frames.append(packed[at:end])
-        at = end
-    return entries + frames + [packed[at:]]
-
-
-def mixes_of(files):
-    """Cuts and joins packed files in many ways, both between their parts and inside them."""
-    for first, second in itertools.permutations(files, 2):
-        at = random.randrange(len(first))
-        yield first[:at] + second[at:]
-
-        ours, theirs = parts_of(first), parts_of(second)
-        for i in range(1, len(ours)):
-            yield b"".join(ours[:i] + theirs[i:])
-            yield b"".join(ours[:i] + theirs[i:i + 1] + ours[i + 1:])
-            yield b"".join(ours[:i] + theirs[-1:])
-
-    for _ in range(30):
-        yield b"".join(map(random.choice, zip(*map(parts_of, files))))
-
-
-def check_mixes(cases):
-    for check in lambda body: b"", crc32, crc64:
-        originals, files = [], []
-        for size, recipe in cases:
-            originals.append(record_ending_with(check) * (size // 64))
-            Path("raw").write_bytes(originals[-1])
-            files.append(run("pack", "raw", "-", "-r", recipe).stdout)
-
-        for mix in dict.fromkeys(mixes_of(files)):
-            for out in "back", "-":
-                Path("back").write_bytes(b"old")
-                done = subprocess.run([os.environ["PROGRAM"], "unpack", "-", out], input=mix, capture_output=True)
-                back = Path("back").read_bytes()
-                if done.returncode == 0:
-                    assert (done.stdout if out == "-" else back) in originals, "a mix was unpacked"
-                else:
-                    assert done.returncode == 1 and back == b"old" and mix not in files, done.stderr
-                    assert done.stderr.startswith(b"refilter: can't read the input: "), done.stderr
-
-            run("unpack", "-", "-", "--from", "60", "--length", "9", input=mix, code=done.returncode)
-
-
-def a_mix_of_packed_files_is_refused_or_gives_one_of_them():
-    check_mixes([(2 * BLOCK + 64, "none")] * 2 + [(2 * BLOCK, "none"), (2 * BLOCK, "bits")])
-    check_mixes([(4096, "none/64=bits/128=none")] * 2 + [(4096, "bits/64=bits/128=none"), (4096, "none")])
-
-
-def a_file_and_a_stream_refuse_the_same_damage():
-    readings = instruments.adc(BLOCK + 6) * 18
-    for blocks in 0, 1, 15, 16, 17:  # A stream is unpacked 16 blocks at a time.
-        original = readings[:blocks * BLOCK]
-        Path("raw").write_bytes(original)
-        good = run("pack", "raw", "-", "-r", "delta:2:1,split:2").stdout
-        header, *frames, trailer = parts_of(good)
-        cases = [
-            (frames + [trailer, b"\0"], "there's more data after its last block"),
-            (frames + [bytes(TRAILER)], "it's damaged, or is a mix of packed files"),
-            (frames + [trailer[:-1]], "it's cut short"),
-            (frames, "it's cut short"),
-        ]
-        if blocks > 0:
-            *rest, last = frames
-            flipped = last[:4] + bytes([last[4] ^ 1]) + last[5:]
-            cases += [
-                (frames + [trailer, last], "there's more data after its last block"),
-                (frames + [last, trailer], "it's damaged, or is a mix of packed files"),
-                (rest, "it's cut short"),
-                (rest + [last[:-1]], "it's cut short"),
-                (rest + [flipped, trailer], f"block {blocks - 1} is damaged"),
-            ]
-        if blocks > 1:
-            cases.append((rest + [rest[-1], trailer], f"block {blocks - 1} is damaged"))
-
-        for parts, reason in cases:
-            Path("packed").write_bytes(header + b"".join(parts))
-            Path("back").write_bytes(b"old")
-            for out in "back", "-":
-                done = run("unpack", "packed", out, code=1)
-                assert done.stderr.decode() == f"refilter: can't read the input: {reason}\n", done.stderr
-                assert original.startswith(done.stdout) and Path("back").read_bytes() == b"old"
 
 
 def packed_by_hand(magic, values):

@@ -64,7 +64,7 @@ test "no command takes a beam above 1,024, however large" (excess: u16, zeros: u
   })
 }
 
-// The widest search is too slow to simulate, so test/round_trips.py runs it.
+// The widest search is too slow to simulate, so test/search.py runs it.
 test "the narrowest and the widest beam are allowed" with scenarios {
   with_tool(() => {
     expect run_command("pack in p -r none --beam {each(1, 1024)}").exit_code == 0
