@@ -96,6 +96,19 @@ def any_change_to_bytes_that_are_already_packed_is_refused():
                 assert pack_around(lambda: change(memory), 1000, *options), (change, options)
 
 
+def a_file_that_changes_once_it_is_measured_is_refused_even_if_it_keeps_its_time():
+    Path("raw").write_bytes(instruments.noise(20 * BLOCK) + bytes(BLOCK))
+    before = os.stat("raw")
+    command = [os.environ["PROGRAM"], "pack", "raw", "-", "-p"]
+    with subprocess.Popen(command, stdout=subprocess.PIPE, stderr=subprocess.PIPE, bufsize=0) as process:
+        process.stdout.read(1)  # It has its plan, and stalls on the pipe before it reads the last block.
+        with open("raw", "r+b") as file:
+            file.seek(20 * BLOCK)
+            file.write(instruments.noise(BLOCK))
+        os.utime("raw", ns=(before.st_atime_ns, before.st_mtime_ns))
+        assert b"changed" in process.communicate()[1] and process.returncode == 2
+
+
 def a_stream_of_a_file_that_was_seen_to_change_does_not_unpack():
     Path("raw").write_bytes(instruments.noise(20 * BLOCK))
     with open("raw", "r+b", buffering=0) as file:

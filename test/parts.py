@@ -3,7 +3,6 @@
 import itertools
 import os
 import random
-import subprocess
 import sys
 from pathlib import Path
 
@@ -123,19 +122,6 @@ def parts_that_would_save_less_than_a_hundredth_are_not_made():
 def parts_are_searched_with_the_beam_that_is_given():
     original = instruments.noise(6 * BLOCK) + instruments.doubles(BLOCK) + instruments.noise(BLOCK)
     assert pack_in_parts(original, "-b", "8")[0] < pack_in_parts(original, "-b", "1")[0]
-
-
-def a_file_that_changes_once_it_is_measured_is_refused_even_if_it_keeps_its_time():
-    Path("raw").write_bytes(instruments.noise(20 * BLOCK) + bytes(BLOCK))
-    before = os.stat("raw")
-    command = [os.environ["PROGRAM"], "pack", "raw", "-", "-p"]
-    with subprocess.Popen(command, stdout=subprocess.PIPE, stderr=subprocess.PIPE, bufsize=0) as process:
-        process.stdout.read(1)  # It has its plan, and stalls on the pipe before it reads the last block.
-        with open("raw", "r+b") as file:
-            file.seek(20 * BLOCK)
-            file.write(instruments.noise(BLOCK))
-        os.utime("raw", ns=(before.st_atime_ns, before.st_mtime_ns))
-        assert b"changed" in process.communicate()[1] and process.returncode == 2
 
 
 def any_number_of_cores_finds_the_same_parts():

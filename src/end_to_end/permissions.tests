@@ -78,7 +78,7 @@ fn admits_nobody_new(input: unix.Metadata) -> Bool {
 }
 
 // A new file is in my own group, which is 0, unless its folder is set-group-ID. The fake disk has
-// no ACLs, so test/round_trips.py tries those.
+// no ACLs, so test/permissions.py tries those.
 fn prepare_groups(mode: Int, input_group: Int, folder_group: Int?) -> unix.Metadata {
   prepare_new_output(mode)
   for name in ["in", "p"] { set_group(name, input_group) }
