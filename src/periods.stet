@@ -34,16 +34,18 @@ pub fn guess(sample: [List<u8>]) -> Periods {
 
   longest = min(max_row, size / 2)
   rows = likely_rows(blocks, max_record + 1, min(longest, min_long_row - 1))
-  long_rows = likely_rows(blocks, min_long_row, longest, step: 2)
 
-  // A long row leaves much of each block with nothing to subtract, so it has to fit clearly better.
-  is_better = long_rows is [long, ..]
-    and not is_about_as_close(distance(blocks, rows[0]), distance(blocks, long))
-  Periods {
-    record: period_between(blocks, 1, min(max_record, longest)),
-    rows,
-    long_rows: if is_better { long_rows } else { [] },
-  }
+  // A sample that's too small for any other row is too small for a long one.
+  long_rows = if rows is [row, ..] { long_rows_that_beat(blocks, row, longest) } else { [] }
+  Periods { record: period_between(blocks, 1, min(max_record, longest)), rows, long_rows }
+}
+
+// A long row leaves much of each block with nothing to subtract, so it has to fit clearly better
+// than the best shorter row.
+fn long_rows_that_beat(blocks: [[u8]], row: Size, longest: Size) -> List<Int> {
+  found = likely_rows(blocks, min_long_row, longest, step: 2)
+  best = found.first() else return []
+  if is_about_as_close(distance(blocks, row), distance(blocks, best)) { [] } else { found }
 }
 
 // If readings climb steadily, their low bytes can match several rows apart better than they do in

@@ -8,7 +8,7 @@ import ./judging { Entry, Judge }
 import ./moves { Moves, shorter_forms }
 import ./packed
 import ./periods { Periods }
-import ./recipes { Recipe }
+import ./recipes { Filter, Recipe }
 import ./processor { Vectors }
 
 // How many chains are kept after each round.
@@ -45,46 +45,75 @@ pub fn packed_size(recipe: Recipe, sample: [List<u8>], vectors: Vectors) -> Int 
     .sum()
 }
 
-// Each round tries the neighbors of the best few chains so far, and the search ends when they have
-// no new ones, and the winner has no shorter form left to try. Long rows only come in then, since
-// from the start they can crowd out a chain that would have done better.
+// Searches with the usual moves, and then again if the sample has long rows.
 fn explore(sample: [List<u8>], beam_width: BeamWidth, vectors: Vectors) -> Findings {
   guessed = periods.guess(sample)
-  var moves = moves_for(guessed)
-  var (judge, sizes) =
+  var search = Search.new(sample, beam_width, vectors)
+  search.improve(moves_for(guessed))
+
+  // Long rows only come in now, since from the start they can crowd out a chain that would have
+  // done better. They start afresh, since the beam's chains may have no room for another filter.
+  wider = moves_for(guessed, guessed.long_rows)
+  if search.try_new(entries_of(wider.openings(guessed.long_rows))) { search.improve(wider) }
+  search.findings
+}
+
+// A search that's under way. `seen` has every chain that it has tried.
+type Search {
+  sample: [List<u8>],
+  beam_width: BeamWidth,
+  judge: Judge,
+  findings: Findings,
+  seen: Set<List<Filter>>,
+}
+
+// It begins by measuring the sample with no filter.
+fn Search.new(sample: [List<u8>], beam_width: BeamWidth, vectors: Vectors) -> Search {
+  (judge, sizes) =
     Judge.new(beam_width, cores.count(), vectors).measure([Entry { filters: [] }], sample)
-  var findings = Findings.new(sizes[0]), seen = Set.of([Recipe {}])
+  Search { sample, beam_width, judge, findings: Findings.new(sizes[0]), seen: Set.of([[]]) }
+}
+
+// Each round tries the neighbors of the best few chains so far. It ends when they have no new ones,
+// and the winner has no shorter form left to try.
+fn Search.improve(edit self, moves: Moves) {
   loop {
-    var round = List<Entry>()
-    for kept in findings.best(beam_width) {
-      for recipe in moves.neighbors(kept.recipe) {
-        stem = recipe.filters.common_prefix(kept.recipe.filters).size
-        if seen.add(recipe) { round.push(Entry { filters: recipe.filters, stem }) }
-      }
-    }
+    if @try_new(@neighbors(moves)) { continue }
 
     // These come last, or they'd fill the beam with forms of one chain.
-    if round.is_empty() {
-      for recipe in shorter_forms(findings.winner.recipe) {
-        if seen.add(recipe) { round.push(Entry { filters: recipe.filters }) }
-      }
-    }
-
-    // These start afresh, since the beam's chains may have no room for another filter.
-    if round.is_empty() {
-      moves = moves_for(guessed, guessed.long_rows)
-      for recipe in moves.openings(guessed.long_rows) {
-        if seen.add(recipe) { round.push(Entry { filters: recipe.filters }) }
-      }
-    }
-
-    if round.is_empty() { return findings }
-
-    (judge, sizes) = judge.measure(round, sample)
-    for i, entry in round {
-      findings.add(Trial { recipe: Recipe { filters: entry.filters }, size: sizes[i] })
-    }
+    if not @try_new(entries_of(shorter_forms(@findings.winner.recipe))) { return }
   }
+}
+
+fn Search.neighbors(self, moves: Moves) -> List<Entry> {
+  @findings.best(@beam_width).flat_map(kept => {
+    moves.neighbors(kept.recipe).map(recipe => Entry {
+      filters: recipe.filters,
+      stem: recipe.filters.common_prefix(kept.recipe.filters).size,
+    })
+  })
+}
+
+// These have no stem, since they don't grow from a chain of the beam.
+fn entries_of(recipes: [Recipe]) -> List<Entry> {
+  recipes.map(recipe => Entry { filters: recipe.filters })
+}
+
+// Measures those that haven't been tried, as one round. Returns whether there were any.
+fn Search.try_new(edit self, take entries: List<Entry>) -> Bool {
+  var round = List<Entry>()
+  for entry in take entries {
+    if @seen.add(entry.filters) { round.push(entry) }
+  }
+
+  if round.is_empty() { return false }
+  (judge, sizes) = @judge.measure(round, @sample)
+  @judge = judge
+  for i, entry in round {
+    @findings.add(Trial { recipe: Recipe { filters: entry.filters }, size: sizes[i] })
+  }
+
+  true
 }
 
 // The sizes of ordinary numbers are always tried, and the sample's own periods as well.
