@@ -150,7 +150,7 @@ fn pack(path: Path, out: Path?, options: PackOptions) {
 
   // `unpack` refuses a file that has no trailer, so one that's written after the check vouches for
   // it, even on a stream.
-  claim before packed.Tally.trailer(_) { packing.refuse_changed returned _ }
+  claim before packed.Digest.trailer(_) { packing.refuse_changed returned _ }
 
   refuse_to_overwrite(path, out)
   raw = open_raw(path)

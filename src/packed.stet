@@ -368,31 +368,31 @@ pub fn unpack_block(block: Block, frame: [u8], edit buffers: Buffers) {
 fn checksum(number: Size, block: [u8]) -> u32 { crc.crc32(u32.wrap(number), block) }
 
 // The size and the CRC-64 of as much of a packed file as has been written or read so far.
-pub type Tally { pub readonly size: Size = 0, pub readonly checksum: u64 = 0 }
+pub type Digest { pub readonly size: Size = 0, pub readonly checksum: u64 = 0 }
 
-pub fn Tally.new(header: Header) -> Tally {
+pub fn Digest.new(header: Header) -> Digest {
   claim result.checksum == crc.crc64_of(0, header.encode())
 
-  var tally = Tally {}
-  tally.add(header.encode())
-  tally
+  var digest = Digest {}
+  digest.add(header.encode())
+  digest
 }
 
-pub fn Tally.add(edit self, bytes: [u8]) {
+pub fn Digest.add(edit self, bytes: [u8]) {
   claim @checksum == crc.crc64_of(old @checksum, bytes)
 
   @size += bytes.size
   @checksum = crc.crc64(@checksum, bytes)
 }
 
-pub fn Tally.trailer(self) -> [u8; 8] {
+pub fn Digest.trailer(self) -> [u8; 8] {
   claim result.le64(0) == @checksum
 
   @checksum.le_bytes()
 }
 
 // Checks the trailer that the input starts with.
-pub fn Tally.check_trailer(self, input: [u8]) {
+pub fn Digest.check_trailer(self, input: [u8]) {
   claim never panics
   claim succeeds == (input.le64(0) == @checksum)
 

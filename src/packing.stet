@@ -5,7 +5,7 @@ import ./buffers { Buffers }
 import ./coder { Encoder }
 import ./fingerprints
 import ./output { Draft, batch_size }
-import ./packed { Block, Header, Progress, Tally }
+import ./packed { Block, Digest, Header, Progress }
 import ./processor { Vectors }
 import ./raw_file
 import ./shelves { Shelf }
@@ -27,17 +27,17 @@ pub data Expected { stat: io.Stat, packed_size: Size? }
 type Made { frame: List<u8>, fingerprint: u64 }
 
 // The packed file so far, and the sum of its blocks' fingerprints.
-type Written { tally: Tally, fingerprint: u64 = 0 }
+type Written { digest: Digest, fingerprint: u64 = 0 }
 
 // Counts a frame that has been written, and frees its room for another.
 fn Written.add(edit self, take made: Made) {
-  @tally.add(made.frame)
+  @digest.add(made.frame)
   @fingerprint +%= made.fingerprint
   SpareFrames.put_back(take made.frame)
 }
 
 // The size of the packed file, once it has its trailer.
-fn Written.whole_size(self) -> Size { @tally.size + packed.trailer_size }
+fn Written.whole_size(self) -> Size { @digest.size + packed.trailer_size }
 
 // Writes the packed file, and returns its size.
 pub fn pack(file: io.File, header: Header, expected: Expected, draft: Draft) -> Size {
@@ -78,7 +78,7 @@ fn write_file(
   }
 
   refuse_changed(file, header, expected, written)
-  write_at(written.tally.size, written.tally.trailer())
+  write_at(written.digest.size, written.digest.trailer())
   written.whole_size()
 }
 
@@ -88,10 +88,10 @@ fn write_frames_as_made(file: io.File, header: Header, draft: Draft) -> Written 
     Progress {},
     (edit done) => header.next_block(edit done),
     :in_order,
-    Written { tally: Tally.new(header) },
+    Written { digest: Digest.new(header) },
     (take block) => make_frame(file, block, vectors),
     (edit so_far, take made) => {
-      draft.write_at(so_far.tally.size, made.frame)
+      draft.write_at(so_far.digest.size, made.frame)
       so_far.add(made)
     },
   )
@@ -105,7 +105,7 @@ fn write_frames_in_batches(
   write_at: fn(Size, [u8]) fails io.Error,
 ) -> Written {
   vectors = Vectors.detect()
-  var written = Written { tally: Tally.new(header) }, done = Progress {}
+  var written = Written { digest: Digest.new(header) }, done = Progress {}
   while done.end < header.size() {
     var batch = List<Block>()
     while batch.size < batch_size and header.next_block(edit done) is some(block) {
@@ -113,7 +113,7 @@ fn write_frames_in_batches(
     }
 
     for made in take cores.map(batch, block => make_frame(file, block, vectors)) {
-      write_at(written.tally.size, made.frame)
+      write_at(written.digest.size, made.frame)
       written.add(made)
     }
   }

@@ -4,7 +4,7 @@ import crc
 import io
 import ./buffers { Buffers }
 import ./output { Draft, batch_size }
-import ./packed { Block, Damaged, Header, Progress, Tally }
+import ./packed { Block, Damaged, Digest, Header, Progress }
 import ./ranges { Range }
 import ./shelves { Shelf }
 
@@ -24,7 +24,7 @@ pub fn read_header(edit input: io.Reader) -> Header {
 }
 
 // The rest of a packed file, after the frames of the blocks that are done.
-type Frames { input: io.Reader, tally: Tally, done: Progress = Progress {} }
+type Frames { input: io.Reader, digest: Digest, done: Progress = Progress {} }
 
 type Frame { block: Block, bytes: List<u8> }
 
@@ -34,7 +34,7 @@ pub fn unpack(take input: io.Reader, header: Header, range: Range, draft: Draft)
 
   (_, rest) = with SpareBuffers = Shelf.new<Buffers>() {
     cores.fold_stream(
-      Frames { input, tally: Tally.new(header) },
+      Frames { input, digest: Digest.new(header) },
       (edit frames) => frames.next_needed(header, range),
       :in_order,
       (),
@@ -57,7 +57,7 @@ pub fn unpack_to_stream(
 ) {
   claim if succeeds { Frames.finish(_, header) returned _ }
 
-  var frames = Frames { input, tally: Tally.new(header) }
+  var frames = Frames { input, digest: Digest.new(header) }
   var blocks = List.filled(batch_size, Buffers.new())
   while frames.done.end < header.size() {
     var batch = List<Frame>()
@@ -91,13 +91,13 @@ fn restore(frame: Frame, write: fn([u8]) fails io.Error) {
 
 // Checks what comes after the last frame.
 fn Frames.finish(take self, header: Header) {
-  claim if succeeds and header.has_trailer { Tally.check_trailer(old @tally, _) returned _ }
+  claim if succeeds and header.has_trailer { Digest.check_trailer(old @digest, _) returned _ }
   claim if succeeds { last io.Reader.fill returned 0 }
 
   var input = take @input
   if header.has_trailer {
     _ = input.fill(packed.trailer_size)
-    @tally.check_trailer(input.buffered())
+    @digest.check_trailer(input.buffered())
     input.skip(packed.trailer_size)
   }
 
@@ -127,7 +127,7 @@ fn Frames.next_needed(edit self, header: Header, range: Range) -> Frame? {
 
 fn Frames.next(edit self, header: Header) -> Frame? {
   claim if succeeds and result is some(frame) {
-    @tally.checksum == crc.crc64_of(old @tally.checksum, frame.bytes)
+    @digest.checksum == crc.crc64_of(old @digest.checksum, frame.bytes)
   }
 
   block = try header.next_block(edit @done)
@@ -136,6 +136,6 @@ fn Frames.next(edit self, header: Header) -> Frame? {
   if @input.fill(size) < size { fail Damaged.cut_short }
   bytes = @input.buffered()[..size].list()
   @input.skip(size)
-  @tally.add(bytes)
+  @digest.add(bytes)
   Frame { block, bytes }
 }
