@@ -2,10 +2,11 @@
 import ./packed { Header, Part, max_parts }
 import ./recipes { Recipe }
 
-pub type Chain = auto | given(Recipe)
+// How a part gets its chain: by a search, or as the user gave it.
+pub type Choice = auto | given(Recipe)
 
 // A part that's asked for. It runs to the next one's start, or to the end of the file.
-pub data Wanted { start: Size, chain: Chain }
+pub data Wanted { start: Size, choice: Choice }
 
 pub data Request { parts: List<Wanted> }
   where 1 <= parts.size <= max_parts
@@ -13,19 +14,19 @@ pub data Request { parts: List<Wanted> }
     and every i in 1..parts.size { parts[i - 1].start < parts[i].start }
 
 // What `pack` does if it's given no recipe.
-pub const one_search = Request { parts: [Wanted { start: 0, chain: :auto }] }
+pub const one_search = Request { parts: [Wanted { start: 0, choice: :auto }] }
 
 // The request that gives this header again.
 pub fn Request.of(header: Header) -> Request {
   claim result.parts.size == header.parts.size and every i, part in header.parts {
-    result.parts[i].chain == :given(part.recipe)
+    result.parts[i].choice == :given(part.recipe)
       and (i == header.parts.size - 1 or result.parts[i + 1].start == part.end)
   }
 
   Request {
     parts: List.filled_by(header.parts.size, i => Wanted {
       start: if i == 0 { 0 } else { header.parts[i - 1].end },
-      chain: :given(header.parts[i].recipe),
+      choice: :given(header.parts[i].recipe),
     }),
   }
 }
@@ -46,7 +47,7 @@ pub fn Request.header<E>(self, size: Size, search: fn(Size, Size) -> Recipe fail
     invariant i == 0 or (i < @parts.size and parts[i - 1].end == @parts[i].start < size)
 
     end = min(@parts.get(i + 1)?.start else size, size)
-    recipe = match wanted.chain {
+    recipe = match wanted.choice {
       :auto => search(wanted.start, end)
       :given(given) => given
     }
@@ -63,7 +64,7 @@ pub fn Request.header<E>(self, size: Size, search: fn(Size, Size) -> Recipe fail
 spec fn Request.is_followed_by(self, parts: [Part]) -> Bool {
   parts.size <= @parts.size and every i, part in parts {
     (i == 0 or parts[i - 1].end == @parts[i].start)
-      and (@parts[i].chain is :auto or @parts[i].chain == :given(part.recipe))
+      and (@parts[i].choice is :auto or @parts[i].choice == :given(part.recipe))
   }
 }
 
@@ -83,15 +84,15 @@ spec fn spells(text: Str, request: Request) -> Bool {
 }
 
 spec fn spells_part(word: Str, part: Wanted) -> Bool {
-  if part.start == 0 { return spells_chain(word, part.chain) }
+  if part.start == 0 { return spells_choice(word, part.choice) }
   word.cut('=') is (digits, some(rest))
     and digits.bytes.all(byte => byte.is_digit())
     and digits.parse_digits(10) == part.start
-    and spells_chain(rest, part.chain)
+    and spells_choice(rest, part.choice)
 }
 
-spec fn spells_chain(text: Str, chain: Chain) -> Bool {
-  match chain {
+spec fn spells_choice(text: Str, choice: Choice) -> Bool {
+  match choice {
     :auto => text == "auto"
     :given(recipe) => text != "auto" and recipes.spells(text, recipe)
   }
@@ -109,22 +110,22 @@ pub Request is Shown {
 fn part_text(part: Wanted) -> Text {
   claim not result.has('/') and spells_part(result, part)
 
-  chain = chain_text(part.chain)
-  if part.start == 0 { chain } else { "{part.start}={chain}" }
+  choice = choice_text(part.choice)
+  if part.start == 0 { choice } else { "{part.start}={choice}" }
 }
 
-fn chain_text(chain: Chain) -> Text {
-  claim spells_chain(result, chain) and not result.has('/')
+fn choice_text(choice: Choice) -> Text {
+  claim spells_choice(result, choice) and not result.has('/')
 
-  match chain {
+  match choice {
     :auto => "auto"
     :given(recipe) => recipe.text()
   }
 }
 
-fn read_chain(text: Str) -> Chain? {
-  claim every chain: Chain {
-    if spells_chain(text, chain) { result == chain }
+fn read_choice(text: Str) -> Choice? {
+  claim every choice: Choice {
+    if spells_choice(text, choice) { result == choice }
   }
 
   if text == "auto" { :auto } else { :given(try Recipe.read(text)) }
@@ -141,7 +142,7 @@ pub Request is FromText {
 
     words = text.split('/').list()
     if words.size > max_parts { return none }
-    var parts: List<Wanted> = [Wanted { start: 0, chain: try read_chain(words[0]) }]
+    var parts: List<Wanted> = [Wanted { start: 0, choice: try read_choice(words[0]) }]
     var previous: Str = "0"
     for i, word in words[1..] {
       invariant every request: Request {
@@ -156,9 +157,9 @@ pub Request is FromText {
       }
 
       // A start that's too large for a size is past the end of every file.
-      chain = try read_chain(try rest)
+      choice = try read_choice(try rest)
       if digits.parse_digits(10) is some(number) and Size.of(number) is some(start) {
-        parts.push(Wanted { start, chain })
+        parts.push(Wanted { start, choice })
       }
 
       previous = digits
