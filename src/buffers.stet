@@ -1,7 +1,7 @@
 // The two buffers that a chain runs in. Each pass reads the front one and writes the back one,
 // and then they change places.
+import ./chains { Chain, Filter }
 import ./definitions { applied, undone }
-import ./recipes { Filter, Recipe }
 
 // The first `size` bytes of `front` are the contents.
 pub type Buffers { front: List<u8> = [], back: List<u8> = [], size: Size = 0 }
@@ -30,7 +30,7 @@ pub fn Buffers.load(edit self, contents: [u8], filters: [Filter] = []) {
 
   @resize(contents.size)
   if filters.is_empty() { return @bytes().copy_from(contents) }
-  done = recipes.apply_some(filters, contents, edit @bytes())
+  done = chains.apply_some(filters, contents, edit @bytes())
   @run(filters[done..])
 }
 
@@ -42,12 +42,12 @@ pub fn Buffers.set_aside(edit self, edit aside: List<u8>) {
   swap(edit @front, edit aside)
 }
 
-pub fn Buffers.apply(edit self, recipe: Recipe) {
+pub fn Buffers.apply(edit self, chain: Chain) {
   claim never allocates
   claim never panics
-  claim @bytes() == applied(recipe.filters, (old self).bytes())
+  claim @bytes() == applied(chain.filters, (old self).bytes())
 
-  @run(recipe.filters)
+  @run(chain.filters)
 }
 
 fn Buffers.run(edit self, filters: [Filter]) {
@@ -58,16 +58,16 @@ fn Buffers.run(edit self, filters: [Filter]) {
     invariant done <= filters.size
       and applied(filters[done..], @bytes()) == applied(filters, (old self).bytes())
 
-    done += recipes.apply_some(filters[done..], @front[..@size], edit @back[..@size])
+    done += chains.apply_some(filters[done..], @front[..@size], edit @back[..@size])
     swap(edit @front, edit @back)
   }
 }
 
-pub fn Buffers.undo(edit self, recipe: Recipe) {
+pub fn Buffers.undo(edit self, chain: Chain) {
   claim never allocates
-  claim @bytes() == undone(recipe.filters, (old self).bytes())
+  claim @bytes() == undone(chain.filters, (old self).bytes())
 
-  for filter in reverse recipe.filters {
+  for filter in reverse chain.filters {
     filter.undo(@front[..@size], edit @back[..@size])
     swap(edit @front, edit @back)
   }
@@ -76,16 +76,16 @@ pub fn Buffers.undo(edit self, recipe: Recipe) {
 // This is here for its claim: the real code undoes every chain exactly, whatever the size of the
 // bytes, and whatever was left in either pair of buffers.
 pub fn is_undone(
-  recipe: Recipe,
+  chain: Chain,
   bytes: [u8],
   edit packing: Buffers,
   edit unpacking: Buffers,
 ) -> Bool {
-  claim result by { definitions.every_chain_undoes(recipe.filters, bytes) }
+  claim result by { definitions.every_chain_undoes(chain.filters, bytes) }
 
   packing.load(bytes)
-  packing.apply(recipe)
+  packing.apply(chain)
   unpacking.load(packing.bytes())
-  unpacking.undo(recipe)
+  unpacking.undo(chain)
   unpacking.bytes() == bytes
 }

@@ -1,16 +1,16 @@
 import ./plain
 
 test "every chain matches the plain filters and is undone, in buffers that have been used before" (
-  jobs: List<(Recipe, u16)>,
+  jobs: List<(Chain, u16)>,
   seed: u64,
 ) {
   var buffers = Buffers.new()
-  for (recipe, size) in jobs.first_items(4) {
+  for (chain, size) in jobs.first_items(4) {
     original = plain.noise(size % 3000, seed)
     buffers.load(original)
-    buffers.apply(recipe)
-    expect buffers.bytes() == plain.apply(recipe, original)
-    buffers.undo(recipe)
+    buffers.apply(chain)
+    expect buffers.bytes() == plain.apply(chain, original)
+    buffers.undo(chain)
     expect buffers.bytes() == original
   }
 }
@@ -18,7 +18,7 @@ test "every chain matches the plain filters and is undone, in buffers that have 
 test "filters run from first to last" {
   var buffers = Buffers.new()
   buffers.load([1, 0, 1, 3, 2, 0, 9])
-  buffers.apply(Recipe { filters: [:swap(2), :delta(2, 1), :split(2)] })
+  buffers.apply(Chain { filters: [:swap(2), :delta(2, 1), :split(2)] })
   expect buffers.bytes() == [0, 3, 0xfd, 1, 0, 0, 9]
 }
 
@@ -39,15 +39,15 @@ test "filters that share a pass match the plain ones, across the edges of its pi
     original = plain.noise(size, 1)
     for count in 1..=filters.size {
       buffers.load(original, filters[..count])
-      expect buffers.bytes() == plain.apply(Recipe { filters: filters[..count] }, original)
+      expect buffers.bytes() == plain.apply(Chain { filters: filters[..count] }, original)
     }
   }
 }
 
 test "the longest chain is undone in another pair of buffers, with every kind of leftover" {
-  recipe = Recipe { filters: [:swap(8), :delta(8, 3), :split(23), :bits, :delta(2, 40), :swap(3)] }
+  chain = Chain { filters: [:swap(8), :delta(8, 3), :split(23), :bits, :delta(2, 40), :swap(3)] }
   var packing = Buffers.new(), unpacking = Buffers.new()
   for size in reverse 4090..4114 {
-    expect is_undone(recipe, plain.noise(size, 1), edit packing, edit unpacking)
+    expect is_undone(chain, plain.noise(size, 1), edit packing, edit unpacking)
   }
 }

@@ -1,7 +1,7 @@
 // How many bytes each of a few chains packs each stretch of a file into. The file is measured in
 // cells, which are single blocks unless there would be too many, so the table's size is bounded.
+import ./chains { Chain }
 import ./packed { Header, Part, block_count, block_size }
-import ./recipes { Recipe }
 
 // That's 16 for each of the most parts that a file can have, and a cell is one block up to 4 GB.
 const max_cells = 1 << 14
@@ -19,13 +19,13 @@ pub fn Cells.count(self) -> Size { max(1, @file_size.ceil_div(@cell_size)) }
 pub fn Cells.edge(self, cell: Size) -> Size { min(cell * @cell_size, @file_size) }
 
 // `totals[n]` is the size of the frames of the first n cells.
-pub type Column { pub readonly recipe: Recipe, totals: List<Size> }
+pub type Column { pub readonly chain: Chain, totals: List<Size> }
 
 // `sizes` has the size of each cell's frames.
-pub fn Column.new(recipe: Recipe, sizes: [Size]) -> Column {
+pub fn Column.new(chain: Chain, sizes: [Size]) -> Column {
   var totals: List<Size> = [0]
   for i, size in sizes { totals.push(totals[i] + size) }
-  Column { recipe, totals }
+  Column { chain, totals }
 }
 
 // The size of the frames of the cells from `first` up to `end`.
@@ -35,7 +35,7 @@ pub data Costs { cells: Cells, columns: List<Column> } where not columns.is_empt
 
 // The chain that does best on these cells. Ties go to the shorter, and then to the earlier.
 pub fn Costs.best(self, first: Size, end: Size) -> read Column {
-  @columns.min_by(column => (column.between(first, end), column.recipe.filters.size))
+  @columns.min_by(column => (column.between(first, end), column.chain.filters.size))
     else panic("there's a column")
 }
 
@@ -54,7 +54,7 @@ pub data Plan { header: Header, size: Size }
 // Packs the whole file with one chain.
 pub fn Costs.whole(self, column: Column) -> Plan {
   Plan {
-    header: Header.whole(@cells.file_size, column.recipe),
+    header: Header.whole(@cells.file_size, column.chain),
     size: packed.entry_size + column.between(0, @cells.count()) + packed.trailer_size,
   }
 }
@@ -64,7 +64,7 @@ pub fn Costs.plan(self, edges: [Size]) -> Plan {
   var parts = List<Part>(), size: Size = packed.trailer_size
   for i in 1..edges.size {
     column = @best(edges[i - 1], edges[i])
-    parts.push(Part { end: @cells.edge(edges[i]), recipe: column.recipe })
+    parts.push(Part { end: @cells.edge(edges[i]), chain: column.chain })
     size += packed.entry_size + column.between(edges[i - 1], edges[i])
   }
 

@@ -2,7 +2,7 @@
 // they share no code with the real filters, which are proved to give the same bytes.
 part proofs/definitions, proofs/numbers, proofs/differences
 
-import ./recipes { Filter }
+import ./chains { Filter }
 
 // Runs the filters from first to last.
 pub spec fn applied(filters: [Filter], bytes: [u8]) -> [u8] {

@@ -1,17 +1,17 @@
+import ./chains { Chain }
 import ./costs { Cells, Column }
 import ./packed { block_size }
-import ./recipes { Recipe }
 import ./requests { Request }
 
-const chains: List<Recipe> = [
-  Recipe {},
-  Recipe { filters: [:bits] },
-  Recipe { filters: [:split(2)] },
+const candidates: List<Chain> = [
+  Chain {},
+  Chain { filters: [:bits] },
+  Chain { filters: [:split(2)] },
 ]
 
 // Each row has a block's size with each of the chains, of which `bits` is the usual winner.
 fn chosen(rows: [[Size; 3]]) -> Plan {
-  columns = List.filled_by(3, i => Column.new(chains[i], rows.map(row => row[i])))
+  columns = List.filled_by(3, i => Column.new(candidates[i], rows.map(row => row[i])))
   costs = Costs { cells: Cells.of(rows.size * block_size), columns }
   choose(costs, costs.whole(columns[0]), costs.whole(columns[1]))
 }
@@ -76,7 +76,7 @@ test "a plan's size is that of its parts" (drawn: List<[u16; 3]>, last: [u16; 3]
     part = plan.header.parts.first_where(part => part.end > block * block_size)
       else panic("every block is in a part")
     expect part.end % block_size == 0
-    size += row[chains.find(part.recipe) else panic("it's one of the chains")]
+    size += row[candidates.find(part.chain) else panic("it's one of the candidates")]
   }
 
   baseline = 48 + min(rows.sum(row => row[0]), rows.sum(row => row[1]))

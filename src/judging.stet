@@ -2,10 +2,10 @@
 // size. For the others it's enough to show that they're larger, which takes far less work.
 import parallel
 import ./buffers { Buffers }
+import ./chains { Filter }
 import ./coder { Encoder }
 import ./counting { Detail, full_detail }
 import ./definitions { applied }
-import ./recipes { Filter }
 import ./twins
 import ./processor { Vectors }
 

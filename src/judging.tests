@@ -1,8 +1,8 @@
 import sim
+import ./chains { Chain }
 import ./plain
 import ./plain_coder
 import ./real_sizes { real_size }
-import ./recipes { Recipe }
 
 // Readings whose bytes each have their own spread, so that a byte in the wrong place shows.
 fn readings(size: Size, seed: u64) -> List<u8> {
@@ -11,10 +11,10 @@ fn readings(size: Size, seed: u64) -> List<u8> {
 }
 
 // Each has its first filter as its stem.
-fn entries_of(recipes: [Str]) -> List<Entry> {
-  recipes.map(text => {
-    recipe = Recipe.read(text) else panic("it's a recipe")
-    Entry { filters: recipe.filters, stem: min(recipe.filters.size, 1) }
+fn entries_of(chains: [Str]) -> List<Entry> {
+  chains.map(text => {
+    chain = Chain.read(text) else panic("it's a chain")
+    Entry { filters: chain.filters, stem: min(chain.filters.size, 1) }
   })
 }
 

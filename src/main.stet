@@ -1,6 +1,7 @@
 import cli
 import io
 import system
+import ./chains { Chain }
 import ./costs { Plan }
 import ./findings { Trial }
 import ./output
@@ -10,7 +11,6 @@ import ./permissions
 import ./planning
 import ./processor { Vectors }
 import ./ranges { Range }
-import ./recipes { Recipe }
 import ./requests { Request }
 import ./sampling
 import ./search
@@ -136,12 +136,12 @@ fn find(path: Path, options: FindOptions) {
   sample_size = sample.sum(block => block.size).with_commas()
   var report = "tried {found.trials.size} chains on a sample of {sample_size} bytes\n"
   var rows = found.best(options.beam.width)
-  rows.push_unique(Trial { recipe: Recipe {}, size: found.unfiltered_size })
+  rows.push_unique(Trial { chain: Chain {}, size: found.unfiltered_size })
   for row in rows {
-    report.add("{row.size.with_commas().pad_start(11)}  {row.recipe}\n")
+    report.add("{row.size.with_commas().pad_start(11)}  {row.chain}\n")
   }
 
-  io.write_stdout("{report}recipe: {found.winner.recipe}\n")
+  io.write_stdout("{report}recipe: {found.winner.chain}\n")
 }
 
 fn pack(path: Path, out: Path?, options: PackOptions) {
@@ -180,13 +180,13 @@ fn choose_header(file: io.File, request: Request, beam: Beam) -> Header {
       sampling.read_sample(file, size, start, end),
       beam.width,
       Vectors.detect(),
-    ).winner.recipe
+    ).winner.chain
   })
 }
 
 fn find_parts(file: io.File, beam: Beam) -> Plan {
   usual = choose_header(file, requests.one_search, beam)
-  planning.plan(file, usual.size(), usual.parts[0].recipe, beam.width)
+  planning.plan(file, usual.size(), usual.parts[0].chain, beam.width)
 }
 
 fn summary(header: Header, packed_size: Size) -> Text {

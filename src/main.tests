@@ -59,16 +59,16 @@ test "an empty file" with scenarios {
   })
 }
 
-test "any file comes back through any recipe" (bytes: List<u8>, recipe: Recipe) with scenarios {
+test "any file comes back through any chain" (bytes: List<u8>, chain: Chain) with scenarios {
   with_tool(() => {
     write_file("in", bytes)
-    packing = run_command("pack in p --recipe {recipe}")
+    packing = run_command("pack in p --recipe {chain}")
     expect packing.exit_code == 0
     expect run_command("unpack p out") == CommandResult {}
     expect read_file_bytes("out") == bytes
 
     for out in ["link", "-"] {
-      expect run_into(out, "pack in --recipe {recipe}") == packing
+      expect run_into(out, "pack in --recipe {chain}") == packing
       expect read_file_bytes("old") == read_file_bytes("p")
       expect run_into(out, "unpack p") == CommandResult {}
       expect read_file_bytes("old") == bytes

@@ -2,12 +2,12 @@
 import cores
 import io
 import ./buffers { Buffers }
+import ./chains { Chain }
 import ./coder { Encoder }
 import ./costs { Cells, Column }
 import ./packed { block_size }
 import ./processor { Vectors }
 import ./raw_file
-import ./recipes { Recipe }
 import ./shelves { Shelf }
 
 // One core's memory. `block` keeps a block of the original aside, as the input of every chain.
@@ -25,10 +25,10 @@ locked port SpareGauges = Shelf<Gauge> { borrow, put_back }
 
 // Works out the size of every frame that each of these chains would give, in one reading of the
 // file.
-pub fn measure(file: io.File, cells: Cells, chains: [Recipe]) -> List<Column> {
+pub fn measure(file: io.File, cells: Cells, chains: [Chain]) -> List<Column> {
   claim if succeeds { result.size == chains.size }
   claim if succeeds {
-    every i, column in result { column.recipe == chains[i] }
+    every i, column in result { column.chain == chains[i] }
   }
 
   (numbers, vectors) = (List.filled_by(cells.count(), cell => Size(cell)), Vectors.detect())
@@ -45,7 +45,7 @@ fn measure_blocks(
   file: io.File,
   start: Size,
   end: Size,
-  chains: [Recipe],
+  chains: [Chain],
   vectors: Vectors,
 ) -> List<Size> {
   var gauge = SpareGauges.borrow() else Gauge.new(vectors)

@@ -1,7 +1,7 @@
 // Which chains the search tries next, from one that it has kept.
+import ./chains { Chain, Filter, max_filters }
 import ./delta
 import ./planes
-import ./recipes { Filter, Recipe, max_filters }
 
 const number_widths = [1, 2, 4, 8]
 
@@ -33,18 +33,18 @@ fn differences_at(lags: [Int]) -> List<List<Filter>> {
 }
 
 // Each difference at these lags, alone and before each shuffle.
-pub fn Moves.openings(self, lags: [Int]) -> List<Recipe> {
+pub fn Moves.openings(self, lags: [Int]) -> List<Chain> {
   var chains = List<List<Filter>>()
   for difference in differences_at(lags) {
     chains.push(difference)
     for shuffle in @shuffles { chains.push(difference + [shuffle]) }
   }
 
-  chains.map(chain => Recipe { filters: chain })
+  chains.map(form => Chain { filters: form })
 }
 
-pub fn Moves.neighbors(self, recipe: Recipe) -> List<Recipe> {
-  filters = recipe.filters
+pub fn Moves.neighbors(self, chain: Chain) -> List<Chain> {
+  filters = chain.filters
   var chains = List<List<Filter>>()
 
   // Dropping a filter lets a shorter chain win a tie, even if the beam never passed through it.
@@ -64,8 +64,8 @@ pub fn Moves.neighbors(self, recipe: Recipe) -> List<Recipe> {
   for shuffle in @shuffles { chains.push(filters + [shuffle]) }
 
   chains
-    .filter(chain => chain.size <= max_filters and chain != filters)
-    .map(chain => Recipe { filters: chain })
+    .filter(form => form.size <= max_filters and form != filters)
+    .map(form => Chain { filters: form })
 }
 
 // Gives a difference another width, if its distance in bytes can stay the same.
@@ -81,8 +81,8 @@ fn delta_at(lag: Int, width: delta.Width) -> Filter? {
 }
 
 // Shorter chains that may write just the same bytes, and that dropping one filter doesn't give.
-pub fn shorter_forms(recipe: Recipe) -> List<Recipe> {
-  filters = recipe.filters
+pub fn shorter_forms(chain: Chain) -> List<Chain> {
+  filters = chain.filters
   var chains = List<List<Filter>>()
   for last in 1..filters.size {
     for first in 0..last {
@@ -98,7 +98,7 @@ pub fn shorter_forms(recipe: Recipe) -> List<Recipe> {
     }
   }
 
-  chains.map(chain => Recipe { filters: chain })
+  chains.map(form => Chain { filters: form })
 }
 
 // If these are all splits, returns fewer that make the same number of planes.

@@ -1,6 +1,6 @@
 test "the neighbors of a chain" {
-  neighbors = Moves.new([2], [4]).neighbors(Recipe { filters: [:delta(2, 9), :split(2)] })
-  expect neighbors.map(recipe => "{recipe}") == [
+  neighbors = Moves.new([2], [4]).neighbors(Chain { filters: [:delta(2, 9), :split(2)] })
+  expect neighbors.map(chain => "{chain}") == [
     "split:2",
     "delta:2:9",
     "delta:2:9,delta:1:2,split:2",
@@ -13,13 +13,13 @@ test "the neighbors of a chain" {
 }
 
 test "a chain of the greatest length can only get shorter" {
-  neighbors = Moves.new([2], [4]).neighbors(Recipe { filters: [Filter.bits; max_filters].list() })
-  expect neighbors.map(recipe => recipe.filters.size) == [max_filters - 1; max_filters]
+  neighbors = Moves.new([2], [4]).neighbors(Chain { filters: [Filter.bits; max_filters].list() })
+  expect neighbors.map(chain => chain.filters.size) == [max_filters - 1; max_filters]
 }
 
 test "a long row only gets the differences that reach it" {
   moves = Moves.new([1], [2])
-  expect moves.openings([131_070]).map(recipe => "{recipe}") == [
+  expect moves.openings([131_070]).map(chain => "{chain}") == [
     "delta:2:65535",
     "delta:2:65535,split:2",
     "delta:2:65535,bits",
@@ -28,7 +28,7 @@ test "a long row only gets the differences that reach it" {
     "swap:2,delta:2:65535,bits",
   ]
 
-  expect moves.openings([131_072])[0] == Recipe { filters: [:delta(4, 32_768)] }
+  expect moves.openings([131_072])[0] == Chain { filters: [:delta(4, 32_768)] }
   expect moves.openings([65_537]).is_empty()
 }
 
@@ -40,8 +40,8 @@ test with_width {
 }
 
 fn shorter(text: Str) -> Text {
-  recipe = Recipe.read(text) else panic("it's a recipe")
-  shorter_forms(recipe).map(form => "{form}").join(" ")
+  chain = Chain.read(text) else panic("it's a chain")
+  shorter_forms(chain).map(form => "{form}").join(" ")
 }
 
 test shorter {

@@ -24,11 +24,11 @@
 // and still unpack.
 import crc
 import ./buffers { Buffers }
+import ./chains { Chain, Filter, max_filters }
 import ./coder { Encoder }
 import ./definitions { applied }
 import ./delta
 import ./planes
-import ./recipes { Filter, Recipe, max_filters }
 
 // Two buffers of this size fit in a core's cache.
 pub const block_size = 1 << 18
@@ -65,7 +65,7 @@ pub Damaged is Shown {
 }
 
 // A part starts where the one before it ends.
-pub data Part { end: Size, recipe: Recipe }
+pub data Part { end: Size, chain: Chain }
 
 pub data Header { parts: List<Part>, has_trailer: Bool = true }
   where is_layout(parts) and (has_trailer or parts.size == 1)
@@ -75,15 +75,15 @@ fn is_layout(parts: [Part]) -> Bool {
   1 <= parts.size <= max_parts and every i in 1..parts.size { 0 < parts[i - 1].end < parts[i].end }
 }
 
-pub fn Header.whole(size: Size, recipe: Recipe) -> Header {
-  Header { parts: [Part { end: size, recipe }] }
+pub fn Header.whole(size: Size, chain: Chain) -> Header {
+  Header { parts: [Part { end: size, chain }] }
 }
 
 // The size of the original.
 pub fn Header.size(self) -> Size { @parts[@parts.size - 1].end }
 
 // Some bytes of the original that are filtered by themselves, and go in one frame.
-pub data Block { number: Size, start: Size, size: Size, recipe: Recipe } where size <= block_size
+pub data Block { number: Size, start: Size, size: Size, chain: Chain } where size <= block_size
 
 // How many blocks have been taken so far, and where they end.
 pub data Progress { blocks: Size = 0, end: Size = 0 }
@@ -103,7 +103,7 @@ pub fn Header.next_block(self, edit done: Progress) -> Block? {
   claim if result is some(block) {
     every i, part in @parts {
       if block.start < part.end and (i == 0 or @parts[i - 1].end <= block.start) {
-        block.recipe == part.recipe and done.end == min(block.start + block_size, part.end)
+        block.chain == part.chain and done.end == min(block.start + block_size, part.end)
       }
     }
   }
@@ -111,7 +111,7 @@ pub fn Header.next_block(self, edit done: Progress) -> Block? {
   start = done.end
   part = try @parts.first_where(candidate => start < candidate.end)
   size = min(block_size, part.end - start)
-  block = Block { number: done.blocks, start, size, recipe: part.recipe }
+  block = Block { number: done.blocks, start, size, chain: part.chain }
   done = Progress { blocks: block.number + 1, end: start + size }
   block
 }
@@ -149,7 +149,7 @@ spec fn is_entry(bytes: [u8], seed: u32, mark: Mark, part: Part) -> Bool {
   bytes.size == entry_size
     and bytes.starts_with(mark.magic)
     and bytes.load_le64(end_at) == part.end
-    and (every slot in 0..max_filters { is_in_slot(bytes, slot, part.recipe.filters) })
+    and (every slot in 0..max_filters { is_in_slot(bytes, slot, part.chain.filters) })
     and bytes.load_le32(checksum_at) == crc.crc32_of(seed, bytes[..checksum_at])
 }
 
@@ -185,9 +185,9 @@ fn encode_entry(seed: u32, mark: Mark, part: Part) -> List<u8> {
 
   var out = copy mark.magic.bytes
   out.put_le64(u64(part.end))
-  for slot, filter in part.recipe.filters {
+  for slot, filter in part.chain.filters {
     invariant out.size == filters_at + 4 * slot and out.starts_with(mark.magic)
-    invariant every done in 0..slot { is_in_slot(out, done, part.recipe.filters) }
+    invariant every done in 0..slot { is_in_slot(out, done, part.chain.filters) }
 
     out.put_le32(filter_word(filter))
   }
@@ -264,7 +264,7 @@ fn decode_entry(entry: [u8], seed: u32) -> (Mark, Part) {
     filters.push(word_filter(word) else fail Damaged.bad_header)
   }
 
-  (mark, Part { end, recipe: Recipe { filters } })
+  (mark, Part { end, chain: Chain { filters } })
 }
 
 fn filter_word(filter: Filter) -> u32 {
@@ -288,30 +288,30 @@ fn word_filter(word: u32) -> Filter? {
   }
 }
 
-spec fn is_frame(frame: [u8], recipe: Recipe, number: Size, original: [u8]) -> Bool {
+spec fn is_frame(frame: [u8], chain: Chain, number: Size, original: [u8]) -> Bool {
   frame.size >= frame_header_size
     and frame.load_le32(0) == frame.size - frame_header_size
     and frame.load_le32(4) == crc.crc32_of(u32.wrap(number), original)
-    and coder.spells(frame[frame_header_size..], applied(recipe.filters, original))
+    and coder.spells(frame[frame_header_size..], applied(chain.filters, original))
 }
 
 // Replaces `frame` with the frame of the block that's in the buffers.
 pub fn pack_block(
-  recipe: Recipe,
+  chain: Chain,
   number: Size,
   edit block: Buffers,
   edit encoder: Encoder,
   edit frame: List<u8>,
 ) {
   require block.bytes().size <= block_size
-  claim is_frame(frame, recipe, number, (old block).bytes())
+  claim is_frame(frame, chain, number, (old block).bytes())
   claim frame.size <= frame_header_size + coder.max_encoded_size((old block).bytes().size)
 
   frame.clear()
   frame.reserve(frame_header_size + coder.max_encoded_size(block.bytes().size))
   frame.put_le32(0)  // The size goes here, once it's known.
   frame.put_le32(checksum(number, block.bytes()))
-  block.apply(recipe)
+  block.apply(chain)
   encoder.encode(block.bytes(), edit frame)
   frame.store_le32(0, u32(frame.size - frame_header_size))
 }
@@ -343,15 +343,15 @@ pub fn unpack_block(block: Block, frame: [u8], edit buffers: Buffers) {
   }
 
   claim every original: List<u8> {
-    if original.size == block.size and is_frame(frame, block.recipe, block.number, original) {
+    if original.size == block.size and is_frame(frame, block.chain, block.number, original) {
       succeeds and buffers.bytes() == original
     }
   }
 
   prove every original: List<u8> {
-    definitions.undone(block.recipe.filters, applied(block.recipe.filters, original)) == original
+    definitions.undone(block.chain.filters, applied(block.chain.filters, original)) == original
   } by {
-    definitions.every_chain_undoes(block.recipe.filters, original)
+    definitions.every_chain_undoes(block.chain.filters, original)
   }
 
   buffers.resize(block.size)
@@ -359,7 +359,7 @@ pub fn unpack_block(block: Block, frame: [u8], edit buffers: Buffers) {
     fail Damaged.bad_block(block.number)
   }
 
-  buffers.undo(block.recipe)
+  buffers.undo(block.chain)
   if checksum(block.number, buffers.bytes()) != frame.load_le32(4) {
     fail Damaged.bad_block(block.number)
   }
@@ -418,7 +418,7 @@ pub fn comes_back(
   var written = done, restored = done, frame = List<u8>()
   block = header.next_block(edit written) else return false
   packing.load(file[block.start..written.end])
-  pack_block(block.recipe, block.number, edit packing, edit encoder, edit frame)
+  pack_block(block.chain, block.number, edit packing, edit encoder, edit frame)
 
   start = header.encode() + later.list()
   rest = frame + later.list()

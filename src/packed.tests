@@ -1,10 +1,10 @@
 import ./plain
 
-const chain = Recipe { filters: [:swap(2), :delta(2, 640), :split(12), :bits] }
+const four_filters = Chain { filters: [:swap(2), :delta(2, 640), :split(12), :bits] }
 
 test "a header, worked by hand" {
   (has_trailer, name) = each((true, "RFF2"), (false, "RFF1"))
-  bytes = Header { ..Header.whole(0x0102, chain), has_trailer }.encode()
+  bytes = Header { ..Header.whole(0x0102, four_filters), has_trailer }.encode()
   expect bytes.size == entry_size
   expect bytes[..filters_at] == concat([name, [2, 1, 0, 0, 0, 0, 0, 0]])
   expect bytes[filters_at..checksum_at]
@@ -18,7 +18,7 @@ test "a header carries its recipe and size" (header: Header) {
 test "a header with any bit flipped is refused" {
   has_trailer = each(true, false)
   for bit in 0..8 * entry_size {
-    var bytes = Header { ..Header.whole(1000, chain), has_trailer }.encode()
+    var bytes = Header { ..Header.whole(1000, four_filters), has_trailer }.encode()
     bytes[bit / 8] ^= u8(1) << (bit % 8)
     if bit < 32 {
       expect Header.decode(bytes) fails :not_packed
@@ -29,13 +29,13 @@ test "a header with any bit flipped is refused" {
 }
 
 test "damage can't make a new file pass for an old one" {
-  var bytes = Header.whole(1000, chain).encode()
+  var bytes = Header.whole(1000, four_filters).encode()
   bytes[3] = '1'
   expect Header.decode(bytes) fails :bad_header
 }
 
 test "an impossible header is refused, even with the right checksum" {
-  var bytes = Header.whole(1000, chain).encode()
+  var bytes = Header.whole(1000, four_filters).encode()
 
   // In turn: a huge size, an unknown kind, two bad widths, a stride on a swap, and a gap.
   (at, byte) = each((11, 0xff), (12, 5), (13, 1), (17, 3), (14, 1), (32, 4))
@@ -44,10 +44,10 @@ test "an impossible header is refused, even with the right checksum" {
   expect Header.decode(bytes) fails :bad_header
 }
 
-fn frame_of(recipe: Recipe, number: Size, bytes: [u8]) -> List<u8> {
+fn frame_of(chain: Chain, number: Size, bytes: [u8]) -> List<u8> {
   var block = Buffers.new(), encoder = Encoder.new(:wide), frame: List<u8> = [1, 2, 3]
   block.load(bytes)
-  pack_block(recipe, number, edit block, edit encoder, edit frame)
+  pack_block(chain, number, edit block, edit encoder, edit frame)
   frame
 }
 
@@ -63,16 +63,16 @@ fn unpacked(header: Header, number: Size, frame: [u8]) -> List<u8> {
   buffers.bytes().list()
 }
 
-test "a block comes back through any recipe" (recipe: Recipe, size: u16, mask: u8, seed: u64) {
+test "a block comes back through any chain" (chain: Chain, size: u16, mask: u8, seed: u64) {
   bytes = plain.noise(1 + size % 10_000, seed).map(byte => byte & mask)
-  frame = frame_of(recipe, 0, bytes)
+  frame = frame_of(chain, 0, bytes)
   expect frame_size(0, frame) == frame.size
-  expect unpacked(Header.whole(bytes.size, recipe), 0, frame) == bytes
+  expect unpacked(Header.whole(bytes.size, chain), 0, frame) == bytes
 }
 
 test "a whole block and then a short one come back, in the same memory" {
   file = plain.noise(block_size + 5003, 1).map(byte => byte & 7)
-  header = Header.whole(file.size, chain)
+  header = Header.whole(file.size, four_filters)
   var packing = Buffers.new(), encoder = Encoder.new(:wide), unpacking = Buffers.new()
   for number in 0..2 {
     done = Progress { blocks: number, end: number * block_size }
@@ -81,15 +81,15 @@ test "a whole block and then a short one come back, in the same memory" {
 }
 
 test "a frame in another's place is refused" {
-  header = Header.whole(block_size + 3, chain)
-  expect unpacked(header, 1, frame_of(chain, 1, "abc")) == "abc".bytes
-  expect unpacked(header, 1, frame_of(chain, 0, "abc")) fails :bad_block(1)
+  header = Header.whole(block_size + 3, four_filters)
+  expect unpacked(header, 1, frame_of(four_filters, 1, "abc")) == "abc".bytes
+  expect unpacked(header, 1, frame_of(four_filters, 0, "abc")) fails :bad_block(1)
 }
 
 test "a flipped bit in a frame never gives wrong bytes" {
   bytes = each("abc", "aaaaaaaaaaaaaaaaaaab", "abracadabra".repeat(6)).bytes.list()
-  header = Header.whole(bytes.size, Recipe { filters: [:split(2)] })
-  good = frame_of(header.parts[0].recipe, 0, bytes)
+  header = Header.whole(bytes.size, Chain { filters: [:split(2)] })
+  good = frame_of(header.parts[0].chain, 0, bytes)
   for bit in 32..8 * good.size {
     var frame = copy good
     frame[bit / 8] ^= u8(1) << (bit % 8)
@@ -103,32 +103,32 @@ test "a frame can't claim to be larger than a block of noise" {
   expect frame_size(7, u32(block_size + 65).le_bytes()) fails :bad_block(7)
 }
 
-fn ending_at(ends: [Size], recipe: Recipe = chain) -> Header {
-  Header { parts: ends.map(end => Part { end, recipe }) }
+fn ending_at(ends: [Size], chain: Chain = four_filters) -> Header {
+  Header { parts: ends.map(end => Part { end, chain }) }
 }
 
 test "each part is cut into blocks from its own start, and they're numbered through the file" {
   header = Header {
     parts: [
-      Part { end: 4, recipe: Recipe {} },
-      Part { end: block_size + 9, recipe: chain },
-      Part { end: 2 * block_size + 9, recipe: chain },
+      Part { end: 4, chain: Chain {} },
+      Part { end: block_size + 9, chain: four_filters },
+      Part { end: 2 * block_size + 9, chain: four_filters },
     ],
   }
 
   expect blocks_of(header) == [
-    Block { number: 0, start: 0, size: 4, recipe: Recipe {} },
-    Block { number: 1, start: 4, size: block_size, recipe: chain },
-    Block { number: 2, start: block_size + 4, size: 5, recipe: chain },
-    Block { number: 3, start: block_size + 9, size: block_size, recipe: chain },
+    Block { number: 0, start: 0, size: 4, chain: Chain {} },
+    Block { number: 1, start: 4, size: block_size, chain: four_filters },
+    Block { number: 2, start: block_size + 4, size: 5, chain: four_filters },
+    Block { number: 3, start: block_size + 9, size: block_size, chain: four_filters },
   ]
   expect blocks_of(ending_at([0])) == []
 }
 
-test "a header carries all of its parts" (first: Recipe, others: List<(u32, Recipe)>) {
-  var parts: List<Part> = [Part { end: 1, recipe: first }]
-  for (size, recipe) in others.first_items(max_parts - 1) {
-    parts.push(Part { end: parts[parts.size - 1].end + 1 + size, recipe })
+test "a header carries all of its parts" (first: Chain, others: List<(u32, Chain)>) {
+  var parts: List<Part> = [Part { end: 1, chain: first }]
+  for (size, chain) in others.first_items(max_parts - 1) {
+    parts.push(Part { end: parts[parts.size - 1].end + 1 + size, chain })
   }
 
   expect Header.decode(Header { parts }.encode()) == Header { parts }
@@ -156,7 +156,7 @@ fn entries(ends: [Size], last: Mark) -> List<u8> {
   var out = List<u8>()
   for i, end in ends {
     mark: Mark = if i == ends.size - 1 { last } else { :more }
-    out.append(encode_entry(last_checksum(out), mark, Part { end, recipe: chain }))
+    out.append(encode_entry(last_checksum(out), mark, Part { end, chain: four_filters }))
   }
 
   out

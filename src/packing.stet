@@ -127,7 +127,7 @@ fn make_frame(file: io.File, block: Block, vectors: Vectors) -> Made {
   buffers.resize(block.size)
   raw_file.read_block(file, block.start, edit buffers.bytes())
   fingerprint = fingerprints.of_block(block, buffers.bytes())
-  packed.pack_block(block.recipe, block.number, edit buffers, edit packer.encoder.value, edit frame)
+  packed.pack_block(block.chain, block.number, edit buffers, edit packer.encoder.value, edit frame)
   SparePackers.put_back(packer)
   Made { frame, fingerprint }
 }

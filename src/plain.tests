@@ -1,7 +1,7 @@
 // Slow and obvious versions of the filters, as README.md defines them. They share no code with
 // the real ones.
 import random
-import ./recipes { Recipe }
+import ./chains { Chain }
 
 pub fn noise(size: Size, seed: u64) -> List<u8> {
   var rng = random.new(seed)
@@ -55,9 +55,9 @@ pub fn subtract(width: Int, stride: Int, bytes: [u8]) -> List<u8> {
   out
 }
 
-pub fn apply(recipe: Recipe, bytes: [u8]) -> List<u8> {
+pub fn apply(chain: Chain, bytes: [u8]) -> List<u8> {
   var out = bytes.list()
-  for filter in recipe.filters {
+  for filter in chain.filters {
     out = match filter {
       :split(width) => split(width, out)
       :delta(width, stride) => subtract(width, stride, out)

@@ -1,4 +1,4 @@
-import ./recipes { Recipe }
+import ./chains { Chain }
 
 test Range.inside {
   46, 0, none     => Range { start: 0, end: 46 }
@@ -14,7 +14,7 @@ test Range.inside {
 
 // What a range takes from a block that's bytes 10 to 14 of the original.
 fn taken(start: Size, end: Size) -> Text? {
-  block = Block { number: 1, start: 10, size: 5, recipe: Recipe {} }
+  block = Block { number: 1, start: 10, size: 5, chain: Chain {} }
   piece = try Range { start, end }.cut(block, "abcde")
   "{piece.bytes.utf8_lossy()} at {piece.at}"
 }
@@ -31,7 +31,7 @@ test taken {
 }
 
 test "ranges join up across parts" (lengths: List<u8>) {
-  header = Header { parts: [3, 4, 11].map(end => packed.Part { end, recipe: Recipe {} }) }
+  header = Header { parts: [3, 4, 11].map(end => packed.Part { end, chain: Chain {} }) }
   expect join_ranges(header, "hello world", lengths.map(n => Size(n % 6)))
     == "hello world".bytes.list()
 }

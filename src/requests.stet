@@ -1,9 +1,9 @@
 // A recipe with parts, as it's given to `--recipe` and printed: `CHAIN/START=CHAIN/START=CHAIN`.
+import ./chains { Chain }
 import ./packed { Header, Part, max_parts }
-import ./recipes { Recipe }
 
 // How a part gets its chain: by a search, or as the user gave it.
-pub type Choice = auto | given(Recipe)
+pub type Choice = auto | given(Chain)
 
 // A part that's asked for. It runs to the next one's start, or to the end of the file.
 pub data Wanted { start: Size, choice: Choice }
@@ -19,21 +19,21 @@ pub const one_search = Request { parts: [Wanted { start: 0, choice: :auto }] }
 // The request that gives this header again.
 pub fn Request.of(header: Header) -> Request {
   claim result.parts.size == header.parts.size and every i, part in header.parts {
-    result.parts[i].choice == :given(part.recipe)
+    result.parts[i].choice == :given(part.chain)
       and (i == header.parts.size - 1 or result.parts[i + 1].start == part.end)
   }
 
   Request {
     parts: List.filled_by(header.parts.size, i => Wanted {
       start: if i == 0 { 0 } else { header.parts[i - 1].end },
-      choice: :given(header.parts[i].recipe),
+      choice: :given(header.parts[i].chain),
     }),
   }
 }
 
 // Fits the parts to a file of this size. Any but the first is dropped if it has no bytes there.
 // `search` gives the chain for the bytes from a start to an end, if it's `auto`.
-pub fn Request.header<E>(self, size: Size, search: fn(Size, Size) -> Recipe fails E) -> Header {
+pub fn Request.header<E>(self, size: Size, search: fn(Size, Size) -> Chain fails E) -> Header {
   claim if succeeds {
     result.size() == size
       and result.has_trailer
@@ -47,12 +47,12 @@ pub fn Request.header<E>(self, size: Size, search: fn(Size, Size) -> Recipe fail
     invariant i == 0 or (i < @parts.size and parts[i - 1].end == @parts[i].start < size)
 
     end = min(@parts.get(i + 1)?.start else size, size)
-    recipe = match wanted.choice {
+    chain = match wanted.choice {
       :auto => search(wanted.start, end)
       :given(given) => given
     }
 
-    parts.push(Part { end, recipe })
+    parts.push(Part { end, chain })
     if end == size { break }
   }
 
@@ -64,7 +64,7 @@ pub fn Request.header<E>(self, size: Size, search: fn(Size, Size) -> Recipe fail
 spec fn Request.is_followed_by(self, parts: [Part]) -> Bool {
   parts.size <= @parts.size and every i, part in parts {
     (i == 0 or parts[i - 1].end == @parts[i].start)
-      and (@parts[i].choice is :auto or @parts[i].choice == :given(part.recipe))
+      and (@parts[i].choice is :auto or @parts[i].choice == :given(part.chain))
   }
 }
 
@@ -74,7 +74,7 @@ pub fn gives_the_same(header: Header) -> Bool {
   claim result
 
   request = Request.read(Request.of(header).text()) else return false
-  request.header(header.size(), (_, _) => Recipe {}) == header
+  request.header(header.size(), (_, _) => Chain {}) == header
 }
 
 spec fn spells(text: Str, request: Request) -> Bool {
@@ -94,7 +94,7 @@ spec fn spells_part(word: Str, part: Wanted) -> Bool {
 spec fn spells_choice(text: Str, choice: Choice) -> Bool {
   match choice {
     :auto => text == "auto"
-    :given(recipe) => text != "auto" and recipes.spells(text, recipe)
+    :given(chain) => text != "auto" and chains.spells(text, chain)
   }
 }
 
@@ -119,7 +119,7 @@ fn choice_text(choice: Choice) -> Text {
 
   match choice {
     :auto => "auto"
-    :given(recipe) => recipe.text()
+    :given(chain) => chain.text()
   }
 }
 
@@ -128,7 +128,7 @@ fn read_choice(text: Str) -> Choice? {
     if spells_choice(text, choice) { result == choice }
   }
 
-  if text == "auto" { :auto } else { :given(try Recipe.read(text)) }
+  if text == "auto" { :auto } else { :given(try Chain.read(text)) }
 }
 
 pub Request is FromText {

@@ -1,6 +1,6 @@
 // In place of a search, this gives a chain that shows which bytes it was asked about.
-fn telltale(start: Size, end: Size) -> Recipe {
-  Recipe { filters: [:delta(1, 1000 + start), :delta(1, 1000 + end)] }
+fn telltale(start: Size, end: Size) -> Chain {
+  Chain { filters: [:delta(1, 1000 + start), :delta(1, 1000 + end)] }
 }
 
 // The recipe that's really used on a file of this size.
@@ -72,10 +72,10 @@ test "a recipe has up to 1,000 parts, even if some would be dropped" {
   expect used(with_parts(1001), 5) is none
 }
 
-test "a printed recipe gives the same header" (first: Recipe, others: List<(u32, Recipe)>) {
-  var parts: List<Part> = [Part { end: 1, recipe: first }]
-  for (size, recipe) in others.first_items(max_parts - 1) {
-    parts.push(Part { end: parts[parts.size - 1].end + 1 + size, recipe })
+test "a printed recipe gives the same header" (first: Chain, others: List<(u32, Chain)>) {
+  var parts: List<Part> = [Part { end: 1, chain: first }]
+  for (size, chain) in others.first_items(max_parts - 1) {
+    parts.push(Part { end: parts[parts.size - 1].end + 1 + size, chain })
   }
 
   header = Header { parts }

@@ -1,14 +1,14 @@
+import ./chains { Chain }
 import ./costs { Cells, Column }
 import ./packed { block_size }
-import ./recipes { Recipe }
 
 // Each row has a block's size with no filter, and with one.
 fn costs_of(rows: [(Size, Size)]) -> Costs {
   Costs {
     cells: Cells.of(rows.size * block_size),
     columns: [
-      Column.new(Recipe {}, rows.map(row => row.0)),
-      Column.new(Recipe { filters: [:bits] }, rows.map(row => row.1)),
+      Column.new(Chain {}, rows.map(row => row.0)),
+      Column.new(Chain { filters: [:bits] }, rows.map(row => row.1)),
     ],
   }
 }

@@ -2,13 +2,13 @@
 import cores
 import parallel
 import ./buffers { Buffers }
+import ./chains { Chain, Filter }
 import ./coder { Encoder }
 import ./findings { Findings, Trial }
 import ./judging { Entry, Judge }
 import ./moves { Moves, shorter_forms }
 import ./packed
 import ./periods { Periods }
-import ./recipes { Filter, Recipe }
 import ./processor { Vectors }
 
 // How many chains are kept after each round.
@@ -17,16 +17,16 @@ pub type BeamWidth = Int where 1 <= it <= 1024
 // The sample is a few blocks of the file. The search takes shortcuts to its sizes, so the two that
 // the rules rest on are checked by packing the sample.
 pub fn run(sample: [List<u8>], beam_width: BeamWidth, vectors: Vectors) -> Findings {
-  claim result.winner.size == packed_size(result.winner.recipe, sample, vectors)
-  claim result.unfiltered_size == packed_size(Recipe {}, sample, vectors)
+  claim result.winner.size == packed_size(result.winner.chain, sample, vectors)
+  claim result.unfiltered_size == packed_size(Chain {}, sample, vectors)
 
   // The winner really does no worse than no filter, and only has a filter if that gains something.
-  claim result.winner.recipe.filters.is_empty()
-    or packed_size(result.winner.recipe, sample, vectors) < packed_size(Recipe {}, sample, vectors)
+  claim result.winner.chain.filters.is_empty()
+    or packed_size(result.winner.chain, sample, vectors) < packed_size(Chain {}, sample, vectors)
 
   found = explore(sample, beam_width, vectors)
-  if found.winner.size != packed_size(found.winner.recipe, sample, vectors)
-      or found.unfiltered_size != packed_size(Recipe {}, sample, vectors) {
+  if found.winner.size != packed_size(found.winner.chain, sample, vectors)
+      or found.unfiltered_size != packed_size(Chain {}, sample, vectors) {
     panic("the search's sizes are what `pack` writes")
   }
 
@@ -34,12 +34,12 @@ pub fn run(sample: [List<u8>], beam_width: BeamWidth, vectors: Vectors) -> Findi
 }
 
 // How many bytes `pack` writes for these blocks, apart from the headers.
-pub fn packed_size(recipe: Recipe, sample: [List<u8>], vectors: Vectors) -> Int {
+pub fn packed_size(chain: Chain, sample: [List<u8>], vectors: Vectors) -> Int {
   parallel
     .map(sample, bytes => {
       var block = Buffers.new(), encoder = Box.of(Encoder.new(vectors)), frame = List<u8>()
       block.load(bytes)
-      packed.pack_block(recipe, 0, edit block, edit encoder.value, edit frame)
+      packed.pack_block(chain, 0, edit block, edit encoder.value, edit frame)
       frame.size - packed.frame_header_size
     })
     .sum()
@@ -81,22 +81,22 @@ fn Search.improve(edit self, moves: Moves) {
     if @try_new(@neighbors(moves)) { continue }
 
     // These come last, or they'd fill the beam with forms of one chain.
-    if not @try_new(entries_of(shorter_forms(@findings.winner.recipe))) { return }
+    if not @try_new(entries_of(shorter_forms(@findings.winner.chain))) { return }
   }
 }
 
 fn Search.neighbors(self, moves: Moves) -> List<Entry> {
   @findings.best(@beam_width).flat_map(kept => {
-    moves.neighbors(kept.recipe).map(recipe => Entry {
-      filters: recipe.filters,
-      stem: recipe.filters.common_prefix(kept.recipe.filters).size,
+    moves.neighbors(kept.chain).map(chain => Entry {
+      filters: chain.filters,
+      stem: chain.filters.common_prefix(kept.chain.filters).size,
     })
   })
 }
 
 // These have no stem, since they don't grow from a chain of the beam.
-fn entries_of(recipes: [Recipe]) -> List<Entry> {
-  recipes.map(recipe => Entry { filters: recipe.filters })
+fn entries_of(chains: [Chain]) -> List<Entry> {
+  chains.map(chain => Entry { filters: chain.filters })
 }
 
 // Measures those that haven't been tried, as one round. Returns whether there were any.
@@ -110,7 +110,7 @@ fn Search.try_new(edit self, take entries: List<Entry>) -> Bool {
   (judge, sizes) = @judge.measure(round, @sample)
   @judge = judge
   for i, entry in round {
-    @findings.add(Trial { recipe: Recipe { filters: entry.filters }, size: sizes[i] })
+    @findings.add(Trial { chain: Chain { filters: entry.filters }, size: sizes[i] })
   }
 
   true

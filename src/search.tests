@@ -15,13 +15,13 @@ fn walk(count: Size, width: Int, step: Int, seed: u64) -> List<u8> {
   bytes
 }
 
-fn winner(bytes: [u8]) -> Text { "{run([bytes.list()], 2, :wide).winner.recipe}" }
+fn winner(bytes: [u8]) -> Text { "{run([bytes.list()], 2, :wide).winner.chain}" }
 
 test "noise, one repeated byte and nothing at all get no filter" {
   expect winner(plain.noise(2000, 7)) == "none"
   expect winner([9; 2000]) == "none"
   expect winner([]) == "none"
-  expect run([], 1, :wide).winner == Trial { recipe: Recipe {}, size: 0 }
+  expect run([], 1, :wide).winner == Trial { chain: Chain {}, size: 0 }
 }
 
 test "readings that drift get a difference and then planes" {
@@ -63,7 +63,7 @@ test "the winner really does no worse than no filter, and needs each of its filt
 ) {
   sample = blocks.first_items(2).map(((count, step)) => walk(count, 1 + width % 4, step, seed))
   found = run(sample, 1 + beam_width % 2, vectors)
-  filters = found.winner.recipe.filters
+  filters = found.winner.chain.filters
   size = real_size(filters, sample)
   expect size == found.winner.size
   expect found.unfiltered_size == real_size([], sample)
@@ -80,26 +80,26 @@ test "the winner really does no worse than no filter, and needs each of its filt
 fn plain_run(sample: [List<u8>], beam_width: BeamWidth) -> Findings {
   guessed = periods.guess(sample)
   var moves = moves_for(guessed)
-  var findings = Findings.new(real_size([], sample)), seen = Set.of([Recipe {}])
+  var findings = Findings.new(real_size([], sample)), seen = Set.of([Chain {}])
   var encoder = Encoder.new(:narrow), buffers = Buffers.new()
   loop {
     tried = seen.size
-    var round = findings.best(beam_width).flat_map(kept => moves.neighbors(kept.recipe))
-    if round.all(recipe => seen.has(recipe)) { round = shorter_forms(findings.winner.recipe) }
-    if round.all(recipe => seen.has(recipe)) {
+    var round = findings.best(beam_width).flat_map(kept => moves.neighbors(kept.chain))
+    if round.all(chain => seen.has(chain)) { round = shorter_forms(findings.winner.chain) }
+    if round.all(chain => seen.has(chain)) {
       moves = moves_for(guessed, guessed.long_rows)
       round = moves.openings(guessed.long_rows)
     }
 
-    for recipe in round {
-      if not seen.add(recipe) { continue }
+    for chain in round {
+      if not seen.add(chain) { continue }
       var size = 0
       for block in sample {
-        buffers.load(block, recipe.filters)
+        buffers.load(block, chain.filters)
         size += encoder.measure(buffers.bytes())
       }
 
-      findings.add(Trial { recipe, size })
+      findings.add(Trial { chain, size })
     }
 
     if seen.size == tried { return findings }
@@ -110,7 +110,7 @@ fn compare(sample: [List<u8>], beam_width: BeamWidth) {
   expected = plain_run(sample, beam_width)
   for vectors in Vectors.all {
     found = run(sample, beam_width, vectors)
-    expect found.trials.map(trial => trial.recipe) == expected.trials.map(trial => trial.recipe)
+    expect found.trials.map(trial => trial.chain) == expected.trials.map(trial => trial.chain)
     expect found.best(beam_width) == expected.best(beam_width)
     for i, trial in found.trials { expect trial.size <= expected.trials[i].size }
   }
@@ -132,6 +132,6 @@ test "so it does if the rows are long" {
   set_time_limit(120s)
   (columns, jitter) = (plain.noise(65_538, 1), plain.noise(2 * 65_538, 2))
   sample = [List.filled_by(2 * 65_538, i => columns[i % 65_538] / 2 + jitter[i] % 4)]
-  expect "{run(sample, 1, :wide).winner.recipe}".contains("delta:2:32769")
+  expect "{run(sample, 1, :wide).winner.chain}".contains("delta:2:32769")
   compare(sample, 1)
 }

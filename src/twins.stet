@@ -1,10 +1,10 @@
 // Finds chains that have to give the same size, so that the search only measures one of them.
 part proofs/twins
 
+import ./chains { Filter }
 import ./counting { segment_of, segment_size }
 import ./definitions { applied, differences, filtered, number_at, split, swapped }
 import ./planes
-import ./recipes { Filter }
 
 // Returns a size that every block's is a multiple of, even if the last is short.
 pub fn unit_of(sample: [List<u8>]) -> Size {

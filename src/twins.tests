@@ -1,11 +1,11 @@
 import sim
+import ./chains { Chain }
 import ./plain
 import ./plain_coder
-import ./recipes { Recipe }
 
 fn simplified(text: Str, unit: Size) -> Text {
-  recipe = Recipe.read(text) else panic("it's a recipe")
-  "{Recipe { filters: simplest(recipe.filters, unit) }}"
+  chain = Chain.read(text) else panic("it's a chain")
+  "{Chain { filters: simplest(chain.filters, unit) }}"
 }
 
 test simplified {
@@ -29,7 +29,7 @@ test unit_of {
 
 // The coder's size depends only on these.
 fn segment_counts(filters: [Filter], bytes: [u8]) -> List<List<u16>> {
-  plain.apply(Recipe { filters }, bytes)
+  plain.apply(Chain { filters }, bytes)
     .chunks(segment_size)
     .map(segment => plain_coder.count(segment).list())
     .sorted()

@@ -1,6 +1,6 @@
 // Recipes with parts, and `--parts`.
 import server/scenarios { CommandResult, read_file_bytes, run_command, write_file }
-import ../recipes { Recipe }
+import ../chains { Chain }
 import ./machine { names_on_disk, outputs, packed_with, ramp, run_into, seven_readings, with_tool }
 
 test "neighbors with the same chain stay apart" with scenarios {
@@ -28,10 +28,10 @@ test "a start may have leading zeros, and one at the file's end is dropped" with
 
 test "any file comes back through any parts, which are no larger than when packed separately" (
   bytes: List<u8>,
-  first: Recipe,
-  others: List<(u8, Recipe)>,
+  first: Chain,
+  others: List<(u8, Chain)>,
 ) with scenarios {
-  var recipe = "{first}", used = "{first}", start = 0, kept: List<(Int, Recipe)> = [(0, first)]
+  var recipe = "{first}", used = "{first}", start = 0, kept: List<(Int, Chain)> = [(0, first)]
   for (gap, chain) in others.first_items(4) {
     start += 1 + gap % 16
     recipe.add("/{start}={chain}")

@@ -1,6 +1,6 @@
 // Unpacking just a range of the original.
 import server/scenarios { CommandResult, read_file, read_file_bytes, run_command, write_file }
-import ../recipes { Recipe }
+import ../chains { Chain }
 import ./format { from_hex, old_header, three_frames }
 import ./machine {
   failure, names_on_disk, outputs, pack_run_log, packed_with, ramp, run_into, run_log, with_tool,
@@ -32,7 +32,7 @@ test "a range gives just its bytes, and stops at the end of the original" with s
 
 test "ranges that follow one another give any file back, through any parts" (
   bytes: List<u8>,
-  parts: List<(u8, Recipe)>,
+  parts: List<(u8, Chain)>,
   lengths: List<u8>,
 ) with scenarios {
   var recipe = "none", start = 0

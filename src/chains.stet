@@ -1,5 +1,5 @@
-// The recipe for one part of a file is a chain of filters, which run from first to last. It's
-// written as in `swap:2,delta:2:1,split:2,bits`, or as `none` if it's empty.
+// A chain is the filters for one part of a file, which run from first to last. It's written as in
+// `swap:2,delta:2:1,split:2,bits`, or as `none` if it's empty.
 import ./definitions { applied, differences }
 import ./delta
 import ./planes
@@ -8,7 +8,7 @@ pub const max_filters = 6
 
 pub type Filter = split(planes.Width) | delta(delta.Width, delta.Stride) | swap(planes.Width) | bits
 
-pub data Recipe { filters: List<Filter> = [] } where filters.size <= max_filters
+pub data Chain { filters: List<Filter> = [] } where filters.size <= max_filters
 
 // Applies as many of the first filters as one pass over the bytes can, and returns how many. A pass
 // mostly waits for memory, so a swap, a difference and a split cost little more than one of them.
@@ -103,7 +103,7 @@ pub fn Filter.undo(self, from: [u8], edit to: [u8]) {
   }
 }
 
-pub Recipe is Shown {
+pub Chain is Shown {
   fn text(self) -> Text {
     claim spells(result, self)
 
@@ -113,10 +113,10 @@ pub Recipe is Shown {
   }
 }
 
-pub Recipe is FromText {
-  fn read(text: Str) -> Recipe? {
-    claim every recipe: Recipe {
-      if spells(text, recipe) { result == recipe }
+pub Chain is FromText {
+  fn read(text: Str) -> Chain? {
+    claim every chain: Chain {
+      if spells(text, chain) { result == chain }
     }
 
     var filters = List<Filter>()
@@ -129,20 +129,20 @@ pub Recipe is FromText {
       }
     }
 
-    if filters.size <= max_filters { Recipe { filters } } else { none }
+    if filters.size <= max_filters { Chain { filters } } else { none }
   }
 }
 
-pub spec fn spells(text: Str, recipe: Recipe) -> Bool {
-  if recipe.filters.is_empty() { return text == "none" }
+pub spec fn spells(text: Str, chain: Chain) -> Bool {
+  if chain.filters.is_empty() { return text == "none" }
   words = text.parts(',')
   text != "none"
-    and words.size == recipe.filters.size
-    and every i in 0..words.size { words[i] == filter_text(recipe.filters[i]) }
+    and words.size == chain.filters.size
+    and every i in 0..words.size { words[i] == filter_text(chain.filters[i]) }
 }
 
-// A recipe that's printed can be given to `pack --recipe`.
-pub proof fn text_reads_back(recipe: Recipe) { claim Recipe.read(recipe.text()) == recipe }
+// A chain that's printed can be given to `pack --recipe`.
+pub proof fn text_reads_back(chain: Chain) { claim Chain.read(chain.text()) == chain }
 
 fn filter_text(filter: Filter) -> Text {
   claim parse_filter(result) == filter
