@@ -1,7 +1,7 @@
 import ./chains { Chain }
 import ./costs { Cells, Column }
 import ./packed { block_size }
-import ./requests { Request }
+import ./recipes { Recipe }
 
 const candidates: List<Chain> = [
   Chain {},
@@ -18,7 +18,7 @@ fn chosen(rows: [[Size; 3]]) -> Plan {
 
 fn summary(rows: [[Size; 3]]) -> Text {
   plan = chosen(rows)
-  "{Request.of(plan.header)} {plan.size}"
+  "{Recipe.of(plan.header)} {plan.size}"
 }
 
 test "the baseline is the smaller of the usual file and the unfiltered one, which wins a tie" {

@@ -11,7 +11,7 @@ import ./permissions
 import ./planning
 import ./processor { Vectors }
 import ./ranges { Range }
-import ./requests { Request }
+import ./recipes { Recipe }
 import ./sampling
 import ./search
 import ./unpacking
@@ -52,7 +52,7 @@ data PackOptions {
   // use this chain, such as delta:2:1,split:2, or one for each part of the file, as in
   // CHAIN/START=CHAIN/START=CHAIN, where a START is a byte offset, and a CHAIN may be auto, to
   // search for it in just that part
-  recipe: Request?,
+  recipe: Recipe?,
 } where not parts or recipe is none, "--parts can't be used with --recipe"
 
 // It may have any number of digits. One that's too large for a size is past the end of every file.
@@ -159,7 +159,7 @@ fn pack(path: Path, out: Path?, options: PackOptions) {
   // A search can't be canceled, so it has to be over before there's a draft to clean up.
   plan: Plan? = if options.parts { find_parts(raw, options.beam) } else { none }
   header =
-    plan?.header else choose_header(raw, options.recipe else requests.one_search, options.beam)
+    plan?.header else choose_header(raw, options.recipe else recipes.one_search, options.beam)
   expected = packing.Expected { stat: opened, packed_size: plan?.size }
   packed_size = output.save_or_print(
     out,
@@ -173,9 +173,9 @@ fn pack(path: Path, out: Path?, options: PackOptions) {
   io.print_error(summary(header, packed_size))
 }
 
-fn choose_header(file: io.File, request: Request, beam: Beam) -> Header {
+fn choose_header(file: io.File, recipe: Recipe, beam: Beam) -> Header {
   size = file.size()
-  request.header(size, (start, end) => {
+  recipe.header(size, (start, end) => {
     search.run(
       sampling.read_sample(file, size, start, end),
       beam.width,
@@ -185,12 +185,12 @@ fn choose_header(file: io.File, request: Request, beam: Beam) -> Header {
 }
 
 fn find_parts(file: io.File, beam: Beam) -> Plan {
-  usual = choose_header(file, requests.one_search, beam)
+  usual = choose_header(file, recipes.one_search, beam)
   planning.plan(file, usual.size(), usual.parts[0].chain, beam.width)
 }
 
 fn summary(header: Header, packed_size: Size) -> Text {
-  "recipe: {Request.of(header)}\n{change_text(header.size(), packed_size)}"
+  "recipe: {Recipe.of(header)}\n{change_text(header.size(), packed_size)}"
 }
 
 fn change_text(before: Int, after: Int) -> Text {
@@ -238,7 +238,7 @@ fn show(path: Path?) {
   refuse_to_overwrite(path, none)
   var input = io.reader_or_stdin(path)
   header = unpacking.read_header(edit input)
-  io.write_stdout("recipe: {Request.of(header)}\noriginal: {header.size().with_commas()} bytes\n")
+  io.write_stdout("recipe: {Recipe.of(header)}\noriginal: {header.size().with_commas()} bytes\n")
 }
 
 fn run(command: Command) {

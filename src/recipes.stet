@@ -1,4 +1,5 @@
-// A recipe with parts, as it's given to `--recipe` and printed: `CHAIN/START=CHAIN/START=CHAIN`.
+// A recipe has a chain for each part of a file. It's given to `--recipe`, and printed, as
+// `CHAIN/START=CHAIN/START=CHAIN`.
 import ./chains { Chain }
 import ./packed { Header, Part, max_parts }
 
@@ -8,22 +9,22 @@ pub type Choice = auto | given(Chain)
 // A part that's asked for. It runs to the next one's start, or to the end of the file.
 pub data Wanted { start: Size, choice: Choice }
 
-pub data Request { parts: List<Wanted> }
+pub data Recipe { parts: List<Wanted> }
   where 1 <= parts.size <= max_parts
     and parts[0].start == 0
     and every i in 1..parts.size { parts[i - 1].start < parts[i].start }
 
 // What `pack` does if it's given no recipe.
-pub const one_search = Request { parts: [Wanted { start: 0, choice: :auto }] }
+pub const one_search = Recipe { parts: [Wanted { start: 0, choice: :auto }] }
 
-// The request that gives this header again.
-pub fn Request.of(header: Header) -> Request {
+// The recipe that gives this header again.
+pub fn Recipe.of(header: Header) -> Recipe {
   claim result.parts.size == header.parts.size and every i, part in header.parts {
     result.parts[i].choice == :given(part.chain)
       and (i == header.parts.size - 1 or result.parts[i + 1].start == part.end)
   }
 
-  Request {
+  Recipe {
     parts: List.filled_by(header.parts.size, i => Wanted {
       start: if i == 0 { 0 } else { header.parts[i - 1].end },
       choice: :given(header.parts[i].chain),
@@ -33,7 +34,7 @@ pub fn Request.of(header: Header) -> Request {
 
 // Fits the parts to a file of this size. Any but the first is dropped if it has no bytes there.
 // `search` gives the chain for the bytes from a start to an end, if it's `auto`.
-pub fn Request.header<E>(self, size: Size, search: fn(Size, Size) -> Chain fails E) -> Header {
+pub fn Recipe.header<E>(self, size: Size, search: fn(Size, Size) -> Chain fails E) -> Header {
   claim if succeeds {
     result.size() == size
       and result.has_trailer
@@ -61,7 +62,7 @@ pub fn Request.header<E>(self, size: Size, search: fn(Size, Size) -> Chain fails
 
 // These are its first few parts. Each starts where it was asked to, and has any chain that was
 // given.
-spec fn Request.is_followed_by(self, parts: [Part]) -> Bool {
+spec fn Recipe.is_followed_by(self, parts: [Part]) -> Bool {
   parts.size <= @parts.size and every i, part in parts {
     (i == 0 or parts[i - 1].end == @parts[i].start)
       and (@parts[i].choice is :auto or @parts[i].choice == :given(part.chain))
@@ -73,14 +74,14 @@ pub fn gives_the_same(header: Header) -> Bool {
   require header.has_trailer
   claim result
 
-  request = Request.read(Request.of(header).text()) else return false
-  request.header(header.size(), (_, _) => Chain {}) == header
+  recipe = Recipe.read(Recipe.of(header).text()) else return false
+  recipe.header(header.size(), (_, _) => Chain {}) == header
 }
 
-spec fn spells(text: Str, request: Request) -> Bool {
+spec fn spells(text: Str, recipe: Recipe) -> Bool {
   words = text.parts('/')
-  words.size == request.parts.size
-    and every i in 0..words.size { spells_part(words[i], request.parts[i]) }
+  words.size == recipe.parts.size
+    and every i in 0..words.size { spells_part(words[i], recipe.parts[i]) }
 }
 
 spec fn spells_part(word: Str, part: Wanted) -> Bool {
@@ -98,7 +99,7 @@ spec fn spells_choice(text: Str, choice: Choice) -> Bool {
   }
 }
 
-pub Request is Shown {
+pub Recipe is Shown {
   fn text(self) -> Text {
     claim spells(result, self)
 
@@ -131,13 +132,13 @@ fn read_choice(text: Str) -> Choice? {
   if text == "auto" { :auto } else { :given(try Chain.read(text)) }
 }
 
-pub Request is FromText {
+pub Recipe is FromText {
   misfit = "must be none, or up to 6 of split:W, delta:W:STRIDE, swap:W and bits, or auto, "
     + "or up to 1000 such parts, as in CHAIN/START=CHAIN, with rising starts"
 
-  fn read(text: Str) -> Request? {
-    claim every request: Request {
-      if spells(text, request) { result == request }
+  fn read(text: Str) -> Recipe? {
+    claim every recipe: Recipe {
+      if spells(text, recipe) { result == recipe }
     }
 
     words = text.split('/').list()
@@ -145,9 +146,9 @@ pub Request is FromText {
     var parts: List<Wanted> = [Wanted { start: 0, choice: try read_choice(words[0]) }]
     var previous: Str = "0"
     for i, word in words[1..] {
-      invariant every request: Request {
-        if spells(text, request) {
-          parts == request.parts[..i + 1] and previous.parse_digits(10) == request.parts[i].start
+      invariant every recipe: Recipe {
+        if spells(text, recipe) {
+          parts == recipe.parts[..i + 1] and previous.parse_digits(10) == recipe.parts[i].start
         }
       }
 
@@ -165,7 +166,7 @@ pub Request is FromText {
       previous = digits
     }
 
-    Request { parts }
+    Recipe { parts }
   }
 }
 

@@ -5,7 +5,7 @@ fn telltale(start: Size, end: Size) -> Chain {
 
 // The recipe that's really used on a file of this size.
 fn used(text: Str, size: Size) -> Text? {
-  "{Request.of((try Request.read(text)).header(size, telltale))}"
+  "{Recipe.of((try Recipe.read(text)).header(size, telltale))}"
 }
 
 test used {
@@ -26,8 +26,8 @@ test "auto is searched for in its own part, unless that's dropped" {
 test "a start may have any number of digits" {
   (zeros, nines) = ("0".repeat(40), "9".repeat(each(17, 19, 40)))
   expect used("none/{zeros}5=bits/{nines}=none/1{zeros}=bits", 1 << 56) == "none/5=bits"
-  expect Request.read("none/{nines}=bits/{each(nines, "0{nines}", "5")}=none") is none
-  expect Request.read("none/{nines}=split:1") is none
+  expect Recipe.read("none/{nines}=bits/{each(nines, "0{nines}", "5")}=none") is none
+  expect Recipe.read("none/{nines}=split:1") is none
 }
 
 test "what isn't a recipe with parts" {
@@ -60,7 +60,7 @@ test "what isn't a recipe with parts" {
     "none/20=bits/020=swap:2",
     "none/20=bits/9=swap:2",
   )
-  expect Request.read(text) is none
+  expect Recipe.read(text) is none
 }
 
 fn with_parts(count: Size) -> Text {
@@ -79,6 +79,6 @@ test "a printed recipe gives the same header" (first: Chain, others: List<(u32, 
   }
 
   header = Header { parts }
-  request = Request.read("{Request.of(header)}") else panic("it reads back")
-  expect request.header(header.size(), telltale) == header
+  recipe = Recipe.read("{Recipe.of(header)}") else panic("it reads back")
+  expect recipe.header(header.size(), telltale) == header
 }
