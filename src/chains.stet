@@ -18,17 +18,20 @@ pub fn apply_some(filters: [Filter], from: [u8], edit to: [u8]) -> Size {
 
   swaps = filters is [:swap(swapped), :delta(subtracted, _), ..] and swapped == subtracted
   rest = filters[Int(swaps)..]
-  :delta(width, stride) = rest[0] else {
-    filters[0].apply(from, edit to)
-    return 1
+  match rest[0] {
+    :delta(width, stride) => {
+      if rest is [_, :split(record), ..] and record * planes.tile <= piece_size {
+        subtract_and_split(width, stride, swaps, record, from, edit to)
+        return Int(swaps) + 2
+      }
+
+      delta.subtract_part(width, stride, swaps, from, 0, edit to)
+    }
+    :split(width) => planes.split(width, from, edit to)
+    :swap(width) => planes.swap_order(width, from, edit to)
+    :bits => planes.split_bits(from, edit to)
   }
 
-  if rest is [_, :split(record), ..] and record * planes.tile <= piece_size {
-    subtract_and_split(width, stride, swaps, record, from, edit to)
-    return Int(swaps) + 2
-  }
-
-  delta.subtract_part(width, stride, swaps, from, 0, edit to)
   Int(swaps) + 1
 }
 
@@ -77,18 +80,6 @@ fn subtract_and_split(
   }
 
   proof planes.split_is_finished(record, whole, parted, to)
-}
-
-fn Filter.apply(self, from: [u8], edit to: [u8]) {
-  require from.size == to.size
-  claim to == definitions.filtered(self, from)
-
-  match self {
-    :split(width) => planes.split(width, from, edit to)
-    :delta(width, stride) => delta.subtract(width, stride, from, edit to)
-    :swap(width) => planes.swap_order(width, from, edit to)
-    :bits => planes.split_bits(from, edit to)
-  }
 }
 
 pub fn Filter.undo(self, from: [u8], edit to: [u8]) {

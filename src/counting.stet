@@ -109,7 +109,6 @@ simd fn count_by_sets<detail>(bytes: [u8], edit tallies: [Tally]) {
 
     fill<detail>(edit sets, bytes[i * segment_size..(i + 1) * segment_size])
     count_sets<detail>(sets, edit tallies[i])
-    if detail == full_detail {}
   }
 }
 

@@ -19,13 +19,6 @@ pub type Stride = Int where 1 <= it <= 65_535
 // How many bytes are worked on at once.
 const row_size = 64
 
-pub fn subtract(width: Width, stride: Stride, from: [u8], edit to: [u8]) {
-  require from.size == to.size
-  claim to == differences(width, width * stride, from)
-
-  subtract_part(width, stride, false, from, 0, edit to)
-}
-
 // What `subtract_part` takes the differences of.
 pub spec fn source_of(width: Width, swaps: Bool, from: [u8]) -> [u8] {
   if swaps { definitions.swapped(width, from) } else { from }

@@ -2,7 +2,7 @@ import ./plain
 
 fn subtracted(width: Width, stride: Stride, bytes: [u8]) -> List<u8> {
   var out = List.filled(bytes.size, u8(0xa5))
-  subtract(width, stride, bytes, edit out)
+  subtract_part(width, stride, false, bytes, 0, edit out)
   out
 }
 

@@ -199,6 +199,8 @@ inline fn split_triples(from: [u8], plane_size: Size, edit to: [u8]) -> Size {
   tiles * tile
 }
 
+// `join` would go on to do just this anyway. But here the width is a constant, so the compiler can
+// use vectors, and a file with `split:3` unpacks about nine times as fast.
 inline fn join_triples(from: [u8], edit to: [u8]) -> Size {
   proved require from.size == to.size
   claim has_joined(3, from, to, result)
