@@ -1,14 +1,31 @@
 # refilter
 
-Raw arrays from instruments look like noise to a byte compressor until they're rearranged.
-`refilter` samples a file, runs a beam search for the chain of reversible filters that makes it
-compress best, and applies the winner before a simple built-in coder. The packed file carries its
-own recipe.
+`refilter` compresses files of raw numbers, such as the arrays that instruments write, and gives every
+byte back when you unpack them.
 
-Build it with `stet build -o refilter`, and try it on some big-endian 16-bit readings:
+Such files look like noise to a byte compressor until they're rearranged. A *filter* is one reversible
+way to rearrange them, such as replacing each reading with its difference from the one before, and a
+*chain* is a few filters in a row. `refilter` tries many chains on a sample of your file, applies the
+winner, and compresses the result with a simple built-in coder. The packed file carries its *recipe*,
+which says what chain was used for each part of it, so you needn't remember anything to unpack it.
+
+## Packing and unpacking a file
+Build the program with `stet build -o refilter`. This example makes a file of big-endian 16-bit
+readings, packs it, and checks that it comes back the same:
 
     $ python3 -c 'import math, struct; open("wave.raw", "wb").write(b"".join(
         struct.pack(">h", int(20000 * math.sin(i / 90))) for i in range(1000000)))'
+    $ ./refilter pack wave.raw wave.rff
+    recipe: swap:2,delta:2:1,swap:2,delta:2:20923,delta:1:4,split:2
+    2,000,000 -> 280,838 bytes (7.12x)
+    $ ./refilter unpack wave.rff back.raw && cmp wave.raw back.raw
+
+`show` prints the recipe that a packed file carries. `find` searches as `pack` does, but writes no file.
+It lists the best chains, each with the number of bytes that it packs the sample into:
+
+    $ ./refilter show wave.rff
+    recipe: swap:2,delta:2:1,swap:2,delta:2:20923,delta:1:4,split:2
+    original: 2,000,000 bytes
     $ ./refilter find wave.raw
     tried 728 chains on a sample of 951,424 bytes
         134,796  swap:2,delta:2:1,swap:2,delta:2:20923,delta:1:4,split:2
@@ -21,58 +38,28 @@ Build it with `stet build -o refilter`, and try it on some big-endian 16-bit rea
         136,866  swap:2,delta:2:1,delta:1:41846,delta:1:4,split:4
         951,657  none
     recipe: swap:2,delta:2:1,swap:2,delta:2:20923,delta:1:4,split:2
-    $ ./refilter pack wave.raw wave.rff
-    recipe: swap:2,delta:2:1,swap:2,delta:2:20923,delta:1:4,split:2
-    2,000,000 -> 280,838 bytes (7.12x)
-    $ ./refilter show wave.rff
-    recipe: swap:2,delta:2:1,swap:2,delta:2:20923,delta:1:4,split:2
-    original: 2,000,000 bytes
-    $ ./refilter unpack wave.rff back.raw && cmp wave.raw back.raw
 
-`--beam N` sets how many chains are kept in each round, from 1 to 1,024 (8 by default), and
-`pack --recipe CHAIN` uses that chain in place of a search. `pack` prints its recipe on standard error. A packed file or an
-output may be `-`. The exit code is 1 for a damaged packed file, and 2 for a bad command line or a file
+The search keeps the few best chains in each round, and tries variations of them in the next.
+`--beam N` sets how many it keeps, from 1 to 1,024, and the default is 8. To skip the search, give a
+chain of your own, as in `pack --recipe delta:2:1,split:2`.
+
+A packed file or an output may be `-`, for standard input or output, so `pack` prints its recipe on
+standard error. The exit code is 1 for a damaged packed file, and 2 for a bad command line or a file
 that can't be read or written.
 
-A run that fails leaves your files as they were, with one exception: it can fail at the very end, once
-the new output has taken the old one's place. If the disk then can't sync the output's folder, the run
-exits with 2, and says that the new output is in place, whole, and may not survive a power cut.
+**Let your recorder finish before you pack a file and delete the original.** `pack` refuses a file that
+it sees change, but [it can't see every change](#a-file-thats-still-being-written).
 
-SIGQUIT, SIGXCPU, SIGUSR1, SIGUSR2 and SIGALRM leave the unfinished output behind, as a hidden
-`.NAME.*.saving~` beside the output. The old output is safe.
+## The filters
+A chain is `none`, or up to six of these with commas between them. They run from left to right on
+each 256 KB block. Bytes at the end of a block that don't fill an element stay as they are.
 
-A packed file ends with a checksum of all of it, so `unpack` refuses a mix of packed files, such as an
-interrupted copy can leave. Files from earlier builds, which begin with `RFF1` and not `RFF2`, still
-unpack, but **they lack this protection**: a mix of two of them can unpack with no error. To protect
-one, unpack it and pack it again. Earlier builds can't read the new files.
-
-A new output gets the usual permissions, less each one for the group or others that the input lacks, so
-with umask 022 a file of mode 0600 or 0400 gives 0600, and 0777 gives 0644. That holds while it's
-unfinished too.
-- If its group isn't the input's, its group and others get only what the input gives to both. So 0640
-  and 0604 give 0600, and 0644 stays 0644.
-- If the input has an ACL, they get nothing.
-- Standard input that's a regular file counts as if you'd named it. If the input is a pipe or the like,
-  the usual permissions apply.
-- An existing output keeps its own mode. Owners, groups, ACLs and times aren't copied.
-
-## A file that's still being written
-Once `pack` has packed a whole file, it reads it all again, and compares a 64-bit checksum of its bytes,
-its size and its time. If any differs, it exits with 2, says that the file has changed, and leaves the
-output as it was. What it wrote to a stream then has no checksum at its end, so `unpack` refuses it. A
-file that's only open or mapped still packs.
-
-The second reading adds up to a third to the time for a large recording, and up to 85% for a file of
-zeros. A file that's too large for the system's cache comes from the disk twice, which can double the
-time. It takes no more memory.
-
-These can still slip through, so let your recorder finish before you delete an original:
-- A writer that pauses for both readings. You get what the file held then, which may be half a recording.
-- A change to bytes that have already been read for the second time, unless it changes the file's size
-  or time before the check ends. You get the file as it was before that change.
-- Bytes that change and change back between their two readings, or a checksum that matches by chance.
-
-`find` only goes by the file's size and time.
+| Filter | What it does |
+|-|-|
+| `split:W` | Writes the first byte of every W-byte element, then every second byte, and so on. W is 2 to 255 |
+| `delta:W:S` | Subtracts from each little-endian W-byte integer the one that's S elements before it, wrapping around. W is 1, 2, 4 or 8, and S is 1 to 65,535 |
+| `swap:W` | Reverses the bytes of each W-byte element. W is 2 to 255 |
+| `bits` | Writes the lowest bit of every byte, then the next bit of every byte, and so on. An element is 8 bytes |
 
 ## Unpacking a range
 `unpack` takes two options, alone or together, to write just some bytes of the original:
@@ -89,10 +76,9 @@ end stops there. A length of 0, or a `--from` equal to the original's size, give
 larger `--from` exits with 2, writes nothing and tells you that size.
 
 Only the blocks that hold the range are decoded, but all of the packed file is still read and checked,
-so damage or a mix is refused even outside the range. An `RFF1` file has no checksum of all of it, so
-there every block is decoded to check it, which is slower.
+so damage is refused even outside the range.
 
-## Parts
+## Files with several kinds of data
 A file that isn't alike throughout can have a chain for each part. `pack --parts`, or `-p`, finds the
 parts and their chains. Here some doubles follow the readings above:
 
@@ -106,18 +92,20 @@ parts and their chains. Here some doubles follow the readings above:
     recipe: swap:2,delta:2:1,delta:1:41846,delta:1:4,split:2/1835008=swap:2,delta:2:4,delta:2:4,delta:2:4,split:8/2097152=delta:8:5655,delta:8:1,delta:8:1,delta:1:8,delta:1:8,split:8
     6,000,000 -> 795,148 bytes (7.55x)
 
-It measures a few chains on every block, searches for more in blocks that are unlike those that it
-has searched, and divides the file among them. The baseline is the smaller of the file that `pack`
+`--parts` measures a few chains on every block, searches for more in blocks that are unlike those that
+it has searched, and divides the file among them. Its baseline is the smaller of the file that `pack`
 would write without it and that of `--recipe none`, which wins a tie. It writes exactly the baseline,
 unless it finds a way that's at least 1% smaller. `--beam` applies to its searches, and `--recipe`
 can't be given with it. `find --parts` prints the same two lines on standard output, and writes no file.
 
-With very many kinds of data, `--parts` can miss nearly all of the gain, and it doesn't say so. On 200
-joined images of different widths, it gave about four times the size that `auto` at each start did.
+It has two limits that you may notice:
+- With very many kinds of data, it can miss nearly all of the gain, and it doesn't say so. On 200 joined
+  images of different widths, it gave about four times the size that `auto` at each start did.
+- The starts that it finds are multiples of 256 KB, so it doesn't realign numbers that follow a header
+  or a piece of an odd size.
 
-The starts that it finds are multiples of 256 KB, so it doesn't realign numbers that follow a header or
-a piece of an odd size. If you know where the parts start, or if a header
-puts your numbers out of step, give a recipe with 1 to 1,000 parts, as `CHAIN/START=CHAIN/START=CHAIN`:
+If you know where the parts start, you can avoid both. Give a recipe with 1 to 1,000 parts, as
+`CHAIN/START=CHAIN/START=CHAIN`, and write `auto` for any chain that you want it to search for:
 
     $ ./refilter pack both.raw both.rff --recipe auto/2000000=auto
     recipe: swap:2,delta:2:1,swap:2,delta:2:20923,delta:1:4,split:2/2000000=delta:8:5655,delta:8:1,delta:8:1,delta:1:8,delta:1:8,split:8
@@ -130,63 +118,14 @@ puts your numbers out of step, give a recipe with 1 to 1,000 parts, as `CHAIN/ST
 - `auto` stands for the winner that `find` gives on that part's bytes alone, with the same beam.
 
 `pack` and `show` print the recipe that was really used, and giving it to `--recipe` makes the same
-packed file. `unpack` needs no option. Each part after the first adds 40 bytes to the header. A file
-of several parts begins with `RFFP`, and builds from before parts can't read it.
-
-## Filters
-A chain is `none`, or up to six of these with commas between them. They run from left to right on
-each 256 KB block. Bytes at the end of a block that don't fill an element stay as they are.
-
-| Filter | What it does |
-|-|-|
-| `split:W` | Writes the first byte of every W-byte element, then every second byte, and so on. W is 2 to 255 |
-| `delta:W:S` | Subtracts from each little-endian W-byte integer the one that's S elements before it, wrapping around. W is 1, 2, 4 or 8, and S is 1 to 65,535 |
-| `swap:W` | Reverses the bytes of each W-byte element. W is 2 to 255 |
-| `bits` | Writes the lowest bit of every byte, then the next bit of every byte, and so on. An element is 8 bytes |
-
-The search scores a chain by the exact size that the coder gives the sample, which is up to four
-whole blocks. It tries the usual sizes of numbers, and the record and row sizes that it detects. It
-finds rows of up to 131,072 bytes, which is half a block, in a file that holds at least two. Above 65,535
-bytes their size has to be even, for a `delta` to reach them.
-
-The coder writes each 4 KB as it is, as exceptions to one byte, or in a Huffman code. The format is at
-the top of src/packed.stet, src/coder.stet and src/huffman.stet.
-
-## Speed
-The load is a day's recordings, of five kinds of synthetic signal, each packed with the default
-search and then unpacked. It ran on four cores of a shared Xeon, with the inputs in memory and each
-output synced to a disk that takes about 2.3 GB/s. Times vary by a quarter with the machine's load.
-
-| | Before tuning | Now | Memory now |
-|-|-|-|-|
-| Pack forty files of 4 MB | 14.6 s | 2.5 s | 10 MB |
-| Unpack them | 0.4 s | 0.3 s | 6 MB |
-| Pack five files of 2 GB | 11.0 s | 3.5 s | 10 to 11 MB |
-| Unpack them | 9.4 s | 4.7 s | 6 MB |
-
-A small file's time goes to the search, which takes about half as long again if it finds rows of 64 KB
-or more. A large one unpacks at about the disk's speed. The search gives up on a chain once it's sure to
-miss the beam, so it finds just what measuring them all would.
-Counting bytes and writing codes are fastest with AVX-512. Other processors write the same files, but
-take about three times as long to pack them.
-
-`--parts` reads the file once more for each chain that it finds. With six kinds that take turns every
-4 MB, it packed 25 MB in 0.6 s and 2 GB in 6 s. Its table of sizes stops growing at 4 GB, and files of
-up to 40 GB took under 20 MB of memory.
-
-A range's time goes by the size of the packed file. These are for 2 GB, with the packed file in memory:
-
-| Packed size | All of it, to disk | 1 MB | 1 MB from `RFF1`, to a file | The same, to a stream |
-|-|-|-|-|-|
-| 167 MB | 1.1 s | 0.05 s | 0.25 s | 0.4 s |
-| 641 MB | 1.1 s | 0.15 s | 0.4 s | 0.7 s |
-| 2 GB (noise) | 1.1 s | 0.4 s | 0.55 s | 0.75 s |
+packed file. `unpack` needs no option. Each part after the first adds 40 bytes to the header.
 
 ## What's proved
-The proofs are about the code that runs, vector loops included. The claims are beside that code, and
-the longer lemmas are in src/proofs/.
+The program is written in Stet, whose compiler proves claims about code, and `stet prove --thorough`
+checks them. The proofs are about the code that runs, vector loops included. The claims are beside that
+code, and the longer lemmas are in src/proofs/.
 
-They cover the steps, and not a whole command. Reading the command line, and the loops that read a
+The proofs cover the steps, and not a whole command. Reading the command line, and the loops that read a
 file, pass its blocks to those steps and write the results, are only tested, except where it says
 otherwise below.
 
@@ -209,7 +148,8 @@ otherwise below.
 - The pieces that are cut from the blocks are exactly the range's bytes, each at its right place in the
   output. Ranges that follow one another, joined, are the whole file (`join_pieces` and `join_ranges`
   in src/ranges.stet).
-- `unpack` skips no block that has a byte of the range, and no block at all of an `RFF1` file.
+- `unpack` skips no block that has a byte of the range, and no block at all of a file in the
+  [old format](#files-in-the-old-format), `RFF1`.
 
 **Damage and failures**
 - No bytes can crash the code that decodes a header or a block, and it refuses one whose CRC-32 doesn't
@@ -230,8 +170,8 @@ otherwise below.
   none. Nothing else is taken from the usual mode.
 - That the input's mode, group and ACL and the output's group are read correctly, and that every new
   output has that mode from the start, are only tested.
-- That's about the mode. People that the default ACL of the output's folder names can still get as much
-  as the output's group does.
+- The proof is only about the mode. People that the default ACL of the output's folder names can still
+  get as much as the output's group does.
 
 **The search**
 - Going by the sizes that the search recorded, no chain that it tried beats the winner on the sample,
@@ -261,26 +201,130 @@ Only a bug could fail one of these, and the program then panics without saving a
 does for a file that has changed.
 
 ## What's only tested
-- That the filters and the encoder match slow and obvious versions, and that whole files round-trip,
-  as files and as streams. Both ways refuse the same damage.
-- That `pack` refuses a file that changes meanwhile, even through a memory map or by one long write, and
-  that `unpack` refuses what it had streamed.
-- That damage outside a range is refused, in old files and new, and that a range takes little memory.
-- That a file with parts is no larger than they are when packed separately. That `--parts` comes within
-  10% of the pieces on three and six kinds, keeps each of six steady signals in one part, and gives
-  the same on any number of cores.
-- That files in the old format, in the new one and with parts unpack, from bytes that are written
-  out in the tests.
-- That an output's mode is never more open than it should be, even unfinished, through a link, under a
+`stet test --thorough --scripts` runs the tests. They check the following, on the cases that they try:
+- The filters and the encoder match slow and obvious versions, and whole files come back exactly, as
+  files and as streams. Both ways refuse the same damage.
+- `pack` refuses a file that changes meanwhile, even through a memory map or by one long write, and
+  `unpack` refuses what it had streamed.
+- Damage outside a range is refused, in old files and new, and a range takes little memory.
+- A file with parts is no larger than they are when packed separately. `--parts` comes within 10% of
+  the pieces on three and six kinds, keeps each of six steady signals in one part, and gives the same on
+  any number of cores.
+- Files in the old format, in the new one and with parts unpack, from bytes that are written out in the
+  tests.
+- An output's mode is never more open than it should be, even unfinished, through a link, under a
   default ACL, in a set-group-ID folder, from standard input, or when a call on the disk fails.
-- That Huffman codes are as short as they should be, and that measuring gives the size that encoding
-  does. That last is a `tested claim`. It's too costly for generated inputs of more than a few KB, so
-  the coder's tests check it directly, and one has it checked on 140 KB.
-- That the search tries and keeps the same chains as one that measures each in full, whatever the
-  order in which its jobs finish and the number of cores.
-- That no filter can be dropped from the winner for free, that no run of its filters does the same
-  as a single one, and that it does as well as a hand-picked chain on nine kinds of data. On images with
-  rows of up to 131,072 bytes, that it comes within 10% of one.
-- That a kill, a power cut or a failing disk leaves the old output or the whole new one, in
-  simulation, and that Ctrl-C, SIGTERM or SIGHUP also leaves no temporary file.
-- That a run that a failing disk or one of those signals stops says so if it has replaced the output.
+- Huffman codes are as short as they should be, and measuring gives the size that encoding does. That
+  last is a `tested claim`. It's too costly for generated inputs of more than a few KB, so the coder's
+  tests check it directly, and one has it checked on 140 KB.
+- The search tries and keeps the same chains as one that measures each in full, whatever the order in
+  which its jobs finish and the number of cores.
+- No filter can be dropped from the winner for free, and no run of its filters does the same as a single
+  one. It does as well as a hand-picked chain on nine kinds of data, and comes within 10% of one on
+  images with rows of up to 131,072 bytes.
+- A kill, a power cut or a failing disk leaves the old output or the whole new one, in simulation, and
+  Ctrl-C, SIGTERM or SIGHUP also leaves no temporary file.
+- A run that a failing disk or one of those signals stops says so if it has replaced the output.
+
+## Finer points
+NOTES.md has the rules that must always hold, and some smaller ones that aren't given here.
+
+### What the search can find
+The search scores a chain by the exact size that the coder gives the sample, which is up to four
+whole blocks. It tries the usual sizes of numbers, and the record and row sizes that it detects. It
+finds rows of up to 131,072 bytes, which is half a block, in a file that holds at least two. Above 65,535
+bytes their size has to be even, for a `delta` to reach them.
+
+### When a run fails or is stopped
+A run that fails leaves your files as they were, with one exception: it can fail at the very end, once
+the new output has taken the old one's place. If the disk then can't sync the output's folder, the run
+exits with 2, and says that the new output is in place, whole, and may not survive a power cut.
+
+Ctrl-C, SIGTERM and SIGHUP remove the unfinished output. SIGQUIT, SIGXCPU, SIGUSR1, SIGUSR2 and SIGALRM
+leave it behind, as a hidden `.NAME.*.saving~` beside the output. The old output is safe.
+
+### A file that's still being written
+Once `pack` has packed a whole file, it reads it all again, and compares a 64-bit checksum of its bytes,
+its size and its time. If any differs, it exits with 2, says that the file has changed, and leaves the
+output as it was. What it wrote to a stream then has no checksum at its end, so `unpack` refuses it. A
+file that's only open or mapped still packs.
+
+These changes can still slip through:
+- A writer may pause for both readings. You get what the file held then, which may be half a recording.
+- Bytes may change after they've been read for the second time. Unless that changes the file's size or
+  time before the check ends, you get the file as it was before that change.
+- Bytes may change and change back between their two readings, or the checksum may match by chance.
+
+`find` only goes by the file's size and time.
+
+### Who can read an output
+A new output gets the usual permissions, less each one for the group or others that the input lacks, so
+with umask 022 a file of mode 0600 or 0400 gives 0600, and 0777 gives 0644. That holds while it's
+unfinished too.
+- If its group isn't the input's, its group and others get only what the input gives to both. So 0640
+  and 0604 give 0600, and 0644 stays 0644.
+- If the input has an ACL, they get nothing.
+- Standard input that's a regular file counts as if you'd named it. If the input is a pipe or the like,
+  the usual permissions apply.
+- An existing output keeps its own mode. Owners, groups, ACLs and times aren't copied.
+
+### Files in the old format
+A packed file begins with `RFF2`, or with `RFFP` if it has several parts. It ends with a checksum of all
+of it, so `unpack` refuses a mix of packed files, such as an interrupted copy can leave.
+
+Files in the old format begin with `RFF1`. They still unpack, but **they lack this protection**, so a mix
+of two of them can unpack with no error. To protect one, unpack it and pack it again. A range of one is
+slower too, since every block has to be decoded to check it.
+
+A build that writes `RFF1` can't read the other two, and one without `--parts` can't read `RFFP`.
+
+### Speed and memory
+These times are for five kinds of synthetic signal, each packed with the default search and then
+unpacked. They were taken on four cores of a shared Xeon, with the inputs in memory and each output
+synced to a disk that takes about 2.3 GB/s. They vary by a quarter with the machine's load.
+
+| Job | Time | Memory |
+|-|-|-|
+| Pack forty files of 4 MB | 2.5 s | 10 MB |
+| Unpack them | 0.3 s | 6 MB |
+| Pack five files of 2 GB | 3.5 s | 10 to 11 MB |
+| Unpack them | 4.7 s | 6 MB |
+
+A small file's time goes to the search, which takes about half as long again if it finds rows of 64 KB
+or more. A large one unpacks at about the disk's speed. Packing is fastest with AVX-512. Other processors
+write the same files, but take about three times as long.
+
+`pack` reads its file twice, to see whether it has changed. The second reading adds up to a third to the
+time for a large recording, and up to 85% for a file of zeros, but takes no more memory. A file that's
+too large for the system's cache comes from the disk twice, which can double the time.
+
+`--parts` reads the file once more for each chain that it finds. With six kinds that take turns every
+4 MB, it packed 25 MB in 0.6 s and 2 GB in 6 s. Its table of sizes stops growing at 4 GB, and files of
+up to 40 GB took under 20 MB of memory.
+
+A range's time goes by the size of the packed file. These are for 2 GB, with the packed file in memory:
+
+| Packed size | All of it, to disk | 1 MB | 1 MB from `RFF1`, to a file | The same, to a stream |
+|-|-|-|-|-|
+| 167 MB | 1.1 s | 0.05 s | 0.25 s | 0.4 s |
+| 641 MB | 1.1 s | 0.15 s | 0.4 s | 0.7 s |
+| 2 GB (noise) | 1.1 s | 0.4 s | 0.55 s | 0.75 s |
+
+## Finding your way in the code
+Start at src/main.stet, which has the four commands.
+
+| Subject | Modules in src/ |
+|-|-|
+| Filters, chains and recipes | definitions, planes, delta, chains, buffers and recipes |
+| The search | search, sampling, periods, moves, judging, twins and findings |
+| `--parts` | planning, measuring, scouting, costs and dividing |
+| The coder | coder, counting, huffman and the modules that they import |
+| Packed files | packed, packing, fingerprints, unpacking and ranges |
+| Saving an output | output and permissions |
+
+The coder writes each 4 KB as it is, as exceptions to one byte, or in a Huffman code. The format is
+described at the top of src/packed.stet, src/coder.stet and src/huffman.stet.
+
+A module's tests are beside it, in a .tests file. Those in src/main.tests and src/end_to_end/ run whole
+commands on a simulated machine. The scripts in test/ run the built program on files of a real size, and
+they need `--thorough`, since the build that `stet test` makes without it is too slow for them.
